@@ -1,0 +1,89 @@
+// A prefix code for bytes: a set of words, none of which begins with another.
+
+import ./stream { Stream }
+
+// A 64-bit load holds 57 bits from any position, and the decoder keeps one of them as a marker.
+pub const max_length = 56
+
+// How many bits a table is indexed by. Five lookups fit in one load, and the tables fit in the
+// first-level cache.
+pub const table_bits = 11
+
+pub type Length = Int where 1 <= it <= max_length
+
+// The word for `symbol` is the low `length` bits of `bits`, written from the highest down.
+pub data Word { symbol: u8, bits: u64, length: Length } where bits >> length == 0
+
+// Returns the word's bits at the top of a u64, where they'd be in a window.
+internal fn Word.aligned(self) -> u64 { @bits <<% (64 - @length) }
+
+fn Word.begins(self, window: u64) -> Bool { window >> (64 - @length) == @bits }
+
+pub type BadCode = repeated(u8) | ambiguous(u8, u8)
+
+pub BadCode is Shown {
+  fn text(self) -> Text {
+    match self {
+      :repeated(symbol) => "symbol {symbol} has two words"
+      :ambiguous(a, b) => "one of the words for symbols {a} and {b} begins with the other"
+    }
+  }
+}
+
+// A word that was found in a stream.
+internal data Match { symbol: u8, length: u8 where 1 <= it <= max_length }
+
+pub type Code {
+  // These are in the order of their bits, as in a dictionary.
+  pub readonly words: List<Word>,
+  // For each value of a window's first `table_bits` bits, the word that they begin with, if any.
+  short_words: [Match?; 1 << table_bits],
+}
+
+pub Code is Equal
+
+// Makes a code from any words that can be told apart. They needn't cover every symbol, or every
+// run of bits.
+pub fn Code.of(words: [Word]) -> Code fails BadCode {
+  var is_used = [false; 256]
+  for word in words {
+    if is_used[word.symbol] { fail :repeated(word.symbol) }
+    is_used[word.symbol] = true
+  }
+
+  // In this order, a word that begins any other begins the next one.
+  sorted = words.sorted_by(word => (word.aligned(), word.length))
+  for i in 1..sorted.size {
+    if sorted[i - 1].begins(sorted[i].aligned()) {
+      fail :ambiguous(sorted[i - 1].symbol, sorted[i].symbol)
+    }
+  }
+
+  var short_words: [Match?; 1 << table_bits] = [none; 1 << table_bits]
+  for word in sorted {
+    if word.length > table_bits { continue }
+    first = Int(word.aligned() >> (64 - table_bits))
+    short_words[first..first + (1 << (table_bits - word.length))].fill(match_of(word))
+  }
+
+  Code { words: sorted, short_words }
+}
+
+fn match_of(word: Word) -> Match { Match { symbol: word.symbol, length: u8(word.length) } }
+
+// Returns the word at the top of a window, or none if the window doesn't begin with one.
+internal inline fn Code.match_window(self, window: u64) -> Match? {
+  @short_words[window >> (64 - table_bits)] else @search(window)
+}
+
+fn Code.search(self, window: u64) -> Match? {
+  word = try @words.get(@words.partition_point(word => word.aligned() <= window) - 1)
+  if word.begins(window) { match_of(word) } else { none }
+}
+
+// Returns the word that starts at bit `at`, or none if no word does or the stream ends inside it.
+internal inline fn Code.match_at(self, stream: Stream, at: Size) -> Match? {
+  if at >= stream.bit_count { return none }
+  found = try @match_window(stream.window(at))
+  if at + found.length <= stream.bit_count { found } else { none }
+}

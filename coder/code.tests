@@ -1,0 +1,41 @@
+import random
+import ./plain
+
+test "words that can't be told apart are refused" {
+  expect Code.of(plain.lettered(["01", "1", "010"])) fails :ambiguous('a', 'c')
+  expect Code.of(plain.lettered(["00", "0"])) fails :ambiguous('b', 'a')
+  expect Code.of(plain.lettered(["1", "1"])) fails :ambiguous('a', 'b')
+  expect Code.of(plain.lettered(["0"]) + plain.lettered(["1"])) fails :repeated('a')
+}
+
+type Shape = Int where 2 <= it < 32  // A 1 bit, and then a word of up to four bits.
+
+test "a code is accepted just when no word begins another" (shapes: [Shape; 4]) {
+  texts = shapes.map(shape => shape.to_radix(2, 1))
+  spellings = texts.map(text => text[1..])
+  is_clear = spellings.all(a => spellings.count(b => b.starts_with(a)) == 1)
+  if is_clear {
+    expect Code.of(plain.lettered(spellings)) succeeds
+  } else {
+    expect Code.of(plain.lettered(spellings)) fails :ambiguous(_, _)
+  }
+}
+
+test "the word at each bit is the one that a plain reader finds" (seed: u64) {
+  var rng = random.new(seed)
+  words = plain.any_words(edit rng)
+  code = Code.of(words)
+  bits = plain.encode(words, plain.any_data(words, 6, edit rng)) + plain.any_bits(20, edit rng)
+  bytes = plain.to_bytes(bits, padding: each('0', '1'))
+  spellings = words.map(plain.spell)
+  for at in 0..=bits.size {
+    expected = spellings.find_where(spelling => bits[at..].starts_with(spelling))
+    found = code.match_at(Stream { bytes, bit_count: bits.size }, at)
+    expect found?.symbol == expected.map(i => words[i].symbol)
+    expect found.map(word => Int(word.length)) == expected.map(i => spellings[i].size)
+  }
+}
+
+test "a code with no words matches nothing" {
+  expect Code.of([]).match_at(Stream { bytes: [0], bit_count: 8 }, 0) is none
+}

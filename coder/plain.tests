@@ -1,0 +1,96 @@
+// The slow and obvious coder that the real one is tested against, and inputs for both. It works on
+// texts of 0s and 1s, and uses nothing of the real coder but its records.
+
+import random
+import ./code { Word }
+
+pub data Reading { symbols: List<u8>, boundaries: List<Int>, stuck_at: Int? }
+
+pub fn spell(word: Word) -> Text { word.bits.to_radix(2, word.length) }
+
+// Reads from bit `start` until the bits end or no word fits.
+pub fn read_from(words: [Word], bits: Str, start: Int = 0) -> Reading {
+  symbols_by_spelling = Map.of(words, word => (spell(word), word.symbol))
+  var reading = Reading { symbols: [], boundaries: [start], stuck_at: none }
+  var from = start
+  for end in start + 1..=bits.size {
+    if symbols_by_spelling.get(bits[from..end]) is some(symbol) {
+      reading.symbols.push(symbol)
+      reading.boundaries.push(end)
+      from = end
+    }
+
+    if end - from > 64 { break }
+  }
+
+  if from < bits.size { reading.stuck_at = from }
+  reading
+}
+
+// Packs bits into bytes, and fills the last one with `padding`.
+pub fn to_bytes(bits: Str, padding: u8 = '0') -> List<u8> {
+  List.filled_by(bits.size.ceil_div(8), i => {
+    var byte = u8(0)
+    for at in 8 * i..8 * i + 8 { byte = 2 * byte + ((bits.get(at) else padding) - '0') }
+    byte
+  })
+}
+
+// Gives the spellings to the symbols a, b, c and so on.
+pub fn lettered(spellings: [Str]) -> List<Word> {
+  List.filled_by(spellings.size, i => {
+    bits = spellings[i].parse_digits_u64(2) else panic("a spelling is made of 0s and 1s")
+    Word { symbol: u8(Int('a') + i), bits, length: spellings[i].size }
+  })
+}
+
+// Makes a code by splitting words at random. It may be bushy or deep, and may have gaps.
+pub fn any_words(edit rng: random.Rng) -> List<Word> {
+  var leaves: List<(u64, Int)> = [(0, 1), (1, 1)]
+  deepening = [0.0, 0.5, 0.97][rng.below(3)]
+  for _ in 0..rng.below([4, 20, 255][rng.below(3)]) {
+    i = if rng.chance(deepening) { leaves.size - 1 } else { rng.below(leaves.size) }
+    (bits, length) = leaves[i]
+    if length == 56 { continue }
+    side = rng.next() & 1
+    leaves[i] = (2 * bits + side, length + 1)
+    leaves.push((2 * bits + 1 - side, length + 1))
+  }
+
+  rng.shuffle(edit leaves)
+  if rng.chance(0.3) { leaves.truncate(1 + rng.below(leaves.size)) }
+  var symbols = List.filled_by(256, i => u8(i))
+  rng.shuffle(edit symbols)
+  List.filled_by(leaves.size, i => {
+    Word { symbol: symbols[i], bits: leaves[i].0, length: leaves[i].1 }
+  })
+}
+
+// Makes data that the words can encode. It may favor short words, and may have long runs.
+pub fn any_data(words: [Word], size: Size, edit rng: random.Rng) -> List<u8> {
+  by_length = words.sorted_by(word => word.length)
+  choices = 1 + rng.below(words.size)
+  repeating = [0.0, 0.0, 0.99][rng.below(3)]
+  var symbol = by_length[0].symbol
+  List.filled_by(size, _ => {
+    if not rng.chance(repeating) {
+      symbol = by_length[rng.below(if rng.chance(0.9) { choices } else { words.size })].symbol
+    }
+
+    symbol
+  })
+}
+
+pub fn encode(words: [Word], data: [u8]) -> Text {
+  spellings = Map.of(words, word => (word.symbol, spell(word)))
+  var bits = ""
+  for symbol in data {
+    bits.add(spellings.get(symbol) else panic("each symbol has a word"))
+  }
+
+  bits
+}
+
+pub fn any_bits(size: Size, edit rng: random.Rng) -> Text {
+  List.filled_by(size, _ => "{rng.below(2)}").join("")
+}

@@ -1,0 +1,14 @@
+// A run of bits, with the highest bit of each byte first.
+
+// Any bits in `bytes` after the first `bit_count` aren't part of the stream, and may be anything.
+pub data Stream { bytes: [u8], bit_count: Size } where bit_count <= 8 * bytes.size
+
+// Returns a number whose highest 57 bits or more are those from `at` on, with zeros for any that
+// are past the last byte.
+internal inline fn Stream.window(self, at: Size) -> u64 {
+  require at <= @bit_count
+
+  first = at >> 3
+  whole = @bytes.be64(first) else @bytes[first..].load_le64_padded().swap_bytes()
+  whole <<% (at & 7)
+}
