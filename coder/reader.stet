@@ -13,6 +13,10 @@ const burst_bits = 64
 // after its last symbol, and what's left there means nothing.
 pub const spare_room = lookups_per_burst * symbols_per_lookup
 
+// Each lookup has to wait for the one before it, so one core has time for this many readings at
+// once.
+pub const lane_count = 4
+
 // A reading of the words that start from bit `at` up to `limit`. The next symbol goes at index `to`
 // of the output. The last word may run past the limit.
 pub data Lane { at: Size, limit: Size, to: Size }
@@ -65,8 +69,11 @@ inline fn marked_window(bytes: [u8], at: Size) -> u64 {
   (bytes.load_be64(at >> 3) | 1) <<% (at & 7)
 }
 
-// Returns the position that a window has reached, if it was loaded at `at`.
-inline fn position_of(window: u64, at: Size) -> Size { (at & ~7) + window.trailing_zeros() }
+// Moves a lane past a burst, given what's left of the window that was loaded at its position.
+inline fn Lane.advance(edit self, window: u64, to: Size) {
+  @at = (@at & ~7) + window.trailing_zeros()
+  @to = to
+}
 
 pub type Reader { pub readonly code: read Code, pub readonly stream: Stream, tables: Tables }
 
@@ -80,20 +87,57 @@ pub simd fn Reader.read(self, edit lane: Lane, edit output: [u8]) -> Bool {
   require lane.limit <= @stream.bit_count
 
   while lane.at < lane.limit {
-    var at = lane.at, to: Int = lane.to
-    while at + burst_bits <= lane.limit {
-      var window = marked_window(@stream.bytes, at), found: LookupCount = 0
+    while lane.at + burst_bits <= lane.limit {
+      var window = marked_window(@stream.bytes, lane.at), to: Int = lane.to
+      var found: LookupCount = 0
       for _ in 0..lookups_per_burst { found = @tables.look_up(edit window, edit output, edit to) }
-      at = position_of(window, at)
+      lane.advance(window, to)
       if found == 0 { break }
     }
 
-    lane.at = at
-    lane.to = to
     if not @read_word(edit lane, edit output) { return false }
   }
 
   true
+}
+
+// Reads the lanes side by side until one of them nears its limit, and then returns none. If a lane
+// gets stuck first, it returns which. The lanes' parts of the output mustn't overlap.
+pub simd fn Reader.read_together(self, edit lanes: [Lane; lane_count], edit output: [u8]) -> Size? {
+  require every lane in lanes { lane.limit <= @stream.bit_count }
+
+  bytes = @stream.bytes
+  last_to = output.size - spare_room
+
+  // The lanes are written out, since the compiler would keep an array of them in memory.
+  while lanes.all(lane => lane.at + burst_bits <= lane.limit) {
+    var to0: Int = lanes[0].to, to1: Int = lanes[1].to
+    var to2: Int = lanes[2].to, to3: Int = lanes[3].to
+    if to0 > last_to or to1 > last_to or to2 > last_to or to3 > last_to {
+      panic("each lane has spare room")
+    }
+
+    var window0 = marked_window(bytes, lanes[0].at), window1 = marked_window(bytes, lanes[1].at)
+    var window2 = marked_window(bytes, lanes[2].at), window3 = marked_window(bytes, lanes[3].at)
+    var found: [LookupCount; lane_count] = [0; lane_count]
+    for _ in 0..lookups_per_burst {
+      found[0] = @tables.look_up(edit window0, edit output, edit to0)
+      found[1] = @tables.look_up(edit window1, edit output, edit to1)
+      found[2] = @tables.look_up(edit window2, edit output, edit to2)
+      found[3] = @tables.look_up(edit window3, edit output, edit to3)
+    }
+
+    lanes[0].advance(window0, to0)
+    lanes[1].advance(window1, to1)
+    lanes[2].advance(window2, to2)
+    lanes[3].advance(window3, to3)
+    if found[0] == 0 and not @read_word(edit lanes[0], edit output) { return 0 }
+    if found[1] == 0 and not @read_word(edit lanes[1], edit output) { return 1 }
+    if found[2] == 0 and not @read_word(edit lanes[2], edit output) { return 2 }
+    if found[3] == 0 and not @read_word(edit lanes[3], edit output) { return 3 }
+  }
+
+  none
 }
 
 // Reads one word without the tables, as is needed for a long word or near a limit. Returns false if

@@ -1,0 +1,38 @@
+import random
+import ./code { Code }
+import ./plain
+import ./stream { Stream }
+
+test "each guess is a plain reading from its start to its piece's limit" (seed: u64) {
+  var rng = random.new(seed)
+  words = plain.any_words(edit rng)
+  code = Code.of(words)
+  bits = plain.encode(words, plain.any_data(words, rng.below(600), edit rng))
+  bytes = plain.to_bytes(bits)
+  size = bits.size / lane_count
+  pieces = List.filled_by(lane_count, k => Piece { start: k * size, limit: (k + 1) * size })
+  shortest = words.map(word => word.length).min() else panic("there's always a word")
+  room = room_for(size, shortest)
+  var scratch = List.filled(lane_count * room, u8(0))
+  reader = Reader.new(code, Stream { bytes, bit_count: bits.size })
+  for k, guess in guess_at(reader, pieces, edit scratch) {
+    reading = plain.read_from(words, bits, guess.start)
+    expect reading.boundaries.find_where(at => at >= pieces[k].limit) == guess.count
+    expect reading.boundaries[guess.count] == guess.end
+    expect reading.symbols[..guess.count] == scratch.chunk(k, room)[..guess.count]
+
+    // It only starts late if it has to.
+    stuck_at = plain.read_from(words, bits, pieces[k].start).stuck_at else bits.size
+    expect (guess.start == pieces[k].start) == (stuck_at >= pieces[k].limit)
+  }
+}
+
+test "a guess that gets stuck starts again one bit further on" {
+  code = Code.of(plain.lettered(["0", "10"]))
+  bytes = plain.to_bytes("00110100")
+  var scratch = List.filled(lane_count * room_for(8, 1), u8(0))
+  reader = Reader.new(code, Stream { bytes, bit_count: 8 })
+  guesses = guess_at(reader, [Piece { start: 0, limit: 8 }; lane_count], edit scratch)
+  expect guesses[0] == Guess { start: 3, end: 8, count: 3 }
+  expect scratch[..3] == "bba".bytes
+}
