@@ -3,6 +3,7 @@
 pub module
 
 import ./coder/code as codes
+import ./coder/decoder
 import ./coder/encoder
 import ./coder/stream as streams
 
@@ -14,6 +15,24 @@ pub type BadCode = codes.BadCode
 pub type Stream = streams.Stream
 pub type Encoded = encoder.Encoded
 pub type MissingWord = encoder.MissingWord
+pub type Threads = decoder.Threads
+pub type Report = decoder.Report
+pub type NoWord = decoder.NoWord
+pub type NoRoom = decoder.NoRoom
 
 // Writes each byte's word, one after another, with nothing to mark where any of them starts.
 pub fn encode(code: Code, data: [u8]) -> Encoded fails MissingWord { encoder.encode(code, data) }
+
+// Decodes a whole stream on up to `threads` threads. The result, or the failure, is what one thread
+// would get by reading from the first bit.
+pub fn decode(code: Code, stream: Stream, threads: Threads) -> List<u8> fails NoWord {
+  decoder.decode(code, stream, decoder.plan(code, stream.bit_count, threads))
+}
+
+// Like `decode`, but writes to the front of `output`, which is quicker. The report says how many
+// symbols there were, and the rest of `output` is left alone. After a failure, `output` may hold
+// some of the stream's first symbols, but never a guess.
+pub fn decode_into(code: Code, stream: Stream, edit output: [u8], threads: Threads) -> Report
+    fails NoWord | NoRoom {
+  decoder.decode_into(code, stream, edit output, decoder.plan(code, stream.bit_count, threads))
+}

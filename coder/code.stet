@@ -69,6 +69,20 @@ pub fn Code.of(words: [Word]) -> Code fails BadCode {
   Code { words: sorted, short_words }
 }
 
+// Returns the greatest common divisor of the words' lengths. Every true boundary is at a multiple
+// of it, so a guess that started anywhere else could never fall into step.
+internal fn Code.stride(self) -> Size {
+  var divisor = 0
+  for word in @words { divisor = divisor.gcd(word.length) }
+  if @words.is_empty() { 1 } else { divisor }
+}
+
+// Returns the most symbols that can start within a run of this many bits.
+internal fn Code.most_symbols(self, bit_count: Size) -> Size {
+  shortest = @words.min_by(word => word.length) else return 0
+  bit_count.ceil_div(shortest.length)
+}
+
 fn match_of(word: Word) -> Match { Match { symbol: word.symbol, length: u8(word.length) } }
 
 // Returns the word at the top of a window, or none if the window doesn't begin with one.

@@ -1,5 +1,6 @@
 // Reads pieces of a stream as if each began with a word, before anyone knows whether it does.
 
+import ./code { Code }
 import ./reader { Lane, Reader, lane_count, spare_room }
 
 // The words that start from bit `start` up to `limit`.
@@ -10,11 +11,7 @@ pub data Piece { start: Size, limit: Size } where start <= limit
 pub data Guess { start: Size, end: Size, count: Size }
 
 // Returns how much scratch space a piece of this many bits may need.
-pub fn room_for(piece_bits: Size, shortest_word: Size) -> Size {
-  require shortest_word > 0
-
-  piece_bits.ceil_div(shortest_word) + spare_room
-}
+pub fn room_for(code: Code, piece_bits: Size) -> Size { code.most_symbols(piece_bits) + spare_room }
 
 // Guesses at each piece, and leaves its symbols at the front of its equal share of the scratch
 // space. This can't fail. A guess that gets stuck may only be out of step, so it's dropped, and

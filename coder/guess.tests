@@ -1,5 +1,4 @@
 import random
-import ./code { Code }
 import ./plain
 import ./stream { Stream }
 
@@ -11,8 +10,7 @@ test "each guess is a plain reading from its start to its piece's limit" (seed: 
   bytes = plain.to_bytes(bits)
   size = bits.size / lane_count
   pieces = List.filled_by(lane_count, k => Piece { start: k * size, limit: (k + 1) * size })
-  shortest = words.map(word => word.length).min() else panic("there's always a word")
-  room = room_for(size, shortest)
+  room = room_for(code, size)
   var scratch = List.filled(lane_count * room, u8(0))
   reader = Reader.new(code, Stream { bytes, bit_count: bits.size })
   for k, guess in guess_at(reader, pieces, edit scratch) {
@@ -30,7 +28,7 @@ test "each guess is a plain reading from its start to its piece's limit" (seed: 
 test "a guess that gets stuck starts again one bit further on" {
   code = Code.of(plain.lettered(["0", "10"]))
   bytes = plain.to_bytes("00110100")
-  var scratch = List.filled(lane_count * room_for(8, 1), u8(0))
+  var scratch = List.filled(lane_count * room_for(code, 8), u8(0))
   reader = Reader.new(code, Stream { bytes, bit_count: 8 })
   guesses = guess_at(reader, [Piece { start: 0, limit: 8 }; lane_count], edit scratch)
   expect guesses[0] == Guess { start: 3, end: 8, count: 3 }
