@@ -16,8 +16,8 @@ import ./reader { Lane, Reader, lane_count }
 import ./seam { Seam }
 import ./stream { Stream }
 
-// One thread's pieces and their symbols should fit in its second-level cache.
-const max_piece_bits = 1 << 19
+// Larger pieces make threads wait for each other less often, but a round has to fit in the cache.
+const max_piece_bits = 1 << 20
 
 // A smaller piece wouldn't be worth a seam.
 const min_piece_bits = 1 << 12
