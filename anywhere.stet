@@ -5,6 +5,7 @@ pub module
 import ./coder/code as codes
 import ./coder/decoder
 import ./coder/encoder
+import ./coder/recovery
 import ./coder/stream as streams
 
 pub type Length = codes.Length
@@ -19,6 +20,7 @@ pub type Threads = decoder.Threads
 pub type Report = decoder.Report
 pub type NoWord = decoder.NoWord
 pub type NoRoom = decoder.NoRoom
+pub type Recovery = recovery.Recovery
 
 // Writes each byte's word, one after another, with nothing to mark where any of them starts.
 pub fn encode(code: Code, data: [u8]) -> Encoded fails MissingWord { encoder.encode(code, data) }
@@ -35,4 +37,9 @@ pub fn decode(code: Code, stream: Stream, threads: Threads) -> List<u8> fails No
 pub fn decode_into(code: Code, stream: Stream, edit output: [u8], threads: Threads) -> Report
     fails NoWord | NoRoom {
   decoder.decode_into(code, stream, edit output, decoder.plan(code, stream.bit_count, threads))
+}
+
+// Measures how quickly guesses at a sample of this data would fall into step, under any code.
+pub fn measure_recovery(code: Code, data: [u8]) -> Recovery fails MissingWord {
+  recovery.Sample.of(data).measure(code)
 }

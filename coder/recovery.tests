@@ -1,0 +1,58 @@
+import ./plain
+
+fn measured(spellings: [Str], data: Str) -> Recovery {
+  Sample.of(data).measure(Code.of(plain.lettered(spellings)))
+}
+
+test "a measurement worked by hand" {
+  // In 110 110 …, guesses at the three bits of a word are in step after 0, 2 and 1 bits.
+  recovery = measured(["0", "10", "110", "111"], "c")
+  expect recovery == Recovery { probes: 3, lost: 0, total_bits: 3 }
+  expect recovery.mean_bits() == 1.0
+}
+
+test "guesses that never fall into step are lost" {
+  expect measured(["0", "10", "110", "111"], "dd")
+    == Recovery { probes: 6, lost: 4, total_bits: 4 * horizon }
+}
+
+test "words of one length are always in step, since guesses start at multiples of it" {
+  expect measured(["00", "01", "10", "11"], "abcd")
+    == Recovery { probes: 4, lost: 0, total_bits: 0 }
+}
+
+test "no data needs no recovery" { expect measured([], "").mean_bits() == 0.0 }
+
+test "a sample has excerpts from all through large data" {
+  data = List.filled_by(1 << 18, i => u8(i >> 10))
+  sample = Sample.of(data)
+  expect sample.symbols[..sample.probed] == List.filled_by(1 << 16, i => u8(i >> 8))
+}
+
+test "probes are spread over the whole sample" {
+  starts = probe_starts(30 * probe_count, 3)
+  expect starts.size == probe_count
+  for i, start in starts { expect start / 30 == i and start % 3 == 0 }
+  expect Set.of(starts.map(start => start % 30)).size == 10
+}
+
+test "the measurement is what plain readers from each bit would find" (seed: u64) {
+  var rng = random.new(seed)
+  words = plain.any_words(edit rng).filter(word => word.length <= 6)
+  if words.is_empty() { return }
+  code = Code.of(words)
+  data = plain.any_data(words, rng.between(1, 4), edit rng)
+  once = plain.encode(words, data)
+  bits = once.repeat((horizon + 100) / once.size + 2)
+  boundaries = Set.of(plain.read_from(words, bits).boundaries)
+  var expected = Recovery { probes: 0, lost: 0, total_bits: 0 }
+  for start in 0..once.size by code.stride() {
+    meeting = plain.read_from(words, bits, start).boundaries
+      .first_where(at => boundaries.has(at) and at <= start + horizon)
+    expected.probes += 1
+    expected.lost += Int(meeting is none)
+    expected.total_bits += if meeting is some(at) { at - start } else { horizon }
+  }
+
+  expect Sample.of(data).measure(code) == expected
+}
