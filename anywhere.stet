@@ -2,9 +2,12 @@
 
 pub module
 
+import ./coder/builder
 import ./coder/code as codes
 import ./coder/decoder
 import ./coder/encoder
+import ./coder/huffman
+import ./coder/packed
 import ./coder/recovery
 import ./coder/stream as streams
 
@@ -21,6 +24,18 @@ pub type Report = decoder.Report
 pub type NoWord = decoder.NoWord
 pub type NoRoom = decoder.NoRoom
 pub type Recovery = recovery.Recovery
+pub type Choice = builder.Choice
+pub type Tries = builder.Tries
+pub type Damaged = packed.Damaged
+
+// Builds a Huffman code for the data. It measures up to `tries` codes that give each byte a word of
+// the same length, and picks the one whose guesses fall into step soonest. The first is the
+// canonical code, so that's what one try gives. The same data always gets the same code.
+pub fn build(data: [u8], tries: Tries = 256) -> Choice {
+  builder.choose(huffman.code_for(huffman.count(data)), data, tries) catch _ {
+    panic("every byte that was counted has a word")
+  }
+}
 
 // Writes each byte's word, one after another, with nothing to mark where any of them starts.
 pub fn encode(code: Code, data: [u8]) -> Encoded fails MissingWord { encoder.encode(code, data) }
@@ -42,4 +57,13 @@ pub fn decode_into(code: Code, stream: Stream, edit output: [u8], threads: Threa
 // Measures how quickly guesses at a sample of this data would fall into step, under any code.
 pub fn measure_recovery(code: Code, data: [u8]) -> Recovery fails MissingWord {
   recovery.Sample.of(data).measure(code)
+}
+
+// Encodes the data, and puts its code in front, so that `unpack` needs nothing else.
+pub fn pack(code: Code, data: [u8]) -> List<u8> fails MissingWord { packed.pack(code, data) }
+
+// Decodes what `pack` returned, on up to `threads` threads. The result has at most eight bytes for
+// each one in `bytes`.
+pub fn unpack(bytes: [u8], threads: Threads) -> List<u8> fails Damaged {
+  packed.unpack(bytes, threads)
 }

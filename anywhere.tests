@@ -1,0 +1,48 @@
+import random
+
+test "decoding undoes encoding" (data: List<u8>, threads: Threads) {
+  code = build(data, tries: 3).code
+  expect decode(code, encode(code, data).stream(), threads) == data
+}
+
+test "a stream that's long enough to share out is the same on any number of threads" {
+  var rng = random.new(1)
+  data = List.filled_by(60_000, _ => u8(rng.below(1 << rng.below(9))))
+  choice = build(data, tries: 9)
+  expect measure_recovery(choice.code, data) == choice.recovery
+  encoded = encode(choice.code, data)
+  for threads in [1, 2, 3, 16] {
+    var output = List.filled(data.size, u8(0))
+    report = decode_into(choice.code, encoded.stream(), edit output, threads)
+    expect output == data
+    expect report.joined == 4 * threads and report.read_again == 0
+  }
+
+  expect decode(choice.code, encoded.stream(), Int.max_value()) == data
+}
+
+test "a stream from another coder is decoded by its own words" {
+  // These are the start of HPACK's code and one of its examples, from RFC 7541, C.4.2.
+  code = Code.of([
+    Word { symbol: 'a', bits: 0x3, length: 5 },
+    Word { symbol: 'c', bits: 0x4, length: 5 },
+    Word { symbol: 'e', bits: 0x5, length: 5 },
+    Word { symbol: 'o', bits: 0x7, length: 5 },
+    Word { symbol: '-', bits: 0x16, length: 6 },
+    Word { symbol: 'h', bits: 0x27, length: 6 },
+    Word { symbol: 'n', bits: 0x2a, length: 6 },
+  ])
+
+  bytes: List<u8> = [0xa8, 0xeb, 0x10, 0x64, 0x9c, 0xbf]
+  expect decode(code, Stream { bytes, bit_count: 43 }, 2) == "no-cache".bytes
+  expect decode(code, Stream { bytes, bit_count: 48 }, 2) fails NoWord { at: 43 }
+}
+
+test "choosing for recovery doesn't change the size of packed data" {
+  data = "she sells sea shells on the sea shore, and the shells she sells are sea shells"
+  chosen = build(data, tries: 33)
+  canonical = build(data, tries: 1)
+  expect chosen.recovery.total_bits < canonical.recovery.total_bits
+  expect pack(chosen.code, data).size == pack(canonical.code, data).size
+  expect unpack(pack(chosen.code, data), 4) == data.bytes
+}
