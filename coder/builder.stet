@@ -6,7 +6,7 @@
 
 import parallel
 import random
-import ./code { Code, Word }
+import ./code { Code, Word, is_equally_compact }
 import ./encoder { MissingWord }
 import ./recovery { Recovery, Sample }
 
@@ -23,6 +23,16 @@ pub data Choice { code: Code, recovery: Recovery, tried: List<Recovery> }
 
 // Measures `tries` codes, of which `start` is the first.
 pub fn choose(start: Code, data: [u8], tries: Tries) -> Choice fails MissingWord {
+  // Choosing never lengthens the coded data, whether it's this data or any other.
+  claim if succeeds { is_equally_compact(result.code.words, start.words) }
+
+  // Nothing that was tried recovers sooner, and that includes the code that it started from.
+  claim if succeeds { result.recovery == Sample.of(data).measure(result.code) }
+  claim if succeeds { result.tried.first() == Sample.of(data).measure(start) }
+  claim if succeeds {
+    every other in result.tried { result.recovery.total_bits <= other.total_bits }
+  }
+
   sample = Sample.of(data)
   first = sample.measure(start)
   var best = Choice { code: start, recovery: first, tried: [first] }
@@ -30,11 +40,17 @@ pub fn choose(start: Code, data: [u8], tries: Tries) -> Choice fails MissingWord
 
   // Nothing can beat a code that's always in step.
   while best.tried.size < tries and best.recovery.total_bits > 0 {
+    invariant is_equally_compact(best.code.words, start.words)
+    invariant best.recovery == sample.measure(best.code)
+
     batch = List.filled_by(min(batch_size, tries - best.tried.size), _ => {
       vary(best.code, sample, edit rng)
     })
 
     for i, recovery in parallel.map(batch, code => sample.measure(code)) {
+      invariant is_equally_compact(best.code.words, start.words)
+      invariant best.recovery == sample.measure(best.code)
+
       best.tried.push(recovery)
       if recovery.total_bits < best.recovery.total_bits {
         best.code = batch[i]
@@ -50,6 +66,8 @@ pub fn choose(start: Code, data: [u8], tries: Tries) -> Choice fails MissingWord
 // since common words matter most. The other is any of the rest, or data that's nearly all one
 // symbol would have nothing to swap it with.
 fn vary(code: Code, sample: Sample, edit rng: random.Rng) -> Code {
+  claim is_equally_compact(result.words, code.words)
+
   var words = code.words
   for _ in 0..rng.between(1, max_swaps) {
     symbol = sample.symbols[rng.below(sample.symbols.size)]
@@ -78,6 +96,8 @@ fn branch_of(word: Word, depth: Int) -> u64 {
 
 // If the word is on branch `a`, moves it to the same place on branch `b`, and the other way round.
 fn swap_branches(word: Word, a: u64, b: u64, depth: Int) -> Word {
+  claim result.symbol == word.symbol and result.length == word.length
+
   if word.length < depth { return word }
   branch = branch_of(word, depth)
   if branch != a and branch != b { return word }

@@ -19,6 +19,18 @@ internal fn Word.aligned(self) -> u64 { @bits <<% (64 - @length) }
 
 fn Word.begins(self, window: u64) -> Bool { window >> (64 - @length) == @bits }
 
+// Whether each word in `a` has one in `b` for the same symbol and of the same length.
+internal spec fn has_lengths_from(a: [Word], b: [Word]) -> Bool {
+  every word in a {
+    any other in b { other.symbol == word.symbol and other.length == word.length }
+  }
+}
+
+// Whether two codes have words for the same symbols, and give each symbol the same number of bits.
+internal spec fn is_equally_compact(a: [Word], b: [Word]) -> Bool {
+  has_lengths_from(a, b) and has_lengths_from(b, a)
+}
+
 pub type BadCode = repeated(u8) | ambiguous(u8, u8)
 
 pub BadCode is Shown {
@@ -45,6 +57,8 @@ pub Code is Equal
 // Makes a code from any words that can be told apart. They needn't cover every symbol, or every
 // run of bits.
 pub fn Code.of(words: [Word]) -> Code fails BadCode {
+  claim if succeeds { is_permutation(result.words, words) }
+
   var is_used = [false; 256]
   for word in words {
     if is_used[word.symbol] { fail :repeated(word.symbol) }

@@ -71,6 +71,11 @@ pub fn unpack(bytes: [u8], threads: Threads) -> List<u8> fails Damaged {
 type Contents { code: Code, stream: Stream, symbol_count: Size }
 
 fn parse(bytes: [u8]) -> Contents fails Damaged {
+  claim never panics
+
+  // A small input can't fill the caller's memory.
+  claim if succeeds { result.symbol_count <= 8 * bytes.size }
+
   if not bytes.starts_with(magic) { fail :not_packed }
   if bytes.size < fixed_size { fail :wrong_size }
   var words = List<Word>(), at: Size = fixed_size

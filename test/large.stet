@@ -1,0 +1,80 @@
+// Decodes large streams on real threads, which the other tests don't get.
+
+import anywhere { Code, Stream, Word }
+import random
+
+const thread_counts = [1, 2, 3, 4, 7, 64, 5000]
+const megabyte = 1 << 20
+
+fn made_of(megabytes: Size, next: pure fn(u64) -> u8) -> List<u8> {
+  var data = List.filled(megabytes * megabyte, u8(0))
+  data.parallel_chunks(megabyte, (start, edit chunk) => {
+    var rng = random.new(start)
+    for edit byte in chunk { byte = next(rng.next()) }
+  })
+
+  data
+}
+
+// Checks each number of threads, and returns the report for four.
+fn check(name: Str, code: Code, data: [u8]) -> anywhere.Report {
+  encoded = anywhere.encode(code, data)
+  var output = List.filled(data.size, u8(0))
+  for threads in thread_counts {
+    if anywhere.decode(code, encoded.stream(), threads) != data {
+      panic("{name} differs on {threads} threads")
+    }
+  }
+
+  start = Clock.monotonic()
+  report = anywhere.decode_into(code, encoded.stream(), edit output, 4)
+  Console.print("{name}: {Clock.monotonic() - start}, {report}")
+  if output != data { panic("{name} differs in a given output") }
+  report
+}
+
+fn check_skewed_data_with_long_words() {
+  data = made_of(32, n => u8(4 * n.leading_zeros() + Int(n & 3)))
+  if check("skewed", anywhere.build(data).code, data).read_again > 0 {
+    panic("guesses at skewed data should be kept")
+  }
+}
+
+fn check_a_code_that_never_falls_into_step() {
+  // The unused word of four bits keeps guesses from being lined up with the others.
+  threes = List.filled_by(7, i => Word { symbol: u8(i), bits: u64(i), length: 3 })
+  code = Code.of(threes + [Word { symbol: 7, bits: 0b1110, length: 4 }])
+  report = check("never in step", code, made_of(31, n => u8(n & 1)))
+  if report.read_again < report.joined { panic("most of these guesses should be thrown away") }
+}
+
+fn check_damage_is_found_at_the_same_bit() {
+  code =
+    Code.of([Word { symbol: 0, bits: 0b0, length: 1 }, Word { symbol: 1, bits: 0b10, length: 2 }])
+  var bytes = List.filled(8 * megabyte, u8(0b0100_1010))
+  bytes[5 * megabyte] = 0b0001_1000
+  bytes[5 * megabyte + 200_000] = 0xFF
+  for threads in thread_counts {
+    _ = anywhere.decode(code, Stream { bytes, bit_count: 8 * bytes.size }, threads) catch e {
+      if e.at == 8 * 5 * megabyte + 3 { continue }
+      panic("{threads} threads found the damage at bit {e.at}")
+    }
+
+    panic("{threads} threads missed the damage")
+  }
+}
+
+// Nearly all of its words have eight bits, so this is also a code that's slow to fall into step.
+fn check_more_bits_than_a_u32_can_count() {
+  data = made_of(520, n => max(u8.wrap(n), 2))
+  packed = anywhere.pack(anywhere.build(data, tries: 16).code, data)
+  if 8 * packed.size <= 1 << 32 { panic("the stream should be larger") }
+  if anywhere.unpack(packed, 4) != data { panic("the largest stream differs") }
+}
+
+fn main() {
+  check_skewed_data_with_long_words()
+  check_a_code_that_never_falls_into_step()
+  check_damage_is_found_at_the_same_bit()
+  check_more_bits_than_a_u32_can_count()
+}
