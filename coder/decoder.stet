@@ -8,6 +8,8 @@
 //   3. Carry the true boundary from piece to piece. A seam that starts from it confirms the rest of
 //      its guess. A piece that has no seam is read again from the true boundary.
 //   4. Copy what was confirmed to the output.
+//
+// Each parallel loop has one item for each thread, which is what keeps to the caller's limit.
 
 import parallel
 import ./code { Code }
@@ -126,12 +128,17 @@ fn Decoder.next_round(edit self) -> List<Confirmed>? fails NoWord {
     })
     .flatten()
 
-  // The last pieces may be past the end of the stream.
-  count = pieces.count(piece => piece.start < piece.limit)
-  seams = parallel.filled_by(count, i => {
-    @find_seam(if i == 0 { @boundary } else { guesses[i - 1].end }, pieces[i], guesses[i])
-  })
+  var seams = parallel
+    .filled_by(@plan.threads, thread => {
+      List.filled_by(lane_count, lane => {
+        i = thread * lane_count + lane
+        @find_seam(if i == 0 { @boundary } else { guesses[i - 1].end }, pieces[i], guesses[i])
+      })
+    })
+    .flatten()
 
+  // The last pieces may be past the end of the stream.
+  seams.truncate(pieces.count(piece => piece.start < piece.limit))
   var parts = List<Confirmed>()
   for i, hoped in take seams {
     // If the piece before was read again, it may not have ended where its guess did.
@@ -184,11 +191,16 @@ fn Decoder.read_again(edit self, index: Size, piece: Piece) -> Confirmed fails N
 
 // Fills `output` with the latest round's symbols.
 fn Decoder.copy_out(self, parts: [Confirmed], edit output: [u8]) {
+  shares = parts.chunks(lane_count).list()
   var bounds: List<Int> = [0]
-  for i, part in parts { bounds.push(bounds[i] + part.size()) }
-  parallel.parts(edit output, bounds, (i, edit place) => {
-    part = parts[i]
-    place[..part.bridge.size].copy_from(part.bridge)
-    place[part.bridge.size..].copy_from(@scratch.chunk(i, @room)[part.first..part.end])
+  for thread, share in shares { bounds.push(bounds[thread] + share.sum(part => part.size())) }
+  parallel.parts(edit output, bounds, (thread, edit place) => {
+    var to: Size = 0
+    for lane, part in shares[thread] {
+      kept = @scratch.chunk(thread * lane_count + lane, @room)[part.first..part.end]
+      place[to..to + part.bridge.size].copy_from(part.bridge)
+      place[to + part.bridge.size..to + part.size()].copy_from(kept)
+      to += part.size()
+    }
   })
 }
