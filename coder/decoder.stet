@@ -105,6 +105,8 @@ type Decoder {
   // Each piece of a round has `room` bytes of this.
   scratch: List<u8>,
   room: Size,
+  // How many symbols a guess had in the last round, on average.
+  typical_count: Size = 0,
   next_piece_start: Size = 0,
   // How far the true reading has got.
   boundary: Size = 0,
@@ -121,21 +123,8 @@ fn Decoder.new(code: Code, stream: Stream, plan: Plan) -> Decoder {
 fn Decoder.next_round(edit self) -> List<Confirmed>? fails NoWord {
   if @boundary == @reader.stream.bit_count { return none }
   pieces = @next_pieces()
-  shares = List.filled_by(@plan.threads + 1, thread => thread * lane_count * @room)
-  guesses = parallel
-    .map_parts(edit @scratch, shares, (thread, edit share) => {
-      guess_at(@reader, pieces.chunk(thread, lane_count), edit share)
-    })
-    .flatten()
-
-  var seams = parallel
-    .filled_by(@plan.threads, thread => {
-      List.filled_by(lane_count, lane => {
-        i = thread * lane_count + lane
-        @find_seam(if i == 0 { @boundary } else { guesses[i - 1].end }, pieces[i], guesses[i])
-      })
-    })
-    .flatten()
+  guesses = @guess_at_all(pieces)
+  var seams = @find_all_seams(pieces, guesses)
 
   // The last pieces may be past the end of the stream.
   seams.truncate(pieces.count(piece => piece.start < piece.limit))
@@ -162,6 +151,33 @@ fn Decoder.next_pieces(edit self) -> List<Piece> {
     @next_piece_start = min(start + @plan.piece_bits, @reader.stream.bit_count)
     Piece { start, limit: @next_piece_start }
   })
+}
+
+fn Decoder.guess_at_all(edit self, pieces: [Piece]) -> List<Guess> {
+  bounds = List.filled_by(@plan.threads + 1, thread => thread * lane_count * @room)
+  by_thread = parallel.map_parts(edit @scratch, bounds, (thread, edit share) => {
+    // The zeros are never read. This space may still be in the cache of the core that copied it
+    // out, and one fill takes it back far sooner than the lookups' small stores would. Without
+    // this, decoding on four cores took twice as long.
+    for lane in 0..lane_count { share.chunk(lane, @room)[..@typical_count].fill(0) }
+    guess_at(@reader, pieces.chunk(thread, lane_count), edit share)
+  })
+
+  guesses = by_thread.flatten()
+  @typical_count = guesses.sum(guess => guess.count) / guesses.size
+  guesses
+}
+
+// Looks for each piece's seam in the hope that the guess before it ends at a true boundary.
+fn Decoder.find_all_seams(self, pieces: [Piece], guesses: [Guess]) -> List<Seam?> {
+  by_thread = parallel.filled_by(@plan.threads, thread => {
+    List.filled_by(lane_count, lane => {
+      i = thread * lane_count + lane
+      @find_seam(if i == 0 { @boundary } else { guesses[i - 1].end }, pieces[i], guesses[i])
+    })
+  })
+
+  by_thread.flatten()
 }
 
 fn Decoder.find_seam(self, from: Size, piece: Piece, guess: Guess) -> Seam? {
