@@ -11,3 +11,12 @@
 4. A code that never falls into step still decodes correctly.
 5. Choosing a code for recovery never makes my coded data longer, and the code I get is the quickest to recover of those that were tried.
 6. No stream, however damaged, crashes my program.
+
+## Other rules
+- A word has at most 56 bits. A Huffman code only needs more for about a terabyte of very skewed data, and then `build` gives the most compact code that keeps to 56.
+- Data with only one distinct byte gets a word of one bit, and empty data gets a code with no words.
+- A guess starts at any multiple of the greatest common divisor of the words' lengths, since no boundary can be anywhere else. So a code whose words all have one length is always in step, and `build` doesn't search further.
+- A guess that isn't in step within 32,768 bits is given up, and one thread reads its piece again.
+- `threads` is an upper limit. A stream gets at most one for each 2 KB, and no more run at once than the program has cores. Each needs up to 4 MB of scratch space. Building and encoding use every core.
+- If a stream is damaged and the output is also too short, `decode_into` reports the damage.
+- Recovery is measured by up to 2,048 guesses at up to 64 KB of excerpts from the data. Of codes that tie, the one that was tried first is kept.
