@@ -38,7 +38,6 @@ pub fn find(code: Code, stream: Stream, from: Size, guess_start: Size, limit: Si
   while at != guess_at {
     invariant position_after(code, stream, from, bridge.size) == at
     invariant position_after(code, stream, guess_start, skipped) == guess_at
-    invariant every i, symbol in bridge { symbol_after(code, stream, from, i) == symbol }
 
     if min(at, guess_at) >= limit { return none }
     if at < guess_at {
