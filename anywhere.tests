@@ -46,3 +46,12 @@ test "choosing for recovery doesn't change the size of packed data" {
   expect pack(chosen.code, data).size == pack(canonical.code, data).size
   expect unpack(pack(chosen.code, data), 4) == data.bytes
 }
+
+test "failures say what went wrong" {
+  expect "{BadCode.repeated(7)}" == "symbol 7 has two words"
+  expect "{BadCode.ambiguous(1, 2)}" == "one of the words for symbols 1 and 2 begins with the other"
+  expect "{MissingWord { symbol: 9 }}" == "the code has no word for symbol 9"
+  expect "{NoRoom { needed: 12 }}" == "the output needs room for 12 symbols"
+  expect "{Damaged.no_word(43)}" == "no whole word starts at bit 43"
+  expect "{Damaged.not_packed}" == "this isn't packed data"
+}
