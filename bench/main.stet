@@ -1,0 +1,74 @@
+// Times a program that saves and loads huge streams. Each kind of data has its code built and is
+// packed once, and is then loaded ten times on every core and once on one thread. Half of the loads
+// unpack into new memory, and half decode the bare stream into memory that's already there.
+
+import anywhere
+import cores
+import io
+import ./samples
+
+const usage = "usage: bench MEGABYTES KIND..."
+
+// A kind is one of these names, or a file, such as one of machine code.
+fn data_of(kind: Setting, megabytes: Size) -> List<u8> {
+  match "{kind}" {
+    "logs" => samples.log_lines(megabytes)
+    "sensor" => samples.sensor_differences(megabytes)
+    "sparse" => samples.sparse(megabytes)
+    "base64" => samples.base64(megabytes, line_break: "\n")
+    "base64-unbroken" => samples.base64(megabytes, line_break: "")
+    "noise" => samples.noise(megabytes)
+    else => samples.repeated(io.read("{kind}"), megabytes)
+  }
+}
+
+// Adds up the seconds that each step took.
+type Stopwatch { seconds: Map<Text, F64> = Map() }
+
+fn Stopwatch.time<T: Owned, E>(edit self, step: Str, work: fn() -> T fails E) -> T fails E {
+  start = Clock.monotonic()
+  outcome = work()
+  @seconds.get_or_insert(step, 0.0) += (Clock.monotonic() - start).float_seconds()
+  outcome
+}
+
+fn run_load(data: [u8]) -> Stopwatch {
+  var watch = Stopwatch {}
+  code = watch.time("build", () => anywhere.build(data)).code
+  packed = watch.time("pack", () => anywhere.pack(code, data))
+  for threads in [cores.count()].repeat(5) + [1] {
+    step = if threads == 1 { "unpack on 1" } else { "5 unpacks" }
+    if watch.time(step, () => anywhere.unpack(packed, threads)) != data { panic("it unpacks") }
+  }
+
+  encoded = watch.time("encode", () => anywhere.encode(code, data))
+  var output = List.filled(data.size, u8(1))
+  for threads in [cores.count()].repeat(5) + [1] {
+    step = if threads == 1 { "decode on 1" } else { "5 decodes" }
+    _ = watch.time(step, () => anywhere.decode_into(code, encoded.stream(), edit output, threads))
+    if output != data { panic("it decodes") }
+    output.fill(1)
+  }
+
+  watch
+}
+
+fn main() -> u8 {
+  args = Env.args()
+  megabytes = Size.of(args.first()?.to_int() else -1) else return io.report(2, usage)
+  var total = 0.0
+  for kind in args[1..] {
+    var line = "{kind}:".pad_end(17)
+    for step, seconds in run_load(data_of(kind, megabytes)).seconds {
+      line.add("{step} {seconds.to_fixed(3)}, ")
+
+      // The one load on one thread is timed in both ways, so each counts for half.
+      total += if step.ends_with("on 1") { seconds / 2.0 } else { seconds }
+    }
+
+    Console.print(line.trim_suffix(", "))
+  }
+
+  Console.print("{total.to_fixed(2)} s in all")
+  0
+}

@@ -1,0 +1,72 @@
+// Made-up data of the kinds that the package is timed on.
+
+import codec
+import random
+
+const megabyte = 1 << 20
+
+const levels = ["INFO", "INFO", "INFO", "INFO", "DEBUG", "WARN", "ERROR"]
+const methods = ["GET", "GET", "GET", "POST", "PUT", "DELETE"]
+const paths = ["/api/v1/users", "/api/v1/orders", "/static/img", "/search?q=item", "/healthz"]
+const statuses = [200, 200, 200, 200, 201, 304, 404, 500]
+const agents = ["Mozilla/5.0 (X11; Linux x86_64)", "curl/8.5.0", "okhttp/4.12", "Go-http-client/2"]
+
+// Fills each megabyte with whatever `add` appends, however many calls that takes.
+fn made_of(megabytes: Size, add: pure fn(edit List<u8>, edit random.Rng)) -> List<u8> {
+  var data = List.filled(megabytes * megabyte, u8(0))
+  data.parallel_chunks(megabyte, (start, edit chunk) => {
+    var rng = random.new(start), bytes = List<u8>()
+    while bytes.size < chunk.size { add(edit bytes, edit rng) }
+    chunk.copy_from(bytes[..chunk.size])
+  })
+
+  data
+}
+
+fn any_of<T: Copy>(items: [T], edit rng: random.Rng) -> T { items[rng.below(items.size)] }
+
+pub fn log_lines(megabytes: Size) -> List<u8> {
+  made_of(megabytes, (edit bytes, edit rng) => {
+    clock = "{rng.below(24).zero_pad(2)}:{rng.below(60).zero_pad(2)}:{rng.below(60).zero_pad(2)}"
+    bytes.extend("2027-01-09T{clock}.{rng.below(1000).zero_pad(3)}Z {any_of(levels, edit rng)} ")
+    bytes.extend("10.{rng.below(4)}.{rng.below(256)}.{rng.below(256)} {any_of(methods, edit rng)} ")
+    bytes.extend("{any_of(paths, edit rng)}/{rng.below(100_000)} {any_of(statuses, edit rng)} ")
+    bytes.extend("{rng.below(1 << rng.below(12))}ms request={rng.next().hex(16)} ")
+    bytes.extend("\"{any_of(agents, edit rng)}\"\n")
+  })
+}
+
+// Most are within a few steps of zero, and one in a thousand is a jump.
+pub fn sensor_differences(megabytes: Size) -> List<u8> {
+  made_of(megabytes, (edit bytes, edit rng) => {
+    noise = rng.next()
+    step = (noise & 0xFFFF_FFFF_FFFF).count_ones() - 24
+    bytes.push(if noise >> 54 == 0 { u8.wrap(noise) } else { u8.wrap(step) })
+  })
+}
+
+pub fn sparse(megabytes: Size) -> List<u8> {
+  made_of(megabytes, (edit bytes, edit rng) => {
+    bytes.push(if rng.below(20) == 0 { u8(rng.between(1, 255)) } else { 0 })
+  })
+}
+
+// Without line breaks, every word of the code has six bits.
+pub fn base64(megabytes: Size, line_break: Str) -> List<u8> {
+  made_of(megabytes, (edit bytes, edit rng) => {
+    bytes.extend(codec.base64(List.filled_by(57, _ => u8.wrap(rng.next()))))
+    bytes.extend(line_break)
+  })
+}
+
+pub fn noise(megabytes: Size) -> List<u8> {
+  made_of(megabytes, (edit bytes, edit rng) => bytes.put_le64(rng.next()))
+}
+
+pub fn repeated(part: [u8], megabytes: Size) -> List<u8> {
+  require not part.is_empty()
+
+  var data = List.filled(megabytes * megabyte, u8(0))
+  data.parallel_chunks(part.size, (_, edit chunk) => chunk.copy_from(part[..chunk.size]))
+  data
+}
