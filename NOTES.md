@@ -17,6 +17,6 @@
 - Data with only one distinct byte gets a word of one bit, and empty data gets a code with no words.
 - A guess starts at any multiple of the greatest common divisor of the words' lengths, since no boundary can be anywhere else. So a code whose words all have one length is always in step, and `build` doesn't search further.
 - A guess that isn't in step within 32,768 bits is given up, and one thread reads its piece again.
-- `threads` is an upper limit. A stream gets at most one for each 2 KB, and no more run at once than the program has cores. Each needs up to 4 MB of scratch space. Building and encoding use every core.
+- `threads` is an upper limit. A stream gets at most one for each 16 KB, and no more run at once than the program has cores. Each needs up to 8 MB of scratch space. Building and encoding use every core.
 - If a stream is damaged and the output is also too short, `decode_into` reports the damage.
 - Recovery is measured by up to 2,048 guesses at up to 64 KB of excerpts from the data. Of codes that tie, the one that was tried first is kept.

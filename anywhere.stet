@@ -43,7 +43,7 @@ pub fn encode(code: Code, data: [u8]) -> Encoded fails MissingWord { encoder.enc
 // Decodes a whole stream on up to `threads` threads. The result, or the failure, is what one thread
 // would get by reading from the first bit.
 pub fn decode(code: Code, stream: Stream, threads: Threads) -> List<u8> fails NoWord {
-  decoder.decode(code, stream, decoder.plan(code, stream.bit_count, threads))
+  decoder.decode(code, stream, decoder.plan(code, stream, threads))
 }
 
 // Like `decode`, but writes to the front of `output`, which is quicker. The report says how many
@@ -51,7 +51,7 @@ pub fn decode(code: Code, stream: Stream, threads: Threads) -> List<u8> fails No
 // some of the stream's first symbols, but never a guess.
 pub fn decode_into(code: Code, stream: Stream, edit output: [u8], threads: Threads) -> Report
     fails NoWord | NoRoom {
-  decoder.decode_into(code, stream, edit output, decoder.plan(code, stream.bit_count, threads))
+  decoder.decode_into(code, stream, edit output, decoder.plan(code, stream, threads))
 }
 
 // Measures how quickly guesses at a sample of this data would fall into step, under any code.

@@ -7,7 +7,7 @@ test "decoding undoes encoding" (data: List<u8>, threads: Threads) {
 
 test "a stream that's long enough to share out is the same on any number of threads" {
   var rng = random.new(1)
-  data = List.filled_by(60_000, _ => u8(rng.below(1 << rng.below(9))))
+  data = List.filled_by(100_000, _ => u8(rng.below(1 << rng.below(9))))
   choice = build(data, tries: 9)
   expect measure_recovery(choice.code, data) == choice.recovery
   encoded = encode(choice.code, data)
@@ -15,7 +15,7 @@ test "a stream that's long enough to share out is the same on any number of thre
     var output = List.filled(data.size, u8(0))
     report = decode_into(choice.code, encoded.stream(), edit output, threads)
     expect output == data
-    expect report.joined == 4 * threads and report.read_again == 0
+    expect report.joined == 32 * min(threads, 4) and report.read_again == 0
   }
 
   expect decode(choice.code, encoded.stream(), Int.max_value()) == data

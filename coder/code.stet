@@ -2,12 +2,12 @@
 
 import ./stream { Stream }
 
-// A 64-bit load holds 57 bits from any position, and the decoder keeps one of them as a marker.
+// A 64-bit load holds 57 bits from any position, and the encoder adds a word to the seven bits
+// that may be left over from the last.
 pub const max_length = 56
 
-// How many bits a table is indexed by. Five lookups fit in one load, and the tables fit in the
-// first-level cache.
-pub const table_bits = 11
+// A word of up to this many bits is found with one lookup, and a longer one by a search.
+const table_bits = 11
 
 pub type Length = Int where 1 <= it <= max_length
 
@@ -89,6 +89,11 @@ internal fn Code.stride(self) -> Size {
   var divisor = 0
   for word in @words { divisor = divisor.gcd(word.length) }
   if @words.is_empty() { 1 } else { divisor }
+}
+
+// A code with no words gives 1.
+internal fn Code.shortest_length(self) -> Length {
+  @words.min_by(word => word.length)?.length else 1
 }
 
 // Returns the most symbols that can start within a run of this many bits.

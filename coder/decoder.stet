@@ -1,25 +1,28 @@
 // Decodes one stream on many threads.
 //
-// The stream is taken a round at a time, so that the symbols that are waiting to be confirmed stay
-// in the processor's cache. A round has four steps, and only the third is left to one thread:
+// The stream is taken a round at a time, so that few symbols are waiting to be confirmed. A round
+// has three steps:
 //
-//   1. Guess at each piece, in scratch space.
-//   2. Look for a seam between each guess and the end of the one before.
-//   3. Carry the true boundary from piece to piece. A seam that starts from it confirms the rest of
-//      its guess. A piece that has no seam is read again from the true boundary.
-//   4. Copy what was confirmed to the output.
+//   1. Each thread guesses at its pieces, in scratch space, and looks for a seam between each guess
+//      and the end of the one before.
+//   2. One thread carries the true boundary from piece to piece. A seam that starts from it confirms
+//      the rest of its guess. A piece that has no seam is read again from the true boundary.
+//   3. What was confirmed is copied to the output, by all threads, during the next round's first
+//      step.
 //
-// Each parallel loop has one item for each thread, which is what keeps to the caller's limit.
+// The parallel loop has one item for each thread, which is what keeps to the caller's limit.
 
 import parallel
 import ./code { Code }
+import ./delivery { Delivery }
 import ./guess { Guess, Piece, guess_at, room_for }
-import ./reader { Lane, Reader, lane_count }
+import ./lanes { lane_count, typical_run_bits }
+import ./reader { Lane, Reader, Style, style_for }
 import ./seam { Seam }
 import ./stream { Stream }
 
-// Larger pieces make threads wait for each other less often, but a round has to fit in the cache.
-const max_piece_bits = 1 << 20
+// Larger pieces make threads wait for each other less often, but take more scratch space.
+const max_piece_symbols = 1 << 17
 
 // A smaller piece wouldn't be worth a seam.
 const min_piece_bits = 1 << 12
@@ -57,23 +60,35 @@ pub data Report {
 }
 
 // How the work is divided, which never changes the result.
-pub data Plan { threads: Threads, piece_bits: Size where it > 0, seam_bits: Size = max_seam_bits }
+pub data Plan {
+  threads: Threads,
+  piece_bits: Size where it > 0,
+  seam_bits: Size = max_seam_bits,
+  style: Style = :pairs,
+}
 
 // Divides a stream evenly into as few rounds as it can.
-pub fn plan(code: Code, bit_count: Size, threads: Threads) -> Plan {
+pub fn plan(code: Code, stream: Stream, threads: Threads) -> Plan {
+  (useful_threads, piece_bits) = divide(code, stream.bit_count, threads)
+  Plan { threads: useful_threads, piece_bits, style: style_for(code, stream) }
+}
+
+// Returns how many threads are worth using, and the size of a piece.
+fn divide(code: Code, bit_count: Size, threads: Threads) -> (Threads, Size) {
   useful_threads = min(threads, max(1, bit_count / (lane_count * min_piece_bits)))
   pieces_per_round = useful_threads * lane_count
+  max_piece_bits = max_piece_symbols * code.shortest_length()
   rounds = max(1, bit_count.ceil_div(pieces_per_round).ceil_div(max_piece_bits))
-  piece_bits = max(1, bit_count.ceil_div(rounds * pieces_per_round))
-  Plan { threads: useful_threads, piece_bits: piece_bits.round_up(code.stride()) }
+  piece_bits = max(min_piece_bits, bit_count.ceil_div(rounds * pieces_per_round))
+  (useful_threads, piece_bits.round_up(code.stride()))
 }
 
 pub fn decode(code: Code, stream: Stream, plan: Plan) -> List<u8> fails NoWord {
   var decoder = Decoder.new(code, stream, plan), output = List<u8>()
-  while decoder.next_round() is some(parts) {
+  while not decoder.is_done() {
     start = output.size
     output.grow_to(decoder.report.symbol_count, 0)
-    decoder.copy_out(parts, edit output[start..])
+    decoder.next_round(edit output[start..])
   }
 
   output
@@ -84,13 +99,16 @@ pub fn decode_into(code: Code, stream: Stream, edit output: [u8], plan: Plan) ->
   var decoder = Decoder.new(code, stream, plan), start: Size = 0
 
   // It reads on when the output is full, or which failure came first would depend on the plan.
-  while decoder.next_round() is some(parts) {
-    end = decoder.report.symbol_count
-    if end <= output.size { decoder.copy_out(parts, edit output[start..end]) }
+  while not decoder.is_done() {
+    end = min(decoder.report.symbol_count, output.size)
+    decoder.next_round(edit output[start..end])
     start = end
   }
 
-  if start > output.size { fail NoRoom { needed: start } }
+  if decoder.report.symbol_count > output.size {
+    fail NoRoom { needed: decoder.report.symbol_count }
+  }
+
   decoder.report
 }
 
@@ -102,11 +120,12 @@ fn Confirmed.size(self) -> Size { @bridge.size + @end - @first }
 type Decoder {
   reader: Reader,
   plan: Plan,
-  // Each piece of a round has `room` bytes of this.
-  scratch: List<u8>,
+  // Each thread has its own, in which each of its pieces has `room` bytes.
+  scratch: List<List<u8>>,
   room: Size,
-  // How many symbols a guess had in the last round, on average.
-  typical_count: Size = 0,
+  // What the last round confirmed, and the scratch space that it used.
+  confirmed: List<Confirmed> = [],
+  last_scratch: List<List<u8>>,
   next_piece_start: Size = 0,
   // How far the true reading has got.
   boundary: Size = 0,
@@ -115,74 +134,105 @@ type Decoder {
 
 fn Decoder.new(code: Code, stream: Stream, plan: Plan) -> Decoder {
   room = room_for(code, plan.piece_bits)
-  scratch = List.filled(plan.threads * lane_count * room, u8(0))
-  Decoder { reader: Reader.new(code, stream), plan, scratch, room }
+  scratch = List.filled(plan.threads, List<u8>())
+  Decoder {
+    reader: Reader.new(code, stream, plan.style),
+    plan,
+    scratch,
+    last_scratch: scratch,
+    room,
+  }
 }
 
-// Decodes a round, and returns where each piece's symbols are, or none if the stream has ended.
-fn Decoder.next_round(edit self) -> List<Confirmed>? fails NoWord {
-  if @boundary == @reader.stream.bit_count { return none }
-  pieces = @next_pieces()
-  guesses = @guess_at_all(pieces)
-  var seams = @find_all_seams(pieces, guesses)
+fn Decoder.is_done(self) -> Bool {
+  @boundary == @reader.stream.bit_count and @confirmed.is_empty()
+}
 
-  // The last pieces may be past the end of the stream.
-  seams.truncate(pieces.count(piece => piece.start < piece.limit))
-  var parts = List<Confirmed>()
-  for i, hoped in take seams {
+// Decodes a round, while it fills `output` with the symbols of the one before.
+fn Decoder.next_round(edit self, edit output: [u8]) fails NoWord {
+  pieces = @next_pieces()
+  attempts = @attempt_all(pieces, edit output)
+  @confirmed.clear()
+  for i, attempt in take attempts {
+    Attempt { guess, after, seam: hoped } = take attempt
+
     // If the piece before was read again, it may not have ended where its guess did.
-    is_from_boundary = i == 0 or guesses[i - 1].end == @boundary
-    found = if is_from_boundary { hoped } else { @find_seam(@boundary, pieces[i], guesses[i]) }
+    found = if after == @boundary {
+      hoped
+    } else {
+      find_seam(@reader, @plan, @boundary, pieces[i], guess)
+    }
+
     part = match take found {
-      some(seam) => @join(seam, pieces[i], guesses[i])
+      some(meeting) => @join(meeting, pieces[i], guess)
       none => @read_again(i, pieces[i])
     }
 
     @report.symbol_count += part.size()
-    parts.push(part)
+    @confirmed.push(part)
   }
 
-  parts
+  swap(edit @scratch, edit @last_scratch)
 }
 
 fn Decoder.next_pieces(edit self) -> List<Piece> {
-  List.filled_by(@plan.threads * lane_count, _ => {
+  var pieces = List<Piece>()
+  while pieces.size < @plan.threads * lane_count and @next_piece_start < @reader.stream.bit_count {
     start = @next_piece_start
     @next_piece_start = min(start + @plan.piece_bits, @reader.stream.bit_count)
-    Piece { start, limit: @next_piece_start }
-  })
+    pieces.push(Piece { start, limit: @next_piece_start })
+  }
+
+  pieces
 }
 
-fn Decoder.guess_at_all(edit self, pieces: [Piece]) -> List<Guess> {
-  bounds = List.filled_by(@plan.threads + 1, thread => thread * lane_count * @room)
-  by_thread = parallel.map_parts(edit @scratch, bounds, (thread, edit share) => {
-    // The zeros are never read. This space may still be in the cache of the core that copied it
-    // out, and one fill takes it back far sooner than the lookups' small stores would. Without
-    // this, decoding on four cores took twice as long.
-    for lane in 0..lane_count { share.chunk(lane, @room)[..@typical_count].fill(0) }
-    guess_at(@reader, pieces.chunk(thread, lane_count), edit share)
+// A guess, and its seam with the reading from bit `after`, which is where the guess before it
+// ended. A thread's first guess has none before it.
+type Attempt { guess: Guess, after: Size?, seam: Seam? }
+
+fn Decoder.attempt_all(edit self, pieces: [Piece], edit output: [u8]) -> List<Attempt> {
+  var sources = List<[u8]>()
+  for i, part in @confirmed {
+    sources.push(part.bridge[..])
+    sources.push(@last_scratch[i / lane_count].chunk(i % lane_count, @room)[part.first..part.end])
+  }
+
+  // Each thread copies an equal share, at a pace that should end along with its guessing.
+  threads = @plan.threads
+  share = output.size / threads
+  pace = share.ceil_div(@plan.piece_bits.ceil_div(typical_run_bits))
+  var by_thread = List.filled(threads, List<Attempt>())
+  edit scratch = @scratch[..]
+  parallel.each_index(threads, thread => {
+    own = pieces[min(thread * lane_count, pieces.size)..].first_items(lane_count)
+    edit place = output.chunk(thread, share)
+    var delivery = Delivery.new(sources, thread * share)
+    guesses =
+      guess_at(@reader, own, @room, edit scratch[thread], () => delivery.advance(edit place, pace))
+    delivery.advance(edit place, share)
+    by_thread[thread] = with_seams(@reader, @plan, own, guesses)
   })
 
-  guesses = by_thread.flatten()
-  @typical_count = guesses.sum(guess => guess.count) / guesses.size
-  guesses
-}
-
-// Looks for each piece's seam in the hope that the guess before it ends at a true boundary.
-fn Decoder.find_all_seams(self, pieces: [Piece], guesses: [Guess]) -> List<Seam?> {
-  by_thread = parallel.filled_by(@plan.threads, thread => {
-    List.filled_by(lane_count, lane => {
-      i = thread * lane_count + lane
-      @find_seam(if i == 0 { @boundary } else { guesses[i - 1].end }, pieces[i], guesses[i])
-    })
-  })
-
+  var odd_bytes = Delivery.new(sources, threads * share)
+  odd_bytes.advance(edit output[threads * share..], threads)
   by_thread.flatten()
 }
 
-fn Decoder.find_seam(self, from: Size, piece: Piece, guess: Guess) -> Seam? {
-  limit = min(piece.start + @plan.seam_bits, piece.limit)
-  seam.find(@reader.code, @reader.stream, from, guess.start, limit)
+fn with_seams(reader: Reader, plan: Plan, pieces: [Piece], guesses: [Guess]) -> List<Attempt> {
+  List.filled_by(guesses.size, k => {
+    guess = guesses[k]
+    before = guesses.get(k - 1) else return Attempt { guess, after: none, seam: none }
+    Attempt {
+      guess,
+      after: before.end,
+      seam: find_seam(reader, plan, before.end, pieces[k], guess),
+    }
+  })
+}
+
+fn find_seam(reader: Reader, plan: Plan, from: Size, piece: Piece, guess: Guess) -> Seam? {
+  limit = min(piece.start + plan.seam_bits, piece.limit)
+  seam.find(reader.code, reader.stream, from, guess.start, limit)
 }
 
 // Keeps a guess from its seam on. This is the only way that a guessed symbol reaches the output.
@@ -199,24 +249,9 @@ fn Decoder.join(edit self, take seam: Seam, piece: Piece, guess: Guess) -> Confi
 // fail.
 fn Decoder.read_again(edit self, index: Size, piece: Piece) -> Confirmed fails NoWord {
   var lane = Lane { at: @boundary, limit: piece.limit, to: 0 }
-  if not @reader.read(edit lane, edit @scratch.chunk(index, @room)) { fail NoWord { at: lane.at } }
+  edit room = @scratch[index / lane_count].chunk(index % lane_count, @room)
+  if not @reader.read(edit lane, edit room) { fail NoWord { at: lane.at } }
   @boundary = lane.at
   @report.read_again += 1
   Confirmed { bridge: [], first: 0, end: lane.to }
-}
-
-// Fills `output` with the latest round's symbols.
-fn Decoder.copy_out(self, parts: [Confirmed], edit output: [u8]) {
-  shares = parts.chunks(lane_count).list()
-  var bounds: List<Int> = [0]
-  for thread, share in shares { bounds.push(bounds[thread] + share.sum(part => part.size())) }
-  parallel.parts(edit output, bounds, (thread, edit place) => {
-    var to: Size = 0
-    for lane, part in shares[thread] {
-      kept = @scratch.chunk(thread * lane_count + lane, @room)[part.first..part.end]
-      place[to..to + part.bridge.size].copy_from(part.bridge)
-      place[to + part.bridge.size..to + part.size()].copy_from(kept)
-      to += part.size()
-    }
-  })
 }

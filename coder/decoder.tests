@@ -39,6 +39,7 @@ fn any_plans(edit rng: random.Rng) -> List<Plan> {
     threads: rng.between(1, 5),
     piece_bits: rng.between(1, most),
     seam_bits: [0, 10, max_seam_bits, max_seam_bits][rng.below(4)],
+    style: Style.all[rng.below(Style.all.size)],
   })
 }
 
@@ -106,8 +107,9 @@ test "a code that stays out of step in a long run still decodes" {
 }
 
 test "a plan only starts guesses where a boundary could be" (bit_count: Size, threads: Threads) {
-  chosen = plan(Code.of(plain.lettered(["000", "111000"])), bit_count, threads)
-  expect chosen.piece_bits % 3 == 0 and chosen.piece_bits < max_piece_bits + 3
-  expect chosen.threads == threads or chosen.threads >= bit_count / (lane_count * min_piece_bits)
-  expect chosen.threads <= threads
+  code = Code.of(plain.lettered(["000", "111000"]))
+  (used, piece_bits) = divide(code, bit_count, threads)
+  expect piece_bits % 3 == 0 and piece_bits < 3 * max_piece_symbols + 3
+  expect used == threads or used >= bit_count / (lane_count * min_piece_bits)
+  expect used <= threads
 }

@@ -1,7 +1,11 @@
 // Reads pieces of a stream as if each began with a word, before anyone knows whether it does.
 
 import ./code { Code }
-import ./reader { Lane, Reader, lane_count, spare_room }
+import ./lanes { LaneSet, Lanes, lane_count, line_size }
+import ./reader { Lane, Reader, spare_room }
+
+// If only this many lanes are left, it's quicker to finish them one at a time.
+const few_lanes = 4
 
 // The words that start from bit `start` up to `limit`.
 pub data Piece { start: Size, limit: Size } where start <= limit
@@ -10,35 +14,64 @@ pub data Piece { start: Size, limit: Size } where start <= limit
 // after its piece's limit.
 pub data Guess { start: Size, end: Size, count: Size }
 
-// Returns how much scratch space a piece of this many bits may need.
-pub fn room_for(code: Code, piece_bits: Size) -> Size { code.most_symbols(piece_bits) + spare_room }
+// Returns how much scratch space a piece of this many bits may need. It's an odd number of cache
+// lines, so that the pieces don't all compete for the same place in the cache.
+pub fn room_for(code: Code, piece_bits: Size) -> Size {
+  (code.most_symbols(piece_bits) + spare_room).round_up(2 * line_size) + line_size
+}
 
-// Guesses at each piece, and leaves its symbols at the front of its equal share of the scratch
-// space. This can't fail. A guess that gets stuck may only be out of step, so it's dropped, and
-// another starts one bit further on.
-pub fn guess_at(reader: Reader, pieces: [Piece], edit scratch: [u8]) -> List<Guess> {
-  require pieces.size == lane_count
+// Guesses at each piece, and leaves its symbols at the front of its room in the scratch space,
+// which is made larger if it has to be. This can't fail. A guess that gets stuck may only be out of
+// step, so it's dropped, and another starts one bit further on.
+pub simd fn guess_at(
+  reader: Reader,
+  pieces: [Piece],
+  room: Size,
+  edit scratch: List<u8>,
+  between_runs: fn(),
+) -> List<Guess> {
+  require pieces.size <= lane_count
 
-  room = scratch.size / lane_count
-  var starts = pieces.map(piece => piece.start)
-  var lanes = [Lane { at: 0, limit: 0, to: 0 }; lane_count]
+  needed = pieces.size * room + line_size
+  if scratch.size < needed { scratch = List.filled(needed, 0) }
+  var guesses = pieces.map(piece => Guess { start: piece.start, end: piece.start, count: 0 })
+  var lanes = Lanes.new()
   for k, piece in pieces {
-    lanes[k] = Lane { at: piece.start, limit: piece.limit, to: k * room }
+    lanes.set(k, Lane { at: piece.start, limit: piece.limit, to: k * room })
   }
 
-  while reader.read_together(edit lanes, edit scratch) is some(k) {
-    starts[k] = start_again(edit lanes[k], k * room)
-  }
+  while lanes.going().count_ones() > few_lanes {
+    var stalled = read_run(reader, edit lanes, edit scratch)
+    between_runs()
+    while stalled != 0 {
+      k = stalled.trailing_zeros()
+      stalled &= stalled - 1
+      var lane = lanes.get(k)
+      if not reader.read_long_words(edit lane, edit scratch) {
+        guesses[k].start = start_again(edit lane, k * room)
+      }
 
-  for k in 0..lane_count {
-    while not reader.read(edit lanes[k], edit scratch) {
-      starts[k] = start_again(edit lanes[k], k * room)
+      lanes.set(k, lane)
     }
   }
 
-  List.filled_by(lane_count, k => {
-    Guess { start: starts[k], end: lanes[k].at, count: lanes[k].to - k * room }
-  })
+  for k in 0..pieces.size {
+    var lane = lanes.get(k)
+    while not reader.read(edit lane, edit scratch) {
+      guesses[k].start = start_again(edit lane, k * room)
+    }
+
+    (guesses[k].end, guesses[k].count) = (lane.at, lane.to - k * room)
+  }
+
+  guesses
+}
+
+fn read_run(reader: Reader, edit lanes: Lanes, edit scratch: [u8]) -> LaneSet {
+  match reader.style {
+    :pairs => lanes.read_run<4>(reader.table, reader.stream.bytes, edit scratch)
+    :fours => lanes.read_run<2>(reader.table, reader.stream.bytes, edit scratch)
+  }
 }
 
 // Moves a lane that's stuck to the next bit, and returns that position.

@@ -1,26 +1,31 @@
 import random
+import ./code { max_length }
 import ./plain
+import ./reader { Style }
 import ./stream { Stream }
 
 test "each guess is a plain reading from its start to its piece's limit" (seed: u64) {
   var rng = random.new(seed)
   words = plain.any_words(edit rng)
   code = Code.of(words)
-  bits = plain.encode(words, plain.any_data(words, rng.below(600), edit rng))
+  bits = plain.encode(words, plain.any_data(words, rng.below(3000), edit rng))
   bytes = plain.to_bytes(bits)
-  size = bits.size / lane_count
-  pieces = List.filled_by(lane_count, k => Piece { start: k * size, limit: (k + 1) * size })
+  count = if rng.chance(0.5) { lane_count } else { rng.between(1, lane_count) }
+  size = bits.size / count
+  pieces = List.filled_by(count, k => Piece { start: k * size, limit: (k + 1) * size })
   room = room_for(code, size)
-  var scratch = List.filled(lane_count * room, u8(0))
-  reader = Reader.new(code, Stream { bytes, bit_count: bits.size })
-  for k, guess in guess_at(reader, pieces, edit scratch) {
-    reading = plain.read_from(words, bits, guess.start)
+  var scratch = List<u8>()
+  reader =
+    Reader.new(code, Stream { bytes, bit_count: bits.size }, Style.all[rng.below(Style.all.size)])
+  for k, guess in guess_at(reader, pieces, room, edit scratch, () => {}) {
+    reach = bits.first_bytes(pieces[k].limit + max_length)
+    reading = plain.read_from(words, reach, guess.start)
     expect reading.boundaries.find_where(at => at >= pieces[k].limit) == guess.count
     expect reading.boundaries[guess.count] == guess.end
     expect reading.symbols[..guess.count] == scratch.chunk(k, room)[..guess.count]
 
     // It only starts late if it has to.
-    stuck_at = plain.read_from(words, bits, pieces[k].start).stuck_at else bits.size
+    stuck_at = plain.read_from(words, reach, pieces[k].start).stuck_at else bits.size
     expect (guess.start == pieces[k].start) == (stuck_at >= pieces[k].limit)
   }
 }
@@ -28,9 +33,15 @@ test "each guess is a plain reading from its start to its piece's limit" (seed: 
 test "a guess that gets stuck starts again one bit further on" {
   code = Code.of(plain.lettered(["0", "10"]))
   bytes = plain.to_bytes("00110100")
-  var scratch = List.filled(lane_count * room_for(code, 8), u8(0))
-  reader = Reader.new(code, Stream { bytes, bit_count: 8 })
-  guesses = guess_at(reader, [Piece { start: 0, limit: 8 }; lane_count], edit scratch)
+  var scratch = List<u8>()
+  reader = Reader.new(code, Stream { bytes, bit_count: 8 }, :pairs)
+  guesses = guess_at(
+    reader,
+    [Piece { start: 0, limit: 8 }; lane_count],
+    room_for(code, 8),
+    edit scratch,
+    () => {},
+  )
   expect guesses[0] == Guess { start: 3, end: 8, count: 3 }
   expect scratch[..3] == "bba".bytes
 }

@@ -55,7 +55,7 @@ pub fn pack(code: Code, data: [u8]) -> List<u8> fails MissingWord {
 
 pub fn unpack(bytes: [u8], threads: Threads) -> List<u8> fails Damaged {
   contents = parse(bytes)
-  plan = decoder.plan(contents.code, contents.stream.bit_count, threads)
+  plan = decoder.plan(contents.code, contents.stream, threads)
   var data = List.filled(contents.symbol_count, u8(0))
   report = decoder.decode_into(contents.code, contents.stream, edit data, plan) catch e {
     match e {

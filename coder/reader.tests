@@ -2,14 +2,6 @@ import random
 import ./code { Word }
 import ./plain
 
-test "one lookup decodes several symbols" {
-  tables = Tables.of(Code.of(plain.lettered(["0", "10", "110", "111"])))
-  index = 0b10_0_111_0_10_11  // The last two bits aren't a whole word.
-  expect tables.symbols[index].le_bytes()[..5] == "badab".bytes
-  expect tables.counts[index] == 5 and tables.bits[index] == 9
-  expect tables.counts[0] == symbols_per_lookup and tables.bits[0] == symbols_per_lookup
-}
-
 // Returns a valid stream, or sometimes one that ends in noise.
 fn any_stream(words: [Word], edit rng: random.Rng) -> Text {
   noise = if rng.chance(0.3) { plain.any_bits(rng.below(200), edit rng) } else { "" }
@@ -22,7 +14,11 @@ test "a lane reads what a plain reader does, from any bit to any limit" (seed: u
   prefix_code = Code.of(words)
   bits = any_stream(words, edit rng)
   bytes = plain.to_bytes(bits, padding: each('0', '1'))
-  reader = Reader.new(prefix_code, Stream { bytes, bit_count: bits.size })
+  reader = Reader.new(
+    prefix_code,
+    Stream { bytes, bit_count: bits.size },
+    rng.choice(Style.all) else :pairs,
+  )
   for start in [0, rng.below(bits.size + 1)] {
     whole = plain.read_from(words, bits, start)
     for limit in [bits.size, rng.below(bits.size + 1)] {

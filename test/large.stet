@@ -41,10 +41,13 @@ fn check_skewed_data_with_long_words() {
 }
 
 fn check_a_code_that_never_falls_into_step() {
-  // The unused word of four bits keeps guesses from being lined up with the others.
+  // The one word of four bits keeps guesses from being lined up with the others, whatever size the
+  // pieces are.
   threes = List.filled_by(7, i => Word { symbol: u8(i), bits: u64(i), length: 3 })
   code = Code.of(threes + [Word { symbol: 7, bits: 0b1110, length: 4 }])
-  report = check("never in step", code, made_of(31, n => u8(n & 1)))
+  var data = made_of(31, n => u8(n & 1))
+  data[0] = 7
+  report = check("never in step", code, data)
   if report.read_again < report.joined { panic("most of these guesses should be thrown away") }
 }
 
