@@ -14,7 +14,11 @@ test "no data takes no bits" {
 
 test "the first byte with no word is reported" {
   code = Code.of(plain.lettered(["0", "1"]))
-  expect encode(code, "abzay", block_size: each(1, 3, 9)) fails MissingWord { symbol: 'z' }
+  plan = Plan { block_size: each(1, 3, 9, 200), has_pairs: false }
+  expect encode_after(0, code, "abzay", plan) fails MissingWord { symbol: 'z' }
+  expect encode_after(0, code, "a".repeat(70) + "zy".repeat(70), plan) fails MissingWord {
+    symbol: 'z',
+  }
 }
 
 test "the stream is the words one after another, wherever the blocks end" (seed: u64) {
@@ -22,9 +26,11 @@ test "the stream is the words one after another, wherever the blocks end" (seed:
   words = plain.any_words(edit rng)
   data = plain.any_data(words, rng.below(400), edit rng)
   bits = plain.encode(words, data)
-  for block_size in [1, 2, 1 + rng.below(100), default_block_size] {
-    encoded = encode(Code.of(words), data, block_size)
-    expect encoded.bit_count == bits.size
-    expect encoded.bytes == plain.to_bytes(bits)
+  for block_size in [1, 2, 1 + rng.below(100), min_block_size] {
+    skipped = rng.below(3)
+    plan = Plan { block_size, has_pairs: block_size > 2 and rng.chance(0.5) }
+    (bytes, bit_count) = encode_after(skipped, Code.of(words), data, plan)
+    expect bit_count == bits.size
+    expect bytes == List.filled(skipped, u8(0)) + plain.to_bytes(bits)
   }
 }

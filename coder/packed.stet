@@ -39,17 +39,18 @@ pub Damaged is Shown {
 }
 
 pub fn pack(code: Code, data: [u8]) -> List<u8> fails MissingWord {
-  encoded = encoder.encode(code, data)
-  var bytes = copy magic.bytes
-  bytes.put_be64(u64(data.size))
-  bytes.put_be64(u64(encoded.bit_count))
-  bytes.put_be16(u16(code.words.size))
+  var words = List<u8>()
   for word in code.words {
-    bytes.extend([word.symbol, u8(word.length)])
-    bytes.extend(word.bits.be_bytes().last_items(word.length.ceil_div(8)))
+    words.extend([word.symbol, u8(word.length)])
+    words.extend(word.bits.be_bytes().last_items(word.length.ceil_div(8)))
   }
 
-  bytes.extend(encoded.bytes)
+  var (bytes, bit_count) = encoder.encode_after(fixed_size + words.size, code, data)
+  bytes[..magic.size].copy_from(magic)
+  bytes.store_be64(4, u64(data.size))
+  bytes.store_be64(12, u64(bit_count))
+  bytes.store_be16(20, u16(code.words.size))
+  bytes[fixed_size..fixed_size + words.size].copy_from(words)
   bytes
 }
 
