@@ -6,11 +6,20 @@ import ./code { Code, Length, Word, max_length }
 // How many times each byte occurs.
 pub type Counts = [Size; 256]
 
-// Enough work to be worth handing to a thread.
-const block_size = 1 << 20
+// Enough work to be worth handing to a thread, and little enough for a u32 to count.
+const min_block_size = 1 << 20
+const max_block_size = 1 << 24
+
+// Clearing and adding up the tallies of pairs takes longer than it would save on a smaller block.
+const min_size_for_pairs = 1 << 20
+
+// It's five cache lines more than it has to be, so that a common pair's tallies don't all compete
+// for one place in the cache.
+const tally_size = (1 << 16) + 80
 
 pub fn count(data: [u8]) -> Counts {
   var counts: Counts = [0; 256]
+  block_size = (data.size / 64).clamp(min_block_size, max_block_size)
   for block_counts in parallel.map(data.chunks(block_size).list(), count_block) {
     for symbol in 0..256 { counts[symbol] += block_counts[symbol] }
   }
@@ -18,9 +27,39 @@ pub fn count(data: [u8]) -> Counts {
   counts
 }
 
-// Keeps eight tallies, so that in a run of one byte an increment needn't wait for the last.
 fn count_block(block: [u8]) -> [u32; 256] {
-  require block.size <= block_size
+  if block.size >= min_size_for_pairs { count_by_pairs(block) } else { count_singly(block) }
+}
+
+// Counting two bytes at once takes half as many increments. Like `count_singly`, it keeps several
+// tallies.
+simd fn count_by_pairs(block: [u8]) -> [u32; 256] {
+  require block.size <= max_block_size
+
+  var tallies = List.filled(4 * tally_size, u32(0))
+  whole = block.size / 32
+  for i in 0..whole {
+    block.prefetch(32 * i + 2048)
+    for k in 0..16 {
+      tallies[k % 4 * tally_size + block.load_le16(32 * i + 2 * k)] += 1
+    }
+  }
+
+  var counts = count_singly(block[32 * whole..])
+  for tally in tallies.chunks(tally_size) {
+    for second in 0..256 {
+      row = tally.chunk(second, 256)
+      for first in 0..256 { counts[first] += row[first] }
+      counts[second] += u32(row.sum(n => Int(n)))
+    }
+  }
+
+  counts
+}
+
+// Keeps eight tallies, so that in a run of one byte an increment needn't wait for the last.
+fn count_singly(block: [u8]) -> [u32; 256] {
+  require block.size <= max_block_size
 
   var tallies = [[u32(0); 256]; 8]
   whole = block.size / 8

@@ -75,7 +75,13 @@ test "counting agrees with a plain count" (data: List<u8>) {
   for symbol in 0..256 { expect counts[symbol] == data.count(byte => byte == symbol) }
 }
 
+test "counting by pairs agrees with a plain count" (seed: u64) {
+  var rng = random.new(seed)
+  data = List.filled_by(rng.below(200), _ => u8(rng.below(1 << rng.below(9))))
+  for symbol, n in count_by_pairs(data) { expect n == data.count(byte => byte == symbol) }
+}
+
 test "counts are added up across blocks" {
-  data = List.filled(block_size, u8(7)) + [7, 9, 9]
-  expect count(data) == counts_from([0, 0, 0, 0, 0, 0, 0, block_size + 1, 0, 2])
+  data = List.filled(min_block_size, u8(7)) + [7, 9, 9]
+  expect count(data) == counts_from([0, 0, 0, 0, 0, 0, 0, min_block_size + 1, 0, 2])
 }
