@@ -17,9 +17,10 @@ import ./code { Code }
 import ./delivery { Delivery }
 import ./guess { Guess, Piece, guess_at, room_for }
 import ./lanes { lane_count, typical_run_bits }
-import ./reader { Lane, Reader, Style, style_for }
+import ./reader { Lane, Reader }
 import ./seam { Seam }
 import ./stream { Stream }
+import ./style { Style, style_for }
 
 // Larger pieces make threads wait for each other less often, but take more scratch space.
 const max_piece_symbols = 1 << 17

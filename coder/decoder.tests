@@ -1,6 +1,7 @@
 import random
 import ./code { Word }
 import ./plain
+import ./styles { any_style }
 
 const untouched: u8 = 0xEE
 
@@ -34,12 +35,12 @@ fn expect_plain_result(words: [Word], bits: Str, plans: [Plan]) {
 }
 
 // Pieces range from less than a word to many bursts, and seams may be given up early.
-fn any_plans(edit rng: random.Rng) -> List<Plan> {
+fn any_plans(words: [Word], edit rng: random.Rng) -> List<Plan> {
   [8, 100, 1000].map(most => Plan {
     threads: rng.between(1, 5),
     piece_bits: rng.between(1, most),
     seam_bits: [0, 10, max_seam_bits, max_seam_bits][rng.below(4)],
-    style: Style.all[rng.below(Style.all.size)],
+    style: any_style(words, edit rng),
   })
 }
 
@@ -47,7 +48,7 @@ test "any division of the work decodes what one plain reader does" (seed: u64) {
   var rng = random.new(seed)
   words = plain.any_words(edit rng)
   bits = plain.encode(words, plain.any_data(words, rng.below(500), edit rng))
-  expect_plain_result(words, bits, any_plans(edit rng))
+  expect_plain_result(words, bits, any_plans(words, edit rng))
 }
 
 test "a damaged stream fails where one plain reader does, and no guess is kept" (seed: u64) {
@@ -59,7 +60,7 @@ test "a damaged stream fails where one plain reader does, and no guess is kept" 
   expect_plain_result(
     words,
     bits[..cut] + plain.any_bits(rng.below(60), edit rng) + rest,
-    any_plans(edit rng),
+    any_plans(words, edit rng),
   )
 }
 

@@ -34,6 +34,7 @@ pub simd fn guess_at(
 
   needed = pieces.size * room + line_size
   if scratch.size < needed { scratch = List.filled(needed, 0) }
+  prepare(reader, edit scratch[..needed])
   var guesses = pieces.map(piece => Guess { start: piece.start, end: piece.start, count: 0 })
   var lanes = Lanes.new()
   for k, piece in pieces {
@@ -48,6 +49,7 @@ pub simd fn guess_at(
       stalled &= stalled - 1
       var lane = lanes.get(k)
       if not reader.read_long_words(edit lane, edit scratch) {
+        prepare(reader, edit scratch[k * room..lane.to + spare_room])
         guesses[k].start = start_again(edit lane, k * room)
       }
 
@@ -71,7 +73,13 @@ fn read_run(reader: Reader, edit lanes: Lanes, edit scratch: [u8]) -> LaneSet {
   match reader.style {
     :pairs => lanes.read_run<4>(reader.table, reader.stream.bytes, edit scratch)
     :fours => lanes.read_run<2>(reader.table, reader.stream.bytes, edit scratch)
+    :streaks(common) => lanes.read_streaks(reader.table, common, reader.stream.bytes, edit scratch)
   }
+}
+
+// Lanes don't write a streak's symbols, so those have to be there already.
+fn prepare(reader: Reader, edit scratch: [u8]) {
+  if reader.style is :streaks(common) { scratch.fill(common.symbol) }
 }
 
 // Moves a lane that's stuck to the next bit, and returns that position.

@@ -1,8 +1,8 @@
 import random
 import ./code { max_length }
 import ./plain
-import ./reader { Style }
 import ./stream { Stream }
+import ./styles { any_style }
 
 test "each guess is a plain reading from its start to its piece's limit" (seed: u64) {
   var rng = random.new(seed)
@@ -15,8 +15,7 @@ test "each guess is a plain reading from its start to its piece's limit" (seed: 
   pieces = List.filled_by(count, k => Piece { start: k * size, limit: (k + 1) * size })
   room = room_for(code, size)
   var scratch = List<u8>()
-  reader =
-    Reader.new(code, Stream { bytes, bit_count: bits.size }, Style.all[rng.below(Style.all.size)])
+  reader = Reader.new(code, Stream { bytes, bit_count: bits.size }, any_style(words, edit rng))
   for k, guess in guess_at(reader, pieces, room, edit scratch, () => {}) {
     reach = bits.first_bytes(pieces[k].limit + max_length)
     reading = plain.read_from(words, reach, guess.start)

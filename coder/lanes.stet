@@ -5,6 +5,7 @@
 
 import cpu/simd
 import cpu/simd512
+import ./code { Word }
 import ./reader { Lane, burst_bits }
 import ./table {
   Entry, Table, bits_used, first_index, next_index, symbol_bits, symbol_count, symbols,
@@ -25,6 +26,9 @@ const lead = 4 * line_size
 
 // Each lane's turn comes once in a run, since a core can only wait for a few fetches at a time.
 const fetches_per_burst = lane_count / bursts_per_run
+
+// A window has 57 bits, and the word after a streak takes a lookup.
+const max_streak = 57 - table.lookup_bits
 
 type Row = [u64; lane_count]
 
@@ -144,6 +148,69 @@ pub simd fn Lanes.read_run<per_store>(
   var stalled: LaneSet = 0
   for k in 0..lane_count {
     stalled |= if bits_used(total[k]) == 0 { u32(1) << k } else { 0 }
+  }
+
+  stalled & @going()
+}
+
+// Like `read_run`, but each burst passes over a streak of a word that has one bit, and then reads
+// one word more. The output has to be full of that word's symbol already.
+pub simd fn Lanes.read_streaks(
+  edit self,
+  table: Table,
+  common: Word,
+  bytes: [u8],
+  edit output: [u8],
+) -> LaneSet {
+  require bytes.size >= 8, output.size >= line_size, common.length == 1
+
+  simd.enable_gathers()
+  simd512.enable()
+  ends = Ends { at: u64(8 * bytes.size - burst_bits), to: u64(output.size - line_size) }
+  common_bits = if common.bits == 0 { u64(0) } else { u64.max_value() }
+  padding = u64(common.symbol) * 0x0101_0101_0101_0100
+  stop = @stop
+  var at = @at, to = @to, entry: Row = [0; lane_count]
+  var soon_read = [0; lane_count]
+  for k in 0..lane_count { soon_read[k] = Int(at[k] >> 3) + lead }
+  for burst in 0..bursts_per_run {
+    for index in soon_read[..].chunk(burst, fetches_per_burst) { bytes.prefetch(index) }
+
+    var first: Row = [0; lane_count], window: Row = [0; lane_count], streak: Row = [0; lane_count]
+    for k in 0..lane_count {
+      first[k] = if ends.let_go(at[k], stop[k], to[k]) { at[k] >> 3 } else { 0 }
+    }
+
+    for k in 0..lane_count {
+      window[k] = bytes.load_be64(Int(first[k])) <<% Int(at[k] & 7)
+    }
+
+    for k in 0..lane_count {
+      streak[k] = u64(min((window[k] ^ common_bits).leading_zeros(), max_streak))
+    }
+
+    for k in 0..lane_count {
+      entry[k] = table.entries[Int(first_index(window[k] <<% Int(streak[k])))]
+    }
+
+    var place: Row = [0; lane_count], found: Row = [0; lane_count]
+    for k in 0..lane_count {
+      place[k] = if ends.let_go(at[k], stop[k], to[k]) { to[k] + streak[k] } else { ends.to }
+    }
+
+    for k in 0..lane_count { found[k] = (symbols(entry[k]) & 0xFF) | padding }
+    for k in 0..lane_count { output.store_le64(Int(place[k]), found[k]) }
+    for k in 0..lane_count {
+      is_going = ends.let_go(at[k], stop[k], to[k])
+      at[k] = if is_going { at[k] + streak[k] + bits_used(entry[k]) } else { at[k] }
+      to[k] = if is_going { place[k] + symbol_count(entry[k]) } else { to[k] }
+    }
+  }
+
+  (@at, @to) = (at, to)
+  var stalled: LaneSet = 0
+  for k in 0..lane_count {
+    stalled |= if bits_used(entry[k]) == 0 { u32(1) << k } else { 0 }
   }
 
   stalled & @going()

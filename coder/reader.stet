@@ -3,6 +3,7 @@
 
 import ./code { Code }
 import ./stream { Stream }
+import ./style { Style }
 import ./table { Table, bits_used, first_index, next_index, symbol_count, symbols }
 
 // A burst is as many lookups as one 64-bit load has the bits for. The last may be of a long word.
@@ -17,17 +18,10 @@ pub const spare_room = 16
 // of the output. The last word may run past the limit.
 pub data Lane { at: Size, limit: Size, to: Size }
 
-// How many symbols a lookup may give, which only changes the speed. A burst of pairs takes one
-// store and a burst of fours takes two, which pays if the words are short.
-pub table Style | per_lookup: table.PerLookup {
-  pairs         | 2
-  fours         | 4
-}
-
 pub data Reader { code: read Code, stream: Stream, style: Style, table: Table }
 
 pub fn Reader.new(code: Code, stream: Stream, style: Style) -> Reader {
-  Reader { code, stream, style, table: Table.of(code, style.per_lookup) }
+  Reader { code, stream, style, table: Table.of(code, style.per_lookup()) }
 }
 
 // Reads a lane up to its limit. Returns false if it gets stuck, and leaves it at the bit where no
@@ -81,22 +75,4 @@ inline fn Reader.read_word(self, edit lane: Lane, edit output: [u8]) -> Bool {
   lane.to += 1
   lane.at += word.length
   true
-}
-
-// Returns the style that suits a stream, from guesses at a few words all through it.
-pub fn style_for(code: Code, stream: Stream) -> Style {
-  var bits = 0, words = 0
-  places = min(stream.bit_count >> 14, 256)
-  for i in 0..places {
-    var at = i * (stream.bit_count / places)
-    for _ in 0..32 {
-      word = code.match_at(stream, at) else break
-      at += word.length
-      bits += word.length
-      words += 1
-    }
-  }
-
-  // The two are about as quick where words have 4.7 bits.
-  if 10 * bits < 47 * words { :fours } else { :pairs }
 }

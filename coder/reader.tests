@@ -1,6 +1,7 @@
 import random
 import ./code { Word }
 import ./plain
+import ./styles { any_style }
 
 // Returns a valid stream, or sometimes one that ends in noise.
 fn any_stream(words: [Word], edit rng: random.Rng) -> Text {
@@ -14,11 +15,8 @@ test "a lane reads what a plain reader does, from any bit to any limit" (seed: u
   prefix_code = Code.of(words)
   bits = any_stream(words, edit rng)
   bytes = plain.to_bytes(bits, padding: each('0', '1'))
-  reader = Reader.new(
-    prefix_code,
-    Stream { bytes, bit_count: bits.size },
-    rng.choice(Style.all) else :pairs,
-  )
+  reader =
+    Reader.new(prefix_code, Stream { bytes, bit_count: bits.size }, any_style(words, edit rng))
   for start in [0, rng.below(bits.size + 1)] {
     whole = plain.read_from(words, bits, start)
     for limit in [bits.size, rng.below(bits.size + 1)] {

@@ -40,6 +40,16 @@ fn check_skewed_data_with_long_words() {
   }
 }
 
+// Each of these is read in a style of its own.
+fn check_data_of_each_density() {
+  sparse = made_of(32, n => if n % 20 == 0 { u8.wrap(n >> 8) } else { 7 })
+  _ = check("sparse", anywhere.build(sparse).code, sparse)
+  small = made_of(16, n => u8.wrap(n.count_ones() - 32))
+  _ = check("small numbers", anywhere.build(small).code, small)
+  dense = made_of(16, n => u8.wrap(n) & u8.wrap(n >> 8))
+  _ = check("dense", anywhere.build(dense).code, dense)
+}
+
 fn check_a_code_that_never_falls_into_step() {
   // The one word of four bits keeps guesses from being lined up with the others, whatever size the
   // pieces are.
@@ -77,6 +87,7 @@ fn check_more_bits_than_a_u32_can_count() {
 
 fn main() {
   check_skewed_data_with_long_words()
+  check_data_of_each_density()
   check_a_code_that_never_falls_into_step()
   check_damage_is_found_at_the_same_bit()
   check_more_bits_than_a_u32_can_count()
