@@ -21,6 +21,7 @@ import ./reader { Lane, Reader }
 import ./seam { Seam }
 import ./stream { Stream }
 import ./style { Style, style_for }
+import ./uniform { Uniform }
 
 // Larger pieces make threads wait for each other less often, but take more scratch space.
 const max_piece_symbols = 1 << 17
@@ -66,12 +67,19 @@ pub data Plan {
   piece_bits: Size where it > 0,
   seam_bits: Size = max_seam_bits,
   style: Style = :pairs,
+  // If there is one, it does the decoding, with no guesses.
+  uniform: Uniform? = none,
 }
 
 // Divides a stream evenly into as few rounds as it can.
 pub fn plan(code: Code, stream: Stream, threads: Threads) -> Plan {
   (useful_threads, piece_bits) = divide(code, stream.bit_count, threads)
-  Plan { threads: useful_threads, piece_bits, style: style_for(code, stream) }
+  Plan {
+    threads: useful_threads,
+    piece_bits,
+    style: style_for(code, stream),
+    uniform: Uniform.of(code),
+  }
 }
 
 // Returns how many threads are worth using, and the size of a piece.
@@ -85,6 +93,12 @@ fn divide(code: Code, bit_count: Size, threads: Threads) -> (Threads, Size) {
 }
 
 pub fn decode(code: Code, stream: Stream, plan: Plan) -> List<u8> fails NoWord {
+  if plan.uniform is some(uniform) {
+    var symbols = List.filled(count_uniform(uniform, stream), u8(0))
+    _ = decode_uniform(uniform, stream, edit symbols, plan.threads)
+    return symbols
+  }
+
   var decoder = Decoder.new(code, stream, plan), output = List<u8>()
   while not decoder.is_done() {
     start = output.size
@@ -97,6 +111,12 @@ pub fn decode(code: Code, stream: Stream, plan: Plan) -> List<u8> fails NoWord {
 
 pub fn decode_into(code: Code, stream: Stream, edit output: [u8], plan: Plan) -> Report
     fails NoWord | NoRoom {
+  if plan.uniform is some(uniform) {
+    needed = count_uniform(uniform, stream)
+    if needed > output.size { fail NoRoom { needed } }
+    return decode_uniform(uniform, stream, edit output[..needed], plan.threads)
+  }
+
   var decoder = Decoder.new(code, stream, plan), start: Size = 0
 
   // It reads on when the output is full, or which failure came first would depend on the plan.
@@ -111,6 +131,19 @@ pub fn decode_into(code: Code, stream: Stream, edit output: [u8], plan: Plan) ->
   }
 
   decoder.report
+}
+
+fn count_uniform(uniform: Uniform, stream: Stream) -> Size fails NoWord {
+  count = stream.bit_count / uniform.length
+  if count * uniform.length < stream.bit_count { fail NoWord { at: count * uniform.length } }
+  count
+}
+
+// Each thread has one piece, which is in step from its start.
+fn decode_uniform(uniform: Uniform, stream: Stream, edit output: [u8], threads: Threads) -> Report {
+  piece_size = max(1, output.size.ceil_div(threads)).round_up(8)
+  output.parallel_chunks(piece_size, (first, edit piece) => uniform.read(stream, first, edit piece))
+  Report { symbol_count: output.size, joined: output.size.ceil_div(piece_size) }
 }
 
 // A piece's true symbols: the bridge, and then its scratch space from `first` up to `end`.

@@ -64,6 +64,15 @@ test "a damaged stream fails where one plain reader does, and no guess is kept" 
   )
 }
 
+test "a uniform code decodes, or fails, as it does for one plain reader" (seed: u64) {
+  var rng = random.new(seed)
+  words = plain.uniform_words(rng.between(1, 8), edit rng)
+  size = rng.below(600) * words[0].length + if rng.chance(0.3) { rng.below(8) } else { 0 }
+  plan = Plan { threads: rng.between(1, 5), piece_bits: 1, uniform: Uniform.of(Code.of(words)) }
+  expect plan.uniform is not none
+  expect_plain_result(words, plain.any_bits(size, edit rng), [plan])
+}
+
 test "every short stream, in pieces of every small size" {
   words = plain.lettered(each(["0", "10", "110", "111"][..], ["00", "11", "010"][..], []))
   plans = List.filled_by(4, i => Plan { threads: 1, piece_bits: i + 1 })

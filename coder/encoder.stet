@@ -1,7 +1,9 @@
 // Writes data as one unbroken stream of words.
 
+import arrays
 import parallel
 import cpu/simd512
+import ./byte_map { ByteMap }
 import ./code { Code, max_length }
 import ./stream { Stream }
 
@@ -102,24 +104,12 @@ pub fn encode_after(skipped: Size, code: Code, data: [u8], plan: Plan? = none) -
 // Returns how many bits the block's words take.
 simd fn measure(spellings: Spellings, block: [u8]) -> Size fails MissingWord {
   simd512.enable()
-
-  // A vector can look up bytes in a table of 64, but not in a larger one.
-  var quarters = [[u8(0); 64]; 4]
-  for symbol in 0..256 {
-    quarters[symbol >> 6][symbol & 63] = u8(length_in(spellings[symbol]))
-  }
-
+  length_of = ByteMap.of(arrays.map(spellings, spelling => u8(length_in(spelling))))
   var total = 0, shortest = [u8(1); 64]
   for i in 0..block.size / 64 {
     block.prefetch(64 * i + 4096)
     var lengths = [u8(0); 64]
-    for k in 0..64 {
-      symbol = block[64 * i + k]
-      low = if symbol & 64 == 0 { quarters[0][symbol & 63] } else { quarters[1][symbol & 63] }
-      high = if symbol & 64 == 0 { quarters[2][symbol & 63] } else { quarters[3][symbol & 63] }
-      lengths[k] = if symbol < 128 { low } else { high }
-    }
-
+    for k in 0..64 { lengths[k] = length_of.get(block[64 * i + k]) }
     var sum: u16 = 0
     for k in 0..64 { sum += lengths[k] }
     for k in 0..64 { shortest[k] = min(shortest[k], lengths[k]) }

@@ -58,7 +58,7 @@ pub fn unpack(bytes: [u8], threads: Threads) -> List<u8> fails Damaged {
   contents = parse(bytes)
   plan = decoder.plan(contents.code, contents.stream, threads)
   var data = List.filled(contents.symbol_count, u8(0))
-  map_pages(edit data, plan.threads)
+  if plan.threads > 1 and plan.uniform is none { map_pages(edit data, plan.threads) }
   report = decoder.decode_into(contents.code, contents.stream, edit data, plan) catch e {
     match e {
       NoWord(stuck) => fail :no_word(stuck.at)
@@ -70,10 +70,10 @@ pub fn unpack(bytes: [u8], threads: Threads) -> List<u8> fails Damaged {
   data
 }
 
-// Has the system clear new memory's pages now, each thread its own. Decoding would come to a page
+// Has the system clear new memory's pages now, each thread its own. A round of guesses
+// would come to a page
 // on several threads at once, and have it cleared once for each.
 fn map_pages(edit data: [u8], threads: Threads) {
-  if threads == 1 { return }
   data.parallel_chunks(max(1, data.size.ceil_div(threads)), (_, edit part) => {
     for i in 0..part.size by 4096 { part[i] = 0 }
   })

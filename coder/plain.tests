@@ -66,6 +66,13 @@ pub fn any_words(edit rng: random.Rng) -> List<Word> {
   })
 }
 
+// Makes a code that has every word of this length, for symbols that are picked at random.
+pub fn uniform_words(length: Int, edit rng: random.Rng) -> List<Word> {
+  var symbols = List.filled_by(256, i => u8(i))
+  rng.shuffle(edit symbols)
+  List.filled_by(1 << length, i => Word { symbol: symbols[i], bits: u64(i), length })
+}
+
 // Makes data that the words can encode. It may favor short words, and may have long runs.
 pub fn any_data(words: [Word], size: Size, edit rng: random.Rng) -> List<u8> {
   by_length = words.sorted_by(word => word.length)

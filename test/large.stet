@@ -48,6 +48,8 @@ fn check_data_of_each_density() {
   _ = check("small numbers", anywhere.build(small).code, small)
   dense = made_of(16, n => u8.wrap(n) & u8.wrap(n >> 8))
   _ = check("dense", anywhere.build(dense).code, dense)
+  uniform = made_of(16, n => u8(n & 63) + '0')
+  _ = check("uniform", anywhere.build(uniform).code, uniform)
 }
 
 fn check_a_code_that_never_falls_into_step() {
