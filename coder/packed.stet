@@ -70,9 +70,8 @@ pub fn unpack(bytes: [u8], threads: Threads) -> List<u8> fails Damaged {
   data
 }
 
-// Has the system clear new memory's pages now, each thread its own. A round of guesses
-// would come to a page
-// on several threads at once, and have it cleared once for each.
+// Has the system clear new memory's pages now, each thread its own. A round of guesses would come
+// to a page on several threads at once, and have it cleared once for each.
 fn map_pages(edit data: [u8], threads: Threads) {
   data.parallel_chunks(max(1, data.size.ceil_div(threads)), (_, edit part) => {
     for i in 0..part.size by 4096 { part[i] = 0 }

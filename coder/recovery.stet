@@ -4,7 +4,7 @@
 import random
 import ./code { Code, max_length }
 import ./encoder { MissingWord }
-import ./seam
+import ./stream { Stream }
 
 const excerpt_count = 256
 const excerpt_size = 256
@@ -50,27 +50,53 @@ pub fn Sample.measure(self, code: Code) -> Recovery fails MissingWord {
   var recovery = Recovery { probes: 0, lost: 0, total_bits: 0 }
   if @probed == 0 { return recovery }
   encoded = encoder.encode(code, @symbols)
-  var lengths = [0; 256]
-  for word in code.words { lengths[word.symbol] = word.length }
+  var lengths = [u8(0); 256]
+  for word in code.words { lengths[word.symbol] = u8(word.length) }
 
-  var boundary: Size = 0, index = 0
-  for start in probe_starts(@symbols[..@probed].sum(symbol => lengths[symbol]), code.stride()) {
-    while boundary < start {
-      boundary += lengths[@symbols[index]]
-      index += 1
-    }
-
-    found = seam.find(code, encoded.stream(), boundary, start, start + horizon)
+  // A probe only has to follow its guess, since the true boundaries are known.
+  var is_boundary = List.filled(encoded.bit_count + 64, false)
+  probed_bits = mark_boundaries(@symbols[..@probed], lengths, edit is_boundary)
+  _ = mark_boundaries(@symbols[@probed..], lengths, edit is_boundary[probed_bits..])
+  for start in probe_starts(probed_bits, code.stride()) {
+    bits = bits_to_recover(code, encoded.stream(), is_boundary, start)
     recovery.probes += 1
-    if found is some(meeting) and meeting.at - start <= horizon {
-      recovery.total_bits += meeting.at - start
-    } else {
-      recovery.lost += 1
-      recovery.total_bits += horizon
-    }
+    recovery.lost += Int(bits is none)
+    recovery.total_bits += bits else horizon
   }
 
   recovery
+}
+
+// Marks the bit that each symbol's word starts at, and returns where the last one ends.
+fn mark_boundaries(symbols: [u8], lengths: [u8; 256], edit is_boundary: [Bool]) -> Size {
+  var at: Size = 0
+  for symbol in symbols {
+    is_boundary[at] = true
+    at += lengths[symbol]
+  }
+
+  at
+}
+
+// Returns how far a guess goes to its first true boundary, or none if it's lost.
+simd fn bits_to_recover(code: Code, stream: Stream, is_boundary: [Bool], start: Size) -> Size? {
+  var at = start
+  while at - start <= horizon {
+    // One window does for several words.
+    window = stream.window(at)
+    var used = 0
+    while at + used - start <= horizon {
+      if is_boundary[at + used] { return at + used - start }
+      word = code.match_window(window <<% used) else break
+      if used + word.length > max_length { break }
+      used += word.length
+    }
+
+    if used == 0 { return none }
+    at += used
+  }
+
+  none
 }
 
 // Returns positions in order, at multiples of `stride` as the decoder's are. If there are too many
