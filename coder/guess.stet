@@ -1,7 +1,7 @@
 // Reads pieces of a stream as if each began with a word, before anyone knows whether it does.
 
 import ./code { Code }
-import ./lanes { LaneSet, Lanes, lane_count, line_size }
+import ./lanes { Lanes, lane_count, line_size }
 import ./reader { Lane, Reader, spare_room }
 
 // If only this many lanes are left, it's quicker to finish them one at a time.
@@ -42,7 +42,7 @@ pub simd fn guess_at(
   }
 
   while lanes.going().count_ones() > few_lanes {
-    var stalled = read_run(reader, edit lanes, edit scratch)
+    var stalled = lanes.read_run(reader, edit scratch)
     between_runs()
     while stalled != 0 {
       k = stalled.trailing_zeros()
@@ -67,14 +67,6 @@ pub simd fn guess_at(
   }
 
   guesses
-}
-
-fn read_run(reader: Reader, edit lanes: Lanes, edit scratch: [u8]) -> LaneSet {
-  match reader.style {
-    :pairs => lanes.read_run<4>(reader.table, reader.stream.bytes, edit scratch)
-    :fours => lanes.read_run<2>(reader.table, reader.stream.bytes, edit scratch)
-    :streaks(common) => lanes.read_streaks(reader.table, common, reader.stream.bytes, edit scratch)
-  }
 }
 
 // Lanes don't write a streak's symbols, so those have to be there already.
