@@ -7,7 +7,7 @@ test "decoding undoes encoding" (data: List<u8>, threads: Threads) {
 
 test "a stream that's long enough to share out is the same on any number of threads" {
   var rng = random.new(1)
-  data = List.filled_by(100_000, _ => u8(rng.below(1 << rng.below(9))))
+  data = List.filled_by(200_000, _ => u8(rng.below(1 << rng.below(9))))
   choice = build(data, tries: 9)
   expect measure_recovery(choice.code, data) == choice.recovery
   encoded = encode(choice.code, data)

@@ -29,6 +29,9 @@ const max_piece_symbols = 1 << 17
 // A smaller piece wouldn't be worth a seam.
 const min_piece_bits = 1 << 12
 
+// Less than this wouldn't be worth a thread.
+const min_thread_bits = 1 << 18
+
 // Looking for a seam is several times slower than reading a piece again, so it's given up after
 // this many bits.
 const max_seam_bits = 1 << 15
@@ -84,7 +87,7 @@ pub fn plan(code: Code, stream: Stream, threads: Threads) -> Plan {
 
 // Returns how many threads are worth using, and the size of a piece.
 fn divide(code: Code, bit_count: Size, threads: Threads) -> (Threads, Size) {
-  useful_threads = min(threads, max(1, bit_count / (lane_count * min_piece_bits)))
+  useful_threads = min(threads, max(1, bit_count / min_thread_bits))
   pieces_per_round = useful_threads * lane_count
   max_piece_bits = max_piece_symbols * code.shortest_length()
   rounds = max(1, bit_count.ceil_div(pieces_per_round).ceil_div(max_piece_bits))

@@ -7,6 +7,10 @@ import ./reader { Lane, Reader, spare_room }
 // If only this many lanes are left, it's quicker to finish them one at a time.
 const few_lanes = 4
 
+// A guess that gets stuck more often than this is given up. The stream is very likely damaged, and
+// trying every bit of a piece would take hundreds of times as long as reading it.
+const max_restarts = 1024
+
 // The words that start from bit `start` up to `limit`.
 pub data Piece { start: Size, limit: Size } where start <= limit
 
@@ -35,7 +39,7 @@ pub simd fn guess_at(
   needed = pieces.size * room + line_size
   if scratch.size < needed { scratch = List.filled(needed, 0) }
   prepare(reader, edit scratch[..needed])
-  var guesses = pieces.map(piece => Guess { start: piece.start, end: piece.start, count: 0 })
+  var starts = pieces.map(piece => Start { at: piece.start })
   var lanes = Lanes.new()
   for k, piece in pieces {
     lanes.set(k, Lane { at: piece.start, limit: piece.limit, to: k * room })
@@ -50,23 +54,18 @@ pub simd fn guess_at(
       var lane = lanes.get(k)
       if not reader.read_long_words(edit lane, edit scratch) {
         prepare(reader, edit scratch[k * room..lane.to + spare_room])
-        guesses[k].start = start_again(edit lane, k * room)
+        starts[k].move_on(edit lane, k * room)
       }
 
       lanes.set(k, lane)
     }
   }
 
-  for k in 0..pieces.size {
+  List.filled_by(pieces.size, k => {
     var lane = lanes.get(k)
-    while not reader.read(edit lane, edit scratch) {
-      guesses[k].start = start_again(edit lane, k * room)
-    }
-
-    (guesses[k].end, guesses[k].count) = (lane.at, lane.to - k * room)
-  }
-
-  guesses
+    while not reader.read(edit lane, edit scratch) { starts[k].move_on(edit lane, k * room) }
+    Guess { start: starts[k].at, end: lane.at, count: lane.to - k * room }
+  })
 }
 
 // Lanes don't write a streak's symbols, so those have to be there already.
@@ -74,9 +73,12 @@ fn prepare(reader: Reader, edit scratch: [u8]) {
   if reader.style is :streaks(common) { scratch.fill(common.symbol) }
 }
 
-// Moves a lane that's stuck to the next bit, and returns that position.
-fn start_again(edit lane: Lane, first_output: Size) -> Size {
-  lane.at += 1
-  lane.to = first_output
-  lane.at
+// Where the latest guess at a piece started, and how many there were before it.
+type Start { at: Size, restarts: Size = 0 }
+
+// Starts a lane that's stuck again at the next bit, or at its limit if it's given up.
+fn Start.move_on(edit self, edit lane: Lane, first_output: Size) {
+  @restarts += 1
+  @at = if @restarts > max_restarts { lane.limit } else { lane.at + 1 }
+  lane = Lane { ..lane, at: @at, to: first_output }
 }

@@ -44,3 +44,20 @@ test "a guess that gets stuck starts again one bit further on" {
   expect guesses[0] == Guess { start: 3, end: 8, count: 3 }
   expect scratch[..3] == "bba".bytes
 }
+
+test "a guess that keeps getting stuck is given up" {
+  code = Code.of(plain.lettered(["0", "10"]))
+  stuck = each(max_restarts, max_restarts + 1)
+  bytes = plain.to_bytes("1".repeat(stuck + 1) + "0".repeat(200))
+  end = stuck + 201
+  var scratch = List<u8>()
+  reader = Reader.new(code, Stream { bytes, bit_count: end }, :pairs)
+  pieces = List.filled(each(1, few_lanes + 1), Piece { start: 0, limit: end })
+  guess = guess_at(reader, pieces, room_for(code, end), edit scratch, () => {})[0]
+  expect guess
+    == if stuck > max_restarts {
+      Guess { start: end, end, count: 0 }
+    } else {
+      Guess { start: stuck, end, count: 200 }
+    }
+}
