@@ -54,12 +54,16 @@ pub fn Table.of(code: Code, most_symbols: PerLookup) -> Table {
 
 // `entries` are all those that begin with the words in `entry`. Adds up to `more` words to each.
 fn add_words(edit entries: [Entry], entry: Entry, shortest_first: [Word], more: Size) {
+  decreases more
+
   spare_bits = lookup_bits - Int(bits_used(entry))
   for word in shortest_first {
     if word.length > spare_bits { break }
     edit part = entries.chunk(Int(word.bits), entries.size >> word.length)
     longer = with_word(entry, word)
     part.fill(longer)
+
+    // allow(deep-input): an entry has at most four words.
     if more > 1 { add_words(edit part, longer, shortest_first, more - 1) }
   }
 }
