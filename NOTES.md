@@ -17,6 +17,6 @@
 - Data with only one distinct byte gets a word of one bit, and empty data gets a code with no words.
 - A guess starts at any multiple of the greatest common divisor of the words' lengths, since no boundary can be anywhere else. So a code whose words all have one length is always in step, and `build` doesn't search further. If it has every word of that length, it's decoded with no guesses, and the report has one joined piece for each thread.
 - A guess that isn't in step within 32,768 bits, or gets stuck more than 1,024 times, is given up, and one thread reads its piece again.
-- `threads` is an upper limit. A stream gets at most one for each 32 KB, and no more run at once than the program has cores. Each needs up to 8 MB of scratch space. Building and encoding use every core.
+- `threads` is an upper limit. A stream gets at most one for each 32 KB, and no more run at once than the program has cores. Each needs up to 8 MB of scratch space. Building and encoding use every core, and on large data building needs 1 MB for each.
 - If a stream is damaged and the output is also too short, `decode_into` reports the damage.
 - Recovery is measured by up to 2,048 guesses at up to 64 KB of excerpts from the data. Of codes that tie, the one that was tried first is kept.

@@ -43,13 +43,25 @@ Packed data has no checksum, so a flipped bit can give wrong bytes and no failur
     tmp/demo          # on 64 MB of made-up text
     tmp/demo FILE
 
-It builds a code, shows how much sooner that recovers than the canonical one, and times decoding on more and more threads. These are for 256 MB, on four shared cores of an AMD EPYC, as the middle of seven runs. A busy machine can halve the speed on four.
+It builds a code, shows how much sooner that recovers than the canonical one, and times decoding on more and more threads. The search cuts a guess's recovery from 15.4 bits to 13.5 on source code, and from 39.0 to 19.7 on machine code.
 
-| Data | Bits to recover, canonical | Chosen | 1 thread | 2 threads | 4 threads |
+## Speed
+    stet build bench/main.stet -o tmp/bench
+    tmp/bench 1024 logs sensor sparse base64 base64-unbroken FILE_OF_MACHINE_CODE
+
+These are seconds for 1 GB, on four shared cores of an Intel Xeon with AVX-512, as the best of five runs. `unpack` also has to wait for the system to clear its new memory.
+
+| Data | `build` | `pack` | `unpack` | `decode_into` | `decode_into`, 1 thread |
 |-|-:|-:|-:|-:|-:|
-| Source code | 15.4 | 13.5 | 1.4 GB/s | 2.5 GB/s | 3.7 GB/s |
-| Machine code | 39.0 | 19.7 | 1.4 GB/s | 2.5 GB/s | 3.7 GB/s |
-| Random bytes | 0 | 0 | 1.2 GB/s | 2.3 GB/s | 3.6 GB/s |
+| Log lines | 0.08 | 0.16 | 0.24 | 0.17 | 0.54 |
+| Machine code | 0.12 | 0.25 | 0.30 | 0.23 | 0.66 |
+| Sensor differences | 0.09 | 0.11 | 0.19 | 0.16 | 0.46 |
+| 95% zeros | 0.11 | 0.17 | 0.13 | 0.10 | 0.30 |
+| Base64 in lines | 0.22 | 0.23 | 0.27 | 0.19 | 0.63 |
+| Base64, unbroken | 0.11 | 0.21 | 0.08 | 0.05 | 0.15 |
+
+- Decoding leans on AVX-512's gathers and scatters. Built without them, it takes about twice as long. No other processor was timed.
+- Threads wait for each other every few megabytes, so a busy machine can make decoding on four take up to three times as long.
 
 ## What's proved
 - The code that the search chooses gives every byte a word of the same length as the code that it started from. So choosing for recovery can't lengthen any data, as long as encoding writes just the words, which is tested.
@@ -63,6 +75,7 @@ It builds a code, shows how much sooner that recovers than the canonical one, an
 
 ## What's only tested
 - Decoding gives what a plain reader gives, one bit at a time from the start, for any number of threads and any size of piece. That includes codes with gaps or with words of up to 56 bits, codes that never fall into step, and damaged streams, which have to fail at the same bit, with no panic and no guessed symbol in the output.
+- That holds for each of the ways to read a stream, which are chosen by its code and by a look at its words.
 - Encoding writes the words one after another, and unpacking undoes packing.
 - The code that the search starts from is as compact as Huffman's.
-- test/large.stet decodes on real threads, up to a stream of more than 2³² bits.
+- test/large.stet decodes on real threads and with real vector instructions, up to a stream of more than 2³² bits.
