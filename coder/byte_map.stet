@@ -3,9 +3,9 @@
 // A vector can look up its bytes in a table of 64, but not in a larger one.
 pub type ByteMap { quarters: [[u8; 64]; 4] }
 
-pub fn ByteMap.of(values: [u8; 256]) -> ByteMap {
+pub fn ByteMap.of(value_for: fn(u8) -> u8) -> ByteMap {
   var quarters = [[u8(0); 64]; 4]
-  for key, value in values { quarters[key >> 6][key & 63] = value }
+  for key in 0..256 { quarters[key >> 6][key & 63] = value_for(u8(key)) }
   ByteMap { quarters }
 }
 

@@ -1,6 +1,5 @@
 // Writes data as one unbroken stream of words.
 
-import arrays
 import parallel
 import cpu/simd512
 import ./byte_map { ByteMap }
@@ -104,7 +103,7 @@ pub fn encode_after(skipped: Size, code: Code, data: [u8], plan: Plan? = none) -
 // Returns how many bits the block's words take.
 simd fn measure(spellings: Spellings, block: [u8]) -> Size fails MissingWord {
   simd512.enable()
-  length_of = ByteMap.of(arrays.map(spellings, spelling => u8(length_in(spelling))))
+  length_of = ByteMap.of(symbol => u8(length_in(spellings[symbol])))
   var total = 0, shortest = [u8(1); 64]
   for i in 0..block.size / 64 {
     block.prefetch(64 * i + 4096)

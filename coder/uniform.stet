@@ -18,7 +18,7 @@ pub fn Uniform.of(code: Code) -> Uniform? {
   if code.words.count(word => word.length == length) != 1 << length { return none }
   var symbols = [u8(0); 256]
   for word in code.words { symbols[Int(word.bits)] = word.symbol }
-  Uniform { length, symbols: ByteMap.of(symbols) }
+  Uniform { length, symbols: ByteMap.of(bits => symbols[bits]) }
 }
 
 // Eight words take a whole number of bytes, and a batch is this many of those groups.
