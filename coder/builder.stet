@@ -6,7 +6,7 @@
 
 import parallel
 import random
-import ./code { Code, Word, is_equally_compact }
+import ./code { Code, Word, compact_in_any_order, compact_in_turn, is_equally_compact }
 import ./encoder { MissingWord }
 import ./recovery { Recovery, Sample }
 
@@ -47,10 +47,16 @@ pub fn choose(start: Code, data: [u8], tries: Tries) -> Choice fails MissingWord
       vary(best.code, sample, edit rng)
     })
 
-    for i, recovery in parallel.map(batch, code => sample.measure(code)) {
+    prove every other in batch { is_equally_compact(other.words, start.words) } by {
+      compact_in_turn(other.words, best.code.words, start.words)
+    }
+
+    measured = parallel.map(batch, code => sample.measure(code))
+    for i, recovery in measured {
       invariant is_equally_compact(best.code.words, start.words)
       invariant best.recovery == sample.measure(best.code)
 
+      prove is_equally_compact(batch[i].words, start.words)
       best.tried.push(recovery)
       if recovery.total_bits < best.recovery.total_bits {
         best.code = batch[i]
@@ -70,6 +76,11 @@ fn vary(code: Code, sample: Sample, edit rng: random.Rng) -> Code {
 
   var words = code.words
   for _ in 0..rng.between(1, max_swaps) {
+    invariant words.size == code.words.size
+    invariant every i, word in code.words {
+      words[i].symbol == word.symbol and words[i].length == word.length
+    }
+
     symbol = sample.symbols[rng.below(sample.symbols.size)]
     common = words.first_where(word => word.symbol == symbol) else panic("the sample was encoded")
     depth = rng.between(1, common.length)
@@ -78,7 +89,9 @@ fn vary(code: Code, sample: Sample, edit rng: random.Rng) -> Code {
     words = words.map(word => swap_branches(word, branch, other, depth))
   }
 
-  Code.of(words) catch _ { panic("swapping branches leaves a prefix code") }
+  varied = Code.of(words) catch _ { panic("swapping branches leaves a prefix code") }
+  proof compact_in_any_order(varied.words, words, code.words)
+  varied
 }
 
 fn branches_at(words: [Word], depth: Int) -> List<u64> {

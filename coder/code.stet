@@ -1,5 +1,8 @@
 // A prefix code for bytes: a set of words, none of which begins with another.
 
+part proofs/code
+
+import ./bits { shows }
 import ./stream { Stream }
 
 // A 64-bit load holds 57 bits from any position, and the encoder adds a word to the seven bits
@@ -17,7 +20,12 @@ pub data Word { symbol: u8, bits: u64, length: Length } where bits >> length == 
 // Returns the word's bits at the top of a u64, where they'd be in a window.
 internal fn Word.aligned(self) -> u64 { @bits <<% (64 - @length) }
 
-fn Word.begins(self, window: u64) -> Bool { window >> (64 - @length) == @bits }
+internal fn Word.begins(self, window: u64) -> Bool { window >> (64 - @length) == @bits }
+
+// Whether the stream has this word, whole, from bit `at` on.
+internal spec fn Word.is_at(self, stream: Stream, at: Int) -> Bool {
+  0 <= at and at + @length <= stream.bit_count and shows(@aligned(), stream.bytes, at, @length)
+}
 
 // Whether each word in `a` has one in `b` for the same symbol and of the same length.
 internal spec fn has_lengths_from(a: [Word], b: [Word]) -> Bool {
@@ -28,6 +36,7 @@ internal spec fn has_lengths_from(a: [Word], b: [Word]) -> Bool {
 
 // Whether two codes have words for the same symbols, and give each symbol the same number of bits.
 internal spec fn is_equally_compact(a: [Word], b: [Word]) -> Bool {
+  opaque
   has_lengths_from(a, b) and has_lengths_from(b, a)
 }
 
@@ -51,32 +60,71 @@ pub type Code {
   // For each value of a window's first `table_bits` bits, the word that they begin with, if any.
   short_words: [Match?; 1 << table_bits],
 }
+  claim is_prefix_code(@words)
+  claim has_only_words(@short_words, @words)
 
 pub Code is Equal
+
+// The word that starts at bit `at` of a stream, if any does.
+internal spec fn Code.word_at(self, stream: Stream, at: Int) -> Word? {
+  opaque
+
+  claim if result is some(word) { @words.has(word) and word.is_at(stream, at) }
+
+  @words.first_where(word => word.is_at(stream, at))
+}
 
 // Makes a code from any words that can be told apart. They needn't cover every symbol, or every
 // run of bits.
 pub fn Code.of(words: [Word]) -> Code fails BadCode {
   claim if succeeds { is_permutation(result.words, words) }
 
+  // Words are only refused for the reason that's given.
+  claim if fails :repeated(symbol) { words.count(word => word.symbol == symbol) >= 2 }
+  claim if fails :ambiguous(a, b) {
+    a != b and any first in words {
+      any second in words {
+        first.symbol == a and second.symbol == b and first.begins(second.aligned())
+      }
+    }
+  }
+
   var is_used = [false; 256]
-  for word in words {
+  for done, word in words {
+    invariant every symbol: u8 {
+      words[..done].count(other => other.symbol == symbol) == Int(is_used[symbol])
+    }
+
     if is_used[word.symbol] { fail :repeated(word.symbol) }
     is_used[word.symbol] = true
   }
 
   // In this order, a word that begins any other begins the next one.
   sorted = words.sorted_by(word => (word.aligned(), word.length))
+  proof symbols_stay_distinct(sorted, words)
   for i in 1..sorted.size {
+    invariant is_in_order(sorted[..min(i, sorted.size)])
+
     if sorted[i - 1].begins(sorted[i].aligned()) {
+      proof symbols_differ(sorted, i - 1, i)
       fail :ambiguous(sorted[i - 1].symbol, sorted[i].symbol)
     }
+
+    proof next_is_in_order(sorted, i)
   }
 
   var short_words: [Match?; 1 << table_bits] = [none; 1 << table_bits]
   for word in sorted {
+    invariant has_only_words(short_words, sorted)
+
     if word.length > table_bits { continue }
     first = Int(word.aligned() >> (64 - table_bits))
+    prove every index in first..first + (1 << (table_bits - word.length)) {
+      index < 1 << table_bits and word.begins(u64(index) << (64 - table_bits))
+    } by {
+      cases word.length
+    }
+
     short_words[first..first + (1 << (table_bits - word.length))].fill(match_of(word))
   }
 
@@ -106,17 +154,32 @@ fn match_of(word: Word) -> Match { Match { symbol: word.symbol, length: u8(word.
 
 // Returns the word at the top of a window, or none if the window doesn't begin with one.
 internal inline fn Code.match_window(self, window: u64) -> Match? {
+  claim is_match(@words, window, result)
+
+  proof short_word_matches(self, window)
   @short_words[window >> (64 - table_bits)] else @search(window)
 }
 
 fn Code.search(self, window: u64) -> Match? {
+  claim is_match(@words, window, result)
+
+  prove every word in @words {
+    word.begins(window) == (word.aligned() <= window <= word.last_window())
+  } by {
+    windows_of(word, window)
+  }
+
+  proof unfold is_prefix_code(@words)
   word = try @words.get(@words.partition_point(word => word.aligned() <= window) - 1)
   if word.begins(window) { match_of(word) } else { none }
 }
 
 // Returns the word that starts at bit `at`, or none if no word does or the stream ends inside it.
 internal inline fn Code.match_at(self, stream: Stream, at: Size) -> Match? {
+  claim result == if @word_at(stream, at) is some(word) { match_of(word) } else { none }
+
   if at >= stream.bit_count { return none }
+  proof window_finds_word(self, stream, at, stream.window(at))
   found = try @match_window(stream.window(at))
   if at + found.length <= stream.bit_count { found } else { none }
 }

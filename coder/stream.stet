@@ -1,5 +1,7 @@
 // A run of bits, with the highest bit of each byte first.
 
+import ./bits { same_bytes_show, shift_shows_rest, shows }
+
 // Any bits in `bytes` after the first `bit_count` aren't part of the stream, and may be anything.
 pub data Stream { bytes: [u8], bit_count: Size } where bit_count <= 8 * bytes.size
 
@@ -7,8 +9,19 @@ pub data Stream { bytes: [u8], bit_count: Size } where bit_count <= 8 * bytes.si
 // are past the last byte.
 internal inline fn Stream.window(self, at: Size) -> u64 {
   require at <= @bit_count
+  claim shows(result, @bytes, at, 57)
 
   first = at >> 3
   whole = @bytes.be64(first) else @bytes[first..].load_le64_padded().swap_bytes()
+  proof {
+    if first + 8 <= @bytes.size {
+      bits.load_shows(@bytes, at)
+    } else {
+      same_bytes_show(whole, @bytes, first)
+    }
+
+    shift_shows_rest(whole, @bytes, 8 * first, 64, at & 7)
+  }
+
   whole <<% (at & 7)
 }

@@ -1,0 +1,106 @@
+// What claims mean by the bits of some bytes, and of a window on them. None of this is compiled.
+
+// Whether bit `at` of the bytes is set, counting from the highest bit of the first byte.
+pub spec fn bit_of(bytes: [u8], at: Int) -> Bool {
+  opaque
+  0 <= at < 8 * bytes.size and (bytes[at / 8] >> (7 - at % 8)) & 1 == 1
+}
+
+// The same for a window, counting from its highest bit.
+pub spec fn top_bit(window: u64, i: Int) -> Bool {
+  opaque
+  0 <= i < 64 and (window >> (63 - i)) & 1 == 1
+}
+
+// Whether the highest `count` bits of a window are those of the bytes from bit `at` on.
+pub spec fn shows(window: u64, bytes: [u8], at: Int, count: Int) -> Bool {
+  opaque
+  every i in 0..count { top_bit(window, i) == bit_of(bytes, at + i) }
+}
+
+// Byte `i` of a number, counting from the lowest.
+pub spec fn byte_in(number: u64, i: Int) -> u8 {
+  if 0 <= i < 8 { u8.wrap(number >> (8 * i)) } else { 0 }
+}
+
+pub proof fn shift_moves_bits(window: u64, by: Int, i: Int) {
+  require 0 <= by < 64, 0 <= i
+  claim top_bit(window <<% by, i) == top_bit(window, i + by)
+  claim if i + by < 64 {
+    top_bit(window.rotate_left(by), i) == top_bit(window, i + by)
+  }
+
+  unfold top_bit(window <<% by, i)
+  unfold top_bit(window.rotate_left(by), i)
+  unfold top_bit(window, i + by)
+}
+
+pub proof fn shift_shows_rest(window: u64, bytes: [u8], at: Int, count: Int, by: Int) {
+  require 0 <= by < 64, count <= 64, shows(window, bytes, at, count)
+  claim shows(window <<% by, bytes, at + by, count - by)
+  claim shows(window.rotate_left(by), bytes, at + by, count - by)
+
+  prove every i in 0..count - by {
+    top_bit(window <<% by, i) == bit_of(bytes, at + by + i)
+      and top_bit(window.rotate_left(by), i) == bit_of(bytes, at + by + i)
+  } by {
+    shift_moves_bits(window, by, i)
+  }
+}
+
+// A window shows some bytes if each of its own bytes is one of them.
+pub proof fn same_bytes_show(window: u64, bytes: [u8], first: Int) {
+  require first >= 0, every k in 0..8 { byte_in(window, 7 - k) == (bytes.get(first + k) else 0) }
+  claim shows(window, bytes, 8 * first, 64)
+
+  prove every i in 0..64 { top_bit(window, i) == bit_of(bytes, 8 * first + i) } by {
+    bit_is_in_byte(window, i)
+    prove byte_in(window, 7 - i / 8) == (bytes.get(first + i / 8) else 0)
+    prove (8 * first + i) / 8 == first + i / 8 and (8 * first + i) % 8 == i % 8
+    unfold bit_of(bytes, 8 * first + i)
+  }
+}
+
+proof fn bit_is_in_byte(window: u64, i: Int) {
+  require 0 <= i < 64
+  claim top_bit(window, i) == ((byte_in(window, 7 - i / 8) >> (7 - i % 8)) & 1 == 1)
+
+  unfold top_bit(window, i)
+}
+
+// One load has at least 57 bits from any position.
+pub proof fn load_shows(bytes: [u8], at: Int) {
+  require 0 <= at, (at >> 3) + 8 <= bytes.size
+  claim shows(bytes.load_be64(at >> 3), bytes, 8 * (at >> 3), 64)
+  claim shows(bytes.load_be64(at >> 3) <<% (at & 7), bytes, at, 57)
+
+  whole = bytes.load_be64(at >> 3)
+  prove every k in 0..8 { byte_in(whole, 7 - k) == bytes[(at >> 3) + k] } by { cases k }
+  same_bytes_show(whole, bytes, at >> 3)
+  shift_shows_rest(whole, bytes, 8 * (at >> 3), 64, at & 7)
+}
+
+// Two windows show the same bits just when they begin alike.
+pub proof fn shows_alike(a: u64, b: u64, bytes: [u8], at: Int, known: Int, count: Int) {
+  require 1 <= count <= known <= 64, shows(a, bytes, at, known)
+  claim shows(b, bytes, at, count) == (a >> (64 - count) == b >> (64 - count))
+
+  begin_alike(a, b, count)
+  unfold shows(a, bytes, at, known)
+  unfold shows(b, bytes, at, count)
+}
+
+proof fn begin_alike(a: u64, b: u64, count: Int) {
+  require 1 <= count <= 64
+  claim (a >> (64 - count) == b >> (64 - count))
+    == every i in 0..count { top_bit(a, i) == top_bit(b, i) }
+
+  unfold top_bit(a, count - 1)
+  unfold top_bit(b, count - 1)
+  if count > 1 {
+    begin_alike(a, b, count - 1)
+    prove (a >> (64 - count) == b >> (64 - count))
+      == (a >> (65 - count) == b >> (65 - count)
+        and (a >> (64 - count)) & 1 == (b >> (64 - count)) & 1) by bits
+  }
+}
