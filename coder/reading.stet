@@ -1,0 +1,75 @@
+// The plain reading that decoding is proved against: one word at a time, on one thread. None of
+// this is compiled.
+
+import ./code { Code }
+import ./stream { Stream }
+
+// Where a reading from bit `from` is after `count` words, or none if it gets stuck before that.
+pub spec fn position_after(code: Code, stream: Stream, from: Int, count: Int) -> Int? {
+  opaque
+  if count <= 0 { return from }
+  at = try position_after(code, stream, from, count - 1)
+  word = try code.word_at(stream, at)
+  at + word.length
+}
+
+// The symbol that a reading from bit `from` finds after `count` others.
+pub spec fn symbol_after(code: Code, stream: Stream, from: Int, count: Int) -> u8? {
+  opaque
+  code.word_at(stream, try position_after(code, stream, from, count))?.symbol
+}
+
+// Whether the bits from `from` up to `to` are the words of these symbols, and nothing else.
+pub spec fn reads(code: Code, stream: Stream, from: Int, symbols: [u8], to: Int) -> Bool {
+  opaque
+  position_after(code, stream, from, symbols.size) == to
+    and every i, symbol in symbols { symbol_after(code, stream, from, i) == symbol }
+}
+
+pub proof fn reads_nothing(code: Code, stream: Stream, from: Int) {
+  claim position_after(code, stream, from, 0) == from
+  claim reads(code, stream, from, [], from)
+}
+
+pub proof fn reads_a_word(code: Code, stream: Stream, from: Int, count: Int) {
+  require count >= 0
+  claim if position_after(code, stream, from, count) is some(at)
+      and code.word_at(stream, at) is some(word) {
+    position_after(code, stream, from, count + 1) == at + word.length
+      and symbol_after(code, stream, from, count) == word.symbol
+  } else {
+    position_after(code, stream, from, count + 1) is none
+  }
+
+  unfold position_after(code, stream, from, count + 1)
+  unfold symbol_after(code, stream, from, count)
+}
+
+// Once a reading is at a bit, it's the same as one that starts there.
+pub proof fn goes_on(code: Code, stream: Stream, from: Int, count: Int, at: Int, more: Int) {
+  require count >= 0, more >= 0, position_after(code, stream, from, count) == at
+  claim position_after(code, stream, from, count + more) == position_after(code, stream, at, more)
+  claim symbol_after(code, stream, from, count + more) == symbol_after(code, stream, at, more)
+  decreases more
+
+  if more > 0 { goes_on(code, stream, from, count, at, more - 1) }
+  unfold position_after(code, stream, from, count + more)
+  unfold position_after(code, stream, at, more)
+}
+
+// Each word moves a reading on, and none runs past the stream's end.
+pub proof fn moves_on(code: Code, stream: Stream, from: Int, fewer: Int, more: Int) {
+  require 0 <= fewer <= more
+  claim if position_after(code, stream, from, more) is some(end) {
+    position_after(code, stream, from, fewer) is some(at)
+      and at + (more - fewer) <= end
+      and (fewer == more or end <= stream.bit_count)
+  }
+
+  decreases more
+
+  if fewer < more {
+    moves_on(code, stream, from, fewer, more - 1)
+    reads_a_word(code, stream, from, more - 1)
+  }
+}
