@@ -74,6 +74,15 @@ internal spec fn Code.word_at(self, stream: Stream, at: Int) -> Word? {
   @words.first_where(word => word.is_at(stream, at))
 }
 
+// The word that a window begins with, if any.
+internal spec fn Code.word_in(self, window: u64) -> Word? {
+  opaque
+
+  claim if result is some(word) { @words.has(word) and word.begins(window) }
+
+  @words.first_where(word => word.begins(window))
+}
+
 // Makes a code from any words that can be told apart. They needn't cover every symbol, or every
 // run of bits.
 pub fn Code.of(words: [Word]) -> Code fails BadCode {

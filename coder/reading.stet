@@ -1,6 +1,7 @@
 // The plain reading that decoding is proved against: one word at a time, on one thread. None of
 // this is compiled.
 
+import ./bits { byte_in }
 import ./code { Code }
 import ./stream { Stream }
 
@@ -24,6 +25,20 @@ pub spec fn reads(code: Code, stream: Stream, from: Int, symbols: [u8], to: Int)
   opaque
   position_after(code, stream, from, symbols.size) == to
     and every i, symbol in symbols { symbol_after(code, stream, from, i) == symbol }
+}
+
+// The same, for the `count` lowest bytes of a number.
+pub spec fn reads_packed(
+  code: Code,
+  stream: Stream,
+  from: Int,
+  symbols: u64,
+  count: Int,
+  to: Int,
+) -> Bool {
+  opaque
+  position_after(code, stream, from, count) == to
+    and every i in 0..count { symbol_after(code, stream, from, i) == byte_in(symbols, i) }
 }
 
 pub proof fn reads_nothing(code: Code, stream: Stream, from: Int) {

@@ -88,6 +88,16 @@ internal proof fn only_one_begins(code: Code, a: Word, b: Word, window: u64) {
   unfold is_prefix_code(code.words)
 }
 
+internal proof fn word_is_in(code: Code, word: Word, window: u64) {
+  require code.words.has(word)
+  claim (code.word_in(window) == word) == word.begins(window)
+
+  unfold code.word_in(window)
+  if word.begins(window) and code.word_in(window) is some(other) {
+    only_one_begins(code, word, other, window)
+  }
+}
+
 // A word that's in a stream is the one that's found there, since no other can be there too.
 internal proof fn word_is_found(code: Code, stream: Stream, at: Int, word: Word) {
   require code.words.has(word), word.is_at(stream, at)
