@@ -150,6 +150,8 @@ internal fn Code.stride(self) -> Size {
 
 // A code with no words gives 1.
 internal fn Code.shortest_length(self) -> Length {
+  claim every word in @words { result <= word.length }
+
   @words.min_by(word => word.length)?.length else 1
 }
 

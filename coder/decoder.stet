@@ -14,6 +14,7 @@
 
 import parallel
 import ./code { Code }
+import ./course { Course }
 import ./delivery { Delivery }
 import ./guess { Guess, Piece, guess_at, room_for }
 import ./lanes { lane_count, typical_run_bits }
@@ -287,7 +288,8 @@ fn Decoder.join(edit self, take seam: Seam, piece: Piece, guess: Guess) -> Confi
 fn Decoder.read_again(edit self, index: Size, piece: Piece) -> Confirmed fails NoWord {
   var lane = Lane { at: @boundary, limit: piece.limit, to: 0 }
   edit room = @scratch[index / lane_count].chunk(index % lane_count, @room)
-  if not @reader.read(edit lane, edit room) { fail NoWord { at: lane.at } }
+  spec course = Course { start: @boundary, limit: piece.limit, first: 0, end: @room }
+  if not @reader.read(edit lane, edit room, proof_only(course)) { fail NoWord { at: lane.at } }
   @boundary = lane.at
   @report.read_again += 1
   Confirmed { bridge: [], first: 0, end: lane.to }

@@ -1,8 +1,9 @@
 // Reads pieces of a stream as if each began with a word, before anyone knows whether it does.
 
 import ./code { Code }
+import ./course { Course, spare_room }
 import ./lanes { Lanes, lane_count, line_size }
-import ./reader { Lane, Reader, spare_room }
+import ./reader { Lane, Reader }
 
 // If only this many lanes are left, it's quicker to finish them one at a time.
 const few_lanes = 4
@@ -52,7 +53,11 @@ pub simd fn guess_at(
       k = stalled.trailing_zeros()
       stalled &= stalled - 1
       var lane = lanes.get(k)
-      if not reader.read_long_words(edit lane, edit scratch) {
+      if not reader.read_long_words(
+        edit lane,
+        edit scratch,
+        proof_only(course_of(pieces[k], starts[k], k, room)),
+      ) {
         prepare(reader, edit scratch[k * room..lane.to + spare_room])
         starts[k].move_on(edit lane, k * room)
       }
@@ -61,11 +66,21 @@ pub simd fn guess_at(
     }
   }
 
-  List.filled_by(pieces.size, k => {
+  var guesses = List<Guess>()
+  for k, piece in pieces {
     var lane = lanes.get(k)
-    while not reader.read(edit lane, edit scratch) { starts[k].move_on(edit lane, k * room) }
-    Guess { start: starts[k].at, end: lane.at, count: lane.to - k * room }
-  })
+    while not reader.read(
+      edit lane,
+      edit scratch,
+      proof_only(course_of(piece, starts[k], k, room)),
+    ) {
+      starts[k].move_on(edit lane, k * room)
+    }
+
+    guesses.push(Guess { start: starts[k].at, end: lane.at, count: lane.to - k * room })
+  }
+
+  guesses
 }
 
 // Lanes don't write a streak's symbols, so those have to be there already.
@@ -81,4 +96,8 @@ fn Start.move_on(edit self, edit lane: Lane, first_output: Size) {
   @restarts += 1
   @at = if @restarts > max_restarts { lane.limit } else { lane.at + 1 }
   lane = Lane { ..lane, at: @at, to: first_output }
+}
+
+spec fn course_of(piece: Piece, start: Start, k: Int, room: Int) -> Course {
+  Course { start: start.at, limit: piece.limit, first: k * room, end: k * room + room }
 }

@@ -1,5 +1,6 @@
 import random
 import ./code { Word }
+import ./course { spare_room }
 import ./plain
 import ./styles { any_style }
 
@@ -22,7 +23,11 @@ test "a lane reads what a plain reader does, from any bit to any limit" (seed: u
     for limit in [bits.size, rng.below(bits.size + 1)] {
       var lane = Lane { at: start, limit, to: 0 }
       var output = List.filled(bits.size + spare_room, u8(0))
-      is_done = reader.read(edit lane, edit output)
+      is_done = reader.read(
+        edit lane,
+        edit output,
+        proof_only(Course { start, limit, first: 0, end: output.size }),
+      )
       end = whole.boundaries.find_where(at => at >= limit)
       count = end else whole.symbols.size
       expect is_done == (end is not none)
