@@ -20,6 +20,10 @@ pub spec fn shows(window: u64, bytes: [u8], at: Int, count: Int) -> Bool {
 
 // Byte `i` of a number, counting from the lowest.
 pub spec fn byte_in(number: u64, i: Int) -> u8 {
+  opaque
+
+  claim 0 <= i < 8 or result == 0
+
   if 0 <= i < 8 { u8.wrap(number >> (8 * i)) } else { 0 }
 }
 

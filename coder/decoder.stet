@@ -75,6 +75,8 @@ pub data Plan {
   uniform: Uniform? = none,
 }
 
+spec fn Plan.suits(self, code: Code) -> Bool { @style.suits(code) }
+
 // Divides a stream evenly into as few rounds as it can.
 pub fn plan(code: Code, stream: Stream, threads: Threads) -> Plan {
   (useful_threads, piece_bits) = divide(code, stream.bit_count, threads)
@@ -97,6 +99,8 @@ fn divide(code: Code, bit_count: Size, threads: Threads) -> (Threads, Size) {
 }
 
 pub fn decode(code: Code, stream: Stream, plan: Plan) -> List<u8> fails NoWord {
+  proved require plan.suits(code)
+
   if plan.uniform is some(uniform) {
     var symbols = List.filled(count_uniform(uniform, stream), u8(0))
     _ = decode_uniform(uniform, stream, edit symbols, plan.threads)
@@ -115,6 +119,8 @@ pub fn decode(code: Code, stream: Stream, plan: Plan) -> List<u8> fails NoWord {
 
 pub fn decode_into(code: Code, stream: Stream, edit output: [u8], plan: Plan) -> Report
     fails NoWord | NoRoom {
+  proved require plan.suits(code)
+
   if plan.uniform is some(uniform) {
     needed = count_uniform(uniform, stream)
     if needed > output.size { fail NoRoom { needed } }
@@ -171,6 +177,8 @@ type Decoder {
 }
 
 fn Decoder.new(code: Code, stream: Stream, plan: Plan) -> Decoder {
+  proved require plan.suits(code)
+
   room = room_for(code, plan.piece_bits)
   scratch = List.filled(plan.threads, List<u8>())
   Decoder {

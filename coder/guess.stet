@@ -47,7 +47,7 @@ pub simd fn guess_at(
   }
 
   while lanes.going().count_ones() > few_lanes {
-    var stalled = lanes.read_run(reader, edit scratch)
+    var stalled = lanes.read_run(reader, edit scratch, proof_only([]))
     between_runs()
     while stalled != 0 {
       k = stalled.trailing_zeros()

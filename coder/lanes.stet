@@ -3,12 +3,21 @@
 // Each loop over the lanes becomes a few vector instructions, but a store only does if it has no
 // guard. So after any change, see in `stet asm Lanes.read_words` that its scatters are still there.
 
+part proofs/lanes
+
 import cpu/simd
 import cpu/simd512
-import ./code { Word }
+import ./bits { byte_in, load_shows, shift_shows_rest, shows }
+import ./code { Code, Word, window_has_word, word_is_found }
+import ./course { Course, advances, advances_by_store, agree, is_undisturbed }
+import ./reading {
+  goes_on, position_after, reads_a_word, reads_nothing, reads_packed, symbol_after,
+}
 import ./reader { Lane, Reader, burst_bits }
+import ./stream { Stream }
 import ./table {
-  Entry, Table, bits_used, first_index, next_index, symbol_bits, symbol_count, symbols,
+  Entry, Table, bits_used, first_index, first_lookup, is_entry, is_entry_at, next_index,
+  second_lookup, symbol_bits, symbol_count, symbols,
 }
 
 // Each lookup has to wait for the one before it, so it takes this many to keep a core busy.
@@ -42,8 +51,13 @@ inline fn row_of(value: fn(Int) -> u64) -> Row {
 pub type LaneSet = u32
 
 inline fn lanes_where(test: fn(Int) -> Bool) -> LaneSet {
+  claim every k in 0..lane_count { has_bit32(result, k) == test(k) }
+
   var found: LaneSet = 0
   for k in 0..lane_count {
+    invariant every j in 0..lane_count { has_bit32(found, j) == (j < k and test(j)) }
+
+    proof set_bit_if32(found, k, test(k))
     found |= if test(k) { u32(1) << k } else { 0 }
   }
 
@@ -52,7 +66,59 @@ inline fn lanes_where(test: fn(Int) -> Bool) -> LaneSet {
 
 // Lane `k` is item `k` of each field. It goes on until it's at its `stop` or past it, which is a
 // burst before its limit.
-pub type Lanes { at: Row, to: Row, stop: Row, limit: Row }
+pub type Lanes { pub readonly at: Row, pub readonly to: Row, stop: Row, pub readonly limit: Row }
+  claim every k in 0..lane_count { @stop[k] == max(Int(@limit[k]) - burst_bits, 0) }
+
+// Whether there's a lane on each course, and the rest are idle. No two courses share any room, and
+// none has the output's last line.
+pub spec fn Lanes.follow(self, reader: Reader, output: [u8], courses: [Course]) -> Bool {
+  are_apart(courses, output.size)
+    and (every k in 0..lane_count { @limit[k] == (courses.get(k)?.limit else 0) })
+    and are_on(reader, courses, output, @at, @to)
+    and are_ready(reader, courses, output, @at, @to)
+}
+
+pub spec fn are_apart(courses: [Course], size: Int) -> Bool {
+  courses.size <= lane_count and size >= line_size and every j, course in courses {
+    0 <= course.first <= course.end <= size - line_size
+      and every i in 0..j { courses[i].end <= course.first }
+  }
+}
+
+pub spec fn are_on(reader: Reader, courses: [Course], output: [u8], at: Row, to: Row) -> Bool {
+  courses.size <= lane_count and every k, course in courses {
+    course.is_followed(reader.code, reader.stream, output, Int(at[k]), Int(to[k]))
+  }
+}
+
+pub spec fn are_ready(reader: Reader, courses: [Course], output: [u8], at: Row, to: Row) -> Bool {
+  courses.size <= lane_count
+    and every k, course in courses { is_ready(reader, output, Int(at[k]), Int(to[k]), course.end) }
+}
+
+// Lanes don't write a streak's symbols, so the rest of a lane's room has to be full of them. A lane
+// that has stalled may have spoiled the place of its next symbol, which is then another.
+pub spec fn is_ready(reader: Reader, output: [u8], at: Int, to: Int, end: Int) -> Bool {
+  opaque
+  if reader.style is :streaks(common) {
+    0 <= to and end <= output.size and every i in to..end {
+      output[i] == common.symbol or (i == to and reader.code.word_at(reader.stream, at) != common)
+    }
+  }
+}
+
+// Whether each lane that was going has moved on or is among the stalled, which are all still going.
+pub spec fn Lanes.have_run(self, before: Lanes, stalled: LaneSet) -> Bool {
+  @limit == before.limit and every k in 0..lane_count {
+    @at[k] >= before.at[k]
+      and (if has_bit32(stalled, k) { @is_going(k) })
+      and if before.is_going(k) { @at[k] > before.at[k] or has_bit32(stalled, k) }
+  }
+}
+
+pub spec fn Lanes.is_going(self, k: Int) -> Bool {
+  0 <= k < lane_count and @at[k] + burst_bits < @limit[k]
+}
 
 // Returns lanes that have nothing to read.
 pub fn Lanes.new() -> Lanes { Lanes { at: zeros, to: zeros, stop: zeros, limit: zeros } }
@@ -66,17 +132,30 @@ pub fn Lanes.set(edit self, k: Size, lane: Lane) {
   @stop[k] = u64(max(lane.limit - burst_bits, 0))
 }
 
-pub inline fn Lanes.going(self) -> LaneSet { lanes_where(k => @at[k] < @stop[k]) }
+pub inline fn Lanes.going(self) -> LaneSet {
+  claim every k in 0..lane_count { has_bit32(result, k) == @is_going(k) }
+
+  lanes_where(k => @at[k] < @stop[k])
+}
 
 // Reads a run. Returns the lanes that have stalled, as one does at bits that the table has no word
 // for. A lane that has stopped still goes through the motions. It reads the stream's first bits and
 // stores in the output's last line, which has to be spare.
-pub fn Lanes.read_run(edit self, reader: Reader, edit output: [u8]) -> LaneSet {
-  bytes = reader.stream.bytes
+pub fn Lanes.read_run(
+  edit self,
+  reader: Reader,
+  edit output: [u8],
+  courses: ProofOnly<List<Course>>,
+) -> LaneSet {
+  proved require @follow(reader, output, courses), reader.stream.bytes.size >= 8
+  claim @follow(reader, output, courses) and output.size == old output.size
+  claim @have_run(old self, result)
+  claim never panics
+
   match reader.style {
-    :pairs => @read_words<1>(reader.table, bytes, edit output)
-    :fours => @read_words<2>(reader.table, bytes, edit output)
-    :streaks(common) => @read_streaks(reader.table, common, bytes, edit output)
+    :pairs => @read_words<1>(reader, edit output, courses)
+    :fours => @read_words<2>(reader, edit output, courses)
+    :streaks(common) => @read_streaks(reader, common, edit output, courses)
   }
 }
 
@@ -95,25 +174,36 @@ inline fn Ends.let_go(self, at: u64, stop: u64, to: u64) -> Bool {
 // Each burst makes four lookups, and stores their symbols in one part or two.
 simd fn Lanes.read_words<stores>(
   edit self,
-  table: Table,
-  bytes: [u8],
+  reader: Reader,
   edit output: [u8],
+  courses: ProofOnly<List<Course>>,
 ) -> LaneSet {
-  require bytes.size >= 8, output.size >= line_size
+  require reader.stream.bytes.size >= 8, output.size >= line_size
+  proved require @follow(reader, output, courses),
+    reader.style == if stores == 1 { :pairs } else { :fours }
+  claim @follow(reader, output, courses) and output.size == old output.size
+  claim @have_run(old self, result)
+  claim never panics
 
   simd.enable_gathers()
   simd512.enable()
+  table = reader.table
+  bytes = reader.stream.bytes
   ends = Ends.of(bytes, output)
   stop = @stop
   var at = @at, to = @to, total = zeros
   soon_read = row_of(k => at[k] >> 3)
   soon_written = row_of(k => min(to[k], ends.to))
   for burst in 0..bursts_per_run {
+    invariant output.size == old output.size and are_on(reader, courses, output, at, to)
+    invariant every k in 0..lane_count { at[k] >= @at[k] + min(bits_used(total[k]), 1) }
+
     fetch_ahead(bytes, soon_read, burst)
     for line in 0..stores { fetch_ahead(output[line * line_size..], soon_written, burst) }
 
     first = row_of(k => if ends.let_go(at[k], stop[k], to[k]) { at[k] >> 3 } else { 0 })
     var windows = windows_at(bytes, first, at)
+    spec loaded = windows
     a = look_up(table, edit windows)
     b = look_up(table, edit windows)
     front = row_of(k => joined(symbols(a[k]), a[k], symbols(b[k])))
@@ -123,15 +213,110 @@ simd fn Lanes.read_words<stores>(
     back = row_of(k => joined(symbols(c[k]), c[k], symbols(d[k])))
     total = row_of(k => front_total[k] +% c[k] +% d[k])
 
+    prove every k in 0..lane_count { ends.let_go(at[k], stop[k], to[k]) == (at[k] < stop[k]) }
+    prove every k in 0..lane_count {
+      if at[k] < stop[k] {
+        is_burst(reader, Int(at[k]), front[k], front_total[k], back[k], total[k])
+      }
+    } by {
+      prove first[k] == at[k] >> 3
+      prove loaded[k] == window_at(reader, Int(at[k]))
+      four_lookups(reader, Int(at[k]), loaded[k], a[k], b[k], c[k], d[k])
+    }
+
+    spec before = output
     place = row_of(k => if ends.let_go(at[k], stop[k], to[k]) { to[k] } else { ends.to })
     if stores == 2 {
-      for k in 0..lane_count { output.store_le64(Int(place[k]), front[k]) }
-      for k in 0..lane_count {
-        output.store_le64(Int(place[k] + symbol_count(front_total[k])), back[k])
+      scatter(edit output, place, front, courses)
+      spec between = output
+      later = row_of(k => place[k] + symbol_count(front_total[k]))
+      prove every k, course in courses {
+        if at[k] < stop[k] {
+          course.is_followed(
+            reader.code,
+            reader.stream,
+            output,
+            Int(at[k] + bits_used(front_total[k])),
+            Int(later[k]),
+          )
+        }
+      } by {
+        stores_front(
+          course,
+          reader,
+          output,
+          before,
+          Int(at[k]),
+          Int(to[k]),
+          front[k],
+          front_total[k],
+          back[k],
+          total[k],
+        )
+      }
+
+      scatter(edit output, later, back, courses)
+      prove every k, course in courses {
+        has_made_burst(course, reader, output, at[k], to[k], stop[k], total[k])
+      } by {
+        if at[k] < stop[k] {
+          stores_back(
+            course,
+            reader,
+            output,
+            between,
+            Int(at[k]),
+            Int(to[k]),
+            front[k],
+            front_total[k],
+            back[k],
+            total[k],
+          )
+        } else {
+          prove course.end <= place[k] <= later[k]
+          is_undisturbed(
+            course,
+            reader.code,
+            reader.stream,
+            between,
+            before,
+            Int(at[k]),
+            Int(to[k]),
+          )
+          is_undisturbed(
+            course,
+            reader.code,
+            reader.stream,
+            output,
+            between,
+            Int(at[k]),
+            Int(to[k]),
+          )
+        }
       }
     } else {
       whole = row_of(k => joined(front[k], front_total[k], back[k]))
-      for k in 0..lane_count { output.store_le64(Int(place[k]), whole[k]) }
+      scatter(edit output, place, whole, courses)
+      prove every k, course in courses {
+        has_made_burst(course, reader, output, at[k], to[k], stop[k], total[k])
+      } by {
+        if at[k] < stop[k] {
+          stores_whole(
+            course,
+            reader,
+            output,
+            before,
+            Int(at[k]),
+            Int(to[k]),
+            front[k],
+            front_total[k],
+            back[k],
+            total[k],
+          )
+        } else {
+          is_undisturbed(course, reader.code, reader.stream, output, before, Int(at[k]), Int(to[k]))
+        }
+      }
     }
 
     for k in 0..lane_count {
@@ -150,15 +335,21 @@ simd fn Lanes.read_words<stores>(
 // output has to be full of the common word's symbol already.
 simd fn Lanes.read_streaks(
   edit self,
-  table: Table,
+  reader: Reader,
   common: Word,
-  bytes: [u8],
   edit output: [u8],
+  courses: ProofOnly<List<Course>>,
 ) -> LaneSet {
-  require bytes.size >= 8, output.size >= line_size, common.length == 1
+  require reader.stream.bytes.size >= 8, output.size >= line_size, common.length == 1
+  proved require @follow(reader, output, courses), reader.style == :streaks(common)
+  claim @follow(reader, output, courses) and output.size == old output.size
+  claim @have_run(old self, result)
+  claim never panics
 
   simd.enable_gathers()
   simd512.enable()
+  table = reader.table
+  bytes = reader.stream.bytes
   ends = Ends.of(bytes, output)
   pattern = if common.bits == 0 { u64(0) } else { u64.max_value() }
   padding = u64(common.symbol) * 0x0101_0101_0101_0100
@@ -166,6 +357,10 @@ simd fn Lanes.read_streaks(
   var at = @at, to = @to, entry = zeros
   soon_read = row_of(k => at[k] >> 3)
   for burst in 0..bursts_per_run {
+    invariant output.size == old output.size and are_on(reader, courses, output, at, to)
+    invariant are_ready(reader, courses, output, at, to)
+    invariant every k in 0..lane_count { at[k] >= @at[k] + min(bits_used(entry[k]), 1) }
+
     fetch_ahead(bytes, soon_read, burst)
 
     first = row_of(k => if ends.let_go(at[k], stop[k], to[k]) { at[k] >> 3 } else { 0 })
@@ -173,10 +368,69 @@ simd fn Lanes.read_streaks(
     streak = row_of(k => u64(min((windows[k] ^ pattern).leading_zeros(), max_streak)))
     entry = row_of(k => table.entries[Int(first_index(windows[k] <<% Int(streak[k])))])
 
+    prove every k in 0..lane_count { ends.let_go(at[k], stop[k], to[k]) == (at[k] < stop[k]) }
+    prove every k, course in courses {
+      if at[k] < stop[k] {
+        is_streak(
+          course,
+          reader,
+          common,
+          output,
+          Int(at[k] + streak[k]),
+          Int(to[k] + streak[k]),
+          entry[k],
+        )
+      }
+    } by {
+      prove first[k] == at[k] >> 3
+      prove windows[k] == window_at(reader, Int(at[k]))
+      prove streak[k] == streak_in(windows[k], common)
+      passes_streak(
+        course,
+        reader,
+        common,
+        output,
+        Int(at[k]),
+        Int(to[k]),
+        windows[k],
+        Int(streak[k]),
+      )
+    }
+
+    spec before = output
     place =
       row_of(k => if ends.let_go(at[k], stop[k], to[k]) { to[k] + streak[k] } else { ends.to })
     found = row_of(k => (symbols(entry[k]) & 0xFF) | padding)
-    for k in 0..lane_count { output.store_le64(Int(place[k]), found[k]) }
+    scatter(edit output, place, found, courses)
+    prove every k, course in courses {
+      if at[k] < stop[k] {
+        is_set_to_go(
+          course,
+          reader,
+          output,
+          Int(at[k] + streak[k] + bits_used(entry[k])),
+          Int(place[k] + symbol_count(entry[k])),
+        )
+      } else {
+        is_set_to_go(course, reader, output, Int(at[k]), Int(to[k]))
+      }
+    } by {
+      if at[k] < stop[k] {
+        stores_word(
+          course,
+          reader,
+          common,
+          output,
+          before,
+          Int(at[k] + streak[k]),
+          Int(place[k]),
+          entry[k],
+        )
+      } else {
+        stays_set_to_go(course, reader, output, before, Int(at[k]), Int(to[k]))
+      }
+    }
+
     for k in 0..lane_count {
       is_going = ends.let_go(at[k], stop[k], to[k])
       entry[k] = if is_going { entry[k] } else { 0 }
@@ -189,6 +443,34 @@ simd fn Lanes.read_streaks(
   lanes_where(k => bits_used(entry[k]) == 0) & @going()
 }
 
+// Stores eight bytes for each lane, either in its own room or where no lane has any.
+inline fn scatter(edit output: [u8], place: Row, values: Row, courses: ProofOnly<List<Course>>) {
+  proved require are_apart(courses, output.size)
+  proved require every k in 0..lane_count {
+    output.size - line_size <= place[k] <= output.size - 8
+      or (k < courses.size and courses[k].first <= place[k] <= courses[k].end - 8)
+  }
+
+  claim output.size == old output.size
+  claim every k, course in courses {
+    course.has_stored(output, old output, Int(place[k]), values[k])
+  }
+
+  for k in 0..lane_count {
+    invariant output.size == old output.size
+    invariant every j, course in courses {
+      course.has_stored(
+        output,
+        old output,
+        if j < k { Int(place[j]) } else { output.size },
+        values[j],
+      )
+    }
+
+    output.store_le64(Int(place[k]), values[k])
+  }
+}
+
 // Fetches ahead of some of the indexes, so that each has its turn once in a run. A core can only
 // wait for a few fetches at a time.
 inline fn fetch_ahead(bytes: [u8], indexes: [u64], burst: Size) {
@@ -199,12 +481,22 @@ inline fn fetch_ahead(bytes: [u8], indexes: [u64], burst: Size) {
 
 // Returns the bits from each `at` on, which are in the bytes from each `first` on.
 inline fn windows_at(bytes: [u8], first: Row, at: Row) -> Row {
+  proved require every k in 0..lane_count { first[k] + 8 <= bytes.size }
+  claim every k in 0..lane_count {
+    result[k] == bytes.load_be64(Int(first[k])) <<% Int(at[k] & 7)
+  }
+
   row_of(k => bytes.load_be64(Int(first[k])) <<% Int(at[k] & 7))
 }
 
 // Looks up the words at the top of each window, and moves it past them. This and `joined` rotate
 // because a vector's shift would need its count masked first. No bit that comes round is ever used.
 inline fn look_up(table: Table, edit windows: Row) -> Row {
+  claim every k in 0..lane_count {
+    result[k] == table.entries[Int(first_index((old windows)[k]))]
+      and windows[k] == (old windows)[k].rotate_left(Int(bits_used(result[k])))
+  }
+
   entries = row_of(k => table.entries[Int(first_index(windows[k]))])
   for k in 0..lane_count {
     windows[k] = windows[k].rotate_left(Int(bits_used(entries[k])))

@@ -25,9 +25,10 @@ pub type Reader {
   pub readonly style: Style,
   pub readonly table: Table,
 }
-  claim @table.is_for(@code, @style.per_lookup())
+  claim @style.suits(@code) and @table.is_for(@code, @style.per_lookup())
 
 pub fn Reader.new(code: Code, stream: Stream, style: Style) -> Reader {
+  proved require style.suits(code)
   claim identical(result.code, code), result.stream == stream, result.style == style
 
   Reader { code, stream, style, table: Table.of(code, style.per_lookup()) }

@@ -10,6 +10,10 @@ pub type Style =
   // Nearly all of the stream is this word of one bit, so it's counted and not looked up.
   | streaks(Word)
 
+pub spec fn Style.suits(self, code: Code) -> Bool {
+  if self is :streaks(common) { code.words.has(common) and common.length == 1 }
+}
+
 pub fn Style.per_lookup(self) -> PerLookup {
   match self {
     :pairs => 2
@@ -21,6 +25,8 @@ pub fn Style.per_lookup(self) -> PerLookup {
 // Goes by guesses at a few words from all through the stream. The code alone can't tell, since a
 // word of one bit may be half of the stream or all of it.
 pub fn style_for(code: Code, stream: Stream) -> Style {
+  claim result.suits(code)
+
   var bits = 0, words = 0, one_bit_words = 0
   places = min(stream.bit_count >> 14, 256)
   for i in 0..places {

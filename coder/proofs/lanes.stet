@@ -1,0 +1,559 @@
+part of lanes
+
+// Whether a lane at bit `at` reads the symbols in `front` and then those in `back`. The two totals
+// are sums of entries.
+spec fn is_burst(
+  reader: Reader,
+  at: Int,
+  front: u64,
+  front_total: u64,
+  back: u64,
+  total: u64,
+) -> Bool {
+  opaque
+
+  claim if result {
+    bits_used(front_total) <= bits_used(total) <= 54 and symbol_count(front_total) <= 8
+  }
+
+  middle = at + Int(bits_used(front_total))
+  end = at + Int(bits_used(total))
+  front_count = Int(symbol_count(front_total))
+  count = Int(symbol_count(total))
+  middle <= end <= at + 54
+    and front_count <= 8
+    and 0 <= count - front_count <= 8
+    and reads_packed(reader.code, reader.stream, at, front, front_count, middle)
+    and reads_packed(reader.code, reader.stream, middle, back, count - front_count, end)
+    and if reader.style is :pairs {
+      count <= 8
+        and reads_packed(
+          reader.code,
+          reader.stream,
+          at,
+          joined(front, front_total, back),
+          count,
+          end,
+        )
+    }
+}
+
+spec fn lookup(reader: Reader, window: u64) -> Entry {
+  reader.table.entries[Int(first_index(window))]
+}
+
+spec fn window_at(reader: Reader, at: Int) -> u64 {
+  bytes = reader.stream.bytes
+  if 0 <= at and (at >> 3) + 8 <= bytes.size { bytes.load_be64(at >> 3) <<% (at & 7) } else { 0 }
+}
+
+proof fn four_lookups(
+  reader: Reader,
+  at: Int,
+  window: u64,
+  a: Entry,
+  b: Entry,
+  c: Entry,
+  d: Entry,
+) {
+  spec front = joined(symbols(a), a, symbols(b))
+  spec back = joined(symbols(c), c, symbols(d))
+  spec second = window.rotate_left(Int(bits_used(a)))
+  spec third = second.rotate_left(Int(bits_used(b)))
+  spec fourth = third.rotate_left(Int(bits_used(c)))
+
+  require 0 <= at <= reader.stream.bit_count - burst_bits, window == window_at(reader, at)
+  require a == lookup(reader, window), b == lookup(reader, second), c == lookup(reader, third)
+  require d == reader.table.entries[Int(next_index(fourth, c))]
+
+  claim is_burst(reader, at, front, a +% b, back, a +% b +% c +% d)
+
+  at_b = at + Int(bits_used(a))
+  at_c = at_b + Int(bits_used(b))
+  at_d = at_c + Int(bits_used(c))
+  load_shows(reader.stream.bytes, at)
+  looks_up(reader, at, window, 57)
+  looks_up(reader, at_b, second, 45)
+  looks_up(reader, at_c, third, 33)
+  looks_up_last(reader, at_d, fourth, c)
+  entries_make_a_burst(reader, at, a, b, c, d)
+}
+
+proof fn looks_up(reader: Reader, at: Int, window: u64, known: Int) {
+  spec entry = lookup(reader, window)
+  spec next = window.rotate_left(Int(bits_used(entry)))
+
+  require table.lookup_bits <= known <= 57, 0 <= at <= reader.stream.bit_count - known
+  require shows(window, reader.stream.bytes, at, known)
+
+  claim is_entry(entry, reader.style.per_lookup(), table.lookup_bits)
+  claim is_entry_at(entry, reader.code, reader.stream, at)
+  claim shows(next, reader.stream.bytes, at + Int(bits_used(entry)), known - table.lookup_bits)
+  claim if bits_used(entry) == 0 { next == window }
+
+  first_lookup(reader.table, reader.code, reader.style.per_lookup(), reader.stream, at, window)
+  shift_shows_rest(window, reader.stream.bytes, at, known, Int(bits_used(entry)))
+}
+
+proof fn looks_up_last(reader: Reader, at: Int, window: u64, before: Entry) {
+  spec entry = reader.table.entries[Int(next_index(window, before))]
+
+  require 0 <= at <= reader.stream.bit_count - 21, shows(window, reader.stream.bytes, at, 21)
+  require bits_used(before) > 0 or before == lookup(reader, window)
+
+  claim is_entry(entry, if bits_used(before) == 0 { 1 } else { reader.style.per_lookup() }, 18)
+  claim is_entry_at(entry, reader.code, reader.stream, at)
+
+  most = reader.style.per_lookup()
+  if bits_used(before) == 0 {
+    second_lookup(reader.table, reader.code, most, reader.stream, at, window)
+  } else {
+    first_lookup(reader.table, reader.code, most, reader.stream, at, window)
+  }
+}
+
+proof fn entries_make_a_burst(reader: Reader, at: Int, a: Entry, b: Entry, c: Entry, d: Entry) {
+  spec front = joined(symbols(a), a, symbols(b))
+  spec back = joined(symbols(c), c, symbols(d))
+  spec at_b = at + Int(bits_used(a))
+  spec at_c = at_b + Int(bits_used(b))
+  spec at_d = at_c + Int(bits_used(c))
+  spec most = reader.style.per_lookup()
+
+  require are_entries(a, b, c, d, most)
+  require is_entry_at(a, reader.code, reader.stream, at),
+    is_entry_at(b, reader.code, reader.stream, at_b)
+  require is_entry_at(c, reader.code, reader.stream, at_c),
+    is_entry_at(d, reader.code, reader.stream, at_d)
+
+  claim is_burst(reader, at, front, a +% b, back, a +% b +% c +% d)
+
+  end = at_d + Int(bits_used(d))
+  back_count = Int(symbol_count(c) + symbol_count(d))
+  entries_add_up(a, b, c, d, most)
+  unfold are_entries(a, b, c, d, most)
+  entries_join(a, b)
+  entries_join(c, d)
+  reads_joined(
+    reader.code,
+    reader.stream,
+    at,
+    symbols(a),
+    a,
+    at_b,
+    symbols(b),
+    Int(symbol_count(b)),
+    at_c,
+  )
+  reads_joined(
+    reader.code,
+    reader.stream,
+    at_c,
+    symbols(c),
+    c,
+    at_d,
+    symbols(d),
+    Int(symbol_count(d)),
+    end,
+  )
+  if reader.style is :pairs {
+    prove can_join(front, a +% b, back, back_count)
+    reads_joined(reader.code, reader.stream, at, front, a +% b, at_c, back, back_count, end)
+  }
+
+  unfold is_burst(reader, at, front, a +% b, back, a +% b +% c +% d)
+}
+
+// After a lookup that finds no word, the only one that can is the last, and it finds one at most.
+spec fn are_entries(a: Entry, b: Entry, c: Entry, d: Entry, most: Int) -> Bool {
+  opaque
+  1 <= most <= 4
+    and is_entry(a, most, 12)
+    and is_entry(b, most, 12)
+    and is_entry(c, most, 12)
+    and is_entry(d, if bits_used(c) == 0 { 1 } else { most }, 18)
+    and (bits_used(a) > 0 or bits_used(b) == 0)
+    and (bits_used(b) > 0 or bits_used(c) == 0)
+}
+
+spec fn is_clear(number: u64, first: Int, count: Int) -> Bool {
+  every i in first..first + count { byte_in(number, i) == 0 }
+}
+
+// Whether `count` later symbols can be put after the earlier ones with no bits in the way.
+spec fn can_join(earlier: u64, entry: Entry, later: u64, count: Int) -> Bool {
+  opaque
+  symbol_bits(entry) == 8 * symbol_count(entry)
+    and symbol_count(entry) <= 4
+    and 0 <= count <= 4
+    and is_clear(later, 4, 4)
+    and is_clear(earlier, Int(symbol_count(entry)), count)
+}
+
+proof fn entries_add_up(a: Entry, b: Entry, c: Entry, d: Entry, most: Int) {
+  spec total = a +% b +% c +% d
+
+  require are_entries(a, b, c, d, most)
+
+  claim bits_used(a +% b) == bits_used(a) + bits_used(b)
+  claim symbol_count(a +% b) == symbol_count(a) + symbol_count(b)
+  claim bits_used(total) == bits_used(a +% b) + bits_used(c) + bits_used(d), bits_used(total) <= 54
+  claim symbol_count(total) == symbol_count(a +% b) + symbol_count(c) + symbol_count(d)
+  claim symbol_count(a +% b) <= 2 * most, symbol_count(c) + symbol_count(d) <= 2 * most
+  claim symbol_bits(a +% b) == 8 * symbol_count(a +% b) or most > 2
+
+  unfold are_entries(a, b, c, d, most)
+}
+
+// The only stray bits in an entry are a link, in place of its second symbol.
+proof fn entries_join(a: Entry, b: Entry) {
+  spec both = joined(symbols(a), a, symbols(b))
+  spec count = Int(symbol_count(a) + symbol_count(b))
+
+  require is_entry(a, 4, 18), is_entry(b, 4, 18), symbol_count(a) > 0 or symbol_count(b) <= 1
+
+  claim can_join(symbols(a), a, symbols(b), Int(symbol_count(b)))
+  claim if symbol_count(a) <= 2 and symbol_count(b) <= 2 { is_clear(both, 4, 4) }
+  claim if symbol_count(a) > 0 and symbol_count(b) > 0 { is_clear(both, count, 4) }
+  claim if symbol_count(b) == 0 { is_clear(both, count, 1) }
+
+  entry_is_clear(a)
+  entry_is_clear(b)
+  prove every i in 0..8 {
+    byte_in(both, i)
+      == byte_in(symbols(a), i) | byte_in(symbols(b), (i + 8 - Int(symbol_count(a))) % 8)
+  } by {
+    rotation_moves_bytes(symbols(a), symbols(b), Int(symbol_count(a)), i)
+  }
+}
+
+proof fn entry_is_clear(entry: Entry) {
+  require is_entry(entry, 4, 18)
+  claim every i in Int(symbol_count(entry))..8 {
+    byte_in(symbols(entry), i) == 0 or (i == 1 and symbol_count(entry) == 0)
+  }
+}
+
+proof fn rotation_moves_bytes(earlier: u64, later: u64, by: Int, i: Int) {
+  require 0 <= by <= 4, 0 <= i < 8
+  claim byte_in(earlier | later.rotate_left(8 * by), i)
+    == byte_in(earlier, i) | byte_in(later, (i + 8 - by) % 8)
+
+  cases by, i
+}
+
+proof fn reads_joined(
+  code: Code,
+  stream: Stream,
+  at: Int,
+  earlier: u64,
+  entry: Entry,
+  middle: Int,
+  later: u64,
+  count: Int,
+  end: Int,
+) {
+  spec first_count = Int(symbol_count(entry))
+
+  require can_join(earlier, entry, later, count)
+  require reads_packed(code, stream, at, earlier, first_count, middle)
+  require reads_packed(code, stream, middle, later, count, end)
+
+  claim reads_packed(code, stream, at, joined(earlier, entry, later), first_count + count, end)
+
+  unfold can_join(earlier, entry, later, count)
+  unfold reads_packed(code, stream, at, earlier, first_count, middle)
+  unfold reads_packed(code, stream, middle, later, count, end)
+  goes_on(code, stream, at, first_count, middle, count)
+  prove every i in 0..first_count + count {
+    symbol_after(code, stream, at, i) == byte_in(joined(earlier, entry, later), i)
+  } by {
+    joined_has_bytes(earlier, entry, later, count, i)
+    if i >= first_count {
+      goes_on(code, stream, at, first_count, middle, i - first_count)
+    }
+  }
+}
+
+proof fn joined_has_bytes(earlier: u64, entry: Entry, later: u64, count: Int, i: Int) {
+  spec first_count = Int(symbol_count(entry))
+
+  require can_join(earlier, entry, later, count), 0 <= i < first_count + count
+
+  claim byte_in(joined(earlier, entry, later), i)
+    == if i < first_count { byte_in(earlier, i) } else { byte_in(later, i - first_count) }
+
+  unfold can_join(earlier, entry, later, count)
+  rotation_moves_bytes(earlier, later, first_count, i)
+}
+
+// Whether a lane is on its course once it has moved on by a burst, or stayed put if it had stopped.
+spec fn has_made_burst(
+  course: Course,
+  reader: Reader,
+  output: [u8],
+  at: u64,
+  to: u64,
+  stop: u64,
+  total: u64,
+) -> Bool {
+  if at < stop {
+    course.is_followed(
+      reader.code,
+      reader.stream,
+      output,
+      Int(at) + Int(bits_used(total)),
+      Int(to) + Int(symbol_count(total)),
+    )
+  } else {
+    course.is_followed(reader.code, reader.stream, output, Int(at), Int(to))
+  }
+}
+
+proof fn stores_whole(
+  course: Course,
+  reader: Reader,
+  after: [u8],
+  before: [u8],
+  at: Int,
+  to: Int,
+  front: u64,
+  front_total: u64,
+  back: u64,
+  total: u64,
+) {
+  spec end = at + Int(bits_used(total))
+
+  require reader.style is :pairs,
+    at + burst_bits < course.limit,
+    is_burst(reader, at, front, front_total, back, total)
+  require course.is_followed(reader.code, reader.stream, before, at, to)
+  require course.has_stored(after, before, to, joined(front, front_total, back))
+
+  claim course.is_followed(reader.code, reader.stream, after, end, to + Int(symbol_count(total)))
+
+  unfold is_burst(reader, at, front, front_total, back, total)
+  advances_by_store(
+    course,
+    reader.code,
+    reader.stream,
+    after,
+    before,
+    at,
+    to,
+    joined(front, front_total, back),
+    Int(symbol_count(total)),
+    end,
+  )
+}
+
+proof fn stores_front(
+  course: Course,
+  reader: Reader,
+  after: [u8],
+  before: [u8],
+  at: Int,
+  to: Int,
+  front: u64,
+  front_total: u64,
+  back: u64,
+  total: u64,
+) {
+  spec middle = at + Int(bits_used(front_total))
+
+  require at + burst_bits < course.limit, is_burst(reader, at, front, front_total, back, total)
+  require course.is_followed(reader.code, reader.stream, before, at, to),
+    course.has_stored(after, before, to, front)
+
+  claim course.is_followed(
+    reader.code,
+    reader.stream,
+    after,
+    middle,
+    to + Int(symbol_count(front_total)),
+  )
+
+  unfold is_burst(reader, at, front, front_total, back, total)
+  advances_by_store(
+    course,
+    reader.code,
+    reader.stream,
+    after,
+    before,
+    at,
+    to,
+    front,
+    Int(symbol_count(front_total)),
+    middle,
+  )
+}
+
+proof fn stores_back(
+  course: Course,
+  reader: Reader,
+  after: [u8],
+  before: [u8],
+  at: Int,
+  to: Int,
+  front: u64,
+  front_total: u64,
+  back: u64,
+  total: u64,
+) {
+  spec middle = at + Int(bits_used(front_total))
+  spec later = to + Int(symbol_count(front_total))
+  spec end = at + Int(bits_used(total))
+
+  require at + burst_bits < course.limit, is_burst(reader, at, front, front_total, back, total)
+  require course.is_followed(reader.code, reader.stream, before, middle, later),
+    course.has_stored(after, before, later, back)
+
+  claim course.is_followed(reader.code, reader.stream, after, end, to + Int(symbol_count(total)))
+
+  unfold is_burst(reader, at, front, front_total, back, total)
+  count = Int(symbol_count(total)) - Int(symbol_count(front_total))
+  advances_by_store(
+    course, reader.code, reader.stream, after, before, middle, later, back, count, end,
+  )
+}
+
+spec fn is_set_to_go(course: Course, reader: Reader, output: [u8], at: Int, to: Int) -> Bool {
+  course.is_followed(reader.code, reader.stream, output, at, to)
+    and is_ready(reader, output, at, to, course.end)
+}
+
+pub proof fn stays_set_to_go(
+  course: Course,
+  reader: Reader,
+  after: [u8],
+  before: [u8],
+  at: Int,
+  to: Int,
+) {
+  require is_set_to_go(course, reader, before, at, to),
+    agree(after, before, course.first, course.end)
+  claim is_set_to_go(course, reader, after, at, to)
+
+  is_undisturbed(course, reader.code, reader.stream, after, before, at, to)
+  unfold is_ready(reader, before, at, to, course.end)
+}
+
+// Whether a lane has got to bit `at` by a streak, and `entry` is for what follows.
+spec fn is_streak(
+  course: Course,
+  reader: Reader,
+  common: Word,
+  output: [u8],
+  at: Int,
+  to: Int,
+  entry: Entry,
+) -> Bool {
+  opaque
+
+  claim if result { course.first <= to <= course.end - 8 }
+
+  is_set_to_go(course, reader, output, at, to)
+    and at + table.lookup_bits <= course.limit
+    and is_entry(entry, 1, table.lookup_bits)
+    and is_entry_at(entry, reader.code, reader.stream, at)
+    and (bits_used(entry) > 0 or reader.code.word_at(reader.stream, at) != common)
+}
+
+spec fn streak_in(window: u64, common: Word) -> Int {
+  min(
+    (window ^ if common.bits == 0 { u64(0) } else { u64.max_value() }).leading_zeros(),
+    max_streak,
+  )
+}
+
+proof fn reads_streak(reader: Reader, common: Word, at: Int, window: u64, count: Int) {
+  require reader.style == :streaks(common), 0 <= at <= reader.stream.bit_count - burst_bits
+  require shows(window, reader.stream.bytes, at, 57), 0 <= count <= streak_in(window, common)
+  claim position_after(reader.code, reader.stream, at, count) == at + count
+  claim every i in 0..count {
+    symbol_after(reader.code, reader.stream, at, i) == common.symbol
+  }
+
+  claim if count > 0 { reader.code.word_at(reader.stream, at) == common }
+  decreases count
+
+  if count == 0 {
+    reads_nothing(reader.code, reader.stream, at)
+  } else {
+    last = count - 1
+    reads_streak(reader, common, at, window, last)
+    shift_shows_rest(window, reader.stream.bytes, at, 57, last)
+    streak_has_word(window, common, last)
+    window_has_word(common, reader.stream, at + last, window <<% last, 57 - last)
+    word_is_found(reader.code, reader.stream, at + last, common)
+    reads_a_word(reader.code, reader.stream, at, last)
+  }
+}
+
+proof fn streak_has_word(window: u64, common: Word, i: Int) {
+  require common.length == 1, 0 <= i < streak_in(window, common)
+  claim common.begins(window <<% i)
+
+  cases common.bits == 0, i
+}
+
+proof fn passes_streak(
+  course: Course,
+  reader: Reader,
+  common: Word,
+  output: [u8],
+  at: Int,
+  to: Int,
+  window: u64,
+  streak: Int,
+) {
+  require reader.style == :streaks(common), is_set_to_go(course, reader, output, at, to)
+  require 0 <= at,
+    at + burst_bits < course.limit,
+    window == window_at(reader, at),
+    streak == streak_in(window, common)
+  claim is_streak(
+    course,
+    reader,
+    common,
+    output,
+    at + streak,
+    to + streak,
+    lookup(reader, window <<% streak),
+  )
+
+  load_shows(reader.stream.bytes, at)
+  reads_streak(reader, common, at, window, streak)
+  unfold is_ready(reader, output, at, to, course.end)
+  advances(course, reader.code, reader.stream, output, at, to, streak, at + streak)
+  prove is_ready(reader, output, at + streak, to + streak, course.end)
+  shift_shows_rest(window, reader.stream.bytes, at, 57, streak)
+  first_lookup(reader.table, reader.code, 1, reader.stream, at + streak, window <<% streak)
+}
+
+proof fn stores_word(
+  course: Course,
+  reader: Reader,
+  common: Word,
+  after: [u8],
+  before: [u8],
+  at: Int,
+  to: Int,
+  entry: Entry,
+) {
+  spec found = (symbols(entry) & 0xFF) | (u64(common.symbol) * 0x0101_0101_0101_0100)
+  spec count = Int(symbol_count(entry))
+  spec end = at + Int(bits_used(entry))
+
+  require reader.style == :streaks(common), is_streak(course, reader, common, before, at, to, entry)
+  require course.has_stored(after, before, to, found)
+
+  claim is_set_to_go(course, reader, after, end, to + count)
+
+  unfold is_streak(course, reader, common, before, at, to, entry)
+  prove byte_in(found, 0) == byte_in(symbols(entry), 0)
+  prove every i in 1..8 { byte_in(found, i) == common.symbol } by { cases i }
+  prove reads_packed(reader.code, reader.stream, at, found, count, end)
+  advances_by_store(course, reader.code, reader.stream, after, before, at, to, found, count, end)
+  unfold is_ready(reader, before, at, to, course.end)
+}
