@@ -157,6 +157,8 @@ internal fn Code.shortest_length(self) -> Length {
 
 // Returns the most symbols that can start within a run of this many bits.
 internal fn Code.most_symbols(self, bit_count: Size) -> Size {
+  claim result <= bit_count and (@words.is_empty() or result * @shortest_length() >= bit_count)
+
   shortest = @words.min_by(word => word.length) else return 0
   bit_count.ceil_div(shortest.length)
 }

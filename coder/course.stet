@@ -41,7 +41,8 @@ pub spec fn Course.is_followed(
 
 // Whether `room` is enough for all the words that can start within this many bits.
 pub spec fn has_room(code: Code, bits: Int, room: Int) -> Bool {
-  room >= spare_room and (room - spare_room) * code.shortest_length() >= bits
+  room >= spare_room
+    and (code.words.is_empty() or (room - spare_room) * code.shortest_length() >= bits)
 }
 
 // Whether two outputs are the same from index `first` up to `end`.
@@ -56,7 +57,7 @@ pub spec fn Course.has_stored(self, after: [u8], before: [u8], place: Int, value
   }
 }
 
-pub proof fn starts(course: Course, code: Code, stream: Stream, output: [u8]) {
+pub proof fn starts_out(course: Course, code: Code, stream: Stream, output: [u8]) {
   require 0 <= course.first, course.end <= output.size, course.limit <= stream.bit_count
   require has_room(code, course.limit - course.start, course.end - course.first)
   claim course.is_followed(code, stream, output, course.start, course.first)
@@ -112,7 +113,7 @@ pub proof fn advances(
 pub proof fn takes_bits(code: Code, stream: Stream, from: Int, count: Int) {
   require count >= 0
   claim if position_after(code, stream, from, count) is some(end) {
-    count * code.shortest_length() <= end - from
+    count * code.shortest_length() <= end - from and (count == 0 or not code.words.is_empty())
   }
 
   decreases count

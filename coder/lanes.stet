@@ -13,7 +13,7 @@ import ./course { Course, advances, advances_by_store, agree, is_undisturbed }
 import ./reading {
   goes_on, position_after, reads_a_word, reads_nothing, reads_packed, symbol_after,
 }
-import ./reader { Lane, Reader, burst_bits }
+import ./reader { Lane, Reader, burst_bits, is_same_outside }
 import ./stream { Stream }
 import ./table {
   Entry, Table, bits_used, first_index, first_lookup, is_entry, is_entry_at, next_index,

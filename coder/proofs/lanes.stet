@@ -417,7 +417,7 @@ proof fn stores_back(
   )
 }
 
-spec fn is_set_to_go(course: Course, reader: Reader, output: [u8], at: Int, to: Int) -> Bool {
+pub spec fn is_set_to_go(course: Course, reader: Reader, output: [u8], at: Int, to: Int) -> Bool {
   course.is_followed(reader.code, reader.stream, output, at, to)
     and is_ready(reader, output, at, to, course.end)
 }
@@ -556,4 +556,39 @@ proof fn stores_word(
   prove reads_packed(reader.code, reader.stream, at, found, count, end)
   advances_by_store(course, reader.code, reader.stream, after, before, at, to, found, count, end)
   unfold is_ready(reader, before, at, to, course.end)
+}
+
+// A lane's new place and room leave the others as they were.
+pub proof fn one_lane_moves(
+  lanes: Lanes,
+  before: Lanes,
+  reader: Reader,
+  output: [u8],
+  old_output: [u8],
+  courses: [Course],
+  k: Int,
+  start: Int,
+) {
+  require before.follow(reader, old_output, courses), 0 <= k < courses.size
+  require lanes.limit == before.limit
+  require every j in 0..lane_count {
+    j == k or (lanes.at[j] == before.at[j] and lanes.to[j] == before.to[j])
+  }
+
+  require is_same_outside(output, old_output, courses[k].first, courses[k].end)
+  require is_set_to_go(
+    Course { ..courses[k], start },
+    reader,
+    output,
+    Int(lanes.at[k]),
+    Int(lanes.to[k]),
+  )
+  claim lanes.follow(reader, output, courses.with_item_at(k, Course { ..courses[k], start }))
+
+  prove every j, course in courses {
+    j == k or is_set_to_go(course, reader, output, Int(lanes.at[j]), Int(lanes.to[j]))
+  } by {
+    prove course.end <= courses[k].first or courses[k].end <= course.first
+    stays_set_to_go(course, reader, output, old_output, Int(before.at[j]), Int(before.to[j]))
+  }
 }
