@@ -5,6 +5,20 @@ import ./bits { byte_in }
 import ./code { Code }
 import ./stream { Stream }
 
+// The symbols that a reading finds, and the bit where it stops because no whole word starts there.
+// That's the stream's end unless it's damaged.
+pub spec data Reading { symbols: List<u8>, end: Int }
+
+pub spec fn read_from(code: Code, stream: Stream, from: Int) -> Reading {
+  opaque
+
+  decreases stream.bit_count - from
+
+  word = code.word_at(stream, from) else return Reading { symbols: [], end: from }
+  rest = read_from(code, stream, from + word.length)
+  Reading { symbols: [word.symbol] + rest.symbols, end: rest.end }
+}
+
 // Where a reading from bit `from` is after `count` words, or none if it gets stuck before that.
 pub spec fn position_after(code: Code, stream: Stream, from: Int, count: Int) -> Int? {
   opaque
@@ -86,5 +100,33 @@ pub proof fn moves_on(code: Code, stream: Stream, from: Int, fewer: Int, more: I
   if fewer < more {
     moves_on(code, stream, from, fewer, more - 1)
     reads_a_word(code, stream, from, more - 1)
+  }
+}
+
+// A reading that gets to bit `at` has the rest of its symbols from there.
+pub proof fn reads_rest(code: Code, stream: Stream, from: Int, count: Int, at: Int) {
+  spec whole = read_from(code, stream, from)
+  spec rest = read_from(code, stream, at)
+
+  require count >= 0, position_after(code, stream, from, count) == at
+
+  claim count <= whole.symbols.size
+    and whole.symbols[count..] == rest.symbols
+    and whole.end == rest.end
+  claim symbol_after(code, stream, from, count) == whole.symbols.get(count)
+  claim if code.word_at(stream, at) is none { whole.symbols.size == count and whole.end == at }
+
+  decreases count
+
+  unfold read_from(code, stream, at)
+  unfold symbol_after(code, stream, from, count)
+  if count == 0 {
+    reads_nothing(code, stream, from)
+  } else {
+    reads_a_word(code, stream, from, count - 1)
+    if position_after(code, stream, from, count - 1) is some(before) {
+      reads_rest(code, stream, from, count - 1, before)
+      unfold read_from(code, stream, before)
+    }
   }
 }

@@ -88,6 +88,16 @@ internal proof fn only_one_begins(code: Code, a: Word, b: Word, window: u64) {
   unfold is_prefix_code(code.words)
 }
 
+internal proof fn words_differ(code: Code, i: Int, j: Int) {
+  require 0 <= i < j < code.words.size
+  claim code.words[i].symbol != code.words[j].symbol
+  claim code.words[i].aligned() != code.words[j].aligned()
+
+  unfold is_prefix_code(code.words)
+  symbols_differ(code.words, i, j)
+  windows_of(code.words[i], 0)
+}
+
 internal proof fn word_is_in(code: Code, word: Word, window: u64) {
   require code.words.has(word)
   claim (code.word_in(window) == word) == word.begins(window)
