@@ -12,3 +12,11 @@ test "any part of the sources is copied, in steps of any size" (
   delivery.advance(edit output, output.size)
   expect output == all[start..start + output.size]
 }
+
+test "an output that's longer than the sources keeps its other bytes" {
+  var output = [u8(9); 5]
+  sources = ["ab".bytes, "".bytes, "c".bytes]
+  var delivery = Delivery.new(sources, 1)
+  delivery.advance(edit output, 5)
+  expect output == ['b', 'c', 9, 9, 9]
+}
