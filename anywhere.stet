@@ -8,6 +8,7 @@ import ./coder/decoder
 import ./coder/encoder
 import ./coder/huffman
 import ./coder/packed
+import ./coder/reading
 import ./coder/recovery
 import ./coder/stream as streams
 
@@ -43,6 +44,15 @@ pub fn encode(code: Code, data: [u8]) -> Encoded fails MissingWord { encoder.enc
 // Decodes a whole stream on up to `threads` threads. The result, or the failure, is what one thread
 // would get by reading from the first bit.
 pub fn decode(code: Code, stream: Stream, threads: Threads) -> List<u8> fails NoWord {
+  spec plain = reading.read_from(code, stream, 0)
+
+  // It gives what one plain reading does, or fails at the bit where that one stops.
+  claim if plain.end == stream.bit_count {
+    succeeds and result == plain.symbols
+  } else {
+    fails NoWord(stuck) and stuck.at == plain.end
+  }
+
   decoder.decode(code, stream, decoder.plan(code, stream, threads))
 }
 
@@ -51,6 +61,19 @@ pub fn decode(code: Code, stream: Stream, threads: Threads) -> List<u8> fails No
 // some of the stream's first symbols, but never a guess.
 pub fn decode_into(code: Code, stream: Stream, edit output: [u8], threads: Threads) -> Report
     fails NoWord | NoRoom {
+  spec plain = reading.read_from(code, stream, 0)
+
+  claim if plain.end != stream.bit_count {
+    fails NoWord(stuck) and stuck.at == plain.end
+  } else if plain.symbols.size > output.size {
+    fails NoRoom(short) and short.needed == plain.symbols.size
+  } else {
+    succeeds and result.symbol_count == plain.symbols.size and plain.symbols.is_prefix_of(output)
+  }
+
+  // Even if it fails, each byte is either left alone or is the true symbol for its place.
+  claim every i, byte in output { byte == (old output)[i] or byte == plain.symbols.get(i) }
+
   decoder.decode_into(code, stream, edit output, decoder.plan(code, stream, threads))
 }
 

@@ -12,17 +12,23 @@
 //
 // The parallel loop has one item for each thread, which is what keeps to the caller's limit.
 
+part proofs/decoder
+
 import parallel
 import ./code { Code }
-import ./course { Course }
-import ./delivery { Delivery }
+import ./course { Course, has_read, has_room, starts_out }
+import ./delivery { Delivery, joined, joins_one_more }
 import ./guess { Guess, Piece, guess_at, room_for }
 import ./lanes { lane_count, typical_run_bits }
 import ./reader { Lane, Reader }
+import ./reading {
+  goes_on, moves_on, position_after, read_from, reads, reads_a_word, reads_nothing, reads_rest,
+  symbol_after,
+}
 import ./seam { Seam }
 import ./stream { Stream }
 import ./style { Style, style_for }
-import ./uniform { Uniform }
+import ./uniform { Uniform, reads_uniform }
 
 // Larger pieces make threads wait for each other less often, but take more scratch space.
 const max_piece_symbols = 1 << 17
@@ -75,10 +81,18 @@ pub data Plan {
   uniform: Uniform? = none,
 }
 
-spec fn Plan.suits(self, code: Code) -> Bool { @style.suits(code) }
+// Whether the proofs cover a plan. The limits on its numbers only keep sums from overflowing.
+pub spec fn Plan.suits(self, code: Code) -> Bool {
+  @style.suits(code)
+    and (if @uniform is some(uniform) { uniform.is_for(code) })
+    and @threads <= 1 << 40
+    and 64 <= @piece_bits <= 1 << 30
+}
 
 // Divides a stream evenly into as few rounds as it can.
 pub fn plan(code: Code, stream: Stream, threads: Threads) -> Plan {
+  claim result.suits(code) and result.threads <= threads
+
   (useful_threads, piece_bits) = divide(code, stream.bit_count, threads)
   Plan {
     threads: useful_threads,
@@ -90,18 +104,30 @@ pub fn plan(code: Code, stream: Stream, threads: Threads) -> Plan {
 
 // Returns how many threads are worth using, and the size of a piece.
 fn divide(code: Code, bit_count: Size, threads: Threads) -> (Threads, Size) {
+  claim result.0 <= min(threads, 1 << 40) and min_piece_bits <= result.1 <= 1 << 30
+  claim never panics
+
   useful_threads = min(threads, max(1, bit_count / min_thread_bits))
   pieces_per_round = useful_threads * lane_count
   max_piece_bits = max_piece_symbols * code.shortest_length()
   rounds = max(1, bit_count.ceil_div(pieces_per_round).ceil_div(max_piece_bits))
   piece_bits = max(min_piece_bits, bit_count.ceil_div(rounds * pieces_per_round))
+  proof shares_are_small(bit_count, pieces_per_round, max_piece_bits, rounds)
   (useful_threads, piece_bits.round_up(code.stride()))
 }
 
 pub fn decode(code: Code, stream: Stream, plan: Plan) -> List<u8> fails NoWord {
+  spec plain = read_from(code, stream, 0)
+
   proved require plan.suits(code)
+  claim if plain.end == stream.bit_count {
+    succeeds and result == plain.symbols
+  } else {
+    fails NoWord(stuck) and stuck.at == plain.end
+  }
 
   if plan.uniform is some(uniform) {
+    proof reads_uniform(uniform, code, stream)
     var symbols = List.filled(count_uniform(uniform, stream), u8(0))
     _ = decode_uniform(uniform, stream, edit symbols, plan.threads)
     return symbols
@@ -109,33 +135,62 @@ pub fn decode(code: Code, stream: Stream, plan: Plan) -> List<u8> fails NoWord {
 
   var decoder = Decoder.new(code, stream, plan), output = List<u8>()
   while not decoder.is_done() {
+    invariant decoder.is_for(code, stream) and decoder.is_between_rounds(output.size)
+    invariant output == plain.symbols[..output.size]
+    decreases (stream.bit_count - decoder.next_piece_start, decoder.confirmed.size)
+
     start = output.size
     output.grow_to(decoder.report.symbol_count, 0)
-    decoder.next_round(edit output[start..])
+    decoder.next_round(edit output[start..], proof_only(start))
   }
 
+  proof has_finished(decoder, output.size)
   output
 }
 
 pub fn decode_into(code: Code, stream: Stream, edit output: [u8], plan: Plan) -> Report
     fails NoWord | NoRoom {
+  spec plain = read_from(code, stream, 0)
+
   proved require plan.suits(code)
+  claim if plain.end != stream.bit_count {
+    fails NoWord(stuck) and stuck.at == plain.end
+  } else if plain.symbols.size > output.size {
+    fails NoRoom(short) and short.needed == plain.symbols.size
+  } else {
+    succeeds and result.symbol_count == plain.symbols.size and plain.symbols.is_prefix_of(output)
+  }
+
+  claim every i, byte in output { byte == (old output)[i] or byte == plain.symbols.get(i) }
 
   if plan.uniform is some(uniform) {
+    proof reads_uniform(uniform, code, stream)
     needed = count_uniform(uniform, stream)
     if needed > output.size { fail NoRoom { needed } }
     return decode_uniform(uniform, stream, edit output[..needed], plan.threads)
   }
 
   var decoder = Decoder.new(code, stream, plan), start: Size = 0
+  spec var passed = 0
 
   // It reads on when the output is full, or which failure came first would depend on the plan.
   while not decoder.is_done() {
+    invariant decoder.is_for(code, stream) and decoder.is_between_rounds(passed)
+    invariant start == min(passed, output.size)
+    invariant every i, byte in output {
+      byte == if i < start { plain.symbols[i] } else { (old output)[i] }
+    }
+
+    decreases (stream.bit_count - decoder.next_piece_start, decoder.confirmed.size)
+
+    spec count = decoder.report.symbol_count
     end = min(decoder.report.symbol_count, output.size)
-    decoder.next_round(edit output[start..end])
+    decoder.next_round(edit output[start..end], proof_only(passed))
     start = end
+    spec passed = count
   }
 
+  proof has_finished(decoder, passed)
   if decoder.report.symbol_count > output.size {
     fail NoRoom { needed: decoder.report.symbol_count }
   }
@@ -151,13 +206,23 @@ fn count_uniform(uniform: Uniform, stream: Stream) -> Size fails NoWord {
 
 // Each thread has one piece, which is in step from its start.
 fn decode_uniform(uniform: Uniform, stream: Stream, edit output: [u8], threads: Threads) -> Report {
+  proved require output.size * uniform.length <= stream.bit_count, threads <= 1 << 40
+  claim result.symbol_count == output.size
+    and every i, symbol in output { symbol == uniform.symbol_at(stream, i) }
+  claim never panics
+
   piece_size = max(1, output.size.ceil_div(threads)).round_up(8)
-  output.parallel_chunks(piece_size, (first, edit piece) => uniform.read(stream, first, edit piece))
+  output.parallel_chunks(piece_size, (first, edit piece) => {
+    invariant every i in 0..min(first, output.size) { output[i] == uniform.symbol_at(stream, i) }
+
+    uniform.read(stream, first, edit piece)
+  })
+
   Report { symbol_count: output.size, joined: output.size.ceil_div(piece_size) }
 }
 
 // A piece's true symbols: the bridge, and then its scratch space from `first` up to `end`.
-type Confirmed { bridge: List<u8>, first: Size, end: Size }
+type Confirmed { bridge: List<u8>, first: Size, end: Size, symbols: ProofOnly<List<u8>> }
 
 fn Confirmed.size(self) -> Size { @bridge.size + @end - @first }
 
@@ -178,6 +243,12 @@ type Decoder {
 
 fn Decoder.new(code: Code, stream: Stream, plan: Plan) -> Decoder {
   proved require plan.suits(code)
+  claim result.is_for(code, stream) and result.is_between_rounds(0)
+
+  proof {
+    reads_nothing(code, stream, 0)
+    unfold symbols_in([])
+  }
 
   room = room_for(code, plan.piece_bits)
   scratch = List.filled(plan.threads, List<u8>())
@@ -194,26 +265,58 @@ fn Decoder.is_done(self) -> Bool {
   @boundary == @reader.stream.bit_count and @confirmed.is_empty()
 }
 
-// Decodes a round, while it fills `output` with the symbols of the one before.
-fn Decoder.next_round(edit self, edit output: [u8]) fails NoWord {
+// Decodes a round, while it fills `output` with the symbols of the one before. `passed` is how many
+// came before those.
+fn Decoder.next_round(edit self, edit output: [u8], passed: ProofOnly<Int>) fails NoWord {
+  spec plain = read_from((old self).reader.code, (old self).reader.stream, 0)
+
+  proved require @is_between_rounds(passed),
+    passed + output.size <= @report.symbol_count or output.is_empty()
+  claim identical(@reader, old @reader)
+  claim every i, symbol in output { symbol == plain.symbols.get(passed + i) }
+  claim if succeeds { @is_between_rounds(old @report.symbol_count) }
+  claim if fails NoWord(stuck) {
+    stuck.at == plain.end and plain.end < @reader.stream.bit_count
+  }
+
+  claim if succeeds {
+    @next_piece_start > old @next_piece_start
+      or (@next_piece_start == old @next_piece_start
+        and @boundary == old @boundary
+        and @boundary == @reader.stream.bit_count
+        and @confirmed.is_empty())
+  }
+
   pieces = @next_pieces()
   attempts = @attempt_all(pieces, edit output)
   @confirmed.clear()
+  proof unfold symbols_in([])
+  spec guessed = @scratch
   for i, attempt in take attempts {
-    Attempt { guess, after, seam: hoped } = take attempt
-
-    // If the piece before was read again, it may not have ended where its guess did.
-    found = if after == @boundary {
-      hoped
-    } else {
-      find_seam(@reader, @plan, @boundary, pieces[i], guess)
+    invariant @confirmed.size == i
+      and identical(@reader, old @reader)
+      and identical(@plan, old @plan)
+      and @room == old @room
+    invariant @scratch.size == guessed.size
+      and @has_got_to(start_of(pieces, i, @next_piece_start), old @report.symbol_count)
+    invariant are_held(@confirmed, @scratch, @room)
+    invariant every j in i..pieces.size {
+      room_of(@scratch, j, @room) == room_of(guessed, j, @room)
     }
 
-    part = match take found {
-      some(meeting) => @join(meeting, pieces[i], guess)
-      none => @read_again(i, pieces[i])
-    }
-
+    spec before = self
+    prove attempt.is_for(@reader, pieces[i], room_of(@scratch, i, @room), @room)
+    part = @confirm(attempt, i, pieces[i])
+    proof confirms(
+      @reader.code,
+      @reader.stream,
+      old @report.symbol_count,
+      @confirmed,
+      @report.symbol_count,
+      before.boundary,
+      part,
+      @boundary,
+    )
     @report.symbol_count += part.size()
     @confirmed.push(part)
   }
@@ -221,9 +324,43 @@ fn Decoder.next_round(edit self, edit output: [u8]) fails NoWord {
   swap(edit @scratch, edit @last_scratch)
 }
 
+// Carries the true boundary across the round's piece number `index`, and returns its true symbols.
+fn Decoder.confirm(edit self, take attempt: Attempt, index: Size, piece: Piece) -> Confirmed
+    fails NoWord {
+  proved require @can_confirm(piece),
+    attempt.is_for(@reader, piece, room_of(@scratch, index, @room), @room)
+  proved require position_after(@reader.code, @reader.stream, 0, @report.symbol_count) == @boundary
+  claim identical(@reader, old @reader)
+  claim if succeeds { @has_confirmed(old self, result, index, piece) }
+  claim if fails NoWord(stuck) { is_damaged_at(@reader.code, @reader.stream, stuck.at) }
+
+  Attempt { guess, after, seam: hoped } = take attempt
+
+  // If the piece before was read again, it may not have ended where its guess did.
+  found = if after == @boundary {
+    hoped
+  } else {
+    find_seam(@reader, @plan, @boundary, piece, guess)
+  }
+
+  match take found {
+    some(meeting) => @join(meeting, piece, guess, proof_only(index))
+    none => @read_again(index, piece)
+  }
+}
+
 fn Decoder.next_pieces(edit self) -> List<Piece> {
+  proved require @is_set_up(), @next_piece_start <= @reader.stream.bit_count
+  claim identical(self, Decoder { ..old self, next_piece_start: @next_piece_start })
+  claim @are_pieces(result, old @next_piece_start)
+  claim result.is_empty() == (old @next_piece_start == @reader.stream.bit_count)
+  claim never panics
+  claim terminates
+
   var pieces = List<Piece>()
   while pieces.size < @plan.threads * lane_count and @next_piece_start < @reader.stream.bit_count {
+    invariant @are_pieces(pieces, old @next_piece_start)
+
     start = @next_piece_start
     @next_piece_start = min(start + @plan.piece_bits, @reader.stream.bit_count)
     pieces.push(Piece { start, limit: @next_piece_start })
@@ -237,34 +374,114 @@ fn Decoder.next_pieces(edit self) -> List<Piece> {
 type Attempt { guess: Guess, after: Size?, seam: Seam? }
 
 fn Decoder.attempt_all(edit self, pieces: [Piece], edit output: [u8]) -> List<Attempt> {
-  var sources = List<[u8]>()
-  for i, part in @confirmed {
-    sources.push(part.bridge[..])
-    sources.push(@last_scratch[i / lane_count].chunk(i % lane_count, @room)[part.first..part.end])
+  proved require @is_set_up(),
+    are_held(@confirmed, @last_scratch, @room),
+    output.size <= symbols_in(@confirmed).size
+  proved require pieces.size <= @plan.threads * lane_count,
+    every piece in pieces { piece.fits(@reader, @room) }
+  proved require @confirmed.size <= @plan.threads * lane_count
+  claim identical(self, Decoder { ..old self, scratch: @scratch })
+    and @scratch.size == old @scratch.size
+  claim output == symbols_in(@confirmed)[..output.size]
+  claim result.size == pieces.size and every i, attempt in result {
+    attempt.is_for(@reader, pieces[i], room_of(@scratch, i, @room), @room)
   }
+
+  spec waiting = symbols_in(@confirmed)
+  sources = sources_of(@confirmed, @last_scratch, @room)
 
   // Each thread copies an equal share, at a pace that should end along with its guessing.
   threads = @plan.threads
-  share = output.size / threads
-  pace = share.ceil_div(@plan.piece_bits.ceil_div(typical_run_bits))
+  share: Size = output.size / threads
+  pace: Size = share.ceil_div(@plan.piece_bits.ceil_div(typical_run_bits))
   var by_thread = List.filled(threads, List<Attempt>())
   edit scratch = @scratch[..]
   parallel.each_index(threads, thread => {
+    invariant every i in 0..thread * share { output[i] == waiting[i] }
+    invariant every t in 0..thread {
+      are_attempts(by_thread[t], @reader, pieces_for(pieces, t), scratch[t], @room)
+    }
+
     own = pieces[min(thread * lane_count, pieces.size)..].first_items(lane_count)
+    prove own == pieces_for(pieces, thread) and thread * share + share <= output.size
     edit place = output.chunk(thread, share)
     var delivery = Delivery.new(sources, thread * share)
     guesses =
-      guess_at(@reader, own, @room, edit scratch[thread], () => delivery.advance(edit place, pace))
-    delivery.advance(edit place, share)
+      guess_and_deliver(@reader, own, @room, edit scratch[thread], edit delivery, edit place, pace)
     by_thread[thread] = with_seams(@reader, @plan, own, guesses)
   })
 
   var odd_bytes = Delivery.new(sources, threads * share)
   odd_bytes.advance(edit output[threads * share..], threads)
+  proof attempts_line_up(by_thread, @reader, pieces, @scratch, @room)
   by_thread.flatten()
 }
 
+fn sources_of(confirmed: [Confirmed], scratch: [List<u8>], room: Size) -> List<[u8]> {
+  proved require are_held(confirmed, scratch, room), confirmed.size <= 1 << 45
+  claim joined(result) == symbols_in(confirmed)
+  claim never panics
+
+  var sources = List<[u8]>()
+  proof {
+    unfold joined([])
+    unfold symbols_in([])
+  }
+
+  for i, part in confirmed {
+    invariant sources.size == 2 * i and joined(sources) == symbols_in(confirmed[..i])
+
+    proof unfold room_of(scratch, i, room)
+    kept = scratch[i / lane_count].chunk(i % lane_count, room)[part.first..part.end]
+    proof {
+      joins_one_more(sources, part.bridge)
+      joins_one_more(sources + [part.bridge[..]], kept)
+      unfold symbols_in(confirmed[..i + 1])
+      prove confirmed[..i + 1][..i] == confirmed[..i]
+    }
+
+    sources.push(part.bridge[..])
+    sources.push(kept)
+  }
+
+  sources
+}
+
+// Guesses at a thread's pieces, and fills `place` from the delivery meanwhile.
+fn guess_and_deliver(
+  reader: Reader,
+  pieces: [Piece],
+  room: Size,
+  edit scratch: List<u8>,
+  edit delivery: Delivery,
+  edit place: [u8],
+  pace: Size,
+) -> List<Guess> {
+  proved require pieces.size <= lane_count,
+    room <= 1 << 32,
+    every piece in pieces { piece.fits(reader, room) }
+  proved require delivery.to == 0, place.size <= delivery.bytes.size
+  claim result.size == pieces.size
+    and every k, guess in result { guess.is_read(reader, pieces[k], scratch, k * room, room) }
+  claim every i, byte in place { byte == (old delivery).bytes[i] }
+
+  spec bytes = delivery.bytes
+  guesses = guess_at(reader, pieces, room, edit scratch, () => {
+    invariant delivery.bytes == bytes and delivery.has_reached(place)
+
+    delivery.advance(edit place, pace)
+  })
+
+  delivery.advance(edit place, place.size)
+  guesses
+}
+
 fn with_seams(reader: Reader, plan: Plan, pieces: [Piece], guesses: [Guess]) -> List<Attempt> {
+  proved require guesses.size == pieces.size
+  claim result.size == guesses.size and every k, attempt in result {
+    attempt.guess == guesses[k] and attempt.has_true_seam(reader, pieces[k])
+  }
+
   List.filled_by(guesses.size, k => {
     guess = guesses[k]
     before = guesses.get(k - 1) else return Attempt { guess, after: none, seam: none }
@@ -277,28 +494,71 @@ fn with_seams(reader: Reader, plan: Plan, pieces: [Piece], guesses: [Guess]) -> 
 }
 
 fn find_seam(reader: Reader, plan: Plan, from: Size, piece: Piece, guess: Guess) -> Seam? {
+  claim if result is some(found) {
+    found.from == from and found.is_true(reader.code, reader.stream, guess.start, piece.limit)
+  }
+
   limit = min(piece.start + plan.seam_bits, piece.limit)
   seam.find(reader.code, reader.stream, from, guess.start, limit)
 }
 
 // Keeps a guess from its seam on. This is the only way that a guessed symbol reaches the output.
-fn Decoder.join(edit self, take seam: Seam, piece: Piece, guess: Guess) -> Confirmed {
+fn Decoder.join(
+  edit self,
+  take seam: Seam,
+  piece: Piece,
+  guess: Guess,
+  index: ProofOnly<Size>,
+) -> Confirmed {
   require seam.from == @boundary
+  proved require @can_confirm(piece),
+    seam.is_true(@reader.code, @reader.stream, guess.start, piece.limit)
+  proved require room_of(@scratch, index, @room) is some(room)
+    and guess.is_read(@reader, piece, room, 0, @room)
+  claim @has_confirmed(old self, result, index, piece)
+  claim never panics
 
+  spec guessed = (room_of(@scratch, index, @room) else [])[..guess.count]
+  proof seam_confirms_rest(@reader.code, @reader.stream, seam, guess, guessed, piece.limit)
+  symbols: ProofOnly<List<u8>> = proof_only(seam.bridge + guessed[seam.skipped..])
   @boundary = guess.end
   @report.joined += 1
   @report.recovery_bits += seam.at - piece.start
-  Confirmed { bridge: seam.bridge, first: seam.skipped, end: guess.count }
+  Confirmed { bridge: seam.bridge, first: seam.skipped, end: guess.count, symbols }
 }
 
 // Writes over the guess at the round's piece number `index`. This is the only reading that can
 // fail.
 fn Decoder.read_again(edit self, index: Size, piece: Piece) -> Confirmed fails NoWord {
+  proved require @can_confirm(piece), room_of(@scratch, index, @room) is not none
+  proved require position_after(@reader.code, @reader.stream, 0, @report.symbol_count) == @boundary
+  claim identical(@reader, old @reader)
+  claim if succeeds { @has_confirmed(old self, result, index, piece) }
+  claim if fails NoWord(stuck) { is_damaged_at(@reader.code, @reader.stream, stuck.at) }
+  claim never panics
+
+  proof unfold room_of(@scratch, index, @room)
   var lane = Lane { at: @boundary, limit: piece.limit, to: 0 }
   edit room = @scratch[index / lane_count].chunk(index % lane_count, @room)
   spec course = Course { start: @boundary, limit: piece.limit, first: 0, end: @room }
-  if not @reader.read(edit lane, edit room, proof_only(course)) { fail NoWord { at: lane.at } }
+  proof starts_out(course, @reader.code, @reader.stream, room)
+  is_whole = @reader.read(edit lane, edit room, proof_only(course))
+  spec written = room
+  proof has_read(course, @reader.code, @reader.stream, written, lane.at, lane.to)
+  if not is_whole {
+    proof gets_stuck(
+      @reader.code,
+      @reader.stream,
+      @report.symbol_count,
+      @boundary,
+      written[..lane.to],
+      lane.at,
+    )
+    fail NoWord { at: lane.at }
+  }
+
+  proof changes_one_room(@scratch, old @scratch, index, @room, written)
   @boundary = lane.at
   @report.read_again += 1
-  Confirmed { bridge: [], first: 0, end: lane.to }
+  Confirmed { bridge: [], first: 0, end: lane.to, symbols: proof_only(written[..lane.to]) }
 }
