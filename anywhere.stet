@@ -53,6 +53,9 @@ pub fn decode(code: Code, stream: Stream, threads: Threads) -> List<u8> fails No
     fails NoWord(stuck) and stuck.at == plain.end
   }
 
+  claim never panics except ["deep recursion"]
+  claim terminates
+
   decoder.decode(code, stream, decoder.plan(code, stream, threads))
 }
 
@@ -74,6 +77,9 @@ pub fn decode_into(code: Code, stream: Stream, edit output: [u8], threads: Threa
   // Even if it fails, each byte is either left alone or is the true symbol for its place.
   claim every i, byte in output { byte == (old output)[i] or byte == plain.symbols.get(i) }
 
+  claim never panics except ["deep recursion"]
+  claim terminates
+
   decoder.decode_into(code, stream, edit output, decoder.plan(code, stream, threads))
 }
 
@@ -88,5 +94,9 @@ pub fn pack(code: Code, data: [u8]) -> List<u8> fails MissingWord { packed.pack(
 // Decodes what `pack` returned, on up to `threads` threads. The result has at most eight bytes for
 // each one in `bytes`.
 pub fn unpack(bytes: [u8], threads: Threads) -> List<u8> fails Damaged {
+  claim if succeeds { result.size <= 8 * bytes.size }
+  claim never panics except ["deep recursion"]
+  claim terminates
+
   packed.unpack(bytes, threads)
 }
