@@ -108,3 +108,35 @@ proof fn begin_alike(a: u64, b: u64, count: Int) {
         and (a >> (64 - count)) & 1 == (b >> (64 - count)) & 1) by bits
   }
 }
+
+pub proof fn or_has_bits(a: u64, b: u64, by: Int, i: Int) {
+  require 0 <= by < 64, 0 <= i < 64
+  claim top_bit(a | (b >> by), i) == (top_bit(a, i) or top_bit(b, i - by))
+
+  unfold top_bit(a | (b >> by), i)
+  unfold top_bit(a, i)
+  unfold top_bit(b, i - by)
+}
+
+// A byte's bits are the same wherever it is.
+pub proof fn bit_moves(a: [u8], b: [u8], first: Int, i: Int) {
+  require first >= 0, 0 <= i < 8 * b.size, a.get(first + i / 8) == b[i / 8]
+  claim bit_of(a, 8 * first + i) == bit_of(b, i)
+
+  prove (8 * first + i) / 8 == first + i / 8 and (8 * first + i) % 8 == i % 8
+
+  unfold bit_of(a, 8 * first + i)
+  unfold bit_of(b, i)
+}
+
+pub proof fn top_byte_shows(window: u64, bytes: [u8], index: Int) {
+  require bytes.get(index) == u8.wrap(window >> 56)
+  claim shows(window, bytes, 8 * index, 8)
+
+  prove every i in 0..8 { top_bit(window, i) == bit_of(bytes, 8 * index + i) } by {
+    bit_is_in_byte(window, i)
+    prove (8 * index + i) / 8 == index and (8 * index + i) % 8 == i
+    unfold bit_of(bytes, 8 * index + i)
+    unfold byte_in(window, 7)
+  }
+}

@@ -1,0 +1,294 @@
+part of encoder
+
+// Whether a number's bits are these and then zeros, down to its lowest byte.
+spec fn begins_with(number: u64, bits: [Bool]) -> Bool {
+  opaque
+
+  claim if result { bits.size <= max_length }
+
+  bits.size <= max_length
+    and every i in 0..max_length { top_bit(number, i) == (bits.get(i) else false) }
+}
+
+spec fn spells(spelling: u64, bits: [Bool]) -> Bool {
+  begins_with(spelling, bits) and length_in(spelling) == bits.size
+}
+
+spec fn are_spellings(spellings: Spellings, code: Code) -> Bool {
+  every symbol in 0..256 { spells(spellings[symbol], spelling_of(code, u8(symbol))) }
+}
+
+proof fn word_is_spelled(code: Code, symbol: u8) {
+  spec spelling = if word_for(code, symbol) is some(word) {
+    word.aligned() | u64(word.length)
+  } else {
+    0
+  }
+
+  claim spells(spelling, spelling_of(code, symbol))
+
+  unfold spelling_of(code, symbol)
+  prove every i in 0..max_length {
+    top_bit(spelling, i) == (spelling_of(code, symbol).get(i) else false)
+  } by {
+    if word_for(code, symbol) is some(word) { word_has_bit(word, i) } else { unfold top_bit(0, i) }
+  }
+}
+
+proof fn word_has_bit(word: Word, i: Int) {
+  require 0 <= i < max_length
+  claim top_bit(word.aligned() | u64(word.length), i)
+    == (i < word.length and top_bit(word.aligned(), i))
+
+  unfold top_bit(word.aligned() | u64(word.length), i)
+  unfold top_bit(word.aligned(), i)
+}
+
+proof fn mask_has_bits(number: u64, i: Int) {
+  claim top_bit(bits_in(number), i) == (i < max_length and top_bit(number, i))
+
+  unfold top_bit(bits_in(number), i)
+  unfold top_bit(number, i)
+}
+
+proof fn same_beginning(a: u64, b: u64, bits: [Bool]) {
+  require begins_with(a, bits), bits_in(a) == bits_in(b)
+  claim begins_with(b, bits)
+
+  prove every i in 0..max_length { top_bit(a, i) == top_bit(b, i) } by {
+    mask_has_bits(a, i)
+    mask_has_bits(b, i)
+  }
+}
+
+proof fn joins(a: u64, first: [Bool], b: u64, second: [Bool]) {
+  require begins_with(a, first), begins_with(b, second), first.size + second.size <= max_length
+  claim begins_with(a | (b >> first.size), first + second)
+
+  prove every i in 0..max_length {
+    top_bit(a | (b >> first.size), i) == ((first + second).get(i) else false)
+  } by {
+    or_has_bits(a, b, first.size, i)
+    if i < first.size { unfold top_bit(b, i - first.size) }
+  }
+}
+
+spec fn pair_of(first: u64, second: u64) -> u64 {
+  length = length_in(first) + length_in(second)
+  if length > max_length { return max_length + 1 }
+  bits_in(first) | (bits_in(second) >> length_in(first)) | u64(length)
+}
+
+spec fn are_pairs(pairs: [u64], spellings: Spellings) -> Bool {
+  pairs.size == 1 << 16
+    and every i, pair in pairs { pair == pair_of(spellings[i % 256], spellings[i / 256]) }
+}
+
+// Whether a number spells these bits, or else has a length that's too large.
+spec fn may_spell(spelling: u64, bits: [Bool]) -> Bool {
+  spells(spelling, bits) or length_in(spelling) == max_length + 1
+}
+
+proof fn looks_up(found: u64, spellings: Spellings, code: Code, block: [u8], at: Int, width: Int) {
+  require are_spellings(spellings, code), 1 <= width <= 2, 0 <= at <= block.size - width
+  require found
+    == if width == 1 {
+      spellings[block[at]]
+    } else {
+      pair_of(spellings[block[at]], spellings[block[at + 1]])
+    }
+
+  claim may_spell(found, bits_for(code, block[at..at + width]))
+
+  unfold bits_for(code, block[at..at])
+  writes_one_more(code, block, at, at)
+  if width == 2 {
+    writes_one_more(code, block, at, at + 1)
+    pair_spells(
+      spellings[block[at]],
+      spelling_of(code, block[at]),
+      spellings[block[at + 1]],
+      spelling_of(code, block[at + 1]),
+    )
+  }
+}
+
+proof fn pair_spells(a: u64, first: [Bool], b: u64, second: [Bool]) {
+  require spells(a, first), spells(b, second)
+  claim may_spell(pair_of(a, b), first + second)
+
+  if first.size + second.size <= max_length {
+    same_beginning(a, bits_in(a), first)
+    same_beginning(b, bits_in(b), second)
+    joins(bits_in(a), first, bits_in(b), second)
+    both = bits_in(a) | (bits_in(b) >> first.size)
+    prove every i in max_length..64 { not top_bit(both, i) } by {
+      or_has_bits(bits_in(a), bits_in(b), first.size, i)
+      mask_has_bits(a, i)
+      mask_has_bits(b, i - first.size)
+    }
+
+    low_byte_is_clear(both)
+    length_fills_low_byte(both, u8(first.size + second.size))
+    same_beginning(both, pair_of(a, b), first + second)
+  }
+}
+
+proof fn length_fills_low_byte(number: u64, length: u8) {
+  require number & 0xFF == 0
+  claim length_in(number | u64(length)) == length
+    and bits_in(number | u64(length)) == bits_in(number)
+}
+
+proof fn low_byte_is_clear(number: u64) {
+  require every i in max_length..64 { not top_bit(number, i) }
+  claim number & 0xFF == 0
+
+  prove not top_bit(number, 56)
+    and not top_bit(number, 57)
+    and not top_bit(number, 58)
+    and not top_bit(number, 59)
+  prove not top_bit(number, 60)
+    and not top_bit(number, 61)
+    and not top_bit(number, 62)
+    and not top_bit(number, 63)
+}
+
+// Whether `count` lookups have made a group of these bits, unless they don't fit. Their lengths
+// never overflow the lowest byte of their sum.
+spec fn is_group(group: u64, sum: u64, count: Int, bits: [Bool]) -> Bool {
+  length_in(sum) <= (max_length + 1) * count
+    and if length_in(sum) <= max_length { begins_with(group, bits) and bits.size == length_in(sum) }
+}
+
+proof fn starts_group(code: Code, block: [u8], at: Int) {
+  require 0 <= at <= block.size
+  claim is_group(0, 0, 0, bits_for(code, block[at..at]))
+
+  unfold bits_for(code, block[at..at])
+  prove every i in 0..max_length { not top_bit(0, i) } by { unfold top_bit(0, i) }
+}
+
+proof fn joins_group(group: u64, sum: u64, count: Int, bits: [Bool], spelling: u64, more: [Bool]) {
+  require count <= 3, is_group(group, sum, count, bits), may_spell(spelling, more)
+  claim is_group(group | (spelling >> Int(sum & 63)), sum +% spelling, count + 1, bits + more)
+
+  prove length_in(sum +% spelling) == length_in(sum) + length_in(spelling)
+
+  if length_in(sum) + length_in(spelling) <= max_length {
+    prove Int(sum & 63) == bits.size
+    joins(group, bits, spelling, more)
+  }
+}
+
+// Whether the bits are in the output's first `written` bytes, and then at the top of `pending`.
+spec fn has_written(
+  output: [u8],
+  written: Int,
+  pending: u64,
+  pending_bits: Int,
+  bits: [Bool],
+) -> Bool {
+  opaque
+
+  claim if result {
+    bits.size == 8 * written + pending_bits
+      and 0 <= pending_bits < 64
+      and 0 <= written <= output.size
+  }
+
+  bits.size == 8 * written + pending_bits
+    and 0 <= pending_bits < 64
+    and 0 <= written <= output.size
+    and (every i in 0..8 * written { bit_of(output, i) == bits[i] })
+    and every i in 0..64 {
+      top_bit(pending, i) == (bits.get(8 * written + i) else false)
+    }
+}
+
+proof fn starts_writing(output: [u8], skipped: Int, code: Code, block: [u8]) {
+  require 0 <= skipped < 8
+  claim has_written(output, 0, 0, skipped, zeros(skipped) + bits_for(code, block[0..0]))
+
+  unfold bits_for(code, block[0..0])
+  prove every i in 0..64 { not top_bit(0, i) } by { unfold top_bit(0, i) }
+}
+
+proof fn adds_bits(
+  output: [u8],
+  written: Int,
+  pending: u64,
+  pending_bits: Int,
+  bits: [Bool],
+  number: u64,
+  more: [Bool],
+) {
+  spec longer = pending | (bits_in(number) >> pending_bits)
+
+  require 0 <= pending_bits < 8,
+    has_written(output, written, pending, pending_bits, bits),
+    begins_with(number, more)
+
+  claim has_written(output, written, longer, pending_bits + more.size, bits + more)
+
+  unfold has_written(output, written, pending, pending_bits, bits)
+  prove every i in 0..64 {
+    top_bit(longer, i) == ((bits + more).get(8 * written + i) else false)
+  } by {
+    or_has_bits(pending, bits_in(number), pending_bits, i)
+    mask_has_bits(number, i - pending_bits)
+    if i < pending_bits { unfold top_bit(number, i - pending_bits) }
+  }
+}
+
+proof fn flushes(
+  after: [u8],
+  before: [u8],
+  written: Int,
+  pending: u64,
+  pending_bits: Int,
+  bits: [Bool],
+  count: Int,
+) {
+  require has_written(before, written, pending, pending_bits, bits), 0 <= 8 * count <= pending_bits
+  require written + count <= after.size,
+    after[..written] == before[..written],
+    shows(pending, after, 8 * written, 8 * count)
+  claim has_written(after, written + count, pending <<% (8 * count), pending_bits - 8 * count, bits)
+
+  unfold has_written(before, written, pending, pending_bits, bits)
+  unfold shows(pending, after, 8 * written, 8 * count)
+  prove every i in 0..8 * (written + count) { bit_of(after, i) == bits[i] } by {
+    if i < 8 * written {
+      bit_moves(after, before, 0, i)
+    } else {
+      prove top_bit(pending, i - 8 * written) == bits[i]
+    }
+  }
+
+  prove every i in 0..64 {
+    top_bit(pending <<% (8 * count), i) == (bits.get(8 * (written + count) + i) else false)
+  } by {
+    shift_moves_bits(pending, 8 * count, i)
+    if i + 8 * count >= 64 { unfold top_bit(pending, i + 8 * count) }
+  }
+}
+
+proof fn ends_writing(output: [u8], pending: u64, pending_bits: Int, bits: [Bool]) {
+  spec bytes = output + [u8(pending >> 56)]
+
+  require has_written(output, output.size, pending, pending_bits, bits)
+
+  claim is_packed(bytes, bits)
+
+  unfold has_written(output, output.size, pending, pending_bits, bits)
+  top_byte_shows(pending, bytes, output.size)
+  unfold shows(pending, bytes, 8 * output.size, 8)
+  prove every i in 0..8 * bytes.size { bit_of(bytes, i) == (bits.get(i) else false) } by {
+    if i < 8 * output.size {
+      bit_moves(bytes, output, 0, i)
+    } else {
+      prove top_bit(pending, i - 8 * output.size) == bit_of(bytes, i)
+    }
+  }
+}
