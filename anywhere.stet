@@ -11,6 +11,7 @@ import ./coder/packed
 import ./coder/reading
 import ./coder/recovery
 import ./coder/stream as streams
+import ./coder/writing
 
 pub type Length = codes.Length
 
@@ -39,7 +40,15 @@ pub fn build(data: [u8], tries: Tries = 256) -> Choice {
 }
 
 // Writes each byte's word, one after another, with nothing to mark where any of them starts.
-pub fn encode(code: Code, data: [u8]) -> Encoded fails MissingWord { encoder.encode(code, data) }
+pub fn encode(code: Code, data: [u8]) -> Encoded fails MissingWord {
+  claim if writing.first_missing(code, data) is some(first) {
+    fails MissingWord(missing) and missing.symbol == first
+  } else {
+    succeeds and result.has_just(writing.bits_for(code, data))
+  }
+
+  encoder.encode(code, data)
+}
 
 // Decodes a whole stream on up to `threads` threads. The result, or the failure, is what one thread
 // would get by reading from the first bit.

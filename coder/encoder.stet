@@ -31,6 +31,11 @@ pub type Encoded { pub readonly bytes: List<u8>, pub readonly bit_count: Size }
 
 pub fn Encoded.stream(self) -> Stream { Stream { bytes: @bytes, bit_count: @bit_count } }
 
+// Whether the stream is these bits, in as few bytes as they need.
+pub spec fn Encoded.has_just(self, bits: [Bool]) -> Bool {
+  @bit_count == bits.size and @bytes.size == bits.size.ceil_div(8) and is_packed(@bytes, bits)
+}
+
 // The data has a byte that the code has no word for. This is the first such byte.
 pub data MissingWord { symbol: u8 }
 
@@ -103,6 +108,12 @@ fn plan_for(size: Size) -> Plan {
 }
 
 pub fn encode(code: Code, data: [u8]) -> Encoded fails MissingWord {
+  claim if first_missing(code, data) is some(first) {
+    fails MissingWord(missing) and missing.symbol == first
+  } else {
+    succeeds and result.has_just(bits_for(code, data))
+  }
+
   (bytes, bit_count) = encode_after(0, code, data)
   Encoded { bytes, bit_count }
 }
@@ -110,34 +121,122 @@ pub fn encode(code: Code, data: [u8]) -> Encoded fails MissingWord {
 // Returns `skipped` zero bytes followed by the stream, and how many bits the stream has.
 pub fn encode_after(skipped: Size, code: Code, data: [u8], plan: Plan? = none) -> (List<u8>, Size)
     fails MissingWord {
+  spec all = zeros(8 * skipped) + bits_for(code, data)
+
+  claim if first_missing(code, data) is some(first) {
+    fails MissingWord(missing) and missing.symbol == first
+  } else {
+    succeeds
+      and result.1 == bits_for(code, data).size
+      and result.0.size == all.size.ceil_div(8)
+      and is_packed(result.0, all)
+  }
+
   Plan { block_size, has_pairs } = (plan else plan_for(data.size))
   spellings = spellings_of(code)
-  blocks = data.chunks(block_size).list()
+  blocks = blocks_of(data, block_size)
+  proof blocks_miss_words(code, spellings, data, block_size, blocks)
+  sizes = measure_each(spellings, blocks)
+  prove every i, block in blocks {
+    first_unspelled(spellings, block) is none and sizes[i] == bits_for(code, block).size
+  } by {
+    size_is_measured(code, spellings, block)
+  }
+
+  prove first_missing(code, data) is none by {
+    blocks_have_words(spellings, data, block_size, blocks, blocks.size)
+  }
+
   var starts: List<Size> = [8 * skipped]
-  for i, bit_count in parallel.map(blocks, block => measure(spellings, block)) {
+  proof unfold bits_for(code, data[0..0])
+  for i, bit_count in sizes {
+    invariant starts.size == i + 1 and every j, start in starts {
+      start == 8 * skipped + bits_for(code, data[0..cut(data, block_size, j)]).size
+    }
+
+    proof writes_in_parts(code, data, 0, cut(data, block_size, i), cut(data, block_size, i + 1))
     starts.push(starts[i] + bit_count)
   }
 
-  // A byte that blocks share belongs to the last of them. The others hand over their bits of it.
-  end = starts[blocks.size]
-  var bytes = List.filled(end.ceil_div(8), u8(0))
-  bounds = starts.map(start => start / 8)
+  proof blocks_start(code, data, block_size, blocks, starts, skipped)
   pairs = if has_pairs { pairs_of(spellings) } else { [] }
-  proved_code: ProofOnly<Code> = proof_only(code)
-  leftovers = parallel.map_parts(edit bytes, bounds, (i, edit output) => {
-    write_block(spellings, pairs, blocks[i], starts[i] % 8, edit output, proved_code)
-  })
+  (
+    write_blocks(spellings, pairs, blocks, starts, proof_only(code), proof_only(all)),
+    starts[blocks.size] - 8 * skipped,
+  )
+}
 
-  for i, leftover in leftovers {
-    if starts[i + 1] % 8 != 0 { bytes[bounds[i + 1]] |= leftover }
+fn blocks_of(data: [u8], block_size: Size) -> List<[u8]> {
+  require block_size > 0
+  claim are_blocks(result, data, block_size)
+
+  List.filled_by(data.size.ceil_div(block_size), i => data.chunk_up_to(i, block_size))
+}
+
+fn measure_each(spellings: Spellings, blocks: [[u8]]) -> List<Size> fails MissingWord {
+  claim if succeeds {
+    result.size == blocks.size and every i, block in blocks {
+      first_unspelled(spellings, block) is none
+        and result[i] == block.sum(symbol => length_in(spellings[symbol]))
+    }
   }
 
-  (bytes, end - 8 * skipped)
+  claim if fails MissingWord(missing) {
+    any i in 0..blocks.size {
+      first_unspelled(spellings, blocks[i]) == missing.symbol
+        and every j in 0..i { first_unspelled(spellings, blocks[j]) is none }
+    }
+  }
+
+  parallel.map(blocks, block => measure(spellings, block))
+}
+
+// Writes each block from its bit in `starts` on. A byte that blocks share belongs to the last of
+// them. The others hand over their bits of it.
+fn write_blocks(
+  spellings: Spellings,
+  pairs: [u64],
+  blocks: [[u8]],
+  starts: [Size],
+  code: ProofOnly<Code>,
+  all: ProofOnly<List<Bool>>,
+) -> List<u8> {
+  proved require are_spellings(spellings, code), pairs.is_empty() or are_pairs(pairs, spellings)
+  proved require are_starts(starts, all), starts.size == blocks.size + 1
+  proved require every i, block in blocks { bits_for(code, block) == all[starts[i]..starts[i + 1]] }
+  claim result.size == all.size.ceil_div(8) and is_packed(result, all)
+
+  var bytes = List.filled(starts[blocks.size].ceil_div(8), u8(0))
+  bounds = starts.map(start => start / 8)
+  leftovers = parallel.map_parts(edit bytes, bounds, (i, edit output) => {
+    invariant every j in 0..i {
+      is_packed(bytes[bounds[j]..bounds[j + 1]], share_of(all, starts[j], starts[j + 1]))
+    }
+
+    invariant every k, byte in bytes { bounds[0] <= k < bounds[i] or byte == 0 }
+
+    leftover = write_block(spellings, pairs, blocks[i], starts[i] % 8, edit output, code)
+    proof splits_off_leftover(output, leftover, all, starts[i], starts[i + 1])
+    leftover
+  })
+
+  prove every i, leftover in leftovers { is_leftover(leftover, all, starts[i], starts[i + 1]) }
+  proof lacks_only_leftovers(bytes, all, starts, blocks.size)
+  for i, leftover in leftovers {
+    invariant is_merged(bytes, all, starts, i)
+
+    spec before = bytes
+    if starts[i + 1] % 8 != 0 { bytes[bounds[i + 1]] |= leftover }
+    proof merges(bytes, before, all, starts, i, leftover)
+  }
+
+  proof unfold is_merged(bytes, all, starts, blocks.size)
+  bytes
 }
 
 // Returns how many bits the block's words take.
 simd fn measure(spellings: Spellings, block: [u8]) -> Size fails MissingWord {
-  claim if block.first_where(symbol => length_in(spellings[symbol]) == 0) is some(first) {
+  claim if first_unspelled(spellings, block) is some(first) {
     fails MissingWord(missing) and missing.symbol == first
   } else {
     succeeds and result == block.sum(symbol => length_in(spellings[symbol]))

@@ -292,3 +292,281 @@ proof fn ends_writing(output: [u8], pending: u64, pending_bits: Int, bits: [Bool
     }
   }
 }
+
+// Where block number `i` starts.
+spec fn cut(data: [u8], block_size: Int, i: Int) -> Int { (i * block_size).clamp(0, data.size) }
+
+spec fn are_blocks(blocks: [[u8]], data: [u8], block_size: Int) -> Bool {
+  block_size > 0 and cut(data, block_size, blocks.size) == data.size and every i, block in blocks {
+    block == data[cut(data, block_size, i)..cut(data, block_size, i + 1)]
+  }
+}
+
+spec fn first_unspelled(spellings: Spellings, data: [u8]) -> u8? {
+  opaque
+  data.first_where(symbol => length_in(spellings[symbol]) == 0)
+}
+
+// The first byte with no word is the first in the first block that has one.
+proof fn blocks_miss_words(
+  code: Code,
+  spellings: Spellings,
+  data: [u8],
+  block_size: Int,
+  blocks: [[u8]],
+) {
+  require are_spellings(spellings, code), are_blocks(blocks, data, block_size)
+  claim every i in 0..blocks.size + 1 {
+    if every j in 0..i { first_unspelled(spellings, blocks[j]) is none } {
+      if i == blocks.size {
+        first_missing(code, data) is none
+      } else {
+        first_unspelled(spellings, blocks[i]) is none
+          or first_unspelled(spellings, blocks[i]) == first_missing(code, data)
+      }
+    }
+  } by {
+    if every j in 0..i { first_unspelled(spellings, blocks[j]) is none } {
+      blocks_have_words(spellings, data, block_size, blocks, i)
+      prove every symbol in data {
+        (word_for(code, symbol) is none) == (length_in(spellings[symbol]) == 0)
+      }
+
+      if i < blocks.size
+          and blocks[i].find_where(symbol => length_in(spellings[symbol]) == 0) is some(k) {
+        at = cut(data, block_size, i) + k
+        prove every n in 0..at { length_in(spellings[data[n]]) != 0 } by {
+          if n >= cut(data, block_size, i) {
+            prove data[n] == blocks[i][n - cut(data, block_size, i)]
+          }
+        }
+
+        prove data.find_where(symbol => word_for(code, symbol) is none) == at
+      }
+    }
+  }
+}
+
+proof fn blocks_have_words(
+  spellings: Spellings,
+  data: [u8],
+  block_size: Int,
+  blocks: [[u8]],
+  count: Int,
+) {
+  require are_blocks(blocks, data, block_size), 0 <= count <= blocks.size
+  require every j in 0..count { first_unspelled(spellings, blocks[j]) is none }
+  claim every n in 0..cut(data, block_size, count) { length_in(spellings[data[n]]) != 0 }
+  decreases count
+
+  if count > 0 {
+    blocks_have_words(spellings, data, block_size, blocks, count - 1)
+    start = cut(data, block_size, count - 1)
+    prove every n in start..cut(data, block_size, count) { data[n] == blocks[count - 1][n - start] }
+  }
+}
+
+proof fn size_is_measured(code: Code, spellings: Spellings, block: [u8]) {
+  require are_spellings(spellings, code)
+  claim block.sum(symbol => length_in(spellings[symbol])) == bits_for(code, block).size
+
+  size_is_sum(code, block)
+}
+
+// Whether these places divide up some bits, which are zeros before the first.
+spec fn are_starts(starts: [Size], all: [Bool]) -> Bool {
+  starts.last() == all.size
+    and starts[0] % 8 == 0
+    and (every j, start in starts {
+      start <= all.size and every i in 0..j { starts[i] <= start }
+    })
+    and every at in 0..starts[0] { not all[at] }
+}
+
+proof fn blocks_start(
+  code: Code,
+  data: [u8],
+  block_size: Int,
+  blocks: [[u8]],
+  starts: [Size],
+  skipped: Size,
+) {
+  spec all = zeros(8 * skipped) + bits_for(code, data)
+
+  require are_blocks(blocks, data, block_size), starts.size == blocks.size + 1
+  require every j, start in starts {
+    start == 8 * skipped + bits_for(code, data[0..cut(data, block_size, j)]).size
+  }
+
+  claim are_starts(starts, all)
+  claim every i, block in blocks { bits_for(code, block) == all[starts[i]..starts[i + 1]] }
+
+  prove data[0..data.size] == data
+  unfold bits_for(code, data[0..0])
+  prove every j in 0..starts.size {
+    every i in 0..j { starts[i] <= starts[j] }
+  } by {
+    writes_in_parts(code, data, 0, cut(data, block_size, i), cut(data, block_size, j))
+  }
+
+  prove every i, block in blocks { bits_for(code, block) == all[starts[i]..starts[i + 1]] } by {
+    writes_in_parts(code, data, 0, cut(data, block_size, i), cut(data, block_size, i + 1))
+    writes_in_parts(code, data, 0, cut(data, block_size, i + 1), data.size)
+  }
+}
+
+// What a block writes, from the start of the byte that it begins in.
+spec fn share_of(all: [Bool], start: Int, end: Int) -> [Bool] {
+  if 0 <= start <= end <= all.size { zeros(start % 8) + all[start..end] } else { [] }
+}
+
+spec fn is_own_bit(all: [Bool], start: Int, end: Int, at: Int) -> Bool {
+  start <= at < end and (all.get(at) else false)
+}
+
+spec fn is_leftover(leftover: u8, all: [Bool], start: Int, end: Int) -> Bool {
+  opaque
+  every i in 0..8 {
+    bit_of([leftover], i) == is_own_bit(all, start, end, end / 8 * 8 + i)
+  }
+}
+
+proof fn splits_off_leftover(output: [u8], leftover: u8, all: [Bool], start: Int, end: Int) {
+  spec share = share_of(all, start, end)
+
+  require 0 <= start <= end <= all.size,
+    output.size == end / 8 - start / 8,
+    is_packed(output + [leftover], share)
+
+  claim is_packed(output, share) and is_leftover(leftover, all, start, end)
+
+  unfold is_packed(output + [leftover], share)
+  prove every i in 0..8 * output.size { bit_of(output, i) == (share.get(i) else false) } by {
+    bit_moves(output + [leftover], output, 0, i)
+  }
+
+  prove every i in 0..8 {
+    bit_of([leftover], i) == is_own_bit(all, start, end, end / 8 * 8 + i)
+  } by {
+    bit_moves(output + [leftover], [leftover], output.size, i)
+  }
+}
+
+// Whether the bytes have no wrong bit, and only lack the leftovers from block number `done` on.
+spec fn is_merged(bytes: [u8], all: [Bool], starts: [Size], done: Int) -> Bool {
+  opaque
+
+  claim if result { bytes.size == all.size.ceil_div(8) }
+
+  0 <= done < starts.size
+    and bytes.size == all.size.ceil_div(8)
+    and (every at in 0..8 * bytes.size {
+      if bit_of(bytes, at) {
+        all.get(at) else false
+      } else {
+        at >= starts[done] or not (all.get(at) else false)
+      }
+    })
+    and every i in 0..starts.size - 1 { has_own_bits(bytes, all, starts[i], starts[i + 1]) }
+}
+
+spec fn has_own_bits(bytes: [u8], all: [Bool], start: Int, end: Int) -> Bool {
+  every at in start..end / 8 * 8 {
+    if all.get(at) else false { bit_of(bytes, at) }
+  }
+}
+
+spec fn has_parts(bytes: [u8], all: [Bool], starts: [Size]) -> Bool {
+  are_starts(starts, all)
+    and bytes.size == all.size.ceil_div(8)
+    and (every j in 0..starts.size - 1 {
+      is_packed(bytes[starts[j] / 8..starts[j + 1] / 8], share_of(all, starts[j], starts[j + 1]))
+    })
+    and every k, byte in bytes { starts[0] / 8 <= k < all.size / 8 or byte == 0 }
+}
+
+proof fn part_has_bits(bytes: [u8], all: [Bool], start: Int, end: Int) {
+  require 0 <= start <= end <= all.size, end / 8 <= bytes.size
+  require is_packed(bytes[start / 8..end / 8], share_of(all, start, end))
+  claim every at in start / 8 * 8..end / 8 * 8 {
+    bit_of(bytes, at) == is_own_bit(all, start, end, at)
+  } by {
+    unfold is_packed(bytes[start / 8..end / 8], share_of(all, start, end))
+    bit_moves(bytes, bytes[start / 8..end / 8], start / 8, at - start / 8 * 8)
+  }
+}
+
+proof fn has_no_wrong_bit(bytes: [u8], all: [Bool], starts: [Size], count: Int) {
+  require has_parts(bytes, all, starts), 0 <= count < starts.size
+  claim every at in starts[0]..starts[count] / 8 * 8 {
+    if bit_of(bytes, at) { all.get(at) else false }
+  }
+
+  decreases count
+
+  if count > 0 {
+    has_no_wrong_bit(bytes, all, starts, count - 1)
+    part_has_bits(bytes, all, starts[count - 1], starts[count])
+  }
+}
+
+proof fn lacks_only_leftovers(bytes: [u8], all: [Bool], starts: [Size], count: Int) {
+  require has_parts(bytes, all, starts), count == starts.size - 1
+  claim is_merged(bytes, all, starts, 0)
+
+  has_no_wrong_bit(bytes, all, starts, count)
+  prove every at in 0..8 * bytes.size {
+    starts[0] <= at < all.size / 8 * 8 or not bit_of(bytes, at)
+  } by {
+    prove bytes[at / 8] == 0
+    unfold bit_of(bytes, at)
+  }
+
+  prove every i in 0..count { has_own_bits(bytes, all, starts[i], starts[i + 1]) } by {
+    part_has_bits(bytes, all, starts[i], starts[i + 1])
+  }
+}
+
+proof fn merges(bytes: [u8], before: [u8], all: [Bool], starts: [Size], i: Int, leftover: u8) {
+  require are_starts(starts, all), 0 <= i < starts.size - 1, is_merged(before, all, starts, i)
+  require is_leftover(leftover, all, starts[i], starts[i + 1]), bytes.size == before.size
+  require every k, byte in bytes {
+    byte
+      == if k == starts[i + 1] / 8 and starts[i + 1] % 8 != 0 {
+        before[k] | leftover
+      } else {
+        before[k]
+      }
+  }
+
+  claim is_merged(bytes, all, starts, i + 1)
+
+  end = starts[i + 1]
+  unfold is_leftover(leftover, all, starts[i], end)
+  prove every at in 0..8 * bytes.size {
+    bit_of(bytes, at)
+      == (bit_of(before, at) or (at >= end / 8 * 8 and is_own_bit(all, starts[i], end, at)))
+  } by {
+    if at / 8 == end / 8 and end % 8 != 0 {
+      or_sets_bits(bytes, before, leftover, at)
+      prove bit_of([leftover], at % 8) == is_own_bit(all, starts[i], end, at)
+    } else {
+      bit_moves(bytes, before, 0, at)
+    }
+  }
+
+  unfold is_merged(before, all, starts, i)
+  prove has_own_bits(before, all, starts[i], end)
+  prove every j in 0..starts.size - 1 { has_own_bits(bytes, all, starts[j], starts[j + 1]) }
+}
+
+proof fn or_sets_bits(bytes: [u8], before: [u8], more: u8, at: Int) {
+  require 0 <= at < 8 * bytes.size,
+    before.size == bytes.size,
+    bytes[at / 8] == before[at / 8] | more
+  claim bit_of(bytes, at) == (bit_of(before, at) or bit_of([more], at % 8))
+
+  unfold bit_of(bytes, at)
+  unfold bit_of(before, at)
+  unfold bit_of([more], at % 8)
+}
