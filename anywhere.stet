@@ -34,6 +34,8 @@ pub type Damaged = packed.Damaged
 // the same length, and picks the one whose guesses fall into step soonest. The first is the
 // canonical code, so that's what one try gives. The same data always gets the same code.
 pub fn build(data: [u8], tries: Tries = 256) -> Choice {
+  claim codes.is_equally_compact(result.code.words, huffman.code_for(huffman.count(data)).words)
+
   builder.choose(huffman.code_for(huffman.count(data)), data, tries) catch _ {
     panic("every byte that was counted has a word")
   }

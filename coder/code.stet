@@ -35,7 +35,7 @@ internal spec fn has_lengths_from(a: [Word], b: [Word]) -> Bool {
 }
 
 // Whether two codes have words for the same symbols, and give each symbol the same number of bits.
-internal spec fn is_equally_compact(a: [Word], b: [Word]) -> Bool {
+pub spec fn is_equally_compact(a: [Word], b: [Word]) -> Bool {
   opaque
   has_lengths_from(a, b) and has_lengths_from(b, a)
 }

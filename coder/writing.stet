@@ -1,8 +1,12 @@
 // The plain writing that encoding is proved against: each byte's word, one after another. None of
 // this is compiled.
 
-import ./bits { bit_of, top_bit }
-import ./code { Code, Word, words_differ }
+import ./bits { bit_of, shows, top_bit }
+import ./code { Code, Word, has_lengths_from, is_equally_compact, word_is_found, words_differ }
+import ./reading {
+  position_after, read_from, reads_a_word, reads_nothing, reads_rest, symbol_after,
+}
+import ./stream { Stream }
 
 pub spec fn word_for(code: Code, symbol: u8) -> Word? {
   opaque
@@ -91,4 +95,78 @@ pub proof fn size_is_sum(code: Code, data: [u8]) {
 
   unfold bits_for(code, data)
   if data.size > 0 { size_is_sum(code, data[..data.size - 1]) }
+}
+
+pub proof fn are_equally_long(a: Code, b: Code, data: [u8]) {
+  require is_equally_compact(a.words, b.words)
+  claim bits_for(a, data).size == bits_for(b, data).size
+  claim first_missing(a, data) == first_missing(b, data)
+
+  unfold is_equally_compact(a.words, b.words)
+  prove every symbol: u8 { word_for(a, symbol)?.length == word_for(b, symbol)?.length } by {
+    if word_for(a, symbol) is some(word) { has_same_length(a, b, word) }
+    if word_for(b, symbol) is some(word) { has_same_length(b, a, word) }
+  }
+
+  size_is_sum(a, data)
+  size_is_sum(b, data)
+}
+
+proof fn has_same_length(a: Code, b: Code, word: Word) {
+  require has_lengths_from(a.words, b.words), a.words.has(word)
+  claim word_for(b, word.symbol)?.length == word.length
+
+  if b.words.first_where(other => other.symbol == word.symbol and other.length == word.length)
+      is some(other) {
+    word_is_for_symbol(b, other)
+  }
+}
+
+// Whether a stream is the words for some data, and nothing else.
+pub spec fn is_written(stream: Stream, code: Code, data: [u8]) -> Bool {
+  first_missing(code, data) is none
+    and stream.bit_count == bits_for(code, data).size
+    and is_packed(stream.bytes, bits_for(code, data))
+}
+
+pub proof fn reads_back(stream: Stream, code: Code, data: [u8]) {
+  require is_written(stream, code, data)
+  claim read_from(code, stream, 0).symbols == data
+    and read_from(code, stream, 0).end == stream.bit_count
+
+  prove data[0..data.size] == data
+
+  reads_back_first(stream, code, data, data.size)
+  reads_rest(code, stream, 0, data.size, stream.bit_count)
+  prove every i, symbol in data { read_from(code, stream, 0).symbols[i] == symbol } by {
+    reads_back_first(stream, code, data, i)
+    reads_back_first(stream, code, data, i + 1)
+    reads_rest(code, stream, 0, i, bits_for(code, data[0..i]).size)
+  }
+}
+
+proof fn reads_back_first(stream: Stream, code: Code, data: [u8], count: Int) {
+  require is_written(stream, code, data), 0 <= count <= data.size
+  claim position_after(code, stream, 0, count) == bits_for(code, data[0..count]).size
+  claim if count > 0 { symbol_after(code, stream, 0, count - 1) == data[count - 1] }
+  decreases count
+
+  if count == 0 {
+    reads_nothing(code, stream, 0)
+    unfold bits_for(code, data[0..0])
+  } else {
+    reads_back_first(stream, code, data, count - 1)
+    writes_one_more(code, data, 0, count - 1)
+    writes_in_parts(code, data, 0, count, data.size)
+    prove data[0..data.size] == data
+    at = bits_for(code, data[0..count - 1]).size
+    if word_for(code, data[count - 1]) is some(word) {
+      unfold spelling_of(code, data[count - 1])
+      unfold is_packed(stream.bytes, bits_for(code, data))
+      prove every i in 0..word.length { top_bit(word.aligned(), i) == bits_for(code, data)[at + i] }
+      prove shows(word.aligned(), stream.bytes, at, word.length)
+      word_is_found(code, stream, at, word)
+      reads_a_word(code, stream, 0, count - 1)
+    }
+  }
 }

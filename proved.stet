@@ -1,0 +1,28 @@
+// The package's rules that are about more than one call.
+
+import ./anywhere { Code, Threads, Tries, build, decode, encode }
+import ./coder/huffman
+import ./coder/writing
+
+// I get back exactly the bytes that I encoded, with any code and any number of threads.
+pub proof fn decoding_undoes_encoding(code: Code, data: [u8], threads: Threads) {
+  claim if encode(code, data) returns encoded { decode(code, encoded.stream(), threads) == data }
+
+  if encode(code, data) returns encoded { writing.reads_back(encoded.stream(), code, data) }
+}
+
+// However long the search for a code goes on, any data takes as many bits as it would have with the
+// canonical code.
+pub proof fn choosing_never_lengthens(sample: [u8], tries: Tries, data: [u8]) {
+  claim if build(sample, tries) returns choice
+      and huffman.code_for(huffman.count(sample)) returns canonical
+      and encode(canonical, data) returns usual
+      and encode(choice.code, data) returns chosen {
+    chosen.bit_count == usual.bit_count
+  }
+
+  if build(sample, tries) returns choice
+      and huffman.code_for(huffman.count(sample)) returns canonical {
+    writing.are_equally_long(choice.code, canonical, data)
+  }
+}
