@@ -100,11 +100,21 @@ pub fn measure_recovery(code: Code, data: [u8]) -> Recovery fails MissingWord {
 }
 
 // Encodes the data, and puts its code in front, so that `unpack` needs nothing else.
-pub fn pack(code: Code, data: [u8]) -> List<u8> fails MissingWord { packed.pack(code, data) }
+pub fn pack(code: Code, data: [u8]) -> List<u8> fails MissingWord {
+  claim if writing.first_missing(code, data) is some(first) {
+    fails MissingWord(missing) and missing.symbol == first
+  } else {
+    succeeds and packed.is_packing(result, code, data)
+  }
+
+  packed.pack(code, data)
+}
 
 // Decodes what `pack` returned, on up to `threads` threads. The result has at most eight bytes for
 // each one in `bytes`.
 pub fn unpack(bytes: [u8], threads: Threads) -> List<u8> fails Damaged {
+  claim if packed.unpack_plainly(bytes) returns data { succeeds and result == data }
+  claim if packed.unpack_plainly(bytes) fails damage { fails Damaged(found) and found == damage }
   claim if succeeds { result.size <= 8 * bytes.size }
   claim never panics except ["deep recursion"]
   claim terminates

@@ -1,7 +1,8 @@
 // The package's rules that are about more than one call.
 
-import ./anywhere { Code, Threads, Tries, build, decode, encode }
+import ./anywhere { Code, Threads, Tries, build, decode, encode, pack, unpack }
 import ./coder/huffman
+import ./coder/packed
 import ./coder/writing
 
 // I get back exactly the bytes that I encoded, with any code and any number of threads.
@@ -9,6 +10,12 @@ pub proof fn decoding_undoes_encoding(code: Code, data: [u8], threads: Threads) 
   claim if encode(code, data) returns encoded { decode(code, encoded.stream(), threads) == data }
 
   if encode(code, data) returns encoded { writing.reads_back(encoded.stream(), code, data) }
+}
+
+pub proof fn unpacking_undoes_packing(code: Code, data: [u8], threads: Threads) {
+  claim if pack(code, data) returns bytes { unpack(bytes, threads) == data }
+
+  if pack(code, data) returns bytes { packed.packing_unpacks(bytes, code, data) }
 }
 
 // However long the search for a code goes on, any data takes as many bits as it would have with the

@@ -11,10 +11,15 @@
 // The size depends only on the words' lengths, so choosing for recovery doesn't change it. There's
 // no index, and no checksum, so a flipped bit can give wrong data.
 
-import ./code { Code, Length, Word }
+part proofs/packed
+
+import ./bits { bit_moves, bit_of }
+import ./code { Code, Length, Word, is_acceptable }
 import ./decoder { NoRoom, NoWord, Threads }
 import ./encoder { MissingWord }
+import ./reading { read_from }
 import ./stream { Stream }
+import ./writing { bits_for, first_missing, is_packed, order_is_ignored, reads_back, zeros }
 
 const magic = "ANY1"
 const fixed_size = 22
@@ -38,23 +43,60 @@ pub Damaged is Shown {
   }
 }
 
+// Whether these bytes are the data, packed with this code in the format above.
+pub spec fn is_packing(bytes: [u8], code: Code, data: [u8]) -> Bool {
+  opaque
+  bits = bits_for(code, data)
+  has_header(bytes, code.words, data.size, bits.size)
+    and first_missing(code, data) is none
+    and is_packed(bytes[header_size(code.words)..], bits)
+}
+
 pub fn pack(code: Code, data: [u8]) -> List<u8> fails MissingWord {
-  var words = List<u8>()
-  for word in code.words {
-    words.extend([word.symbol, u8(word.length)])
-    words.extend(word.bits.be_bytes().last_items(word.length.ceil_div(8)))
+  claim if first_missing(code, data) is some(first) {
+    fails MissingWord(missing) and missing.symbol == first
+  } else {
+    succeeds and is_packing(result, code, data)
   }
 
+  words = words_in_bytes(code.words)
   var (bytes, bit_count) = encoder.encode_after(fixed_size + words.size, code, data)
+  spec encoded = bytes
   bytes[..magic.size].copy_from(magic)
   bytes.store_be64(4, u64(data.size))
   bytes.store_be64(12, u64(bit_count))
   bytes.store_be16(20, u16(code.words.size))
   bytes[fixed_size..fixed_size + words.size].copy_from(words)
+  proof {
+    words_move(bytes, words, code.words)
+    stream_is_kept(bytes, encoded, header_size(code.words), bits_for(code, data))
+  }
+
+  prove has_header(bytes, code.words, data.size, bit_count)
+  bytes
+}
+
+fn words_in_bytes(words: [Word]) -> List<u8> {
+  claim result.size == size_of(words) and has_words(result, 0, words)
+
+  var bytes = List<u8>()
+  for i, word in words {
+    invariant bytes.size == size_of(words[..i]) and has_words(bytes, 0, words[..i])
+
+    spec before = bytes
+    bytes.extend([word.symbol, u8(word.length)])
+    bytes.extend(word.bits.be_bytes().last_items(word.length.ceil_div(8)))
+    proof adds_a_word(bytes, before, words[..i], word)
+  }
+
   bytes
 }
 
 pub fn unpack(bytes: [u8], threads: Threads) -> List<u8> fails Damaged {
+  // Neither the result nor the failure depends on the threads.
+  claim if unpack_plainly(bytes) returns data { succeeds and result == data }
+  claim if unpack_plainly(bytes) fails damage { fails Damaged(found) and found == damage }
+
   contents = parse(bytes)
   plan = decoder.plan(contents.code, contents.stream, threads)
   var data = List.filled(contents.symbol_count, u8(0))
@@ -68,6 +110,27 @@ pub fn unpack(bytes: [u8], threads: Threads) -> List<u8> fails Damaged {
 
   if report.symbol_count != data.size { fail :wrong_count }
   data
+}
+
+pub spec fn unpack_plainly(bytes: [u8]) -> [u8] fails Damaged {
+  contents = parse(bytes)
+  plain = read_from(contents.code, contents.stream, 0)
+  if plain.end != contents.stream.bit_count { fail :no_word(plain.end) }
+  if plain.symbols.size != contents.symbol_count { fail :wrong_count }
+  plain.symbols
+}
+
+pub proof fn packing_unpacks(bytes: [u8], code: Code, data: [u8]) {
+  require is_packing(bytes, code, data)
+  claim unpack_plainly(bytes) == data
+
+  unfold is_packing(bytes, code, data)
+  count_is_possible(code, data)
+  prove is_header_for(bytes, code, data.size, bits_for(code, data).size)
+  if parse(bytes) returns contents {
+    order_is_ignored(contents.code, code, data)
+    reads_back(contents.stream, contents.code, data)
+  }
 }
 
 // Has the system clear new memory's pages now, each thread its own. A round of guesses would come
@@ -86,18 +149,28 @@ fn parse(bytes: [u8]) -> Contents fails Damaged {
   // A small input can't fill the caller's memory.
   claim if succeeds { result.symbol_count <= 8 * bytes.size }
 
+  // A header that `pack` could have written is read back.
+  claim every code: Code {
+    every symbol_count: Size {
+      every bit_count: Size {
+        if is_header_for(bytes, code, symbol_count, bit_count) {
+          succeeds
+            and is_permutation(result.code.words, code.words)
+            and result.symbol_count == symbol_count
+            and result.stream.bit_count == bit_count
+            and result.stream.bytes == bytes[header_size(code.words)..]
+        }
+      }
+    }
+  }
+
   if not bytes.starts_with(magic) { fail :not_packed }
   if bytes.size < fixed_size { fail :wrong_size }
-  var words = List<Word>(), at: Size = fixed_size
-  for _ in 0..Int(bytes.load_be16(20)) {
-    [symbol, stated_length] = bytes.slice(at, at + 2) else fail :wrong_size
-    length = Length.of(stated_length) else fail :bad_code
-    spelling = bytes.slice(at + 2, at + 2 + length.ceil_div(8)) else fail :wrong_size
-    var bits = u64(0)
-    for byte in spelling { bits = (bits <<% 8) | byte }
-    if bits >> length != 0 { fail :bad_code }
-    words.push(Word { symbol, bits, length })
-    at += 2 + spelling.size
+  (words, at) = parse_words(bytes)
+  prove every code: Code {
+    if has_code(bytes, code.words) { words == code.words and can_be_accepted(words) }
+  } by {
+    is_acceptable(code)
   }
 
   code = Code.of(words) catch _ { fail :bad_code }
@@ -106,6 +179,69 @@ fn parse(bytes: [u8]) -> Contents fails Damaged {
 
   // Memory is set aside by this count, so it's checked against the bits that are really there.
   symbol_count = Size.of(bytes.load_be64(4)) else fail :wrong_count
+  prove every other: Code {
+    if is_header_for(bytes, other, symbol_count, bit_count) {
+      symbol_count <= code.most_symbols(bit_count)
+    }
+  } by {
+    is_within_most(code, other.words, symbol_count, bit_count)
+  }
+
   if symbol_count > code.most_symbols(bit_count) { fail :wrong_count }
   Contents { code, stream: Stream { bytes: bytes[at..], bit_count }, symbol_count }
+}
+
+// Returns the header's words, and where they end.
+fn parse_words(bytes: [u8]) -> (List<Word>, Size) fails Damaged {
+  require bytes.size >= fixed_size
+  claim never panics
+  claim if succeeds { result.1 <= bytes.size }
+  claim every written: List<Word> {
+    if has_code(bytes, written) {
+      succeeds and result.0 == written and result.1 == header_size(written)
+    }
+  }
+
+  var words = List<Word>(), at: Size = fixed_size
+  for i in 0..Int(bytes.load_be16(20)) {
+    invariant at <= bytes.size and words.size == i and at == header_size(words)
+    invariant every written: List<Word> {
+      if has_code(bytes, written) { words == written[..i] }
+    }
+
+    prove every written: List<Word> {
+      if has_code(bytes, written) { has_word(bytes, at, written[i]) }
+    }
+
+    word = parse_word(bytes, at)
+    words.push(word)
+    at += 2 + word.length.ceil_div(8)
+  }
+
+  (words, at)
+}
+
+fn parse_word(bytes: [u8], at: Size) -> Word fails Damaged {
+  claim never panics
+  claim if succeeds { has_word(bytes, at, result) }
+  claim every word: Word {
+    if has_word(bytes, at, word) { succeeds and result == word }
+  }
+
+  [symbol, stated_length] = bytes.slice(at, at + 2) else fail :wrong_size
+  length = Length.of(stated_length) else fail :bad_code
+  spelling = bytes.slice(at + 2, at + 2 + length.ceil_div(8)) else fail :wrong_size
+  var bits = u64(0)
+  for i, byte in spelling {
+    invariant bits == big_endian(spelling[..i]) and bits < 1 << (8 * i)
+
+    prove (bits <<% 8) | byte == bits * 256 + byte and bits * 256 + byte < 1 << (8 * (i + 1)) by {
+      cases i
+    }
+
+    bits = (bits <<% 8) | byte
+  }
+
+  if bits >> length != 0 { fail :bad_code }
+  Word { symbol, bits, length }
 }

@@ -122,6 +122,25 @@ proof fn has_same_length(a: Code, b: Code, word: Word) {
   }
 }
 
+pub proof fn order_is_ignored(a: Code, b: Code, data: [u8]) {
+  require is_permutation(a.words, b.words)
+  claim bits_for(a, data) == bits_for(b, data) and first_missing(a, data) == first_missing(b, data)
+  decreases data.size
+
+  prove every symbol: u8 { word_for(a, symbol) == word_for(b, symbol) } by {
+    if word_for(a, symbol) is some(word) { word_is_for_symbol(b, word) }
+    if word_for(b, symbol) is some(word) { word_is_for_symbol(a, word) }
+  }
+
+  unfold bits_for(a, data)
+  unfold bits_for(b, data)
+  if data.last() is some(last) {
+    order_is_ignored(a, b, data[..data.size - 1])
+    unfold spelling_of(a, last)
+    unfold spelling_of(b, last)
+  }
+}
+
 // Whether a stream is the words for some data, and nothing else.
 pub spec fn is_written(stream: Stream, code: Code, data: [u8]) -> Bool {
   first_missing(code, data) is none

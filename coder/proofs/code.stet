@@ -98,6 +98,28 @@ internal proof fn words_differ(code: Code, i: Int, j: Int) {
   windows_of(code.words[i], 0)
 }
 
+// `Code.of` has no reason to refuse the words of a code.
+internal proof fn is_acceptable(code: Code) {
+  claim code.words.size <= 256
+  claim every symbol: u8 { code.words.count(word => word.symbol == symbol) <= 1 }
+  claim every first in code.words {
+    every second in code.words { first == second or not first.begins(second.aligned()) }
+  } by {
+    aligned_begins(second)
+    if first.begins(second.aligned()) { only_one_begins(code, first, second, second.aligned()) }
+  }
+
+  unfold is_prefix_code(code.words)
+  unfold has_distinct_symbols(code.words)
+  prove every j in 0..code.words.size {
+    every i in 0..j { code.words[i].symbol != code.words[j].symbol }
+  } by {
+    symbols_differ(code.words, i, j)
+  }
+
+  pigeonhole_in_range(code.words, word => Int(word.symbol), 0, 256)
+}
+
 internal proof fn word_is_in(code: Code, word: Word, window: u64) {
   require code.words.has(word)
   claim (code.word_in(window) == word) == word.begins(window)
