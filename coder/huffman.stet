@@ -1,5 +1,7 @@
 // Builds the most compact prefix code for some data.
 
+part proofs/huffman
+
 import parallel
 import ./code { Code, Length, Word, max_length }
 
@@ -18,16 +20,33 @@ const min_size_for_pairs = 1 << 20
 const tally_size = (1 << 16) + 80
 
 pub fn count(data: [u8]) -> Counts {
+  claim every symbol: u8 { result[symbol] == data.count_of(symbol) }
+
   var counts: Counts = [0; 256]
   block_size = (data.size / 64).clamp(min_block_size, max_block_size)
-  for block_counts in parallel.map(data.chunks(block_size).list(), count_block) {
-    for symbol in 0..256 { counts[symbol] += block_counts[symbol] }
+  blocks = List.filled_by(data.size.ceil_div(block_size), i => data.chunk_up_to(i, block_size))
+  for i, block_counts in parallel.map(blocks, count_block) {
+    invariant every symbol: u8 {
+      counts[symbol] == data[..min(i * block_size, data.size)].count_of(symbol)
+    }
+
+    spec before = counts
+    prove data[..min((i + 1) * block_size, data.size)] == data[..i * block_size] + blocks[i]
+    for symbol in 0..256 {
+      invariant every other in 0..256 {
+        counts[other] == before[other] + if other < symbol { Int(block_counts[other]) } else { 0 }
+      }
+
+      counts[symbol] += block_counts[symbol]
+    }
   }
 
   counts
 }
 
 fn count_block(block: [u8]) -> [u32; 256] {
+  claim are_counts(result, block)
+
   if block.size >= min_size_for_pairs { count_by_pairs(block) } else { count_singly(block) }
 }
 
@@ -35,42 +54,91 @@ fn count_block(block: [u8]) -> [u32; 256] {
 // tallies.
 simd fn count_by_pairs(block: [u8]) -> [u32; 256] {
   require block.size <= max_block_size
+  claim are_counts(result, block)
 
   var tallies = List.filled(4 * tally_size, u32(0))
   whole = block.size / 32
+  prove are_pair_tallies(tallies, block[..0]) by { starts_at_zero(tallies, tallies.size) }
   for i in 0..whole {
+    invariant are_pair_tallies(tallies, block[..32 * i])
+
     block.prefetch(32 * i + 2048)
     for k in 0..16 {
+      invariant are_pair_tallies(tallies, block[..32 * i + 2 * k])
+
+      spec before = tallies
       tallies[k % 4 * tally_size + block.load_le16(32 * i + 2 * k)] += 1
+      proof tallies_a_pair(tallies, before, block, 32 * i + 2 * k, k % 4)
     }
   }
 
   var counts = count_singly(block[32 * whole..])
-  for tally in tallies.chunks(tally_size) {
+  spec rest = counts
+  for t in 0..4 {
+    invariant has_added(counts, rest, tallies, t * tally_size)
+
+    tally = tallies.chunk(t, tally_size)
     for second in 0..256 {
+      invariant has_added(counts, rest, tallies, t * tally_size + 256 * second)
+
+      spec before = counts
       row = tally.chunk(second, 256)
-      for first in 0..256 { counts[first] += row[first] }
+      for first in 0..256 {
+        invariant every other in 0..256 {
+          counts[other] == before[other] + if other < first { row[other] } else { 0 }
+        }
+
+        counts[first] += row[first]
+      }
+
       counts[second] += u32(row.sum(n => Int(n)))
+      prove has_added(counts, rest, tallies, t * tally_size + 256 * (second + 1)) by {
+        adds_a_row(tallies, t, second, 256)
+      }
     }
+
+    proof skips_padding(tallies, t, tally_size)
   }
 
+  prove block == block[..32 * whole] + block[32 * whole..]
   counts
 }
 
 // Keeps eight tallies, so that in a run of one byte an increment needn't wait for the last.
 fn count_singly(block: [u8]) -> [u32; 256] {
   require block.size <= max_block_size
+  claim are_counts(result, block)
 
   var tallies = [[u32(0); 256]; 8]
   whole = block.size / 8
   for i in 0..whole {
+    invariant are_tallies(tallies, 1, block[..8 * i])
+
     eight = block.load_le64(8 * i)
-    for k in 0..8 { tallies[k][u8.wrap(eight >> (8 * k))] += 1 }
+    for k in 0..8 {
+      invariant are_tallies(tallies, 1, block[..8 * i + k])
+
+      prove u8.wrap(eight >> (8 * k)) == block[8 * i + k] by { cases k }
+      tallies[k][u8.wrap(eight >> (8 * k))] += 1
+    }
   }
 
-  for byte in block[8 * whole..] { tallies[0][byte] += 1 }
+  for i, byte in block[8 * whole..] {
+    invariant are_tallies(tallies, 1, block[..8 * whole + i])
+
+    tallies[0][byte] += 1
+  }
+
   for k in 1..8 {
-    for symbol in 0..256 { tallies[0][symbol] += tallies[k][symbol] }
+    invariant are_tallies(tallies, k, block)
+
+    for symbol in 0..256 {
+      invariant every other in 0..256 {
+        tallied(tallies, if other < symbol { k + 1 } else { k }, other) == block.count_of(u8(other))
+      }
+
+      tallies[0][symbol] += tallies[k][symbol]
+    }
   }
 
   tallies[0]
