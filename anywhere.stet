@@ -36,9 +36,34 @@ pub type Damaged = packed.Damaged
 pub fn build(data: [u8], tries: Tries = 256) -> Choice {
   claim codes.is_equally_compact(result.code.words, huffman.code_for(huffman.count(data)).words)
 
-  builder.choose(huffman.code_for(huffman.count(data)), data, tries) catch _ {
+  // It has a word for each byte of the data, and no other code would take fewer bits for it.
+  claim writing.first_missing(result.code, data) is none
+  claim every other: Code {
+    if writing.first_missing(other, data) is none {
+      writing.bits_for(result.code, data).size <= writing.bits_for(other, data).size
+    }
+  }
+
+  counts = huffman.count(data)
+  canonical = huffman.code_for(counts)
+  choice = builder.choose(canonical, data, tries) catch _ {
     panic("every byte that was counted has a word")
   }
+
+  proof {
+    writing.are_equally_long(choice.code, canonical, data)
+    huffman.is_most_compact(canonical, canonical, counts, data)
+  }
+
+  prove every other: Code {
+    if writing.first_missing(other, data) is none {
+      writing.bits_for(canonical, data).size <= writing.bits_for(other, data).size
+    }
+  } by {
+    huffman.is_most_compact(canonical, other, counts, data)
+  }
+
+  choice
 }
 
 // Writes each byte's word, one after another, with nothing to mark where any of them starts.

@@ -1,9 +1,10 @@
 // Builds the most compact prefix code for some data.
 
-part proofs/huffman
+part proofs/counting, proofs/lengths
 
 import parallel
-import ./code { Code, Length, Word, max_length }
+import ./code { Code, Length, Word, max_length, shares_fit, words_differ }
+import ./writing { bits_for, first_missing, word_for, word_is_for_symbol }
 
 // How many times each byte occurs.
 pub type Counts = [Size; 256]
@@ -144,13 +145,29 @@ fn count_singly(block: [u8]) -> [u32; 256] {
   tallies[0]
 }
 
+// Whether the code has a word for each byte that was counted, and no such code is more compact.
+pub spec fn is_best(code: Code, counts: Counts) -> Bool {
+  opaque
+  covers(lengths_in(code), counts, max_length) and every other: Code {
+    if covers(lengths_in(other), counts, max_length) {
+      cost(lengths_in(code), counts) <= cost(lengths_in(other), counts)
+    }
+  }
+}
+
 // Returns the canonical Huffman code, in which shorter words come first, and words of one length
 // are in the order of their symbols. A byte that never occurs gets no word.
 pub fn code_for(counts: Counts) -> Code {
+  claim is_best(result, counts)
+
   lengths = best_lengths(counts, max_length)
   var words = List<Word>(), next = u64(0)
-  for length in 1..=max_length {
+  for length in 1..max_length + 1 {
+    invariant has_words_before(words, lengths, length, 0)
+
     for symbol in 0..256 {
+      invariant has_words_before(words, lengths, length, symbol)
+
       if lengths[symbol] != length { continue }
       words.push(Word { symbol: u8(symbol), bits: next, length })
       next += 1
@@ -159,7 +176,9 @@ pub fn code_for(counts: Counts) -> Code {
     next *= 2
   }
 
-  Code.of(words) catch _ { panic("canonical words can be told apart") }
+  code = Code.of(words) catch _ { panic("canonical words can be told apart") }
+  proof has_best_lengths(code, words, lengths, counts)
+  code
 }
 
 // One symbol, or a package of two items from the level below.
@@ -170,34 +189,124 @@ type Item { weight: i128, symbol: u8? }
 // the limit.
 fn best_lengths(counts: Counts, limit: Length) -> [Int; 256] {
   require counts.count(n => n > 0) <= 1 << limit
+  claim are_best(result, counts, limit)
 
-  var leaves = List<Item>()
-  for symbol, weight in counts {
-    if weight > 0 { leaves.push(Item { weight, symbol: u8(symbol) }) }
-  }
-
-  leaves.sort_by(item => item.weight)
+  leaves = leaves_of(counts)
   var levels = [leaves].list()
+  spec var packed: [[Item]] = [[]]
   for level in 1..limit {
+    invariant levels.size == level and are_levels(levels, packed, leaves)
+
     below = levels[level - 1]
     packages = List.filled_by(below.size / 2, i => {
       Item { weight: below[2 * i].weight + below[2 * i + 1].weight, symbol: none }
     })
 
-    levels.push((leaves + packages).sorted_by(item => item.weight))
+    spec packed = packed + [packages[..]]
+    items = (leaves + packages).sorted_by(item => item.weight)
+    prove is_level(items, leaves, packed[level], below)
+    levels.push(items)
   }
 
   // A symbol gets one bit for each level on which it's chosen. A lone symbol still needs one.
   var lengths = [0; 256]
   var chosen = max(2 * leaves.size - 2, leaves.size)
-  for items in reverse levels {
-    var package_count = 0
-    for item in items[..chosen] {
-      if item.symbol is some(symbol) { lengths[symbol] += 1 } else { package_count += 1 }
+  spec least = total(levels[limit - 1], chosen)
+  proof levels_are_sound(levels, packed, leaves, counts, limit - 1)
+  for level, items in reverse levels {
+    invariant chosen >= 0
+      and cost(lengths, counts) + total(level_below(levels, level), chosen) <= least
+    invariant every symbol in 0..256 { 0 <= lengths[symbol] <= limit - level }
+    invariant if level == limit {
+      chosen == first_chosen(leaves)
+    } else {
+      covers(lengths, counts, limit)
     }
 
+    spec before = lengths
+    proof levels_are_sound(levels, packed, leaves, counts, level)
+    package_count = lengthen(edit lengths, items[..chosen], proof_only(counts))
+    proof chooses(
+      lengths,
+      before,
+      counts,
+      items,
+      leaves,
+      packed[level],
+      level_below(levels, level),
+      chosen,
+    )
     chosen = 2 * package_count
   }
 
+  prove every other: [Int; 256] {
+    if is_possible(other, counts, limit) { least <= cost(other, counts) }
+  } by {
+    none_is_cheaper(other, counts, levels, packed, leaves)
+  }
+
   lengths
+}
+
+// Returns an item for each byte that occurs, lightest first.
+fn leaves_of(counts: Counts) -> List<Item> {
+  claim are_leaves(result, counts)
+
+  var leaves = List<Item>()
+  for symbol, weight in counts {
+    invariant has_leaves(leaves, counts, symbol)
+
+    if weight > 0 { leaves.push(Item { weight, symbol: u8(symbol) }) }
+  }
+
+  spec unsorted = leaves
+  leaves.sort_by(item => item.weight)
+  proof sorts_leaves(leaves, unsorted, counts)
+  leaves
+}
+
+// Adds a bit to the length of each symbol among the items, and returns how many are packages.
+fn lengthen(edit lengths: [Int; 256], items: [Item], counts: ProofOnly<Counts>) -> Size {
+  proved require every item in items { item.is_sound(counts) }
+  claim result == items.count(item => item.symbol is none)
+  claim has_lengthened(lengths, old lengths, counts, items)
+
+  var package_count: Size = 0
+  for i, item in items {
+    invariant package_count == items[..i].count(each => each.symbol is none)
+    invariant has_lengthened(lengths, old lengths, counts, items[..i])
+
+    spec before = lengths
+    if item.symbol is some(symbol) {
+      lengths[symbol] += 1
+      proof one_more_bit(lengths, before, counts, symbol)
+    } else {
+      package_count += 1
+    }
+  }
+
+  package_count
+}
+
+// No code that has words for the data takes fewer bits for it than the best code for its counts.
+pub proof fn is_most_compact(code: Code, other: Code, counts: Counts, data: [u8]) {
+  require is_best(code, counts), every symbol: u8 { counts[symbol] == data.count_of(symbol) }
+  claim first_missing(code, data) is none
+  claim if first_missing(other, data) is none {
+    bits_for(code, data).size <= bits_for(other, data).size
+  }
+
+  unfold is_best(code, counts)
+  prove every symbol in data { word_for(code, symbol) is not none } by {
+    prove counts[symbol] > 0 and lengths_in(code)[symbol] > 0
+  }
+
+  size_is_cost(code, data)
+  size_is_cost(other, data)
+  if first_missing(other, data) is none {
+    prove every symbol in 0..256 { counts[symbol] == 0 or data.has(u8(symbol)) }
+    prove covers(lengths_in(other), counts, max_length)
+    prove cost(lengths_in(code), counts) == bits_for(code, data).size
+    prove cost(lengths_in(other), counts) == bits_for(other, data).size
+  }
 }

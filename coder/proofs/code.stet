@@ -120,6 +120,28 @@ internal proof fn is_acceptable(code: Code) {
   pigeonhole_in_range(code.words, word => Int(word.symbol), 0, 256)
 }
 
+// Kraft's inequality: the words' shares of all windows add up to no more than the whole.
+internal proof fn shares_fit(code: Code, count: Int) {
+  spec shares = code.words[..count].sum(word => 1 << (max_length - word.length))
+
+  require 0 <= count <= code.words.size
+
+  claim shares <= if count == 0 { 0 } else { (Int(code.words[count - 1].last_window()) + 1) / 256 }
+  claim shares <= 1 << max_length
+
+  decreases count
+
+  if count > 0 {
+    shares_fit(code, count - 1)
+    unfold is_prefix_code(code.words)
+    last = code.words[count - 1]
+    prove Int(last.last_window()) + 1
+        == Int(last.aligned()) + 256 * (1 << (max_length - last.length)) by {
+      cases last.length
+    }
+  }
+}
+
 internal proof fn word_is_in(code: Code, word: Word, window: u64) {
   require code.words.has(word)
   claim (code.word_in(window) == word) == word.begins(window)
