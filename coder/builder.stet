@@ -33,6 +33,11 @@ pub fn choose(start: Code, data: [u8], tries: Tries) -> Choice fails MissingWord
     every other in result.tried { result.recovery.total_bits <= other.total_bits }
   }
 
+  // It only stops early for a code that's always in step.
+  claim if succeeds {
+    result.tried.size == tries or (result.tried.size < tries and result.recovery.total_bits == 0)
+  }
+
   sample = Sample.of(data)
   first = sample.measure(start)
   var best = Choice { code: start, recovery: first, tried: [first] }
@@ -41,7 +46,7 @@ pub fn choose(start: Code, data: [u8], tries: Tries) -> Choice fails MissingWord
   // Nothing can beat a code that's always in step.
   while best.tried.size < tries and best.recovery.total_bits > 0 {
     invariant is_equally_compact(best.code.words, start.words)
-    invariant best.recovery == sample.measure(best.code)
+    invariant best.recovery == sample.measure(best.code) and best.tried.size <= tries
 
     batch = List.filled_by(min(batch_size, tries - best.tried.size), _ => {
       vary(best.code, sample, edit rng)
@@ -51,10 +56,11 @@ pub fn choose(start: Code, data: [u8], tries: Tries) -> Choice fails MissingWord
       compact_in_turn(other.words, best.code.words, start.words)
     }
 
+    spec earlier = best.tried.size
     measured = parallel.map(batch, code => sample.measure(code))
     for i, recovery in measured {
       invariant is_equally_compact(best.code.words, start.words)
-      invariant best.recovery == sample.measure(best.code)
+      invariant best.recovery == sample.measure(best.code) and best.tried.size == earlier + i
 
       prove is_equally_compact(batch[i].words, start.words)
       best.tried.push(recovery)

@@ -42,3 +42,13 @@ test "the choice is the best that was tried, and is just as compact" (seed: u64)
   expect choice.tried.size == tries
     or (choice.tried.size < tries and choice.recovery.total_bits == 0)
 }
+
+// The proof only covers calls that return.
+test "any code can be varied, even one with gaps or very long words" (seed: u64) {
+  var rng = random.new(seed)
+  words = plain.any_words(edit rng)
+  sample = Sample.of(plain.any_data(words, 30, edit rng))
+  var code = Code.of(words)
+  for _ in 0..5 { code = vary(code, sample, edit rng) }
+  expect lengths_of(code) == lengths_of(Code.of(words))
+}

@@ -39,3 +39,12 @@ test "the word at each bit is the one that a plain reader finds" (seed: u64) {
 test "a code with no words matches nothing" {
   expect Code.of([]).match_at(Stream { bytes: [0], bit_count: 8 }, 0) is none
 }
+
+test "the stride is the largest number that divides every word's length" (seed: u64) {
+  var rng = random.new(seed)
+  step = rng.between(1, 7)
+  words = plain.any_words(edit rng).filter(word => word.length % step == 0)
+  divisors =
+    List.filled_by(max_length, i => i + 1).filter(n => words.all(word => word.length % n == 0))
+  expect Code.of(words).stride() == if words.is_empty() { 1 } else { divisors[divisors.size - 1] }
+}

@@ -85,3 +85,17 @@ test "counts are added up across blocks" {
   data = List.filled(min_block_size, u8(7)) + [7, 9, 9]
   expect count(data) == counts_from([0, 0, 0, 0, 0, 0, 0, min_block_size + 1, 0, 2])
 }
+
+// The proof only covers calls that return, and the other test's counts never need the limit.
+test "any counts get a code with no gaps, even if it has to be flattened" (seed: u64) {
+  var rng = random.new(seed)
+  var counts = fibonacci(rng.between(2, 80))
+  for _ in 0..rng.below(1 << rng.below(10)) {
+    counts[rng.below(256)] = 1 + rng.below(1 << rng.below(56))
+  }
+
+  rng.shuffle(edit counts)
+  words = code_for(counts).words
+  expect words.size == counts.count(n => n > 0)
+  expect words.sum(word => 1 << (max_length - word.length)) == 1 << max_length
+}

@@ -56,3 +56,43 @@ test "the measurement is what plain readers from each bit would find" (seed: u64
 
   expect Sample.of(data).measure(code) == expected
 }
+
+// The test above only has short words, and only data that's probed at every bit.
+test "each probe finds what a plain reader would, with words of any length" (seed: u64) {
+  var rng = random.new(seed)
+  words = plain.any_words(edit rng)
+  code = Code.of(words)
+  once = plain.encode(words, plain.any_data(words, rng.between(1, 60), edit rng))
+  bits = once.repeat((horizon + 200) / once.size + 2)
+  bytes = plain.to_bytes(bits)
+  var is_boundary = List.filled(bits.size + 1, false)
+  for at in plain.read_from(words, bits).boundaries { is_boundary[at] = true }
+  for _ in 0..4 {
+    start = rng.below(once.size)
+    meeting = plain.read_from(words, bits, start).boundaries
+      .first_where(at => is_boundary[at] and at <= start + horizon)
+    found = bits_to_recover(code, Stream { bytes, bit_count: bits.size }, is_boundary, start)
+    expect found == meeting.map(at => at - start)
+  }
+}
+
+test "a guess is followed up to the horizon, and no further" {
+  length = each(1, 2, 56)
+  code = Code.of(plain.lettered(["0".repeat(length)[..]]))
+  bytes = List.filled(horizon, u8(0))
+  distance = horizon.round_down(length) + each(0, length)
+  var is_boundary = List.filled(8 * horizon, false)
+  is_boundary[5 + distance] = true
+  found = bits_to_recover(code, Stream { bytes, bit_count: 8 * horizon }, is_boundary, 5)
+  expect found == if distance <= horizon { distance } else { none }
+}
+
+test "measuring any code on any data stays within its limits" (seed: u64) {
+  var rng = random.new(seed)
+  words = plain.any_words(edit rng)
+  data = plain.any_data(words, rng.below(40), edit rng)
+  code = Code.of(words)
+  recovery = Sample.of(data).measure(code)
+  expect recovery.probes == min(plain.encode(words, data).size / code.stride(), probe_count)
+  expect recovery.lost * horizon <= recovery.total_bits <= recovery.probes * horizon
+}
