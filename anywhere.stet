@@ -80,6 +80,8 @@ pub fn encode(code: Code, data: [u8]) -> Encoded fails MissingWord {
     succeeds and result.has_just(writing.bits_for(code, data))
   }
 
+  claim never panics
+
   encoder.encode(code, data)
 }
 
@@ -137,6 +139,8 @@ pub fn pack(code: Code, data: [u8]) -> List<u8> fails MissingWord {
   } else {
     succeeds and packed.is_packing(result, code, data)
   }
+
+  claim never panics
 
   packed.pack(code, data)
 }

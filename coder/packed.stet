@@ -59,6 +59,7 @@ pub fn pack(code: Code, data: [u8]) -> List<u8> fails MissingWord {
     succeeds and is_packing(result, code, data)
   }
 
+  proof is_acceptable(code)
   words = words_in_bytes(code.words)
   var (bytes, bit_count) = encoder.encode_after(fixed_size + words.size, code, data)
   spec encoded = bytes
@@ -78,6 +79,7 @@ pub fn pack(code: Code, data: [u8]) -> List<u8> fails MissingWord {
 
 fn words_in_bytes(words: [Word]) -> List<u8> {
   claim result.size == size_of(words) and has_words(result, 0, words)
+  claim result.size <= 9 * words.size
 
   var bytes = List<u8>()
   for i, word in words {
