@@ -56,10 +56,7 @@ pub fn build(data: [u8], tries: Tries = 256) -> Choice {
     panic("every byte that was counted has a word")
   }
 
-  proof {
-    writing.are_equally_long(choice.code, canonical, data)
-    huffman.is_most_compact(canonical, canonical, counts, data)
-  }
+  proof writing.are_equally_long(choice.code, canonical, data)
 
   prove every other: Code {
     if writing.first_missing(other, data) is none {

@@ -36,7 +36,6 @@ pub proof fn shift_moves_bits(window: u64, by: Int, i: Int) {
 
   unfold top_bit(window <<% by, i)
   unfold top_bit(window.rotate_left(by), i)
-  unfold top_bit(window, i + by)
 }
 
 pub proof fn shift_shows_rest(window: u64, bytes: [u8], at: Int, count: Int, by: Int) {
@@ -56,20 +55,6 @@ pub proof fn shift_shows_rest(window: u64, bytes: [u8], at: Int, count: Int, by:
 pub proof fn same_bytes_show(window: u64, bytes: [u8], first: Int) {
   require first >= 0, every k in 0..8 { byte_in(window, 7 - k) == (bytes.get(first + k) else 0) }
   claim shows(window, bytes, 8 * first, 64)
-
-  prove every i in 0..64 { top_bit(window, i) == bit_of(bytes, 8 * first + i) } by {
-    bit_is_in_byte(window, i)
-    prove byte_in(window, 7 - i / 8) == (bytes.get(first + i / 8) else 0)
-    prove (8 * first + i) / 8 == first + i / 8 and (8 * first + i) % 8 == i % 8
-    unfold bit_of(bytes, 8 * first + i)
-  }
-}
-
-proof fn bit_is_in_byte(window: u64, i: Int) {
-  require 0 <= i < 64
-  claim top_bit(window, i) == ((byte_in(window, 7 - i / 8) >> (7 - i % 8)) & 1 == 1)
-
-  unfold top_bit(window, i)
 }
 
 // One load has at least 57 bits from any position.
@@ -79,8 +64,6 @@ pub proof fn load_shows(bytes: [u8], at: Int) {
   claim shows(bytes.load_be64(at >> 3) <<% (at & 7), bytes, at, 57)
 
   whole = bytes.load_be64(at >> 3)
-  prove every k in 0..8 { byte_in(whole, 7 - k) == bytes[(at >> 3) + k] } by { cases k }
-  same_bytes_show(whole, bytes, at >> 3)
   shift_shows_rest(whole, bytes, 8 * (at >> 3), 64, at & 7)
 }
 
@@ -90,8 +73,6 @@ pub proof fn shows_alike(a: u64, b: u64, bytes: [u8], at: Int, known: Int, count
   claim shows(b, bytes, at, count) == (a >> (64 - count) == b >> (64 - count))
 
   begin_alike(a, b, count)
-  unfold shows(a, bytes, at, known)
-  unfold shows(b, bytes, at, count)
 }
 
 proof fn begin_alike(a: u64, b: u64, count: Int) {
@@ -100,7 +81,6 @@ proof fn begin_alike(a: u64, b: u64, count: Int) {
     == every i in 0..count { top_bit(a, i) == top_bit(b, i) }
 
   unfold top_bit(a, count - 1)
-  unfold top_bit(b, count - 1)
   if count > 1 {
     begin_alike(a, b, count - 1)
     prove (a >> (64 - count) == b >> (64 - count))
@@ -112,31 +92,15 @@ proof fn begin_alike(a: u64, b: u64, count: Int) {
 pub proof fn or_has_bits(a: u64, b: u64, by: Int, i: Int) {
   require 0 <= by < 64, 0 <= i < 64
   claim top_bit(a | (b >> by), i) == (top_bit(a, i) or top_bit(b, i - by))
-
-  unfold top_bit(a | (b >> by), i)
-  unfold top_bit(a, i)
-  unfold top_bit(b, i - by)
 }
 
 // A byte's bits are the same wherever it is.
 pub proof fn bit_moves(a: [u8], b: [u8], first: Int, i: Int) {
   require first >= 0, 0 <= i < 8 * b.size, a.get(first + i / 8) == b[i / 8]
   claim bit_of(a, 8 * first + i) == bit_of(b, i)
-
-  prove (8 * first + i) / 8 == first + i / 8 and (8 * first + i) % 8 == i % 8
-
-  unfold bit_of(a, 8 * first + i)
-  unfold bit_of(b, i)
 }
 
 pub proof fn top_byte_shows(window: u64, bytes: [u8], index: Int) {
   require bytes.get(index) == u8.wrap(window >> 56)
   claim shows(window, bytes, 8 * index, 8)
-
-  prove every i in 0..8 { top_bit(window, i) == bit_of(bytes, 8 * index + i) } by {
-    bit_is_in_byte(window, i)
-    prove (8 * index + i) / 8 == index and (8 * index + i) % 8 == i
-    unfold bit_of(bytes, 8 * index + i)
-    unfold byte_in(window, 7)
-  }
 }

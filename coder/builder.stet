@@ -6,7 +6,7 @@
 
 import parallel
 import random
-import ./code { Code, Word, compact_in_any_order, compact_in_turn, is_equally_compact }
+import ./code { Code, Word, compact_in_turn, is_equally_compact }
 import ./encoder { MissingWord }
 import ./recovery { Recovery, Sample }
 
@@ -95,9 +95,7 @@ fn vary(code: Code, sample: Sample, edit rng: random.Rng) -> Code {
     words = words.map(word => swap_branches(word, branch, other, depth))
   }
 
-  varied = Code.of(words) catch _ { panic("swapping branches leaves a prefix code") }
-  proof compact_in_any_order(varied.words, words, code.words)
-  varied
+  Code.of(words) catch _ { panic("swapping branches leaves a prefix code") }
 }
 
 fn branches_at(words: [Word], depth: Int) -> List<u64> {

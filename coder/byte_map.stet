@@ -7,12 +7,7 @@ pub fn ByteMap.of(value_for: fn(u8) -> u8) -> ByteMap {
   claim every key: u8 { result.get(key) == value_for(key) }
 
   var quarters = [[u8(0); 64]; 4]
-  for key in 0..256 {
-    invariant every done in 0..key { quarters[done >> 6][done & 63] == value_for(u8(done)) }
-
-    quarters[key >> 6][key & 63] = value_for(u8(key))
-  }
-
+  for key in 0..256 { quarters[key >> 6][key & 63] = value_for(u8(key)) }
   ByteMap { quarters }
 }
 

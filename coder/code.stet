@@ -112,8 +112,6 @@ pub fn Code.of(words: [Word]) -> Code fails BadCode {
   sorted = words.sorted_by(word => (word.aligned(), word.length))
   proof symbols_stay_distinct(sorted, words)
   for i in 1..sorted.size {
-    invariant is_in_order(sorted[..min(i, sorted.size)])
-
     if sorted[i - 1].begins(sorted[i].aligned()) {
       proof symbols_differ(sorted, i - 1, i)
       fail :ambiguous(sorted[i - 1].symbol, sorted[i].symbol)
@@ -130,8 +128,6 @@ pub fn Code.of(words: [Word]) -> Code fails BadCode {
     first = Int(word.aligned() >> (64 - table_bits))
     prove every index in first..first + (1 << (table_bits - word.length)) {
       index < 1 << table_bits and word.begins(u64(index) << (64 - table_bits))
-    } by {
-      cases word.length
     }
 
     short_words[first..first + (1 << (table_bits - word.length))].fill(match_of(word))
@@ -146,12 +142,7 @@ internal fn Code.stride(self) -> Size {
   claim 1 <= result <= max_length
 
   var divisor = 0
-  for i, word in @words {
-    invariant Int(i > 0) <= divisor <= max_length
-
-    divisor = divisor.gcd(word.length)
-  }
-
+  for word in @words { divisor = divisor.gcd(word.length) }
   if @words.is_empty() { 1 } else { divisor }
 }
 
@@ -176,7 +167,6 @@ fn match_of(word: Word) -> Match { Match { symbol: word.symbol, length: u8(word.
 internal inline fn Code.match_window(self, window: u64) -> Match? {
   claim is_match(@words, window, result)
 
-  proof short_word_matches(self, window)
   @short_words[window >> (64 - table_bits)] else @search(window)
 }
 

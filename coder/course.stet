@@ -2,9 +2,7 @@
 
 import ./bits { byte_in }
 import ./code { Code }
-import ./reading {
-  goes_on, moves_on, position_after, reads, reads_a_word, reads_nothing, reads_packed, symbol_after,
-}
+import ./reading { goes_on, moves_on, position_after, reads, reads_packed, symbol_after }
 import ./stream { Stream }
 
 // A burst makes up to two stores of eight bytes, however few symbols it found. So an output needs
@@ -61,8 +59,6 @@ pub proof fn starts_out(course: Course, code: Code, stream: Stream, output: [u8]
   require 0 <= course.first, course.end <= output.size, course.limit <= stream.bit_count
   require has_room(code, course.limit - course.start, course.end - course.first)
   claim course.is_followed(code, stream, output, course.start, course.first)
-
-  reads_nothing(code, stream, course.start)
 }
 
 pub proof fn is_undisturbed(
@@ -99,9 +95,7 @@ pub proof fn advances(
 
   claim course.is_followed(code, stream, output, end, to + count)
 
-  unfold course.is_followed(code, stream, output, at, to)
   takes_bits(code, stream, at, count)
-  prove has_room(code, course.limit - end, course.end - to - count)
   goes_on(code, stream, course.start, to - course.first, at, count)
   prove every i in to..to + count {
     symbol_after(code, stream, course.start, i - course.first) == output[i]
@@ -118,12 +112,7 @@ pub proof fn takes_bits(code: Code, stream: Stream, from: Int, count: Int) {
 
   decreases count
 
-  if count > 0 {
-    takes_bits(code, stream, from, count - 1)
-    reads_a_word(code, stream, from, count - 1)
-  } else {
-    reads_nothing(code, stream, from)
-  }
+  if count > 0 { takes_bits(code, stream, from, count - 1) }
 }
 
 pub proof fn advances_by_store(
@@ -143,8 +132,6 @@ pub proof fn advances_by_store(
   require reads_packed(code, stream, at, symbols, count, end), 0 <= count <= 8, end <= course.limit
   claim course.is_followed(code, stream, after, end, to + count)
 
-  is_undisturbed(course, code, stream, after, before, at, to)
-  unfold reads_packed(code, stream, at, symbols, count, end)
   advances(course, code, stream, after, at, to, count, end)
 }
 
@@ -153,7 +140,5 @@ pub proof fn has_read(course: Course, code: Code, stream: Stream, output: [u8], 
   claim reads(code, stream, course.start, output[course.first..to], at)
   claim course.start <= at <= max(course.start, stream.bit_count)
 
-  unfold course.is_followed(code, stream, output, at, to)
-  reads_nothing(code, stream, course.start)
   moves_on(code, stream, course.start, 0, to - course.first)
 }

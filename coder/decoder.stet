@@ -16,15 +16,12 @@ part proofs/decoder
 
 import parallel
 import ./code { Code }
-import ./course { Course, has_read, has_room, starts_out }
+import ./course { Course, has_room, starts_out }
 import ./delivery { Delivery, joined, joins_one_more }
 import ./guess { Guess, Piece, guess_at, room_for }
 import ./lanes { lane_count, typical_run_bits }
 import ./reader { Lane, Reader }
-import ./reading {
-  goes_on, moves_on, position_after, read_from, reads, reads_a_word, reads_nothing, reads_rest,
-  symbol_after,
-}
+import ./reading { goes_on, moves_on, position_after, read_from, reads, reads_rest, symbol_after }
 import ./seam { Seam }
 import ./stream { Stream }
 import ./style { Style, style_for }
@@ -135,6 +132,7 @@ pub fn decode(code: Code, stream: Stream, plan: Plan) -> List<u8> fails NoWord {
 
   var decoder = Decoder.new(code, stream, plan), output = List<u8>()
   while not decoder.is_done() {
+    // The output has the true symbols from every round but the last.
     invariant decoder.is_for(code, stream) and decoder.is_between_rounds(output.size)
     invariant output == plain.symbols[..output.size]
     decreases (stream.bit_count - decoder.next_piece_start, decoder.confirmed.size)
@@ -175,6 +173,7 @@ pub fn decode_into(code: Code, stream: Stream, edit output: [u8], plan: Plan) ->
 
   // It reads on when the output is full, or which failure came first would depend on the plan.
   while not decoder.is_done() {
+    // The output has the true symbols from every round but the last, and is otherwise as it was.
     invariant decoder.is_for(code, stream) and decoder.is_between_rounds(passed)
     invariant start == min(passed, output.size)
     invariant every i, byte in output {
@@ -245,11 +244,6 @@ fn Decoder.new(code: Code, stream: Stream, plan: Plan) -> Decoder {
   proved require plan.suits(code)
   claim result.is_for(code, stream) and result.is_between_rounds(0)
 
-  proof {
-    reads_nothing(code, stream, 0)
-    unfold symbols_in([])
-  }
-
   room = room_for(code, plan.piece_bits)
   scratch = List.filled(plan.threads, List<u8>())
   Decoder {
@@ -290,7 +284,6 @@ fn Decoder.next_round(edit self, edit output: [u8], passed: ProofOnly<Int>) fail
   pieces = @next_pieces()
   attempts = @attempt_all(pieces, edit output)
   @confirmed.clear()
-  proof unfold symbols_in([])
   spec guessed = @scratch
   for i, attempt in take attempts {
     invariant @confirmed.size == i
@@ -305,7 +298,6 @@ fn Decoder.next_round(edit self, edit output: [u8], passed: ProofOnly<Int>) fail
     }
 
     spec before = self
-    prove attempt.is_for(@reader, pieces[i], room_of(@scratch, i, @room), @room)
     part = @confirm(attempt, i, pieces[i])
     proof confirms(
       @reader.code,
@@ -359,8 +351,6 @@ fn Decoder.next_pieces(edit self) -> List<Piece> {
 
   var pieces = List<Piece>()
   while pieces.size < @plan.threads * lane_count and @next_piece_start < @reader.stream.bit_count {
-    invariant @are_pieces(pieces, old @next_piece_start)
-
     start = @next_piece_start
     @next_piece_start = min(start + @plan.piece_bits, @reader.stream.bit_count)
     pieces.push(Piece { start, limit: @next_piece_start })
@@ -387,7 +377,6 @@ fn Decoder.attempt_all(edit self, pieces: [Piece], edit output: [u8]) -> List<At
     attempt.is_for(@reader, pieces[i], room_of(@scratch, i, @room), @room)
   }
 
-  spec waiting = symbols_in(@confirmed)
   sources = sources_of(@confirmed, @last_scratch, @room)
 
   // Each thread copies an equal share, at a pace that should end along with its guessing.
@@ -397,13 +386,13 @@ fn Decoder.attempt_all(edit self, pieces: [Piece], edit output: [u8]) -> List<At
   var by_thread = List.filled(threads, List<Attempt>())
   edit scratch = @scratch[..]
   parallel.each_index(threads, thread => {
-    invariant every i in 0..thread * share { output[i] == waiting[i] }
+    // Each earlier thread has copied its share, and has a plain reading of each of its pieces.
+    invariant every i in 0..thread * share { output[i] == symbols_in(@confirmed)[i] }
     invariant every t in 0..thread {
       are_attempts(by_thread[t], @reader, pieces_for(pieces, t), scratch[t], @room)
     }
 
     own = pieces[min(thread * lane_count, pieces.size)..].first_items(lane_count)
-    prove own == pieces_for(pieces, thread) and thread * share + share <= output.size
     edit place = output.chunk(thread, share)
     var delivery = Delivery.new(sources, thread * share)
     guesses =
@@ -423,22 +412,11 @@ fn sources_of(confirmed: [Confirmed], scratch: [List<u8>], room: Size) -> List<[
   claim never panics
 
   var sources = List<[u8]>()
-  proof {
-    unfold joined([])
-    unfold symbols_in([])
-  }
-
   for i, part in confirmed {
     invariant sources.size == 2 * i and joined(sources) == symbols_in(confirmed[..i])
 
-    proof unfold room_of(scratch, i, room)
     kept = scratch[i / lane_count].chunk(i % lane_count, room)[part.first..part.end]
-    proof {
-      joins_one_more(sources, part.bridge)
-      joins_one_more(sources + [part.bridge[..]], kept)
-      unfold symbols_in(confirmed[..i + 1])
-      prove confirmed[..i + 1][..i] == confirmed[..i]
-    }
+    proof joins_one_more(sources, part.bridge)
 
     sources.push(part.bridge[..])
     sources.push(kept)
@@ -537,14 +515,12 @@ fn Decoder.read_again(edit self, index: Size, piece: Piece) -> Confirmed fails N
   claim if fails NoWord(stuck) { is_damaged_at(@reader.code, @reader.stream, stuck.at) }
   claim never panics
 
-  proof unfold room_of(@scratch, index, @room)
   var lane = Lane { at: @boundary, limit: piece.limit, to: 0 }
   edit room = @scratch[index / lane_count].chunk(index % lane_count, @room)
   spec course = Course { start: @boundary, limit: piece.limit, first: 0, end: @room }
   proof starts_out(course, @reader.code, @reader.stream, room)
   is_whole = @reader.read(edit lane, edit room, proof_only(course))
   spec written = room
-  proof has_read(course, @reader.code, @reader.stream, written, lane.at, lane.to)
   if not is_whole {
     proof gets_stuck(
       @reader.code,
@@ -557,7 +533,6 @@ fn Decoder.read_again(edit self, index: Size, piece: Piece) -> Confirmed fails N
     fail NoWord { at: lane.at }
   }
 
-  proof changes_one_room(@scratch, old @scratch, index, @room, written)
   @boundary = lane.at
   @report.read_again += 1
   Confirmed { bridge: [], first: 0, end: lane.to, symbols: proof_only(written[..lane.to]) }

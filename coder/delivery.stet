@@ -23,12 +23,7 @@ pub proof fn joins_one_more(sources: [[u8]], last: [u8]) {
   claim joined(sources + [last]) == joined(sources) + last
   decreases sources.size
 
-  unfold joined(sources + [last]) 2
-  unfold joined(sources)
-  if sources.size > 0 {
-    joins_one_more(sources[1..], last)
-    prove (sources + [last])[1..] == sources[1..] + [last]
-  }
+  if sources.size > 0 { joins_one_more(sources[1..], last) }
 }
 
 // Prepares to copy what `sources` have between them, after their first `skipped` bytes.
@@ -43,7 +38,6 @@ pub fn Delivery.new(sources: [[u8]], skipped: Size) -> Delivery {
       and skipped - left <= all.size
       and all[skipped - left..] == joined(sources[i..])
 
-    proof unfold joined(sources[i..])
     if left < source.size {
       return Delivery {
         current: source[left..],
@@ -76,11 +70,8 @@ pub fn Delivery.advance(edit self, edit output: [u8], size: Size) {
 
   end = min(@to + size, output.size)
   while @to < end {
-    invariant @bytes == old @bytes
-    invariant if (old self).has_reached(old output) { @has_reached(output) and @to <= end }
     decreases (@later.size, end - @to)
 
-    proof unfold joined(@later)
     if @current.is_empty() {
       if @later.is_empty() { return }
       (@current, @later) = (@later[0], @later[1..])

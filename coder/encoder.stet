@@ -8,11 +8,11 @@ import ./bits {
   bit_moves, bit_of, load_shows, or_has_bits, shift_moves_bits, shows, top_bit, top_byte_shows,
 }
 import ./byte_map { ByteMap }
-import ./code { Code, Word, max_length, words_differ }
+import ./code { Code, Word, max_length }
 import ./stream { Stream }
 import ./writing {
-  bits_for, first_missing, is_packed, size_is_sum, spelling_of, word_for, word_is_for_symbol,
-  writes_in_parts, writes_one_more, zeros,
+  bits_for, first_missing, is_packed, spelling_of, word_for, word_is_for_symbol, writes_in_parts,
+  zeros,
 }
 
 // Enough work to be worth handing to a thread. Nothing in the stream shows where a block ended.
@@ -83,9 +83,6 @@ simd fn pairs_of(spellings: Spellings) -> List<u64> {
 
   var pairs = List.filled(1 << 16, u64(0))
   for second in 0..256 {
-    invariant pairs.size == 1 << 16
-      and every i in 0..256 * second { pairs[i] == pair_of(spellings[i % 256], spellings[i / 256]) }
-
     for first, edit pair in pairs.chunk(second, 256) {
       shift = length_in(spellings[first])
       length = shift + length_in(spellings[second])
@@ -148,7 +145,6 @@ pub fn encode_after(skipped: Size, code: Code, data: [u8], plan: Plan? = none) -
   }
 
   var starts: List<Size> = [8 * skipped]
-  proof unfold bits_for(code, data[0..0])
   for i, bit_count in sizes {
     invariant starts.size == i + 1 and every j, start in starts {
       start == 8 * skipped + bits_for(code, data[0..cut(data, block_size, j)]).size
@@ -223,6 +219,7 @@ fn write_blocks(
   prove every i, leftover in leftovers { is_leftover(leftover, all, starts[i], starts[i + 1]) }
   proof lacks_only_leftovers(bytes, all, starts, blocks.size)
   for i, leftover in leftovers {
+    // No bit is wrong, and only the later blocks' leftovers are missing.
     invariant is_merged(bytes, all, starts, i)
 
     spec before = bytes
@@ -230,7 +227,6 @@ fn write_blocks(
     proof merges(bytes, before, all, starts, i, leftover)
   }
 
-  proof unfold is_merged(bytes, all, starts, blocks.size)
   bytes
 }
 
@@ -253,7 +249,6 @@ simd fn measure(spellings: Spellings, block: [u8]) -> Size fails MissingWord {
     var lengths = [u8(0); 64]
     for k in 0..64 { lengths[k] = length_of.get(block[64 * i + k]) }
     var sum: u16 = 0
-    prove every k in 0..64 { lengths[k] == length_in(spellings[block[64 * i + k]]) }
     for k in 0..64 {
       invariant total + sum == block[..64 * i + k].sum(symbol => length_in(spellings[symbol]))
 
@@ -328,7 +323,6 @@ simd fn write_groups<width, lookups>(
   last_written = output.size - 8
   proof starts_writing(output, skipped, code, block)
   while taken < block.size {
-    invariant taken <= block.size and 0 <= pending_bits < 8
     invariant has_written(
       output,
       written,
@@ -339,13 +333,6 @@ simd fn write_groups<width, lookups>(
 
     while taken <= last_taken and written <= last_written {
       invariant taken <= block.size and 0 <= pending_bits < 8
-      invariant has_written(
-        output,
-        written,
-        pending,
-        pending_bits,
-        zeros(skipped) + bits_for(code, block[0..taken]),
-      )
 
       block.prefetch(taken + 2048)
       var group = u64(0), sum = u64(0)
@@ -404,7 +391,6 @@ simd fn write_groups<width, lookups>(
 
     symbol = block.get(taken) else break
     proof {
-      writes_one_more(code, block, 0, taken)
       writes_in_parts(code, block, 0, taken + 1, block.size)
       adds_bits(
         output,
@@ -422,8 +408,6 @@ simd fn write_groups<width, lookups>(
     pending_bits += length_in(spellings[symbol])
     spec so_far = zeros(skipped) + bits_for(code, block[0..taken])
     while pending_bits >= 8 {
-      invariant has_written(output, written, pending, pending_bits, so_far)
-
       spec before = output
       output[written] = u8(pending >> 56)
       proof {
@@ -437,7 +421,6 @@ simd fn write_groups<width, lookups>(
     }
   }
 
-  prove block[0..taken] == block
   proof ends_writing(output, pending, pending_bits, zeros(skipped) + bits_for(code, block))
   u8(pending >> 56)
 }

@@ -3,10 +3,8 @@
 part proofs/guess
 
 import ./code { Code }
-import ./course { Course, agree, has_read, has_room, is_undisturbed, spare_room, starts_out }
-import ./lanes {
-  LaneSet, Lanes, are_apart, is_ready, is_set_to_go, lane_count, line_size, one_lane_moves,
-}
+import ./course { Course, agree, has_read, has_room, is_undisturbed, spare_room }
+import ./lanes { LaneSet, Lanes, is_set_to_go, lane_count, line_size, one_lane_moves }
 import ./reader { Lane, Reader, is_same_outside }
 import ./reading { reads }
 
@@ -98,8 +96,6 @@ fn lanes_for(pieces: [Piece], room: Size) -> Lanes {
 
   var lanes = Lanes.new()
   for k, piece in pieces {
-    invariant are_at_starts(lanes, pieces[..k], room)
-
     lanes.set(k, Lane { at: piece.start, limit: piece.limit, to: k * room })
   }
 
@@ -202,18 +198,9 @@ inline fn finish(
         Int(lanes.at[k]),
         Int(lanes.to[k]),
       )
-      has_read(courses[k], reader.code, reader.stream, scratch, Int(lanes.at[k]), Int(lanes.to[k]))
     }
 
-    spec before = scratch
     guess = finish_lane(reader, lanes.get(k), start, edit scratch, k * room, proof_only(courses[k]))
-    prove every j, earlier in guesses {
-      earlier.is_read(reader, pieces[j], scratch, j * room, room)
-    } by {
-      prove j * room + room <= k * room
-      prove scratch[j * room..j * room + earlier.count]
-        == before[j * room..j * room + earlier.count]
-    }
 
     guesses.push(guess)
   }
@@ -248,16 +235,13 @@ inline fn finish_lane(
   while not reader.read(edit lane, edit scratch, proof_only(current)) {
     invariant current == Course { ..course, start: start.at } and course.start <= start.at
     invariant start.began(reader, current, first_output) and reader.is_on(current, lane, scratch)
-    invariant is_same_outside(scratch, old scratch, course.first, course.end)
     decreases lane.limit - start.at
 
     proof has_read(current, reader.code, reader.stream, scratch, lane.at, lane.to)
     start.move_on(edit lane, first_output)
-    proof starts_again(current, reader, scratch, start.at)
     spec current = Course { ..course, start: start.at }
   }
 
-  proof has_read(current, reader.code, reader.stream, scratch, lane.at, lane.to)
   Guess { start: start.at, end: lane.at, count: lane.to - first_output }
 }
 
@@ -287,12 +271,10 @@ inline fn Start.get_past_stall(
   claim is_same_outside(scratch, old scratch, course.first, course.end)
   claim never panics
 
-  proof unfold is_ready(reader, scratch, lane.at, lane.to, course.end)
   if not reader.read_long_words(edit lane, edit scratch, course) {
     proof has_read(course, reader.code, reader.stream, scratch, lane.at, lane.to)
     prepare(reader, edit scratch[first_output..lane.to + spare_room])
     @move_on(edit lane, first_output)
-    proof starts_again(course, reader, scratch, @at)
   }
 }
 

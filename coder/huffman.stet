@@ -3,7 +3,7 @@
 part proofs/counting, proofs/lengths
 
 import parallel
-import ./code { Code, Length, Word, max_length, shares_fit, words_differ }
+import ./code { Code, Length, Word, max_length, shares_fit }
 import ./writing { bits_for, first_missing, word_for, word_is_for_symbol }
 
 // How many times each byte occurs.
@@ -31,15 +31,8 @@ pub fn count(data: [u8]) -> Counts {
       counts[symbol] == data[..min(i * block_size, data.size)].count_of(symbol)
     }
 
-    spec before = counts
     prove data[..min((i + 1) * block_size, data.size)] == data[..i * block_size] + blocks[i]
-    for symbol in 0..256 {
-      invariant every other in 0..256 {
-        counts[other] == before[other] + if other < symbol { Int(block_counts[other]) } else { 0 }
-      }
-
-      counts[symbol] += block_counts[symbol]
-    }
+    for symbol in 0..256 { counts[symbol] += block_counts[symbol] }
   }
 
   counts
@@ -59,14 +52,9 @@ simd fn count_by_pairs(block: [u8]) -> [u32; 256] {
 
   var tallies = List.filled(4 * tally_size, u32(0))
   whole = block.size / 32
-  prove are_pair_tallies(tallies, block[..0]) by { starts_at_zero(tallies, tallies.size) }
   for i in 0..whole {
-    invariant are_pair_tallies(tallies, block[..32 * i])
-
     block.prefetch(32 * i + 2048)
     for k in 0..16 {
-      invariant are_pair_tallies(tallies, block[..32 * i + 2 * k])
-
       spec before = tallies
       tallies[k % 4 * tally_size + block.load_le16(32 * i + 2 * k)] += 1
       proof tallies_a_pair(tallies, before, block, 32 * i + 2 * k, k % 4)
@@ -76,32 +64,20 @@ simd fn count_by_pairs(block: [u8]) -> [u32; 256] {
   var counts = count_singly(block[32 * whole..])
   spec rest = counts
   for t in 0..4 {
-    invariant has_added(counts, rest, tallies, t * tally_size)
-
     tally = tallies.chunk(t, tally_size)
     for second in 0..256 {
       invariant has_added(counts, rest, tallies, t * tally_size + 256 * second)
 
-      spec before = counts
       row = tally.chunk(second, 256)
-      for first in 0..256 {
-        invariant every other in 0..256 {
-          counts[other] == before[other] + if other < first { row[other] } else { 0 }
-        }
-
-        counts[first] += row[first]
-      }
+      for first in 0..256 { counts[first] += row[first] }
 
       counts[second] += u32(row.sum(n => Int(n)))
       prove has_added(counts, rest, tallies, t * tally_size + 256 * (second + 1)) by {
         adds_a_row(tallies, t, second, 256)
       }
     }
-
-    proof skips_padding(tallies, t, tally_size)
   }
 
-  prove block == block[..32 * whole] + block[32 * whole..]
   counts
 }
 
@@ -163,8 +139,6 @@ pub fn code_for(counts: Counts) -> Code {
   lengths = best_lengths(counts, max_length)
   var words = List<Word>(), next = u64(0)
   for length in 1..max_length + 1 {
-    invariant has_words_before(words, lengths, length, 0)
-
     for symbol in 0..256 {
       invariant has_words_before(words, lengths, length, symbol)
 
@@ -273,7 +247,6 @@ fn lengthen(edit lengths: [Int; 256], items: [Item], counts: ProofOnly<Counts>) 
 
   var package_count: Size = 0
   for i, item in items {
-    invariant package_count == items[..i].count(each => each.symbol is none)
     invariant has_lengthened(lengths, old lengths, counts, items[..i])
 
     spec before = lengths
@@ -296,10 +269,7 @@ pub proof fn is_most_compact(code: Code, other: Code, counts: Counts, data: [u8]
     bits_for(code, data).size <= bits_for(other, data).size
   }
 
-  unfold is_best(code, counts)
-  prove every symbol in data { word_for(code, symbol) is not none } by {
-    prove counts[symbol] > 0 and lengths_in(code)[symbol] > 0
-  }
+  prove every symbol in data { word_for(code, symbol) is not none }
 
   size_is_cost(code, data)
   size_is_cost(other, data)

@@ -9,10 +9,8 @@ import cpu/simd
 import cpu/simd512
 import ./bits { byte_in, load_shows, shift_shows_rest, shows }
 import ./code { Code, Word, window_has_word, word_is_found }
-import ./course { Course, advances, advances_by_store, agree, is_undisturbed }
-import ./reading {
-  goes_on, position_after, reads_a_word, reads_nothing, reads_packed, symbol_after,
-}
+import ./course { Course, advances, advances_by_store, is_undisturbed }
+import ./reading { goes_on, position_after, reads_packed, symbol_after }
 import ./reader { Lane, Reader, burst_bits, is_same_outside }
 import ./stream { Stream }
 import ./table {
@@ -55,9 +53,6 @@ inline fn lanes_where(test: fn(Int) -> Bool) -> LaneSet {
 
   var found: LaneSet = 0
   for k in 0..lane_count {
-    invariant every j in 0..lane_count { has_bit32(found, j) == (j < k and test(j)) }
-
-    proof set_bit_if32(found, k, test(k))
     found |= if test(k) { u32(1) << k } else { 0 }
   }
 
@@ -220,7 +215,6 @@ simd fn Lanes.read_words<stores>(
       }
     } by {
       prove first[k] == at[k] >> 3
-      prove loaded[k] == window_at(reader, Int(at[k]))
       four_lookups(reader, Int(at[k]), loaded[k], a[k], b[k], c[k], d[k])
     }
 
@@ -274,15 +268,6 @@ simd fn Lanes.read_words<stores>(
           )
         } else {
           prove course.end <= place[k] <= later[k]
-          is_undisturbed(
-            course,
-            reader.code,
-            reader.stream,
-            between,
-            before,
-            Int(at[k]),
-            Int(to[k]),
-          )
           is_undisturbed(
             course,
             reader.code,
@@ -382,9 +367,6 @@ simd fn Lanes.read_streaks(
         )
       }
     } by {
-      prove first[k] == at[k] >> 3
-      prove windows[k] == window_at(reader, Int(at[k]))
-      prove streak[k] == streak_in(windows[k], common)
       passes_streak(
         course,
         reader,
@@ -426,8 +408,6 @@ simd fn Lanes.read_streaks(
           Int(place[k]),
           entry[k],
         )
-      } else {
-        stays_set_to_go(course, reader, output, before, Int(at[k]), Int(to[k]))
       }
     }
 
@@ -457,7 +437,6 @@ inline fn scatter(edit output: [u8], place: Row, values: Row, courses: ProofOnly
   }
 
   for k in 0..lane_count {
-    invariant output.size == old output.size
     invariant every j, course in courses {
       course.has_stored(
         output,

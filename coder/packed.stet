@@ -13,7 +13,6 @@
 
 part proofs/packed
 
-import ./bits { bit_moves, bit_of }
 import ./code { Code, Length, Word, is_acceptable }
 import ./decoder { NoRoom, NoWord, Threads }
 import ./encoder { MissingWord }
@@ -73,7 +72,6 @@ pub fn pack(code: Code, data: [u8]) -> List<u8> fails MissingWord {
     stream_is_kept(bytes, encoded, header_size(code.words), bits_for(code, data))
   }
 
-  prove has_header(bytes, code.words, data.size, bit_count)
   bytes
 }
 
@@ -83,8 +81,6 @@ fn words_in_bytes(words: [Word]) -> List<u8> {
 
   var bytes = List<u8>()
   for i, word in words {
-    invariant bytes.size == size_of(words[..i]) and has_words(bytes, 0, words[..i])
-
     spec before = bytes
     bytes.extend([word.symbol, u8(word.length)])
     bytes.extend(word.bits.be_bytes().last_items(word.length.ceil_div(8)))
@@ -114,6 +110,7 @@ pub fn unpack(bytes: [u8], threads: Threads) -> List<u8> fails Damaged {
   data
 }
 
+// What one plain reading makes of packed bytes.
 pub spec fn unpack_plainly(bytes: [u8]) -> [u8] fails Damaged {
   contents = parse(bytes)
   plain = read_from(contents.code, contents.stream, 0)
@@ -123,10 +120,9 @@ pub spec fn unpack_plainly(bytes: [u8]) -> [u8] fails Damaged {
 }
 
 pub proof fn packing_unpacks(bytes: [u8], code: Code, data: [u8]) {
-  require is_packing(bytes, code, data)
+  require bytes.size <= 1 << 48, is_packing(bytes, code, data)
   claim unpack_plainly(bytes) == data
 
-  unfold is_packing(bytes, code, data)
   count_is_possible(code, data)
   prove is_header_for(bytes, code, data.size, bits_for(code, data).size)
   if parse(bytes) returns contents {
@@ -236,10 +232,6 @@ fn parse_word(bytes: [u8], at: Size) -> Word fails Damaged {
   var bits = u64(0)
   for i, byte in spelling {
     invariant bits == big_endian(spelling[..i]) and bits < 1 << (8 * i)
-
-    prove (bits <<% 8) | byte == bits * 256 + byte and bits * 256 + byte < 1 << (8 * (i + 1)) by {
-      cases i
-    }
 
     bits = (bits <<% 8) | byte
   }

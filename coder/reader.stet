@@ -3,8 +3,8 @@
 
 import ./bits { load_shows, shift_shows_rest, shows }
 import ./code { Code }
-import ./course { Course, advances, advances_by_store, agree, is_undisturbed }
-import ./reading { reads_a_word, reads_nothing }
+import ./course { Course, advances, advances_by_store }
+import ./reading { reads_nothing }
 import ./stream { Stream }
 import ./style { Style }
 import ./table {
@@ -69,8 +69,6 @@ pub simd fn Reader.read(
 
     spec start = lane.at
     while lane.at + burst_bits <= lane.limit and @read_burst(edit lane, edit output, course) {
-      invariant @is_on(course, lane, output)
-        and is_same_outside(output, old output, course.first, course.end)
       invariant start <= lane.at < lane.limit
       decreases lane.limit - lane.at
     }
@@ -99,7 +97,6 @@ inline fn Reader.read_burst(
   proof load_shows(@stream.bytes, lane.at)
   for lookup in 0..lookups_per_burst {
     invariant course.is_followed(@code, @stream, output, lane.at + used, lane.to)
-    invariant is_same_outside(output, old output, course.first, course.end)
     invariant 0
       <= used
       <= table.lookup_bits * lookup + if lookup == lookups_per_burst { table.extra_bits } else { 0 }
@@ -167,9 +164,6 @@ pub fn Reader.read_long_words(
   claim terminates
 
   while lane.at < lane.limit {
-    invariant @is_on(course, lane, output)
-      and is_same_outside(output, old output, old lane.to, lane.to)
-    invariant lane == old lane or (lane.at > old lane.at and lane.to > old lane.to)
     decreases lane.limit - lane.at
 
     start = lane.at
@@ -198,8 +192,6 @@ inline fn Reader.read_word(
   output[lane.to] = word.symbol
   proof {
     reads_nothing(@code, @stream, lane.at)
-    reads_a_word(@code, @stream, lane.at, 0)
-    is_undisturbed(course, @code, @stream, output, old output, lane.at, lane.to)
     advances(course, @code, @stream, output, lane.at, lane.to, 1, lane.at + word.length)
   }
 

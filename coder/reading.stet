@@ -69,9 +69,6 @@ pub proof fn reads_a_word(code: Code, stream: Stream, from: Int, count: Int) {
   } else {
     position_after(code, stream, from, count + 1) is none
   }
-
-  unfold position_after(code, stream, from, count + 1)
-  unfold symbol_after(code, stream, from, count)
 }
 
 // Once a reading is at a bit, it's the same as one that starts there.
@@ -82,8 +79,6 @@ pub proof fn goes_on(code: Code, stream: Stream, from: Int, count: Int, at: Int,
   decreases more
 
   if more > 0 { goes_on(code, stream, from, count, at, more - 1) }
-  unfold position_after(code, stream, from, count + more)
-  unfold position_after(code, stream, at, more)
 }
 
 // Each word moves a reading on, and none runs past the stream's end.
@@ -97,10 +92,7 @@ pub proof fn moves_on(code: Code, stream: Stream, from: Int, fewer: Int, more: I
 
   decreases more
 
-  if fewer < more {
-    moves_on(code, stream, from, fewer, more - 1)
-    reads_a_word(code, stream, from, more - 1)
-  }
+  if fewer < more { moves_on(code, stream, from, fewer, more - 1) }
 }
 
 // A reading that gets to bit `at` has the rest of its symbols from there.
@@ -118,15 +110,9 @@ pub proof fn reads_rest(code: Code, stream: Stream, from: Int, count: Int, at: I
 
   decreases count
 
-  unfold read_from(code, stream, at)
-  unfold symbol_after(code, stream, from, count)
-  if count == 0 {
-    reads_nothing(code, stream, from)
-  } else {
-    reads_a_word(code, stream, from, count - 1)
+  if count > 0 {
     if position_after(code, stream, from, count - 1) is some(before) {
       reads_rest(code, stream, from, count - 1, before)
-      unfold read_from(code, stream, before)
     }
   }
 }

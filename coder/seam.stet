@@ -1,7 +1,7 @@
 // Finds where a guess falls into step with the true reading.
 
 import ./code { Code }
-import ./reading { moves_on, position_after, reads, reads_a_word, reads_nothing, symbol_after }
+import ./reading { moves_on, position_after, reads, reads_a_word, symbol_after }
 import ./stream { Stream }
 
 // Where two readings first share a boundary, which is at bit `at`. From there on they're the same.
@@ -51,12 +51,8 @@ pub fn find(code: Code, stream: Stream, from: Size, guess_start: Size, limit: Si
 
   var at = from, bridge = List<u8>()
   var guess_at = guess_start, skipped: Size = 0
-  proof {
-    reads_nothing(code, stream, from)
-    reads_nothing(code, stream, guess_start)
-  }
-
   loop {
+    // Each of the two is where a plain reading would be, and neither has passed a shared boundary.
     invariant position_after(code, stream, from, bridge.size) == at
     invariant every i, symbol in bridge { symbol_after(code, stream, from, i) == symbol }
     invariant position_after(code, stream, guess_start, skipped) == guess_at
@@ -72,7 +68,6 @@ pub fn find(code: Code, stream: Stream, from: Size, guess_start: Size, limit: Si
 
     proof {
       reads_a_word(code, stream, from, bridge.size)
-      reads_a_word(code, stream, guess_start, skipped)
       is_behind(code, stream, from, bridge.size, at)
       is_behind(code, stream, guess_start, skipped, guess_at)
     }
@@ -99,8 +94,6 @@ proof fn is_behind(code: Code, stream: Stream, from: Int, count: Size, at: Int) 
       later > at and code.word_at(stream, at) is not none
     }
   } by {
-    moves_on(code, stream, from, count, more)
     moves_on(code, stream, from, count + 1, more)
-    reads_a_word(code, stream, from, count)
   }
 }

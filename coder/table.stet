@@ -3,8 +3,8 @@
 part proofs/table
 
 import ./bits { byte_in, shift_shows_rest, shows }
-import ./code { Code, Word, aligned_begins, window_has_word, word_is_found, word_is_in }
-import ./reading { reads_a_word, reads_nothing, reads_packed }
+import ./code { Code, Word, window_has_word, word_is_found, word_is_in }
+import ./reading { reads_packed }
 import ./stream { Stream }
 
 // How many bits a lookup is indexed by. Its entries then fit in the first-level cache.
@@ -214,7 +214,6 @@ pub proof fn first_lookup(
   }
 
   prove has_words_for(table.entries, code, most_symbols, window)
-  reads_nothing(code, stream, at)
   extended_is_read(code, stream, at, 0, window, most_symbols, 0)
   if code.word_at(stream, at) is some(word) and word.length <= lookup_bits {
     window_has_word(word, stream, at, window, lookup_bits)
@@ -242,7 +241,6 @@ pub proof fn second_lookup(
   claim is_entry(entry, 1, most_bits) and is_entry_at(entry, code, stream, at)
 
   prove is_no_wrong_word(entry, code, window)
-  reads_nothing(code, stream, at)
   if entry != 0 and code.word_in(window) is some(word) {
     append_is_read(code, stream, at, 0, window, most_bits, word, 0)
   }

@@ -6,12 +6,10 @@ part proofs/uniform
 
 import cpu/simd
 import cpu/simd512
-import ./bits { byte_in, load_shows, shift_shows_rest, shows, shows_alike }
+import ./bits { byte_in, load_shows, shift_shows_rest, shows_alike }
 import ./byte_map { ByteMap }
-import ./code {
-  Code, Word, aligned_begins, only_one_begins, window_has_word, word_is_found, words_differ,
-}
-import ./reading { position_after, read_from, reads_a_word, reads_nothing, reads_rest }
+import ./code { Code, aligned_begins, only_one_begins, window_has_word, word_is_found }
+import ./reading { position_after, read_from, reads_rest }
 import ./stream { Stream }
 
 type Width = Int where 1 <= it <= 8
@@ -46,7 +44,6 @@ pub fn Uniform.of(code: Code) -> Uniform? {
       symbols[u8.wrap(earlier.bits)] == earlier.symbol
     }
 
-    prove every i in 0..done { code.words[i].bits != word.bits } by { words_differ(code, i, done) }
     symbols[Int(word.bits)] = word.symbol
   }
 
@@ -87,16 +84,13 @@ pub simd fn Uniform.read(self, stream: Stream, first: Size, edit output: [u8]) {
     var groups = [u64(0); groups_per_batch]
     for k in 0..groups_per_batch { groups[k] = bytes.load_be64(offsets[k]) }
     spec loaded = groups
-    prove every k in 0..groups_per_batch { loaded[k] == stream.bytes.load_be64(start + k * length) }
     for k in 0..groups_per_batch { groups[k] = groups[k] >> (64 - 8 * length) }
 
     // These give each word a byte, with the first in the lowest.
     for k in 0..groups_per_batch { groups[k] = halved(groups[k], 4 * length, four_mask, 32) }
     for k in 0..groups_per_batch { groups[k] = halved(groups[k], 2 * length, two_mask, 16) }
     for k in 0..groups_per_batch { groups[k] = halved(groups[k], length, one_mask, 8) }
-    prove every k in 0..groups_per_batch { groups[k] == spread(loaded[k], length) } by {
-      unfold spread(loaded[k], length)
-    }
+    prove every k in 0..groups_per_batch { groups[k] == spread(loaded[k], length) }
 
     for k in 0..groups_per_batch {
       invariant every i in 0..8 * k { words[i] == byte_in(groups[i / 8], i % 8) }
@@ -107,7 +101,6 @@ pub simd fn Uniform.read(self, stream: Stream, first: Size, edit output: [u8]) {
     prove every i in 0..batch_size {
       symbols.get(words[i]) == @symbol_at(stream, first + done + i)
     } by {
-      prove (first + done + i + 1) * length <= stream.bit_count
       group_has_symbol(self, stream, (first + done) / 8 + i / 8, loaded[i / 8], i % 8)
     }
 
@@ -117,9 +110,6 @@ pub simd fn Uniform.read(self, stream: Stream, first: Size, edit output: [u8]) {
   }
 
   for i in done..output.size {
-    invariant every j in 0..i { output[j] == @symbol_at(stream, first + j) }
-
-    proof unfold @symbol_at(stream, first + i)
     output[i] = symbols.get(u8(stream.window((first + i) * length) >> (64 - length)))
   }
 }
@@ -141,13 +131,9 @@ pub proof fn reads_uniform(uniform: Uniform, code: Code, stream: Stream) {
   claim every i, symbol in plain.symbols { symbol == uniform.symbol_at(stream, i) }
 
   steps_evenly(uniform, code, stream, count)
-  prove code.word_at(stream, count * uniform.length) is none by { unfold uniform.is_for(code) }
   reads_rest(code, stream, 0, count, count * uniform.length)
   prove every i in 0..count { plain.symbols[i] == uniform.symbol_at(stream, i) } by {
-    prove (i + 1) * uniform.length <= stream.bit_count
-    steps_evenly(uniform, code, stream, i)
     finds_word(uniform, code, stream, i)
-    reads_a_word(code, stream, 0, i)
     reads_rest(code, stream, 0, i, i * uniform.length)
   }
 }

@@ -1,11 +1,9 @@
 // The plain writing that encoding is proved against: each byte's word, one after another. None of
 // this is compiled.
 
-import ./bits { bit_of, shows, top_bit }
+import ./bits { bit_of, top_bit }
 import ./code { Code, Word, has_lengths_from, is_equally_compact, word_is_found, words_differ }
-import ./reading {
-  position_after, read_from, reads_a_word, reads_nothing, reads_rest, symbol_after,
-}
+import ./reading { position_after, read_from, reads_rest, symbol_after }
 import ./stream { Stream }
 
 pub spec fn word_for(code: Code, symbol: u8) -> Word? {
@@ -56,7 +54,6 @@ pub proof fn word_is_for_symbol(code: Code, word: Word) {
   require code.words.has(word)
   claim word_for(code, word.symbol) == word
 
-  unfold word_for(code, word.symbol)
   if code.words.find_where(other => other.symbol == word.symbol) is some(i)
       and code.words.find(word) is some(j)
       and i < j {
@@ -68,9 +65,6 @@ pub proof fn writes_one_more(code: Code, data: [u8], from: Int, at: Int) {
   require 0 <= from <= at < data.size
   claim bits_for(code, data[from..at + 1])
     == bits_for(code, data[from..at]) + spelling_of(code, data[at])
-
-  unfold bits_for(code, data[from..at + 1])
-  prove data[from..at + 1][..at - from] == data[from..at]
 }
 
 pub proof fn writes_in_parts(code: Code, data: [u8], from: Int, middle: Int, end: Int) {
@@ -79,13 +73,7 @@ pub proof fn writes_in_parts(code: Code, data: [u8], from: Int, middle: Int, end
     == bits_for(code, data[from..middle]) + bits_for(code, data[middle..end])
   decreases end
 
-  if end > middle {
-    writes_in_parts(code, data, from, middle, end - 1)
-    writes_one_more(code, data, from, end - 1)
-    writes_one_more(code, data, middle, end - 1)
-  } else {
-    unfold bits_for(code, data[middle..end])
-  }
+  if end > middle { writes_in_parts(code, data, from, middle, end - 1) }
 }
 
 // The coded data's size depends only on the lengths of its words.
@@ -93,7 +81,6 @@ pub proof fn size_is_sum(code: Code, data: [u8]) {
   claim bits_for(code, data).size == data.sum(symbol => spelling_of(code, symbol).size)
   decreases data.size
 
-  unfold bits_for(code, data)
   if data.size > 0 { size_is_sum(code, data[..data.size - 1]) }
 }
 
@@ -102,14 +89,9 @@ pub proof fn are_equally_long(a: Code, b: Code, data: [u8]) {
   claim bits_for(a, data).size == bits_for(b, data).size
   claim first_missing(a, data) == first_missing(b, data)
 
-  unfold is_equally_compact(a.words, b.words)
   prove every symbol: u8 { word_for(a, symbol)?.length == word_for(b, symbol)?.length } by {
     if word_for(a, symbol) is some(word) { has_same_length(a, b, word) }
-    if word_for(b, symbol) is some(word) { has_same_length(b, a, word) }
   }
-
-  size_is_sum(a, data)
-  size_is_sum(b, data)
 }
 
 proof fn has_same_length(a: Code, b: Code, word: Word) {
@@ -129,16 +111,9 @@ pub proof fn order_is_ignored(a: Code, b: Code, data: [u8]) {
 
   prove every symbol: u8 { word_for(a, symbol) == word_for(b, symbol) } by {
     if word_for(a, symbol) is some(word) { word_is_for_symbol(b, word) }
-    if word_for(b, symbol) is some(word) { word_is_for_symbol(a, word) }
   }
 
-  unfold bits_for(a, data)
-  unfold bits_for(b, data)
-  if data.last() is some(last) {
-    order_is_ignored(a, b, data[..data.size - 1])
-    unfold spelling_of(a, last)
-    unfold spelling_of(b, last)
-  }
+  if data.last() is some(last) { order_is_ignored(a, b, data[..data.size - 1]) }
 }
 
 // Whether a stream is the words for some data, and nothing else.
@@ -152,8 +127,6 @@ pub proof fn reads_back(stream: Stream, code: Code, data: [u8]) {
   require is_written(stream, code, data)
   claim read_from(code, stream, 0).symbols == data
     and read_from(code, stream, 0).end == stream.bit_count
-
-  prove data[0..data.size] == data
 
   reads_back_first(stream, code, data, data.size)
   reads_rest(code, stream, 0, data.size, stream.bit_count)
@@ -170,22 +143,14 @@ proof fn reads_back_first(stream: Stream, code: Code, data: [u8], count: Int) {
   claim if count > 0 { symbol_after(code, stream, 0, count - 1) == data[count - 1] }
   decreases count
 
-  if count == 0 {
-    reads_nothing(code, stream, 0)
-    unfold bits_for(code, data[0..0])
-  } else {
+  if count > 0 {
     reads_back_first(stream, code, data, count - 1)
     writes_one_more(code, data, 0, count - 1)
     writes_in_parts(code, data, 0, count, data.size)
-    prove data[0..data.size] == data
     at = bits_for(code, data[0..count - 1]).size
     if word_for(code, data[count - 1]) is some(word) {
-      unfold spelling_of(code, data[count - 1])
-      unfold is_packed(stream.bytes, bits_for(code, data))
       prove every i in 0..word.length { top_bit(word.aligned(), i) == bits_for(code, data)[at + i] }
-      prove shows(word.aligned(), stream.bytes, at, word.length)
       word_is_found(code, stream, at, word)
-      reads_a_word(code, stream, 0, count - 1)
     }
   }
 }

@@ -67,25 +67,12 @@ spec fn is_match(words: [Word], window: u64, found: Match?) -> Bool {
   }
 }
 
-proof fn short_word_matches(code: Code, window: u64) {
-  claim if code.short_words[window >> (64 - table_bits)] is some(found) {
-    is_match(code.words, window, found)
-  }
-
-  index = window >> (64 - table_bits)
-  unfold has_only_words(code.short_words, code.words)
-  prove every word in code.words {
-    if word.length <= table_bits and word.begins(index << (64 - table_bits)) { word.begins(window) }
-  }
-}
-
 internal proof fn only_one_begins(code: Code, a: Word, b: Word, window: u64) {
   require code.words.has(a), code.words.has(b), a.begins(window), b.begins(window)
   claim a == b
 
   windows_of(a, window)
   windows_of(b, window)
-  unfold is_prefix_code(code.words)
 }
 
 internal proof fn words_differ(code: Code, i: Int, j: Int) {
@@ -93,9 +80,7 @@ internal proof fn words_differ(code: Code, i: Int, j: Int) {
   claim code.words[i].symbol != code.words[j].symbol
   claim code.words[i].aligned() != code.words[j].aligned()
 
-  unfold is_prefix_code(code.words)
   symbols_differ(code.words, i, j)
-  windows_of(code.words[i], 0)
 }
 
 // `Code.of` has no reason to refuse the words of a code.
@@ -109,8 +94,6 @@ internal proof fn is_acceptable(code: Code) {
     if first.begins(second.aligned()) { only_one_begins(code, first, second, second.aligned()) }
   }
 
-  unfold is_prefix_code(code.words)
-  unfold has_distinct_symbols(code.words)
   prove every j in 0..code.words.size {
     every i in 0..j { code.words[i].symbol != code.words[j].symbol }
   } by {
@@ -133,12 +116,9 @@ internal proof fn shares_fit(code: Code, count: Int) {
 
   if count > 0 {
     shares_fit(code, count - 1)
-    unfold is_prefix_code(code.words)
     last = code.words[count - 1]
     prove Int(last.last_window()) + 1
-        == Int(last.aligned()) + 256 * (1 << (max_length - last.length)) by {
-      cases last.length
-    }
+      == Int(last.aligned()) + 256 * (1 << (max_length - last.length))
   }
 }
 
@@ -146,7 +126,6 @@ internal proof fn word_is_in(code: Code, word: Word, window: u64) {
   require code.words.has(word)
   claim (code.word_in(window) == word) == word.begins(window)
 
-  unfold code.word_in(window)
   if word.begins(window) and code.word_in(window) is some(other) {
     only_one_begins(code, word, other, window)
   }
@@ -157,7 +136,6 @@ internal proof fn word_is_found(code: Code, stream: Stream, at: Int, word: Word)
   require code.words.has(word), word.is_at(stream, at)
   claim code.word_at(stream, at) == word
 
-  unfold code.word_at(stream, at)
   if code.word_at(stream, at) is some(other) {
     longer = if other.length > word.length { other } else { word }
     bits.shows_alike(longer.aligned(), word.aligned(), stream.bytes, at, longer.length, word.length)
@@ -170,7 +148,6 @@ internal proof fn word_is_found(code: Code, stream: Stream, at: Int, word: Word)
       other.length,
     )
     aligned_begins(word)
-    aligned_begins(other)
     only_one_begins(code, word, other, longer.aligned())
   }
 }
@@ -195,27 +172,13 @@ proof fn window_finds_word(code: Code, stream: Stream, at: Size, window: u64) {
     }
   } by {
     window_has_word(word, stream, at, window, 57)
-    if word.is_at(stream, at) { word_is_found(code, stream, at, word) }
     if word.begins(window) and code.word_at(stream, at) is some(other) {
       only_one_begins(code, word, other, window)
     }
   }
-
-  if code.word_at(stream, at) is some(word) { window_has_word(word, stream, at, window, 57) }
 }
 
 internal proof fn compact_in_turn(a: [Word], b: [Word], c: [Word]) {
   require is_equally_compact(a, b), is_equally_compact(b, c)
   claim is_equally_compact(a, c)
-}
-
-internal proof fn compact_in_any_order(shuffled: [Word], a: [Word], b: [Word]) {
-  require is_permutation(shuffled, a), a.size == b.size
-  require every i, word in b { a[i].symbol == word.symbol and a[i].length == word.length }
-  claim is_equally_compact(shuffled, b)
-
-  prove is_equally_compact(shuffled, a)
-  prove is_equally_compact(a, b)
-
-  compact_in_turn(shuffled, a, b)
 }

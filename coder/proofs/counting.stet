@@ -46,16 +46,6 @@ spec fn has_added(counts: [u32; 256], start: [u32; 256], tallies: [u32], end: In
   }
 }
 
-proof fn starts_at_zero(tallies: [u32], end: Int) {
-  require every count in tallies { count == 0 }, end >= 0
-  claim every symbol in 0..256 { in_pairs(tallies, end, symbol) == 0 } by {
-    if end > 0 { starts_at_zero(tallies, end - 1) }
-    unfold in_pairs(tallies, end, symbol)
-  }
-
-  decreases end
-}
-
 proof fn adds_one(tallies: [u32], before: [u32], index: Int, end: Int, symbol: Int) {
   require 0 <= index < tallies.size, 0 <= end <= tallies.size, before.size == tallies.size
   require every i, count in tallies { count == before[i] + Int(i == index) }
@@ -65,8 +55,6 @@ proof fn adds_one(tallies: [u32], before: [u32], index: Int, end: Int, symbol: I
   decreases end
 
   if end > 0 { adds_one(tallies, before, index, end - 1, symbol) }
-  unfold in_pairs(tallies, end, symbol)
-  unfold in_pairs(before, end, symbol)
 }
 
 proof fn tallies_a_pair(tallies: [u32], before: [u32], block: [u8], at: Int, tally: Int) {
@@ -81,10 +69,6 @@ proof fn tallies_a_pair(tallies: [u32], before: [u32], block: [u8], at: Int, tal
   claim are_pair_tallies(tallies, block[..at + 2])
 
   pair = Int(block.load_le16(at))
-  prove (tally * tally_size + pair) % tally_size == pair
-    and pair % 256 == block[at]
-    and pair / 256 == block[at + 1]
-  prove block[..at + 2] == block[..at] + [block[at], block[at + 1]]
   prove every symbol in 0..256 {
     in_pairs(tallies, tallies.size, symbol) == block[..at + 2].count_of(u8(symbol))
   } by {
@@ -106,27 +90,8 @@ proof fn adds_a_row(tallies: [u32], tally: Int, second: Int, size: Int) {
     if size > 0 {
       adds_a_row(tallies, tally, second, size - 1)
       prove (start + size - 1) % tally_size == 256 * second + size - 1
-      unfold in_pairs(tallies, start + size, symbol)
     }
   }
 
   decreases size
-}
-
-proof fn skips_padding(tallies: [u32], tally: Int, end: Int) {
-  spec start = tally * tally_size
-
-  require tallies.size == 4 * tally_size, 0 <= tally < 4, 1 << 16 <= end <= tally_size
-
-  claim every symbol in 0..256 {
-    in_pairs(tallies, start + end, symbol) == in_pairs(tallies, start + (1 << 16), symbol)
-  } by {
-    if end > 1 << 16 {
-      skips_padding(tallies, tally, end - 1)
-      prove (start + end - 1) % tally_size == end - 1
-      unfold in_pairs(tallies, start + end, symbol)
-    }
-  }
-
-  decreases end
 }

@@ -7,9 +7,6 @@ proof fn shares_are_small(bits: Int, pieces: Int, most: Int, rounds: Int) {
     rounds >= 1,
     rounds >= bits.ceil_div(pieces).ceil_div(most)
   claim bits.ceil_div(rounds * pieces) <= most
-
-  prove bits.ceil_div(pieces) <= rounds * most
-  prove bits <= rounds * most * pieces
 }
 
 // The part of the scratch space that's for the round's piece number `index`.
@@ -97,7 +94,6 @@ proof fn has_finished(decoder: Decoder, passed: Int) {
   claim plain.end == decoder.reader.stream.bit_count
   claim plain.symbols.size == passed and passed == decoder.report.symbol_count
 
-  unfold symbols_in(decoder.confirmed)
   reads_rest(
     decoder.reader.code,
     decoder.reader.stream,
@@ -173,10 +169,7 @@ proof fn flattens(by_thread: [List<Attempt>], size: Int, threads: Int) {
 
   decreases threads
 
-  if threads > 0 {
-    flattens(by_thread, size, threads - 1)
-    prove identical(all, by_thread[..threads - 1].flat_map(list => list) + by_thread[threads - 1])
-  }
+  if threads > 0 { flattens(by_thread, size, threads - 1) }
 }
 
 proof fn attempts_line_up(
@@ -198,18 +191,11 @@ proof fn attempts_line_up(
   }
 
   flattens(by_thread, pieces.size, by_thread.size)
-  prove identical(by_thread[..by_thread.size], by_thread)
   prove every i, attempt in all {
     attempt.is_for(reader, pieces[i], room_of(scratch, i, room), room)
   } by {
     t = i / lane_count
-    k = i % lane_count
     unfold are_attempts(by_thread[t], reader, pieces_for(pieces, t), scratch[t], room)
-    prove pieces_for(pieces, t)[k] == pieces[i]
-    prove attempt.guess.is_read(reader, pieces[i], scratch[t], k * room, room)
-    unfold room_of(scratch, i, room)
-    prove scratch[t][k * room..k * room + room][..attempt.guess.count]
-      == scratch[t][k * room..k * room + attempt.guess.count]
   }
 }
 
@@ -259,16 +245,10 @@ proof fn seam_confirms_rest(
   claim found.skipped <= guessed.size and found.from <= found.at <= min(guess.end, limit + 56)
   claim reads(code, stream, found.from, found.bridge + guessed[found.skipped..], guess.end)
 
-  unfold found.is_true(code, stream, guess.start, limit)
-  unfold reads(code, stream, guess.start, guessed, guess.end)
-  unfold reads(code, stream, found.from, found.bridge, found.at)
-  reads_nothing(code, stream, guess.start)
-  reads_nothing(code, stream, found.from)
   if found.skipped > guessed.size {
     moves_on(code, stream, guess.start, guessed.size, found.skipped - 1)
   }
 
-  if found.skipped > 0 { reads_a_word(code, stream, guess.start, found.skipped - 1) }
   moves_on(code, stream, guess.start, found.skipped, guessed.size)
   moves_on(code, stream, found.from, 0, found.bridge.size)
   kept = guessed.size - found.skipped
@@ -297,7 +277,6 @@ proof fn gets_stuck(
   require code.word_at(stream, at) is none
   claim read_from(code, stream, 0).end == at
 
-  unfold reads(code, stream, boundary, symbols, at)
   goes_on(code, stream, 0, count, boundary, symbols.size)
   reads_rest(code, stream, 0, count + symbols.size, at)
 }
@@ -319,7 +298,6 @@ proof fn confirms(
 
   claim is_true_so_far(code, stream, passed, confirmed + [part], count + size, end)
 
-  unfold reads(code, stream, boundary, part.symbols, end)
   goes_on(code, stream, 0, count, boundary, size)
   moves_on(code, stream, 0, count, count + size)
   reads_rest(code, stream, 0, count + size, end)
@@ -327,46 +305,8 @@ proof fn confirms(
     read_from(code, stream, 0).symbols[count + i] == symbol
   } by {
     goes_on(code, stream, 0, count, boundary, i)
-    moves_on(code, stream, 0, count + i, count + size)
     if position_after(code, stream, 0, count + i) is some(at) {
       reads_rest(code, stream, 0, count + i, at)
     }
   }
-
-  unfold symbols_in(confirmed + [part])
-  prove identical((confirmed + [part])[..confirmed.size], confirmed)
-}
-
-proof fn changes_one_room(
-  scratch: [List<u8>],
-  before: [List<u8>],
-  index: Size,
-  room: Size,
-  written: [u8],
-) {
-  spec thread = index / lane_count
-  spec first = index % lane_count * room
-
-  require scratch.size == before.size, thread < scratch.size, written.size == room
-  require first + room <= before[thread].size, scratch[thread].size == before[thread].size
-  require every t, own in scratch { t == thread or own == before[t] }
-  require every i, byte in scratch[thread] {
-    byte == if first <= i < first + room { written[i - first] } else { before[thread][i] }
-  }
-
-  claim room_of(scratch, index, room) == written
-  claim every other: Size {
-    other == index or room_of(scratch, other, room) == room_of(before, other, room)
-  } by {
-    unfold room_of(scratch, other, room)
-    unfold room_of(before, other, room)
-    start = other % lane_count * room
-    if other != index and other / lane_count == thread and start + room <= before[thread].size {
-      prove start + room <= first or first + room <= start
-      prove scratch[thread][start..start + room] == before[thread][start..start + room]
-    }
-  }
-
-  unfold room_of(scratch, index, room)
-  prove scratch[thread][first..first + room] == written
 }

@@ -27,7 +27,6 @@ proof fn word_is_spelled(code: Code, symbol: u8) {
 
   claim spells(spelling, spelling_of(code, symbol))
 
-  unfold spelling_of(code, symbol)
   prove every i in 0..max_length {
     top_bit(spelling, i) == (spelling_of(code, symbol).get(i) else false)
   } by {
@@ -39,26 +38,15 @@ proof fn word_has_bit(word: Word, i: Int) {
   require 0 <= i < max_length
   claim top_bit(word.aligned() | u64(word.length), i)
     == (i < word.length and top_bit(word.aligned(), i))
-
-  unfold top_bit(word.aligned() | u64(word.length), i)
-  unfold top_bit(word.aligned(), i)
 }
 
 proof fn mask_has_bits(number: u64, i: Int) {
   claim top_bit(bits_in(number), i) == (i < max_length and top_bit(number, i))
-
-  unfold top_bit(bits_in(number), i)
-  unfold top_bit(number, i)
 }
 
 proof fn same_beginning(a: u64, b: u64, bits: [Bool]) {
   require begins_with(a, bits), bits_in(a) == bits_in(b)
   claim begins_with(b, bits)
-
-  prove every i in 0..max_length { top_bit(a, i) == top_bit(b, i) } by {
-    mask_has_bits(a, i)
-    mask_has_bits(b, i)
-  }
 }
 
 proof fn joins(a: u64, first: [Bool], b: u64, second: [Bool]) {
@@ -69,7 +57,6 @@ proof fn joins(a: u64, first: [Bool], b: u64, second: [Bool]) {
     top_bit(a | (b >> first.size), i) == ((first + second).get(i) else false)
   } by {
     or_has_bits(a, b, first.size, i)
-    if i < first.size { unfold top_bit(b, i - first.size) }
   }
 }
 
@@ -100,10 +87,7 @@ proof fn looks_up(found: u64, spellings: Spellings, code: Code, block: [u8], at:
 
   claim may_spell(found, bits_for(code, block[at..at + width]))
 
-  unfold bits_for(code, block[at..at])
-  writes_one_more(code, block, at, at)
   if width == 2 {
-    writes_one_more(code, block, at, at + 1)
     pair_spells(
       spellings[block[at]],
       spelling_of(code, block[at]),
@@ -119,18 +103,14 @@ proof fn pair_spells(a: u64, first: [Bool], b: u64, second: [Bool]) {
 
   if first.size + second.size <= max_length {
     same_beginning(a, bits_in(a), first)
-    same_beginning(b, bits_in(b), second)
     joins(bits_in(a), first, bits_in(b), second)
     both = bits_in(a) | (bits_in(b) >> first.size)
     prove every i in max_length..64 { not top_bit(both, i) } by {
       or_has_bits(bits_in(a), bits_in(b), first.size, i)
-      mask_has_bits(a, i)
       mask_has_bits(b, i - first.size)
     }
 
-    low_byte_is_clear(both)
     length_fills_low_byte(both, u8(first.size + second.size))
-    same_beginning(both, pair_of(a, b), first + second)
   }
 }
 
@@ -138,20 +118,6 @@ proof fn length_fills_low_byte(number: u64, length: u8) {
   require number & 0xFF == 0
   claim length_in(number | u64(length)) == length
     and bits_in(number | u64(length)) == bits_in(number)
-}
-
-proof fn low_byte_is_clear(number: u64) {
-  require every i in max_length..64 { not top_bit(number, i) }
-  claim number & 0xFF == 0
-
-  prove not top_bit(number, 56)
-    and not top_bit(number, 57)
-    and not top_bit(number, 58)
-    and not top_bit(number, 59)
-  prove not top_bit(number, 60)
-    and not top_bit(number, 61)
-    and not top_bit(number, 62)
-    and not top_bit(number, 63)
 }
 
 // Whether `count` lookups have made a group of these bits, unless they don't fit. Their lengths
@@ -164,21 +130,13 @@ spec fn is_group(group: u64, sum: u64, count: Int, bits: [Bool]) -> Bool {
 proof fn starts_group(code: Code, block: [u8], at: Int) {
   require 0 <= at <= block.size
   claim is_group(0, 0, 0, bits_for(code, block[at..at]))
-
-  unfold bits_for(code, block[at..at])
-  prove every i in 0..max_length { not top_bit(0, i) } by { unfold top_bit(0, i) }
 }
 
 proof fn joins_group(group: u64, sum: u64, count: Int, bits: [Bool], spelling: u64, more: [Bool]) {
   require count <= 3, is_group(group, sum, count, bits), may_spell(spelling, more)
   claim is_group(group | (spelling >> Int(sum & 63)), sum +% spelling, count + 1, bits + more)
 
-  prove length_in(sum +% spelling) == length_in(sum) + length_in(spelling)
-
-  if length_in(sum) + length_in(spelling) <= max_length {
-    prove Int(sum & 63) == bits.size
-    joins(group, bits, spelling, more)
-  }
+  if length_in(sum) + length_in(spelling) <= max_length { joins(group, bits, spelling, more) }
 }
 
 // Whether the bits are in the output's first `written` bytes, and then at the top of `pending`.
@@ -209,9 +167,6 @@ spec fn has_written(
 proof fn starts_writing(output: [u8], skipped: Int, code: Code, block: [u8]) {
   require 0 <= skipped < 8
   claim has_written(output, 0, 0, skipped, zeros(skipped) + bits_for(code, block[0..0]))
-
-  unfold bits_for(code, block[0..0])
-  prove every i in 0..64 { not top_bit(0, i) } by { unfold top_bit(0, i) }
 }
 
 proof fn adds_bits(
@@ -231,13 +186,10 @@ proof fn adds_bits(
 
   claim has_written(output, written, longer, pending_bits + more.size, bits + more)
 
-  unfold has_written(output, written, pending, pending_bits, bits)
   prove every i in 0..64 {
     top_bit(longer, i) == ((bits + more).get(8 * written + i) else false)
   } by {
-    or_has_bits(pending, bits_in(number), pending_bits, i)
     mask_has_bits(number, i - pending_bits)
-    if i < pending_bits { unfold top_bit(number, i - pending_bits) }
   }
 }
 
@@ -256,21 +208,10 @@ proof fn flushes(
     shows(pending, after, 8 * written, 8 * count)
   claim has_written(after, written + count, pending <<% (8 * count), pending_bits - 8 * count, bits)
 
-  unfold has_written(before, written, pending, pending_bits, bits)
-  unfold shows(pending, after, 8 * written, 8 * count)
-  prove every i in 0..8 * (written + count) { bit_of(after, i) == bits[i] } by {
-    if i < 8 * written {
-      bit_moves(after, before, 0, i)
-    } else {
-      prove top_bit(pending, i - 8 * written) == bits[i]
-    }
-  }
-
   prove every i in 0..64 {
     top_bit(pending <<% (8 * count), i) == (bits.get(8 * (written + count) + i) else false)
   } by {
     shift_moves_bits(pending, 8 * count, i)
-    if i + 8 * count >= 64 { unfold top_bit(pending, i + 8 * count) }
   }
 }
 
@@ -280,17 +221,6 @@ proof fn ends_writing(output: [u8], pending: u64, pending_bits: Int, bits: [Bool
   require has_written(output, output.size, pending, pending_bits, bits)
 
   claim is_packed(bytes, bits)
-
-  unfold has_written(output, output.size, pending, pending_bits, bits)
-  top_byte_shows(pending, bytes, output.size)
-  unfold shows(pending, bytes, 8 * output.size, 8)
-  prove every i in 0..8 * bytes.size { bit_of(bytes, i) == (bits.get(i) else false) } by {
-    if i < 8 * output.size {
-      bit_moves(bytes, output, 0, i)
-    } else {
-      prove top_bit(pending, i - 8 * output.size) == bit_of(bytes, i)
-    }
-  }
 }
 
 // Where block number `i` starts.
@@ -331,18 +261,6 @@ proof fn blocks_miss_words(
       prove every symbol in data {
         (word_for(code, symbol) is none) == (length_in(spellings[symbol]) == 0)
       }
-
-      if i < blocks.size
-          and blocks[i].find_where(symbol => length_in(spellings[symbol]) == 0) is some(k) {
-        at = cut(data, block_size, i) + k
-        prove every n in 0..at { length_in(spellings[data[n]]) != 0 } by {
-          if n >= cut(data, block_size, i) {
-            prove data[n] == blocks[i][n - cut(data, block_size, i)]
-          }
-        }
-
-        prove data.find_where(symbol => word_for(code, symbol) is none) == at
-      }
     }
   }
 }
@@ -361,16 +279,12 @@ proof fn blocks_have_words(
 
   if count > 0 {
     blocks_have_words(spellings, data, block_size, blocks, count - 1)
-    start = cut(data, block_size, count - 1)
-    prove every n in start..cut(data, block_size, count) { data[n] == blocks[count - 1][n - start] }
   }
 }
 
 proof fn size_is_measured(code: Code, spellings: Spellings, block: [u8]) {
   require are_spellings(spellings, code)
   claim block.sum(symbol => length_in(spellings[symbol])) == bits_for(code, block).size
-
-  size_is_sum(code, block)
 }
 
 // Whether these places divide up some bits, which are zeros before the first.
@@ -401,8 +315,6 @@ proof fn blocks_start(
   claim are_starts(starts, all)
   claim every i, block in blocks { bits_for(code, block) == all[starts[i]..starts[i + 1]] }
 
-  prove data[0..data.size] == data
-  unfold bits_for(code, data[0..0])
   prove every j in 0..starts.size {
     every i in 0..j { starts[i] <= starts[j] }
   } by {
@@ -440,15 +352,8 @@ proof fn splits_off_leftover(output: [u8], leftover: u8, all: [Bool], start: Int
 
   claim is_packed(output, share) and is_leftover(leftover, all, start, end)
 
-  unfold is_packed(output + [leftover], share)
-  prove every i in 0..8 * output.size { bit_of(output, i) == (share.get(i) else false) } by {
-    bit_moves(output + [leftover], output, 0, i)
-  }
-
   prove every i in 0..8 {
     bit_of([leftover], i) == is_own_bit(all, start, end, end / 8 * 8 + i)
-  } by {
-    bit_moves(output + [leftover], [leftover], output.size, i)
   }
 }
 
@@ -491,7 +396,6 @@ proof fn part_has_bits(bytes: [u8], all: [Bool], start: Int, end: Int) {
   claim every at in start / 8 * 8..end / 8 * 8 {
     bit_of(bytes, at) == is_own_bit(all, start, end, at)
   } by {
-    unfold is_packed(bytes[start / 8..end / 8], share_of(all, start, end))
     bit_moves(bytes, bytes[start / 8..end / 8], start / 8, at - start / 8 * 8)
   }
 }
@@ -515,12 +419,6 @@ proof fn lacks_only_leftovers(bytes: [u8], all: [Bool], starts: [Size], count: I
   claim is_merged(bytes, all, starts, 0)
 
   has_no_wrong_bit(bytes, all, starts, count)
-  prove every at in 0..8 * bytes.size {
-    starts[0] <= at < all.size / 8 * 8 or not bit_of(bytes, at)
-  } by {
-    prove bytes[at / 8] == 0
-    unfold bit_of(bytes, at)
-  }
 
   prove every i in 0..count { has_own_bits(bytes, all, starts[i], starts[i + 1]) } by {
     part_has_bits(bytes, all, starts[i], starts[i + 1])
@@ -542,22 +440,12 @@ proof fn merges(bytes: [u8], before: [u8], all: [Bool], starts: [Size], i: Int, 
   claim is_merged(bytes, all, starts, i + 1)
 
   end = starts[i + 1]
-  unfold is_leftover(leftover, all, starts[i], end)
   prove every at in 0..8 * bytes.size {
     bit_of(bytes, at)
       == (bit_of(before, at) or (at >= end / 8 * 8 and is_own_bit(all, starts[i], end, at)))
   } by {
-    if at / 8 == end / 8 and end % 8 != 0 {
-      or_sets_bits(bytes, before, leftover, at)
-      prove bit_of([leftover], at % 8) == is_own_bit(all, starts[i], end, at)
-    } else {
-      bit_moves(bytes, before, 0, at)
-    }
+    if at / 8 == end / 8 and end % 8 != 0 { or_sets_bits(bytes, before, leftover, at) }
   }
-
-  unfold is_merged(before, all, starts, i)
-  prove has_own_bits(before, all, starts[i], end)
-  prove every j in 0..starts.size - 1 { has_own_bits(bytes, all, starts[j], starts[j + 1]) }
 }
 
 proof fn or_sets_bits(bytes: [u8], before: [u8], more: u8, at: Int) {
@@ -565,8 +453,4 @@ proof fn or_sets_bits(bytes: [u8], before: [u8], more: u8, at: Int) {
     before.size == bytes.size,
     bytes[at / 8] == before[at / 8] | more
   claim bit_of(bytes, at) == (bit_of(before, at) or bit_of([more], at % 8))
-
-  unfold bit_of(bytes, at)
-  unfold bit_of(before, at)
-  unfold bit_of([more], at % 8)
 }

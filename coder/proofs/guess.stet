@@ -27,17 +27,6 @@ spec fn Start.began(self, reader: Reader, course: Course, first_output: Int) -> 
     and has_room(reader.code, course.limit - @at, course.end - course.first)
 }
 
-proof fn starts_again(earlier: Course, reader: Reader, scratch: [u8], start: Int) {
-  require 0 <= earlier.first, earlier.end <= scratch.size, earlier.limit <= reader.stream.bit_count
-  require earlier.start <= start,
-    has_room(reader.code, earlier.limit - earlier.start, earlier.end - earlier.first)
-  claim Course { ..earlier, start }.is_followed(
-    reader.code, reader.stream, scratch, start, earlier.first,
-  )
-
-  starts_out(Course { ..earlier, start }, reader.code, reader.stream, scratch)
-}
-
 spec fn are_at_starts(lanes: Lanes, pieces: [Piece], room: Int) -> Bool {
   every k in 0..lane_count {
     if k < pieces.size {
@@ -68,12 +57,6 @@ proof fn lanes_start(
   }
 
   claim lanes.follow(reader, scratch, courses)
-
-  prove every each in courses { 0 <= each.first and each.end <= pieces.size * room }
-  prove are_apart(courses, scratch.size)
-  prove every each in courses { is_set_to_go(each, reader, scratch, each.start, each.first) } by {
-    starts_out(each, reader.code, reader.stream, scratch)
-  }
 }
 
 proof fn clears_lowest_bit(set: LaneSet) {
@@ -107,7 +90,5 @@ proof fn fewer_bits_are_left(lanes: Lanes, before: Lanes, count: Int, moved: Int
   claim bits_left(lanes, count) + Int(moved < count) <= bits_left(before, count)
   decreases count
 
-  unfold bits_left(lanes, count)
-  unfold bits_left(before, count)
   if count > 0 { fewer_bits_are_left(lanes, before, count - 1, moved) }
 }

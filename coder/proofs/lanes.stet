@@ -131,7 +131,6 @@ proof fn entries_make_a_burst(reader: Reader, at: Int, a: Entry, b: Entry, c: En
   end = at_d + Int(bits_used(d))
   back_count = Int(symbol_count(c) + symbol_count(d))
   entries_add_up(a, b, c, d, most)
-  unfold are_entries(a, b, c, d, most)
   entries_join(a, b)
   entries_join(c, d)
   reads_joined(
@@ -157,11 +156,8 @@ proof fn entries_make_a_burst(reader: Reader, at: Int, a: Entry, b: Entry, c: En
     end,
   )
   if reader.style is :pairs {
-    prove can_join(front, a +% b, back, back_count)
     reads_joined(reader.code, reader.stream, at, front, a +% b, at_c, back, back_count, end)
   }
-
-  unfold is_burst(reader, at, front, a +% b, back, a +% b +% c +% d)
 }
 
 // After a lookup that finds no word, the only one that can is the last, and it finds one at most.
@@ -201,8 +197,6 @@ proof fn entries_add_up(a: Entry, b: Entry, c: Entry, d: Entry, most: Int) {
   claim symbol_count(total) == symbol_count(a +% b) + symbol_count(c) + symbol_count(d)
   claim symbol_count(a +% b) <= 2 * most, symbol_count(c) + symbol_count(d) <= 2 * most
   claim symbol_bits(a +% b) == 8 * symbol_count(a +% b) or most > 2
-
-  unfold are_entries(a, b, c, d, most)
 }
 
 // The only stray bits in an entry are a link, in place of its second symbol.
@@ -238,8 +232,6 @@ proof fn rotation_moves_bytes(earlier: u64, later: u64, by: Int, i: Int) {
   require 0 <= by <= 4, 0 <= i < 8
   claim byte_in(earlier | later.rotate_left(8 * by), i)
     == byte_in(earlier, i) | byte_in(later, (i + 8 - by) % 8)
-
-  cases by, i
 }
 
 proof fn reads_joined(
@@ -261,9 +253,6 @@ proof fn reads_joined(
 
   claim reads_packed(code, stream, at, joined(earlier, entry, later), first_count + count, end)
 
-  unfold can_join(earlier, entry, later, count)
-  unfold reads_packed(code, stream, at, earlier, first_count, middle)
-  unfold reads_packed(code, stream, middle, later, count, end)
   goes_on(code, stream, at, first_count, middle, count)
   prove every i in 0..first_count + count {
     symbol_after(code, stream, at, i) == byte_in(joined(earlier, entry, later), i)
@@ -283,7 +272,6 @@ proof fn joined_has_bytes(earlier: u64, entry: Entry, later: u64, count: Int, i:
   claim byte_in(joined(earlier, entry, later), i)
     == if i < first_count { byte_in(earlier, i) } else { byte_in(later, i - first_count) }
 
-  unfold can_join(earlier, entry, later, count)
   rotation_moves_bytes(earlier, later, first_count, i)
 }
 
@@ -332,7 +320,6 @@ proof fn stores_whole(
 
   claim course.is_followed(reader.code, reader.stream, after, end, to + Int(symbol_count(total)))
 
-  unfold is_burst(reader, at, front, front_total, back, total)
   advances_by_store(
     course,
     reader.code,
@@ -373,7 +360,6 @@ proof fn stores_front(
     to + Int(symbol_count(front_total)),
   )
 
-  unfold is_burst(reader, at, front, front_total, back, total)
   advances_by_store(
     course,
     reader.code,
@@ -410,7 +396,6 @@ proof fn stores_back(
 
   claim course.is_followed(reader.code, reader.stream, after, end, to + Int(symbol_count(total)))
 
-  unfold is_burst(reader, at, front, front_total, back, total)
   count = Int(symbol_count(total)) - Int(symbol_count(front_total))
   advances_by_store(
     course, reader.code, reader.stream, after, before, middle, later, back, count, end,
@@ -420,22 +405,6 @@ proof fn stores_back(
 pub spec fn is_set_to_go(course: Course, reader: Reader, output: [u8], at: Int, to: Int) -> Bool {
   course.is_followed(reader.code, reader.stream, output, at, to)
     and is_ready(reader, output, at, to, course.end)
-}
-
-pub proof fn stays_set_to_go(
-  course: Course,
-  reader: Reader,
-  after: [u8],
-  before: [u8],
-  at: Int,
-  to: Int,
-) {
-  require is_set_to_go(course, reader, before, at, to),
-    agree(after, before, course.first, course.end)
-  claim is_set_to_go(course, reader, after, at, to)
-
-  is_undisturbed(course, reader.code, reader.stream, after, before, at, to)
-  unfold is_ready(reader, before, at, to, course.end)
 }
 
 // Whether a lane has got to bit `at` by a streak, and `entry` is for what follows.
@@ -477,16 +446,13 @@ proof fn reads_streak(reader: Reader, common: Word, at: Int, window: u64, count:
   claim if count > 0 { reader.code.word_at(reader.stream, at) == common }
   decreases count
 
-  if count == 0 {
-    reads_nothing(reader.code, reader.stream, at)
-  } else {
+  if count > 0 {
     last = count - 1
     reads_streak(reader, common, at, window, last)
     shift_shows_rest(window, reader.stream.bytes, at, 57, last)
     streak_has_word(window, common, last)
     window_has_word(common, reader.stream, at + last, window <<% last, 57 - last)
     word_is_found(reader.code, reader.stream, at + last, common)
-    reads_a_word(reader.code, reader.stream, at, last)
   }
 }
 
@@ -494,7 +460,10 @@ proof fn streak_has_word(window: u64, common: Word, i: Int) {
   require common.length == 1, 0 <= i < streak_in(window, common)
   claim common.begins(window <<% i)
 
-  cases common.bits == 0, i
+  // The streak's bits are the leading zeros of this number.
+  differing = if common.bits == 0 { window } else { window ^ u64.max_value() }
+  prove i < differing.leading_zeros()
+  prove differing >> (63 - i) == 0
 }
 
 proof fn passes_streak(
@@ -524,9 +493,7 @@ proof fn passes_streak(
 
   load_shows(reader.stream.bytes, at)
   reads_streak(reader, common, at, window, streak)
-  unfold is_ready(reader, output, at, to, course.end)
   advances(course, reader.code, reader.stream, output, at, to, streak, at + streak)
-  prove is_ready(reader, output, at + streak, to + streak, course.end)
   shift_shows_rest(window, reader.stream.bytes, at, 57, streak)
   first_lookup(reader.table, reader.code, 1, reader.stream, at + streak, window <<% streak)
 }
@@ -550,12 +517,9 @@ proof fn stores_word(
 
   claim is_set_to_go(course, reader, after, end, to + count)
 
-  unfold is_streak(course, reader, common, before, at, to, entry)
   prove byte_in(found, 0) == byte_in(symbols(entry), 0)
-  prove every i in 1..8 { byte_in(found, i) == common.symbol } by { cases i }
-  prove reads_packed(reader.code, reader.stream, at, found, count, end)
+  prove every i in 1..8 { byte_in(found, i) == common.symbol }
   advances_by_store(course, reader.code, reader.stream, after, before, at, to, found, count, end)
-  unfold is_ready(reader, before, at, to, course.end)
 }
 
 // A lane's new place and room leave the others as they were.
@@ -584,11 +548,4 @@ pub proof fn one_lane_moves(
     Int(lanes.to[k]),
   )
   claim lanes.follow(reader, output, courses.with_item_at(k, Course { ..courses[k], start }))
-
-  prove every j, course in courses {
-    j == k or is_set_to_go(course, reader, output, Int(lanes.at[j]), Int(lanes.to[j]))
-  } by {
-    prove course.end <= courses[k].first or courses[k].end <= course.first
-    stays_set_to_go(course, reader, output, old_output, Int(before.at[j]), Int(before.to[j]))
-  }
 }

@@ -58,22 +58,6 @@ spec fn has_words_before(words: [Word], lengths: [Int; 256], length: Int, end: I
   }
 }
 
-spec fn as_array(lengths: [Int]) -> [Int; 256] {
-  opaque
-
-  require lengths.size == 256, every length in lengths { 0 <= length <= max_length }
-  claim result[..] == lengths
-
-  var array = [0; 256]
-  for symbol in 0..256 {
-    invariant every i in 0..symbol { array[i] == lengths[i] }
-
-    array[symbol] = lengths[symbol]
-  }
-
-  array
-}
-
 proof fn has_best_lengths(code: Code, words: [Word], lengths: [Int; 256], counts: Counts) {
   require is_permutation(code.words, words),
     has_words_before(words, lengths, max_length + 1, 0),
@@ -88,14 +72,12 @@ proof fn has_best_lengths(code: Code, words: [Word], lengths: [Int; 256], counts
     }
   }
 
-  prove cost(lengths_in(code), counts) == cost(lengths, counts)
   prove every other: Code {
     if covers(lengths_in(other), counts, max_length) {
       cost(lengths, counts) <= cost(lengths_in(other), counts)
     }
   } by {
     code_is_possible(other, counts)
-    prove is_possible(as_array(lengths_in(other)), counts, max_length)
   }
 }
 
@@ -105,9 +87,6 @@ proof fn code_is_possible(code: Code, counts: Counts) {
   shares_fit(code, code.words.size)
   shares_by_symbol(code, 256)
   unfold shares(lengths_in(code), counts, 1)
-  prove shares(lengths_in(code), counts, 1)
-    <= range_list(0, 256).sum(symbol => share(lengths_in(code)[symbol], 1))
-  prove code.words[..code.words.size] == code.words
 }
 
 proof fn shares_by_symbol(code: Code, end: Int) {
@@ -143,11 +122,9 @@ proof fn size_is_cost(code: Code, data: [u8]) {
     == range_list(0, 256).sum(symbol => data.count_of(u8(symbol)) * lengths_in(code)[symbol])
   decreases data.size
 
-  unfold bits_for(code, data)
   if data.last() is some(last) {
     rest = data[..data.size - 1]
     size_is_cost(code, rest)
-    prove data == rest + [last]
     before = range_list(0, 256).map(symbol => rest.count_of(u8(symbol)) * lengths_in(code)[symbol])
     after = range_list(0, 256).map(symbol => data.count_of(u8(symbol)) * lengths_in(code)[symbol])
     prove after == before.with_item_at(Int(last), before[last] + lengths_in(code)[last])
@@ -162,9 +139,6 @@ proof fn one_more_bit(lengths: [Int; 256], before: [Int; 256], counts: Counts, s
   terms = range_list(0, 256).map(other => counts[other] * before[other])
   after = range_list(0, 256).map(other => counts[other] * lengths[other])
   prove after == terms.with_item_at(Int(symbol), terms[symbol] + counts[symbol])
-  prove after.sum() == terms.sum() + counts[symbol]
-  unfold cost(lengths, counts)
-  unfold cost(before, counts)
 }
 
 spec fn Item.is_sound(self, counts: Counts) -> Bool {
@@ -208,10 +182,6 @@ spec fn are_leaves(leaves: [Item], counts: Counts) -> Bool {
 proof fn sorts_leaves(leaves: [Item], unsorted: [Item], counts: Counts) {
   require is_permutation(leaves, unsorted), has_leaves(unsorted, counts, 256)
   claim has_leaves(leaves, counts, 256)
-
-  prove every weight: i128 {
-    shortfall(leaves, Int(weight)) == shortfall(unsorted, Int(weight))
-  }
 }
 
 spec fn is_level(items: [Item], leaves: [Item], packages: [Item], below: [Item]) -> Bool {
@@ -271,21 +241,6 @@ proof fn level_is_sound(
   require is_sound(below, leaves, counts),
     below.is_empty() or every leaf in leaves { below.has(leaf) }
   claim is_sound(items, leaves, counts) and every leaf in leaves { items.has(leaf) }
-
-  unfold is_level(items, leaves, packages, below)
-  prove items.size == leaves.size + packages.size
-  prove every item in leaves + packages { item.is_sound(counts) }
-  if items.size > first_chosen(leaves) {
-    // The last package is heavier than any leaf, so the one item that's left out isn't a leaf.
-    heaviest = packages[packages.size - 1]
-    prove every leaf in leaves { leaf.weight < heaviest.weight } by {
-      if below.find(leaf) is some(i) { prove i <= 2 * packages.size - 1 }
-    }
-
-    prove items.has(heaviest)
-    prove items[items.size - 1].weight >= heaviest.weight
-    prove (leaves + packages).has(items[items.size - 1])
-  }
 }
 
 // In a list that's in order, the shortfall gives the weight of the first items exactly.
@@ -295,17 +250,13 @@ proof fn lightest_total(items: [Item], count: Int) {
     == count * Int(items[count - 1].weight) - shortfall(items, Int(items[count - 1].weight))
 
   weight = Int(items[count - 1].weight)
-  prove items == items[..count] + items[count..]
   prove shortfall(items[count..], weight) == 0
-  prove shortfall(items[..count], weight) == items[..count].sum(item => weight - Int(item.weight))
 }
 
 proof fn any_total(items: [Item], count: Int, weight: Int) {
   require 0 <= count <= items.size
   claim total(items, count) >= count * weight - shortfall(items, weight)
 
-  prove items == items[..count] + items[count..]
-  prove shortfall(items[count..], weight) >= 0
   prove shortfall(items[..count], weight) >= items[..count].sum(item => weight - Int(item.weight))
 }
 
@@ -314,11 +265,7 @@ proof fn packages_total(packages: [Item], below: [Item], count: Int) {
   claim total(packages, count) == total(below, 2 * count)
   decreases count
 
-  if count > 0 {
-    packages_total(packages, below, count - 1)
-    prove below[..2 * count]
-      == below[..2 * count - 2] + [below[2 * count - 2], below[2 * count - 1]]
-  }
+  if count > 0 { packages_total(packages, below, count - 1) }
 }
 
 spec fn has_lengthened(
@@ -350,16 +297,11 @@ proof fn chosen_packages(
 
   claim total(below, 2 * taken.size) <= taken.sum(item => Int(item.weight))
 
-  unfold is_level(items, leaves, packages, below)
-  prove items == items[..chosen] + items[chosen..]
   rest = items[chosen..].filter(item => item.symbol is none)
   packages_are_kept(items, leaves, packages)
-  prove items.filter(item => item.symbol is none) == taken + rest
-  prove taken.size <= packages.size
   packages_total(packages, below, taken.size)
   if taken.size > 0 {
     weight = Int(packages[taken.size - 1].weight)
-    prove is_rising(packages)
     lightest_total(packages, taken.size)
     any_total(taken, taken.size, weight)
     shortfalls_add(packages, taken, rest, weight)
@@ -403,8 +345,6 @@ proof fn chooses(
       <= lengths[symbol] - before[symbol]
       <= 1
   } by {
-    unfold is_level(items, leaves, packages, below)
-    prove items == items[..chosen] + items[chosen..]
     prove packages.count(item => item.symbol == u8(symbol)) == 0
     prove items.count(item => item.symbol == u8(symbol)) == Int(counts[symbol] > 0)
     prove if chosen == first_chosen(leaves) {
@@ -464,9 +404,7 @@ proof fn none_is_cheaper(
   count = item_count(other, counts, 1, limit)
   costs_at_least(other, counts, levels, packed, leaves, 1)
   leaves_few_nodes(other, counts, 1, limit)
-  prove reaching(other, counts, 1) == leaves.size
   prove cost_from(other, counts, 1) == cost(other, counts)
-  unfold item_count(other, counts, 1, limit)
   levels_are_sound(levels, packed, leaves, counts, limit - 1)
   total_grows(top, first_chosen(leaves), count)
 }
@@ -474,8 +412,6 @@ proof fn none_is_cheaper(
 proof fn total_grows(items: [Item], fewer: Int, more: Int) {
   require 0 <= fewer <= more <= items.size, every item in items { item.weight > 0 }
   claim total(items, fewer) <= total(items, more)
-
-  prove items[..more] == items[..fewer] + items[fewer..more]
 }
 
 // The words that reach a depth need `nodes` of the tree's nodes there, and each of those but the
@@ -491,7 +427,6 @@ proof fn leaves_few_nodes(other: [Int], counts: Counts, depth: Int, limit: Int) 
 
   unfold item_count(other, counts, depth, limit) 2
   shares_split(other, counts, depth, 256)
-  unfold shares(other, counts, depth)
   unfold shares(other, counts, depth + 1)
   unfold reaching(other, counts, depth)
   unfold reaching(other, counts, depth + 1)
@@ -516,10 +451,7 @@ proof fn shares_split(other: [Int], counts: Counts, depth: Int, end: Int) {
 
   decreases end
 
-  if end > 0 {
-    shares_split(other, counts, depth, end - 1)
-    cases used_length(other, counts, end - 1) == depth
-  }
+  if end > 0 { shares_split(other, counts, depth, end - 1) }
 }
 
 proof fn costs_at_least(
@@ -544,16 +476,13 @@ proof fn costs_at_least(
   decreases limit + 1 - depth
 
   unfold item_count(other, counts, depth, limit)
-  if depth > limit {
-    prove cost_from(other, counts, depth) == 0
-  } else {
+  if depth <= limit {
     level = limit - depth
     below = level_below(levels, level)
     deeper = item_count(other, counts, depth + 1, limit)
     costs_at_least(other, counts, levels, packed, leaves, depth + 1)
     levels_are_sound(levels, packed, leaves, counts, level)
     unfold is_level(items, leaves, packed[level], below)
-    prove reaching(other, counts, depth) <= leaves.size
     total_grows(below, deeper / 2 * 2, deeper)
     packages_total(packed[level], below, deeper / 2)
     weight = if count > 0 { Int(items[count - 1].weight) } else { 0 }
@@ -561,8 +490,6 @@ proof fn costs_at_least(
     any_total(packed[level], deeper / 2, weight)
     leaves_cost(other, counts, leaves, depth, i128(weight))
     shortfalls_add(items, leaves, packed[level], weight)
-    prove count * weight == reaching(other, counts, depth) * weight + deeper / 2 * weight
-    prove cost_from(other, counts, depth) >= 0
   }
 }
 
@@ -573,9 +500,6 @@ proof fn leaves_cost(other: [Int], counts: Counts, leaves: [Item], depth: Int, w
     <= cost_from(other, counts, depth) - cost_from(other, counts, depth + 1)
 
   first_leaves_cost(other, counts, depth, Int(weight), 256)
-  unfold reaching(other, counts, depth)
-  unfold cost_from(other, counts, depth)
-  unfold cost_from(other, counts, depth + 1)
 }
 
 proof fn first_leaves_cost(other: [Int], counts: Counts, depth: Int, weight: Int, end: Int) {

@@ -54,40 +54,11 @@ spec fn can_be_accepted(words: [Word]) -> Bool {
 proof fn is_within_most(code: Code, words: [Word], symbol_count: Size, bit_count: Size) {
   require is_permutation(code.words, words), is_possible(words, symbol_count, bit_count)
   claim symbol_count <= code.most_symbols(bit_count)
-
-  if words.first_where(word => symbol_count * word.length <= bit_count) is some(word) {
-    prove code.words.has(word)
-    prove symbol_count * code.shortest_length() <= bit_count
-  }
 }
 
 proof fn count_is_possible(code: Code, data: [u8]) {
   require first_missing(code, data) is none
   claim is_possible(code.words, data.size, bits_for(code, data).size)
-
-  takes_shortest(code, data)
-  if data.size > 0 { prove writing.word_for(code, data[0]) is not none }
-  prove code.words.is_empty() or any word in code.words { word.length == code.shortest_length() }
-}
-
-proof fn takes_shortest(code: Code, data: [u8]) {
-  require every symbol in data { writing.word_for(code, symbol) is not none }
-  claim data.size * code.shortest_length() <= bits_for(code, data).size
-  decreases data.size
-
-  unfold bits_for(code, data)
-  if data.size > 0 { takes_shortest(code, data[..data.size - 1]) }
-}
-
-proof fn word_moves(bytes: [u8], other: [u8], by: Int, at: Int, word: Word) {
-  require by >= 0,
-    by + other.size <= bytes.size,
-    bytes[by..by + other.size] == other,
-    has_word(other, at, word)
-  claim has_word(bytes, by + at, word)
-
-  end = at + 2 + word.length.ceil_div(8)
-  prove bytes[by + at + 2..by + end] == other[at + 2..end]
 }
 
 proof fn words_move(bytes: [u8], other: [u8], words: [Word]) {
@@ -95,10 +66,6 @@ proof fn words_move(bytes: [u8], other: [u8], words: [Word]) {
     bytes[fixed_size..fixed_size + other.size] == other,
     has_words(other, 0, words)
   claim has_words(bytes, fixed_size, words)
-
-  prove every i, word in words { has_word(bytes, fixed_size + size_of(words[..i]), word) } by {
-    word_moves(bytes, other, fixed_size, size_of(words[..i]), word)
-  }
 }
 
 proof fn adds_a_word(bytes: [u8], before: [u8], words: [Word], word: Word) {
@@ -110,33 +77,15 @@ proof fn adds_a_word(bytes: [u8], before: [u8], words: [Word], word: Word) {
   claim has_words(bytes, 0, words + [word])
 
   low_bytes_are_enough(word.bits, word.length.ceil_div(8))
-  prove bytes[before.size + 2..] == spelling
-  prove has_word(bytes, before.size, word)
-  prove every i, earlier in words + [word] {
-    has_word(bytes, size_of((words + [word])[..i]), earlier)
-  } by {
-    prove (words + [word])[..i] == words[..i]
-    if i < words.size { word_moves(bytes, before, 0, size_of(words[..i]), earlier) }
-  }
 }
 
 proof fn low_bytes_are_enough(bits: u64, count: Int) {
   require 1 <= count <= 7, bits >> (8 * count) == 0
   claim big_endian(bits.be_bytes()[8 - count..]) == bits
-
-  unfold big_endian(bits.be_bytes()[8 - count..]) 8
-  cases count
 }
 
 proof fn stream_is_kept(bytes: [u8], encoded: [u8], first: Int, bits: [Bool]) {
   require 0 <= first <= bytes.size, bytes.size == encoded.size, bytes[first..] == encoded[first..]
   require is_packed(encoded, zeros(8 * first) + bits)
   claim is_packed(bytes[first..], bits)
-
-  unfold is_packed(encoded, zeros(8 * first) + bits)
-  prove every i in 0..8 * (bytes.size - first) {
-    bit_of(bytes[first..], i) == (bits.get(i) else false)
-  } by {
-    bit_moves(encoded, bytes[first..], first, i)
-  }
 }

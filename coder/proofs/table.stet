@@ -22,8 +22,6 @@ proof fn append_adds(entry: Entry, word: Word, most_symbols: Int) {
         == if i < symbol_count(entry) { byte_in(symbols(entry), i) } else { word.symbol }
     }
   }
-
-  unfold appended(entry, word)
 }
 
 // The entry with as many as `more` of the words at the top of a window added, while they fit.
@@ -99,8 +97,6 @@ proof fn part_fits(entry: Entry, word: Word) {
   require bits_used(entry) + word.length <= lookup_bits
   claim 0 <= part_start(entry, word) <= size_after(entry) - part_size(entry, word)
   claim part_size(entry, word) == first_size >> (Int(bits_used(entry)) + word.length)
-
-  cases word.length, Int(bits_used(entry))
 }
 
 // A word's part of the entries is for just the windows that it begins.
@@ -112,11 +108,7 @@ proof fn part_has_windows(entry: Entry, longer: Entry, word: Word, window: u64) 
   claim word.begins(window) == (0 <= within < part_size(entry, word))
   claim if word.begins(window) { within == place_of(window <<% word.length, longer) }
 
-  unfold place_of(window, entry)
-  unfold place_of(window <<% word.length, longer)
-  prove part_start(entry, word) == Int(word.bits <<% (lookup_bits - Int(bits_used(longer)))) by {
-    cases Int(bits_used(longer))
-  }
+  prove part_start(entry, word) == Int(word.bits <<% (lookup_bits - Int(bits_used(longer))))
 }
 
 proof fn adds_a_word(
@@ -188,7 +180,6 @@ proof fn extended_grows(code: Code, entry: Entry, window: u64, more: Int) {
   claim bits_used(extended(code, entry, window, more)) >= bits_used(entry)
   decreases more
 
-  unfold extended(code, entry, window, more)
   if more > 0
       and code.word_in(window) is some(word)
       and bits_used(entry) + word.length <= lookup_bits {
@@ -275,22 +266,18 @@ proof fn starts_linked(entries: [Entry], firsts: [Entry], code: Code, most_symbo
       and (bits_used(entries[Int(first_index(window))]) > 0
         or entries[Int(first_index(window))] == no_words)
   } by {
-    prove place_of(window, 0) == first_index(window)
     first_entry_is_right(code, window, most_symbols)
   }
 
   prove every i in 0..first_size { bits_used(entries[i]) > 0 or entries[i] == no_words } by {
     window = u64(i) << (64 - lookup_bits)
     prove first_index(window) == i
-    prove has_words_for(entries, code, most_symbols, window)
   }
 }
 
 proof fn starts_with_no_wrong_word(entries: [Entry], code: Code) {
   require is_linked(entries, empty_second)
   claim has_no_wrong_word(entries, code)
-
-  unfold is_linked(entries, empty_second)
 }
 
 proof fn long_word_has_a_link(
@@ -304,10 +291,8 @@ proof fn long_word_has_a_link(
   require code.words.has(word), word.length > lookup_bits
   claim entries.size == 2 * first_size and is_link(entries[Int(first_index(word.aligned()))])
 
-  aligned_begins(word)
   word_is_in(code, word, word.aligned())
   prove has_words_for(entries, code, most_symbols, word.aligned())
-  first_entry_is_right(code, word.aligned(), most_symbols)
 }
 
 proof fn adds_a_link(
@@ -328,17 +313,6 @@ proof fn adds_a_link(
   claim has_short_words(entries, code, most_symbols),
     has_no_wrong_word(entries, code),
     is_linked(entries, second)
-
-  prove is_link(entries[first])
-    and link_in(entries[first]) == second
-    and bits_used(entries[first]) == 0
-    and bits_used(before[first]) == 0
-  prove every window: u64 { has_words_for(entries, code, most_symbols, window) } by {
-    prove has_words_for(before, code, most_symbols, window)
-  }
-
-  unfold is_linked(before, second - 1)
-  unfold has_no_wrong_word(before, code)
 }
 
 proof fn adds_a_long_word(
@@ -367,18 +341,12 @@ proof fn adds_a_long_word(
   link = link_for(before, word)
   prove every i in 0..entries.size {
     if is_in_run(i, link, word) { i / second_size == link_in(link) }
-  } by {
-    run_is_in_table(i, link, word)
   }
 
   prove every i in 0..first_size { entries[i] == before[i] }
-  prove every window: u64 { has_words_for(entries, code, most_symbols, window) } by {
-    prove has_words_for(before, code, most_symbols, window)
-  }
+  prove every window: u64 { has_words_for(entries, code, most_symbols, window) }
 
-  unfold is_linked(before, last)
   prove bits_used(link) == 0 and link_in(link) <= last
-  prove is_linked(entries, last)
   prove every window: u64 {
     if bits_used(before[Int(first_index(window))]) == 0 {
       is_no_wrong_word(
@@ -390,14 +358,7 @@ proof fn adds_a_long_word(
   } by {
     own = before[Int(first_index(window))]
     prove is_link(own)
-    if is_in_run(second_index(window, own), link, word) {
-      prove own == link
-      prove first_index(window) == first_index(word.aligned())
-      run_has_windows(window, link, word)
-      word_is_in(code, word, window)
-    } else {
-      prove is_no_wrong_word(before[second_index(window, own)], code, window)
-    }
+    if is_in_run(second_index(window, own), link, word) { word_is_in(code, word, window) }
   }
 }
 
@@ -409,26 +370,6 @@ spec fn link_for(entries: [Entry], word: Word) -> Entry {
 spec fn is_in_run(i: Int, link: Entry, word: Word) -> Bool {
   word.length <= lookup_bits + extra_bits
     and 0 <= i - second_index(word.aligned(), link) < 1 << (lookup_bits + extra_bits - word.length)
-}
-
-proof fn run_is_in_table(i: Int, link: Entry, word: Word) {
-  require is_link(link), word.length > lookup_bits
-  claim if is_in_run(i, link, word) { i / second_size == link_in(link) }
-
-  unfold second_index(word.aligned(), link)
-  cases word.length
-}
-
-proof fn run_has_windows(window: u64, link: Entry, word: Word) {
-  require is_link(link),
-    word.length > lookup_bits,
-    first_index(window) == first_index(word.aligned())
-  require is_in_run(second_index(window, link), link, word)
-  claim word.begins(window)
-
-  unfold second_index(word.aligned(), link)
-  unfold second_index(window, link)
-  cases word.length
 }
 
 // `window` shows the stream after the words in `entry`.
@@ -456,7 +397,6 @@ proof fn append_is_read(
   append_adds(entry, word, most_symbols)
   window_has_word(word, stream, at + used, window, most_bits - used)
   word_is_found(code, stream, at + used, word)
-  reads_a_word(code, stream, at, Int(symbol_count(entry)))
 }
 
 proof fn extended_is_read(
@@ -482,9 +422,7 @@ proof fn extended_is_read(
 
   decreases more
 
-  unfold extended(code, entry, window, more)
   if more > 0 and code.word_in(window) is some(word) and used + word.length <= lookup_bits {
-    append_adds(entry, word, so_far)
     append_is_read(code, stream, at, entry, window, lookup_bits, word, so_far)
     shift_shows_rest(window, stream.bytes, at + used, lookup_bits - used, word.length)
     extended_is_read(

@@ -15,11 +15,7 @@ proof fn count_covers_all(code: Code, length: Width) {
   claim every word in code.words { word.length == length }
 
   prove every bits in 0..1 << length { has_word(code, bits, length) } by {
-    if not has_word(code, bits, length) {
-      counts_below(code, length, bits, 1 << length)
-      prove code.words.count(word => word.length == length and word.bits < 1 << length)
-        == 1 << length
-    }
+    if not has_word(code, bits, length) { counts_below(code, length, bits, 1 << length) }
   }
 
   prove every word in code.words { word.length == length } by {
@@ -52,23 +48,14 @@ proof fn counts_one(code: Code, length: Width, bits: Int, size: Int) {
   claim code.words[..size].count(word => word.length == length and word.bits == bits) <= 1
   decreases size
 
-  if size > 0 {
-    counts_one(code, length, bits, size - 1)
-    last = code.words[size - 1]
-    prove every i in 0..size - 1 {
-      code.words[i].bits != last.bits or code.words[i].length != last.length
-    } by {
-      words_differ(code, i, size - 1)
-    }
-  }
+  if size > 0 { counts_one(code, length, bits, size - 1) }
 }
 
 proof fn word_for_window(code: Code, length: Width, window: u64) {
   require has_every_word(code, length)
   claim any word in code.words { word.length == length and word.begins(window) }
 
-  prove window >> (64 - length) < 1 << length by { cases length }
-  prove has_word(code, Int(window >> (64 - length)), length)
+  prove window >> (64 - length) < 1 << length
 }
 
 spec fn bits_at(stream: Stream, at: Int, length: Width) -> u8 {
@@ -84,8 +71,6 @@ proof fn finds_word(uniform: Uniform, code: Code, stream: Stream, number: Int) {
     and word.length == uniform.length
     and word.symbol == uniform.symbol_at(stream, number)
 
-  unfold uniform.is_for(code)
-  unfold uniform.symbol_at(stream, number)
   window = stream.window(at)
   word_for_window(code, uniform.length, window)
   if code.words.first_where(word => word.begins(window)) is some(word) {
@@ -99,12 +84,9 @@ proof fn steps_evenly(uniform: Uniform, code: Code, stream: Stream, count: Int) 
   claim position_after(code, stream, 0, count) == count * uniform.length
   decreases count
 
-  if count == 0 {
-    reads_nothing(code, stream, 0)
-  } else {
+  if count > 0 {
     steps_evenly(uniform, code, stream, count - 1)
     finds_word(uniform, code, stream, count - 1)
-    reads_a_word(code, stream, 0, count - 1)
   }
 }
 
@@ -119,10 +101,6 @@ spec fn spread(window: u64, length: Width) -> u64 {
 proof fn spread_has_word(window: u64, length: Width, i: Int) {
   require 0 <= i < 8
   claim byte_in(spread(window, length), i) == u8.wrap((window <<% (i * length)) >> (64 - length))
-
-  unfold spread(window, length)
-  unfold byte_in(spread(window, length), i)
-  cases length, i
 }
 
 proof fn group_has_symbol(uniform: Uniform, stream: Stream, group: Int, window: u64, i: Int) {
@@ -140,7 +118,5 @@ proof fn group_has_symbol(uniform: Uniform, stream: Stream, group: Int, window: 
   spread_has_word(window, length, i)
   load_shows(stream.bytes, 8 * (group * length))
   shift_shows_rest(window, stream.bytes, 8 * (group * length), 64, i * length)
-  prove shows(window <<% (i * length), stream.bytes, at, length)
   shows_alike(stream.window(at), window <<% (i * length), stream.bytes, at, 57, length)
-  unfold uniform.symbol_at(stream, 8 * group + i)
 }
