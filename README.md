@@ -64,18 +64,36 @@ These are seconds for 1 GB, on four shared cores of an Intel Xeon with AVX-512, 
 - Threads wait for each other every few megabytes, so a busy machine can make decoding on four take up to three times as long.
 
 ## What's proved
-- The code that the search chooses gives every byte a word of the same length as the code that it started from. So choosing for recovery can't lengthen any data, as long as encoding writes just the words, which is tested.
-- No code that was tried measured better than the chosen one, and that includes the first. The measuring itself is only tested.
-- Where two readings are said to meet, both really have a boundary there, and the symbols that lead up to it come from the earlier piece's reading and not from the guess. This takes the lookup of a single word on trust, which is only tested. So is finding the first such place.
-- No bytes can make the reading of a packed header panic, or make `unpack` set aside a result of more than eight times their size.
+These hold for every code, stream and number of threads, and are proved of the tuned code itself. The claims are in anywhere.stet and proved.stet. They compare it with a plain reading in coder/reading.stet, which takes one word at a time from the first bit, and a plain writing in coder/writing.stet. Their lemmas are mostly in coder/proofs/.
+
+- **Decoding gives what the plain reading does.** If the stream is damaged, it fails at the bit where that reading stops. This includes codes that never fall into step.
+- **No unconfirmed guess reaches your output.** Even when `decode_into` fails, each byte of the output is either the true symbol for its place or is left alone.
+- **Encoding writes just the words,** one after another. It only fails if a byte has no word, and names the first such byte.
+- **You get back what you put in,** from `decode` after `encode` and from `unpack` after `pack`. What `unpack` makes of any other bytes doesn't depend on the threads either.
+- **No stream makes `decode`, `decode_into` or `unpack` panic or run forever,** and `unpack` never sets aside a result of more than eight times the size of its input. No data makes `encode` or `pack` panic.
+- **The code from `build` has a word for each byte of the data, and no code is more compact for it.** That's among all prefix codes with words of up to 56 bits, so it's as compact as Huffman's wherever that keeps to 56.
+- **Choosing for recovery never lengthens a stream,** for this data or any other. Each byte's word is as long as it is in the canonical code.
+- **No code that was tried measured better than the chosen one,** and that includes the canonical code. The search tries as many as you ask for, unless one measures as always in step.
+- **If a guess and the true reading meet within the search's reach, their first meeting is found.**
+
+### Where the proofs stop
+- They're about the source. They take it that the compiler's vector instructions are right, and that a parallel loop has a plain loop's result.
+- They don't cover running out of memory or stack. The only recursion fills a table, and is four calls deep.
+- What's said of `build` holds for the calls that return. That it doesn't panic is only tested.
+- They say nothing about speed. A decoder that threw every guess away would meet them.
+- Apart from what `pack` writes, they don't say which headers `unpack` accepts, or how it names a bad one.
 
 ## What's checked at run time
-- A guess is only kept if its seam starts from the true boundary.
-- The other indexes and sums, wherever the compiler couldn't show that they're safe.
+- A guess is only kept if its seam starts from the true boundary. The proofs show that this check never fails.
+- In `build` and `measure_recovery`, the indexes and sums that the compiler couldn't show to be safe, and that each code which is made is a prefix code.
 
 ## What's only tested
-- Decoding gives what a plain reader gives, one bit at a time from the start, for any number of threads and any size of piece. That includes codes with gaps or with words of up to 56 bits, codes that never fall into step, and damaged streams, which have to fail at the same bit, with no panic and no guessed symbol in the output.
-- That holds for each of the ways to read a stream, which are chosen by its code and by a look at its words.
-- Encoding writes the words one after another, and unpacking undoes packing.
-- The code that the search starts from is as compact as Huffman's.
-- test/large.stet decodes on real threads and with real vector instructions, up to a stream of more than 2³² bits.
+- Measuring recovery gives what plain readers would find, and the search does find better codes.
+- `build` and `measure_recovery` don't panic.
+- Guesses that fall into step are kept, the tables have long words, and the way of reading suits the stream.
+- The counts of pieces in a `Report` are right.
+- Choosing for recovery doesn't change the size of a packed header.
+- Each kind of damage to a header gets its own failure.
+- The built program, with real threads and vector instructions. test/varied.stet compares it with a coder that goes one bit at a time, on 400 made-up codes and streams, some of them damaged. test/large.stet goes up to a stream of more than 2³² bits.
+
+The other tests also compare each part with the plain coder in coder/plain.tests, which shares nothing with the proofs' plain reading and writing.
