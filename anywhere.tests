@@ -47,6 +47,23 @@ test "choosing for recovery doesn't change the size of packed data" {
   expect unpack(pack(chosen.code, data), 4) == data.bytes
 }
 
+test "a picture with a blank margin isn't taken to be always in step" {
+  // The canonical code gives 11 to the dash, so half of the guesses at a line stay out of step to
+  // its end. That's 62 bits for the average guess, and 11 if the shorter line has that word.
+  row = concat([" ".repeat(600), "-".repeat(300), "#".repeat(124)])
+  choice = build(row.repeat(256), tries: 9)
+  expect 50.0 < choice.tried[0].mean_bits() < 75.0
+  expect 8.0 < choice.recovery.mean_bits() < 15.0
+}
+
+test "guesses are lost in long runs, even in data that's too large to measure whole" {
+  // The code is 0, 10 and 11, and half of the guesses at a run of c stay out of step to its end.
+  // That's over 4,096 bits away for an eighth of all guesses.
+  data = concat(["a".repeat(8192), "b".repeat(8192), "a".repeat(8192), "c".repeat(8192)]).repeat(61)
+  recovery = build(data, tries: 1).recovery
+  expect 10 * recovery.probes < 100 * recovery.lost < 15 * recovery.probes
+}
+
 test "failures say what went wrong" {
   expect "{BadCode.repeated(7)}" == "symbol 7 has two words"
   expect "{BadCode.ambiguous(1, 2)}" == "one of the words for symbols 1 and 2 begins with the other"

@@ -11,3 +11,7 @@ test "the style depends on the stream, and not only on its code" {
   expect style_of(spellings, "1011") == :fours
   expect style_of(spellings, "1111111111111101") == :streaks(plain.lettered(["1"])[0])
 }
+
+test "rows that only begin with a streak aren't read as streaks" {
+  expect style_of(["1", "00000001"], "1".repeat(64) + "00000001".repeat(248)) == :pairs
+}
