@@ -1,3 +1,4 @@
+import random
 import ./plain
 
 fn style_of(spellings: [Str], bits: Str) -> Style {
@@ -14,4 +15,17 @@ test "the style depends on the stream, and not only on its code" {
 
 test "rows that only begin with a streak aren't read as streaks" {
   expect style_of(["1", "00000001"], "1".repeat(64) + "00000001".repeat(248)) == :pairs
+}
+
+test "the style suits most of a stream, whatever its rows begin with" (seed: u64) {
+  var rng = random.new(seed)
+  row_bits = 1 << rng.between(13, 16)
+  (streak, dense) = (List.filled(row_bits / 8, u8(0xFF)), List.filled(row_bits / 8, u8(1)))
+  code = Code.of(plain.lettered(["1", "00000001"]))
+  streaks = Style.streaks(code.words[1])
+  for (head, rest, expected) in [(streak, dense, Style.pairs), (dense, streak, streaks)] {
+    size = rng.below(40)
+    bytes = (head[..size] + rest[size..]).repeat(256 * rng.between(1, 3))
+    expect style_for(code, Stream { bytes, bit_count: 8 * bytes.size }) == expected
+  }
 }

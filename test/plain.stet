@@ -61,9 +61,9 @@ pub fn write_plainly(words: [Word], data: [u8]) -> (List<u8>, Size) {
 }
 
 // A node of a code's tree. The root is node 0, so a branch of 0 leads nowhere.
-type Node { branches: [Size; 2] = [0, 0], symbol: u8? = none }
+pub type Node { branches: [Size; 2] = [0, 0], symbol: u8? = none }
 
-fn tree_of(words: [Word]) -> List<Node> {
+pub fn tree_of(words: [Word]) -> List<Node> {
   var tree = [Node {}].list()
   for word in words {
     var node: Size = 0
@@ -97,4 +97,16 @@ pub fn read_plainly(words: [Word], stream: Stream) -> (List<u8>, Size) {
   }
 
   (symbols, end)
+}
+
+// Returns where the word that starts at bit `start` ends, or none if no whole word starts there.
+pub fn word_end(tree: [Node], stream: Stream, start: Size) -> Size? {
+  var node: Size = 0
+  for at in start..stream.bit_count {
+    node = tree[node].branches[(stream.bytes[at / 8] >> (7 - at % 8)) & 1]
+    if node == 0 { break }
+    if tree[node].symbol is not none { return at + 1 }
+  }
+
+  none
 }
