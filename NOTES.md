@@ -19,4 +19,4 @@
 - A guess that isn't in step within 32,768 bits, or gets stuck more than 1,024 times, is given up, and one thread reads its piece again.
 - `threads` is an upper limit. A stream gets at most one for each 32 KB, and no more run at once than the program has cores. Each needs up to 8 MB of scratch space. Building and encoding use every core, and on large data building needs 1 MB for each.
 - If a stream is damaged and the output is also too short, `decode_into` reports the damage.
-- Recovery is measured by up to 2,048 guesses at up to 64 KB of excerpts from the data. Of codes that tie, the one that was tried first is kept.
+- Recovery is measured by up to 2,048 guesses, which are drawn from all through the data and followed through it. So it's an estimate, and can miss what happens in less than about a thousandth of the stream. Of codes that tie, the one that was tried first is kept.

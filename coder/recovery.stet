@@ -1,13 +1,11 @@
 // Measures how quickly a code falls back into step, by making guesses at real data. A formula based
 // on the counts alone would miss runs and repeats, which are what keep a guess out of step longest.
 
-import random
 import ./code { Code, max_length }
 import ./encoder { MissingWord }
-import ./stream { Stream }
+import ./spread { spread }
 
-const excerpt_count = 256
-const excerpt_size = 256
+const sample_size = 1 << 16
 const probe_count = 2048
 
 // A guess is followed for this many bits.
@@ -22,43 +20,30 @@ pub fn Recovery.mean_bits(self) -> F64 {
   if @probes == 0 { 0.0 } else { F64(@total_bits) / F64(@probes) }
 }
 
-// Excerpts from all through some data. Guesses start in the first `probed` symbols. After those the
-// excerpts begin again, so that no guess reaches the end before its horizon.
-pub type Sample { pub readonly symbols: List<u8>, probed: Size }
+// Symbols from all through some data, and their places in it. A guess starts in the word for one of
+// them, and is followed through the data itself, so that it meets each run at its true length.
+pub type Sample { data: [u8], places: List<Size>, pub readonly symbols: List<u8> }
 
 pub fn Sample.of(data: [u8]) -> Sample {
-  var symbols = List<u8>()
-  if data.size <= excerpt_count * excerpt_size {
-    symbols.extend(data)
-  } else {
-    for i in 0..excerpt_count {
-      start = i * (data.size / excerpt_count)
-      symbols.extend(data[start..start + excerpt_size])
-    }
-  }
-
-  probed = symbols.size
-  if probed > 0 {
-    for i in 0..horizon + max_length { symbols.push(symbols[i]) }
-  }
-
-  Sample { symbols, probed }
+  places = spread(data.size, sample_size)
+  Sample { data, places, symbols: places.map(place => data[place]) }
 }
 
 // Codes with the same lengths are probed at the same bits, so the comparison between them is fair.
 pub fn Sample.measure(self, code: Code) -> Recovery fails MissingWord {
+  words = Words.of(code)
   var recovery = Recovery { probes: 0, lost: 0, total_bits: 0 }
-  if @probed == 0 { return recovery }
-  encoded = encoder.encode(code, @symbols)
-  var lengths = [u8(0); 256]
-  for word in code.words { lengths[word.symbol] = u8(word.length) }
 
-  // A probe only has to follow its guess, since the true boundaries are known.
-  var is_boundary = List.filled(encoded.bit_count + 64, false)
-  probed_bits = mark_boundaries(@symbols[..@probed], lengths, edit is_boundary)
-  _ = mark_boundaries(@symbols[@probed..], lengths, edit is_boundary[probed_bits..])
-  for start in probe_starts(probed_bits, code.stride()) {
-    bits = bits_to_recover(code, encoded.stream(), is_boundary, start)
+  // Bits are counted as if the sample's words were written one after another.
+  bit_count = @symbols.sum(symbol => Int(words.length_of(symbol)))
+  var index: Size = 0, word_start = 0
+  for start in probe_starts(bit_count, code.stride()) {
+    while word_start + words.lengths[@symbols[index]] <= start {
+      word_start += words.lengths[@symbols[index]]
+      index += 1
+    }
+
+    bits = bits_to_recover(code, words, @data, @places[index], start - word_start)
     recovery.probes += 1
     recovery.lost += Int(bits is none)
     recovery.total_bits += bits else horizon
@@ -67,46 +52,77 @@ pub fn Sample.measure(self, code: Code) -> Recovery fails MissingWord {
   recovery
 }
 
-// Marks the bit that each symbol's word starts at, and returns where the last one ends.
-fn mark_boundaries(symbols: [u8], lengths: [u8; 256], edit is_boundary: [Bool]) -> Size {
-  var at: Size = 0
-  for symbol in symbols {
-    is_boundary[at] = true
-    at += lengths[symbol]
-  }
+// Returns positions in order, at multiples of `stride` as the decoder's are.
+fn probe_starts(bit_count: Size, stride: Size) -> List<Size> {
+  require stride > 0
 
-  at
+  spread(bit_count / stride, probe_count).map(place => stride * place)
 }
 
-// Returns how far a guess goes to its first true boundary, or none if it's lost.
-simd fn bits_to_recover(code: Code, stream: Stream, is_boundary: [Bool], start: Size) -> Size? {
-  var at = start
-  while at - start <= horizon {
-    // One window does for several words.
-    window = stream.window(at)
-    var used = 0
-    while at + used - start <= horizon {
-      if is_boundary[at + used] { return at + used - start }
-      word = code.match_window(window <<% used) else break
-      if used + word.length > max_length { break }
-      used += word.length
+// Each symbol's word, at the top of a u64, and its length, which is 0 if it has none.
+type Words { aligned: [u64; 256], lengths: [u8; 256] }
+
+fn Words.of(code: Code) -> Words {
+  var words = Words { aligned: [0; 256], lengths: [0; 256] }
+  for word in code.words {
+    words.aligned[word.symbol] = word.aligned()
+    words.lengths[word.symbol] = u8(word.length)
+  }
+
+  words
+}
+
+inline fn Words.length_of(self, symbol: u8) -> Size fails MissingWord {
+  if @lengths[symbol] == 0 { fail MissingWord { symbol } }
+  @lengths[symbol]
+}
+
+// Returns how far a guess goes to its first true boundary, or none if it's lost. It starts
+// `skipped` bits into the word for `data[place]`.
+simd fn bits_to_recover(code: Code, words: Words, data: [u8], place: Size, skipped: Size) -> Size?
+    fails MissingWord {
+  var ahead = Lookahead { place, skipped }, distance: Size = 0
+  while distance <= horizon {
+    // One filling does for several words.
+    ahead.fill(words, data)
+    start = distance
+    while distance <= horizon {
+      if ahead.is_at_boundary() { return distance }
+      word = code.match_window(ahead.window) else break
+      if word.length > ahead.size { break }
+      ahead.pass(word.length)
+      distance += word.length
     }
 
-    if used == 0 { return none }
-    at += used
+    if distance == start { return none }
   }
 
   none
 }
 
-// Returns positions in order, at multiples of `stride` as the decoder's are. If there are too many
-// to try them all, it takes one at random from each of a number of equal stretches, since evenly
-// spaced ones could keep time with the data.
-fn probe_starts(bit_count: Size, stride: Size) -> List<Size> {
-  require stride > 0
+// The next `size` bits of the data's stream, which is only written as far as a guess needs it.
+// `boundaries` has a 1 wherever a word starts in `window`. The bits after these start `skipped`
+// bits into the word for the symbol at `place`.
+type Lookahead { window: u64 = 0, boundaries: u64 = 0, size: Size = 0, place: Size, skipped: Size }
 
-  places = bit_count / stride
-  count = min(places, probe_count)
-  var rng = random.new(0)
-  List.filled_by(count, i => stride * rng.between(i * places / count, (i + 1) * places / count - 1))
+// Writes enough for any word. The data begins again after its end, so that a guess never runs out.
+inline fn Lookahead.fill(edit self, words: Words, data: [u8]) fails MissingWord {
+  while @size < max_length {
+    symbol = data[@place]
+    left = words.length_of(symbol) - @skipped
+    @window |= (words.aligned[symbol] <<% @skipped) >> @size
+    @boundaries |= u64(@skipped == 0) << (63 - @size)
+    if @size + left > 64 {
+      (@size, @skipped) = (64, @skipped + 64 - @size)
+    } else {
+      @size += left
+      (@place, @skipped) = (if @place + 1 == data.size { 0 } else { @place + 1 }, 0)
+    }
+  }
+}
+
+inline fn Lookahead.is_at_boundary(self) -> Bool { @boundaries >> 63 == 1 }
+
+inline fn Lookahead.pass(edit self, bits: Size) {
+  (@window, @boundaries, @size) = (@window <<% bits, @boundaries <<% bits, @size - bits)
 }

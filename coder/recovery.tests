@@ -1,3 +1,4 @@
+import random
 import ./plain
 
 fn measured(spellings: [Str], data: Str) -> Recovery {
@@ -23,10 +24,9 @@ test "words of one length are always in step, since guesses start at multiples o
 
 test "no data needs no recovery" { expect measured([], "").mean_bits() == 0.0 }
 
-test "a sample has excerpts from all through large data" {
+test "a sample has symbols from all through large data" {
   data = List.filled_by(1 << 18, i => u8(i >> 10))
-  sample = Sample.of(data)
-  expect sample.symbols[..sample.probed] == List.filled_by(1 << 16, i => u8(i >> 8))
+  expect Sample.of(data).symbols == List.filled_by(1 << 16, i => u8(i >> 8))
 }
 
 test "probes are spread over the whole sample" {
@@ -62,28 +62,31 @@ test "each probe finds what a plain reader would, with words of any length" (see
   var rng = random.new(seed)
   words = plain.any_words(edit rng)
   code = Code.of(words)
-  once = plain.encode(words, plain.any_data(words, rng.between(1, 60), edit rng))
+  data = plain.any_data(words, rng.between(1, 60), edit rng)
+  once = plain.encode(words, data)
   bits = once.repeat((horizon + 200) / once.size + 2)
-  bytes = plain.to_bytes(bits)
-  var is_boundary = List.filled(bits.size + 1, false)
-  for at in plain.read_from(words, bits).boundaries { is_boundary[at] = true }
+  boundaries = plain.read_from(words, bits).boundaries
+  is_boundary = Set.of(boundaries)
   for _ in 0..4 {
     start = rng.below(once.size)
     meeting = plain.read_from(words, bits, start).boundaries
-      .first_where(at => is_boundary[at] and at <= start + horizon)
-    found = bits_to_recover(code, Stream { bytes, bit_count: bits.size }, is_boundary, start)
+      .first_where(at => is_boundary.has(at) and at <= start + horizon)
+    place = boundaries.partition_point(at => at <= start) - 1
+    found = bits_to_recover(code, Words.of(code), data, place, start - boundaries[place])
     expect found == meeting.map(at => at - start)
   }
 }
 
 test "a guess is followed up to the horizon, and no further" {
-  length = each(1, 2, 56)
-  code = Code.of(plain.lettered(["0".repeat(length)[..]]))
-  bytes = List.filled(horizon, u8(0))
-  distance = horizon.round_down(length) + each(0, length)
-  var is_boundary = List.filled(8 * horizon, false)
-  is_boundary[5 + distance] = true
-  found = bits_to_recover(code, Stream { bytes, bit_count: 8 * horizon }, is_boundary, 5)
+  // The guess starts one bit into a run of the word that's all ones, and meets the true reading at
+  // the end of the word after that run.
+  length = each(2, 3, 56)
+  spellings = List.filled_by(length, ones => "1".repeat(ones) + "0") + ["1".repeat(length)]
+  words = plain.lettered(spellings.map(spelling => spelling[..]))
+  code = Code.of(words)
+  distance = horizon + each(-1, 0, 1)
+  run = List.filled(distance / length, words[length].symbol)
+  found = bits_to_recover(code, Words.of(code), run + [words[distance % length].symbol], 0, 1)
   expect found == if distance <= horizon { distance } else { none }
 }
 
