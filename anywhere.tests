@@ -38,6 +38,23 @@ test "a stream from another coder is decoded by its own words" {
   expect decode(code, Stream { bytes, bit_count: 48 }, 2) fails NoWord { at: 43 }
 }
 
+test "guesses are kept for a code with gaps whose words all have an even length" {
+  // A guess that starts in the middle of 0011 gets stuck. One at an odd bit never does, and is
+  // never in step.
+  code = Code.of([
+    Word { symbol: 0, bits: 0b01, length: 2 },
+    Word { symbol: 1, bits: 0b0011, length: 4 },
+    Word { symbol: 2, bits: 0b10, length: 2 },
+    Word { symbol: 3, bits: 0b0001, length: 4 },
+  ])
+
+  var rng = random.new(1)
+  data = List.filled_by(200_000, _ => u8(rng.below(2)))
+  var output = List.filled(data.size, u8(9))
+  report = decode_into(code, encode(code, data).stream(), edit output, each(1, 2))
+  expect output == data and report.read_again == 0
+}
+
 test "choosing for recovery doesn't change the size of packed data" {
   data = "she sells sea shells on the sea shore, and the shells she sells are sea shells"
   chosen = build(data, tries: 33)

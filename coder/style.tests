@@ -29,3 +29,10 @@ test "the style suits most of a stream, whatever its rows begin with" (seed: u64
     expect style_for(code, Stream { bytes, bit_count: 8 * bytes.size }) == expected
   }
 }
+
+test "the style goes by readings that start where a boundary could be" {
+  // From an odd bit, this stream would seem to be all long words.
+  bytes = List.filled(1 << 19, u8(0b0101_0101))
+  code = Code.of(plain.lettered(["01", "10".repeat(28)[..]]))
+  expect style_for(code, Stream { bytes, bit_count: 8 * bytes.size }) == :fours
+}
