@@ -29,6 +29,24 @@ test "each guess is a plain reading from its start to its piece's limit" (seed: 
   }
 }
 
+test "however often it gets stuck, a guess only starts where a boundary could be" (seed: u64) {
+  var rng = random.new(seed)
+  stride = rng.between(2, 8)
+  words = plain.strided_words(stride, edit rng)
+  if words.is_empty() { return }
+  code = Code.of(words)
+  bits = plain.encode(words, plain.any_data(words, rng.below(1500), edit rng))
+  bytes = plain.to_bytes(bits)
+  count = rng.between(1, lane_count)
+  size = (bits.size / count).round_down(stride)
+  pieces = List.filled_by(count, k => Piece { start: k * size, limit: (k + 1) * size })
+  var scratch = List<u8>()
+  reader = Reader.new(code, Stream { bytes, bit_count: bits.size }, any_style(words, edit rng))
+  for guess in guess_at(reader, pieces, room_for(code, size), edit scratch, () => {}) {
+    expect guess.start % stride == 0
+  }
+}
+
 test "a guess that gets stuck starts again one bit further on" {
   code = Code.of(plain.lettered(["0", "10"]))
   bytes = plain.to_bytes("00110100")

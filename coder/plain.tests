@@ -66,6 +66,15 @@ pub fn any_words(edit rng: random.Rng) -> List<Word> {
   })
 }
 
+// Makes a code whose words' lengths are all multiples of `stride`, by adding bits to their ends.
+pub fn strided_words(stride: Int, edit rng: random.Rng) -> List<Word> {
+  any_words(edit rng).filter(word => word.length.round_up(stride) <= 56).map(word => {
+    added = word.length.round_up(stride) - word.length
+    bits = (word.bits << added) + u64(rng.below(1 << added))
+    Word { ..word, bits, length: word.length + added }
+  })
+}
+
 // Makes a code that has every word of this length, for symbols that are picked at random.
 pub fn uniform_words(length: Int, edit rng: random.Rng) -> List<Word> {
   var symbols = List.filled_by(256, i => u8(i))
