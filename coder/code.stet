@@ -138,9 +138,7 @@ pub fn Code.of(words: [Word]) -> Code fails BadCode {
 
 // Returns the greatest common divisor of the words' lengths. Every true boundary is at a multiple
 // of it, so a guess that started anywhere else could never fall into step.
-internal fn Code.stride(self) -> Size {
-  claim 1 <= result <= max_length
-
+internal fn Code.stride(self) -> Length {
   var divisor = 0
   for word in @words { divisor = divisor.gcd(word.length) }
   if @words.is_empty() { 1 } else { divisor }

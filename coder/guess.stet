@@ -2,7 +2,7 @@
 
 part proofs/guess
 
-import ./code { Code }
+import ./code { Code, Length }
 import ./course { Course, agree, has_read, has_room, is_undisturbed, spare_room }
 import ./lanes { LaneSet, Lanes, is_set_to_go, lane_count, line_size, one_lane_moves }
 import ./reader { Lane, Reader, is_same_outside }
@@ -53,7 +53,7 @@ pub fn room_for(code: Code, piece_bits: Size) -> Size {
 
 // Guesses at each piece, and leaves its symbols at the front of its room in the scratch space,
 // which is made larger if it has to be. This can't fail. A guess that gets stuck may only be out of
-// step, so it's dropped, and another starts one bit further on.
+// step, so it's dropped, and another starts at the next bit where a boundary could be.
 pub simd fn guess_at(
   reader: Reader,
   pieces: [Piece],
@@ -238,7 +238,7 @@ inline fn finish_lane(
     decreases lane.limit - start.at
 
     proof has_read(current, reader.code, reader.stream, scratch, lane.at, lane.to)
-    start.move_on(edit lane, first_output)
+    start.move_on(edit lane, reader.stride, first_output)
     spec current = Course { ..course, start: start.at }
   }
 
@@ -274,13 +274,13 @@ inline fn Start.get_past_stall(
   if not reader.read_long_words(edit lane, edit scratch, course) {
     proof has_read(course, reader.code, reader.stream, scratch, lane.at, lane.to)
     prepare(reader, edit scratch[first_output..lane.to + spare_room])
-    @move_on(edit lane, first_output)
+    @move_on(edit lane, reader.stride, first_output)
   }
 }
 
-// Starts a lane that's stuck again at the next bit, or at its limit if it's given up.
-fn Start.move_on(edit self, edit lane: Lane, first_output: Size) {
+// Starts a lane that's stuck again one stride further on, or at its limit if it's given up.
+fn Start.move_on(edit self, edit lane: Lane, stride: Length, first_output: Size) {
   @restarts += 1
-  @at = if @restarts > max_restarts { lane.limit } else { lane.at + 1 }
+  @at = if @restarts > max_restarts { lane.limit } else { min(lane.at + stride, lane.limit) }
   lane = Lane { ..lane, at: @at, to: first_output }
 }

@@ -47,7 +47,7 @@ test "however often it gets stuck, a guess only starts where a boundary could be
   }
 }
 
-test "a guess that gets stuck starts again one bit further on" {
+test "a guess that gets stuck starts again at the next bit where a boundary could be" {
   code = Code.of(plain.lettered(["0", "10"]))
   bytes = plain.to_bytes("00110100")
   var scratch = List<u8>()

@@ -2,7 +2,7 @@
 // bit is a true boundary.
 
 import ./bits { load_shows, shift_shows_rest, shows }
-import ./code { Code }
+import ./code { Code, Length }
 import ./course { Course, advances, advances_by_store }
 import ./reading { reads_nothing }
 import ./stream { Stream }
@@ -24,6 +24,7 @@ pub type Reader {
   pub readonly stream: Stream,
   pub readonly style: Style,
   pub readonly table: Table,
+  pub readonly stride: Length,
 }
   claim @style.suits(@code) and @table.is_for(@code, @style.per_lookup())
 
@@ -31,7 +32,7 @@ pub fn Reader.new(code: Code, stream: Stream, style: Style) -> Reader {
   proved require style.suits(code)
   claim identical(result.code, code), result.stream == stream, result.style == style
 
-  Reader { code, stream, style, table: Table.of(code, style.per_lookup()) }
+  Reader { code, stream, style, table: Table.of(code, style.per_lookup()), stride: code.stride() }
 }
 
 // Whether a lane is where a plain reading of its course would be, and has written the same symbols.

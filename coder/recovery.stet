@@ -3,7 +3,7 @@
 
 import ./code { Code, max_length }
 import ./encoder { MissingWord }
-import ./spread { spread }
+import ./spread { spread, spread_starts }
 
 const sample_size = 1 << 16
 const probe_count = 2048
@@ -37,7 +37,7 @@ pub fn Sample.measure(self, code: Code) -> Recovery fails MissingWord {
   // Bits are counted as if the sample's words were written one after another.
   bit_count = @symbols.sum(symbol => Int(words.length_of(symbol)))
   var index: Size = 0, word_start = 0
-  for start in probe_starts(bit_count, code.stride()) {
+  for start in spread_starts(bit_count, code.stride(), probe_count) {
     while word_start + words.lengths[@symbols[index]] <= start {
       word_start += words.lengths[@symbols[index]]
       index += 1
@@ -50,13 +50,6 @@ pub fn Sample.measure(self, code: Code) -> Recovery fails MissingWord {
   }
 
   recovery
-}
-
-// Returns positions in order, at multiples of `stride` as the decoder's are.
-fn probe_starts(bit_count: Size, stride: Size) -> List<Size> {
-  require stride > 0
-
-  spread(bit_count / stride, probe_count).map(place => stride * place)
 }
 
 // Each symbol's word, at the top of a u64, and its length, which is 0 if it has none.

@@ -30,7 +30,7 @@ test "a sample has symbols from all through large data" {
 }
 
 test "probes are spread over the whole sample" {
-  starts = probe_starts(30 * probe_count, 3)
+  starts = spread_starts(30 * probe_count, 3, probe_count)
   expect starts.size == probe_count
   for i, start in starts { expect start / 30 == i and start % 3 == 0 }
   expect Set.of(starts.map(start => start % 30)).size == 10

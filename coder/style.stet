@@ -1,7 +1,7 @@
 // Chooses how lanes take symbols from a stream, which only changes the speed.
 
 import ./code { Code, Word }
-import ./spread { spread }
+import ./spread { spread_starts }
 import ./stream { Stream }
 import ./table { PerLookup }
 
@@ -29,7 +29,7 @@ pub fn style_for(code: Code, stream: Stream) -> Style {
   claim result.suits(code)
 
   var bits = 0, words = 0, one_bit_words = 0
-  for start in spread(stream.bit_count, min(stream.bit_count >> 14, 256)) {
+  for start in spread_starts(stream.bit_count, code.stride(), min(stream.bit_count >> 14, 256)) {
     var at = start
     for _ in 0..32 {
       word = code.match_at(stream, at) else break
