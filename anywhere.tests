@@ -81,6 +81,23 @@ test "guesses are lost in long runs, even in data that's too large to measure wh
   expect 10 * recovery.probes < 100 * recovery.lost < 15 * recovery.probes
 }
 
+test "a code with gaps is measured as quick to recover if the decoder finds it so" {
+  // Over half of the guesses get stuck, and the decoder's are in step a few bits after that.
+  code = Code.of([
+    Word { symbol: 0, bits: 0b00, length: 2 },
+    Word { symbol: 1, bits: 0b01, length: 2 },
+    Word { symbol: 2, bits: 0b110, length: 3 },
+  ])
+
+  var rng = random.new(1)
+  data = List.filled_by(500_000, _ => u8(rng.below(3)))
+  var output = List.filled(data.size, u8(9))
+  report = decode_into(code, encode(code, data).stream(), edit output, 4)
+  expect report.read_again == 0 and 2 * report.joined < report.recovery_bits < 7 * report.joined
+  recovery = measure_recovery(code, data)
+  expect recovery.lost == 0 and 2.0 < recovery.mean_bits() < 7.0
+}
+
 test "failures say what went wrong" {
   expect "{BadCode.repeated(7)}" == "symbol 7 has two words"
   expect "{BadCode.ambiguous(1, 2)}" == "one of the words for symbols 1 and 2 begins with the other"
