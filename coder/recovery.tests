@@ -1,5 +1,9 @@
 import random
+import ./guess { Piece, guess_at, room_for }
 import ./plain
+import ./reader { Reader }
+import ./seam
+import ./stream { Stream }
 
 fn measured(spellings: [Str], data: Str) -> Recovery {
   Sample.of(data).measure(Code.of(plain.lettered(spellings)))
@@ -74,6 +78,29 @@ test "each probe finds what a plain reader would, with words of any length" (see
     place = boundaries.partition_point(at => at <= start) - 1
     found = bits_to_recover(code, Words.of(code), data, place, start - boundaries[place])
     expect found == meeting.map(at => at - start)
+  }
+}
+
+test "each probe goes as far as the decoder's guess from the same bit" (seed: u64) {
+  var rng = random.new(seed)
+  words = plain.strided_words(rng.between(1, 2), edit rng)
+  code = Code.of(words)
+  data = plain.any_data(words, rng.between(1, 60), edit rng)
+  once = plain.encode(words, data)
+  bits = once.repeat((horizon + 200) / once.size + 2)
+  bytes = plain.to_bytes(bits)
+  stream = Stream { bytes, bit_count: bits.size }
+  reader = Reader.new(code, stream, :pairs)
+  boundaries = plain.read_from(words, once).boundaries
+  var scratch = List<u8>()
+  for start in spread_starts(once.size, code.stride(), 4) {
+    piece = Piece { start, limit: start + horizon + 1 }
+    guess = guess_at(reader, [piece], room_for(code, horizon + 1), edit scratch, () => {})[0]
+    place = boundaries.partition_point(at => at <= start) - 1
+    meeting =
+      seam.find(code, stream, boundaries[place], guess.start, piece.limit)?.at else piece.limit
+    found = bits_to_recover(code, Words.of(code), data, place, start - boundaries[place])
+    expect found == if meeting < piece.limit { meeting - start } else { none }
   }
 }
 
