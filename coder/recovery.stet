@@ -1,7 +1,7 @@
 // Measures how quickly a code falls back into step, by making guesses at real data. A formula based
 // on the counts alone would miss runs and repeats, which are what keep a guess out of step longest.
 
-import ./code { Code, max_length }
+import ./code { Code, Length, max_length }
 import ./encoder { MissingWord }
 import ./spread { spread, spread_starts }
 
@@ -11,8 +11,8 @@ const probe_count = 2048
 // A guess is followed for this many bits.
 const horizon = 4096
 
-// How `probes` guesses fared. `lost` of them got stuck, or weren't in step within 4,096 bits, and
-// each of those adds that many to `total_bits`.
+// How `probes` guesses fared. `lost` of them weren't in step within 4,096 bits, and each of those
+// adds that many to `total_bits`. A guess that gets stuck starts again, as the decoder's do.
 pub data Recovery { probes: Size, lost: Size, total_bits: Size }
 
 // Returns how many bits a guess took to fall into step, on average. With no data, that's 0.
@@ -37,7 +37,7 @@ pub fn Sample.measure(self, code: Code) -> Recovery fails MissingWord {
   // Bits are counted as if the sample's words were written one after another.
   bit_count = @symbols.sum(symbol => Int(words.length_of(symbol)))
   var index: Size = 0, word_start = 0
-  for start in spread_starts(bit_count, code.stride(), probe_count) {
+  for start in spread_starts(bit_count, words.stride, probe_count) {
     while word_start + words.lengths[@symbols[index]] <= start {
       word_start += words.lengths[@symbols[index]]
       index += 1
@@ -52,11 +52,12 @@ pub fn Sample.measure(self, code: Code) -> Recovery fails MissingWord {
   recovery
 }
 
-// Each symbol's word, at the top of a u64, and its length, which is 0 if it has none.
-type Words { aligned: [u64; 256], lengths: [u8; 256] }
+// Each symbol's word, at the top of a u64, and its length, which is 0 if it has none. `stride` is
+// the code's.
+type Words { aligned: [u64; 256], lengths: [u8; 256], stride: Length }
 
 fn Words.of(code: Code) -> Words {
-  var words = Words { aligned: [0; 256], lengths: [0; 256] }
+  var words = Words { aligned: [0; 256], lengths: [0; 256], stride: code.stride() }
   for word in code.words {
     words.aligned[word.symbol] = word.aligned()
     words.lengths[word.symbol] = u8(word.length)
@@ -87,7 +88,11 @@ simd fn bits_to_recover(code: Code, words: Words, data: [u8], place: Size, skipp
       distance += word.length
     }
 
-    if distance == start { return none }
+    // No word starts here, so the guess starts again at the next bit where a boundary could be.
+    if distance == start {
+      ahead.pass(words.stride)
+      distance += words.stride
+    }
   }
 
   none

@@ -9,6 +9,20 @@ fn measured(spellings: [Str], data: Str) -> Recovery {
   Sample.of(data).measure(Code.of(plain.lettered(spellings)))
 }
 
+// Returns how far plain readers go from bit `start` to one of the boundaries, if that's within the
+// horizon. Each takes over one stride after the bit where the last got stuck.
+fn recover_plainly(code: Code, bits: Str, boundaries: Set<Int>, start: Int) -> Int? {
+  var from = start
+  while from <= start + horizon {
+    reading = plain.read_from(code.words, bits, from)
+    meeting = reading.boundaries.first_where(at => boundaries.has(at) and at <= start + horizon)
+    if meeting is some(at) { return at - start }
+    from = (try reading.stuck_at) + code.stride()
+  }
+
+  none
+}
+
 test "a measurement worked by hand" {
   // In 110 110 …, guesses at the three bits of a word are in step after 0, 2 and 1 bits.
   recovery = measured(["0", "10", "110", "111"], "c")
@@ -51,11 +65,10 @@ test "the measurement is what plain readers from each bit would find" (seed: u64
   boundaries = Set.of(plain.read_from(words, bits).boundaries)
   var expected = Recovery { probes: 0, lost: 0, total_bits: 0 }
   for start in 0..once.size by code.stride() {
-    meeting = plain.read_from(words, bits, start).boundaries
-      .first_where(at => boundaries.has(at) and at <= start + horizon)
+    distance = recover_plainly(code, bits, boundaries, start)
     expected.probes += 1
-    expected.lost += Int(meeting is none)
-    expected.total_bits += if meeting is some(at) { at - start } else { horizon }
+    expected.lost += Int(distance is none)
+    expected.total_bits += distance else horizon
   }
 
   expect Sample.of(data).measure(code) == expected
@@ -73,11 +86,9 @@ test "each probe finds what a plain reader would, with words of any length" (see
   is_boundary = Set.of(boundaries)
   for _ in 0..4 {
     start = rng.below(once.size)
-    meeting = plain.read_from(words, bits, start).boundaries
-      .first_where(at => is_boundary.has(at) and at <= start + horizon)
     place = boundaries.partition_point(at => at <= start) - 1
     found = bits_to_recover(code, Words.of(code), data, place, start - boundaries[place])
-    expect found == meeting.map(at => at - start)
+    expect found == recover_plainly(code, bits, is_boundary, start)
   }
 }
 

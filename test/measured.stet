@@ -53,7 +53,7 @@ fn guess_plainly(words: [Word], data: [u8], edit rng: random.Rng) -> List<Size?>
     while at - start <= horizon {
       while boundaries[next] < at { next += 1 }
       if boundaries[next] == at { return Size(at - start) }
-      at = word_end(tree, stream, at) else break
+      at = word_end(tree, stream, at) else (at + stride)
     }
 
     none
