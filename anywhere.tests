@@ -98,6 +98,15 @@ test "a code with gaps is measured as quick to recover if the decoder finds it s
   expect recovery.lost == 0 and 2.0 < recovery.mean_bits() < 7.0
 }
 
+test "a code that can't encode some large data isn't measured on it" {
+  code = build("ab").code
+  var data = copy "ab".repeat(500_000).bytes
+  data[123_457] = 'x'
+  expect measure_recovery(code, data) fails MissingWord { symbol: 'x' }
+  data[900_000..].fill('y')
+  expect measure_recovery(code, data) fails MissingWord { symbol: 'x' }
+}
+
 test "failures say what went wrong" {
   expect "{BadCode.repeated(7)}" == "symbol 7 has two words"
   expect "{BadCode.ambiguous(1, 2)}" == "one of the words for symbols 1 and 2 begins with the other"
