@@ -126,6 +126,12 @@ pub fn decode_into(code: Code, stream: Stream, edit output: [u8], threads: Threa
 
 // Measures how quickly guesses at a sample of this data would fall into step, under any code.
 pub fn measure_recovery(code: Code, data: [u8]) -> Recovery fails MissingWord {
+  claim if writing.first_missing(code, data) is some(first) {
+    fails MissingWord(missing) and missing.symbol == first
+  } else {
+    succeeds
+  }
+
   recovery.Sample.of(data).measure(code)
 }
 
