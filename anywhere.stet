@@ -52,10 +52,7 @@ pub fn build(data: [u8], tries: Tries = 256) -> Choice {
 
   counts = huffman.count(data)
   canonical = huffman.code_for(counts)
-  choice = builder.choose(canonical, data, tries) catch _ {
-    panic("every byte that was counted has a word")
-  }
-
+  choice = builder.choose(canonical, data, tries)
   proof writing.are_equally_long(choice.code, canonical, data)
 
   prove every other: Code {
@@ -124,7 +121,8 @@ pub fn decode_into(code: Code, stream: Stream, edit output: [u8], threads: Threa
   decoder.decode_into(code, stream, edit output, decoder.plan(code, stream, threads))
 }
 
-// Measures how quickly guesses at a sample of this data would fall into step, under any code.
+// Estimates how quickly guesses at this data would fall into step, under any code that can encode
+// it.
 pub fn measure_recovery(code: Code, data: [u8]) -> Recovery fails MissingWord {
   claim if writing.first_missing(code, data) is some(first) {
     fails MissingWord(missing) and missing.symbol == first
@@ -132,6 +130,7 @@ pub fn measure_recovery(code: Code, data: [u8]) -> Recovery fails MissingWord {
     succeeds
   }
 
+  encoder.check_words(code, data)
   recovery.Sample.of(data).measure(code)
 }
 

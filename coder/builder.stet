@@ -7,7 +7,6 @@
 import parallel
 import random
 import ./code { Code, Word, compact_in_turn, is_equally_compact }
-import ./encoder { MissingWord }
 import ./recovery { Recovery, Sample }
 
 // How many codes are measured at once. It's fixed, so the choice doesn't depend on the machine.
@@ -21,22 +20,20 @@ pub type Tries = Int where it >= 1
 // that was considered, beginning with the one that the search started from.
 pub data Choice { code: Code, recovery: Recovery, tried: List<Recovery> }
 
-// Measures `tries` codes, of which `start` is the first.
-pub fn choose(start: Code, data: [u8], tries: Tries) -> Choice fails MissingWord {
+// Measures `tries` codes, of which `start` is the first. It has to have a word for each byte of
+// the data.
+pub fn choose(start: Code, data: [u8], tries: Tries) -> Choice {
   // Choosing never lengthens the coded data, whether it's this data or any other.
-  claim if succeeds { is_equally_compact(result.code.words, start.words) }
+  claim is_equally_compact(result.code.words, start.words)
 
   // Nothing that was tried recovers sooner, and that includes the code that it started from.
-  claim if succeeds { result.recovery == Sample.of(data).measure(result.code) }
-  claim if succeeds { result.tried.first() == Sample.of(data).measure(start) }
-  claim if succeeds {
-    every other in result.tried { result.recovery.total_bits <= other.total_bits }
-  }
+  claim result.recovery == Sample.of(data).measure(result.code)
+  claim result.tried.first() == Sample.of(data).measure(start)
+  claim every other in result.tried { result.recovery.total_bits <= other.total_bits }
 
   // It only stops early for a code that's always in step.
-  claim if succeeds {
-    result.tried.size == tries or (result.tried.size < tries and result.recovery.total_bits == 0)
-  }
+  claim result.tried.size == tries
+    or (result.tried.size < tries and result.recovery.total_bits == 0)
 
   sample = Sample.of(data)
   first = sample.measure(start)
@@ -88,7 +85,7 @@ fn vary(code: Code, sample: Sample, edit rng: random.Rng) -> Code {
     }
 
     symbol = sample.symbols[rng.below(sample.symbols.size)]
-    common = words.first_where(word => word.symbol == symbol) else panic("the sample was encoded")
+    common = words.first_where(word => word.symbol == symbol) else panic("the sample was measured")
     depth = rng.between(1, common.length)
     branch = branch_of(common, depth)
     other = rng.choice(branches_at(words, depth).filter(each => each != branch)) else continue

@@ -162,6 +162,21 @@ pub fn encode_after(skipped: Size, code: Code, data: [u8], plan: Plan? = none) -
   )
 }
 
+// Fails as encoding would, without writing anything.
+pub fn check_words(code: Code, data: [u8]) fails MissingWord {
+  claim if first_missing(code, data) is some(first) {
+    fails MissingWord(missing) and missing.symbol == first
+  } else {
+    succeeds
+  }
+
+  block_size = plan_for(data.size).block_size
+  spellings = spellings_of(code)
+  blocks = blocks_of(data, block_size)
+  proof blocks_miss_words(code, spellings, data, block_size, blocks)
+  _ = measure_each(spellings, blocks)
+}
+
 fn blocks_of(data: [u8], block_size: Size) -> List<[u8]> {
   require block_size > 0
   claim are_blocks(result, data, block_size)

@@ -2,7 +2,6 @@
 // on the counts alone would miss runs and repeats, which are what keep a guess out of step longest.
 
 import ./code { Code, Length, max_length }
-import ./encoder { MissingWord }
 import ./spread { spread, spread_starts }
 
 const sample_size = 1 << 16
@@ -29,8 +28,9 @@ pub fn Sample.of(data: [u8]) -> Sample {
   Sample { data, places, symbols: places.map(place => data[place]) }
 }
 
-// Codes with the same lengths are probed at the same bits, so the comparison between them is fair.
-pub fn Sample.measure(self, code: Code) -> Recovery fails MissingWord {
+// The code has to have a word for each byte of the data. Codes with the same lengths are probed at
+// the same bits, so the comparison between them is fair.
+pub fn Sample.measure(self, code: Code) -> Recovery {
   words = Words.of(code)
   var recovery = Recovery { probes: 0, lost: 0, total_bits: 0 }
 
@@ -66,15 +66,13 @@ fn Words.of(code: Code) -> Words {
   words
 }
 
-inline fn Words.length_of(self, symbol: u8) -> Size fails MissingWord {
-  if @lengths[symbol] == 0 { fail MissingWord { symbol } }
-  @lengths[symbol]
+inline fn Words.length_of(self, symbol: u8) -> Length {
+  Length.of(@lengths[symbol]) else panic("the code has a word for each byte of the data")
 }
 
 // Returns how far a guess goes to its first true boundary, or none if it's lost. It starts
 // `skipped` bits into the word for `data[place]`.
-simd fn bits_to_recover(code: Code, words: Words, data: [u8], place: Size, skipped: Size) -> Size?
-    fails MissingWord {
+simd fn bits_to_recover(code: Code, words: Words, data: [u8], place: Size, skipped: Size) -> Size? {
   var ahead = Lookahead { place, skipped }, distance: Size = 0
   while distance <= horizon {
     // One filling does for several words.
@@ -104,7 +102,7 @@ simd fn bits_to_recover(code: Code, words: Words, data: [u8], place: Size, skipp
 type Lookahead { window: u64 = 0, boundaries: u64 = 0, size: Size = 0, place: Size, skipped: Size }
 
 // Writes enough for any word. The data begins again after its end, so that a guess never runs out.
-inline fn Lookahead.fill(edit self, words: Words, data: [u8]) fails MissingWord {
+inline fn Lookahead.fill(edit self, words: Words, data: [u8]) {
   while @size < max_length {
     symbol = data[@place]
     left = words.length_of(symbol) - @skipped
