@@ -45,9 +45,13 @@ pub fn build(data: [u8], tries: Tries = 256) -> Choice {
   }
 
   // It tries as many codes as it's asked to, unless one is always in step, and none measured
-  // better.
+  // better. The first is the canonical code.
   claim result.tried.size == tries or result.recovery.total_bits == 0
   claim if measure_recovery(result.code, data) returns measured { result.recovery == measured }
+  claim if measure_recovery(huffman.code_for(huffman.count(data)), data) returns usual {
+    result.tried.first() == usual
+  }
+
   claim every other in result.tried { result.recovery.total_bits <= other.total_bits }
 
   counts = huffman.count(data)
