@@ -34,7 +34,9 @@ fn main() {
 | Decode into memory that you already have, and see how the guesses did | `decode_into(code, stream, edit output, threads)` |
 | Search for longer, or get the canonical code | `build(data, tries: 1024)`, or `tries: 1` |
 | Decode another coder's stream, highest bit first | `Code.of(words)` and `Stream { bytes, bit_count }` |
-| See how quickly any code recovers | `measure_recovery(code, data)` |
+| Estimate how quickly any code recovers | `measure_recovery(code, data)` |
+
+Making a `Stream` panics if `bit_count` is more than its bytes have, and making a `Word` panics unless its length is from 1 to 56 and its bits fit in that. So check those first if they come from a file, which may have been cut short. `unpack` checks its own.
 
 Packed data has no checksum, so a flipped bit can give wrong bytes and no failure. Its format is at the top of coder/packed.stet, and the way that decoding works is at the top of coder/decoder.stet.
 
@@ -43,7 +45,7 @@ Packed data has no checksum, so a flipped bit can give wrong bytes and no failur
     tmp/demo          # on 64 MB of made-up text
     tmp/demo FILE
 
-It builds a code, shows how much sooner that recovers than the canonical one, and times decoding on more and more threads. The search cuts a guess's recovery from 15.4 bits to 13.5 on source code, and from 39.0 to 19.7 on machine code.
+It builds a code, shows how much sooner that recovers than the canonical one, and times decoding on more and more threads. The search cuts a guess's recovery from about 15 bits to 11 on Python's source code, and from about 55 to 30 on LLVM's machine code.
 
 ## Speed
     stet build bench/main.stet -o tmp/bench
@@ -53,14 +55,16 @@ These are seconds for 1 GB, on four shared cores of an Intel Xeon with AVX-512, 
 
 | Data | `build` | `pack` | `unpack` | `decode_into` | `decode_into`, 1 thread |
 |-|-:|-:|-:|-:|-:|
-| Log lines | 0.08 | 0.16 | 0.24 | 0.17 | 0.54 |
-| Machine code | 0.12 | 0.25 | 0.30 | 0.23 | 0.66 |
-| Sensor differences | 0.09 | 0.11 | 0.19 | 0.16 | 0.46 |
+| Log lines | 0.09 | 0.16 | 0.24 | 0.17 | 0.54 |
+| Machine code | 0.13 | 0.25 | 0.30 | 0.23 | 0.66 |
+| Sensor differences | 0.10 | 0.11 | 0.19 | 0.16 | 0.46 |
 | 95% zeros | 0.11 | 0.17 | 0.13 | 0.10 | 0.30 |
-| Base64 in lines | 0.22 | 0.23 | 0.27 | 0.19 | 0.63 |
+| Base64 in lines | 0.25 | 0.23 | 0.27 | 0.19 | 0.63 |
 | Base64, unbroken | 0.11 | 0.21 | 0.08 | 0.05 | 0.15 |
 
 - Decoding leans on AVX-512's gathers and scatters. Built without them, it takes about twice as long. No other processor was timed.
+- The search in `build` takes longer if many guesses are lost, which came to half a second for data in long runs.
+- If a code never falls into step, most of its stream is read again by one thread, so more threads hardly help.
 - Threads wait for each other every few megabytes, so a busy machine can make decoding on four take up to three times as long.
 
 ## What's proved
@@ -68,18 +72,19 @@ These hold for every code, stream and number of threads, and are proved of the t
 
 - **Decoding gives what the plain reading does.** If the stream is damaged, it fails at the bit where that reading stops. This includes codes that never fall into step.
 - **No unconfirmed guess reaches your output.** Even when `decode_into` fails, each byte of the output is either the true symbol for its place or is left alone.
-- **Encoding writes just the words,** one after another. It only fails if a byte has no word, and names the first such byte.
+- **Encoding writes just the words,** one after another. It only fails if a byte has no word, and names the first such byte. `measure_recovery` fails in just the same way.
 - **You get back what you put in,** from `decode` after `encode` and from `unpack` after `pack`. What `unpack` makes of any other bytes doesn't depend on the threads either.
 - **No stream makes `decode`, `decode_into` or `unpack` panic or run forever,** and `unpack` never sets aside a result of more than eight times the size of its input. No data makes `encode` or `pack` panic.
 - **The code from `build` has a word for each byte of the data, and no code is more compact for it.** That's among all prefix codes with words of up to 56 bits, so it's as compact as Huffman's wherever that keeps to 56.
 - **Choosing for recovery never lengthens a stream,** for this data or any other. Each byte's word is as long as it is in the canonical code.
-- **No code that was tried measured better than the chosen one,** and that includes the canonical code. The search tries as many as you ask for, unless one measures as always in step.
+- **No code that was tried measured better than the chosen one,** and that includes the canonical code. The search makes as many tries as you ask for, unless one measures as always in step.
 - **If a guess and the true reading meet within the search's reach, their first meeting is found.**
 
 ### Where the proofs stop
 - They're about the source. They take it that the compiler's vector instructions are right, and that a parallel loop has a plain loop's result.
 - They don't cover running out of memory or stack. The only recursion fills a table, and is four calls deep.
-- What's said of `build` holds for the calls that return. That it doesn't panic is only tested.
+- What's said of `build` and `measure_recovery` holds for the calls that return. That they don't panic is only tested.
+- They don't say that a measurement is true to the data, or that the search's tries differ. One that always measured 0 would meet them.
 - They say nothing about speed. A decoder that threw every guess away would meet them.
 - Apart from what `pack` writes, they don't say which headers `unpack` accepts, or how it names a bad one.
 
@@ -88,9 +93,10 @@ These hold for every code, stream and number of threads, and are proved of the t
 - In `build` and `measure_recovery`, the indexes and sums that the compiler couldn't show to be safe, and that each code which is made is a prefix code.
 
 ## What's only tested
-- Measuring recovery gives what plain readers would find, and the search does find better codes.
+- Measuring recovery gives what plain readers and the decoder's own guesses would find. On large data it's an estimate, which test/measured.stet compares with plain readers on 200 made-up cases with rows, runs and repeats.
+- The search does find better codes.
 - `build` and `measure_recovery` don't panic.
-- Guesses that fall into step are kept, the tables have long words, and the way of reading suits the stream.
+- Guesses only start where a boundary could be, those that fall into step are kept, the tables have long words, and the way of reading suits the stream.
 - The counts of pieces in a `Report` are right.
 - Choosing for recovery doesn't change the size of a packed header.
 - Each kind of damage to a header gets its own failure.
