@@ -33,9 +33,6 @@ pub proof fn shift_moves_bits(window: u64, by: Int, i: Int) {
   claim if i + by < 64 {
     top_bit(window.rotate_left(by), i) == top_bit(window, i + by)
   }
-
-  unfold top_bit(window <<% by, i)
-  unfold top_bit(window.rotate_left(by), i)
 }
 
 pub proof fn shift_shows_rest(window: u64, bytes: [u8], at: Int, count: Int, by: Int) {

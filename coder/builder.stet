@@ -42,7 +42,6 @@ pub fn choose(start: Code, data: [u8], tries: Tries) -> Choice {
 
   // Nothing can beat a code that's always in step.
   while best.tried.size < tries and best.recovery.total_bits > 0 {
-    invariant is_equally_compact(best.code.words, start.words)
     invariant best.recovery == sample.measure(best.code) and best.tried.size <= tries
 
     batch = List.filled_by(min(batch_size, tries - best.tried.size), _ => {
@@ -56,10 +55,8 @@ pub fn choose(start: Code, data: [u8], tries: Tries) -> Choice {
     spec earlier = best.tried.size
     measured = parallel.map(batch, code => sample.measure(code))
     for i, recovery in measured {
-      invariant is_equally_compact(best.code.words, start.words)
       invariant best.recovery == sample.measure(best.code) and best.tried.size == earlier + i
 
-      prove is_equally_compact(batch[i].words, start.words)
       best.tried.push(recovery)
       if recovery.total_bits < best.recovery.total_bits {
         best.code = batch[i]

@@ -122,8 +122,6 @@ pub fn Code.of(words: [Word]) -> Code fails BadCode {
 
   var short_words: [Match?; 1 << table_bits] = [none; 1 << table_bits]
   for word in sorted {
-    invariant has_only_words(short_words, sorted)
-
     if word.length > table_bits { continue }
     first = Int(word.aligned() >> (64 - table_bits))
     prove every index in first..first + (1 << (table_bits - word.length)) {

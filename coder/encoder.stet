@@ -347,11 +347,8 @@ simd fn write_groups<width, lookups>(
     )
 
     while taken <= last_taken and written <= last_written {
-      invariant taken <= block.size and 0 <= pending_bits < 8
-
       block.prefetch(taken + 2048)
       var group = u64(0), sum = u64(0)
-      proof starts_group(code, block, taken)
       for k in 0..lookups {
         invariant is_group(group, sum, k, bits_for(code, block[taken..taken + width * k]))
 

@@ -274,7 +274,6 @@ pub proof fn is_most_compact(code: Code, other: Code, counts: Counts, data: [u8]
   size_is_cost(code, data)
   size_is_cost(other, data)
   if first_missing(other, data) is none {
-    prove every symbol in 0..256 { counts[symbol] == 0 or data.has(u8(symbol)) }
     prove covers(lengths_in(other), counts, max_length)
     prove cost(lengths_in(code), counts) == bits_for(code, data).size
     prove cost(lengths_in(other), counts) == bits_for(other, data).size

@@ -64,8 +64,6 @@ pub simd fn Reader.read(
   claim terminates
 
   while lane.at < lane.limit {
-    invariant @is_on(course, lane, output)
-      and is_same_outside(output, old output, course.first, course.end)
     decreases lane.limit - lane.at
 
     spec start = lane.at

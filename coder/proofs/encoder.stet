@@ -127,11 +127,6 @@ spec fn is_group(group: u64, sum: u64, count: Int, bits: [Bool]) -> Bool {
     and if length_in(sum) <= max_length { begins_with(group, bits) and bits.size == length_in(sum) }
 }
 
-proof fn starts_group(code: Code, block: [u8], at: Int) {
-  require 0 <= at <= block.size
-  claim is_group(0, 0, 0, bits_for(code, block[at..at]))
-}
-
 proof fn joins_group(group: u64, sum: u64, count: Int, bits: [Bool], spelling: u64, more: [Bool]) {
   require count <= 3, is_group(group, sum, count, bits), may_spell(spelling, more)
   claim is_group(group | (spelling >> Int(sum & 63)), sum +% spelling, count + 1, bits + more)
@@ -258,9 +253,6 @@ proof fn blocks_miss_words(
   } by {
     if every j in 0..i { first_unspelled(spellings, blocks[j]) is none } {
       blocks_have_words(spellings, data, block_size, blocks, i)
-      prove every symbol in data {
-        (word_for(code, symbol) is none) == (length_in(spellings[symbol]) == 0)
-      }
     }
   }
 }

@@ -462,7 +462,6 @@ proof fn streak_has_word(window: u64, common: Word, i: Int) {
 
   // The streak's bits are the leading zeros of this number.
   differing = if common.bits == 0 { window } else { window ^ u64.max_value() }
-  prove i < differing.leading_zeros()
   prove differing >> (63 - i) == 0
 }
 

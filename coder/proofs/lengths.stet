@@ -256,8 +256,6 @@ proof fn lightest_total(items: [Item], count: Int) {
 proof fn any_total(items: [Item], count: Int, weight: Int) {
   require 0 <= count <= items.size
   claim total(items, count) >= count * weight - shortfall(items, weight)
-
-  prove shortfall(items[..count], weight) >= items[..count].sum(item => weight - Int(item.weight))
 }
 
 proof fn packages_total(packages: [Item], below: [Item], count: Int) {
@@ -404,7 +402,6 @@ proof fn none_is_cheaper(
   count = item_count(other, counts, 1, limit)
   costs_at_least(other, counts, levels, packed, leaves, 1)
   leaves_few_nodes(other, counts, 1, limit)
-  prove cost_from(other, counts, 1) == cost(other, counts)
   levels_are_sound(levels, packed, leaves, counts, limit - 1)
   total_grows(top, first_chosen(leaves), count)
 }

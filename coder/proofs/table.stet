@@ -339,12 +339,6 @@ proof fn adds_a_long_word(
     is_linked(entries, last)
 
   link = link_for(before, word)
-  prove every i in 0..entries.size {
-    if is_in_run(i, link, word) { i / second_size == link_in(link) }
-  }
-
-  prove every i in 0..first_size { entries[i] == before[i] }
-  prove every window: u64 { has_words_for(entries, code, most_symbols, window) }
 
   prove bits_used(link) == 0 and link_in(link) <= last
   prove every window: u64 {
@@ -357,7 +351,6 @@ proof fn adds_a_long_word(
     }
   } by {
     own = before[Int(first_index(window))]
-    prove is_link(own)
     if is_in_run(second_index(window, own), link, word) { word_is_in(code, word, window) }
   }
 }

@@ -75,7 +75,6 @@ proof fn finds_word(uniform: Uniform, code: Code, stream: Stream, number: Int) {
   word_for_window(code, uniform.length, window)
   if code.words.first_where(word => word.begins(window)) is some(word) {
     window_has_word(word, stream, at, window, 57)
-    word_is_found(code, stream, at, word)
   }
 }
 
