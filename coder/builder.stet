@@ -8,6 +8,7 @@ import parallel
 import random
 import ./code { Code, Word, compact_in_turn, is_equally_compact }
 import ./recovery { Recovery, Sample }
+import ./writing { are_equally_long, first_missing }
 
 // How many codes are measured at once. It's fixed, so the choice doesn't depend on the machine.
 const batch_size = 8
@@ -20,9 +21,10 @@ pub type Tries = Int where it >= 1
 // that was considered, beginning with the one that the search started from.
 pub data Choice { code: Code, recovery: Recovery, tried: List<Recovery> }
 
-// Measures `tries` codes, of which `start` is the first. It has to have a word for each byte of
-// the data.
+// Measures `tries` codes, of which `start` is the first.
 pub fn choose(start: Code, data: [u8], tries: Tries) -> Choice {
+  proved require first_missing(start, data) is none
+
   // Choosing never lengthens the coded data, whether it's this data or any other.
   claim is_equally_compact(result.code.words, start.words)
 
@@ -50,6 +52,10 @@ pub fn choose(start: Code, data: [u8], tries: Tries) -> Choice {
 
     prove every other in batch { is_equally_compact(other.words, start.words) } by {
       compact_in_turn(other.words, best.code.words, start.words)
+    }
+
+    prove every other in batch { first_missing(other, data) is none } by {
+      are_equally_long(other, start, data)
     }
 
     spec earlier = best.tried.size

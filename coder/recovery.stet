@@ -3,6 +3,7 @@
 
 import ./code { Code, Length, max_length }
 import ./spread { spread, spread_starts }
+import ./writing { first_missing }
 
 const sample_size = 1 << 16
 const probe_count = 2048
@@ -21,16 +22,19 @@ pub fn Recovery.mean_bits(self) -> F64 {
 
 // Symbols from all through some data, and their places in it. A guess starts in the word for one of
 // them, and is followed through the data itself, so that it meets each run at its true length.
-pub type Sample { data: [u8], places: List<Size>, pub readonly symbols: List<u8> }
+pub type Sample { pub readonly data: [u8], places: List<Size>, pub readonly symbols: List<u8> }
 
 pub fn Sample.of(data: [u8]) -> Sample {
+  claim result.data == data
+
   places = spread(data.size, sample_size)
   Sample { data, places, symbols: places.map(place => data[place]) }
 }
 
-// The code has to have a word for each byte of the data. Codes with the same lengths are probed at
-// the same bits, so the comparison between them is fair.
+// Codes with the same lengths are probed at the same bits, so the comparison between them is fair.
 pub fn Sample.measure(self, code: Code) -> Recovery {
+  proved require first_missing(code, @data) is none
+
   words = Words.of(code)
   var recovery = Recovery { probes: 0, lost: 0, total_bits: 0 }
 
@@ -73,6 +77,8 @@ inline fn Words.length_of(self, symbol: u8) -> Length {
 // Returns how far a guess goes to its first true boundary, or none if it's lost. It starts
 // `skipped` bits into the word for `data[place]`.
 simd fn bits_to_recover(code: Code, words: Words, data: [u8], place: Size, skipped: Size) -> Size? {
+  require place < data.size
+
   var ahead = Lookahead { place, skipped }, distance: Size = 0
   while distance <= horizon {
     // One filling does for several words.
