@@ -1,11 +1,8 @@
 # Notes
 
 ## Open questions about the spec
-- **What is a symbol?** The spec doesn't say. It's a byte here.
-- **Which codes are "equally compact"?** Here, those that give every byte a word of the same length as the Huffman code does, so they're equally compact on any data. Other Huffman codes that exist only because two counts tie aren't tried, though one may recover sooner. For "abracadabra" one takes 1.0 bits, and the chosen code 1.5.
 - **Should packed data have a checksum?** It has none. In a trial on 2,000 bytes, about 4 in 10 single flipped bits gave wrong bytes and no failure. Adding one would change the format, and take some time.
 - **Should another coder's stream that's cut short be a failure?** Making a `Stream` with more bits than its bytes have is taken as the caller's mistake, and panics, as does making an impossible `Word`. The other way is to offer constructors that fail.
-- **Should `threads` be cut down to the number of cores?** It isn't, since the package asks nothing of the system. So asking for the most threads possible took 1.1 GB more memory than four did, on a stream of 128 MB.
 
 ## Rules that must always hold
 1. I get back exactly the bytes that I encoded.
@@ -16,10 +13,12 @@
 6. No stream, however damaged, crashes my program.
 
 ## Other rules
+- A symbol is a byte.
+- Codes are "equally compact" if each byte's word has the same length in both. Other Huffman codes that exist only because two counts tie aren't tried, though one may recover sooner.
 - A word has at most 56 bits. A Huffman code only needs more for about a terabyte of very skewed data, and then `build` gives the most compact code that keeps to 56.
 - Data with only one distinct byte gets a word of one bit, and empty data gets a code with no words.
 - A guess starts at any multiple of the greatest common divisor of the words' lengths, since no boundary can be anywhere else. One that gets stuck starts again at the next multiple. A code whose words all have one length is always in step, and `build` doesn't search further. If it has every word of that length, it's decoded with no guesses, and the report has one joined piece for each thread.
 - A guess that isn't in step within 32,768 bits, or gets stuck more than 1,024 times, is given up, and one thread reads its piece again.
-- `threads` is an upper limit. A stream gets at most one for each 32 KB, and no more run at once than the program has cores. Each needs up to 8 MB of scratch space. Building, encoding and measuring use every core, and on large data building needs 1 MB for each.
+- `threads` is an upper limit, and isn't cut down to the cores. A stream gets at most one for each 32 KB, and no more run at once than the program has cores. Building, encoding and measuring use every core, and on large data building needs 1 MB for each.
 - If a stream is damaged and the output is also too short, `decode_into` reports the damage.
 - Recovery is measured by up to 2,048 guesses, which are drawn from all through the data and followed through it. One that gets stuck starts again, as in decoding. It's an estimate, and can miss what happens in less than about a thousandth of the stream. Of codes that tie, the one that was tried first is kept.

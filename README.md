@@ -36,6 +36,8 @@ fn main() {
 | Decode another coder's stream, highest bit first | `Code.of(words)` and `Stream { bytes, bit_count }` |
 | Estimate how quickly any code recovers | `measure_recovery(code, data)` |
 
+For `threads`, pass the number of cores. Each thread costs about 8 MB of scratch space at most, even if there's no core for it, since the number isn't cut down to the cores. Unpacking 1 GB took 0.4 GB more memory on 64 threads than on four, and 2.2 GB more on a million.
+
 Making a `Stream` panics if `bit_count` is more than its bytes have, and making a `Word` panics unless its length is from 1 to 56 and its bits fit in that. So check those first if they come from a file, which may have been cut short. `unpack` checks its own.
 
 Packed data has no checksum, so a flipped bit can give wrong bytes and no failure. Its format is at the top of coder/packed.stet, and the way that decoding works is at the top of coder/decoder.stet.
