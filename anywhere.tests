@@ -64,6 +64,23 @@ test "choosing for recovery doesn't change the size of packed data" {
   expect unpack(pack(chosen.code, data), 4) == data.bytes
 }
 
+test "packed data is refused if any one byte is changed, or it's cut short or runs on" {
+  data = each("she sells sea shells on the sea shore", "")
+  bytes = pack(build(data).code, data)
+  expect unpack(bytes, 4) == data.bytes
+  for at in 0..bytes.size {
+    for change in 1..=255 {
+      var damaged = copy bytes
+      damaged[at] ^= u8(change)
+      expect unpack(damaged, 4) fails Damaged(_)
+    }
+
+    expect unpack(bytes[..at], 4) fails Damaged(_)
+  }
+
+  for byte in 0..=255 { expect unpack(bytes + [u8(byte)], 4) fails :wrong_size }
+}
+
 test "a picture with a blank margin isn't taken to be always in step" {
   // The canonical code gives 11 to the dash, so half of the guesses at a line stay out of step to
   // its end. That's 62 bits for the average guess, and 11 if the shorter line has that word.
