@@ -1,6 +1,6 @@
 // The package's rules that are about more than one call.
 
-import ./anywhere { Code, Threads, Tries, build, decode, encode, pack, unpack }
+import ./anywhere { Code, Damaged, Threads, Tries, build, decode, encode, pack, unpack }
 import ./coder/huffman
 import ./coder/packed
 import ./coder/writing
@@ -16,6 +16,19 @@ pub proof fn unpacking_undoes_packing(code: Code, data: [u8], threads: Threads) 
   claim if pack(code, data) returns bytes { unpack(bytes, threads) == data }
 
   if pack(code, data) returns bytes { packed.packing_unpacks(bytes, code, data) }
+}
+
+// If any one byte of my packed data has changed, I get a failure and no data.
+pub proof fn a_changed_byte_is_refused(
+  code: Code,
+  data: [u8],
+  at: Size,
+  byte: u8,
+  threads: Threads,
+) {
+  claim if pack(code, data) returns bytes and at < bytes.size and byte != bytes[at] {
+    unpack(bytes.with_item_at(at, byte), threads) fails Damaged(_)
+  }
 }
 
 // However long the search for a code goes on, any data takes as many bits as it would have with the

@@ -45,6 +45,47 @@ test "each kind of damage is named" {
   expect unpack(with_byte(32, 0b0_10_11100), 1) fails :no_word(3)
 }
 
+type Accident = flipped | zeroed | overwritten | swapped | copied
+
+// Spoils a stretch of the bytes, which may be anywhere and of any size.
+fn spoil(edit bytes: [u8], accident: Accident, edit rng: random.Rng) {
+  size = rng.between(1, min(bytes.size, 1 << rng.below(12)))
+  (at, other) = (rng.below(bytes.size - size + 1), rng.below(bytes.size - size + 1))
+  match accident {
+    :flipped => bytes[at] ^= u8(1 << rng.below(8))
+    :zeroed => bytes[at..at + size].fill(0)
+    :overwritten => bytes[at..at + size].copy_from(List.filled_by(size, _ => u8.wrap(rng.next())))
+    :swapped => {
+      for i in 0..size { bytes.swap(at + i, other + i) }
+    }
+    :copied => bytes.copy_items(other, at, size)
+  }
+}
+
+test "whatever happens to packed data, it's refused, and alike on any number of threads" (
+  seed: u64,
+  accidents: [Accident; 2],
+  threads: Threads,
+) {
+  var rng = random.new(seed)
+
+  // Any bits are words of a uniform code, so only a checksum can show damage to its stream.
+  words = if rng.chance(0.5) { plain.any_words(edit rng) } else { plain.uniform_words(4, edit rng) }
+  bytes = pack(Code.of(words), plain.any_data(words, rng.below(3000), edit rng))
+  var damaged = copy bytes
+  for accident in accidents {
+    spoil(edit damaged, accident, edit rng)
+    if damaged != bytes {
+      expect refusal(damaged, threads) is some(why) and why == refusal(damaged, 1)
+    }
+  }
+}
+
+fn refusal(bytes: [u8], threads: Threads) -> Damaged? {
+  _ = unpack(bytes, threads) catch damage { return damage }
+  none
+}
+
 test "no change to one byte causes a panic or a result of another size" {
   for at in 0..sample().size {
     for byte in [0, 1, 2, 8, 56, 0x80, 0xFF] {
