@@ -1,16 +1,16 @@
 # Notes
 
 ## Open questions about the spec
-- **Should packed data have a checksum?** It has none. In a trial on 2,000 bytes, about 4 in 10 single flipped bits gave wrong bytes and no failure. Adding one would change the format, and take some time.
 - **Should another coder's stream that's cut short be a failure?** Making a `Stream` with more bits than its bytes have is taken as the caller's mistake, and panics, as does making an impossible `Word`. The other way is to offer constructors that fail.
 
 ## Rules that must always hold
-1. I get back exactly the bytes that I encoded.
+1. I get back exactly the bytes that I encoded or packed, even if I packed them in the old format.
 2. However many threads I ask for, I get what one thread reading from the first bit would get. That includes where it says a damaged stream is damaged.
 3. A guessed symbol never reaches my output unless a true boundary has confirmed it, even when the call fails.
 4. A code that never falls into step still decodes correctly.
 5. Choosing a code for recovery never makes my coded data longer, and the code I get is the quickest to recover of those that were tried.
 6. No stream, however damaged, crashes my program.
+7. If any one byte of my packed data has changed, I get a failure and no data, and it's the same failure on any number of threads. Data in the old format has no such protection.
 
 ## Other rules
 - A symbol is a byte.
@@ -22,3 +22,5 @@
 - `threads` is an upper limit, and isn't cut down to the cores. A stream gets at most one for each 32 KB, and no more run at once than the program has cores. Building, encoding and measuring use every core, and on large data building needs 1 MB for each.
 - If a stream is damaged and the output is also too short, `decode_into` reports the damage.
 - Recovery is measured by up to 2,048 guesses, which are drawn from all through the data and followed through it. One that gets stuck starts again, as in decoding. It's an estimate, and can miss what happens in less than about a thousandth of the stream. Of codes that tie, the one that was tried first is kept.
+- `unpack` only blames the checksum if it finds nothing else wrong, so it decodes the whole stream first. A change to the first four bytes is `not_packed`.
+- The checksum adds eight bytes, whatever the data or the code. On 1 GB of log lines it may make `pack` and `unpack` take about a quarter longer at most, on four threads or on one, and `unpack` keeps to its limit on threads for it.

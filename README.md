@@ -18,7 +18,7 @@ fn main() {
   choice = anywhere.build(data)
   Console.print("a guess is in step after {choice.recovery.mean_bits().to_fixed(1)} bits")
 
-  // Packed bytes hold the code and the stream, and can be saved.
+  // Packed bytes hold the code, the stream and a checksum, and can be saved.
   packed = anywhere.pack(choice.code, data)
   Console.print(anywhere.unpack(packed, threads: cores.count()).utf8_lossy())
 
@@ -40,7 +40,11 @@ For `threads`, pass the number of cores. Each thread costs about 8 MB of scratch
 
 Making a `Stream` panics if `bit_count` is more than its bytes have, and making a `Word` panics unless its length is from 1 to 56 and its bits fit in that. So check those first if they come from a file, which may have been cut short. `unpack` checks its own.
 
-Packed data has no checksum, so a flipped bit can give wrong bytes and no failure. Its format is at the top of coder/packed.stet, and the way that decoding works is at the top of coder/decoder.stet.
+Packed data has a checksum of 64 bits, which `unpack` always checks. A change to any one byte is always refused, and other accidental damage slips through far less than once in four billion times. It doesn't stop someone who changes the data on purpose. If nothing else is wrong with damaged data, the failure is `wrong_checksum`.
+
+**Data in the old format, which begins with "ANY1", has no such protection.** It still unpacks, but a flipped bit can give wrong bytes and no failure, as it can in a bare stream. To protect it, unpack it and pack it again. Earlier versions of this package refuse the new format as `not_packed`.
+
+Both formats are at the top of coder/packed.stet, and the way that decoding works is at the top of coder/decoder.stet.
 
 ## The demo
     stet build demo/main.stet -o tmp/demo
@@ -75,7 +79,8 @@ These hold for every code, stream and number of threads, and are proved of the t
 - **Decoding gives what the plain reading does.** If the stream is damaged, it fails at the bit where that reading stops. This includes codes that never fall into step.
 - **No unconfirmed guess reaches your output.** Even when `decode_into` fails, each byte of the output is either the true symbol for its place or is left alone.
 - **Encoding writes just the words,** one after another. It only fails if a byte has no word, and names the first such byte. `measure_recovery` fails in just the same way.
-- **You get back what you put in,** from `decode` after `encode` and from `unpack` after `pack`. What `unpack` makes of any other bytes doesn't depend on the threads either.
+- **You get back what you put in,** from `decode` after `encode` and from `unpack` after `pack`. Data in the old format unpacks exactly too. What `unpack` makes of any other bytes doesn't depend on the threads either.
+- **If any one byte of what `pack` returned is changed, `unpack` fails,** wherever that byte is.
 - **No stream makes `decode`, `decode_into` or `unpack` panic or run forever,** and `unpack` never sets aside a result of more than eight times the size of its input. No data makes `encode` or `pack` panic.
 - **The code from `build` has a word for each byte of the data, and no code is more compact for it.** That's among all prefix codes with words of up to 56 bits, so it's as compact as Huffman's wherever that keeps to 56.
 - **Choosing for recovery never lengthens a stream,** for this data or any other. Each byte's word is as long as it is in the canonical code.
@@ -101,7 +106,9 @@ These hold for every code, stream and number of threads, and are proved of the t
 - Guesses only start where a boundary could be, those that fall into step are kept, the tables have long words, and the way of reading suits the stream.
 - The counts of pieces in a `Report` are right.
 - Choosing for recovery doesn't change the size of a packed header.
-- Each kind of damage to a header gets its own failure.
+- Each kind of damage to a header gets its own failure, which is the same in both formats.
+- Packed data is refused if it's cut short or runs on, or has stretches that are zeroed, overwritten, swapped or copied. How seldom such damage slips through is reckoned from the checksum's design, in coder/checksum.stet, and isn't proved.
+- The old format, as the proofs describe it, is what earlier versions wrote.
 - The built program, with real threads and vector instructions. test/varied.stet compares it with a coder that goes one bit at a time, on 400 made-up codes and streams, some of them damaged. test/large.stet goes up to a stream of more than 2³² bits.
 
 The other tests also compare each part with the plain coder in coder/plain.tests, which shares nothing with the proofs' plain reading and writing.

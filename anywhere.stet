@@ -138,7 +138,7 @@ pub fn measure_recovery(code: Code, data: [u8]) -> Recovery fails MissingWord {
   recovery.Sample.of(data).measure(code)
 }
 
-// Encodes the data, and puts its code in front, so that `unpack` needs nothing else.
+// Encodes the data, and puts a checksum and its code in front, so that `unpack` needs nothing else.
 pub fn pack(code: Code, data: [u8]) -> List<u8> fails MissingWord {
   claim if writing.first_missing(code, data) is some(first) {
     fails MissingWord(missing) and missing.symbol == first
@@ -152,7 +152,7 @@ pub fn pack(code: Code, data: [u8]) -> List<u8> fails MissingWord {
 }
 
 // Decodes what `pack` returned, on up to `threads` threads. The result has at most eight bytes for
-// each one in `bytes`.
+// each one in `bytes`. The checksum is always checked, but data in the old format has none.
 pub fn unpack(bytes: [u8], threads: Threads) -> List<u8> fails Damaged {
   claim if packed.unpack_plainly(bytes) returns data { succeeds and result == data }
   claim if packed.unpack_plainly(bytes) fails damage { fails Damaged(found) and found == damage }

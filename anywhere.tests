@@ -131,4 +131,5 @@ test "failures say what went wrong" {
   expect "{NoRoom { needed: 12 }}" == "the output needs room for 12 symbols"
   expect "{Damaged.no_word(43)}" == "no whole word starts at bit 43"
   expect "{Damaged.not_packed}" == "this isn't packed data"
+  expect "{Damaged.wrong_checksum}" == "the data's checksum doesn't match"
 }

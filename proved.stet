@@ -18,6 +18,14 @@ pub proof fn unpacking_undoes_packing(code: Code, data: [u8], threads: Threads) 
   if pack(code, data) returns bytes { packed.packing_unpacks(bytes, code, data) }
 }
 
+// What I packed before there was a checksum comes back too.
+pub proof fn old_packed_data_unpacks(bytes: [u8], code: Code, data: [u8], threads: Threads) {
+  require packed.is_old_packing(bytes, code, data)
+  claim unpack(bytes, threads) == data
+
+  packed.packing_unpacks(bytes, code, data)
+}
+
 // If any one byte of my packed data has changed, I get a failure and no data.
 pub proof fn a_changed_byte_is_refused(
   code: Code,
@@ -28,6 +36,10 @@ pub proof fn a_changed_byte_is_refused(
 ) {
   claim if pack(code, data) returns bytes and at < bytes.size and byte != bytes[at] {
     unpack(bytes.with_item_at(at, byte), threads) fails Damaged(_)
+  }
+
+  if pack(code, data) returns bytes and at < bytes.size and byte != bytes[at] {
+    packed.change_is_noticed(bytes, code, data, at, byte)
   }
 }
 

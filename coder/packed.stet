@@ -1,6 +1,7 @@
 // Keeps a stream together with its code, as bytes that can be saved. Numbers are big-endian.
 //
-//   4 bytes   "ANY1"
+//   4 bytes   "SDA2"
+//   8 bytes   the checksum of the body, which is all that follows (see checksum.stet)
 //   8 bytes   how many symbols the stream has
 //   8 bytes   how many bits it has
 //   2 bytes   how many words the code has
@@ -9,26 +10,36 @@
 //   the rest  the stream, padded to a whole byte
 //
 // The size depends only on the words' lengths, so choosing for recovery doesn't change it. There's
-// no index, and no checksum, so a flipped bit can give wrong data.
+// no index.
+//
+// The old format, which is only read, is "ANY1" and then the same body, with no checksum.
 
 part proofs/packed
 
+import ./checksum { checksum, checksum_shows_change, plain_checksum }
 import ./code { Code, Length, Word, is_acceptable }
 import ./decoder { NoRoom, NoWord, Threads }
 import ./encoder { MissingWord }
-import ./reading { read_from }
+import ./reading { read_from, stops_within }
 import ./stream { Stream }
 import ./writing { bits_for, first_missing, is_packed, order_is_ignored, reads_back, zeros }
 
-const magic = "ANY1"
-const fixed_size = 22
+// These have no byte in common, so that a little damage can't make one format pass for the other.
+const magic = "SDA2"
+const old_magic = "ANY1"
+
+const body_start = 12
+
+// How much of a body comes before its words.
+const fixed_size = 18
 
 pub type Damaged =
-  | not_packed     // It doesn't begin as packed data does.
-  | wrong_size     // It's cut short, or has bytes after the stream.
-  | bad_code       // Its words aren't a prefix code.
-  | no_word(Size)  // No whole word starts at this bit of the stream.
-  | wrong_count    // The stream doesn't have as many symbols as the header says.
+  | not_packed      // It doesn't begin as packed data does.
+  | wrong_size      // It's cut short, or has bytes after the stream.
+  | bad_code        // Its words aren't a prefix code.
+  | no_word(Size)   // No whole word starts at this bit of the stream.
+  | wrong_count     // The stream doesn't have as many symbols as the header says.
+  | wrong_checksum  // It has none of those faults, but isn't what was packed.
 
 pub Damaged is Shown {
   fn text(self) -> Text {
@@ -38,6 +49,7 @@ pub Damaged is Shown {
       :bad_code => "the data's words aren't a prefix code"
       :no_word(at) => NoWord { at }.text()
       :wrong_count => "the stream doesn't have as many symbols as its header says"
+      :wrong_checksum => "the data's checksum doesn't match"
     }
   }
 }
@@ -45,10 +57,23 @@ pub Damaged is Shown {
 // Whether these bytes are the data, packed with this code in the format above.
 pub spec fn is_packing(bytes: [u8], code: Code, data: [u8]) -> Bool {
   opaque
+  bytes.starts_with(magic)
+    and bytes.size >= body_start
+    and bytes.load_be64(magic.size) == plain_checksum(bytes[body_start..])
+    and is_body(bytes[body_start..], code, data)
+}
+
+// The same, in the old format.
+pub spec fn is_old_packing(bytes: [u8], code: Code, data: [u8]) -> Bool {
+  bytes.starts_with(old_magic) and is_body(bytes[old_magic.size..], code, data)
+}
+
+spec fn is_body(body: [u8], code: Code, data: [u8]) -> Bool {
+  opaque
   bits = bits_for(code, data)
-  has_header(bytes, code.words, data.size, bits.size)
+  has_header(body, code.words, data.size, bits.size)
     and first_missing(code, data) is none
-    and is_packed(bytes[header_size(code.words)..], bits)
+    and is_packed(body[header_size(code.words)..], bits)
 }
 
 pub fn pack(code: Code, data: [u8]) -> List<u8> fails MissingWord {
@@ -60,19 +85,38 @@ pub fn pack(code: Code, data: [u8]) -> List<u8> fails MissingWord {
 
   proof is_acceptable(code)
   words = words_in_bytes(code.words)
-  var (bytes, bit_count) = encoder.encode_after(fixed_size + words.size, code, data)
+  var (bytes, bit_count) = encoder.encode_after(body_start + fixed_size + words.size, code, data)
   spec encoded = bytes
-  bytes[..magic.size].copy_from(magic)
-  bytes.store_be64(4, u64(data.size))
-  bytes.store_be64(12, u64(bit_count))
-  bytes.store_be16(20, u16(code.words.size))
-  bytes[fixed_size..fixed_size + words.size].copy_from(words)
+  edit body = bytes[body_start..]
+  body.store_be64(0, u64(data.size))
+  body.store_be64(8, u64(bit_count))
+  body.store_be16(16, u16(code.words.size))
+  body[fixed_size..fixed_size + words.size].copy_from(words)
   proof {
-    words_move(bytes, words, code.words)
-    stream_is_kept(bytes, encoded, header_size(code.words), bits_for(code, data))
+    words_move(body, words, code.words)
+    stream_is_kept(
+      body[header_size(code.words)..],
+      encoded,
+      body_start + header_size(code.words),
+      bits_for(code, data),
+    )
   }
 
+  prove is_body(body, code, data)
+  seal(edit bytes)
   bytes
+}
+
+// Fills in what comes before the body. Like encoding, it uses every core.
+fn seal(edit bytes: [u8]) {
+  proved require bytes.size >= body_start
+  claim bytes[body_start..] == (old bytes)[body_start..]
+  claim bytes.starts_with(magic)
+    and bytes.load_be64(magic.size) == plain_checksum(bytes[body_start..])
+
+  sum = checksum(bytes[body_start..], threads: Int.max_value())
+  bytes[..magic.size].copy_from(magic)
+  bytes.store_be64(magic.size, sum)
 }
 
 fn words_in_bytes(words: [Word]) -> List<u8> {
@@ -95,7 +139,8 @@ pub fn unpack(bytes: [u8], threads: Threads) -> List<u8> fails Damaged {
   claim if unpack_plainly(bytes) returns data { succeeds and result == data }
   claim if unpack_plainly(bytes) fails damage { fails Damaged(found) and found == damage }
 
-  contents = parse(bytes)
+  (body, stated_checksum) = find_body(bytes)
+  contents = parse(body)
   plan = decoder.plan(contents.code, contents.stream, threads)
   var data = List.filled(contents.symbol_count, u8(0))
   if plan.threads > 1 and plan.uniform is none { map_pages(edit data, plan.threads) }
@@ -107,27 +152,56 @@ pub fn unpack(bytes: [u8], threads: Threads) -> List<u8> fails Damaged {
   }
 
   if report.symbol_count != data.size { fail :wrong_count }
+
+  // This comes last, since each of the other failures says more about the damage.
+  if stated_checksum is some(stated) and stated != checksum(body, plan.threads) {
+    fail :wrong_checksum
+  }
+
   data
 }
 
 // What one plain reading makes of packed bytes.
 pub spec fn unpack_plainly(bytes: [u8]) -> [u8] fails Damaged {
-  contents = parse(bytes)
+  (body, stated_checksum) = find_body(bytes)
+  contents = parse(body)
   plain = read_from(contents.code, contents.stream, 0)
   if plain.end != contents.stream.bit_count { fail :no_word(plain.end) }
   if plain.symbols.size != contents.symbol_count { fail :wrong_count }
+  if stated_checksum is some(stated) and stated != plain_checksum(body) { fail :wrong_checksum }
   plain.symbols
 }
 
 pub proof fn packing_unpacks(bytes: [u8], code: Code, data: [u8]) {
-  require bytes.size <= 1 << 48, is_packing(bytes, code, data)
+  require bytes.size <= 1 << 48, is_packing(bytes, code, data) or is_old_packing(bytes, code, data)
   claim unpack_plainly(bytes) == data
 
+  body = if is_packing(bytes, code, data) { bytes[body_start..] } else { bytes[old_magic.size..] }
   count_is_possible(code, data)
-  prove is_header_for(bytes, code, data.size, bits_for(code, data).size)
-  if parse(bytes) returns contents {
+  prove is_header_for(body, code, data.size, bits_for(code, data).size)
+  if parse(body) returns contents {
     order_is_ignored(contents.code, code, data)
     reads_back(contents.stream, contents.code, data)
+  }
+}
+
+pub proof fn change_is_noticed(bytes: [u8], code: Code, data: [u8], at: Int, byte: u8) {
+  spec changed = bytes.with_item_at(at, byte)
+
+  require bytes.size <= 1 << 48, is_packing(bytes, code, data)
+  require 0 <= at < bytes.size, byte != bytes[at]
+
+  claim unpack_plainly(changed) fails Damaged(_)
+
+  if parse(changed[body_start..]) returns contents {
+    stops_within(contents.code, contents.stream, 0)
+  }
+
+  if at >= body_start {
+    prove changed[body_start..] == bytes[body_start..].with_item_at(at - body_start, byte)
+    checksum_shows_change(bytes[body_start..], at - body_start, byte)
+  } else {
+    prove changed[body_start..] == bytes[body_start..]
   }
 }
 
@@ -139,46 +213,53 @@ fn map_pages(edit data: [u8], threads: Threads) {
   })
 }
 
+// Returns the body, and the checksum that it should have. The old format has none.
+fn find_body(bytes: [u8]) -> ([u8], u64?) fails Damaged {
+  if bytes.strip_prefix(old_magic) is some(body) { return (body, none) }
+  if not bytes.starts_with(magic) { fail :not_packed }
+  if bytes.size < body_start { fail :wrong_size }
+  (bytes[body_start..], bytes.load_be64(magic.size))
+}
+
 type Contents { code: Code, stream: Stream, symbol_count: Size }
 
-fn parse(bytes: [u8]) -> Contents fails Damaged {
+fn parse(body: [u8]) -> Contents fails Damaged {
   claim never panics
 
   // A small input can't fill the caller's memory.
-  claim if succeeds { result.symbol_count <= 8 * bytes.size }
+  claim if succeeds { result.symbol_count <= 8 * body.size }
 
   // A header that `pack` could have written is read back.
   claim every code: Code {
     every symbol_count: Size {
       every bit_count: Size {
-        if is_header_for(bytes, code, symbol_count, bit_count) {
+        if is_header_for(body, code, symbol_count, bit_count) {
           succeeds
             and is_permutation(result.code.words, code.words)
             and result.symbol_count == symbol_count
             and result.stream.bit_count == bit_count
-            and result.stream.bytes == bytes[header_size(code.words)..]
+            and result.stream.bytes == body[header_size(code.words)..]
         }
       }
     }
   }
 
-  if not bytes.starts_with(magic) { fail :not_packed }
-  if bytes.size < fixed_size { fail :wrong_size }
-  (words, at) = parse_words(bytes)
+  if body.size < fixed_size { fail :wrong_size }
+  (words, at) = parse_words(body)
   prove every code: Code {
-    if has_code(bytes, code.words) { words == code.words and can_be_accepted(words) }
+    if has_code(body, code.words) { words == code.words and can_be_accepted(words) }
   } by {
     is_acceptable(code)
   }
 
   code = Code.of(words) catch _ { fail :bad_code }
-  bit_count = Size.of(bytes.load_be64(12)) else fail :wrong_size
-  if bit_count.ceil_div(8) != bytes.size - at { fail :wrong_size }
+  bit_count = Size.of(body.load_be64(8)) else fail :wrong_size
+  if bit_count.ceil_div(8) != body.size - at { fail :wrong_size }
 
   // Memory is set aside by this count, so it's checked against the bits that are really there.
-  symbol_count = Size.of(bytes.load_be64(4)) else fail :wrong_count
+  symbol_count = Size.of(body.load_be64(0)) else fail :wrong_count
   prove every other: Code {
-    if is_header_for(bytes, other, symbol_count, bit_count) {
+    if is_header_for(body, other, symbol_count, bit_count) {
       symbol_count <= code.most_symbols(bit_count)
     }
   } by {
@@ -186,32 +267,32 @@ fn parse(bytes: [u8]) -> Contents fails Damaged {
   }
 
   if symbol_count > code.most_symbols(bit_count) { fail :wrong_count }
-  Contents { code, stream: Stream { bytes: bytes[at..], bit_count }, symbol_count }
+  Contents { code, stream: Stream { bytes: body[at..], bit_count }, symbol_count }
 }
 
 // Returns the header's words, and where they end.
-fn parse_words(bytes: [u8]) -> (List<Word>, Size) fails Damaged {
-  require bytes.size >= fixed_size
+fn parse_words(body: [u8]) -> (List<Word>, Size) fails Damaged {
+  require body.size >= fixed_size
   claim never panics
-  claim if succeeds { result.1 <= bytes.size }
+  claim if succeeds { result.1 <= body.size }
   claim every written: List<Word> {
-    if has_code(bytes, written) {
+    if has_code(body, written) {
       succeeds and result.0 == written and result.1 == header_size(written)
     }
   }
 
   var words = List<Word>(), at: Size = fixed_size
-  for i in 0..Int(bytes.load_be16(20)) {
-    invariant at <= bytes.size and words.size == i and at == header_size(words)
+  for i in 0..Int(body.load_be16(16)) {
+    invariant at <= body.size and words.size == i and at == header_size(words)
     invariant every written: List<Word> {
-      if has_code(bytes, written) { words == written[..i] }
+      if has_code(body, written) { words == written[..i] }
     }
 
     prove every written: List<Word> {
-      if has_code(bytes, written) { has_word(bytes, at, written[i]) }
+      if has_code(body, written) { has_word(body, at, written[i]) }
     }
 
-    word = parse_word(bytes, at)
+    word = parse_word(body, at)
     words.push(word)
     at += 2 + word.length.ceil_div(8)
   }

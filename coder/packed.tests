@@ -1,7 +1,7 @@
 import random
 import ./plain
 
-// The stream is 0 10 110000000 0, and starts at byte 32.
+// The stream is 0 10 110000000 0, and starts at byte 40.
 fn sample() -> List<u8> {
   pack(Code.of(plain.lettered(["0", "10", "110000000"])), "abca")
 }
@@ -15,7 +15,9 @@ fn with_byte(at: Size, byte: u8) -> List<u8> {
 test "the format, worked by hand" {
   counts: List<u8> = [0, 0, 0, 0, 0, 0, 0, 4, 0, 0, 0, 0, 0, 0, 0, 13, 0, 3]
   words: List<u8> = ['a', 1, 0b0, 'b', 2, 0b10, 'c', 9, 0b1, 0b1000_0000]
-  expect sample() == concat(["ANY1", counts, words, [0b0_10_11000, 0b0000_0_000]])
+  body = concat([counts, words, [0b0_10_11000, 0b0000_0_000]])
+  expect sample() == concat(["SDA2", u64(0x69af_3a5b_d8cd_d96e).be_bytes(), body])
+  expect unpack(concat(["ANY1", body]), 2) == "abca".bytes
   expect unpack(sample(), 2) == "abca".bytes
 }
 
@@ -35,14 +37,46 @@ test "data that's cut short anywhere, or runs on, is refused" {
 }
 
 test "each kind of damage is named" {
-  expect unpack(with_byte(3, '2'), 1) fails :not_packed
-  expect unpack(with_byte(each(4, 5), 0xFF), 1) fails :wrong_count
-  expect unpack(with_byte(11, each(3, 5)), 1) fails :wrong_count
-  expect unpack(with_byte(each(12, 13), 0xFF), 1) fails :wrong_size
-  expect unpack(with_byte(23, each(0, 57)), 1) fails :bad_code
-  expect unpack(with_byte(24, each(1, 2)), 1) fails :bad_code
-  expect unpack(with_byte(25, 'a'), 1) fails :bad_code
-  expect unpack(with_byte(32, 0b0_10_11100), 1) fails :no_word(3)
+  expect unpack(with_byte(3, '1'), 1) fails :not_packed
+  expect unpack(with_byte(each(4..12), 0), 1) fails :wrong_checksum
+  expect unpack(with_byte(each(12, 13), 0xFF), 1) fails :wrong_count
+  expect unpack(with_byte(19, each(3, 5)), 1) fails :wrong_count
+  expect unpack(with_byte(each(20, 21), 0xFF), 1) fails :wrong_size
+  expect unpack(with_byte(30, 'z'), 1) fails :wrong_checksum
+  expect unpack(with_byte(31, each(0, 57)), 1) fails :bad_code
+  expect unpack(with_byte(32, each(1, 2)), 1) fails :bad_code
+  expect unpack(with_byte(33, 'a'), 1) fails :bad_code
+  expect unpack(with_byte(40, 0b0_10_11100), 1) fails :no_word(3)
+  expect unpack(with_byte(41, 0b0000_0_001), 1) fails :wrong_checksum
+}
+
+test "the checksum is only blamed if nothing else is wrong with the stream" {
+  bytes = pack(Code.of(plain.lettered(["0", "10"])), "aba")
+  header = bytes[..bytes.size - 1]
+  expect bytes == header + [0b0100_0000]
+  expect unpack(header + [0b0110_0000], 1) fails :no_word(1)
+  expect unpack(header + [0b0010_0000], 1) fails :wrong_checksum
+  expect unpack(header + [0b0000_0000], 1) fails :wrong_count
+}
+
+test "data in the old format still unpacks, and fails as it did" {
+  bytes: List<u8> = [
+    0x41, 0x4e, 0x59, 0x31, 0, 0, 0, 0, 0, 0, 0, 0x0b, 0, 0, 0, 0, 0, 0, 0, 0x17, 0, 0x05, 0x61,
+    0x01, 0x00, 0x62, 0x03, 0x04, 0x63, 0x03, 0x05, 0x64, 0x03, 0x06, 0x72, 0x03, 0x07, 0x4e, 0xac,
+    0x9c,
+  ]
+
+  expect unpack(bytes, 2) == "abracadabra".bytes
+  for size in 0..4 { expect unpack(bytes[..size], 2) fails :not_packed }
+  for size in 4..bytes.size { expect unpack(bytes[..size], 2) fails :wrong_size }
+  expect unpack(bytes + [0], 2) fails :wrong_size
+  for at in 0..4 {
+    for change in 1..=255 {
+      var damaged = copy bytes
+      damaged[at] ^= u8(change)
+      expect unpack(damaged, 2) fails :not_packed
+    }
+  }
 }
 
 type Accident = flipped | zeroed | overwritten | swapped | copied
@@ -86,12 +120,17 @@ fn refusal(bytes: [u8], threads: Threads) -> Damaged? {
   none
 }
 
-test "no change to one byte causes a panic or a result of another size" {
-  for at in 0..sample().size {
+test "a changed byte fails as it does in the old format, or else for the checksum" {
+  for at in body_start..sample().size {
     for byte in [0, 1, 2, 8, 56, 0x80, 0xFF] {
+      if byte == sample()[at] { continue }
       damaged = with_byte(at, u8(byte))
-      data = unpack(damaged, 2) catch _ { continue }
-      expect u64(data.size) == damaged.load_be64(4)
+      old_damaged = concat([old_magic, damaged[body_start..]])
+      expect refusal(damaged, 2) == (refusal(old_damaged, 2) else :wrong_checksum)
+
+      // With no checksum the data may be wrong, but it has the size that's stated.
+      data = unpack(old_damaged, 2) catch _ { continue }
+      expect u64(data.size) == old_damaged.load_be64(4)
     }
   }
 }

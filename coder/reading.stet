@@ -55,6 +55,14 @@ pub spec fn reads_packed(
     and every i in 0..count { symbol_after(code, stream, from, i) == byte_in(symbols, i) }
 }
 
+pub proof fn stops_within(code: Code, stream: Stream, from: Int) {
+  require from <= stream.bit_count
+  claim from <= read_from(code, stream, from).end <= stream.bit_count
+  decreases stream.bit_count - from
+
+  if code.word_at(stream, from) is some(word) { stops_within(code, stream, from + word.length) }
+}
+
 pub proof fn reads_nothing(code: Code, stream: Stream, from: Int) {
   claim position_after(code, stream, from, 0) == from
   claim reads(code, stream, from, [], from)

@@ -79,12 +79,33 @@ fn check_damage_is_found_at_the_same_bit() {
   }
 }
 
+fn check_checksum_fails(name: Str, damaged: [u8]) {
+  for threads in [1, 4, 64] {
+    _ = anywhere.unpack(damaged, threads) catch :wrong_checksum { continue }
+    panic("{threads} threads missed {name}")
+  }
+}
+
+// Any bits are words of this code, so only the checksum can show the damage.
+fn check_damaged_blocks_are_refused() {
+  code = Code.of(List.filled_by(256, i => Word { symbol: u8(i), bits: u64(i), length: 8 }))
+  packed = anywhere.pack(code, made_of(1, n => u8.wrap(n)))
+  var zeroed = copy packed, swapped = copy packed
+  zeroed[8192..12_288].fill(0)
+  check_checksum_fails("a zeroed block", zeroed)
+  for i in 0..4096 { swapped.swap(8192 + i, 16_384 + i) }
+  check_checksum_fails("two swapped blocks", swapped)
+}
+
 // Nearly all of its words have eight bits, so this is also a code that's slow to fall into step.
 fn check_more_bits_than_a_u32_can_count() {
   data = made_of(520, n => max(u8.wrap(n), 2))
-  packed = anywhere.pack(anywhere.build(data, tries: 16).code, data)
+  var packed = anywhere.pack(anywhere.build(data, tries: 16).code, data)
   if 8 * packed.size <= 1 << 32 { panic("the stream should be larger") }
   if anywhere.unpack(packed, 4) != data { panic("the largest stream differs") }
+  packed[11] ^= 1
+  _ = anywhere.unpack(packed, 4) catch :wrong_checksum { return }
+  panic("the largest stream's checksum wasn't checked")
 }
 
 fn main() {
@@ -92,5 +113,6 @@ fn main() {
   check_data_of_each_density()
   check_a_code_that_never_falls_into_step()
   check_damage_is_found_at_the_same_bit()
+  check_damaged_blocks_are_refused()
   check_more_bits_than_a_u32_can_count()
 }

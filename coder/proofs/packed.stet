@@ -23,16 +23,15 @@ spec fn has_words(bytes: [u8], at: Int, words: [Word]) -> Bool {
 
 spec fn has_code(bytes: [u8], words: [Word]) -> Bool {
   bytes.size >= fixed_size
-    and bytes.load_be16(20) == words.size
+    and bytes.load_be16(16) == words.size
     and has_words(bytes, fixed_size, words)
 }
 
 spec fn has_header(bytes: [u8], words: [Word], symbol_count: Int, bit_count: Int) -> Bool {
   bit_count >= 0
     and has_code(bytes, words)
-    and bytes.starts_with(magic)
-    and bytes.load_be64(4) == symbol_count
-    and bytes.load_be64(12) == bit_count
+    and bytes.load_be64(0) == symbol_count
+    and bytes.load_be64(8) == bit_count
     and bytes.size == header_size(words) + bit_count.ceil_div(8)
 }
 
@@ -84,8 +83,8 @@ proof fn low_bytes_are_enough(bits: u64, count: Int) {
   claim big_endian(bits.be_bytes()[8 - count..]) == bits
 }
 
-proof fn stream_is_kept(bytes: [u8], encoded: [u8], first: Int, bits: [Bool]) {
-  require 0 <= first <= bytes.size, bytes.size == encoded.size, bytes[first..] == encoded[first..]
+proof fn stream_is_kept(stream: [u8], encoded: [u8], first: Int, bits: [Bool]) {
+  require 0 <= first <= encoded.size, stream == encoded[first..]
   require is_packed(encoded, zeros(8 * first) + bits)
-  claim is_packed(bytes[first..], bits)
+  claim is_packed(stream, bits)
 }
