@@ -38,6 +38,24 @@ test "a stream from another coder is decoded by its own words" {
   expect decode(code, Stream { bytes, bit_count: 48 }, 2) fails NoWord { at: 43 }
 }
 
+// Reads another coder's file as README.md says to, with the numbers just as the file gave them.
+fn read_file(table: [(u8, u64, Int)], bytes: [u8], bit_count: Int) -> List<u8> {
+  code = Code.of(table.map(((symbol, bits, length)) => Word { symbol, bits, length }))
+  decode(code, Stream { bytes, bit_count }, 2)
+}
+
+const abc: List<(u8, u64, Int)> = [('a', 0b0, 1), ('b', 0b10, 2), ('c', 0b11, 2)]
+
+test "another coder's file that's cut short is refused" {
+  expect read_file(abc, [0x5a, 0xd6], 16) == "abcabcabca".bytes
+  expect read_file(abc, [0x5a], 16) fails _
+}
+
+test "another coder's file with an impossible word is refused" {
+  expect read_file([('a', 0, 57)], [], 0) fails _
+  expect read_file([('a', 8, 3)], [], 0) fails _
+}
+
 test "guesses are kept for a code with gaps whose words all have an even length" {
   // A guess that starts in the middle of 0011 gets stuck. One at an odd bit never does, and is
   // never in step.
