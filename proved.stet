@@ -1,6 +1,8 @@
 // The package's rules that are about more than one call.
 
-import ./anywhere { Code, Damaged, Threads, Tries, build, decode, encode, pack, unpack }
+import ./anywhere {
+  Code, Damaged, Stream, Threads, Tries, Word, build, decode, encode, pack, unpack,
+}
 import ./coder/huffman
 import ./coder/packed
 import ./coder/writing
@@ -41,6 +43,19 @@ pub proof fn a_changed_byte_is_refused(
   if pack(code, data) returns bytes and at < bytes.size and byte != bytes[at] {
     packed.change_is_noticed(bytes, code, data, at, byte)
   }
+}
+
+// No numbers from another coder's file crash my program, on the whole way from them to the data.
+pub fn no_file_crashes(
+  table: [(u8, u64, Int)],
+  bytes: [u8],
+  bit_count: Int,
+  threads: Threads,
+) -> List<u8> {
+  claim never panics except ["deep recursion"]
+
+  code = Code.of(table.map(((symbol, bits, length)) => Word { symbol, bits, length }))
+  decode(code, Stream { bytes, bit_count }, threads)
 }
 
 // However long the search for a code goes on, any data takes as many bits as it would have with the
