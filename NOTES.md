@@ -1,7 +1,7 @@
 # Notes
 
 ## Open questions about the spec
-- **Should another coder's stream that's cut short be a failure?** Making a `Stream` with more bits than its bytes have is taken as the caller's mistake, and panics, as does making an impossible `Word`. The other way is to offer constructors that fail.
+None.
 
 ## Rules that must always hold
 1. I get back exactly the bytes that I encoded or packed, even if I packed them in the old format.
@@ -9,7 +9,7 @@
 3. A guessed symbol never reaches my output unless a true boundary has confirmed it, even when the call fails.
 4. A code that never falls into step still decodes correctly.
 5. Choosing a code for recovery never makes my coded data longer, and the code I get is the quickest to recover of those that were tried.
-6. No stream, however damaged, crashes my program.
+6. No stream, however damaged, crashes my program, and nor do any numbers from a damaged file.
 7. If any one byte of my packed data has changed, I get a failure and no data, and it's the same failure on any number of threads. Data in the old format has no such protection.
 
 ## Other rules
@@ -24,3 +24,5 @@
 - Recovery is measured by up to 2,048 guesses, which are drawn from all through the data and followed through it. One that gets stuck starts again, as in decoding. It's an estimate, and can miss what happens in less than about a thousandth of the stream. Of codes that tie, the one that was tried first is kept.
 - `unpack` only blames the checksum if it finds nothing else wrong, so it decodes the whole stream first. A change to the first four bytes is `not_packed`.
 - The checksum adds eight bytes, whatever the data or the code. On 1 GB of log lines it may make `pack` and `unpack` take about a quarter longer at most, on four threads or on one, and `unpack` keeps to its limit on threads for it.
+- `Stream.of` refuses a count of bits that's negative or more than its bytes have, and gives both counts.
+- `Word.of` refuses a symbol that isn't a byte, or else a length that isn't from 1 to 56, or else bits that are negative or don't fit in that length. It names the symbol, and says which.

@@ -33,18 +33,42 @@ fn main() {
 |-|-|
 | Decode into memory that you already have, and see how the guesses did | `decode_into(code, stream, edit output, threads)` |
 | Search for longer, or get the canonical code | `build(data, tries: 1024)`, or `tries: 1` |
-| Decode another coder's stream, highest bit first | `Code.of(words)` and `Stream { bytes, bit_count }` |
 | Estimate how quickly any code recovers | `measure_recovery(code, data)` |
 
 For `threads`, pass the number of cores. Each thread costs about 8 MB of scratch space at most, even if there's no core for it, since the number isn't cut down to the cores. Unpacking 1 GB took 0.4 GB more memory on 64 threads than on four, and 2.2 GB more on a million.
 
-Making a `Stream` panics if `bit_count` is more than its bytes have, and making a `Word` panics unless its length is from 1 to 56 and its bits fit in that. So check those first if they come from a file, which may have been cut short. `unpack` checks its own.
-
+### Damage
 Packed data has a checksum of 64 bits, which `unpack` always checks. A change to any one byte is always refused, and other accidental damage slips through far less than once in four billion times. It doesn't stop someone who changes the data on purpose. If nothing else is wrong with damaged data, the failure is `wrong_checksum`.
 
 **Data in the old format, which begins with "ANY1", has no such protection.** It still unpacks, but a flipped bit can give wrong bytes and no failure, as it can in a bare stream. To protect it, unpack it and pack it again. Earlier versions of this package refuse the new format as `not_packed`.
 
 Both formats are at the top of coder/packed.stet, and the way that decoding works is at the top of coder/decoder.stet.
+
+### Another coder's stream
+Give `Word.of` and `Stream.of` the numbers just as you read them, in any type of integer. If the file is damaged or cut short, they fail and say why. The stream has the highest bit of each byte first.
+
+```stet
+import cores
+import local/anywhere { Code, Stream, Word }
+
+// Each row of the table has a symbol, its word's bits and their length.
+fn read_file(table: [(Int, Int, Int)], bytes: [u8], bit_count: Int) -> Text {
+  words = table.map(((symbol, bits, length)) => Word.of(symbol, bits, length))
+  stream = Stream.of(bytes, bit_count)
+  anywhere.decode(Code.of(words), stream, threads: cores.count()).utf8_lossy()
+}
+
+fn main() {
+  table = [(97, 0b0, 1), (98, 0b10, 2), (99, 0b11, 2)]
+  Console.print(read_file(table, [0x5a, 0xd6], 16))  // abcabcabca
+
+  // This file was cut short.
+  message = read_file(table, [0x5a], 16) catch e { "{e}" }
+  Console.print(message)  // the stream is said to have 16 bits, and its bytes have 8
+}
+```
+
+For numbers of your own, you can write `Word { symbol, bits, length }` and `Stream { bytes, bit_count }`, which panic if the numbers are impossible.
 
 ## The demo
     stet build demo/main.stet -o tmp/demo
@@ -82,6 +106,7 @@ These hold for every code, stream and number of threads, and are proved of the t
 - **You get back what you put in,** from `decode` after `encode` and from `unpack` after `pack`. Data in the old format unpacks exactly too. What `unpack` makes of any other bytes doesn't depend on the threads either.
 - **If any one byte of what `pack` returned is changed, `unpack` fails,** wherever that byte is.
 - **No stream makes `decode`, `decode_into` or `unpack` panic or run forever,** and `unpack` never sets aside a result of more than eight times the size of its input. No data makes `encode` or `pack` panic.
+- **No numbers make `Word.of`, `Code.of` or `Stream.of` panic.** `Word.of` and `Stream.of` refuse just the numbers that can't be a word or a stream, with the right reason, and keep any others as they are.
 - **The code from `build` has a word for each byte of the data, and no code is more compact for it.** That's among all prefix codes with words of up to 56 bits, so it's as compact as Huffman's wherever that keeps to 56.
 - **Choosing for recovery never lengthens a stream,** for this data or any other. Each byte's word is as long as it is in the canonical code.
 - **No code that was tried measured better than the chosen one,** and that includes the canonical code. The search makes as many tries as you ask for, unless one measures as always in step.

@@ -17,8 +17,10 @@ pub type Length = codes.Length
 
 pub type Code = codes.Code
 pub type Word = codes.Word
+pub type BadWord = codes.BadWord
 pub type BadCode = codes.BadCode
 pub type Stream = streams.Stream
+pub type BadBitCount = streams.BadBitCount
 pub type Encoded = encoder.Encoded
 pub type MissingWord = encoder.MissingWord
 pub type Threads = decoder.Threads

@@ -40,20 +40,30 @@ test "a stream from another coder is decoded by its own words" {
 
 // Reads another coder's file as README.md says to, with the numbers just as the file gave them.
 fn read_file(table: [(u8, u64, Int)], bytes: [u8], bit_count: Int) -> List<u8> {
-  code = Code.of(table.map(((symbol, bits, length)) => Word { symbol, bits, length }))
-  decode(code, Stream { bytes, bit_count }, 2)
+  code = Code.of(table.map(((symbol, bits, length)) => Word.of(symbol, bits, length)))
+  decode(code, Stream.of(bytes, bit_count), 2)
 }
 
 const abc: List<(u8, u64, Int)> = [('a', 0b0, 1), ('b', 0b10, 2), ('c', 0b11, 2)]
 
 test "another coder's file that's cut short is refused" {
   expect read_file(abc, [0x5a, 0xd6], 16) == "abcabcabca".bytes
-  expect read_file(abc, [0x5a], 16) fails _
+  stated = each(16, 9, -1, Int.max_value(), Int.min_value())
+  expect read_file(abc, [0x5a], stated) fails BadBitCount(bad)
+    and bad == BadBitCount { stated, available: 8 }
+  expect read_file(abc, [0x5a], 8) == "abcab".bytes
+  expect read_file(abc, [0x5a], 7) fails NoWord { at: 6 }
+  expect read_file(abc, [], 0) == []
 }
 
 test "another coder's file with an impossible word is refused" {
-  expect read_file([('a', 0, 57)], [], 0) fails _
-  expect read_file([('a', 8, 3)], [], 0) fails _
+  expect read_file([('a', 0, 57)], [], 0) fails BadWord.bad_length('a')
+  expect read_file([('a', 8, 3)], [], 0) fails BadWord.bad_bits('a')
+}
+
+test "a count of bits can be passed as it was read, even from a u64" {
+  expect Stream.of([0x5a], u64.max_value()) fails BadBitCount(bad) and bad.stated == u64.max_value()
+  expect Stream.of([0x5a], u32(5)) == Stream { bytes: [0x5a], bit_count: 5 }
 }
 
 test "guesses are kept for a code with gaps whose words all have an even length" {
@@ -143,6 +153,11 @@ test "a code that can't encode some large data isn't measured on it" {
 }
 
 test "failures say what went wrong" {
+  expect "{BadWord.not_a_byte(256)}" == "symbol 256 isn't a byte"
+  expect "{BadWord.bad_length(97)}" == "the length of symbol 97's word isn't from 1 to 56"
+  expect "{BadWord.bad_bits(97)}" == "the bits of symbol 97's word don't fit in its length"
+  expect "{BadBitCount { stated: 16, available: 8 }}"
+    == "the stream is said to have 16 bits, and its bytes have 8"
   expect "{BadCode.repeated(7)}" == "symbol 7 has two words"
   expect "{BadCode.ambiguous(1, 2)}" == "one of the words for symbols 1 and 2 begins with the other"
   expect "{MissingWord { symbol: 9 }}" == "the code has no word for symbol 9"

@@ -47,15 +47,15 @@ pub proof fn a_changed_byte_is_refused(
 
 // No numbers from another coder's file crash my program, on the whole way from them to the data.
 pub fn no_file_crashes(
-  table: [(u8, u64, Int)],
+  table: [(i128, i128, i128)],
   bytes: [u8],
-  bit_count: Int,
+  bit_count: i128,
   threads: Threads,
 ) -> List<u8> {
   claim never panics except ["deep recursion"]
 
-  code = Code.of(table.map(((symbol, bits, length)) => Word { symbol, bits, length }))
-  decode(code, Stream { bytes, bit_count }, threads)
+  code = Code.of(table.map(((symbol, bits, length)) => Word.of(symbol, bits, length)))
+  decode(code, Stream.of(bytes, bit_count), threads)
 }
 
 // However long the search for a code goes on, any data takes as many bits as it would have with the

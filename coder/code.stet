@@ -17,6 +17,43 @@ pub type Length = Int where 1 <= it <= max_length
 // The word for `symbol` is the low `length` bits of `bits`, written from the highest down.
 pub data Word { symbol: u8, bits: u64, length: Length } where bits >> length == 0
 
+// Why some numbers aren't a word. Each case has the symbol that they were for.
+pub type BadWord =
+  | not_a_byte(i128)
+  | bad_length(u8)  // It isn't from 1 to `max_length`.
+  | bad_bits(u8)    // They don't fit in the length.
+
+pub BadWord is Shown {
+  fn text(self) -> Text {
+    match self {
+      :not_a_byte(symbol) => "symbol {symbol} isn't a byte"
+      :bad_length(symbol) => "the length of symbol {symbol}'s word isn't from 1 to {max_length}"
+      :bad_bits(symbol) => "the bits of symbol {symbol}'s word don't fit in its length"
+    }
+  }
+}
+
+// Makes a word from numbers that may be damaged. Any type of integer can be passed as it is.
+pub fn Word.of(symbol: i128, bits: i128, length: i128) -> Word fails BadWord {
+  claim if not (0 <= symbol <= 255) {
+    fails :not_a_byte(named) and named == symbol
+  } else if not (1 <= length <= 56) {
+    fails :bad_length(named) and named == symbol
+  } else if not (0 <= bits < 1 << Int(length)) {
+    fails :bad_bits(named) and named == symbol
+  } else {
+    succeeds and result.symbol == symbol and result.bits == bits and result.length == length
+  }
+
+  claim never panics
+
+  byte = u8.of(symbol) else fail :not_a_byte(symbol)
+  word_length = Length.of(length) else fail :bad_length(byte)
+  word_bits = u64.of(bits) else fail :bad_bits(byte)
+  if word_bits >> word_length != 0 { fail :bad_bits(byte) }
+  Word { symbol: byte, bits: word_bits, length: word_length }
+}
+
 // Returns the word's bits at the top of a u64, where they'd be in a window.
 internal fn Word.aligned(self) -> u64 { @bits <<% (64 - @length) }
 

@@ -1,6 +1,24 @@
 import random
 import ./plain
 
+test "a word is refused for its length, whatever its bits" {
+  length = each<i128>(0, 57, 255, -1, (1 << 64) + 3)
+  expect Word.of(97, each<i128>(0, 1, -1, u64.max_value()), length) fails :bad_length(97)
+}
+
+test "a word's bits have to fit in its length" {
+  expect Word.of(97, 7, 3) == Word { symbol: 97, bits: 7, length: 3 }
+  expect Word.of(97, each<i128>(8, -1, u64.max_value(), 1 << 64), 3) fails :bad_bits(97)
+  expect Word.of(97, (1 << 56) - 1, 56) == Word { symbol: 97, bits: (1 << 56) - 1, length: 56 }
+  expect Word.of(97, 1 << 56, 56) fails :bad_bits(97)
+}
+
+test "a word's symbol has to be a byte" {
+  expect Word.of(255, 0, 1) == Word { symbol: 255, bits: 0, length: 1 }
+  expect Word.of(256, 0, 1) fails :not_a_byte(256)
+  expect Word.of(-1, 0, 1) fails :not_a_byte(-1)
+}
+
 test "words that can't be told apart are refused" {
   expect Code.of(plain.lettered(["01", "1", "010"])) fails :ambiguous('a', 'c')
   expect Code.of(plain.lettered(["00", "0"])) fails :ambiguous('b', 'a')
