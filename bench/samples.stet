@@ -64,7 +64,7 @@ pub fn noise(megabytes: Size) -> List<u8> {
 }
 
 pub fn repeated(part: [u8], megabytes: Size) -> List<u8> {
-  require not part.is_empty()
+  proved require not part.is_empty()
 
   var data = List.filled(megabytes * megabyte, u8(0))
   data.parallel_chunks(part.size, (_, edit chunk) => chunk.copy_from(part[..chunk.size]))
