@@ -18,8 +18,20 @@ fn data_of(kind: Setting, megabytes: Size) -> List<u8> {
     "base64" => samples.base64(megabytes, line_break: "\n")
     "base64-unbroken" => samples.base64(megabytes, line_break: "")
     "noise" => samples.noise(megabytes)
-    else => samples.repeated(io.read("{kind}"), megabytes)
+    else => repeated_file("{kind}", megabytes)
   }
+}
+
+type EmptyFile { path: Path }
+
+EmptyFile is Shown {
+  fn text(self) -> LogLine { "{@path}: the file is empty" }
+}
+
+fn repeated_file(path: Path, megabytes: Size) -> List<u8> {
+  contents = io.read(path)
+  if contents.is_empty() { fail EmptyFile { path } }
+  samples.repeated(contents, megabytes)
 }
 
 // Adds up the seconds that each step took.
