@@ -198,7 +198,6 @@ pub proof fn change_is_noticed(bytes: [u8], code: Code, data: [u8], at: Int, byt
   }
 
   if at >= body_start {
-    prove changed[body_start..] == bytes[body_start..].with_item_at(at - body_start, byte)
     checksum_shows_change(bytes[body_start..], at - body_start, byte)
   } else {
     prove changed[body_start..] == bytes[body_start..]
