@@ -22,7 +22,7 @@ None.
 - `threads` is an upper limit, and isn't cut down to the cores. A stream gets at most one for each 32 KB, and no more run at once than the program has cores. Building, encoding and measuring use every core, and on large data building needs 1 MB for each.
 - If a stream is damaged and the output is also too short, `decode_into` reports the damage.
 - Recovery is measured by up to 2,048 guesses, which are drawn from all through the data and followed through it. One that gets stuck starts again, as in decoding. It's an estimate, and can miss what happens in less than about a thousandth of the stream. Of codes that tie, the one that was tried first is kept.
-- `unpack` only blames the checksum if it finds nothing else wrong, so it decodes the whole stream first. A change to the first four bytes is `not_packed`.
+- `unpack` only blames the checksum if it finds nothing else wrong, so it decodes the whole stream first. A change to one of the first four bytes is `not_packed`.
 - The checksum adds eight bytes, whatever the data or the code. On 1 GB of log lines it may make `pack` and `unpack` take about a quarter longer at most, on four threads or on one, and `unpack` keeps to its limit on threads for it.
 - `Stream.of` refuses a count of bits that's negative or more than its bytes have, and gives both counts.
 - `Word.of` refuses a symbol that isn't a byte, or else a length that isn't from 1 to 56, or else bits that are negative or don't fit in that length. It names the symbol, and says which.

@@ -81,17 +81,18 @@ It builds a code, shows how much sooner that recovers than the canonical one, an
     stet build bench/main.stet -o tmp/bench
     tmp/bench 1024 logs sensor sparse base64 base64-unbroken FILE_OF_MACHINE_CODE
 
-These are seconds for 1 GB, on four shared cores of an Intel Xeon with AVX-512, as the best of five runs. `unpack` also has to wait for the system to clear its new memory.
+These are seconds for 1 GB, on four shared cores of an Intel Xeon with AVX-512, as the best of ten runs. `unpack` also has to wait for the system to clear its new memory.
 
 | Data | `build` | `pack` | `unpack` | `decode_into` | `decode_into`, 1 thread |
 |-|-:|-:|-:|-:|-:|
-| Log lines | 0.09 | 0.16 | 0.24 | 0.17 | 0.54 |
-| Machine code | 0.13 | 0.25 | 0.30 | 0.23 | 0.66 |
-| Sensor differences | 0.10 | 0.11 | 0.19 | 0.16 | 0.46 |
-| 95% zeros | 0.11 | 0.17 | 0.13 | 0.10 | 0.30 |
-| Base64 in lines | 0.25 | 0.23 | 0.27 | 0.19 | 0.63 |
-| Base64, unbroken | 0.11 | 0.21 | 0.08 | 0.05 | 0.15 |
+| Log lines | 0.11 | 0.20 | 0.22 | 0.21 | 0.42 |
+| Machine code | 0.13 | 0.22 | 0.33 | 0.25 | 0.79 |
+| Sensor differences | 0.10 | 0.16 | 0.21 | 0.16 | 0.47 |
+| 95% zeros | 0.14 | 0.14 | 0.12 | 0.09 | 0.26 |
+| Base64 in lines | 0.26 | 0.22 | 0.27 | 0.19 | 0.45 |
+| Base64, unbroken | 0.10 | 0.24 | 0.11 | 0.05 | 0.16 |
 
+- On log lines, the checksum makes `pack` and `unpack` take about a tenth longer, on four threads or on one, and up to about a fifth on a busy machine.
 - Decoding leans on AVX-512's gathers and scatters. Built without them, it takes about twice as long. No other processor was timed.
 - The search in `build` takes longer if many guesses are lost, which came to half a second for data in long runs.
 - If a code never falls into step, most of its stream is read again by one thread, so more threads hardly help.
@@ -118,7 +119,7 @@ These hold for every code, stream and number of threads, and are proved of the t
 - What's said of `build` and `measure_recovery` holds for the calls that return. That they don't panic is only tested.
 - They don't say that a measurement is true to the data, or that the search's tries differ. One that always measured 0 would meet them.
 - They say nothing about speed. A decoder that threw every guess away would meet them.
-- Apart from what `pack` writes, they don't say which headers `unpack` accepts, or how it names a bad one.
+- Apart from what `pack` writes or used to write, and one changed byte in the new format, they don't say which bytes `unpack` accepts. Nor do they say how it names a bad header, or that it keeps to its limit on threads while it runs.
 
 ## What's checked at run time
 - A guess is only kept if its seam starts from the true boundary. The proofs show that this check never fails.

@@ -24,7 +24,7 @@ import ./reading { read_from, stops_within }
 import ./stream { Stream }
 import ./writing { bits_for, first_missing, is_packed, order_is_ignored, reads_back, zeros }
 
-// These have no byte in common, so that a little damage can't make one format pass for the other.
+// These differ at every byte, so that a little damage can't make one format pass for the other.
 const magic = "SDA2"
 const old_magic = "ANY1"
 
