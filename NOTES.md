@@ -6,11 +6,12 @@ None.
 ## Rules that must always hold
 1. I get back exactly the bytes that I encoded or packed, even if I packed them in the old format.
 2. However many threads I ask for, I get what one thread reading from the first bit would get. That includes where it says a damaged stream is damaged.
-3. A guessed symbol never reaches my output unless a true boundary has confirmed it, even when the call fails.
+3. A guessed symbol never reaches my output unless a true boundary has confirmed it, even when the call fails or I decode in parts.
 4. A code that never falls into step still decodes correctly.
 5. Choosing a code for recovery never makes my coded data longer, and the code I get is the quickest to recover of those that were tried.
-6. No stream, however damaged, crashes my program, and nor do any numbers from a damaged file.
-7. If any one byte of my packed data has changed, I get a failure and no data, and it's the same failure on any number of threads. Data in the old format has no such protection.
+6. No stream, however damaged, crashes my program, whole or in parts, and nor do any numbers from a damaged file.
+7. If any one byte of my packed data has changed, I get a failure and no data, and it's the same failure on any number of threads. Data in the old format has no such protection. Unpacking in parts, and nothing else, may give me wrong bytes before it fails, but it never ends in success.
+8. However I cut the input into parts, and on any number of threads, I get the verdict of the call on the whole, and on success the very same bytes.
 
 ## Other rules
 - A symbol is a byte.
@@ -26,3 +27,9 @@ None.
 - The checksum adds eight bytes, whatever the data or the code. On 1 GB of log lines it may make `pack` and `unpack` take about a quarter longer at most, on four threads or on one, and `unpack` keeps to its limit on threads for it.
 - `Stream.of` refuses a count of bits that's negative or more than its bytes have, and gives both counts.
 - `Word.of` refuses a symbol that isn't a byte, or else a length that isn't from 1 to 56, or else bits that are negative or don't fit in that length. It names the symbol, and says which.
+- Decoding or unpacking a part gives every symbol whose word it completes, and none from beyond the count of bits, the header's count of symbols or a bit where no word starts. A negative count of bits gives none.
+- Only two failures of decoding or unpacking come before the end. `not_packed` comes with the fourth byte. `bad_code` comes with the byte that shows a word to be impossible, or else with the last byte of the table of words.
+- Encoding or packing a part gives the bytes of the stream that it completes. A part that has a byte with no word gives nothing, and its failure names the first such byte.
+- After any failure in parts, even the end's, every call fails in the same way.
+- An end that succeeds changes nothing, so a later part goes on as if the end hadn't been asked for. In encoding and packing, what follows then takes the place of the padded last byte.
+- Memory in parts depends only on the size of a part and on the threads. On four threads, log lines in parts of 16 MB take under 256 MB either way, and at most half as long again as the whole. Parts of 64 KB take at most twice as long to unpack as the whole does on one thread.
