@@ -15,7 +15,7 @@
 part proofs/decoder
 
 import parallel
-import ./code { Code }
+import ./code { Code, max_length }
 import ./course { Course, has_room, starts_out }
 import ./delivery { Delivery, joined, joins_one_more }
 import ./guess { Guess, Piece, guess_at, room_for }
@@ -35,6 +35,9 @@ const min_piece_bits = 1 << 12
 
 // Less than this wouldn't be worth a thread.
 const min_thread_bits = 1 << 18
+
+// Less than this is read sooner a word at a time than a table can be built for it.
+const min_planned_bits = 1 << 13
 
 // Looking for a seam is several times slower than reading a piece again, so it's given up after
 // this many bits.
@@ -130,7 +133,7 @@ pub fn decode(code: Code, stream: Stream, plan: Plan) -> List<u8> fails NoWord {
     return symbols
   }
 
-  var decoder = Decoder.new(code, stream, plan), output = List<u8>()
+  var decoder = Decoder.new(code, stream, plan, 0, stream.bit_count), output = List<u8>()
   while not decoder.is_done() {
     // The output has the true symbols from every round but the last.
     invariant decoder.is_for(code, stream) and decoder.is_between_rounds(output.size)
@@ -168,7 +171,7 @@ pub fn decode_into(code: Code, stream: Stream, edit output: [u8], plan: Plan) ->
     return decode_uniform(uniform, stream, edit output[..needed], plan.threads)
   }
 
-  var decoder = Decoder.new(code, stream, plan), start: Size = 0
+  var decoder = Decoder.new(code, stream, plan, 0, stream.bit_count), start: Size = 0
   spec var passed = 0
 
   // It reads on when the output is full, or which failure came first would depend on the plan.
@@ -195,6 +198,72 @@ pub fn decode_into(code: Code, stream: Stream, edit output: [u8], plan: Plan) ->
   }
 
   decoder.report
+}
+
+// Reads from bit `from` for as long as there are whole words, and adds their symbols to `output`.
+// Returns the bit where it stopped.
+pub fn decode_from(
+  code: Code,
+  stream: Stream,
+  from: Size,
+  edit output: List<u8>,
+  threads: Threads,
+) -> Size {
+  var at = from
+  if stream.bit_count - from >= min_planned_bits {
+    at = decode_most(code, stream, from, edit output, plan(code, stream, threads))
+  }
+
+  while code.match_at(stream, at) is some(word) {
+    output.push(word.symbol)
+    at += word.length
+  }
+
+  at
+}
+
+// The same, but it may stop sooner: a few words from the end, or at the start of a damaged round.
+fn decode_most(code: Code, stream: Stream, from: Size, edit output: List<u8>, plan: Plan) -> Size {
+  // Growing a round at a time would move the earlier rounds' symbols.
+  output.reserve(code.most_symbols(stream.bit_count - from))
+  if plan.uniform is some(uniform) {
+    return decode_uniform_from(uniform, code, stream, from, edit output, plan.threads)
+  }
+
+  // The stream may end inside a word. A guess would get stuck there, and be thrown away.
+  limit = max(from, stream.bit_count - max_length)
+  var decoder = Decoder.new(code, stream, plan, from, limit)
+  first = output.size
+  while not decoder.is_done() {
+    (start, boundary) = (output.size, decoder.boundary)
+    output.grow_to(first + decoder.report.symbol_count, 0)
+    decoder.next_round(edit output[start..], proof_only(start - first)) catch _ { return boundary }
+  }
+
+  decoder.boundary
+}
+
+fn decode_uniform_from(
+  uniform: Uniform,
+  code: Code,
+  stream: Stream,
+  from: Size,
+  edit output: List<u8>,
+  threads: Threads,
+) -> Size {
+  // Every eighth word of a stream starts at a whole byte.
+  var at = from
+  while at % 8 != 0 {
+    word = code.match_at(stream, at) else return at
+    output.push(word.symbol)
+    at += word.length
+  }
+
+  rest = Stream { bytes: stream.bytes[at / 8..], bit_count: stream.bit_count - at }
+  (start, count) = (output.size, rest.bit_count / uniform.length)
+  output.grow_by(count, 0)
+  _ = decode_uniform(uniform, rest, edit output[start..], threads)
+  at + count * uniform.length
 }
 
 fn count_uniform(uniform: Uniform, stream: Stream) -> Size fails NoWord {
@@ -234,13 +303,15 @@ type Decoder {
   // What the last round confirmed, and the scratch space that it used.
   confirmed: List<Confirmed> = [],
   last_scratch: List<List<u8>>,
-  next_piece_start: Size = 0,
+  // It reads the words that start before this bit.
+  limit: Size,
+  next_piece_start: Size,
   // How far the true reading has got.
-  boundary: Size = 0,
+  boundary: Size,
   report: Report = Report {},
 }
 
-fn Decoder.new(code: Code, stream: Stream, plan: Plan) -> Decoder {
+fn Decoder.new(code: Code, stream: Stream, plan: Plan, from: Size, limit: Size) -> Decoder {
   proved require plan.suits(code)
   claim result.is_for(code, stream) and result.is_between_rounds(0)
 
@@ -252,12 +323,13 @@ fn Decoder.new(code: Code, stream: Stream, plan: Plan) -> Decoder {
     scratch,
     last_scratch: scratch,
     room,
+    limit,
+    next_piece_start: from,
+    boundary: from,
   }
 }
 
-fn Decoder.is_done(self) -> Bool {
-  @boundary == @reader.stream.bit_count and @confirmed.is_empty()
-}
+fn Decoder.is_done(self) -> Bool { @boundary >= @limit and @confirmed.is_empty() }
 
 // Decodes a round, while it fills `output` with the symbols of the one before. `passed` is how many
 // came before those.
@@ -350,9 +422,9 @@ fn Decoder.next_pieces(edit self) -> List<Piece> {
   claim terminates
 
   var pieces = List<Piece>()
-  while pieces.size < @plan.threads * lane_count and @next_piece_start < @reader.stream.bit_count {
+  while pieces.size < @plan.threads * lane_count and @next_piece_start < @limit {
     start = @next_piece_start
-    @next_piece_start = min(start + @plan.piece_bits, @reader.stream.bit_count)
+    @next_piece_start = min(start + @plan.piece_bits, @limit)
     pieces.push(Piece { start, limit: @next_piece_start })
   }
 

@@ -123,3 +123,34 @@ test "a plan only starts guesses where a boundary could be" (bit_count: Size, th
   expect used == threads or used >= bit_count / min_thread_bits
   expect used <= threads
 }
+
+test "decoding from any bit adds what one plain reader finds there, up to any damage" (seed: u64) {
+  var rng = random.new(seed)
+  words = if rng.chance(0.8) {
+    plain.any_words(edit rng)
+  } else {
+    plain.uniform_words(rng.between(1, 8), edit rng)
+  }
+
+  code = Code.of(words)
+  from = rng.below(20)
+  written = plain.encode(words, plain.any_data(words, rng.below(1 << rng.below(13)), edit rng))
+  bits = plain.any_bits(from, edit rng) + written + plain.any_bits(rng.below(200), edit rng)
+  bytes = plain.to_bytes(bits, padding: '1')
+  stream = Stream { bytes, bit_count: bits.size }
+  truth = plain.read_from(words, bits, from)
+  var output: List<u8> = [untouched]
+  expect decode_from(code, stream, from, edit output, 3) == truth.boundaries.last()
+  expect output == [untouched] + truth.symbols
+
+  for plan in any_plans(words, edit rng) {
+    var most: List<u8> = [untouched]
+    end = decode_most(code, stream, from, edit most, Plan { ..plan, uniform: Uniform.of(code) })
+    expect most.size <= output.size and most == output[..most.size]
+    expect end == truth.boundaries[most.size - 1]
+
+    // Little is left to read a word at a time.
+    round_bits = plan.threads * lane_count * plan.piece_bits
+    expect end >= (truth.stuck_at else bits.size) - round_bits - max_length
+  }
+}
