@@ -8,6 +8,7 @@ import ./coder/decoder
 import ./coder/encoder
 import ./coder/huffman
 import ./coder/packed
+import ./coder/parts/decoding
 import ./coder/reading
 import ./coder/recovery
 import ./coder/stream as streams
@@ -31,6 +32,9 @@ pub type Recovery = recovery.Recovery
 pub type Choice = builder.Choice
 pub type Tries = builder.Tries
 pub type Damaged = packed.Damaged
+
+// These work in parts. Start one with `new`, give it each part with `add`, and then call `finish`.
+pub type Decoding = decoding.Decoding
 
 // Builds a Huffman code for the data. It measures up to `tries` codes that give each byte a word of
 // the same length, and picks the one whose guesses fall into step soonest. The first is the

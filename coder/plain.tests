@@ -110,3 +110,19 @@ pub fn encode(words: [Word], data: [u8]) -> Text {
 pub fn any_bits(size: Size, edit rng: random.Rng) -> Text {
   List.filled_by(size, _ => "{rng.below(2)}").join("")
 }
+
+// Cuts bytes into parts, which may be empty, shorter than a word or most of the whole.
+pub fn any_parts(bytes: [u8], edit rng: random.Rng) -> List<List<u8>> {
+  var parts = List<List<u8>>(), at = 0
+  scale = rng.between(2, 14)
+  while at < bytes.size or rng.chance(0.3) {
+    part = bytes[at..].first_items(rng.below(2 << rng.below(scale)))
+    parts.push(part)
+    at += part.size
+  }
+
+  parts
+}
+
+// The code that most of the examples use.
+pub fn abc() -> List<Word> { lettered(["0", "10", "11"]) }

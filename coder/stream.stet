@@ -49,3 +49,11 @@ internal inline fn Stream.window(self, at: Size) -> u64 {
 
   whole <<% (at & 7)
 }
+
+// Adds to the count of a stream that comes in parts. A bit's place is a Size, which is enough for
+// eight petabytes.
+pub fn add_bits(count: Size, more: Size) -> Size {
+  claim result == count + more
+
+  Size.of(count + more) else panic("a stream has at most 2^56 bits")
+}
