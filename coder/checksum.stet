@@ -25,6 +25,21 @@ pub fn checksum(bytes: [u8], threads: Threads) -> u64 {
   claim result == plain_checksum(bytes)
   claim never panics
 
+  var sum = u64(0)
+  for i, block_crc in crcs_of(bytes, threads) {
+    invariant sum == sum_of_blocks(bytes, i)
+
+    sum = stir(sum) ^ block_crc
+  }
+
+  sum
+}
+
+fn crcs_of(bytes: [u8], threads: Threads) -> List<u64> {
+  claim result.size == bytes.size.ceil_div(block_size)
+  claim every i, block_crc in result { block_crc == crc64_of(0, block_of(bytes, i)) }
+  claim never panics
+
   // The loop has at most one item for each thread, which is what keeps to the caller's limit.
   var crcs = List.filled(bytes.size.ceil_div(block_size), u64(0))
   crcs.parallel_chunks(max(1, crcs.size.ceil_div(threads)), (first, edit share) => {
@@ -35,14 +50,30 @@ pub fn checksum(bytes: [u8], threads: Threads) -> u64 {
     }
   })
 
-  var sum = u64(0)
-  for i, block_crc in crcs {
-    invariant sum == sum_of_blocks(bytes, i)
+  crcs
+}
 
-    sum = stir(sum) ^ block_crc
+// The checksum of bytes that come in parts.
+pub type RunningChecksum {
+  // The checksum of all the blocks but the last, stirred.
+  earlier: u64 = 0,
+  // The last block's CRC, and how many more bytes it can take.
+  last: u64 = 0,
+  room: Size = 0,
+}
+
+pub fn RunningChecksum.new() -> RunningChecksum { RunningChecksum {} }
+
+pub fn RunningChecksum.value(self) -> u64 { @earlier ^ @last }
+
+pub fn RunningChecksum.add(edit self, part: [u8], threads: Threads) {
+  filling = part.first_items(@room)
+  @last = crc64(@last, filling)
+  for block_crc in crcs_of(part[filling.size..], threads) {
+    (@earlier, @last) = (stir(@earlier ^ @last), block_crc)
   }
 
-  sum
+  @room = (@room - part.size).floor_mod(block_size)
 }
 
 // What one thread would get, a block at a time.

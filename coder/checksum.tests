@@ -26,3 +26,18 @@ test "blocks can't change places unnoticed, nor damage to two of them cancel out
     }
   }
 }
+
+test "a running checksum is that of all its parts, wherever they end in a block" {
+  sizes = [0, 1, block_size - 1, block_size, block_size + 1, 2 * block_size]
+  bytes = counting(5 * block_size)
+  for first in sizes {
+    for second in sizes {
+      var running = RunningChecksum.new(), end = 0
+      for size in [first, second, 7] {
+        running.add(bytes[end..end + size], 2)
+        end += size
+        expect running.value() == checksum(bytes[..end], 1)
+      }
+    }
+  }
+}
