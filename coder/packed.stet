@@ -25,13 +25,13 @@ import ./stream { Stream }
 import ./writing { bits_for, first_missing, is_packed, order_is_ignored, reads_back, zeros }
 
 // These differ at every byte, so that a little damage can't make one format pass for the other.
-const magic = "SDA2"
+pub const magic = "SDA2"
 const old_magic = "ANY1"
 
-const body_start = 12
+pub const body_start = 12
 
 // How much of a body comes before its words.
-const fixed_size = 18
+pub const fixed_size = 18
 
 pub type Damaged =
   | not_packed      // It doesn't begin as packed data does.
@@ -213,7 +213,7 @@ fn map_pages(edit data: [u8], threads: Threads) {
 }
 
 // Returns the body, and the checksum that it should have. The old format has none.
-fn find_body(bytes: [u8]) -> ([u8], u64?) fails Damaged {
+pub fn find_body(bytes: [u8]) -> ([u8], u64?) fails Damaged {
   if bytes.strip_prefix(old_magic) is some(body) { return (body, none) }
   if not bytes.starts_with(magic) { fail :not_packed }
   if bytes.size < body_start { fail :wrong_size }
@@ -252,21 +252,40 @@ fn parse(body: [u8]) -> Contents fails Damaged {
   }
 
   code = Code.of(words) catch _ { fail :bad_code }
-  bit_count = Size.of(body.load_be64(8)) else fail :wrong_size
-  if bit_count.ceil_div(8) != body.size - at { fail :wrong_size }
-
-  // Memory is set aside by this count, so it's checked against the bits that are really there.
-  symbol_count = Size.of(body.load_be64(0)) else fail :wrong_count
   prove every other: Code {
-    if is_header_for(body, other, symbol_count, bit_count) {
-      symbol_count <= code.most_symbols(bit_count)
+    every symbol_count: Size {
+      every bit_count: Size {
+        if is_header_for(body, other, symbol_count, bit_count) {
+          symbol_count <= code.most_symbols(bit_count)
+        }
+      }
     }
   } by {
     is_within_most(code, other.words, symbol_count, bit_count)
   }
 
-  if symbol_count > code.most_symbols(bit_count) { fail :wrong_count }
+  (symbol_count, bit_count) = check_counts(counts_in(body), code, body.size - at)
   Contents { code, stream: Stream { bytes: body[at..], bit_count }, symbol_count }
+}
+
+// How many symbols and bits a header says that its stream has, and how many words its code has.
+pub data Counts { symbols: u64, bits: u64, words: u16 }
+
+pub fn counts_in(body: [u8]) -> Counts {
+  require body.size >= fixed_size
+
+  Counts { symbols: body.load_be64(0), bits: body.load_be64(8), words: body.load_be16(16) }
+}
+
+// Returns the counts of symbols and of bits, if a stream of this many bytes could have them.
+pub fn check_counts(stated: Counts, code: Code, stream_size: Size) -> (Size, Size) fails Damaged {
+  bit_count = Size.of(stated.bits) else fail :wrong_size
+  if bit_count.ceil_div(8) != stream_size { fail :wrong_size }
+
+  // Memory is set aside by this count, so it's checked against the bits that are really there.
+  symbol_count = Size.of(stated.symbols) else fail :wrong_count
+  if symbol_count > code.most_symbols(bit_count) { fail :wrong_count }
+  (symbol_count, bit_count)
 }
 
 // Returns the header's words, and where they end.
@@ -281,7 +300,7 @@ fn parse_words(body: [u8]) -> (List<Word>, Size) fails Damaged {
   }
 
   var words = List<Word>(), at: Size = fixed_size
-  for i in 0..Int(body.load_be16(16)) {
+  for i in 0..Int(counts_in(body).words) {
     invariant at <= body.size and words.size == i and at == header_size(words)
     invariant every written: List<Word> {
       if has_code(body, written) { words == written[..i] }
@@ -299,7 +318,7 @@ fn parse_words(body: [u8]) -> (List<Word>, Size) fails Damaged {
   (words, at)
 }
 
-fn parse_word(bytes: [u8], at: Size) -> Word fails Damaged {
+pub fn parse_word(bytes: [u8], at: Size) -> Word fails Damaged {
   claim never panics
   claim if succeeds { has_word(bytes, at, result) }
   claim every word: Word {
