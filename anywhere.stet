@@ -9,6 +9,7 @@ import ./coder/encoder
 import ./coder/huffman
 import ./coder/packed
 import ./coder/parts/decoding
+import ./coder/parts/encoding
 import ./coder/parts/unpacking
 import ./coder/reading
 import ./coder/recovery
@@ -37,6 +38,8 @@ pub type Damaged = packed.Damaged
 // These work in parts. Start one with `new`, give it each part with `add`, and then call `finish`.
 pub type Decoding = decoding.Decoding
 pub type Unpacking = unpacking.Unpacking
+pub type Encoding = encoding.Encoding
+pub type EncodingEnd = encoding.EncodingEnd
 
 // Builds a Huffman code for the data. It measures up to `tries` codes that give each byte a word of
 // the same length, and picks the one whose guesses fall into step soonest. The first is the

@@ -115,10 +115,10 @@ pub fn encode(code: Code, data: [u8]) -> Encoded fails MissingWord {
   Encoded { bytes, bit_count }
 }
 
-// Returns `skipped` zero bytes followed by the stream, and how many bits the stream has.
+// Returns `skipped` zero bits followed by the stream, and how many bits the stream has.
 pub fn encode_after(skipped: Size, code: Code, data: [u8], plan: Plan? = none) -> (List<u8>, Size)
     fails MissingWord {
-  spec all = zeros(8 * skipped) + bits_for(code, data)
+  spec all = zeros(skipped) + bits_for(code, data)
 
   claim if first_missing(code, data) is some(first) {
     fails MissingWord(missing) and missing.symbol == first
@@ -144,10 +144,10 @@ pub fn encode_after(skipped: Size, code: Code, data: [u8], plan: Plan? = none) -
     blocks_have_words(spellings, data, block_size, blocks, blocks.size)
   }
 
-  var starts: List<Size> = [8 * skipped]
+  var starts: List<Size> = [skipped]
   for i, bit_count in sizes {
     invariant starts.size == i + 1 and every j, start in starts {
-      start == 8 * skipped + bits_for(code, data[0..cut(data, block_size, j)]).size
+      start == skipped + bits_for(code, data[0..cut(data, block_size, j)]).size
     }
 
     proof writes_in_parts(code, data, 0, cut(data, block_size, i), cut(data, block_size, i + 1))
@@ -158,7 +158,7 @@ pub fn encode_after(skipped: Size, code: Code, data: [u8], plan: Plan? = none) -
   pairs = if has_pairs { pairs_of(spellings) } else { [] }
   (
     write_blocks(spellings, pairs, blocks, starts, proof_only(code), proof_only(all)),
-    starts[blocks.size] - 8 * skipped,
+    starts[blocks.size] - skipped,
   )
 }
 

@@ -27,10 +27,10 @@ test "the stream is the words one after another, wherever the blocks end" (seed:
   data = plain.any_data(words, rng.below(400), edit rng)
   bits = plain.encode(words, data)
   for block_size in [1, 2, 1 + rng.below(100), min_block_size] {
-    skipped = rng.below(3)
+    skipped = rng.below(24)
     plan = Plan { block_size, has_pairs: block_size > 2 and rng.chance(0.5) }
     (bytes, bit_count) = encode_after(skipped, Code.of(words), data, plan)
     expect bit_count == bits.size
-    expect bytes == List.filled(skipped, u8(0)) + plain.to_bytes(bits)
+    expect bytes == plain.to_bytes("0".repeat(skipped) + bits)
   }
 }

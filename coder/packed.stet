@@ -85,7 +85,8 @@ pub fn pack(code: Code, data: [u8]) -> List<u8> fails MissingWord {
 
   proof is_acceptable(code)
   words = words_in_bytes(code.words)
-  var (bytes, bit_count) = encoder.encode_after(body_start + fixed_size + words.size, code, data)
+  stream_start = body_start + fixed_size + words.size
+  var (bytes, bit_count) = encoder.encode_after(8 * stream_start, code, data)
   spec encoded = bytes
   edit body = bytes[body_start..]
   body.store_be64(0, u64(data.size))

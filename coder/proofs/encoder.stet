@@ -282,7 +282,6 @@ proof fn size_is_measured(code: Code, spellings: Spellings, block: [u8]) {
 // Whether these places divide up some bits, which are zeros before the first.
 spec fn are_starts(starts: [Size], all: [Bool]) -> Bool {
   starts.last() == all.size
-    and starts[0] % 8 == 0
     and (every j, start in starts {
       start <= all.size and every i in 0..j { starts[i] <= start }
     })
@@ -297,11 +296,11 @@ proof fn blocks_start(
   starts: [Size],
   skipped: Size,
 ) {
-  spec all = zeros(8 * skipped) + bits_for(code, data)
+  spec all = zeros(skipped) + bits_for(code, data)
 
   require are_blocks(blocks, data, block_size), starts.size == blocks.size + 1
   require every j, start in starts {
-    start == 8 * skipped + bits_for(code, data[0..cut(data, block_size, j)]).size
+    start == skipped + bits_for(code, data[0..cut(data, block_size, j)]).size
   }
 
   claim are_starts(starts, all)
