@@ -10,6 +10,7 @@ import ./coder/huffman
 import ./coder/packed
 import ./coder/parts/decoding
 import ./coder/parts/encoding
+import ./coder/parts/packing
 import ./coder/parts/unpacking
 import ./coder/reading
 import ./coder/recovery
@@ -40,6 +41,8 @@ pub type Decoding = decoding.Decoding
 pub type Unpacking = unpacking.Unpacking
 pub type Encoding = encoding.Encoding
 pub type EncodingEnd = encoding.EncodingEnd
+pub type Packing = packing.Packing
+pub type PackingEnd = packing.PackingEnd
 
 // Builds a Huffman code for the data. It measures up to `tries` codes that give each byte a word of
 // the same length, and picks the one whose guesses fall into step soonest. The first is the

@@ -76,6 +76,29 @@ pub fn RunningChecksum.add(edit self, part: [u8], threads: Threads) {
   @room = (@room - part.size).floor_mod(block_size)
 }
 
+// The checksum of bytes that come in parts, whose first few can still be written over at the end.
+pub type DraftChecksum { running: RunningChecksum, first_block: List<u8> = [], size: Size = 0 }
+
+pub fn DraftChecksum.new() -> DraftChecksum { DraftChecksum { running: RunningChecksum.new() } }
+
+// Like encoding, it uses every core.
+pub fn DraftChecksum.add(edit self, part: [u8]) {
+  @running.add(part, threads: Int.max_value())
+  @first_block.extend(part.first_items(block_size - @first_block.size))
+  @size += part.size
+}
+
+// Returns what the checksum would be if the bytes began with `start`.
+pub fn DraftChecksum.value_with(self, start: [u8]) -> u64 {
+  proved require start.size <= min(@size, block_size)
+
+  // Stirring two numbers that are xored is the same as stirring each. So the change to the first
+  // block's CRC can be stirred by itself, once for each later block.
+  var change = crc64(0, @first_block) ^ crc64(0, concat([start, @first_block[start.size..]]))
+  for _ in 1..@size.ceil_div(block_size) { change = stir(change) }
+  @running.value() ^ change
+}
+
 // What one thread would get, a block at a time.
 pub spec fn plain_checksum(bytes: [u8]) -> u64 {
   opaque
