@@ -44,12 +44,12 @@ fn unpack_in_parts(packed: [u8], part_size: Size, threads: Threads) -> Int {
 }
 
 fn main() -> u8 {
-  megabytes = Size.of(Env.args().first()?.to_int() else -1) else {
-    return io.report(2, "usage: parts MEGABYTES")
-  }
+  megabytes =
+    Size.of(Env.args().first()?.to_int() else -1) else return io.report(2, "usage: parts MEGABYTES")
 
   data = samples.log_lines(megabytes)
-  code = anywhere.build(concat([data.first_items(large_part), List.filled_by(256, i => u8(i))])).code
+  code =
+    anywhere.build(concat([data.first_items(large_part), List.filled_by(256, i => u8(i))])).code
   (encoded, packed) = (anywhere.encode(code, data), anywhere.pack(code, data))
   var watch = Stopwatch {}
   for _ in 0..runs {

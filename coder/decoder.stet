@@ -224,8 +224,6 @@ pub fn decode_from(
 
 // The same, but it may stop sooner: a few words from the end, or at the start of a damaged round.
 fn decode_most(code: Code, stream: Stream, from: Size, edit output: List<u8>, plan: Plan) -> Size {
-  // Growing a round at a time would move the earlier rounds' symbols.
-  output.reserve(code.most_symbols(stream.bit_count - from))
   if plan.uniform is some(uniform) {
     return decode_uniform_from(uniform, code, stream, from, edit output, plan.threads)
   }
@@ -234,13 +232,37 @@ fn decode_most(code: Code, stream: Stream, from: Size, edit output: List<u8>, pl
   limit = max(from, stream.bit_count - max_length)
   var decoder = Decoder.new(code, stream, plan, from, limit)
   first = output.size
+  var at = from, end = first
   while not decoder.is_done() {
-    (start, boundary) = (output.size, decoder.boundary)
-    output.grow_to(first + decoder.report.symbol_count, 0)
-    decoder.next_round(edit output[start..], proof_only(start - first)) catch _ { return boundary }
+    (start, count) = (end, decoder.report.symbol_count)
+    (at, end) = (decoder.boundary, first + count)
+    if start == first and count > 0 {
+      make_room(edit output, likely_count(count, at - from, stream.bit_count - from))
+    }
+
+    output.grow_to(end, 0)
+    decoder.next_round(edit output[start..end], proof_only(start - first)) catch _ { break }
   }
 
-  decoder.boundary
+  output.truncate(end)
+  at
+}
+
+// Returns a little more than how many symbols there are in all the bits, if the rest are like those
+// that have been read.
+fn likely_count(count: Size, bits_read: Size, all_bits: Size) -> Size {
+  proved require 0 < count <= bits_read <= all_bits <= 1 << 52
+
+  expected = Size(i128(count) * all_bits / bits_read)
+  expected + expected / 16
+}
+
+// Adds zeros to a list that's nearly empty. Growing it instead would make decoding on four threads
+// take half as long again, since a new list is cleared much sooner.
+fn make_room(edit output: List<u8>, more: Size) {
+  var larger = List.filled(output.size + more, u8(0))
+  larger[..output.size].copy_from(output)
+  output = larger
 }
 
 fn decode_uniform_from(
@@ -261,7 +283,7 @@ fn decode_uniform_from(
 
   rest = Stream { bytes: stream.bytes[at / 8..], bit_count: stream.bit_count - at }
   (start, count) = (output.size, rest.bit_count / uniform.length)
-  output.grow_by(count, 0)
+  make_room(edit output, count)
   _ = decode_uniform(uniform, rest, edit output[start..], threads)
   at + count * uniform.length
 }
