@@ -11,11 +11,16 @@ const paths = ["/api/v1/users", "/api/v1/orders", "/static/img", "/search?q=item
 const statuses = [200, 200, 200, 200, 201, 304, 404, 500]
 const agents = ["Mozilla/5.0 (X11; Linux x86_64)", "curl/8.5.0", "okhttp/4.12", "Go-http-client/2"]
 
-// Fills each megabyte with whatever `add` appends, however many calls that takes.
-fn made_of(megabytes: Size, add: pure fn(edit List<u8>, edit random.Rng)) -> List<u8> {
+// Fills each megabyte with whatever `add` appends, however many calls that takes. The data leaves
+// out its first `skipped` megabytes, so that it can be made in parts.
+fn made_of(
+  megabytes: Size,
+  skipped: Size = 0,
+  add: pure fn(edit List<u8>, edit random.Rng),
+) -> List<u8> {
   var data = List.filled(megabytes * megabyte, u8(0))
   data.parallel_chunks(megabyte, (start, edit chunk) => {
-    var rng = random.new(start), bytes = List<u8>()
+    var rng = random.new(skipped * megabyte + start), bytes = List<u8>()
     while bytes.size < chunk.size { add(edit bytes, edit rng) }
     chunk.copy_from(bytes[..chunk.size])
   })
@@ -25,8 +30,8 @@ fn made_of(megabytes: Size, add: pure fn(edit List<u8>, edit random.Rng)) -> Lis
 
 fn any_of<T: Copy>(items: [T], edit rng: random.Rng) -> T { items[rng.below(items.size)] }
 
-pub fn log_lines(megabytes: Size) -> List<u8> {
-  made_of(megabytes, (edit bytes, edit rng) => {
+pub fn log_lines(megabytes: Size, skipped: Size = 0) -> List<u8> {
+  made_of(megabytes, skipped, (edit bytes, edit rng) => {
     clock = "{rng.below(24).zero_pad(2)}:{rng.below(60).zero_pad(2)}:{rng.below(60).zero_pad(2)}"
     bytes.extend("2027-01-09T{clock}.{rng.below(1000).zero_pad(3)}Z {any_of(levels, edit rng)} ")
     bytes.extend("10.{rng.below(4)}.{rng.below(256)}.{rng.below(256)} {any_of(methods, edit rng)} ")

@@ -1,6 +1,6 @@
 // Decodes large streams on real threads, which the other tests don't get.
 
-import anywhere { Code, Stream, Word }
+import anywhere { Code, Decoding, Encoding, Stream, Word }
 import random
 
 const thread_counts = [1, 2, 3, 4, 7, 64, 5000]
@@ -23,6 +23,13 @@ fn check(name: Str, code: Code, data: [u8]) -> anywhere.Report {
   for threads in thread_counts {
     if anywhere.decode(code, encoded.stream(), threads) != data {
       panic("{name} differs on {threads} threads")
+    }
+
+    // Each of these parts takes one thread several rounds.
+    var decoding = Decoding.new(code, encoded.bit_count, threads), symbols = List<u8>()
+    for part in encoded.bytes.chunks(7_000_003) { symbols.extend(decoding.add(part)) }
+    if decoding.finish() != data.size or symbols != data {
+      panic("{name} differs in parts on {threads} threads")
     }
   }
 
@@ -61,6 +68,30 @@ fn check_a_code_that_never_falls_into_step() {
   data[0] = 7
   report = check("never in step", code, data)
   if report.read_again < report.joined { panic("most of these guesses should be thrown away") }
+}
+
+// After the d, a guess that starts on an even bit never falls into step.
+fn check_parts_of_a_run_that_is_out_of_step() {
+  table = [('a', 0b00, 2), ('b', 0b01, 2), ('c', 0b10, 2), ('d', 0b110, 3), ('e', 0b111, 3)]
+  code = Code.of(table.map(((symbol, bits, length)) => Word.of(Int(symbol), bits, length)))
+  data = concat(["d", "a".repeat(20_000_000)])
+  var encoding = Encoding.new(code), bytes = List<u8>()
+  for part in data.chunks(1_000_003) { bytes.extend(encoding.add(part)) }
+  end = encoding.finish()
+  bytes.extend(end.rest)
+  if bytes != anywhere.encode(code, data).bytes or end.bit_count != 40_000_003 {
+    panic("the run is encoded wrongly in parts")
+  }
+
+  for size in [65_537, 2 * megabyte] {
+    for threads in [1, 4, 64] {
+      var decoding = Decoding.new(code, end.bit_count, threads), symbols = List<u8>()
+      for part in bytes.chunks(size) { symbols.extend(decoding.add(part)) }
+      if decoding.finish() != data.size or symbols != data {
+        panic("the run differs in parts of {size} bytes on {threads} threads")
+      }
+    }
+  }
 }
 
 fn check_damage_is_found_at_the_same_bit() {
@@ -112,6 +143,7 @@ fn main() {
   check_skewed_data_with_long_words()
   check_data_of_each_density()
   check_a_code_that_never_falls_into_step()
+  check_parts_of_a_run_that_is_out_of_step()
   check_damage_is_found_at_the_same_bit()
   check_damaged_blocks_are_refused()
   check_more_bits_than_a_u32_can_count()

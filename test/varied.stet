@@ -3,7 +3,7 @@
 //
 // To try other cases, give it the first seed and how many to try.
 
-import anywhere { Code, Stream, Word }
+import anywhere { Code, Decoding, Packing, Stream, Unpacking, Word }
 import parallel
 import random
 import ./plain { any_words, read_plainly, write_plainly }
@@ -72,6 +72,45 @@ fn decodes_as(
   is_right and output[written..].all(byte => byte == untouched)
 }
 
+// Cuts bytes into parts, from empty ones to some of megabytes.
+fn any_parts(bytes: [u8], edit rng: random.Rng) -> List<[u8]> {
+  var parts = List<[u8]>(), rest = bytes
+  while not rest.is_empty() {
+    part = rest.first_items(rng.below(1 << rng.below(24)))
+    parts.push(part)
+    rest = rest[part.size..]
+  }
+
+  parts
+}
+
+// Returns whether packing and unpacking in parts give what the calls on the whole do.
+fn packs_in_parts_as(packed: [u8], code: Code, data: [u8], edit rng: random.Rng) -> Bool {
+  var packing = Packing.new(code), stream = List<u8>()
+  for part in any_parts(data, edit rng) { stream.extend(packing.add(part)) }
+  end = packing.finish()
+  var unpacking = Unpacking.new(rng.between(1, 8)), symbols = List<u8>()
+  for part in any_parts(packed, edit rng) { symbols.extend(unpacking.add(part)) }
+  concat([end.header, stream, end.rest]) == packed
+    and unpacking.finish() == data.size
+    and symbols == data
+}
+
+// Returns whether decoding in parts does just what the plain reading says.
+fn decodes_in_parts_as(
+  symbols: [u8],
+  end: Size,
+  code: Code,
+  stream: Stream,
+  edit rng: random.Rng,
+) -> Bool {
+  var decoding = Decoding.new(code, stream.bit_count, rng.between(1, 8)), given = List<u8>()
+  for part in any_parts(stream.bytes, edit rng) { given.extend(decoding.add(part)) }
+  outcome = Outcome.whole(decoding.finish()) catch anywhere.NoWord(stuck) { :no_word(stuck.at) }
+  given == symbols
+    and outcome == if end < stream.bit_count { :no_word(end) } else { :whole(symbols.size) }
+}
+
 // Returns whether the case's damage stopped the reading.
 fn check(seed: Int) -> Bool {
   var rng = random.new(seed)
@@ -99,6 +138,14 @@ fn check(seed: Int) -> Bool {
     if not decodes_as(symbols, end, code, stream, room, threads) {
       panic("case {seed} decodes wrongly on {threads} threads")
     }
+  }
+
+  if not packs_in_parts_as(packed, code, data, edit rng) {
+    panic("case {seed} packs or unpacks wrongly in parts")
+  }
+
+  if not decodes_in_parts_as(symbols, end, code, stream, edit rng) {
+    panic("case {seed} decodes wrongly in parts")
   }
 
   end < bit_count
