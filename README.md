@@ -70,6 +70,72 @@ fn main() {
 
 For numbers of your own, you can write `Word { symbol, bits, length }` and `Stream { bytes, bit_count }`, which panic if the numbers are impossible.
 
+### In parts
+For data that's larger than memory, or is still arriving, start one of these with `new`. Give `add` each part in order, of any size, and then call `finish`. However you cut the input, you get the verdict of the call on the whole, and on success the very same bytes.
+
+| Start with | `add(part)` returns | `finish()` returns |
+|-|-|-|
+| `Decoding.new(code, bit_count, threads)` | The symbols whose words the part completes | The count of symbols |
+| `Unpacking.new(threads)` | The same | The same |
+| `Encoding.new(code)` | The bytes of the stream that the part completes | `rest`, which is the padded last byte or is empty, and `bit_count` |
+| `Packing.new(code)`, which has the `header_size` | The same | `rest` and `header` |
+
+**When you unpack in parts, trust nothing until `finish` has succeeded.** The checksum can only be judged at the end, so damaged data may give wrong bytes before it fails.
+
+```stet
+import cores
+import io
+import local/anywhere { Packing, Unpacking }
+
+const part_size = 16 << 20
+
+fn read_part(file: io.File, at: Int) -> List<u8> {
+  var part = List.filled(part_size, u8(0))
+  size = file.read_at(at, edit part)
+  part.truncate(size)
+  part
+}
+
+fn pack_file(from: Path, to: Path) {
+  input = io.open(from)
+
+  // A later part may have any byte, so the sample gets one of each.
+  sample = read_part(input, 0) + List.filled_by(256, byte => u8(byte))
+  var packing = Packing.new(anywhere.build(sample).code)
+
+  // This leaves room for the header, which is written last.
+  output = io.open_to_write(to)
+  output.resize(packing.header_size)
+  for at in 0..input.size() by part_size { output.add(packing.add(read_part(input, at))) }
+  end = packing.finish()
+  output.add(end.rest)
+  output.write_at(0, end.header)
+  output.sync()
+}
+
+fn unpack_file(from: Path, to: Path) {
+  input = io.open(from)
+  var unpacking = Unpacking.new(threads: cores.count())
+
+  // The file only gets its name if all of this succeeds, so wrong bytes are never saved.
+  io.save_with(to, write => {
+    for at in 0..input.size() by part_size { write(unpacking.add(read_part(input, at))) }
+    _ = unpacking.finish()
+  })
+}
+
+fn main() {
+  io.save("shells.txt", "she sells sea shells on the sea shore\n".repeat(1_000_000))
+  pack_file("shells.txt", "shells.packed")
+  unpack_file("shells.packed", "shells.unpacked")
+}
+```
+
+- No symbol is held back, so you can salvage the start of a file that's cut short. None comes from beyond the count of bits, the header's count of symbols, or a bit where no word starts.
+- In decoding and unpacking, only `not_packed` and `bad_code` come before the end. `Decoding` takes its count of bits just as you read it, and its end fails as `Stream.of` and then `decode` would.
+- After a failure, every call fails in the same way.
+- Memory depends on the size of a part and on the threads. For 5 GB of log lines in parts of 16 MB on four threads, a whole program took 40 MB to pack and 105 MB to unpack.
+
 ## The demo
     stet build demo/main.stet -o tmp/demo
     tmp/demo          # on 64 MB of made-up text

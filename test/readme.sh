@@ -16,3 +16,7 @@ grep -qx "she sells sea shells on the sea shore" first
 
 stet run example2.stet > second
 printf '%s\n' abcabcabca "the stream is said to have 16 bits, and its bytes have 8" | diff - second
+
+stet run example3.stet
+cmp shells.txt shells.unpacked
+test "$(wc -c < shells.packed)" -lt "$(($(wc -c < shells.txt) / 2))"
