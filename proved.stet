@@ -1,10 +1,13 @@
 // The package's rules that are about more than one call.
 
 import ./anywhere {
-  Code, Damaged, Stream, Threads, Tries, Word, build, decode, encode, pack, unpack,
+  BadBitCount, Code, Damaged, Decoding, NoWord, Stream, Threads, Tries, Word, build, decode, encode,
+  pack, unpack,
 }
 import ./coder/huffman
 import ./coder/packed
+import ./coder/parts/decoding { stream_so_far }
+import ./coder/reading { read_from }
 import ./coder/writing
 
 // I get back exactly the bytes that I encoded, with any code and any number of threads.
@@ -72,4 +75,48 @@ pub proof fn choosing_never_lengthens(sample: [u8], tries: Tries, data: [u8]) {
       and huffman.code_for(huffman.count(sample)) returns canonical {
     writing.are_equally_long(choice.code, canonical, data)
   }
+}
+
+// Each function below gives some bytes in parts of these sizes, and then the rest of them. So it
+// stands for every way of cutting them. A size that's too large takes what's left.
+fn part_at(bytes: [u8], at: Size, size: Size?) -> [u8] {
+  require at <= bytes.size
+
+  bytes[at..].first_items(size else bytes.size)
+}
+
+// Decoding in parts gives all that one plain reading finds, even if it then fails, and its verdict
+// is that of `Stream.of` and `decode`.
+pub fn decode_in_parts(
+  code: Code,
+  bytes: [u8],
+  bit_count: i128,
+  sizes: [Size],
+  threads: Threads,
+  edit given: List<u8>,
+) -> Size fails BadBitCount | NoWord {
+  spec plain = read_from(code, stream_so_far(bytes, bit_count), 0)
+
+  claim given == plain.symbols
+  claim if Stream.of(bytes, bit_count) fails bad { fails BadBitCount(same) and same == bad }
+  claim if Stream.of(bytes, bit_count) returns stream {
+    (if decode(code, stream, 1) returns data { succeeds and given == data and result == data.size })
+      and if decode(code, stream, 1) fails stuck { fails NoWord(same) and same == stuck }
+  }
+
+  claim never panics except ["deep recursion"]
+
+  var decoding = Decoding.new(code, bit_count, threads), at: Size = 0
+  given.clear()
+  for i in 0..sizes.size + 1 {
+    invariant at <= bytes.size and (i <= sizes.size or at == bytes.size)
+    invariant decoding.has_had(code, bit_count, bytes[..at])
+    invariant given == read_from(code, stream_so_far(bytes[..at], bit_count), 0).symbols
+
+    part = part_at(bytes, at, sizes.get(i))
+    given.extend(decoding.add(part))
+    at += part.size
+  }
+
+  decoding.finish()
 }

@@ -21,7 +21,10 @@ import ./delivery { Delivery, joined, joins_one_more }
 import ./guess { Guess, Piece, guess_at, room_for }
 import ./lanes { lane_count, typical_run_bits }
 import ./reader { Lane, Reader }
-import ./reading { goes_on, moves_on, position_after, read_from, reads, reads_rest, symbol_after }
+import ./reading {
+  goes_on, leads_to, moves_on, position_after, read_from, reads, reads_excerpt, reads_rest,
+  stops_within, symbol_after,
+}
 import ./seam { Seam }
 import ./stream { Stream }
 import ./style { Style, style_for }
@@ -136,7 +139,8 @@ pub fn decode(code: Code, stream: Stream, plan: Plan) -> List<u8> fails NoWord {
   var decoder = Decoder.new(code, stream, plan, 0, stream.bit_count), output = List<u8>()
   while not decoder.is_done() {
     // The output has the true symbols from every round but the last.
-    invariant decoder.is_for(code, stream) and decoder.is_between_rounds(output.size)
+    invariant decoder.is_for(code, stream, 0, stream.bit_count)
+      and decoder.is_between_rounds(output.size)
     invariant output == plain.symbols[..output.size]
     decreases (stream.bit_count - decoder.next_piece_start, decoder.confirmed.size)
 
@@ -177,7 +181,8 @@ pub fn decode_into(code: Code, stream: Stream, edit output: [u8], plan: Plan) ->
   // It reads on when the output is full, or which failure came first would depend on the plan.
   while not decoder.is_done() {
     // The output has the true symbols from every round but the last, and is otherwise as it was.
-    invariant decoder.is_for(code, stream) and decoder.is_between_rounds(passed)
+    invariant decoder.is_for(code, stream, 0, stream.bit_count)
+      and decoder.is_between_rounds(passed)
     invariant start == min(passed, output.size)
     invariant every i, byte in output {
       byte == if i < start { plain.symbols[i] } else { (old output)[i] }
@@ -209,12 +214,24 @@ pub fn decode_from(
   edit output: List<u8>,
   threads: Threads,
 ) -> Size {
+  spec plain = read_from(code, stream, from)
+
+  proved require from <= stream.bit_count
+  claim output == old output + plain.symbols and result == plain.end
+  claim from + plain.symbols.size <= result <= stream.bit_count
+  claim never panics except ["deep recursion"]
+  claim terminates
+
+  proof stops_within(code, stream, from)
   var at = from
   if stream.bit_count - from >= min_planned_bits {
     at = decode_most(code, stream, from, edit output, plan(code, stream, threads))
   }
 
   while code.match_at(stream, at) is some(word) {
+    invariant leads_to(code, stream, old output, from, output, at)
+    decreases stream.bit_count - at
+
     output.push(word.symbol)
     at += word.length
   }
@@ -224,9 +241,16 @@ pub fn decode_from(
 
 // The same, but it may stop sooner: a few words from the end, or at the start of a damaged round.
 fn decode_most(code: Code, stream: Stream, from: Size, edit output: List<u8>, plan: Plan) -> Size {
+  proved require plan.suits(code), from <= stream.bit_count
+  claim leads_to(code, stream, old output, from, output, result)
+  claim never panics except ["deep recursion"]
+  claim terminates
+
   if plan.uniform is some(uniform) {
     return decode_uniform_from(uniform, code, stream, from, edit output, plan.threads)
   }
+
+  spec plain = read_from(code, stream, from)
 
   // The stream may end inside a word. A guess would get stuck there, and be thrown away.
   limit = max(from, stream.bit_count - max_length)
@@ -234,6 +258,14 @@ fn decode_most(code: Code, stream: Stream, from: Size, edit output: List<u8>, pl
   first = output.size
   var at = from, end = first
   while not decoder.is_done() {
+    // The output has the true symbols from every round but the last, which end at bit `at`.
+    invariant decoder.is_for(code, stream, from, limit) and decoder.is_between_rounds(end - first)
+    invariant first <= end <= output.size
+      and output[..end] == old output + plain.symbols[..end - first]
+    invariant position_after(code, stream, from, end - first) == at and at <= stream.bit_count
+    invariant end > first or output.size == first
+    decreases (limit - decoder.next_piece_start, decoder.confirmed.size)
+
     (start, count) = (end, decoder.report.symbol_count)
     (at, end) = (decoder.boundary, first + count)
     if start == first and count > 0 {
@@ -244,6 +276,7 @@ fn decode_most(code: Code, stream: Stream, from: Size, edit output: List<u8>, pl
     decoder.next_round(edit output[start..end], proof_only(start - first)) catch _ { break }
   }
 
+  proof reads_rest(code, stream, from, end - first, at)
   output.truncate(end)
   at
 }
@@ -260,6 +293,8 @@ fn likely_count(count: Size, bits_read: Size, all_bits: Size) -> Size {
 // Adds zeros to a list that's nearly empty. Growing it instead would make decoding on four threads
 // take half as long again, since a new list is cleared much sooner.
 fn make_room(edit output: List<u8>, more: Size) {
+  claim output.size == old output.size + more and (old output).is_prefix_of(output)
+
   var larger = List.filled(output.size + more, u8(0))
   larger[..output.size].copy_from(output)
   output = larger
@@ -273,9 +308,17 @@ fn decode_uniform_from(
   edit output: List<u8>,
   threads: Threads,
 ) -> Size {
+  proved require uniform.is_for(code), from <= stream.bit_count, threads <= 1 << 40
+  claim leads_to(code, stream, old output, from, output, result)
+  claim never panics
+  claim terminates
+
   // Every eighth word of a stream starts at a whole byte.
   var at = from
   while at % 8 != 0 {
+    invariant leads_to(code, stream, old output, from, output, at)
+    decreases stream.bit_count - at
+
     word = code.match_at(stream, at) else return at
     output.push(word.symbol)
     at += word.length
@@ -283,6 +326,11 @@ fn decode_uniform_from(
 
   rest = Stream { bytes: stream.bytes[at / 8..], bit_count: stream.bit_count - at }
   (start, count) = (output.size, rest.bit_count / uniform.length)
+  proof {
+    reads_uniform(uniform, code, rest)
+    reads_excerpt(code, rest, stream, at, 0)
+  }
+
   make_room(edit output, count)
   _ = decode_uniform(uniform, rest, edit output[start..], threads)
   at + count * uniform.length
@@ -325,7 +373,8 @@ type Decoder {
   // What the last round confirmed, and the scratch space that it used.
   confirmed: List<Confirmed> = [],
   last_scratch: List<List<u8>>,
-  // It reads the words that start before this bit.
+  // It reads the words that start from bit `from` up to `limit`.
+  from: ProofOnly<Size>,
   limit: Size,
   next_piece_start: Size,
   // How far the true reading has got.
@@ -334,8 +383,9 @@ type Decoder {
 }
 
 fn Decoder.new(code: Code, stream: Stream, plan: Plan, from: Size, limit: Size) -> Decoder {
-  proved require plan.suits(code)
-  claim result.is_for(code, stream) and result.is_between_rounds(0)
+  proved require plan.suits(code), from <= limit <= stream.bit_count
+  claim result.is_for(code, stream, from, limit) and result.is_between_rounds(0)
+  claim result.boundary == from and result.report.symbol_count == 0
 
   room = room_for(code, plan.piece_bits)
   scratch = List.filled(plan.threads, List<u8>())
@@ -345,6 +395,7 @@ fn Decoder.new(code: Code, stream: Stream, plan: Plan, from: Size, limit: Size) 
     scratch,
     last_scratch: scratch,
     room,
+    from: proof_only(from),
     limit,
     next_piece_start: from,
     boundary: from,
@@ -356,11 +407,11 @@ fn Decoder.is_done(self) -> Bool { @boundary >= @limit and @confirmed.is_empty()
 // Decodes a round, while it fills `output` with the symbols of the one before. `passed` is how many
 // came before those.
 fn Decoder.next_round(edit self, edit output: [u8], passed: ProofOnly<Int>) fails NoWord {
-  spec plain = read_from((old self).reader.code, (old self).reader.stream, 0)
+  spec plain = read_from((old self).reader.code, (old self).reader.stream, (old self).from)
 
   proved require @is_between_rounds(passed),
     passed + output.size <= @report.symbol_count or output.is_empty()
-  claim identical(@reader, old @reader)
+  claim identical(@reader, old @reader) and @from == old @from and @limit == old @limit
   claim every i, symbol in output { symbol == plain.symbols.get(passed + i) }
   claim if succeeds { @is_between_rounds(old @report.symbol_count) }
   claim if fails NoWord(stuck) {
@@ -371,7 +422,7 @@ fn Decoder.next_round(edit self, edit output: [u8], passed: ProofOnly<Int>) fail
     @next_piece_start > old @next_piece_start
       or (@next_piece_start == old @next_piece_start
         and @boundary == old @boundary
-        and @boundary == @reader.stream.bit_count
+        and @boundary >= @limit
         and @confirmed.is_empty())
   }
 
@@ -384,6 +435,7 @@ fn Decoder.next_round(edit self, edit output: [u8], passed: ProofOnly<Int>) fail
       and identical(@reader, old @reader)
       and identical(@plan, old @plan)
       and @room == old @room
+    invariant @from == old @from and @limit == old @limit
     invariant @scratch.size == guessed.size
       and @has_got_to(start_of(pieces, i, @next_piece_start), old @report.symbol_count)
     invariant are_held(@confirmed, @scratch, @room)
@@ -396,6 +448,7 @@ fn Decoder.next_round(edit self, edit output: [u8], passed: ProofOnly<Int>) fail
     proof confirms(
       @reader.code,
       @reader.stream,
+      @from,
       old @report.symbol_count,
       @confirmed,
       @report.symbol_count,
@@ -415,10 +468,11 @@ fn Decoder.confirm(edit self, take attempt: Attempt, index: Size, piece: Piece) 
     fails NoWord {
   proved require @can_confirm(piece),
     attempt.is_for(@reader, piece, room_of(@scratch, index, @room), @room)
-  proved require position_after(@reader.code, @reader.stream, 0, @report.symbol_count) == @boundary
-  claim identical(@reader, old @reader)
+  proved require position_after(@reader.code, @reader.stream, @from, @report.symbol_count)
+    == @boundary
+  claim identical(@reader, old @reader) and @from == old @from and @limit == old @limit
   claim if succeeds { @has_confirmed(old self, result, index, piece) }
-  claim if fails NoWord(stuck) { is_damaged_at(@reader.code, @reader.stream, stuck.at) }
+  claim if fails NoWord(stuck) { is_damaged_at(@reader.code, @reader.stream, @from, stuck.at) }
 
   Attempt { guess, after, seam: hoped } = take attempt
 
@@ -436,10 +490,10 @@ fn Decoder.confirm(edit self, take attempt: Attempt, index: Size, piece: Piece) 
 }
 
 fn Decoder.next_pieces(edit self) -> List<Piece> {
-  proved require @is_set_up(), @next_piece_start <= @reader.stream.bit_count
+  proved require @is_set_up(), @next_piece_start <= @limit
   claim identical(self, Decoder { ..old self, next_piece_start: @next_piece_start })
   claim @are_pieces(result, old @next_piece_start)
-  claim result.is_empty() == (old @next_piece_start == @reader.stream.bit_count)
+  claim result.is_empty() == (old @next_piece_start == @limit)
   claim never panics
   claim terminates
 
@@ -603,10 +657,11 @@ fn Decoder.join(
 // fail.
 fn Decoder.read_again(edit self, index: Size, piece: Piece) -> Confirmed fails NoWord {
   proved require @can_confirm(piece), room_of(@scratch, index, @room) is not none
-  proved require position_after(@reader.code, @reader.stream, 0, @report.symbol_count) == @boundary
-  claim identical(@reader, old @reader)
+  proved require position_after(@reader.code, @reader.stream, @from, @report.symbol_count)
+    == @boundary
+  claim identical(@reader, old @reader) and @from == old @from and @limit == old @limit
   claim if succeeds { @has_confirmed(old self, result, index, piece) }
-  claim if fails NoWord(stuck) { is_damaged_at(@reader.code, @reader.stream, stuck.at) }
+  claim if fails NoWord(stuck) { is_damaged_at(@reader.code, @reader.stream, @from, stuck.at) }
   claim never panics
 
   var lane = Lane { at: @boundary, limit: piece.limit, to: 0 }
@@ -619,6 +674,7 @@ fn Decoder.read_again(edit self, index: Size, piece: Piece) -> Confirmed fails N
     proof gets_stuck(
       @reader.code,
       @reader.stream,
+      @from,
       @report.symbol_count,
       @boundary,
       written[..lane.to],

@@ -88,25 +88,37 @@ pub fn pack(code: Code, data: [u8]) -> List<u8> fails MissingWord {
   spec encoded = bytes
   header = body_header(code, data.size, bit_count)
   bytes[body_start..stream_start].copy_from(header)
-  proof stream_is_kept(bytes[stream_start..], encoded, stream_start, bits_for(code, data))
-  prove is_body(bytes[body_start..], code, data)
+  proof {
+    stream_is_kept(bytes[stream_start..], encoded, stream_start, bits_for(code, data))
+    makes_body(bytes[body_start..], header, bytes[stream_start..], code, data)
+  }
+
   seal(edit bytes)
   bytes
 }
 
 // How many bytes come before the stream.
 pub fn size_of_header(code: Code) -> Size {
+  claim result == body_start + header_size(code.words) and result <= 4096
+  claim never panics
+
+  proof is_acceptable(code)
   body_start + fixed_size + code.words.sum(word => 2 + word.length.ceil_div(8))
 }
 
 // Returns what a body has before its stream.
 pub fn body_header(code: Code, symbol_count: Size, bit_count: Size) -> List<u8> {
+  claim is_body_header(result, code, symbol_count, bit_count)
+  claim never panics
+
+  proof is_acceptable(code)
   words = words_in_bytes(code.words)
   var bytes = List.filled(fixed_size + words.size, u8(0))
   bytes.store_be64(0, u64(symbol_count))
   bytes.store_be64(8, u64(bit_count))
   bytes.store_be16(16, u16(code.words.size))
   bytes[fixed_size..].copy_from(words)
+  proof words_move(bytes, words, code.words)
   bytes
 }
 

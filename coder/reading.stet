@@ -1,8 +1,8 @@
 // The plain reading that decoding is proved against: one word at a time, on one thread. None of
 // this is compiled.
 
-import ./bits { byte_in }
-import ./code { Code }
+import ./bits { bit_moves, bit_of, byte_in }
+import ./code { Code, Word, word_is_found }
 import ./stream { Stream }
 
 // The symbols that a reading finds, and the bit where it stops because no whole word starts there.
@@ -58,6 +58,8 @@ pub spec fn reads_packed(
 pub proof fn stops_within(code: Code, stream: Stream, from: Int) {
   require from <= stream.bit_count
   claim from <= read_from(code, stream, from).end <= stream.bit_count
+  claim from + read_from(code, stream, from).symbols.size <= read_from(code, stream, from).end
+  claim code.word_at(stream, read_from(code, stream, from).end) is none
   decreases stream.bit_count - from
 
   if code.word_at(stream, from) is some(word) { stops_within(code, stream, from + word.length) }
@@ -122,5 +124,63 @@ pub proof fn reads_rest(code: Code, stream: Stream, from: Int, count: Int, at: I
     if position_after(code, stream, from, count - 1) is some(before) {
       reads_rest(code, stream, from, count - 1, before)
     }
+  }
+}
+
+// Whether a reading that has the symbols `before` at bit `from` has those in `after` at bit `at`.
+pub spec fn leads_to(
+  code: Code,
+  stream: Stream,
+  before: [u8],
+  from: Int,
+  after: [u8],
+  at: Int,
+) -> Bool {
+  at <= stream.bit_count
+    and before + read_from(code, stream, from).symbols
+      == after + read_from(code, stream, at).symbols
+    and read_from(code, stream, from).end == read_from(code, stream, at).end
+}
+
+// Whether a stream is the bits of a longer one from bit `start` on, which is at a whole byte.
+pub spec fn is_excerpt(excerpt: Stream, whole: Stream, start: Int) -> Bool {
+  start >= 0
+    and start % 8 == 0
+    and start + excerpt.bit_count <= whole.bit_count
+    and start / 8 + excerpt.bytes.size <= whole.bytes.size
+    and excerpt.bytes == whole.bytes[start / 8..start / 8 + excerpt.bytes.size]
+}
+
+proof fn word_is_in_both(word: Word, excerpt: Stream, whole: Stream, start: Int, at: Int) {
+  require is_excerpt(excerpt, whole, start), 0 <= at, at + word.length <= excerpt.bit_count
+  claim word.is_at(excerpt, at) == word.is_at(whole, start + at)
+
+  prove every i in 0..word.length {
+    bit_of(excerpt.bytes, at + i) == bit_of(whole.bytes, start + at + i)
+  } by {
+    bit_moves(whole.bytes, excerpt.bytes, start / 8, at + i)
+  }
+}
+
+// An excerpt's reading is the whole stream's, until that has a word which runs past the excerpt.
+pub proof fn reads_excerpt(code: Code, excerpt: Stream, whole: Stream, start: Int, from: Int) {
+  spec found = read_from(code, excerpt, from)
+
+  require is_excerpt(excerpt, whole, start), 0 <= from <= excerpt.bit_count
+
+  claim leads_to(code, whole, [], start + from, found.symbols, start + found.end)
+  claim if code.word_at(whole, start + found.end) is some(word) {
+    found.end + word.length > excerpt.bit_count
+  }
+
+  decreases excerpt.bit_count - from
+
+  if code.word_at(excerpt, from) is some(word) {
+    word_is_in_both(word, excerpt, whole, start, from)
+    word_is_found(code, whole, start + from, word)
+    reads_excerpt(code, excerpt, whole, start, from + word.length)
+  } else if code.word_at(whole, start + from) is some(word)
+      and from + word.length <= excerpt.bit_count {
+    word_is_in_both(word, excerpt, whole, start, from)
   }
 }

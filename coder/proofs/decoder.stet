@@ -36,12 +36,16 @@ spec fn are_held(confirmed: [Confirmed], scratch: [List<u8>], room: Int) -> Bool
   every i, part in confirmed { part.is_in(room_of(scratch, i, room)) }
 }
 
-spec fn Decoder.is_for(self, code: Code, stream: Stream) -> Bool {
-  identical(@reader.code, code) and identical(@reader.stream, stream)
+spec fn Decoder.is_for(self, code: Code, stream: Stream, from: Int, limit: Int) -> Bool {
+  identical(@reader.code, code)
+    and identical(@reader.stream, stream)
+    and @from == from
+    and @limit == limit
 }
 
 spec fn Decoder.is_set_up(self) -> Bool {
-  @plan.threads <= 1 << 40
+  @limit <= @reader.stream.bit_count
+    and @plan.threads <= 1 << 40
     and 64 <= @plan.piece_bits <= 1 << 30
     and @scratch.size == @plan.threads
     and @last_scratch.size == @plan.threads
@@ -49,38 +53,43 @@ spec fn Decoder.is_set_up(self) -> Bool {
     and has_room(@reader.code, @plan.piece_bits, @room)
 }
 
-// Whether a plain reading is at `boundary` after `count` symbols, and those after its first
-// `passed` are the confirmed ones.
+// Whether a plain reading from bit `from` is at `boundary` after `count` symbols, and those after
+// its first `passed` are the confirmed ones.
 spec fn is_true_so_far(
   code: Code,
   stream: Stream,
+  from: Int,
   passed: Int,
   confirmed: [Confirmed],
   count: Int,
   boundary: Int,
 ) -> Bool {
-  plain = read_from(code, stream, 0)
-  position_after(code, stream, 0, count) == boundary
+  plain = read_from(code, stream, from)
+  position_after(code, stream, from, count) == boundary
     and 0 <= passed <= count <= plain.symbols.size
-    and count <= boundary
+    and 0 <= from
+    and from + count <= boundary
     and symbols_in(confirmed) == plain.symbols[passed..count]
 }
 
 // Whether the true boundary has been carried across every piece before bit `start`.
 spec fn Decoder.has_got_to(self, start: Int, passed: Int) -> Bool {
   start <= @boundary <= @reader.stream.bit_count
-    and @report.is_within(start)
+    and @report.is_within(start, @limit)
     and is_true_so_far(
-      @reader.code, @reader.stream, passed, @confirmed, @report.symbol_count, @boundary,
+      @reader.code, @reader.stream, @from, passed, @confirmed, @report.symbol_count, @boundary,
     )
 }
 
-spec fn Report.is_within(self, bits: Int) -> Bool {
-  @joined + @read_again <= bits and @recovery_bits <= 2 * bits
+// The last piece may be shorter than the word that runs past the limit.
+spec fn Report.is_within(self, bits: Int, limit: Int) -> Bool {
+  @joined + @read_again <= bits
+    and @recovery_bits <= 2 * bits + if bits < limit { 0 } else { max_length }
 }
 
 spec fn Decoder.is_between_rounds(self, passed: Int) -> Bool {
   @is_set_up()
+    and @next_piece_start <= @limit
     and @has_got_to(@next_piece_start, passed)
     and @confirmed.size <= @plan.threads * lane_count
     and are_held(@confirmed, @last_scratch, @room)
@@ -90,6 +99,7 @@ proof fn has_finished(decoder: Decoder, passed: Int) {
   spec plain = read_from(decoder.reader.code, decoder.reader.stream, 0)
 
   require decoder.is_between_rounds(passed), decoder.is_done()
+  require decoder.from == 0, decoder.limit == decoder.reader.stream.bit_count
 
   claim plain.end == decoder.reader.stream.bit_count
   claim plain.symbols.size == passed and passed == decoder.report.symbol_count
@@ -108,7 +118,7 @@ spec fn start_of(pieces: [Piece], i: Int, end: Int) -> Int { pieces.get(i)?.star
 // Whether these pieces follow each other from bit `start` to the start of the next.
 spec fn Decoder.are_pieces(self, pieces: [Piece], start: Int) -> Bool {
   pieces.size <= @plan.threads * lane_count
-    and @next_piece_start <= @reader.stream.bit_count
+    and @next_piece_start <= @limit
     and start_of(pieces, 0, @next_piece_start) == start
     and start + pieces.size <= @next_piece_start
     and every i, piece in pieces {
@@ -117,8 +127,7 @@ spec fn Decoder.are_pieces(self, pieces: [Piece], start: Int) -> Bool {
 }
 
 spec fn Decoder.is_piece(self, piece: Piece) -> Bool {
-  piece.start < piece.limit
-    and piece.limit == min(piece.start + @plan.piece_bits, @reader.stream.bit_count)
+  piece.start < piece.limit and piece.limit == min(piece.start + @plan.piece_bits, @limit)
 }
 
 spec fn Attempt.has_true_seam(self, reader: Reader, piece: Piece) -> Bool {
@@ -203,7 +212,7 @@ spec fn Decoder.can_confirm(self, piece: Piece) -> Bool {
   @is_set_up()
     and @is_piece(piece)
     and piece.start <= @boundary <= @reader.stream.bit_count
-    and @report.is_within(piece.start)
+    and @report.is_within(piece.start, @limit)
 }
 
 // Whether `part` is what a plain reading finds from the boundary before to this one, which is past
@@ -221,14 +230,14 @@ spec fn Decoder.has_confirmed(
       other == index or room_of(@scratch, other, @room) == room_of(before.scratch, other, @room)
     })
     and @report.symbol_count == before.report.symbol_count
-    and @report.is_within(piece.limit)
+    and @report.is_within(piece.limit, @limit)
     and piece.limit <= @boundary <= @reader.stream.bit_count
     and part.is_in(room_of(@scratch, index, @room))
     and reads(@reader.code, @reader.stream, before.boundary, part.symbols, @boundary)
 }
 
-spec fn is_damaged_at(code: Code, stream: Stream, at: Int) -> Bool {
-  at < stream.bit_count and read_from(code, stream, 0).end == at
+spec fn is_damaged_at(code: Code, stream: Stream, from: Int, at: Int) -> Bool {
+  at < stream.bit_count and read_from(code, stream, from).end == at
 }
 
 // After its seam, a guess is the reading that the seam starts from.
@@ -267,23 +276,25 @@ proof fn seam_confirms_rest(
 proof fn gets_stuck(
   code: Code,
   stream: Stream,
+  from: Int,
   count: Size,
   boundary: Int,
   symbols: [u8],
   at: Int,
 ) {
-  require position_after(code, stream, 0, count) == boundary,
+  require position_after(code, stream, from, count) == boundary,
     reads(code, stream, boundary, symbols, at)
   require code.word_at(stream, at) is none
-  claim read_from(code, stream, 0).end == at
+  claim read_from(code, stream, from).end == at
 
-  goes_on(code, stream, 0, count, boundary, symbols.size)
-  reads_rest(code, stream, 0, count + symbols.size, at)
+  goes_on(code, stream, from, count, boundary, symbols.size)
+  reads_rest(code, stream, from, count + symbols.size, at)
 }
 
 proof fn confirms(
   code: Code,
   stream: Stream,
+  from: Int,
   passed: Int,
   confirmed: [Confirmed],
   count: Int,
@@ -293,20 +304,20 @@ proof fn confirms(
 ) {
   spec size = part.symbols.size
 
-  require is_true_so_far(code, stream, passed, confirmed, count, boundary),
+  require is_true_so_far(code, stream, from, passed, confirmed, count, boundary),
     reads(code, stream, boundary, part.symbols, end)
 
-  claim is_true_so_far(code, stream, passed, confirmed + [part], count + size, end)
+  claim is_true_so_far(code, stream, from, passed, confirmed + [part], count + size, end)
 
-  goes_on(code, stream, 0, count, boundary, size)
-  moves_on(code, stream, 0, count, count + size)
-  reads_rest(code, stream, 0, count + size, end)
+  goes_on(code, stream, from, count, boundary, size)
+  moves_on(code, stream, from, count, count + size)
+  reads_rest(code, stream, from, count + size, end)
   prove every i, symbol in part.symbols {
-    read_from(code, stream, 0).symbols[count + i] == symbol
+    read_from(code, stream, from).symbols[count + i] == symbol
   } by {
-    goes_on(code, stream, 0, count, boundary, i)
-    if position_after(code, stream, 0, count + i) is some(at) {
-      reads_rest(code, stream, 0, count + i, at)
+    goes_on(code, stream, from, count, boundary, i)
+    if position_after(code, stream, from, count + i) is some(at) {
+      reads_rest(code, stream, from, count + i, at)
     }
   }
 }

@@ -393,7 +393,7 @@ proof fn part_has_bits(bytes: [u8], all: [Bool], start: Int, end: Int) {
 
 proof fn has_no_wrong_bit(bytes: [u8], all: [Bool], starts: [Size], count: Int) {
   require has_parts(bytes, all, starts), 0 <= count < starts.size
-  claim every at in starts[0]..starts[count] / 8 * 8 {
+  claim every at in starts[0] / 8 * 8..starts[count] / 8 * 8 {
     if bit_of(bytes, at) { all.get(at) else false }
   }
 

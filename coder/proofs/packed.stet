@@ -88,3 +88,29 @@ proof fn stream_is_kept(stream: [u8], encoded: [u8], first: Int, bits: [Bool]) {
   require is_packed(encoded, zeros(8 * first) + bits)
   claim is_packed(stream, bits)
 }
+
+// Whether these bytes are all that a body has before its stream.
+pub spec fn is_body_header(bytes: [u8], code: Code, symbol_count: Int, bit_count: Int) -> Bool {
+  bytes.size == header_size(code.words)
+    and has_code(bytes, code.words)
+    and bytes.load_be64(0) == symbol_count
+    and bytes.load_be64(8) == bit_count
+}
+
+proof fn words_stay(longer: [u8], bytes: [u8], words: [Word]) {
+  require bytes.is_prefix_of(longer), has_code(bytes, words)
+  claim has_code(longer, words)
+}
+
+proof fn makes_body(body: [u8], header: [u8], stream: [u8], code: Code, data: [u8]) {
+  spec bits = bits_for(code, data)
+
+  require body == header + stream, is_body_header(header, code, data.size, bits.size)
+  require first_missing(code, data) is none,
+    stream.size == bits.size.ceil_div(8),
+    is_packed(stream, bits)
+
+  claim is_body(body, code, data)
+
+  words_stay(body, header, code.words)
+}
