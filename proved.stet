@@ -1,8 +1,8 @@
 // The package's rules that are about more than one call.
 
 import ./anywhere {
-  BadBitCount, Code, Damaged, Decoding, NoWord, Stream, Threads, Tries, Word, build, decode, encode,
-  pack, unpack,
+  BadBitCount, Code, Damaged, Decoding, Encoding, MissingWord, NoWord, Packing, Stream, Threads,
+  Tries, Word, build, decode, encode, pack, unpack,
 }
 import ./coder/huffman
 import ./coder/packed
@@ -119,4 +119,78 @@ pub fn decode_in_parts(
   }
 
   decoding.finish()
+}
+
+// Encoding in parts gives just the stream that `encode` does, or else its failure.
+pub fn encode_in_parts(code: Code, data: [u8], sizes: [Size]) -> (List<u8>, Size)
+    fails MissingWord {
+  claim if encode(code, data) returns encoded {
+    succeeds and result.0 == encoded.bytes and result.1 == encoded.bit_count
+  }
+
+  claim if encode(code, data) fails missing { fails MissingWord(same) and same == missing }
+  claim never panics
+
+  var encoding = Encoding.new(code), given = List<u8>(), at: Size = 0
+  for i in 0..sizes.size + 1 {
+    invariant at <= data.size and (i <= sizes.size or at == data.size)
+    invariant encoding.has_had(code, data[..at], given)
+
+    part = part_at(data, at, sizes.get(i))
+    proof {
+      writing.writes_both(code, data[..at], part)
+      writing.writes_both(code, data[..at] + part, data[at + part.size..])
+    }
+
+    given.extend(encoding.add(part))
+    at += part.size
+  }
+
+  end = encoding.finish()
+  given.extend(end.rest)
+  proof {
+    if encode(code, data) returns encoded {
+      writing.packs_one_way(given, encoded.bytes, writing.bits_for(code, data))
+    }
+  }
+
+  (given, end.bit_count)
+}
+
+// Packing in parts gives just the bytes that `pack` does, or else its failure. The header fills the
+// room that was asked for at the start.
+pub fn pack_in_parts(code: Code, data: [u8], sizes: [Size]) -> List<u8> fails MissingWord {
+  claim if pack(code, data) returns bytes { succeeds and result == bytes }
+  claim if pack(code, data) fails missing { fails MissingWord(same) and same == missing }
+  claim never panics
+
+  var packing = Packing.new(code), at: Size = 0
+  room = packing.header_size
+  var file = List.filled(room, u8(0))
+  for i in 0..sizes.size + 1 {
+    invariant at <= data.size and (i <= sizes.size or at == data.size)
+    invariant packing.header_size == room
+      and room <= file.size
+      and packing.has_had(code, data[..at], file[room..])
+
+    part = part_at(data, at, sizes.get(i))
+    proof {
+      writing.writes_both(code, data[..at], part)
+      writing.writes_both(code, data[..at] + part, data[at + part.size..])
+    }
+
+    file.extend(packing.add(part))
+    at += part.size
+  }
+
+  end = packing.finish()
+  spec stream = file[room..]
+  file.extend(end.rest)
+  file[..room].copy_from(end.header)
+  prove file == end.header + stream + end.rest
+  proof {
+    if pack(code, data) returns bytes { packed.has_one_packing(file, bytes, code, data) }
+  }
+
+  file
 }

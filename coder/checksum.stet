@@ -7,7 +7,9 @@
 // One CRC of the whole would take a single thread too long. Joining the blocks' CRCs by the
 // library's `combine` would be as quick as this, but nothing is proved of it.
 
-import crc { crc64, crc64_of, crc64_shows_change }
+part proofs/checksum
+
+import crc { crc64, crc64_of, crc64_register, crc64_shows_change }
 import ./decoder { Threads }
 
 const block_size = 1 << 16
@@ -60,16 +62,36 @@ pub type RunningChecksum {
   // The last block's CRC, and how many more bytes it can take.
   last: u64 = 0,
   room: Size = 0,
+  pub readonly bytes: ProofOnly<List<u8>> = proof_only([]),
+}
+  claim @room == block_size * @bytes.size.ceil_div(block_size) - @bytes.size
+  claim are_sums(@earlier, @last, @bytes, @bytes.size.ceil_div(block_size))
+
+pub fn RunningChecksum.new() -> RunningChecksum {
+  claim result.bytes == []
+
+  RunningChecksum {}
 }
 
-pub fn RunningChecksum.new() -> RunningChecksum { RunningChecksum {} }
+pub fn RunningChecksum.value(self) -> u64 {
+  claim result == plain_checksum(@bytes)
 
-pub fn RunningChecksum.value(self) -> u64 { @earlier ^ @last }
+  @earlier ^ @last
+}
 
 pub fn RunningChecksum.add(edit self, part: [u8], threads: Threads) {
+  claim @bytes == old @bytes + part
+  claim never panics
+
+  spec count = @bytes.size.ceil_div(block_size)
   filling = part.first_items(@room)
+  proof fills_last_block(@earlier, @last, @bytes, part, filling)
+  @bytes = proof_only(@bytes + part)
   @last = crc64(@last, filling)
-  for block_crc in crcs_of(part[filling.size..], threads) {
+  for i, block_crc in crcs_of(part[filling.size..], threads) {
+    invariant are_sums(@earlier, @last, @bytes, count + i)
+
+    prove block_of(part[filling.size..], i) == block_of(@bytes, count + i)
     (@earlier, @last) = (stir(@earlier ^ @last), block_crc)
   }
 
@@ -78,11 +100,22 @@ pub fn RunningChecksum.add(edit self, part: [u8], threads: Threads) {
 
 // The checksum of bytes that come in parts, whose first few can still be written over at the end.
 pub type DraftChecksum { running: RunningChecksum, first_block: List<u8> = [], size: Size = 0 }
+  claim @size == @bytes().size and @first_block == block_of(@bytes(), 0)
 
-pub fn DraftChecksum.new() -> DraftChecksum { DraftChecksum { running: RunningChecksum.new() } }
+pub spec fn DraftChecksum.bytes(self) -> [u8] { @running.bytes }
+
+pub fn DraftChecksum.new() -> DraftChecksum {
+  claim result.bytes() == []
+
+  DraftChecksum { running: RunningChecksum.new() }
+}
 
 // Like encoding, it uses every core.
 pub fn DraftChecksum.add(edit self, part: [u8]) {
+  proved require @size + part.size <= 1 << 56
+  claim @bytes() == (old self).bytes() + part
+  claim never panics
+
   @running.add(part, threads: Int.max_value())
   @first_block.extend(part.first_items(block_size - @first_block.size))
   @size += part.size
@@ -91,11 +124,28 @@ pub fn DraftChecksum.add(edit self, part: [u8]) {
 // Returns what the checksum would be if the bytes began with `start`.
 pub fn DraftChecksum.value_with(self, start: [u8]) -> u64 {
   proved require start.size <= min(@size, block_size)
+  claim result == plain_checksum(start + @bytes()[start.size..])
+  claim never panics
+
+  spec amended = start + @bytes()[start.size..]
+  prove block_of(amended, 0) == start + @first_block[start.size..]
 
   // Stirring two numbers that are xored is the same as stirring each. So the change to the first
   // block's CRC can be stirred by itself, once for each later block.
   var change = crc64(0, @first_block) ^ crc64(0, concat([start, @first_block[start.size..]]))
-  for _ in 1..@size.ceil_div(block_size) { change = stir(change) }
+  proof first_change(@bytes(), amended)
+  for count in 1..@size.ceil_div(block_size) {
+    invariant sum_of_blocks(amended, count) == sum_of_blocks(@bytes(), count) ^ change
+
+    prove block_of(amended, count) == block_of(@bytes(), count)
+    proof change_is_stirred(
+      sum_of_blocks(@bytes(), count),
+      change,
+      crc64_of(0, block_of(amended, count)),
+    )
+    change = stir(change)
+  }
+
   @running.value() ^ change
 }
 

@@ -22,7 +22,9 @@ import ./decoder { NoRoom, NoWord, Threads }
 import ./encoder { MissingWord }
 import ./reading { read_from, stops_within }
 import ./stream { Stream }
-import ./writing { bits_for, first_missing, is_packed, order_is_ignored, reads_back, zeros }
+import ./writing {
+  bits_for, first_missing, is_packed, order_is_ignored, packs_one_way, reads_back, zeros,
+}
 
 // These differ at every byte, so that a little damage can't make one format pass for the other.
 pub const magic = "SDA2"
@@ -198,6 +200,29 @@ pub proof fn packing_unpacks(bytes: [u8], code: Code, data: [u8]) {
     order_is_ignored(contents.code, code, data)
     reads_back(contents.stream, contents.code, data)
   }
+}
+
+// A header and a stream that were made apart are a packing.
+pub proof fn makes_packing(header: [u8], start: [u8], stream: [u8], code: Code, data: [u8]) {
+  spec bits = bits_for(code, data)
+
+  require header == magic.bytes + plain_checksum(start + stream).be_bytes() + start
+  require is_body_header(start, code, data.size, bits.size), first_missing(code, data) is none
+  require stream.size == bits.size.ceil_div(8), is_packed(stream, bits)
+
+  claim is_packing(header + stream, code, data)
+
+  prove (header + stream)[body_start..] == start + stream
+  makes_body(start + stream, start, stream, code, data)
+}
+
+// The format leaves no choice of bytes.
+pub proof fn has_one_packing(a: [u8], b: [u8], code: Code, data: [u8]) {
+  require is_packing(a, code, data), is_packing(b, code, data)
+  claim a == b
+
+  has_one_body(a[body_start..], b[body_start..], code, data)
+  same_number_same_bytes(a, b, magic.size)
 }
 
 pub proof fn change_is_noticed(bytes: [u8], code: Code, data: [u8], at: Int, byte: u8) {

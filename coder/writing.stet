@@ -1,7 +1,7 @@
 // The plain writing that encoding is proved against: each byte's word, one after another. None of
 // this is compiled.
 
-import ./bits { bit_of, top_bit }
+import ./bits { bit_moves, bit_of, top_bit }
 import ./code { Code, Word, has_lengths_from, is_equally_compact, word_is_found, words_differ }
 import ./reading { position_after, read_from, reads_rest, symbol_after }
 import ./stream { Stream }
@@ -151,6 +151,72 @@ proof fn reads_back_first(stream: Stream, code: Code, data: [u8], count: Int) {
     if word_for(code, data[count - 1]) is some(word) {
       prove every i in 0..word.length { top_bit(word.aligned(), i) == bits_for(code, data)[at + i] }
       word_is_found(code, stream, at, word)
+    }
+  }
+}
+
+pub proof fn writes_both(code: Code, first: [u8], second: [u8]) {
+  claim bits_for(code, first + second) == bits_for(code, first) + bits_for(code, second)
+  claim first_missing(code, first + second)
+    == (first_missing(code, first) else first_missing(code, second))
+
+  writes_in_parts(code, first + second, 0, first.size, first.size + second.size)
+}
+
+pub proof fn each_symbol_takes_a_bit(code: Code, data: [u8]) {
+  require first_missing(code, data) is none
+  claim data.size <= bits_for(code, data).size
+  decreases data.size
+
+  if data.size > 0 { each_symbol_takes_a_bit(code, data[..data.size - 1]) }
+}
+
+// Only one run of bytes of each size has these bits.
+pub proof fn packs_one_way(a: [u8], b: [u8], bits: [Bool]) {
+  require is_packed(a, bits), is_packed(b, bits), a.size == b.size
+  claim a == b
+
+  prove every i in 0..a.size { a[i] == b[i] } by {
+    prove every k in 0..8 { bit_of(a, 8 * i + k) == bit_of(b, 8 * i + k) }
+    same_bits_same_byte(a, b, i)
+  }
+}
+
+proof fn same_bits_same_byte(a: [u8], b: [u8], i: Int) {
+  require 0 <= i < min(a.size, b.size),
+    every k in 0..8 { bit_of(a, 8 * i + k) == bit_of(b, 8 * i + k) }
+  claim a[i] == b[i]
+
+  prove every k in 0..8 { (a[i] >> k) & 1 == (b[i] >> k) & 1 } by {
+    prove bit_of(a, 8 * i + (7 - k)) == bit_of(b, 8 * i + (7 - k))
+  }
+}
+
+// Bytes that were written after `bits.size % 8` zeros go on from some bits, if their first byte is
+// given the last of those.
+pub proof fn packs_more(
+  done: [u8],
+  rest: [u8],
+  bits: [Bool],
+  fresh: [u8],
+  more: [Bool],
+  merged: [u8],
+) {
+  require is_packed(done + rest, bits),
+    done.size == bits.size / 8,
+    rest.size == Int(bits.size % 8 > 0)
+  require is_packed(fresh, zeros(bits.size % 8) + more), fresh.size >= rest.size
+  require merged == if rest.size == 0 { fresh } else { fresh.with_item_at(0, fresh[0] | rest[0]) }
+  claim is_packed(done + merged, bits + more)
+
+  prove every i in 0..8 * (done.size + merged.size) {
+    bit_of(done + merged, i) == ((bits + more).get(i) else false)
+  } by {
+    prove bit_of(done + rest, i) == (bits.get(i) else false)
+    if i >= 8 * done.size {
+      at = i - 8 * done.size
+      prove bit_of(fresh, at) == ((zeros(bits.size % 8) + more).get(at) else false)
+      prove bit_of(done + merged, i) == (bit_of(done + rest, i) or bit_of(fresh, at))
     }
   }
 }

@@ -114,3 +114,38 @@ proof fn makes_body(body: [u8], header: [u8], stream: [u8], code: Code, data: [u
 
   words_stay(body, header, code.words)
 }
+
+proof fn same_number_same_bytes(a: [u8], b: [u8], at: Int) {
+  require 0 <= at, at + 8 <= min(a.size, b.size), a.load_be64(at) == b.load_be64(at)
+  claim a[at..at + 8] == b[at..at + 8]
+
+  big_endian_order(a[at..at + 8], b[at..at + 8])
+}
+
+proof fn has_one_table(a: [u8], b: [u8], words: [Word], count: Int) {
+  spec end = header_size(words[..count])
+
+  require has_code(a, words), has_code(b, words), 0 <= count <= words.size
+
+  claim end <= min(a.size, b.size) and a[fixed_size..end] == b[fixed_size..end]
+
+  decreases count
+
+  if count > 0 {
+    has_one_table(a, b, words, count - 1)
+    at = header_size(words[..count - 1])
+    prove has_word(a, at, words[count - 1]) and has_word(b, at, words[count - 1])
+    big_endian_order(a[at + 2..end], b[at + 2..end])
+  }
+}
+
+proof fn has_one_body(a: [u8], b: [u8], code: Code, data: [u8]) {
+  require is_body(a, code, data), is_body(b, code, data)
+  claim a == b
+
+  same_number_same_bytes(a, b, 0)
+  same_number_same_bytes(a, b, 8)
+  prove a[16..18] == b[16..18]
+  has_one_table(a, b, code.words, code.words.size)
+  packs_one_way(a[header_size(code.words)..], b[header_size(code.words)..], bits_for(code, data))
+}
