@@ -2,7 +2,7 @@
 
 import ./anywhere {
   BadBitCount, Code, Damaged, Decoding, Encoding, MissingWord, NoWord, Packing, Stream, Threads,
-  Tries, Word, build, decode, encode, pack, unpack,
+  Tries, Unpacking, Word, build, decode, encode, pack, unpack,
 }
 import ./coder/huffman
 import ./coder/packed
@@ -119,6 +119,27 @@ pub fn decode_in_parts(
   }
 
   decoding.finish()
+}
+
+// Unpacking in parts has the verdict of `unpack`, and on success gives just its bytes. So it never
+// succeeds if one byte has changed.
+pub fn unpack_in_parts(bytes: [u8], sizes: [Size], threads: Threads) -> (List<u8>, Size)
+    fails Damaged {
+  claim if unpack(bytes, 1) returns data { succeeds and result.0 == data and result.1 == data.size }
+  claim if unpack(bytes, 1) fails damage { fails Damaged(same) and same == damage }
+  claim never panics except ["deep recursion"]
+
+  var unpacking = Unpacking.new(threads), given = List<u8>(), at: Size = 0
+  for i in 0..sizes.size + 1 {
+    invariant at <= bytes.size and (i <= sizes.size or at == bytes.size)
+    invariant unpacking.has_had(bytes[..at], given)
+
+    part = part_at(bytes, at, sizes.get(i))
+    given.extend(unpacking.add(part))
+    at += part.size
+  }
+
+  (given, unpacking.finish())
 }
 
 // Encoding in parts gives just the stream that `encode` does, or else its failure.

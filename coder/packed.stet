@@ -14,7 +14,7 @@
 //
 // The old format, which is only read, is "ANY1" and then the same body, with no checksum.
 
-part proofs/packed
+part proofs/packed, proofs/header
 
 import ./checksum { checksum, checksum_shows_change, plain_checksum }
 import ./code { Code, Length, Word, is_acceptable }
@@ -339,6 +339,14 @@ fn parse_words(body: [u8]) -> (List<Word>, Size) fails Damaged {
     }
   }
 
+  // The first word that's cut short or impossible decides the failure.
+  claim every start: List<Word> {
+    if begins_table(body, start) {
+      (if is_cut_short(body, header_size(start)) { fails :wrong_size })
+        and if is_impossible(body, header_size(start)) { fails :bad_code }
+    }
+  }
+
   var words = List<Word>(), at: Size = fixed_size
   for i in 0..Int(counts_in(body).words) {
     invariant at <= body.size and words.size == i and at == header_size(words)
@@ -346,8 +354,20 @@ fn parse_words(body: [u8]) -> (List<Word>, Size) fails Damaged {
       if has_code(body, written) { words == written[..i] }
     }
 
+    invariant every start: List<Word> {
+      if begins_table(body, start) and is_unreadable(body, header_size(start)) {
+        i <= start.size and words == start[..i]
+      }
+    }
+
     prove every written: List<Word> {
       if has_code(body, written) { has_word(body, at, written[i]) }
+    }
+
+    prove every start: List<Word> {
+      if begins_table(body, start) and is_unreadable(body, header_size(start)) {
+        if i < start.size { has_word(body, at, start[i]) } else { at == header_size(start) }
+      }
     }
 
     word = parse_word(body, at)
@@ -363,6 +383,14 @@ pub fn parse_word(bytes: [u8], at: Size) -> Word fails Damaged {
   claim if succeeds { has_word(bytes, at, result) }
   claim every word: Word {
     if has_word(bytes, at, word) { succeeds and result == word }
+  }
+
+  claim if is_cut_short(bytes, at) {
+    fails :wrong_size
+  } else if is_impossible(bytes, at) {
+    fails :bad_code
+  } else {
+    succeeds
   }
 
   [symbol, stated_length] = bytes.slice(at, at + 2) else fail :wrong_size

@@ -12,6 +12,7 @@ pub spec data Reading { symbols: List<u8>, end: Int }
 pub spec fn read_from(code: Code, stream: Stream, from: Int) -> Reading {
   opaque
 
+  claim from <= result.end <= max(from, stream.bit_count)
   decreases stream.bit_count - from
 
   word = code.word_at(stream, from) else return Reading { symbols: [], end: from }

@@ -32,11 +32,17 @@ pub fn Decoding.new(take code: Code, bit_count: i128, threads: Threads) -> Decod
 
 // Returns the symbols whose words this part completes. It only fails if the end already has.
 pub fn Decoding.add(edit self, part: [u8]) -> List<u8> fails BadBitCount | NoWord {
-  claim fails == old @has_failed and @has_failed == old @has_failed
-  claim if fails {
-    identical(self, old self)
+  claim if not old @has_failed {
+    succeeds and not @has_failed and @progress.has_added(old @progress, part, result)
   } else {
-    @progress.has_added(old @progress, part, result)
+    identical(self, old self)
+      and if @progress.has_bad_count() {
+        fails BadBitCount(bad)
+          and bad.stated == @progress.stated_bits
+          and bad.available == @progress.available
+      } else {
+        fails NoWord(stuck) and stuck.at == @progress.boundary
+      }
   }
 
   claim never panics except [add_bits, "deep recursion"]
@@ -49,7 +55,7 @@ pub fn Decoding.add(edit self, part: [u8]) -> List<u8> fails BadBitCount | NoWor
 // Returns how many symbols there were, or fails as `Stream.of` and then `decode` would for all the
 // parts joined.
 pub fn Decoding.finish(edit self) -> Size fails BadBitCount | NoWord {
-  claim if not (0 <= @progress.stated_bits <= @progress.available) {
+  claim if @progress.has_bad_count() {
     fails BadBitCount(bad)
       and bad.stated == @progress.stated_bits
       and bad.available == @progress.available
@@ -107,6 +113,7 @@ pub spec fn Progress.is_sound(self) -> Bool {
     }
 }
 
+spec fn Progress.has_bad_count(self) -> Bool { not (0 <= @stated_bits <= @available) }
 spec fn Progress.is_whole(self) -> Bool { @boundary == @stated_bits }
 
 // Whether it has had one more part, and these symbols are all that the part adds to a plain

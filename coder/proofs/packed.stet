@@ -6,7 +6,7 @@ spec fn size_of(words: [Word]) -> Int {
   words.sum(word => 2 + word.length.ceil_div(8))
 }
 
-spec fn header_size(words: [Word]) -> Int { fixed_size + size_of(words) }
+pub spec fn header_size(words: [Word]) -> Int { fixed_size + size_of(words) }
 
 spec fn has_word(bytes: [u8], at: Int, word: Word) -> Bool {
   end = at + 2 + word.length.ceil_div(8)
@@ -17,11 +17,11 @@ spec fn has_word(bytes: [u8], at: Int, word: Word) -> Bool {
     and big_endian(bytes[at + 2..end]) == word.bits
 }
 
-spec fn has_words(bytes: [u8], at: Int, words: [Word]) -> Bool {
+pub spec fn has_words(bytes: [u8], at: Int, words: [Word]) -> Bool {
   every i, word in words { has_word(bytes, at + size_of(words[..i]), word) }
 }
 
-spec fn has_code(bytes: [u8], words: [Word]) -> Bool {
+pub spec fn has_code(bytes: [u8], words: [Word]) -> Bool {
   bytes.size >= fixed_size
     and bytes.load_be16(16) == words.size
     and has_words(bytes, fixed_size, words)
