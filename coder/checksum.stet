@@ -9,7 +9,7 @@
 
 part proofs/checksum
 
-import crc { crc64, crc64_of, crc64_register, crc64_shows_change }
+import crc { crc64, crc64_of, crc64_shows_change }
 import ./decoder { Threads }
 
 const block_size = 1 << 16

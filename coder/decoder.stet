@@ -263,7 +263,6 @@ fn decode_most(code: Code, stream: Stream, from: Size, edit output: List<u8>, pl
     invariant first <= end <= output.size
       and output[..end] == old output + plain.symbols[..end - first]
     invariant position_after(code, stream, from, end - first) == at and at <= stream.bit_count
-    invariant end > first or output.size == first
     decreases (limit - decoder.next_piece_start, decoder.confirmed.size)
 
     (start, count) = (end, decoder.report.symbol_count)
@@ -435,7 +434,6 @@ fn Decoder.next_round(edit self, edit output: [u8], passed: ProofOnly<Int>) fail
       and identical(@reader, old @reader)
       and identical(@plan, old @plan)
       and @room == old @room
-    invariant @from == old @from and @limit == old @limit
     invariant @scratch.size == guessed.size
       and @has_got_to(start_of(pieces, i, @next_piece_start), old @report.symbol_count)
     invariant are_held(@confirmed, @scratch, @room)

@@ -20,7 +20,7 @@ import ./checksum { checksum, checksum_shows_change, plain_checksum }
 import ./code { Code, Length, Word, is_acceptable }
 import ./decoder { NoRoom, NoWord, Threads }
 import ./encoder { MissingWord }
-import ./reading { read_from, stops_within }
+import ./reading { read_from }
 import ./stream { Stream }
 import ./writing {
   bits_for, first_missing, is_packed, order_is_ignored, packs_one_way, reads_back, zeros,
@@ -212,7 +212,6 @@ pub proof fn makes_packing(header: [u8], start: [u8], stream: [u8], code: Code, 
 
   claim is_packing(header + stream, code, data)
 
-  prove (header + stream)[body_start..] == start + stream
   makes_body(start + stream, start, stream, code, data)
 }
 
@@ -222,7 +221,6 @@ pub proof fn has_one_packing(a: [u8], b: [u8], code: Code, data: [u8]) {
   claim a == b
 
   has_one_body(a[body_start..], b[body_start..], code, data)
-  same_number_same_bytes(a, b, magic.size)
 }
 
 pub proof fn change_is_noticed(bytes: [u8], code: Code, data: [u8], at: Int, byte: u8) {
@@ -232,10 +230,6 @@ pub proof fn change_is_noticed(bytes: [u8], code: Code, data: [u8], at: Int, byt
   require 0 <= at < bytes.size, byte != bytes[at]
 
   claim unpack_plainly(changed) fails Damaged(_)
-
-  if parse(changed[body_start..]) returns contents {
-    stops_within(contents.code, contents.stream, 0)
-  }
 
   if at >= body_start {
     checksum_shows_change(bytes[body_start..], at - body_start, byte)
@@ -300,8 +294,6 @@ fn parse(body: [u8]) -> Contents fails Damaged {
         }
       }
     }
-  } by {
-    is_within_most(code, other.words, symbol_count, bit_count)
   }
 
   (symbol_count, bit_count) = check_counts(counts_in(body), code, body.size - at)

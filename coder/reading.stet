@@ -1,7 +1,7 @@
 // The plain reading that decoding is proved against: one word at a time, on one thread. None of
 // this is compiled.
 
-import ./bits { bit_moves, bit_of, byte_in }
+import ./bits { byte_in }
 import ./code { Code, Word, word_is_found }
 import ./stream { Stream }
 
@@ -155,12 +155,6 @@ pub spec fn is_excerpt(excerpt: Stream, whole: Stream, start: Int) -> Bool {
 proof fn word_is_in_both(word: Word, excerpt: Stream, whole: Stream, start: Int, at: Int) {
   require is_excerpt(excerpt, whole, start), 0 <= at, at + word.length <= excerpt.bit_count
   claim word.is_at(excerpt, at) == word.is_at(whole, start + at)
-
-  prove every i in 0..word.length {
-    bit_of(excerpt.bytes, at + i) == bit_of(whole.bytes, start + at + i)
-  } by {
-    bit_moves(whole.bytes, excerpt.bytes, start / 8, at + i)
-  }
 }
 
 // An excerpt's reading is the whole stream's, until that has a word which runs past the excerpt.
@@ -177,7 +171,6 @@ pub proof fn reads_excerpt(code: Code, excerpt: Stream, whole: Stream, start: In
   decreases excerpt.bit_count - from
 
   if code.word_at(excerpt, from) is some(word) {
-    word_is_in_both(word, excerpt, whole, start, from)
     word_is_found(code, whole, start + from, word)
     reads_excerpt(code, excerpt, whole, start, from + word.length)
   } else if code.word_at(whole, start + from) is some(word)

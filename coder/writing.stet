@@ -1,7 +1,7 @@
 // The plain writing that encoding is proved against: each byte's word, one after another. None of
 // this is compiled.
 
-import ./bits { bit_moves, bit_of, top_bit }
+import ./bits { bit_of, top_bit }
 import ./code { Code, Word, has_lengths_from, is_equally_compact, word_is_found, words_differ }
 import ./reading { position_after, read_from, reads_rest, symbol_after }
 import ./stream { Stream }
@@ -159,8 +159,6 @@ pub proof fn writes_both(code: Code, first: [u8], second: [u8]) {
   claim bits_for(code, first + second) == bits_for(code, first) + bits_for(code, second)
   claim first_missing(code, first + second)
     == (first_missing(code, first) else first_missing(code, second))
-
-  writes_in_parts(code, first + second, 0, first.size, first.size + second.size)
 }
 
 pub proof fn each_symbol_takes_a_bit(code: Code, data: [u8]) {
@@ -178,17 +176,6 @@ pub proof fn packs_one_way(a: [u8], b: [u8], bits: [Bool]) {
 
   prove every i in 0..a.size { a[i] == b[i] } by {
     prove every k in 0..8 { bit_of(a, 8 * i + k) == bit_of(b, 8 * i + k) }
-    same_bits_same_byte(a, b, i)
-  }
-}
-
-proof fn same_bits_same_byte(a: [u8], b: [u8], i: Int) {
-  require 0 <= i < min(a.size, b.size),
-    every k in 0..8 { bit_of(a, 8 * i + k) == bit_of(b, 8 * i + k) }
-  claim a[i] == b[i]
-
-  prove every k in 0..8 { (a[i] >> k) & 1 == (b[i] >> k) & 1 } by {
-    prove bit_of(a, 8 * i + (7 - k)) == bit_of(b, 8 * i + (7 - k))
   }
 }
 
@@ -208,15 +195,4 @@ pub proof fn packs_more(
   require is_packed(fresh, zeros(bits.size % 8) + more), fresh.size >= rest.size
   require merged == if rest.size == 0 { fresh } else { fresh.with_item_at(0, fresh[0] | rest[0]) }
   claim is_packed(done + merged, bits + more)
-
-  prove every i in 0..8 * (done.size + merged.size) {
-    bit_of(done + merged, i) == ((bits + more).get(i) else false)
-  } by {
-    prove bit_of(done + rest, i) == (bits.get(i) else false)
-    if i >= 8 * done.size {
-      at = i - 8 * done.size
-      prove bit_of(fresh, at) == ((zeros(bits.size % 8) + more).get(at) else false)
-      prove bit_of(done + merged, i) == (bit_of(done + rest, i) or bit_of(fresh, at))
-    }
-  }
 }

@@ -5,7 +5,7 @@
 
 import ../code { Code, max_length }
 import ../decoder { NoWord, Threads, decode_from }
-import ../reading { Reading, leads_to, read_from, reads_excerpt, stops_within }
+import ../reading { Reading, leads_to, read_from, reads_excerpt }
 import ../stream { BadBitCount, Stream, add_bits }
 
 // How many bytes of a split word can be on one side of the cut.

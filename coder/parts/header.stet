@@ -3,8 +3,8 @@
 import ../code { Code, Word }
 import ../packed {
   Counts, Damaged, bad_table_dooms, body_of, body_start, counts_in, ends_in_header, find_body,
-  fixed_size, has_words, header_size, header_stays, is_doomed, is_header, magic, parse_word,
-  words_agree, words_fit, wrong_magic_dooms,
+  fixed_size, has_words, header_size, is_doomed, is_header, magic, parse_word, words_agree,
+  words_fit,
 }
 
 // No header is larger than this, even one that says it has more words than a code can.
@@ -64,14 +64,8 @@ pub fn HeaderReader.add(edit self, part: [u8]) -> Header? fails Damaged {
 
   @bytes.extend(part.first_items(max_size))
   if @bytes.size < magic.size { return none }
-  proof wrong_magic_dooms(@bytes)
   (body, checksum) = find_body(@bytes) catch :wrong_size { return none }
-  prove body == body_of(@bytes)
   if body.size < fixed_size { return none }
-  proof {
-    if body_of(old @bytes).size >= fixed_size { header_stays(old @bytes, @bytes, @words) }
-  }
-
   counts = counts_in(body)
   body_at = @bytes.size - body.size
   while @words.size < counts.words {

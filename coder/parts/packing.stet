@@ -76,7 +76,6 @@ pub fn Packing.finish(self) -> PackingEnd fails MissingWord {
   var checksum = copy @checksum
   checksum.add(end.rest)
   start = body_header(@encoding.code, @symbol_count, end.bit_count)
-  prove checksum.bytes()[start.size..] == @encoding.given + end.rest
   header = concat([magic, checksum.value_with(start).be_bytes(), start])
   proof makes_packing(header, start, @encoding.given + end.rest, @encoding.code, @encoding.input)
   PackingEnd { rest: end.rest, header }

@@ -2,9 +2,7 @@
 
 import ../checksum { RunningChecksum }
 import ../decoder { Threads }
-import ../packed {
-  Damaged, check_counts, cut_header_fails, is_doomed, stream_is_judged, unpack_plainly,
-}
+import ../packed { Damaged, check_counts, is_doomed, stream_is_judged, unpack_plainly }
 import ../stream { add_bits }
 import ./decoding { Progress, can_be_joined }
 import ./header { Header, HeaderReader }
@@ -108,10 +106,7 @@ pub fn Unpacking.finish(edit self) -> Size fails Damaged {
 
 fn Unpacking.verdict(self) -> Size fails Damaged {
   match @stage {
-    :in_header(reader) => {
-      proof cut_header_fails(reader.bytes, reader.words)
-      fail reader.damage_at_end()
-    }
+    :in_header(reader) => fail reader.damage_at_end()
     :in_stream(body) => body.verdict()
     :failed(damage) => fail damage
   }

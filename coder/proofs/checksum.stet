@@ -7,23 +7,12 @@ spec fn are_sums(earlier: u64, last: u64, bytes: [u8], count: Int) -> Bool {
     and last == crc64_of(0, block_of(bytes, count - 1))
 }
 
-proof fn register_goes_on(register: u64, first: [u8], second: [u8]) {
-  claim crc64_register(crc64_register(register, first), second)
-    == crc64_register(register, first + second)
-  decreases second.size
-
-  if second.size > 0 { register_goes_on(register, first, second[..second.size - 1]) }
-}
-
 proof fn whole_blocks_stay(bytes: [u8], more: [u8], count: Int) {
   require count * block_size <= bytes.size
   claim sum_of_blocks(bytes + more, count) == sum_of_blocks(bytes, count)
   decreases count
 
-  if count > 0 {
-    whole_blocks_stay(bytes, more, count - 1)
-    prove block_of(bytes + more, count - 1) == block_of(bytes, count - 1)
-  }
+  if count > 0 { whole_blocks_stay(bytes, more, count - 1) }
 }
 
 proof fn fills_last_block(earlier: u64, last: u64, bytes: [u8], part: [u8], filling: [u8]) {
@@ -34,11 +23,7 @@ proof fn fills_last_block(earlier: u64, last: u64, bytes: [u8], part: [u8], fill
 
   claim are_sums(earlier, crc64_of(last, filling), bytes + part, count)
 
-  if count > 0 {
-    whole_blocks_stay(bytes, part, count - 1)
-    prove block_of(bytes + part, count - 1) == block_of(bytes, count - 1) + filling
-    register_goes_on(~u64(0), block_of(bytes, count - 1), filling)
-  }
+  if count > 0 { whole_blocks_stay(bytes, part, count - 1) }
 }
 
 proof fn first_change(bytes: [u8], amended: [u8]) {

@@ -71,23 +71,15 @@ pub proof fn words_agree(a: [u8], b: [u8], words: [Word]) {
   require has_words(a, fixed_size, words), end <= min(a.size, b.size), a[..end] == b[..end]
 
   claim has_words(b, fixed_size, words)
-
-  prove every i, word in words { has_word(b, fixed_size + size_of(words[..i]), word) } by {
-    prove size_of(words[..i + 1]) <= size_of(words)
-  }
 }
 
 pub proof fn words_fit(body: [u8], words: [Word]) {
   require has_words(body, fixed_size, words), body.size >= fixed_size
   claim header_size(words) <= min(body.size, fixed_size + 9 * words.size)
-
-  if words.size > 0 {
-    prove has_word(body, header_size(words[..words.size - 1]), words[words.size - 1])
-  }
 }
 
 // More bytes don't change what the first ones say.
-pub proof fn header_stays(bytes: [u8], longer: [u8], words: [Word]) {
+proof fn header_stays(bytes: [u8], longer: [u8], words: [Word]) {
   spec body = body_of(bytes)
 
   require bytes.is_prefix_of(longer),
@@ -98,19 +90,6 @@ pub proof fn header_stays(bytes: [u8], longer: [u8], words: [Word]) {
   claim has_magic(longer) and longer.starts_with(old_magic) == bytes.starts_with(old_magic)
   claim body_of(longer) == body + longer[bytes.size..]
     and has_words(body_of(longer), fixed_size, words)
-
-  words_fit(body, words)
-  words_agree(body, body_of(longer), words)
-}
-
-pub proof fn cut_header_fails(bytes: [u8], words: [Word]) {
-  require bytes.size <= 1 << 48, ends_in_header(bytes, words)
-  claim unpack_plainly(bytes) fails Damaged(found)
-    and found == if bytes.size < magic.size { Damaged.not_packed } else { :wrong_size }
-}
-
-pub proof fn wrong_magic_dooms(bytes: [u8]) {
-  claim if bytes.size >= magic.size and not has_magic(bytes) { is_doomed(bytes, :not_packed) }
 }
 
 pub proof fn bad_table_dooms(bytes: [u8], words: List<Word>) {
@@ -126,7 +105,6 @@ pub proof fn bad_table_dooms(bytes: [u8], words: List<Word>) {
       if bytes.is_prefix_of(whole) { unpack_plainly(whole) fails Damaged.bad_code }
     } by {
       header_stays(bytes, whole, words)
-      prove parse(body_of(whole)) fails Damaged.bad_code
     }
   }
 }

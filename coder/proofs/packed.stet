@@ -50,11 +50,6 @@ spec fn can_be_accepted(words: [Word]) -> Bool {
   }
 }
 
-proof fn is_within_most(code: Code, words: [Word], symbol_count: Size, bit_count: Size) {
-  require is_permutation(code.words, words), is_possible(words, symbol_count, bit_count)
-  claim symbol_count <= code.most_symbols(bit_count)
-}
-
 proof fn count_is_possible(code: Code, data: [u8]) {
   require first_missing(code, data) is none
   claim is_possible(code.words, data.size, bits_for(code, data).size)
@@ -97,11 +92,6 @@ pub spec fn is_body_header(bytes: [u8], code: Code, symbol_count: Int, bit_count
     and bytes.load_be64(8) == bit_count
 }
 
-proof fn words_stay(longer: [u8], bytes: [u8], words: [Word]) {
-  require bytes.is_prefix_of(longer), has_code(bytes, words)
-  claim has_code(longer, words)
-}
-
 proof fn makes_body(body: [u8], header: [u8], stream: [u8], code: Code, data: [u8]) {
   spec bits = bits_for(code, data)
 
@@ -111,15 +101,6 @@ proof fn makes_body(body: [u8], header: [u8], stream: [u8], code: Code, data: [u
     is_packed(stream, bits)
 
   claim is_body(body, code, data)
-
-  words_stay(body, header, code.words)
-}
-
-proof fn same_number_same_bytes(a: [u8], b: [u8], at: Int) {
-  require 0 <= at, at + 8 <= min(a.size, b.size), a.load_be64(at) == b.load_be64(at)
-  claim a[at..at + 8] == b[at..at + 8]
-
-  big_endian_order(a[at..at + 8], b[at..at + 8])
 }
 
 proof fn has_one_table(a: [u8], b: [u8], words: [Word], count: Int) {
@@ -134,7 +115,6 @@ proof fn has_one_table(a: [u8], b: [u8], words: [Word], count: Int) {
   if count > 0 {
     has_one_table(a, b, words, count - 1)
     at = header_size(words[..count - 1])
-    prove has_word(a, at, words[count - 1]) and has_word(b, at, words[count - 1])
     big_endian_order(a[at + 2..end], b[at + 2..end])
   }
 }
@@ -143,9 +123,6 @@ proof fn has_one_body(a: [u8], b: [u8], code: Code, data: [u8]) {
   require is_body(a, code, data), is_body(b, code, data)
   claim a == b
 
-  same_number_same_bytes(a, b, 0)
-  same_number_same_bytes(a, b, 8)
-  prove a[16..18] == b[16..18]
   has_one_table(a, b, code.words, code.words.size)
   packs_one_way(a[header_size(code.words)..], b[header_size(code.words)..], bits_for(code, data))
 }
