@@ -40,7 +40,7 @@ const min_piece_bits = 1 << 12
 const min_thread_bits = 1 << 18
 
 // Less than this is read sooner a word at a time than a table can be built for it.
-const min_planned_bits = 1 << 13
+const min_planned_bits = 1 << 14
 
 // Looking for a seam is several times slower than reading a piece again, so it's given up after
 // this many bits.

@@ -134,7 +134,7 @@ test "decoding from any bit adds what one plain reader finds there, up to any da
 
   code = Code.of(words)
   from = rng.below(20)
-  written = plain.encode(words, plain.any_data(words, rng.below(1 << rng.below(13)), edit rng))
+  written = plain.encode(words, plain.any_data(words, rng.below(1 << rng.below(14)), edit rng))
   bits = plain.any_bits(from, edit rng) + written + plain.any_bits(rng.below(200), edit rng)
   bytes = plain.to_bytes(bits, padding: '1')
   stream = Stream { bytes, bit_count: bits.size }

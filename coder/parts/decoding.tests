@@ -59,7 +59,7 @@ test "any parts of any stream give what one plain reader has found by then" (
 ) {
   var rng = random.new(seed)
   words = plain.any_words(edit rng)
-  var bits = plain.encode(words, plain.any_data(words, rng.below(1 << rng.below(13)), edit rng))
+  var bits = plain.encode(words, plain.any_data(words, rng.below(1 << rng.below(14)), edit rng))
   if rng.chance(0.4) {
     bits.insert(rng.between(0, bits.size), plain.any_bits(9, edit rng))
   }
