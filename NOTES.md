@@ -20,7 +20,7 @@ None.
 - Data with only one distinct byte gets a word of one bit, and empty data gets a code with no words.
 - A guess starts at any multiple of the greatest common divisor of the words' lengths, since no boundary can be anywhere else. One that gets stuck starts again at the next multiple. A code whose words all have one length is always in step, and `build` doesn't search further. If it has every word of that length, it's decoded with no guesses, and the report has one joined piece for each thread.
 - A guess that isn't in step within 32,768 bits, or gets stuck more than 1,024 times, is given up, and one thread reads its piece again.
-- `threads` is an upper limit, and isn't cut down to the cores. A stream gets at most one for each 32 KB, and no more run at once than the program has cores. Building, encoding and measuring use every core, and on large data building needs 1 MB for each.
+- `threads` is an upper limit, and isn't cut down to the cores. A stream gets at most one for each 32 KB, and no more run at once than the program has cores. Building, encoding and measuring use every core, and on large data building needs 1 MB for each. Stet itself may use idle cores to clear a megabyte or more of memory, whatever the limit.
 - If a stream is damaged and the output is also too short, `decode_into` reports the damage.
 - Recovery is measured by up to 2,048 guesses, which are drawn from all through the data and followed through it. One that gets stuck starts again, as in decoding. It's an estimate, and can miss what happens in less than about a thousandth of the stream. Of codes that tie, the one that was tried first is kept.
 - `unpack` only blames the checksum if it finds nothing else wrong, so it decodes the whole stream first. A change to one of the first four bytes is `not_packed`.
@@ -33,3 +33,4 @@ None.
 - After any failure in parts, even the end's, every call fails in the same way.
 - An end that succeeds changes nothing, so a later part goes on as if the end hadn't been asked for. In encoding and packing, what follows then takes the place of the padded last byte.
 - Memory in parts depends only on the size of a part and on the threads. On four threads, log lines in parts of 16 MB take under 256 MB either way, and at most half as long again as the whole. Parts of 64 KB take at most twice as long to unpack as the whole does on one thread.
+- A stream in parts can have up to 2⁵⁶ bits, which is eight petabytes. A failure couldn't name a later bit, so going beyond that panics.

@@ -38,7 +38,7 @@ fn main() {
 For `threads`, pass the number of cores. Each thread costs about 8 MB of scratch space at most, even if there's no core for it, since the number isn't cut down to the cores. Unpacking 1 GB took 0.4 GB more memory on 64 threads than on four, and 2.2 GB more on a million.
 
 ### Damage
-Packed data has a checksum of 64 bits, which `unpack` always checks. A change to any one byte is always refused, and other accidental damage slips through far less than once in four billion times. It doesn't stop someone who changes the data on purpose. If nothing else is wrong with damaged data, the failure is `wrong_checksum`.
+Packed data has a checksum of 64 bits, which unpacking always checks. A change to any one byte is always refused, and other accidental damage slips through far less than once in four billion times. It doesn't stop someone who changes the data on purpose. If nothing else is wrong with damaged data, the failure is `wrong_checksum`.
 
 **Data in the old format, which begins with "ANY1", has no such protection.** It still unpacks, but a flipped bit can give wrong bytes and no failure, as it can in a bare stream. To protect it, unpack it and pack it again. Earlier versions of this package refuse the new format as `not_packed`.
 
@@ -164,6 +164,18 @@ These are seconds for 1 GB, on four shared cores of an Intel Xeon with AVX-512, 
 - If a code never falls into step, most of its stream is read again by one thread, so more threads hardly help.
 - Threads wait for each other every few megabytes, so a busy machine can make decoding on four take up to three times as long.
 
+`bench/parts.stet` times working in parts, on 1 GB of log lines and without the disk. These are seconds too, from a later day.
+
+| Work | Whole | Parts of 16 MB | Parts of 64 KB |
+|-|-:|-:|-:|
+| Encoding | 0.12 | 0.11 | |
+| Packing | 0.12 | 0.11 | |
+| Decoding, 4 threads | 0.44 | 0.15 | |
+| Unpacking, 4 threads | 0.18 | 0.16 | 0.75 |
+| Unpacking, 1 thread | 0.55 | 0.49 | 0.68 |
+
+A part of 64 KB is too small for more threads to help. Parts of a few kilobytes are much slower, at 4 to 7 seconds for 1 GB.
+
 ## What's proved
 These hold for every code, stream and number of threads, and are proved of the tuned code itself. The claims are in anywhere.stet and proved.stet. They compare it with a plain reading in coder/reading.stet, which takes one word at a time from the first bit, and a plain writing in coder/writing.stet. Their lemmas are mostly in coder/proofs/.
 
@@ -172,6 +184,10 @@ These hold for every code, stream and number of threads, and are proved of the t
 - **Encoding writes just the words,** one after another. It only fails if a byte has no word, and names the first such byte. `measure_recovery` fails in just the same way.
 - **You get back what you put in,** from `decode` after `encode` and from `unpack` after `pack`. Data in the old format unpacks exactly too. What `unpack` makes of any other bytes doesn't depend on the threads either.
 - **If any one byte of what `pack` returned is changed, `unpack` fails,** wherever that byte is.
+- **However you cut the input, on any number of threads, working in parts has the verdict of the call on the whole, and on success the very same bytes.** That's for all four, so unpacking in parts never succeeds if one byte has changed. The header that packing ends with has the size that it gave at the start.
+- **Each part gives just the symbols that it adds to the plain reading,** up to the count of bits and the header's count of symbols, even if the end then fails. So none is a guess, and none is held back. In encoding and packing, each part gives just the whole bytes that it adds to the stream.
+- **After a failure in parts, every call fails in the same way.** Decoding never fails before the end, and unpacking only as `not_packed` or `bad_code`.
+- **No parts make any of the four panic,** until a stream has more than 2⁵⁶ bits, which is eight petabytes.
 - **No stream makes `decode`, `decode_into` or `unpack` panic or run forever,** and `unpack` never sets aside a result of more than eight times the size of its input. No data makes `encode` or `pack` panic.
 - **No numbers make `Word.of`, `Code.of` or `Stream.of` panic.** `Word.of` and `Stream.of` refuse just the numbers that can't be a word or a stream, with the right reason, and keep any others as they are.
 - **The code from `build` has a word for each byte of the data, and no code is more compact for it.** That's among all prefix codes with words of up to 56 bits, so it's as compact as Huffman's wherever that keeps to 56.
@@ -184,7 +200,8 @@ These hold for every code, stream and number of threads, and are proved of the t
 - They don't cover running out of memory or stack. The only recursion fills a table, and is four calls deep.
 - What's said of `build` and `measure_recovery` holds for the calls that return. That they don't panic is only tested.
 - They don't say that a measurement is true to the data, or that the search's tries differ. One that always measured 0 would meet them.
-- They say nothing about speed. A decoder that threw every guess away would meet them.
+- What's said of the bytes and the verdict in parts is for up to 256 TB in all, since the calls on whole data can't take more.
+- They say nothing about speed, or how much memory working in parts takes. A decoder that threw every guess away would meet them.
 - Apart from what `pack` writes or used to write, and one changed byte in the new format, they don't say which bytes `unpack` accepts. Nor do they say how it names a bad header, or that it keeps to its limit on threads while it runs.
 
 ## What's checked at run time
@@ -200,7 +217,8 @@ These hold for every code, stream and number of threads, and are proved of the t
 - Choosing for recovery doesn't change the size of a packed header.
 - Each kind of damage to a header gets its own failure, which is the same in both formats.
 - Packed data is refused if it's cut short or runs on, or has stretches that are zeroed, overwritten, swapped or copied. How seldom such damage slips through is reckoned from the checksum's design, in coder/checksum.stet, and isn't proved.
+- Memory in parts doesn't grow. test/memory.stet packs 5 GB to a temporary file of 3.5 GB and unpacks it, in under 256 MB. The speed in parts is only timed by hand.
 - The old format, as the proofs describe it, is what earlier versions wrote.
-- The built program, with real threads and vector instructions. test/varied.stet compares it with a coder that goes one bit at a time, on 400 made-up codes and streams, some of them damaged. test/large.stet goes up to a stream of more than 2³² bits.
+- The built program, with real threads and vector instructions. test/varied.stet compares it with a coder that goes one bit at a time, on 400 made-up codes and streams, some of them damaged, both whole and in parts. test/large.stet goes up to a stream of more than 2³² bits.
 
 The other tests also compare each part with the plain coder in coder/plain.tests, which shares nothing with the proofs' plain reading and writing.
