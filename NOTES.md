@@ -9,9 +9,10 @@ None.
 3. A guessed symbol never reaches my output unless a true boundary has confirmed it, even when the call fails or I decode in parts.
 4. A code that never falls into step still decodes correctly.
 5. Choosing a code for recovery never makes my coded data longer, and the code I get is the quickest to recover of those that were tried.
-6. No stream, however damaged, crashes my program, whole or in parts, and nor do any numbers from a damaged file.
-7. If any one byte of my packed data has changed, I get a failure and no data, and it's the same failure on any number of threads. Data in the old format has no such protection. Unpacking in parts, and nothing else, may give me wrong bytes before it fails, but it never ends in success.
+6. No stream, however damaged, crashes my program, whole or in parts, and nor do any numbers from a damaged file, or any size of memory to unpack into.
+7. If any one byte of my packed data has changed, I get a failure and no data, and it's the same failure on any number of threads. So memory that I unpack it into is left as it was. Data in the old format has no such protection. Unpacking in parts, and nothing else, may give me wrong bytes before it fails, but it never ends in success.
 8. However I cut the input into parts, and on any number of threads, I get the verdict of the call on the whole, and on success the very same bytes.
+9. If I unpack into memory that's long enough, I get the verdict that unpacking gives, and on success the very same bytes, on any number of threads.
 
 ## Other rules
 - A symbol is a byte.
@@ -24,6 +25,9 @@ None.
 - If a stream is damaged and the output is also too short, `decode_into` reports the damage.
 - Recovery is measured by up to 2,048 guesses, which are drawn from all through the data and followed through it. One that gets stuck starts again, as in decoding. It's an estimate, and can miss what happens in less than about a thousandth of the stream. Of codes that tie, the one that was tried first is kept.
 - `unpack` only blames the checksum if it finds nothing else wrong, so it decodes the whole stream first. A change to one of the first four bytes is `not_packed`.
+- Where `unpack` would fail, `unpack_into` fails in just the same way, even if the memory is too short as well. So it reads the whole stream before it says how many bytes it needs.
+- `unpack_into` writes nothing if the memory is too short, the header is bad or the checksum doesn't match. After any other failure, which takes damage to the old format or a checksum that matches a bad stream, the memory may hold some of the stream's first symbols, up to the header's count of them.
+- `unpack_into` makes no second copy of the data. For 1 GB of log lines on four threads, it takes under 100 MB beyond the packed bytes and the memory, and is no slower than `unpack`.
 - The checksum adds eight bytes, whatever the data or the code. On 1 GB of log lines it may make `pack` and `unpack` take about a quarter longer at most, on four threads or on one, and `unpack` keeps to its limit on threads for it.
 - `Stream.of` refuses a count of bits that's negative or more than its bytes have, and gives both counts.
 - `Word.of` refuses a symbol that isn't a byte, or else a length that isn't from 1 to 56, or else bits that are negative or don't fit in that length. It names the symbol, and says which.
