@@ -32,15 +32,18 @@ fn main() {
 | To | Call |
 |-|-|
 | Decode into memory that you already have, and see how the guesses did | `decode_into(code, stream, edit output, threads)` |
+| Unpack into memory that you already have, and get the data's size | `unpack_into(packed, edit output, threads)` |
 | Search for longer, or get the canonical code | `build(data, tries: 1024)`, or `tries: 1` |
 | Estimate how quickly any code recovers | `measure_recovery(code, data)` |
+
+`decode_into` and `unpack_into` write at the front of `output`, and leave the rest alone. If it's too short, they fail with `NoRoom`, which says how many bytes are `needed`. Damage is reported ahead of that, so even a call with no memory reads the whole stream.
 
 For `threads`, pass the number of cores. Each thread costs about 8 MB of scratch space at most, even if there's no core for it, since the number isn't cut down to the cores. Unpacking 1 GB took 0.4 GB more memory on 64 threads than on four, and 2.2 GB more on a million.
 
 ### Damage
-Packed data has a checksum of 64 bits, which unpacking always checks. A change to any one byte is always refused, and other accidental damage slips through far less than once in four billion times. It doesn't stop someone who changes the data on purpose. If nothing else is wrong with damaged data, the failure is `wrong_checksum`.
+Packed data has a checksum of 64 bits, which unpacking always checks. A change to any one byte is always refused, and other accidental damage slips through far less than once in four billion times. It doesn't stop someone who changes the data on purpose. If nothing else is wrong with damaged data, the failure is `wrong_checksum`. `unpack_into` writes nothing unless the checksum matches, so your memory keeps what it had.
 
-**Data in the old format, which begins with "ANY1", has no such protection.** It still unpacks, but a flipped bit can give wrong bytes and no failure, as it can in a bare stream. To protect it, unpack it and pack it again. Earlier versions of this package refuse the new format as `not_packed`.
+**Data in the old format, which begins with "ANY1", has no such protection.** It still unpacks, but a flipped bit can give wrong bytes and no failure, as it can in a bare stream, and `unpack_into` may have written some bytes before it fails. To protect it, unpack it and pack it again. Earlier versions of this package refuse the new format as `not_packed`.
 
 Both formats are at the top of coder/packed.stet, and the way that decoding works is at the top of coder/decoder.stet.
 

@@ -176,3 +176,13 @@ pub fn unpack(bytes: [u8], threads: Threads) -> List<u8> fails Damaged {
 
   packed.unpack(bytes, threads)
 }
+
+// Like `unpack`, but writes to the front of `output`, and returns how many bytes that is. The rest
+// of `output` is left alone. Damage is reported even if `output` is too short as well.
+//
+// If `output` is too short or the checksum doesn't match, nothing is written. After another
+// failure, as with damage to the old format, `output` may hold some of the stream's first symbols.
+pub fn unpack_into(bytes: [u8], edit output: [u8], threads: Threads) -> Size
+    fails Damaged | NoRoom {
+  packed.unpack_into(bytes, edit output, threads)
+}

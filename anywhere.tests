@@ -109,6 +109,51 @@ test "packed data is refused if any one byte is changed, or it's cut short or ru
   for byte in 0..=255 { expect unpack(bytes + [u8(byte)], 4) fails :wrong_size }
 }
 
+fn pack_abc(data: [u8]) -> List<u8> {
+  pack(Code.of(abc.map(((symbol, bits, length)) => Word.of(symbol, bits, length))), data)
+}
+
+fn dots(count: Size) -> List<u8> { List.filled(count, u8('.')) }
+
+test "unpacking into memory fills its front, and just the right size is enough" {
+  bytes = pack_abc("abcbca")
+  expect bytes.size == 41
+  var roomy = dots(10), exact = dots(6)
+  expect unpack_into(bytes, edit roomy, 4) == 6 and roomy == "abcbca....".bytes
+  expect unpack_into(bytes, edit exact, 4) == 6 and exact == "abcbca".bytes
+}
+
+test "memory that's too short is left alone, and the failure says how much is needed" {
+  size = each(5, 0)
+  var memory = dots(size)
+  expect unpack_into(pack_abc("abcbca"), edit memory, 4) fails NoRoom { needed: 6 }
+  expect memory == dots(size)
+}
+
+test "one memory takes data in the old format, and then in the new" {
+  bytes: List<u8> = [
+    0x41, 0x4e, 0x59, 0x31, 0, 0, 0, 0, 0, 0, 0, 0x0b, 0, 0, 0, 0, 0, 0, 0, 0x17, 0, 0x05, 0x61,
+    0x01, 0x00, 0x62, 0x03, 0x04, 0x63, 0x03, 0x05, 0x64, 0x03, 0x06, 0x72, 0x03, 0x07, 0x4e, 0xac,
+    0x9c,
+  ]
+
+  var memory = dots(12)
+  expect unpack_into(bytes, edit memory, 4) == 11 and memory == "abracadabra.".bytes
+  expect unpack_into(pack_abc("abcbca"), edit memory, 4) == 6 and memory == "abcbcadabra.".bytes
+}
+
+test "empty data needs no memory" {
+  size = each(0, 3)
+  var memory = dots(size)
+  expect unpack_into(pack_abc(""), edit memory, 4) == 0 and memory == dots(size)
+}
+
+test "damage is reported even if the memory is too short as well" {
+  var memory = dots(each(10, 0))
+  expect unpack_into("hello", edit memory, 4) fails Damaged.not_packed
+  expect unpack_into(pack_abc("abcbca")[..40], edit memory, 4) fails Damaged.wrong_size
+}
+
 test "a picture with a blank margin isn't taken to be always in step" {
   // The canonical code gives 11 to the dash, so half of the guesses at a line stay out of step to
   // its end. That's 62 bits for the average guess, and 11 if the shorter line has that word.

@@ -18,7 +18,7 @@ part proofs/packed, proofs/header
 
 import ./checksum { checksum, checksum_shows_change, plain_checksum }
 import ./code { Code, Length, Word, is_acceptable }
-import ./decoder { NoRoom, NoWord, Threads }
+import ./decoder { NoRoom, NoWord, Plan, Threads }
 import ./encoder { MissingWord }
 import ./reading { read_from }
 import ./stream { Stream }
@@ -161,14 +161,7 @@ pub fn unpack(bytes: [u8], threads: Threads) -> List<u8> fails Damaged {
   plan = decoder.plan(contents.code, contents.stream, threads)
   var data = List.filled(contents.symbol_count, u8(0))
   if plan.threads > 1 and plan.uniform is none { map_pages(edit data, plan.threads) }
-  report = decoder.decode_into(contents.code, contents.stream, edit data, plan) catch e {
-    match e {
-      NoWord(stuck) => fail :no_word(stuck.at)
-      NoRoom(_) => fail :wrong_count
-    }
-  }
-
-  if report.symbol_count != data.size { fail :wrong_count }
+  contents.decode_into(edit data, plan)
 
   // This comes last, since each of the other failures says more about the damage.
   if stated_checksum is some(stated) and stated != checksum(body, plan.threads) {
@@ -176,6 +169,23 @@ pub fn unpack(bytes: [u8], threads: Threads) -> List<u8> fails Damaged {
   }
 
   data
+}
+
+pub fn unpack_into(bytes: [u8], edit output: [u8], threads: Threads) -> Size
+    fails Damaged | NoRoom {
+  (body, stated_checksum) = find_body(bytes)
+  contents = parse(body)
+  plan = decoder.plan(contents.code, contents.stream, threads)
+  needed = contents.symbol_count
+
+  // The checksum is worked out first, so that damaged data never reaches the caller's memory. The
+  // stream is read even if none of it can be kept, since a fault in it decides the failure.
+  is_changed = stated_checksum is some(stated) and stated != checksum(body, plan.threads)
+  kept = if is_changed or needed > output.size { 0 } else { needed }
+  contents.decode_into(edit output[..kept], plan)
+  if is_changed { fail Damaged.wrong_checksum }
+  if needed > output.size { fail NoRoom { needed } }
+  needed
 }
 
 // What one plain reading makes of packed bytes.
@@ -255,6 +265,19 @@ pub fn find_body(bytes: [u8]) -> ([u8], u64?) fails Damaged {
 }
 
 type Contents { code: Code, stream: Stream, symbol_count: Size }
+
+// Checks that the stream is whole words, and as many as the header says. It fills `output` with
+// their symbols, if that has room for them all.
+fn Contents.decode_into(self, edit output: [u8], plan: Plan) fails Damaged {
+  count = decoder.decode_into(@code, @stream, edit output, plan).symbol_count catch e {
+    match e {
+      NoWord(stuck) => fail :no_word(stuck.at)
+      NoRoom(short) => short.needed
+    }
+  }
+
+  if count != @symbol_count { fail :wrong_count }
+}
 
 fn parse(body: [u8]) -> Contents fails Damaged {
   claim never panics

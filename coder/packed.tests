@@ -134,3 +134,53 @@ test "a changed byte fails as it does in the old format, or else for the checksu
     }
   }
 }
+
+test "a changed byte fails as it does in `unpack`, and leaves memory of any size alone" {
+  before = List.filled(each(0, 3, 4, 9), u8('.'))
+  for at in 0..sample().size {
+    for change in [1, 2, 8, 0x40, 0xFF] {
+      damaged = with_byte(at, sample()[at] ^ u8(change))
+      var memory = copy before
+      expect unpack_into(damaged, edit memory, 2) fails Damaged(why) and why == refusal(damaged, 1)
+      expect memory == before
+    }
+  }
+}
+
+test "a stream with more symbols than its header says isn't written beyond that count" {
+  var bytes = concat([old_magic, with_byte(19, 3)[body_start..]]), memory = copy "......".bytes
+  expect unpack_into(bytes, edit memory, 2) fails Damaged.wrong_count
+  expect memory.ends_with("...")
+}
+
+test "unpacking into memory agrees with `unpack`, in either format and whatever the damage" (
+  seed: u64,
+  is_old: Bool,
+  accident: Accident?,
+  threads: Threads,
+) {
+  var rng = random.new(seed)
+  words = if rng.chance(0.5) { plain.any_words(edit rng) } else { plain.uniform_words(4, edit rng) }
+  data = plain.any_data(words, rng.below(3000), edit rng)
+  var bytes = pack(Code.of(words), data)
+  if is_old { bytes = concat([old_magic, bytes[body_start..]]) }
+  if accident is some(kind) { spoil(edit bytes, kind, edit rng) }
+  for size in [0, rng.below(data.size + 1), data.size, data.size + 9] {
+    before = List.filled_by(size, _ => u8.wrap(rng.next()))
+    var memory = copy before
+    expected = unpack(bytes, 1) catch damage {
+      expect unpack_into(bytes, edit memory, threads) fails Damaged(same) and same == damage
+      expect is_old or memory == before
+      continue
+    }
+
+    if size < expected.size {
+      expect unpack_into(bytes, edit memory, threads) fails NoRoom(short)
+        and short.needed == expected.size
+      expect memory == before
+    } else {
+      expect unpack_into(bytes, edit memory, threads) == expected.size
+      expect memory == expected + before[expected.size..]
+    }
+  }
+}
