@@ -71,10 +71,36 @@ fn check_a_code_that_never_falls_into_step() {
 }
 
 // After the d, a guess that starts on an even bit never falls into step.
-fn check_parts_of_a_run_that_is_out_of_step() {
+fn run_that_is_out_of_step() -> (Code, List<u8>) {
   table = [('a', 0b00, 2), ('b', 0b01, 2), ('c', 0b10, 2), ('d', 0b110, 3), ('e', 0b111, 3)]
   code = Code.of(table.map(((symbol, bits, length)) => Word.of(Int(symbol), bits, length)))
-  data = concat(["d", "a".repeat(20_000_000)])
+  (code, concat(["d", "a".repeat(20_000_000)]))
+}
+
+fn check_the_run_unpacks_into_memory() {
+  (code, data) = run_that_is_out_of_step()
+  packed = anywhere.pack(code, data)
+  for threads in [1, 4, 64] {
+    var memory = List.filled(20_000_002, u8('.'))
+    if anywhere.unpack_into(packed, edit memory, threads) != 20_000_001 or memory != data + ['.'] {
+      panic("the run differs in a given memory on {threads} threads")
+    }
+
+    _ = anywhere.unpack_into(
+      packed,
+      edit memory[..20_000_000],
+      threads,
+    ) catch anywhere.NoRoom(short) {
+      if short.needed == 20_000_001 { continue }
+      panic("{threads} threads say that the run needs {short.needed} bytes")
+    }
+
+    panic("{threads} threads fit the run into too little memory")
+  }
+}
+
+fn check_parts_of_a_run_that_is_out_of_step() {
+  (code, data) = run_that_is_out_of_step()
   var encoding = Encoding.new(code), bytes = List<u8>()
   for part in data.chunks(1_000_003) { bytes.extend(encoding.add(part)) }
   end = encoding.finish()
@@ -115,6 +141,18 @@ fn check_checksum_fails(name: Str, damaged: [u8]) {
     _ = anywhere.unpack(damaged, threads) catch :wrong_checksum { continue }
     panic("{threads} threads missed {name}")
   }
+
+  for threads in [1, 4, 64] { check_memory_is_kept(name, damaged, megabyte, threads) }
+}
+
+fn check_memory_is_kept(name: Str, damaged: [u8], size: Size, threads: anywhere.Threads) {
+  var memory = List.filled(size, u8('.'))
+  _ = anywhere.unpack_into(damaged, edit memory, threads) catch anywhere.Damaged.wrong_checksum {
+    if memory.all(byte => byte == '.') { return }
+    panic("{threads} threads wrote to the memory despite {name}")
+  }
+
+  panic("{threads} threads missed {name} in a given memory")
 }
 
 // Any bits are words of this code, so only the checksum can show the damage.
@@ -135,6 +173,7 @@ fn check_more_bits_than_a_u32_can_count() {
   if 8 * packed.size <= 1 << 32 { panic("the stream should be larger") }
   if anywhere.unpack(packed, 4) != data { panic("the largest stream differs") }
   packed[11] ^= 1
+  check_memory_is_kept("the largest stream's checksum", packed, data.size, 4)
   _ = anywhere.unpack(packed, 4) catch :wrong_checksum { return }
   panic("the largest stream's checksum wasn't checked")
 }
@@ -143,6 +182,7 @@ fn main() {
   check_skewed_data_with_long_words()
   check_data_of_each_density()
   check_a_code_that_never_falls_into_step()
+  check_the_run_unpacks_into_memory()
   check_parts_of_a_run_that_is_out_of_step()
   check_damage_is_found_at_the_same_bit()
   check_damaged_blocks_are_refused()

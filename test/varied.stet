@@ -72,6 +72,13 @@ fn decodes_as(
   is_right and output[written..].all(byte => byte == untouched)
 }
 
+// Returns whether unpacking into memory with a few bytes to spare changes just its front.
+fn unpacks_into_as(data: [u8], packed: [u8], threads: anywhere.Threads) -> Bool {
+  spare = [untouched; 9]
+  var memory = List.filled(data.size + spare.size, untouched)
+  anywhere.unpack_into(packed, edit memory, threads) == data.size and memory == data + spare
+}
+
 // Cuts bytes into parts, from empty ones to some of megabytes.
 fn any_parts(bytes: [u8], edit rng: random.Rng) -> List<[u8]> {
   var parts = List<[u8]>(), rest = bytes
@@ -127,6 +134,10 @@ fn check(seed: Int) -> Bool {
   packed = anywhere.pack(code, data)
   if parallel.map([1, 2, 4], threads => anywhere.unpack(packed, threads) != data).has(true) {
     panic("case {seed} unpacks wrongly")
+  }
+
+  if parallel.map([1, 2, 4], threads => unpacks_into_as(data, packed, threads)).has(false) {
+    panic("case {seed} unpacks wrongly into a given memory")
   }
 
   if rng.chance(0.5) { damage(edit bytes, edit rng) }
