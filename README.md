@@ -179,6 +179,8 @@ These are seconds for 1 GB, on four shared cores of an Intel Xeon with AVX-512, 
 
 A part of 64 KB is too small for more threads to help. Parts of a few kilobytes are much slower, at 4 to 7 seconds for 1 GB.
 
+It times `unpack_into` too. In one run on the same data, that took 0.13 seconds on four threads and 0.45 on one, where `unpack` took 0.21 and 0.63. Memory that has never been written to still has to be cleared by the system, and then the two take about as long.
+
 ## What's proved
 These hold for every code, stream and number of threads, and are proved of the tuned code itself. The claims are in anywhere.stet and proved.stet. They compare it with a plain reading in coder/reading.stet, which takes one word at a time from the first bit, and a plain writing in coder/writing.stet. Their lemmas are mostly in coder/proofs/.
 

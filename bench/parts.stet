@@ -51,7 +51,7 @@ fn main() -> u8 {
   code =
     anywhere.build(concat([data.first_items(large_part), List.filled_by(256, i => u8(i))])).code
   (encoded, packed) = (anywhere.encode(code, data), anywhere.pack(code, data))
-  var watch = Stopwatch {}
+  var watch = Stopwatch {}, memory = List.filled(data.size, u8(1))
   for _ in 0..runs {
     watch.time("encode", encoded.bytes.size, () => anywhere.encode(code, data).bytes.size)
     watch.time("encode in 16 MB", encoded.bytes.size, () => encode_in_parts(code, data))
@@ -62,6 +62,11 @@ fn main() -> u8 {
     for threads in [4, 1] {
       step = "unpack on {threads}"
       watch.time(step, data.size, () => anywhere.unpack(packed, threads).size)
+      watch.time(
+        "unpack_into on {threads}",
+        data.size,
+        () => anywhere.unpack_into(packed, edit memory, threads),
+      )
       watch.time("{step} in 16 MB", data.size, () => unpack_in_parts(packed, large_part, threads))
       watch.time("{step} in 64 KB", data.size, () => unpack_in_parts(packed, small_part, threads))
     }
