@@ -80,9 +80,10 @@ fn run_that_is_out_of_step() -> (Code, List<u8>) {
 fn check_the_run_unpacks_into_memory() {
   (code, data) = run_that_is_out_of_step()
   packed = anywhere.pack(code, data)
+  expected = concat([data, "."])
   for threads in [1, 4, 64] {
     var memory = List.filled(20_000_002, u8('.'))
-    if anywhere.unpack_into(packed, edit memory, threads) != 20_000_001 or memory != data + ['.'] {
+    if anywhere.unpack_into(packed, edit memory, threads) != 20_000_001 or memory != expected {
       panic("the run differs in a given memory on {threads} threads")
     }
 
