@@ -185,15 +185,16 @@ It times `unpack_into` too. In one run on the same data, that took 0.13 seconds 
 These hold for every code, stream and number of threads, and are proved of the tuned code itself. The claims are in anywhere.stet and proved.stet. They compare it with a plain reading in coder/reading.stet, which takes one word at a time from the first bit, and a plain writing in coder/writing.stet. Their lemmas are mostly in coder/proofs/.
 
 - **Decoding gives what the plain reading does.** If the stream is damaged, it fails at the bit where that reading stops. This includes codes that never fall into step.
-- **No unconfirmed guess reaches your output.** Even when `decode_into` fails, each byte of the output is either the true symbol for its place or is left alone.
+- **No unconfirmed guess reaches your output.** Even when `decode_into` or `unpack_into` fails, each byte of the output is either the true symbol for its place or is left alone.
 - **Encoding writes just the words,** one after another. It only fails if a byte has no word, and names the first such byte. `measure_recovery` fails in just the same way.
 - **You get back what you put in,** from `decode` after `encode` and from `unpack` after `pack`. Data in the old format unpacks exactly too. What `unpack` makes of any other bytes doesn't depend on the threads either.
-- **If any one byte of what `pack` returned is changed, `unpack` fails,** wherever that byte is.
+- **`unpack_into` fails just as `unpack` does, whatever the size of your memory.** Where `unpack` succeeds, it writes the very same bytes at the front, says how many, and leaves the rest alone. If they don't fit, it says how many it needs and writes nothing.
+- **If any one byte of what `pack` returned is changed, `unpack` and `unpack_into` fail,** wherever that byte is, and your memory is left as it was. Nothing is written to it whenever the checksum doesn't match.
 - **However you cut the input, on any number of threads, working in parts has the verdict of the call on the whole, and on success the very same bytes.** That's for all four, so unpacking in parts never succeeds if one byte has changed. The header that packing ends with has the size that it gave at the start.
 - **Each part gives just the symbols that it adds to the plain reading,** up to the count of bits and the header's count of symbols, even if the end then fails. So none is a guess, and none is held back. In encoding and packing, each part gives just the whole bytes that it adds to the stream.
 - **After a failure in parts, every call fails in the same way.** Decoding never fails before the end, and unpacking only as `not_packed` or `bad_code`.
 - **No parts make any of the four panic,** until a stream has more than 2⁵⁶ bits, which is eight petabytes.
-- **No stream makes `decode`, `decode_into` or `unpack` panic or run forever,** and `unpack` never sets aside a result of more than eight times the size of its input. No data makes `encode` or `pack` panic.
+- **No stream makes `decode`, `decode_into`, `unpack` or `unpack_into` panic or run forever,** nor does any size of output. `unpack` never sets aside a result of more than eight times the size of its input. No data makes `encode` or `pack` panic.
 - **No numbers make `Word.of`, `Code.of` or `Stream.of` panic.** `Word.of` and `Stream.of` refuse just the numbers that can't be a word or a stream, with the right reason, and keep any others as they are.
 - **The code from `build` has a word for each byte of the data, and no code is more compact for it.** That's among all prefix codes with words of up to 56 bits, so it's as compact as Huffman's wherever that keeps to 56.
 - **Choosing for recovery never lengthens a stream,** for this data or any other. Each byte's word is as long as it is in the canonical code.
@@ -206,7 +207,7 @@ These hold for every code, stream and number of threads, and are proved of the t
 - What's said of `build` and `measure_recovery` holds for the calls that return. That they don't panic is only tested.
 - They don't say that a measurement is true to the data, or that the search's tries differ. One that always measured 0 would meet them.
 - What's said of the bytes and the verdict in parts is for up to 256 TB in all, since the calls on whole data can't take more.
-- They say nothing about speed, or how much memory working in parts takes. A decoder that threw every guess away would meet them.
+- They say nothing about speed, or how much memory `unpack_into` or working in parts takes. A decoder that threw every guess away would meet them.
 - Apart from what `pack` writes or used to write, and one changed byte in the new format, they don't say which bytes `unpack` accepts. Nor do they say how it names a bad header, or that it keeps to its limit on threads while it runs.
 
 ## What's checked at run time
@@ -223,6 +224,7 @@ These hold for every code, stream and number of threads, and are proved of the t
 - Each kind of damage to a header gets its own failure, which is the same in both formats.
 - Packed data is refused if it's cut short or runs on, or has stretches that are zeroed, overwritten, swapped or copied. How seldom such damage slips through is reckoned from the checksum's design, in coder/checksum.stet, and isn't proved.
 - Memory in parts doesn't grow. test/memory.stet packs 5 GB to a temporary file of 3.5 GB and unpacks it, in under 256 MB. The speed in parts is only timed by hand.
+- `unpack_into` makes no second copy of the data. test/reload.stet unpacks 1 GB five times on four threads, in under 100 MB beyond the packed bytes and the memory. It took about 40 MB. Its speed is only timed by hand.
 - The old format, as the proofs describe it, is what earlier versions wrote.
 - The built program, with real threads and vector instructions. test/varied.stet compares it with a coder that goes one bit at a time, on 400 made-up codes and streams, some of them damaged, both whole and in parts. test/large.stet goes up to a stream of more than 2³² bits.
 

@@ -184,5 +184,22 @@ pub fn unpack(bytes: [u8], threads: Threads) -> List<u8> fails Damaged {
 // failure, as with damage to the old format, `output` may hold some of the stream's first symbols.
 pub fn unpack_into(bytes: [u8], edit output: [u8], threads: Threads) -> Size
     fails Damaged | NoRoom {
+  claim if packed.unpack_plainly(bytes) fails damage { fails Damaged(found) and found == damage }
+  claim if packed.unpack_plainly(bytes) returns data {
+    if data.size > output.size {
+      fails NoRoom(short) and short.needed == data.size and output == old output
+    } else {
+      succeeds and result == data.size and output == data + (old output)[data.size..]
+    }
+  }
+
+  // Even if it fails, each byte is either left alone or is the true symbol for its place.
+  claim every i, byte in output {
+    byte == (old output)[i] or byte == packed.trusted_symbols(bytes).get(i)
+  }
+
+  claim never panics except ["deep recursion"]
+  claim terminates
+
   packed.unpack_into(bytes, edit output, threads)
 }

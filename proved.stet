@@ -1,8 +1,8 @@
 // The package's rules that are about more than one call.
 
 import ./anywhere {
-  BadBitCount, Code, Damaged, Decoding, Encoding, MissingWord, NoWord, Packing, Stream, Threads,
-  Tries, Unpacking, Word, build, decode, encode, pack, unpack,
+  BadBitCount, Code, Damaged, Decoding, Encoding, MissingWord, NoRoom, NoWord, Packing, Stream,
+  Threads, Tries, Unpacking, Word, build, decode, encode, pack, unpack, unpack_into,
 }
 import ./coder/huffman
 import ./coder/packed
@@ -46,6 +46,26 @@ pub proof fn a_changed_byte_is_refused(
   if pack(code, data) returns bytes and at < bytes.size and byte != bytes[at] {
     packed.change_is_noticed(bytes, code, data, at, byte)
   }
+}
+
+// If I unpack it into my own memory, of any size, that's left as it was.
+pub fn a_changed_byte_spares_my_memory(
+  code: Code,
+  data: [u8],
+  at: Size,
+  byte: u8,
+  edit memory: [u8],
+  threads: Threads,
+) fails Damaged | NoRoom | MissingWord {
+  claim if pack(code, data) returns bytes and at < bytes.size and byte != bytes[at] {
+    fails Damaged(_) and memory == old memory
+  }
+
+  var bytes = pack(code, data)
+  if at >= bytes.size or byte == bytes[at] { return }
+  proof packed.change_is_noticed(bytes, code, data, at, byte)
+  bytes[at] = byte
+  _ = unpack_into(bytes, edit memory, threads)
 }
 
 // No numbers from another coder's file crash my program, on the whole way from them to the data.

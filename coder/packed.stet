@@ -173,6 +173,19 @@ pub fn unpack(bytes: [u8], threads: Threads) -> List<u8> fails Damaged {
 
 pub fn unpack_into(bytes: [u8], edit output: [u8], threads: Threads) -> Size
     fails Damaged | NoRoom {
+  claim if unpack_plainly(bytes) fails damage { fails Damaged(found) and found == damage }
+  claim if unpack_plainly(bytes) returns data {
+    if data.size > output.size {
+      fails NoRoom(short) and short.needed == data.size and output == old output
+    } else {
+      succeeds and result == data.size and output == data + (old output)[data.size..]
+    }
+  }
+
+  claim every i, byte in output {
+    byte == (old output)[i] or byte == trusted_symbols(bytes).get(i)
+  }
+
   (body, stated_checksum) = find_body(bytes)
   contents = parse(body)
   plan = decoder.plan(contents.code, contents.stream, threads)
@@ -197,6 +210,15 @@ pub spec fn unpack_plainly(bytes: [u8]) -> [u8] fails Damaged {
   if plain.symbols.size != contents.symbol_count { fail :wrong_count }
   if stated_checksum is some(stated) and stated != plain_checksum(body) { fail :wrong_checksum }
   plain.symbols
+}
+
+// All that may reach a caller's memory, even if unpacking fails. That's the plain reading, up to
+// the header's count, and is nothing if the header is bad or the checksum doesn't match.
+pub spec fn trusted_symbols(bytes: [u8]) -> [u8] {
+  (body, stated_checksum) = find_body(bytes) catch _ { return [] }
+  if stated_checksum is some(stated) and stated != plain_checksum(body) { return [] }
+  contents = parse(body) catch _ { return [] }
+  read_from(contents.code, contents.stream, 0).symbols.first_items(contents.symbol_count)
 }
 
 pub proof fn packing_unpacks(bytes: [u8], code: Code, data: [u8]) {
@@ -240,6 +262,7 @@ pub proof fn change_is_noticed(bytes: [u8], code: Code, data: [u8], at: Int, byt
   require 0 <= at < bytes.size, byte != bytes[at]
 
   claim unpack_plainly(changed) fails Damaged(_)
+  claim trusted_symbols(changed) == []
 
   if at >= body_start {
     checksum_shows_change(bytes[body_start..], at - body_start, byte)
@@ -269,6 +292,19 @@ type Contents { code: Code, stream: Stream, symbol_count: Size }
 // Checks that the stream is whole words, and as many as the header says. It fills `output` with
 // their symbols, if that has room for them all.
 fn Contents.decode_into(self, edit output: [u8], plan: Plan) fails Damaged {
+  spec plain = read_from(@code, @stream, 0)
+
+  proved require plan.suits(@code)
+  claim if plain.end != @stream.bit_count {
+    fails :no_word(at) and at == plain.end
+  } else if plain.symbols.size != @symbol_count {
+    fails :wrong_count
+  } else {
+    succeeds and (output.size < @symbol_count or plain.symbols.is_prefix_of(output))
+  }
+
+  claim every i, byte in output { byte == (old output)[i] or byte == plain.symbols.get(i) }
+
   count = decoder.decode_into(@code, @stream, edit output, plan).symbol_count catch e {
     match e {
       NoWord(stuck) => fail :no_word(stuck.at)
