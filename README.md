@@ -182,36 +182,40 @@ A part of 64 KB is too small for more threads to help. Parts of a few kilobytes 
 It times `unpack_into` too. In one run on the same data, that took 0.13 seconds on four threads and 0.45 on one, where `unpack` took 0.21 and 0.63. Memory that has never been written to still has to be cleared by the system, and then the two take about as long.
 
 ## What's proved
-These hold for every code, stream and number of threads, and are proved of the tuned code itself. The claims are in anywhere.stet and proved.stet. They compare it with a plain reading in coder/reading.stet, which takes one word at a time from the first bit, and a plain writing in coder/writing.stet. Their lemmas are mostly in coder/proofs/.
+These hold for every code and stream, on one thread or more, and are proved of the code that really runs. A *word* is the bits that stand for one byte. The *plain reading* takes one word at a time from the first bit, and stops where no whole word starts. The *canonical code* is the one that `build` starts its search from.
 
-- **Decoding gives what the plain reading does.** If the stream is damaged, it fails at the bit where that reading stops. This includes codes that never fall into step.
-- **No unconfirmed guess reaches your output.** Even when `decode_into` or `unpack_into` fails, each byte of the output is either the true symbol for its place or is left alone.
+The claims are in anywhere.stet and proved.stet, and their lemmas are mostly in coder/proofs/. The plain reading is in coder/reading.stet, and a plain writing in coder/writing.stet.
+
+- **Decoding gives what the plain reading does.** If that stops before the stream's end, decoding fails at the same bit. This includes codes that never fall into step.
+- **No unconfirmed guess reaches your output.** Even when `decode_into` or `unpack_into` fails, each byte of the output is either what the plain reading has there or is left alone.
 - **Encoding writes just the words,** one after another. It only fails if a byte has no word, and names the first such byte. `measure_recovery` fails in just the same way.
 - **You get back what you put in,** from `decode` after `encode` and from `unpack` after `pack`. Data in the old format unpacks exactly too. What `unpack` makes of any other bytes doesn't depend on the threads either.
 - **`unpack_into` fails just as `unpack` does, whatever the size of your memory.** Where `unpack` succeeds, it writes the very same bytes at the front, says how many, and leaves the rest alone. If they don't fit, it says how many it needs and writes nothing.
 - **If any one byte of what `pack` returned is changed, `unpack` and `unpack_into` fail,** wherever that byte is, and your memory is left as it was. Nothing is written to it whenever the checksum doesn't match.
-- **However you cut the input, on any number of threads, working in parts has the verdict of the call on the whole, and on success the very same bytes.** That's for all four, so unpacking in parts never succeeds if one byte has changed. The header that packing ends with has the size that it gave at the start.
+- **However you cut the input, on any number of threads, working in parts succeeds or fails just as the call on the whole does, and on success gives the very same bytes.** That's for decoding, unpacking, encoding and packing. So unpacking in parts never succeeds if one byte of what `pack` returned has changed. The header that packing ends with takes just `header_size` bytes.
 - **Each part gives just the symbols that it adds to the plain reading,** up to the count of bits and the header's count of symbols, even if the end then fails. So none is a guess, and none is held back. In encoding and packing, each part gives just the whole bytes that it adds to the stream.
-- **After a failure in parts, every call fails in the same way.** Decoding never fails before the end, and unpacking only as `not_packed` or `bad_code`.
-- **No parts make any of the four panic,** until a stream has more than 2⁵⁶ bits, which is eight petabytes.
-- **No stream makes `decode`, `decode_into`, `unpack` or `unpack_into` panic or run forever,** nor does any size of output. `unpack` never sets aside a result of more than eight times the size of its input. No data makes `encode` or `pack` panic.
+- **After a failure in parts, every later call fails in the same way.** Decoding never fails before `finish`, and unpacking only as `not_packed` or `bad_code`.
+- **No input makes working in parts panic,** until a stream has more than 2⁵⁶ bits, which is eight petabytes.
+- **No stream makes `decode`, `decode_into`, `unpack` or `unpack_into` panic or run forever,** nor does any size of output. What `unpack` returns is at most eight times the size of its input, and a header that asks for more is refused. No data makes `encode` or `pack` panic.
 - **No numbers make `Word.of`, `Code.of` or `Stream.of` panic.** `Word.of` and `Stream.of` refuse just the numbers that can't be a word or a stream, with the right reason, and keep any others as they are.
 - **The code from `build` has a word for each byte of the data, and no code is more compact for it.** That's among all prefix codes with words of up to 56 bits, so it's as compact as Huffman's wherever that keeps to 56.
 - **Choosing for recovery never lengthens a stream,** for this data or any other. Each byte's word is as long as it is in the canonical code.
 - **No code that was tried measured better than the chosen one,** and that includes the canonical code. The search makes as many tries as you ask for, unless one measures as always in step.
-- **If a guess and the true reading meet within the search's reach, their first meeting is found.**
+- **The place where a guess first falls into step is found, if the decoder looks that far.** That it looks far enough, and then keeps the guess, is only tested.
 
 ### Where the proofs stop
 - They're about the source. They take it that the compiler's vector instructions are right, and that a parallel loop has a plain loop's result.
+- A `threads` or `tries` of less than 1 panics at your call.
 - They don't cover running out of memory or stack. The only recursion fills a table, and is four calls deep.
 - What's said of `build` and `measure_recovery` holds for the calls that return. That they don't panic is only tested.
 - They don't say that a measurement is true to the data, or that the search's tries differ. One that always measured 0 would meet them.
-- What's said of the bytes and the verdict in parts is for up to 256 TB in all, since the calls on whole data can't take more.
-- They say nothing about speed, or how much memory `unpack_into` or working in parts takes. A decoder that threw every guess away would meet them.
-- Apart from what `pack` writes or used to write, and one changed byte in the new format, they don't say which bytes `unpack` accepts. Nor do they say how it names a bad header, or that it keeps to its limit on threads while it runs.
+- What's said of the results of working in parts is for up to 256 TB in all, since the calls on whole data can't take more.
+- They say nothing about speed, or how much memory any call takes while it runs. A decoder that threw every guess away would meet them.
+- The plain reading of a damaged stream needn't be your data, and it often reaches the end. The only damage that's proved to be always refused is one changed byte of packed data in the new format. Refusing data that's cut short, or damaged in more places, is only tested.
+- They don't say which failure a bad header gets, or that a call keeps to its limit on threads.
 
 ## What's checked at run time
-- A guess is only kept if its seam starts from the true boundary. The proofs show that this check never fails.
+- A guess is only kept if it was joined to a reading that starts from a true boundary. The proofs show that this check never fails.
 - In `build` and `measure_recovery`, the indexes and sums that the compiler couldn't show to be safe, and that each code which is made is a prefix code.
 
 ## What's only tested
