@@ -2,14 +2,7 @@
 # Runs the examples in README.md from a new project, as a user would.
 set -eu
 
-package=$PWD
-project=$(mktemp -d)
-trap 'rm -rf "$project"' EXIT
-cd "$project"
-cp "$package/package.stet" .
-stet add "$package" local/anywhere
-awk '/^```/ { file = /stet/ ? "example" ++count ".stet" : ""; next } file { print > file }' \
-  "$package/README.md"
+. test/new_project.sh
 
 stet run example1.stet > first
 grep -qx "she sells sea shells on the sea shore" first
@@ -20,3 +13,13 @@ printf '%s\n' abcabcabca "the stream is said to have 16 bits, and its bytes have
 stet run example3.stet
 cmp shells.txt shells.unpacked
 test "$(wc -c < shells.packed)" -lt "$(($(wc -c < shells.txt) / 2))"
+
+# A release proves some of the package's claims again. Those of decoding take minutes, so this one
+# only builds a code.
+cat > builds.stet <<'END'
+import local/anywhere
+
+fn main() { Console.print("{anywhere.build("abracadabra").code.words.size}") }
+END
+stet release builds.stet
+test "$(out/builds)" = 5
