@@ -59,7 +59,9 @@ pub fn choose(start: Code, data: [u8], tries: Tries) -> Choice {
     }
 
     spec earlier = best.tried.size
-    measured = parallel.map(batch, code => sample.measure(code))
+
+    // With `parallel.map`, a caller's release can't prove what `measure` requires.
+    measured = parallel.filled_by(batch.size, i => sample.measure(batch[i]))
     for i, recovery in measured {
       invariant best.recovery == sample.measure(best.code) and best.tried.size == earlier + i
 
