@@ -1,0 +1,30 @@
+#!/bin/sh
+# Tries README.md's file example on real files.
+set -eu
+
+. test/new_project.sh
+
+sed '/^fn main/,$d' example3.stet > files.stet
+cat >> files.stet <<'END'
+fn main() {
+  [verb, from, to] = Env.args() else panic("usage: files pack|unpack FROM TO")
+  if "{verb}" == "pack" { pack_file("{from}", "{to}") } else { unpack_file("{from}", "{to}") }
+}
+END
+stet build files.stet -o files
+
+unpacks_to() {
+  ./files unpack "$1" unpacked
+  cmp unpacked "$2"
+}
+
+echo "a file is packed onto itself, by any of its names"
+yes "she sells sea shells" | head -c 1000000 > shells
+for output in s soft hard; do
+  rm -f s soft hard
+  cp shells s
+  ln -s s soft
+  ln s hard
+  ./files pack s $output
+  unpacks_to $output shells
+done
