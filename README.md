@@ -87,6 +87,7 @@ For data that's larger than memory, or is still arriving, start one of these wit
 
 ```stet
 import cores
+import file_changes
 import io
 import local/anywhere { Packing, Unpacking }
 
@@ -106,14 +107,15 @@ fn pack_file(from: Path, to: Path) {
   sample = read_part(input, 0) + List.filled_by(256, byte => u8(byte))
   var packing = Packing.new(anywhere.build(sample).code)
 
-  // This leaves room for the header, which is written last.
-  output = io.open_to_write(to)
-  output.resize(packing.header_size)
-  for at in 0..input.size() by part_size { output.add(packing.add(read_part(input, at))) }
-  end = packing.finish()
-  output.add(end.rest)
-  output.write_at(0, end.header)
-  output.sync()
+  // The file only gets its name if all of this succeeds, so `to` can even be the input.
+  file_changes.save_by_writer(to, (edit output) => {
+    // This leaves room for the header, which is written last.
+    output.add(List.filled(packing.header_size, u8(0)))
+    for at in 0..input.size() by part_size { output.add(packing.add(read_part(input, at))) }
+    end = packing.finish()
+    output.add(end.rest)
+    output.rewrite(0, end.header)
+  })
 }
 
 fn unpack_file(from: Path, to: Path) {
