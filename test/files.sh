@@ -28,3 +28,12 @@ for output in s soft hard; do
   ./files pack s $output
   unpacks_to $output shells
 done
+
+echo "a file that gives its size as 0 is packed whole, and an empty one still packs"
+cat /proc/version > version
+: > empty
+./files pack shells packed
+./files pack /proc/version packed
+unpacks_to packed version
+./files pack empty packed
+unpacks_to packed empty
