@@ -100,6 +100,19 @@ fn read_part(file: io.File, at: Int) -> List<u8> {
   part
 }
 
+// This reads until the file ends, since the system's status files give their size as 0.
+fn each_part<E>(file: io.File, use: fn([u8]) fails E | io.Error) fails E | io.Error {
+  file.fail_if_changed(() => {
+    var at = 0
+    loop {
+      part = read_part(file, at)
+      if part.is_empty() { return }
+      use(part)
+      at += part.size
+    }
+  })
+}
+
 fn pack_file(from: Path, to: Path) {
   input = io.open(from)
 
@@ -111,7 +124,7 @@ fn pack_file(from: Path, to: Path) {
   file_changes.save_by_writer(to, (edit output) => {
     // This leaves room for the header, which is written last.
     output.add(List.filled(packing.header_size, u8(0)))
-    for at in 0..input.size() by part_size { output.add(packing.add(read_part(input, at))) }
+    each_part(input, part => output.add(packing.add(part)))
     end = packing.finish()
     output.add(end.rest)
     output.rewrite(0, end.header)
@@ -124,7 +137,7 @@ fn unpack_file(from: Path, to: Path) {
 
   // The file only gets its name if all of this succeeds, so wrong bytes are never saved.
   io.save_with(to, write => {
-    for at in 0..input.size() by part_size { write(unpacking.add(read_part(input, at))) }
+    each_part(input, part => write(unpacking.add(part)))
     _ = unpacking.finish()
   })
 }

@@ -37,3 +37,10 @@ cat /proc/version > version
 unpacks_to packed version
 ./files pack empty packed
 unpacks_to packed empty
+
+echo "what isn't a plain file is refused, and the earlier packed data is kept"
+./files pack shells packed
+for input in /dev/stdin /dev/zero . missing; do
+  if echo piped | ./files pack $input packed; then exit 1; fi
+  unpacks_to packed shells
+done
