@@ -5,7 +5,8 @@ set -eu
 . test/new_project.sh
 
 cp "$package/bench/samples.stet" .
-sed -e '/^fn main/,$d' -e 's|^import local.*|&\nimport ./samples|' example3.stet > mixed.stet
+sed -e '/^fn main/,$d' -e '/^import random/d' -e 's|^import local.*|import random\n&\nimport ./samples|' \
+  example3.stet > mixed.stet
 cat >> mixed.stet <<'END'
 // Checks that the data comes back, and returns its packed size.
 fn packed_size(data: [u8]) -> Size {
@@ -23,7 +24,27 @@ fn check_text_and_binary() {
   }
 }
 
+// Stretches of any size, from a few kilobytes to half of the file, each begin with one kind of data
+// and go on in another.
+fn check_any_layout() {
+  kinds = [samples.log_lines(64), samples.noise(64), samples.sparse(64)]
+  for stretch_bits in 13..=25 {
+    var rng = random.new(stretch_bits), data = List<u8>()
+    (head, rest) = (kinds[stretch_bits % 3], kinds[(stretch_bits + rng.between(1, 2)) % 3])
+    (stretch, head_size) = (1 << stretch_bits, (1 << stretch_bits) * rng.between(1, 3) / 4)
+    for at in 0..64 << 20 by stretch {
+      data.extend(head[at..at + head_size])
+      data.extend(rest[at + head_size..at + stretch])
+    }
+
+    // No code does better than one that's built from all of the data.
+    best = anywhere.pack(anywhere.build(data, tries: 1).code, data).size
+    if 100 * packed_size(data) > 102 * best { panic("stretches of {stretch} bytes pack badly") }
+  }
+}
+
 fn main() {
+  check_any_layout()
   check_text_and_binary()
 }
 END
