@@ -89,12 +89,15 @@ For data that's larger than memory, or is still arriving, start one of these wit
 import cores
 import file_changes
 import io
+import random
 import local/anywhere { Packing, Unpacking }
 
 const part_size = 16 << 20
+const slice_size = 16 << 10
+const most_slices = 1024
 
-fn read_part(file: io.File, at: Int) -> List<u8> {
-  var part = List.filled(part_size, u8(0))
+fn read_part(file: io.File, at: Int, most: Size) -> List<u8> {
+  var part = List.filled(most, u8(0))
   size = file.read_at(at, edit part)
   part.truncate(size)
   part
@@ -105,7 +108,7 @@ fn each_part<E>(file: io.File, use: fn([u8]) fails E | io.Error) fails E | io.Er
   file.fail_if_changed(() => {
     var at = 0
     loop {
-      part = read_part(file, at)
+      part = read_part(file, at, part_size)
       if part.is_empty() { return }
       use(part)
       at += part.size
@@ -113,12 +116,22 @@ fn each_part<E>(file: io.File, use: fn([u8]) fails E | io.Error) fails E | io.Er
   })
 }
 
+// Takes a slice from each stretch of the file, at random so as not to keep time with its records.
+fn sample_of(file: io.File) -> List<u8> {
+  size = file.size()
+  stretch = max(slice_size, size.ceil_div(most_slices))
+  var sample = List<u8>(), rng = random.new(0)
+  for start in 0..size by stretch {
+    sample.extend(read_part(file, start + rng.between(0, stretch - slice_size), slice_size))
+  }
+
+  // The rest may have any byte, so the sample gets one of each.
+  sample + List.filled_by(256, byte => u8(byte))
+}
+
 fn pack_file(from: Path, to: Path) {
   input = io.open(from)
-
-  // A later part may have any byte, so the sample gets one of each.
-  sample = read_part(input, 0) + List.filled_by(256, byte => u8(byte))
-  var packing = Packing.new(anywhere.build(sample).code)
+  var packing = Packing.new(anywhere.build(sample_of(input)).code)
 
   // The file only gets its name if all of this succeeds, so `to` can even be the input.
   file_changes.save_by_writer(to, (edit output) => {
