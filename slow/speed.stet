@@ -1,0 +1,45 @@
+// Checks how long some loads take against others. It needs four cores that are otherwise idle, so
+// it isn't among the scripts in test/, which run side by side.
+//
+//     stet build slow/speed.stet -o tmp/speed && tmp/speed
+
+import anywhere { Code }
+import ../bench/samples { log_lines, noise }
+
+fn best_time<E>(work: fn() fails E) -> Duration fails E {
+  var best = forever
+  for _ in 0..3 {
+    start = Clock.monotonic()
+    work()
+    best = min(best, Clock.monotonic() - start)
+  }
+
+  best
+}
+
+fn check_time(name: Str, taken: Duration, most: Duration) {
+  Console.print("{name}: {taken.ms()} ms, of {most.ms()} at most")
+  if taken > most { panic("that took too long") }
+}
+
+// Returns how long one thread takes, after checking the bytes on several.
+fn time_to_decode(code: Code, data: [u8]) -> Duration {
+  encoded = anywhere.encode(code, data)
+  for threads in [1, 4, 64] {
+    if anywhere.decode(code, encoded.stream(), threads) != data { panic("the data differs") }
+  }
+
+  best_time(() => { _ = anywhere.decode(code, encoded.stream(), 1) })
+}
+
+fn code_from(sample: [u8]) -> Code {
+  anywhere.build(sample + List.filled_by(256, byte => u8(byte))).code
+}
+
+fn check_long_words() {
+  data = noise(128)
+  most = time_to_decode(code_from(log_lines(1)), data) * 4
+  check_time("a code from 16 MB of log lines", time_to_decode(code_from(log_lines(16)), data), most)
+}
+
+fn main() { check_long_words() }
