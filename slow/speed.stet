@@ -3,7 +3,7 @@
 //
 //     stet build slow/speed.stet -o tmp/speed && tmp/speed
 
-import anywhere { Code }
+import anywhere { Code, Word }
 import ../bench/samples { log_lines, noise }
 
 fn best_time<E>(work: fn() fails E) -> Duration fails E {
@@ -36,10 +36,24 @@ fn code_from(sample: [u8]) -> Code {
   anywhere.build(sample + List.filled_by(256, byte => u8(byte))).code
 }
 
+// A few bytes get words of 1, 2, 3 bits and so on, and all the others get words of this length.
+fn code_of_length(length: anywhere.Length) -> Code {
+  short_count = length - 8
+  Code.of(List.filled_by(256, i => if i < short_count {
+    Word.of(i, 1, i + 1)
+  } else {
+    Word.of(i, i, length)
+  }))
+}
+
 fn check_long_words() {
   data = noise(128)
   most = time_to_decode(code_from(log_lines(1)), data) * 4
   check_time("a code from 16 MB of log lines", time_to_decode(code_from(log_lines(16)), data), most)
+
+  for length in [13, 15, 18, 19, 20, 24, 32, 56] {
+    check_time("words of {length} bits", time_to_decode(code_of_length(length), data), most)
+  }
 }
 
 fn main() { check_long_words() }
