@@ -10,6 +10,7 @@ import cpu/simd512
 import ./bits { byte_in, load_shows, shift_shows_rest, shows }
 import ./code { Code, Word, window_has_word, word_is_found }
 import ./course { Course, advances, advances_by_store, is_undisturbed }
+import ./dictionary { Found, is_found_in, length_in, symbol_in }
 import ./reading { goes_on, position_after, reads_packed, symbol_after }
 import ./reader { Lane, Reader, burst_bits, is_same_outside }
 import ./stream { Stream }
@@ -24,6 +25,13 @@ pub const lane_count = 32
 // A run is how far the lanes go before anyone looks at whether one has stalled.
 const bursts_per_run = 8
 pub const typical_run_bits = 40 * bursts_per_run
+
+// If no more lanes than this are at long words, it's quicker to read those one at a time than to
+// have every lane search.
+const few_long_words = 4
+
+// A run may end in this many searches, beside which its stalled lookups cost little.
+const searches_per_run = 256
 
 // A window has 57 bits, and the word after a streak takes a lookup.
 const max_streak = 57 - table.lookup_bits
@@ -133,9 +141,10 @@ pub inline fn Lanes.going(self) -> LaneSet {
   lanes_where(k => @at[k] < @stop[k])
 }
 
-// Reads a run. Returns the lanes that have stalled, as one does at bits that the table has no word
-// for. A lane that has stopped still goes through the motions. It reads the stream's first bits and
-// stores in the output's last line, which has to be spare.
+// Reads a run. Returns the lanes that have stalled, which are those at bits that aren't a word, or
+// a few at words that the table doesn't have. A lane that has stopped still goes through the
+// motions. It reads the stream's first bits and stores in the output's last line, which has to be
+// spare.
 pub fn Lanes.read_run(
   edit self,
   reader: Reader,
@@ -147,11 +156,14 @@ pub fn Lanes.read_run(
   claim @have_run(old self, result)
   claim never panics
 
-  match reader.style {
+  stalled = match reader.style {
     :pairs => @read_words<1>(reader, edit output, courses)
     :fours => @read_words<2>(reader, edit output, courses)
     :streaks(common) => @read_streaks(reader, common, edit output, courses)
   }
+
+  if stalled.count_ones() <= few_long_words { return stalled }
+  @search_words(reader, edit output, courses)
 }
 
 // The last bit that a burst can start at, and the last index that it can store at. A lane that's
@@ -337,7 +349,7 @@ simd fn Lanes.read_streaks(
   bytes = reader.stream.bytes
   ends = Ends.of(bytes, output)
   pattern = if common.bits == 0 { u64(0) } else { u64.max_value() }
-  padding = u64(common.symbol) * 0x0101_0101_0101_0100
+  padding = padding_of(common.symbol)
   stop = @stop
   var at = @at, to = @to, entry = zeros
   soon_read = row_of(k => at[k] >> 3)
@@ -422,6 +434,69 @@ simd fn Lanes.read_streaks(
   (@at, @to) = (at, to)
   lanes_where(k => bits_used(entry[k]) == 0) & @going()
 }
+
+// Each lane searches for one word at a time, for as long as more than a few of those are long.
+simd fn Lanes.search_words(
+  edit self,
+  reader: Reader,
+  edit output: [u8],
+  courses: ProofOnly<List<Course>>,
+) -> LaneSet {
+  require reader.stream.bytes.size >= 8, output.size >= line_size
+  proved require @follow(reader, output, courses)
+  claim @follow(reader, output, courses) and output.size == old output.size
+  claim @have_run(old self, result)
+  claim never panics
+
+  simd.enable_gathers()
+  simd512.enable()
+  dictionary = reader.dictionary
+  bytes = reader.stream.bytes
+  ends = Ends.of(bytes, output)
+  padding = if reader.style is :streaks(common) { padding_of(common.symbol) } else { 0 }
+  stop = @stop
+  var at = @at, to = @to, length = zeros
+  for turn in 0..searches_per_run {
+    invariant output.size == old output.size and are_on(reader, courses, output, at, to)
+    invariant are_ready(reader, courses, output, at, to)
+    invariant every k in 0..lane_count { at[k] >= @at[k] + min(length[k], 1) }
+
+    first = row_of(k => if ends.let_go(at[k], stop[k], to[k]) { at[k] >> 3 } else { 0 })
+    fetch_ahead(bytes, first, turn % bursts_per_run)
+    windows = windows_at(bytes, first, at)
+    found = dictionary.search(windows, proof_only(reader.code))
+    length = row_of(k => if ends.let_go(at[k], stop[k], to[k]) { length_in(found[k]) } else { 0 })
+
+    prove every k in 0..lane_count { ends.let_go(at[k], stop[k], to[k]) == (at[k] < stop[k]) }
+    spec before = output
+    place = row_of(k => if (length[k] > 0) & (to[k] <= ends.to) { to[k] } else { ends.to })
+    stored = row_of(k => symbol_in(found[k]) | padding)
+    scatter(edit output, place, stored, courses)
+    prove every k, course in courses {
+      is_set_to_go(course, reader, output, Int(at[k] + length[k]), Int(to[k] + min(length[k], 1)))
+    } by {
+      if length[k] > 0 {
+        prove first[k] == at[k] >> 3
+        stores_found(course, reader, output, before, Int(at[k]), Int(to[k]), found[k], padding)
+      } else {
+        is_undisturbed(course, reader.code, reader.stream, output, before, Int(at[k]), Int(to[k]))
+      }
+    }
+
+    for k in 0..lane_count {
+      at[k] +%= length[k]
+      to[k] +%= min(length[k], 1)
+    }
+
+    if lanes_where(k => length[k] > table.lookup_bits).count_ones() <= few_long_words { break }
+  }
+
+  (@at, @to) = (at, to)
+  lanes_where(k => length[k] == 0) & @going()
+}
+
+// What's stored after a symbol, so that the rest of a lane's room stays full of a streak's.
+inline fn padding_of(common: u8) -> u64 { u64(common) * 0x0101_0101_0101_0100 }
 
 // Stores eight bytes for each lane, either in its own room or where no lane has any.
 inline fn scatter(edit output: [u8], place: Row, values: Row, courses: ProofOnly<List<Course>>) {

@@ -4,6 +4,7 @@
 import ./bits { load_shows, shift_shows_rest, shows }
 import ./code { Code, Length }
 import ./course { Course, advances, advances_by_store }
+import ./dictionary { Dictionary }
 import ./reading { reads_nothing }
 import ./stream { Stream }
 import ./style { Style }
@@ -24,15 +25,24 @@ pub type Reader {
   pub readonly stream: Stream,
   pub readonly style: Style,
   pub readonly table: Table,
+  pub readonly dictionary: Dictionary,
   pub readonly stride: Length,
 }
   claim @style.suits(@code) and @table.is_for(@code, @style.per_lookup())
+  claim @dictionary.is_for(@code)
 
 pub fn Reader.new(code: Code, stream: Stream, style: Style) -> Reader {
   proved require style.suits(code)
   claim identical(result.code, code), result.stream == stream, result.style == style
 
-  Reader { code, stream, style, table: Table.of(code, style.per_lookup()), stride: code.stride() }
+  Reader {
+    code,
+    stream,
+    style,
+    table: Table.of(code, style.per_lookup()),
+    dictionary: Dictionary.of(code),
+    stride: code.stride(),
+  }
 }
 
 // Whether a lane is where a plain reading of its course would be, and has written the same symbols.

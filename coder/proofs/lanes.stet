@@ -521,6 +521,41 @@ proof fn stores_word(
   advances_by_store(course, reader.code, reader.stream, after, before, at, to, found, count, end)
 }
 
+proof fn stores_found(
+  course: Course,
+  reader: Reader,
+  after: [u8],
+  before: [u8],
+  at: Int,
+  to: Int,
+  found: Found,
+  padding: u64,
+) {
+  spec stored = symbol_in(found) | padding
+  spec end = at + Int(length_in(found))
+
+  require is_set_to_go(course, reader, before, at, to), 0 <= at, at + burst_bits < course.limit
+  require length_in(found) > 0, is_found_in(found, reader.code, window_at(reader, at))
+  require padding == if reader.style is :streaks(common) { padding_of(common.symbol) } else { 0 }
+  require course.has_stored(after, before, to, stored)
+
+  claim is_set_to_go(course, reader, after, end, to + 1)
+
+  load_shows(reader.stream.bytes, at)
+  if reader.code.word_in(window_at(reader, at)) is some(word) {
+    window_has_word(word, reader.stream, at, window_at(reader, at), 57)
+    word_is_found(reader.code, reader.stream, at, word)
+  }
+
+  prove byte_in(stored, 0) == symbol_in(found)
+  if reader.style is :streaks(common) {
+    prove every i in 1..8 { byte_in(stored, i) == common.symbol }
+  }
+
+  prove reads_packed(reader.code, reader.stream, at, stored, 1, end)
+  advances_by_store(course, reader.code, reader.stream, after, before, at, to, stored, 1, end)
+}
+
 // A lane's new place and room leave the others as they were.
 pub proof fn one_lane_moves(
   lanes: Lanes,
