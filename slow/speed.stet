@@ -3,7 +3,7 @@
 //
 //     stet build slow/speed.stet -o tmp/speed && tmp/speed
 
-import anywhere { Code, Word }
+import anywhere { Code, Threads, Word }
 import ../bench/samples { log_lines, noise }
 
 fn best_time<E>(work: fn() fails E) -> Duration fails E {
@@ -56,4 +56,30 @@ fn check_long_words() {
   }
 }
 
-fn main() { check_long_words() }
+// `load` gets each limit on threads in turn.
+fn check_limits<E>(name: Str, load: fn(Threads) fails E) fails E {
+  most = best_time(() => load(1)) * 2
+  for threads in [4, 1000, 1_000_000, Int.max_value()] {
+    check_time("{name}, limit {threads}", best_time(() => load(threads)), most)
+  }
+}
+
+fn check_unpacking_into_memory(name: Str, data: [u8]) {
+  packed = anywhere.pack(anywhere.build(data).code, data)
+  var memory = List.filled(data.size, u8(1))
+  check_limits("{name}, unpack_into", threads => {
+    _ = anywhere.unpack_into(packed, edit memory, threads)
+  })
+
+  for threads in [1, 4, 1000, 1_000_000, Int.max_value()] {
+    memory.fill(1)
+    if anywhere.unpack_into(packed, edit memory, threads) != data.size or memory != data {
+      panic("the data differs")
+    }
+  }
+}
+
+fn main() {
+  check_long_words()
+  check_unpacking_into_memory("2 GB of logs", log_lines(2048))
+}
