@@ -124,6 +124,19 @@ test "a plan only starts guesses where a boundary could be" (bit_count: Size, th
   expect used <= threads
 }
 
+// Scratch space has to be cleared, and each thread looks through all of a round's pieces. So a
+// round that grew with the stream would make the time grow with its square.
+test "no stream or limit on threads makes a round large" (seed: u64, threads: Threads) {
+  var rng = random.new(seed)
+  code = Code.of(plain.any_words(edit rng))
+  bit_count = rng.below(1 << rng.between(1, 56))
+  for limit in [threads, 1 << rng.below(63), Int.max_value()] {
+    (used, piece_bits) = divide(code, bit_count, limit)
+    pieces = used * lane_count
+    expect pieces <= 10_000 and pieces * room_for(code, piece_bits) <= 300_000_000
+  }
+}
+
 test "decoding from any bit adds what one plain reader finds there, up to any damage" (seed: u64) {
   var rng = random.new(seed)
   words = if rng.chance(0.8) {

@@ -4,7 +4,7 @@
 //     stet build slow/speed.stet -o tmp/speed && tmp/speed
 
 import anywhere { Code, Threads, Word }
-import ../bench/samples { log_lines, noise }
+import ../bench/samples { log_lines, noise, sparse }
 
 fn best_time<E>(work: fn() fails E) -> Duration fails E {
   var best = forever
@@ -79,7 +79,37 @@ fn check_unpacking_into_memory(name: Str, data: [u8]) {
   }
 }
 
+fn check_other_calls(name: Str, data: [u8]) {
+  code = anywhere.build(data).code
+  (encoded, packed) = (anywhere.encode(code, data), anywhere.pack(code, data))
+  var memory = List.filled(data.size, u8(1))
+  check_limits("{name}, decode", threads => {
+    _ = anywhere.decode(code, encoded.stream(), threads)
+  })
+
+  check_limits("{name}, unpack", threads => { _ = anywhere.unpack(packed, threads) })
+  check_limits("{name}, decode_into", threads => {
+    _ = anywhere.decode_into(code, encoded.stream(), edit memory, threads)
+  })
+
+  for part_size in [1 << 20, 16 << 20, packed.size] {
+    check_limits("{name}, decoding {part_size} bytes at a time", threads => {
+      var decoding = anywhere.Decoding.new(code, encoded.bit_count, threads)
+      for part in encoded.bytes.chunks(part_size) { _ = decoding.add(part) }
+      _ = decoding.finish()
+    })
+
+    check_limits("{name}, unpacking {part_size} bytes at a time", threads => {
+      var unpacking = anywhere.Unpacking.new(threads)
+      for part in packed.chunks(part_size) { _ = unpacking.add(part) }
+      _ = unpacking.finish()
+    })
+  }
+}
+
 fn main() {
   check_long_words()
   check_unpacking_into_memory("2 GB of logs", log_lines(2048))
+  check_other_calls("logs", log_lines(1024))
+  check_other_calls("zeros", sparse(1024))
 }
