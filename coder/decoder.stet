@@ -39,6 +39,10 @@ const min_piece_bits = 1 << 12
 // Less than this wouldn't be worth a thread.
 const min_thread_bits = 1 << 18
 
+// More threads than this would spend longer on their scratch space and their many pieces than they
+// could save, unless each had a core. A package can't ask how many cores there are.
+const max_threads = 64
+
 // Less than this is read sooner a word at a time than a table can be built for it.
 const min_planned_bits = 1 << 14
 
@@ -107,10 +111,10 @@ pub fn plan(code: Code, stream: Stream, threads: Threads) -> Plan {
 
 // Returns how many threads are worth using, and the size of a piece.
 fn divide(code: Code, bit_count: Size, threads: Threads) -> (Threads, Size) {
-  claim result.0 <= min(threads, 1 << 40) and min_piece_bits <= result.1 <= 1 << 30
+  claim result.0 <= min(threads, max_threads) and min_piece_bits <= result.1 <= 1 << 30
   claim never panics
 
-  useful_threads = min(threads, max(1, bit_count / min_thread_bits))
+  useful_threads = min(threads, (bit_count / min_thread_bits).clamp(1, max_threads))
   pieces_per_round = useful_threads * lane_count
   max_piece_bits = max_piece_symbols * code.shortest_length()
   rounds = max(1, bit_count.ceil_div(pieces_per_round).ceil_div(max_piece_bits))

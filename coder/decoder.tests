@@ -120,7 +120,7 @@ test "a plan only starts guesses where a boundary could be" (bit_count: Size, th
   code = Code.of(plain.lettered(["000", "111000"]))
   (used, piece_bits) = divide(code, bit_count, threads)
   expect piece_bits % 3 == 0 and piece_bits < 3 * max_piece_symbols + 3
-  expect used == threads or used >= bit_count / min_thread_bits
+  expect used == min(threads, max_threads) or used >= bit_count / min_thread_bits
   expect used <= threads
 }
 
