@@ -5,12 +5,12 @@
 import anywhere
 import cores
 import io
-import ./samples
+import ./samples { Megabytes }
 
 const usage = "usage: bench MEGABYTES KIND..."
 
 // A kind is one of these names, or a file, such as one of machine code.
-fn data_of(kind: Setting, megabytes: Size) -> List<u8> {
+fn data_of(kind: Setting, megabytes: Megabytes) -> List<u8> {
   match "{kind}" {
     "logs" => samples.log_lines(megabytes)
     "sensor" => samples.sensor_differences(megabytes)
@@ -28,7 +28,7 @@ EmptyFile is Shown {
   fn text(self) -> LogLine { "{@path}: the file is empty" }
 }
 
-fn repeated_file(path: Path, megabytes: Size) -> List<u8> {
+fn repeated_file(path: Path, megabytes: Megabytes) -> List<u8> {
   contents = io.read(path)
   if contents.is_empty() { fail EmptyFile { path } }
   samples.repeated(contents, megabytes)

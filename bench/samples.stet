@@ -5,6 +5,9 @@ import random
 
 const megabyte = 1 << 20
 
+// As many as have a count of bytes that fits in a Size.
+pub type Megabytes = Int where 0 <= it <= 1 << 36
+
 const levels = ["INFO", "INFO", "INFO", "INFO", "DEBUG", "WARN", "ERROR"]
 const methods = ["GET", "GET", "GET", "POST", "PUT", "DELETE"]
 const paths = ["/api/v1/users", "/api/v1/orders", "/static/img", "/search?q=item", "/healthz"]
@@ -14,8 +17,8 @@ const agents = ["Mozilla/5.0 (X11; Linux x86_64)", "curl/8.5.0", "okhttp/4.12", 
 // Fills each megabyte with whatever `add` appends, however many calls that takes. The data leaves
 // out its first `skipped` megabytes, so that it can be made in parts.
 fn made_of(
-  megabytes: Size,
-  skipped: Size = 0,
+  megabytes: Megabytes,
+  skipped: Megabytes = 0,
   add: pure fn(edit List<u8>, edit random.Rng),
 ) -> List<u8> {
   var data = List.filled(megabytes * megabyte, u8(0))
@@ -30,7 +33,7 @@ fn made_of(
 
 fn any_of<T: Copy>(items: [T], edit rng: random.Rng) -> T { items[rng.below(items.size)] }
 
-pub fn log_lines(megabytes: Size, skipped: Size = 0) -> List<u8> {
+pub fn log_lines(megabytes: Megabytes, skipped: Megabytes = 0) -> List<u8> {
   made_of(megabytes, skipped, (edit bytes, edit rng) => {
     clock = "{rng.below(24).zero_pad(2)}:{rng.below(60).zero_pad(2)}:{rng.below(60).zero_pad(2)}"
     bytes.extend("2027-01-09T{clock}.{rng.below(1000).zero_pad(3)}Z {any_of(levels, edit rng)} ")
@@ -42,7 +45,7 @@ pub fn log_lines(megabytes: Size, skipped: Size = 0) -> List<u8> {
 }
 
 // Most are within a few steps of zero, and one in a thousand is a jump.
-pub fn sensor_differences(megabytes: Size) -> List<u8> {
+pub fn sensor_differences(megabytes: Megabytes) -> List<u8> {
   made_of(megabytes, (edit bytes, edit rng) => {
     noise = rng.next()
     step = (noise & 0xFFFF_FFFF_FFFF).count_ones() - 24
@@ -50,25 +53,25 @@ pub fn sensor_differences(megabytes: Size) -> List<u8> {
   })
 }
 
-pub fn sparse(megabytes: Size) -> List<u8> {
+pub fn sparse(megabytes: Megabytes) -> List<u8> {
   made_of(megabytes, (edit bytes, edit rng) => {
     bytes.push(if rng.below(20) == 0 { u8(rng.between(1, 255)) } else { 0 })
   })
 }
 
 // Without line breaks, every word of the code has six bits.
-pub fn base64(megabytes: Size, line_break: Str) -> List<u8> {
+pub fn base64(megabytes: Megabytes, line_break: Str) -> List<u8> {
   made_of(megabytes, (edit bytes, edit rng) => {
     bytes.extend(codec.base64(List.filled_by(57, _ => u8.wrap(rng.next()))))
     bytes.extend(line_break)
   })
 }
 
-pub fn noise(megabytes: Size) -> List<u8> {
+pub fn noise(megabytes: Megabytes) -> List<u8> {
   made_of(megabytes, (edit bytes, edit rng) => bytes.put_le64(rng.next()))
 }
 
-pub fn repeated(part: [u8], megabytes: Size) -> List<u8> {
+pub fn repeated(part: [u8], megabytes: Megabytes) -> List<u8> {
   proved require not part.is_empty()
 
   var data = List.filled(megabytes * megabyte, u8(0))
