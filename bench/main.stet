@@ -67,7 +67,7 @@ fn run_load(data: [u8]) -> Stopwatch {
 
 fn main() -> u8 {
   args = Env.args()
-  megabytes = Size.of(args.first()?.to_int() else -1) else return io.report(2, usage)
+  megabytes = Megabytes.of(args.first()?.to_int() else -1) else return io.report(2, usage)
   var total = 0.0
   for kind in args[1..] {
     var line = "{kind}:".pad_end(17)

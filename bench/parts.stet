@@ -3,7 +3,7 @@
 
 import anywhere { Code, Decoding, Encoding, Packing, Threads, Unpacking }
 import io
-import ./samples
+import ./samples { Megabytes }
 
 const runs = 10
 const large_part = 16 << 20
@@ -44,8 +44,8 @@ fn unpack_in_parts(packed: [u8], part_size: Size, threads: Threads) -> Int {
 }
 
 fn main() -> u8 {
-  megabytes =
-    Size.of(Env.args().first()?.to_int() else -1) else return io.report(2, "usage: parts MEGABYTES")
+  megabytes = Megabytes.of(Env.args().first()?.to_int() else -1)
+    else return io.report(2, "usage: parts MEGABYTES")
 
   data = samples.log_lines(megabytes)
   code =
