@@ -50,8 +50,6 @@ pub fn Dictionary.of(code: Code) -> Dictionary {
   var dictionary = Dictionary { words: [0; size], first_windows: [0; size] }
   if code.words.is_empty() { return dictionary }
   for place in 0..size {
-    invariant every earlier in 0..place { dictionary.has_word_of(code, earlier) }
-
     word = code.words[min(place, code.words.size - 1)]
     dictionary.words[place] = u64(word.length) | (u64(word.symbol) << 8)
     dictionary.first_windows[place] = word.aligned()
@@ -97,7 +95,6 @@ inline fn Dictionary.check(self, place: Int, window: u64, code: ProofOnly<Code>)
   proved require @is_for(code)
   claim is_found_in(result, code, window)
 
-  prove @has_word_of(code, place)
   proof {
     if code.words.get(min(place, code.words.size - 1)) is some(word) {
       begins_if_alike(word, window)

@@ -478,8 +478,6 @@ simd fn Lanes.search_words(
       if length[k] > 0 {
         prove first[k] == at[k] >> 3
         stores_found(course, reader, output, before, Int(at[k]), Int(to[k]), found[k], padding)
-      } else {
-        is_undisturbed(course, reader.code, reader.stream, output, before, Int(at[k]), Int(to[k]))
       }
     }
 

@@ -552,7 +552,7 @@ proof fn stores_found(
     prove every i in 1..8 { byte_in(stored, i) == common.symbol }
   }
 
-  prove reads_packed(reader.code, reader.stream, at, stored, 1, end)
+  // So the store has the next word's symbol, and then only what a streak needs to be there.
   advances_by_store(course, reader.code, reader.stream, after, before, at, to, stored, 1, end)
 }
 
