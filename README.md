@@ -5,7 +5,7 @@ A Huffman coder for bytes, whose one unbroken stream of bits is decoded by many 
 Each thread starts in the middle of the stream and guesses that a word begins there. A wrong guess usually falls into step with the true reading within a few words, and from there on it's right. So each guess is joined to its neighbor where their boundaries first agree, and what it read before that is thrown away. If it doesn't fall into step, that piece is read again by one thread, which is slower and just as correct.
 
 ## Using it
-Add this folder to your project with `stet add DIR local/anywhere`.
+Add this folder to your project with `stet add DIR local/anywhere`. Your first release takes a few minutes, since it proves the parts of the package that you use.
 
 ```stet
 import cores
@@ -38,7 +38,9 @@ fn main() {
 
 `decode_into` and `unpack_into` write at the front of `output`, and leave the rest alone. If it's too short, they fail with `NoRoom`, which says how many bytes are `needed`. Damage is reported ahead of that, so even a call with no memory reads the whole stream.
 
-For `threads`, pass the number of cores. Each thread costs about 8 MB of scratch space at most, even if there's no core for it, since the number isn't cut down to the cores. Unpacking 1 GB took 0.4 GB more memory on 64 threads than on four, and 2.2 GB more on a million.
+For `threads`, pass the number of cores. It's an upper limit, and no stream is read on more than 64. Each thread costs about 8 MB of scratch space at most, even if there's no core for it, since the number isn't cut down to the cores. Unpacking 1 GB took 0.4 GB more memory on 64 threads than on four.
+
+**Data that's unlike a code's sample can grow.** Bytes that were rare in the sample have long words, so random bytes take about twice their size with a code from log lines. Build the code from all of your data, or from a sample of all through it.
 
 ### Damage
 Packed data has a checksum of 64 bits, which unpacking always checks. A change to any one byte is always refused, and other accidental damage slips through far less than once in four billion times. It doesn't stop someone who changes the data on purpose. If nothing else is wrong with damaged data, the failure is `wrong_checksum`. `unpack_into` writes nothing unless the checksum matches, so your memory keeps what it had.
@@ -162,6 +164,14 @@ fn main() {
 }
 ```
 
+To release this example, grant it its files with the lines that `stet needs FILE block` prints. If it succeeds, the output has all of the input. If it fails, your files are as they were, even when the output is the input. It has these limits:
+- It takes plain files and the system's status files, and refuses pipes and devices. A file that gives its size as 0 has no sample, so it's packed whole but gets no smaller.
+- It fails if the input changes while it's being read, as a log in use may. It goes by the file's size and time, and so misses a change that keeps both.
+- The whole file has one code, from a sample of 16 MB. A stretch that the sample misses can still grow.
+- The output is a new file, so the disk needs room for it beside the old one, and other hard links keep the old data. Where there was no old one, it gets the usual permissions, and not the input's.
+- If the disk fails just as the finished output is given its name, the call fails, but the output may be there, whole, in place of the old one.
+
+For any work in parts:
 - No symbol is held back, so you can salvage the start of a file that's cut short. None comes from beyond the count of bits, the header's count of symbols, or a bit where no word starts.
 - In decoding and unpacking, only `not_packed` and `bad_code` come before the end. `Decoding` takes its count of bits just as you read it, and its end fails as `Stream.of` and then `decode` would.
 - After a failure, every call fails in the same way.
@@ -192,8 +202,19 @@ These are seconds for 1 GB, on four shared cores of an Intel Xeon with AVX-512, 
 - On log lines, the checksum makes `pack` and `unpack` take about a tenth longer, on four threads or on one, and up to about a fifth on a busy machine.
 - Decoding leans on AVX-512's gathers and scatters. Built without them, it takes about twice as long. No other processor was timed.
 - The search in `build` takes longer if many guesses are lost, which came to half a second for data in long runs.
-- If a code never falls into step, most of its stream is read again by one thread, so more threads hardly help.
+- If a code never falls into step, most of its stream is read again by one thread, so more threads hardly help. The time then depends on how many pieces happen to start in step, and can double or halve with the limit on threads.
 - Threads wait for each other every few megabytes, so a busy machine can make decoding on four take up to three times as long.
+
+Long words take longer, which only shows if the data has many of them. These are nanoseconds for each word on one thread, on an AMD EPYC with AVX-512.
+
+| Words | How they're found | Time |
+|-|-|-:|
+| Up to 12 bits | Several for each lookup | 0.4 on log lines |
+| 13 to 18 bits | By a second lookup | 2 |
+| 19 to 56 bits | By a search, with vectors | 3.5, whatever the length |
+
+- Words of 13 to 18 bits are searched for too in a stream that's nearly all one symbol, and when they begin in more than 63 different ways in their first 12 bits.
+- A thread reads 32 pieces at once. If only four or fewer are at such words, or a piece has to be read again, each search is made by itself and takes about 35 ns.
 
 `bench/parts.stet` times working in parts, on 1 GB of log lines and without the disk. These are seconds too, from a later day.
 
@@ -250,7 +271,10 @@ The claims are in anywhere.stet and proved.stet, and their lemmas are mostly in 
 - Measuring recovery gives what plain readers and the decoder's own guesses would find. On large data it's an estimate, which test/measured.stet compares with plain readers on 200 made-up cases with rows, runs and repeats.
 - The search does find better codes.
 - `build` and `measure_recovery` don't panic.
-- Guesses only start where a boundary could be, those that fall into step are kept, the tables have long words, and the way of reading suits the stream.
+- Guesses only start where a boundary could be, those that fall into step are kept, the tables have long words, the search with vectors misses no word, and the way of reading suits the stream.
+- No stream or limit on threads makes the scratch space large. slow/speed.stet checks that long words take at most four times as long as those of 18 bits, and that on 1 GB no limit takes over twice as long as one thread.
+- A program that uses the package can be released. slow/release.sh releases each example above, and a program for each call. The scripts in slow/ are run by hand.
+- The file example keeps your data. test/files.sh, test/faults.sh and test/mixed.sh try it with links, wrong sizes, files that change, a fault at each call to the disk, and mixed data.
 - The counts of pieces in a `Report` are right.
 - Choosing for recovery doesn't change the size of a packed header.
 - Each kind of damage to a header gets its own failure, which is the same in both formats.

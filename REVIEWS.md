@@ -1,5 +1,7 @@
 # Reviews
 
+The five bugs below have since been fixed.
+
 ## 2027-01-09, of ffcfe94
 There are three bugs. No call of the package returned wrong bytes or a wrong verdict.
 

@@ -1,7 +1,8 @@
 // Makes many readings of a stream side by side, one in each lane of a few vectors.
 //
 // Each loop over the lanes becomes a few vector instructions, but a store only does if it has no
-// guard. So after any change, see in `stet asm Lanes.read_words` that its scatters are still there.
+// guard. So after any change, see in `stet asm Lanes.read_words` that its scatters are still there,
+// and the same for `Lanes.search_words`.
 
 part proofs/lanes
 
