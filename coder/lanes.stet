@@ -483,8 +483,8 @@ simd fn Lanes.search_words(
     }
 
     for k in 0..lane_count {
-      at[k] +%= length[k]
-      to[k] +%= min(length[k], 1)
+      at[k] += length[k]
+      to[k] += min(length[k], 1)
     }
 
     if lanes_where(k => length[k] > table.lookup_bits).count_ones() <= few_long_words { break }
