@@ -47,6 +47,12 @@ fn check_skewed_data_with_long_words() {
   }
 }
 
+// Nearly all of these bytes have words that are too long for the table.
+fn check_data_that_is_unlike_the_sample() {
+  sample = made_of(16, n => u8(n.leading_zeros())) + List.filled_by(256, i => u8(i))
+  _ = check("unlike the sample", anywhere.build(sample).code, made_of(16, n => u8.wrap(n)))
+}
+
 // Each of these is read in a style of its own.
 fn check_data_of_each_density() {
   sparse = made_of(32, n => if n % 20 == 0 { u8.wrap(n >> 8) } else { 7 })
@@ -181,6 +187,7 @@ fn check_more_bits_than_a_u32_can_count() {
 
 fn main() {
   check_skewed_data_with_long_words()
+  check_data_that_is_unlike_the_sample()
   check_data_of_each_density()
   check_a_code_that_never_falls_into_step()
   check_the_run_unpacks_into_memory()
