@@ -5,8 +5,7 @@ set -eu
 . test/new_project.sh
 
 cp "$package/bench/samples.stet" .
-sed -e '/^fn main/,$d' -e '/^import random/d' -e 's|^import local.*|import random\n&\nimport ./samples|' \
-  example3.stet > mixed.stet
+sed -e '/^fn main/,$d' -e 's|^import local.*|&\nimport ./samples|' example3.stet > mixed.stet
 cat >> mixed.stet <<'END'
 // Checks that the data comes back, and returns its packed size.
 fn packed_size(data: [u8]) -> Size {

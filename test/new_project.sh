@@ -1,5 +1,5 @@
-# For other scripts to source. It moves to a new project that has added the package, as a user would,
-# and saves README.md's examples there as example1.stet and so on.
+# For other scripts to source. It moves to a new project that has added the package, as a user
+# would, and saves README.md's examples there as example1.stet and so on.
 package=$PWD
 project=$(mktemp -d)
 trap 'rm -rf "$project"' EXIT
