@@ -1,4 +1,5 @@
 import random
+import ./coder/plain
 
 test "decoding undoes encoding" (data: List<u8>, threads: Threads) {
   code = build(data, tries: 3).code
@@ -19,6 +20,30 @@ test "a stream that's long enough to share out is the same on any number of thre
   }
 
   expect decode(choice.code, encoded.stream(), Int.max_value()) == data
+}
+
+test "a code with every word of one length has one joined piece for each thread that it uses" {
+  code = Code.of(plain.lettered(["00", "01", "10", "11"]))
+  (repeats, most_threads) = each((262_144, 8), (4_194_304, 64))
+  data = "abcd".repeat(repeats)
+  encoded = encode(code, data)
+  for (threads, joined) in [(1, 1), (4, 4), (1000, most_threads)] {
+    var output = List.filled(data.size, u8(0))
+    expect decode_into(code, encoded.stream(), edit output, threads)
+      == Report { symbol_count: data.size, joined, recovery_bits: 0, read_again: 0 }
+    expect output == data.bytes
+  }
+}
+
+test "the same data always gets the same code and the same packed bytes" {
+  data = "she sells sea shells on the sea shore"
+  choice = build(data)
+  expect choice.tried.size == 256 and choice.tried.all(tried => tried.probes == 112)
+  expect choice.tried[0].total_bits == 1060 and choice.recovery.total_bits == 289
+  expect choice.code.words.map(word => "{Char(word.symbol)}={plain.spell(word)}").join(",")
+    == "l=000,o=0010,n=00110,r=00111,e=010,a=0110,t=0111,s=10, =110,h=111"
+  bytes = pack(choice.code, data)
+  expect bytes.size == 74 and bytes.load_be64(4) == 0x4dbb_d4b8_8e19_ecb2
 }
 
 test "a stream from another coder is decoded by its own words" {
@@ -152,6 +177,33 @@ test "damage is reported even if the memory is too short as well" {
   var memory = dots(each(10, 0))
   expect unpack_into("hello", edit memory, 4) fails Damaged.not_packed
   expect unpack_into(pack_abc("abcbca")[..40], edit memory, 4) fails Damaged.wrong_size
+}
+
+// Makes data in the old format whose stream has eight bits. Each word takes three bytes of `table`.
+fn old_data(symbol_count: u64, table: [u8], stream: u8) -> List<u8> {
+  counts = concat([symbol_count.be_bytes(), u64(8).be_bytes(), u16(table.size / 3).be_bytes()])
+  concat(["ANY1", counts, table, [stream]])
+}
+
+// Unpacks whole, into 12 bytes and a byte at a time. Returns the memory, and what the parts gave.
+fn fail_in_each_way(bytes: [u8], damage: Damaged) -> (List<u8>, List<u8>) {
+  var memory = dots(12), unpacking = Unpacking.new(4), given = List<u8>()
+  expect unpack(bytes, 4) fails Damaged(found) and found == damage
+  expect unpack_into(bytes, edit memory, 4) fails Damaged(found) and found == damage
+  for byte in bytes { given.extend(unpacking.add([byte])) }
+  expect unpacking.finish() fails Damaged(found) and found == damage
+  (memory, given)
+}
+
+test "bits with no code are `no_word`, unless the header says that they have a symbol" {
+  (symbol_count, damage) = each((u64(0), Damaged.no_word(0)), (1, :wrong_count))
+  expect fail_in_each_way(old_data(symbol_count, [], 0x00), damage) == (dots(12), [])
+}
+
+test "a bit with no word is the worse damage, unless the count of symbols is impossible" {
+  (symbol_count, damage) = each((u64(8), Damaged.no_word(1)), (9, :wrong_count))
+  bytes = old_data(symbol_count, ['a', 1, 0b0, 'b', 2, 0b10], 0x60)
+  expect fail_in_each_way(bytes, damage).1 == "a".bytes
 }
 
 test "a picture with a blank margin isn't taken to be always in step" {

@@ -25,6 +25,15 @@ test "the header's size comes first, and the header last" {
   ]
 }
 
+test "a part after the end goes on as if the end hadn't been asked for" {
+  code = Code.of(plain.abc())
+  var packing = Packing.new(code)
+  expect packing.add("abc") == []
+  expect packing.finish() == PackingEnd { rest: [0x58], header: pack(code, "abc")[..39] }
+  expect packing.add("bca") == [0x5d]
+  expect packing.finish() == PackingEnd { rest: [0x80], header: pack(code, "abcbca")[..39] }
+}
+
 test "no parts are packed as empty data is" {
   code = Code.of(each(plain.abc(), []))
   expect Packing.new(code).finish() == PackingEnd { rest: [], header: pack(code, "") }
