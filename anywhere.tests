@@ -156,14 +156,8 @@ test "memory that's too short is left alone, and the failure says how much is ne
 }
 
 test "one memory takes data in the old format, and then in the new" {
-  bytes: List<u8> = [
-    0x41, 0x4e, 0x59, 0x31, 0, 0, 0, 0, 0, 0, 0, 0x0b, 0, 0, 0, 0, 0, 0, 0, 0x17, 0, 0x05, 0x61,
-    0x01, 0x00, 0x62, 0x03, 0x04, 0x63, 0x03, 0x05, 0x64, 0x03, 0x06, 0x72, 0x03, 0x07, 0x4e, 0xac,
-    0x9c,
-  ]
-
   var memory = dots(12)
-  expect unpack_into(bytes, edit memory, 4) == 11 and memory == "abracadabra.".bytes
+  expect unpack_into(plain.old_sample, edit memory, 4) == 11 and memory == "abracadabra.".bytes
   expect unpack_into(pack_abc("abcbca"), edit memory, 4) == 6 and memory == "abcbcadabra.".bytes
 }
 

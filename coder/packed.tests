@@ -60,12 +60,7 @@ test "the checksum is only blamed if nothing else is wrong with the stream" {
 }
 
 test "data in the old format still unpacks, and fails as it did" {
-  bytes: List<u8> = [
-    0x41, 0x4e, 0x59, 0x31, 0, 0, 0, 0, 0, 0, 0, 0x0b, 0, 0, 0, 0, 0, 0, 0, 0x17, 0, 0x05, 0x61,
-    0x01, 0x00, 0x62, 0x03, 0x04, 0x63, 0x03, 0x05, 0x64, 0x03, 0x06, 0x72, 0x03, 0x07, 0x4e, 0xac,
-    0x9c,
-  ]
-
+  bytes = plain.old_sample
   expect unpack(bytes, 2) == "abracadabra".bytes
   for size in 0..4 { expect unpack(bytes[..size], 2) fails :not_packed }
   for size in 4..bytes.size { expect unpack(bytes[..size], 2) fails :wrong_size }

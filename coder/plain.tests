@@ -3,6 +3,7 @@
 
 import random
 import ./code { Word }
+import ../test/codes { split_leaves, uniform_leaves, with_any_symbols }
 
 pub data Reading { symbols: List<u8>, boundaries: List<Int>, stuck_at: Int? }
 
@@ -44,26 +45,12 @@ pub fn lettered(spellings: [Str]) -> List<Word> {
   })
 }
 
-// Makes a code by splitting words at random. It may be bushy or deep, and may have gaps.
+// Makes a code that may be bushy or deep, and may have gaps.
 pub fn any_words(edit rng: random.Rng) -> List<Word> {
-  var leaves: List<(u64, Int)> = [(0, 1), (1, 1)]
-  deepening = [0.0, 0.5, 0.97][rng.below(3)]
-  for _ in 0..rng.below([4, 20, 255][rng.below(3)]) {
-    i = if rng.chance(deepening) { leaves.size - 1 } else { rng.below(leaves.size) }
-    (bits, length) = leaves[i]
-    if length == 56 { continue }
-    side = rng.next() & 1
-    leaves[i] = (2 * bits + side, length + 1)
-    leaves.push((2 * bits + 1 - side, length + 1))
-  }
-
+  var leaves = split_leaves(edit rng)
   rng.shuffle(edit leaves)
   if rng.chance(0.3) { leaves.truncate(1 + rng.below(leaves.size)) }
-  var symbols = List.filled_by(256, i => u8(i))
-  rng.shuffle(edit symbols)
-  List.filled_by(leaves.size, i => {
-    Word { symbol: symbols[i], bits: leaves[i].0, length: leaves[i].1 }
-  })
+  with_any_symbols(leaves, edit rng)
 }
 
 // Makes a code whose words' lengths are all multiples of `stride`, by adding bits to their ends.
@@ -77,9 +64,7 @@ pub fn strided_words(stride: Int, edit rng: random.Rng) -> List<Word> {
 
 // Makes a code that has every word of this length, for symbols that are picked at random.
 pub fn uniform_words(length: Int, edit rng: random.Rng) -> List<Word> {
-  var symbols = List.filled_by(256, i => u8(i))
-  rng.shuffle(edit symbols)
-  List.filled_by(1 << length, i => Word { symbol: symbols[i], bits: u64(i), length })
+  with_any_symbols(uniform_leaves(length), edit rng)
 }
 
 // Makes data that the words can encode. It may favor short words, and may have long runs.
@@ -126,3 +111,9 @@ pub fn any_parts(bytes: [u8], edit rng: random.Rng) -> List<List<u8>> {
 
 // The code that most of the examples use.
 pub fn abc() -> List<Word> { lettered(["0", "10", "11"]) }
+
+// "abracadabra", as an earlier version packed it in the old format.
+pub const old_sample: List<u8> = [
+  0x41, 0x4e, 0x59, 0x31, 0, 0, 0, 0, 0, 0, 0, 0x0b, 0, 0, 0, 0, 0, 0, 0, 0x17, 0, 0x05, 0x61, 0x01,
+  0x00, 0x62, 0x03, 0x04, 0x63, 0x03, 0x05, 0x64, 0x03, 0x06, 0x72, 0x03, 0x07, 0x4e, 0xac, 0x9c,
+]

@@ -2,45 +2,19 @@
 
 import anywhere { Stream, Word }
 import random
+import ./codes { split_leaves, uniform_leaves, with_any_symbols }
 
-// Makes a code by splitting words at random. It may be bushy or deep, and may have gaps.
-fn split_words(edit rng: random.Rng) -> List<(u64, Int)> {
-  var leaves: List<(u64, Int)> = [(0, 1), (1, 1)]
-  deepening = [0.0, 0.5, 0.97][rng.below(3)]
-
-  // If the first word is never split, it can have streaks.
-  kept = rng.below(2)
-  for _ in 0..rng.below([4, 20, 255][rng.below(3)]) {
-    i = if rng.chance(deepening) { leaves.size - 1 } else { rng.between(kept, leaves.size - 1) }
-    (bits, length) = leaves[i]
-    if length == 56 { continue }
-    side = rng.next() & 1
-    leaves[i] = (2 * bits + side, length + 1)
-    leaves.push((2 * bits + 1 - side, length + 1))
-  }
-
-  if rng.chance(0.4) { leaves.swap_remove(rng.between(1, leaves.size - 1)) }
-  leaves
-}
-
-// Returns a code's words, shortest first.
+// Returns a code's words, shortest first. It may be uniform, or have a gap or streaks.
 pub fn any_words(edit rng: random.Rng) -> List<Word> {
-  width = rng.between(1, 8)
-  leaves = if rng.chance(0.15) {
-    List.filled_by(1 << width, i => (u64(i), width))
-  } else {
-    split_words(edit rng)
+  var leaves = uniform_leaves(rng.between(1, 8))
+  if not rng.chance(0.15) {
+    leaves = split_leaves(edit rng, favors_streaks: true)
+    if rng.chance(0.4) { leaves.swap_remove(rng.between(1, leaves.size - 1)) }
   }
 
-  var symbols = List.filled_by(256, i => u8(i))
-  rng.shuffle(edit symbols)
+  words = with_any_symbols(leaves, edit rng).sorted_by(word => word.length)
   flip = if rng.chance(0.5) { u64.max_value() } else { 0 }
-  words = List.filled_by(leaves.size, i => {
-    (bits, length) = leaves[i]
-    Word { symbol: symbols[i], bits: bits ^ (flip >> (64 - length)), length }
-  })
-
-  words.sorted_by(word => word.length)
+  words.map(word => Word { ..word, bits: word.bits ^ (flip >> (64 - word.length)) })
 }
 
 // Writes one bit at a time, and returns the bytes and how many bits they have.

@@ -1,7 +1,7 @@
 import random
 import ../code { Code }
 import ../packed { pack, unpack }
-import ../plain
+import ../plain { old_sample }
 
 type Verdict = whole(Size) | damaged(Damaged)
 
@@ -35,11 +35,6 @@ fn expect_unpacked(bytes: [u8], symbols: Str, verdict: Verdict) {
   expect unpack_parts([bytes]) == (symbols.bytes, verdict)
   expect unpack_parts(singly(bytes)) == (symbols.bytes, verdict)
 }
-
-const old_sample: List<u8> = [
-  0x41, 0x4e, 0x59, 0x31, 0, 0, 0, 0, 0, 0, 0, 0x0b, 0, 0, 0, 0, 0, 0, 0, 0x17, 0, 0x05, 0x61, 0x01,
-  0x00, 0x62, 0x03, 0x04, 0x63, 0x03, 0x05, 0x64, 0x03, 0x06, 0x72, 0x03, 0x07, 0x4e, 0xac, 0x9c,
-]
 
 test "data in the old format is unpacked a byte at a time" {
   var unpacking = Unpacking.new(4)
