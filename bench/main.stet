@@ -6,6 +6,7 @@ import anywhere
 import cores
 import io
 import ./samples { Megabytes }
+import ./stopwatch { Stopwatch }
 
 const usage = "usage: bench MEGABYTES KIND..."
 
@@ -34,18 +35,8 @@ fn repeated_file(path: Path, megabytes: Megabytes) -> List<u8> {
   samples.repeated(contents, megabytes)
 }
 
-// Adds up the seconds that each step took.
-type Stopwatch { seconds: Map<Text, F64> = Map() }
-
-fn Stopwatch.time<T: Owned, E>(edit self, step: Str, work: fn() -> T fails E) -> T fails E {
-  start = Clock.monotonic()
-  outcome = work()
-  @seconds.get_or_insert(step, 0.0) += (Clock.monotonic() - start).float_seconds()
-  outcome
-}
-
 fn run_load(data: [u8]) -> Stopwatch {
-  var watch = Stopwatch {}
+  var watch = Stopwatch.new()
   code = watch.time("build", () => anywhere.build(data)).code
   packed = watch.time("pack", () => anywhere.pack(code, data))
   for threads in [cores.count()].repeat(5) + [1] {
@@ -71,7 +62,8 @@ fn main() -> u8 {
   var total = 0.0
   for kind in args[1..] {
     var line = "{kind}:".pad_end(17)
-    for step, seconds in run_load(data_of(kind, megabytes)).seconds {
+    for step, times in run_load(data_of(kind, megabytes)).steps {
+      seconds = times.total.float_seconds()
       line.add("{step} {seconds.to_fixed(3)}, ")
 
       // The one load on one thread is timed in both ways, so each counts for half.

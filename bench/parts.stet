@@ -4,20 +4,11 @@
 import anywhere { Code, Decoding, Encoding, Packing, Threads, Unpacking }
 import io
 import ./samples { Megabytes }
+import ./stopwatch { Stopwatch }
 
 const runs = 10
 const large_part = 16 << 20
 const small_part = 64 << 10
-
-type Stopwatch { best: Map<Text, Duration> = Map() }
-
-// `work` returns how many bytes it made.
-fn Stopwatch.time<E>(edit self, step: Str, expected: Size, work: fn() -> Int fails E) fails E {
-  start = Clock.monotonic()
-  if work() != expected { panic("{step} gives all of its bytes") }
-  taken = Clock.monotonic() - start
-  @best[step] = min(taken, @best.get(step) else taken)
-}
 
 fn encode_in_parts(code: Code, data: [u8]) -> Int {
   var encoding = Encoding.new(code), size = 0
@@ -48,32 +39,31 @@ fn main() -> u8 {
     else return io.report(2, "usage: parts MEGABYTES")
 
   data = samples.log_lines(megabytes)
-  code =
-    anywhere.build(concat([data.first_items(large_part), List.filled_by(256, i => u8(i))])).code
+  code = anywhere.build(samples.with_every_byte(data.first_items(large_part))).code
   (encoded, packed) = (anywhere.encode(code, data), anywhere.pack(code, data))
-  var watch = Stopwatch {}, memory = List.filled(data.size, u8(1))
+  var watch = Stopwatch.new(), memory = List.filled(data.size, u8(1))
   for _ in 0..runs {
-    watch.time("encode", encoded.bytes.size, () => anywhere.encode(code, data).bytes.size)
-    watch.time("encode in 16 MB", encoded.bytes.size, () => encode_in_parts(code, data))
-    watch.time("pack", packed.size, () => anywhere.pack(code, data).size)
-    watch.time("pack in 16 MB", packed.size, () => pack_in_parts(code, data))
-    watch.time("decode", data.size, () => anywhere.decode(code, encoded.stream(), 4).size)
-    watch.time("decode in 16 MB", data.size, () => decode_in_parts(code, encoded))
+    watch.check("encode", encoded.bytes.size, () => anywhere.encode(code, data).bytes.size)
+    watch.check("encode in 16 MB", encoded.bytes.size, () => encode_in_parts(code, data))
+    watch.check("pack", packed.size, () => anywhere.pack(code, data).size)
+    watch.check("pack in 16 MB", packed.size, () => pack_in_parts(code, data))
+    watch.check("decode", data.size, () => anywhere.decode(code, encoded.stream(), 4).size)
+    watch.check("decode in 16 MB", data.size, () => decode_in_parts(code, encoded))
     for threads in [4, 1] {
       step = "unpack on {threads}"
-      watch.time(step, data.size, () => anywhere.unpack(packed, threads).size)
-      watch.time(
+      watch.check(step, data.size, () => anywhere.unpack(packed, threads).size)
+      watch.check(
         "unpack_into on {threads}",
         data.size,
         () => anywhere.unpack_into(packed, edit memory, threads),
       )
-      watch.time("{step} in 16 MB", data.size, () => unpack_in_parts(packed, large_part, threads))
-      watch.time("{step} in 64 KB", data.size, () => unpack_in_parts(packed, small_part, threads))
+      watch.check("{step} in 16 MB", data.size, () => unpack_in_parts(packed, large_part, threads))
+      watch.check("{step} in 64 KB", data.size, () => unpack_in_parts(packed, small_part, threads))
     }
   }
 
-  for step, taken in watch.best {
-    Console.print("{step.pad_end(21)} {taken.float_seconds().to_fixed(3)}")
+  for step, times in watch.steps {
+    Console.print("{step.pad_end(21)} {times.best.float_seconds().to_fixed(3)}")
   }
 
   0

@@ -3,7 +3,7 @@
 import codec
 import random
 
-const megabyte = 1 << 20
+pub const megabyte = 1 << 20
 
 // As many as have a count of bytes that fits in a Size.
 pub type Megabytes = Int where 0 <= it <= 1 << 36
@@ -31,6 +31,14 @@ fn made_of(
   data
 }
 
+// Makes each byte from one random number.
+pub fn drawn(megabytes: Megabytes, byte_for: pure fn(u64) -> u8) -> List<u8> {
+  made_of(megabytes, (edit bytes, edit rng) => bytes.push(byte_for(rng.next())))
+}
+
+// A code that's built from the result can encode any data.
+pub fn with_every_byte(sample: [u8]) -> List<u8> { sample + List.filled_by(256, byte => u8(byte)) }
+
 fn any_of<T: Copy>(items: [T], edit rng: random.Rng) -> T { items[rng.below(items.size)] }
 
 pub fn log_lines(megabytes: Megabytes, skipped: Megabytes = 0) -> List<u8> {
@@ -46,10 +54,9 @@ pub fn log_lines(megabytes: Megabytes, skipped: Megabytes = 0) -> List<u8> {
 
 // Most are within a few steps of zero, and one in a thousand is a jump.
 pub fn sensor_differences(megabytes: Megabytes) -> List<u8> {
-  made_of(megabytes, (edit bytes, edit rng) => {
-    noise = rng.next()
-    step = (noise & 0xFFFF_FFFF_FFFF).count_ones() - 24
-    bytes.push(if noise >> 54 == 0 { u8.wrap(noise) } else { u8.wrap(step) })
+  drawn(megabytes, number => {
+    step = (number & 0xFFFF_FFFF_FFFF).count_ones() - 24
+    if number >> 54 == 0 { u8.wrap(number) } else { u8.wrap(step) }
   })
 }
 

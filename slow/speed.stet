@@ -4,18 +4,8 @@
 //     stet build slow/speed.stet -o tmp/speed && tmp/speed
 
 import anywhere { Code, Threads, Word }
-import ../bench/samples { log_lines, noise, sparse }
-
-fn best_time<E>(work: fn() fails E) -> Duration fails E {
-  var best = forever
-  for _ in 0..3 {
-    start = Clock.monotonic()
-    work()
-    best = min(best, Clock.monotonic() - start)
-  }
-
-  best
-}
+import ../bench/samples { log_lines, noise, sparse, with_every_byte }
+import ../bench/stopwatch { best_time }
 
 fn check_time(name: Str, taken: Duration, most: Duration) {
   Console.print("{name}: {taken.ms()} ms, of {most.ms()} at most")
@@ -32,9 +22,7 @@ fn time_to_decode(code: Code, data: [u8]) -> Duration {
   best_time(() => { _ = anywhere.decode(code, encoded.stream(), 1) })
 }
 
-fn code_from(sample: [u8]) -> Code {
-  anywhere.build(sample + List.filled_by(256, byte => u8(byte))).code
-}
+fn code_from(sample: [u8]) -> Code { anywhere.build(with_every_byte(sample)).code }
 
 // A few bytes get words of 1, 2, 3 bits and so on, and all the others get words of this length.
 fn code_of_length(length: anywhere.Length) -> Code {

@@ -1,20 +1,9 @@
 // Decodes large streams on real threads, which the other tests don't get.
 
 import anywhere { Code, Decoding, Encoding, Stream, Word }
-import random
+import ../bench/samples { drawn, megabyte, with_every_byte }
 
 const thread_counts = [1, 2, 3, 4, 7, 64, 5000]
-const megabyte = 1 << 20
-
-fn made_of(megabytes: Size, next: pure fn(u64) -> u8) -> List<u8> {
-  var data = List.filled(megabytes * megabyte, u8(0))
-  data.parallel_chunks(megabyte, (start, edit chunk) => {
-    var rng = random.new(start)
-    for edit byte in chunk { byte = next(rng.next()) }
-  })
-
-  data
-}
 
 // Checks each number of threads, and returns the report for four.
 fn check(name: Str, code: Code, data: [u8]) -> anywhere.Report {
@@ -41,7 +30,7 @@ fn check(name: Str, code: Code, data: [u8]) -> anywhere.Report {
 }
 
 fn check_skewed_data_with_long_words() {
-  data = made_of(32, n => u8(4 * n.leading_zeros() + Int(n & 3)))
+  data = drawn(32, n => u8(4 * n.leading_zeros() + Int(n & 3)))
   if check("skewed", anywhere.build(data).code, data).read_again > 0 {
     panic("guesses at skewed data should be kept")
   }
@@ -49,19 +38,19 @@ fn check_skewed_data_with_long_words() {
 
 // Nearly all of these bytes have words that are too long for the table.
 fn check_data_that_is_unlike_the_sample() {
-  sample = made_of(16, n => u8(n.leading_zeros())) + List.filled_by(256, i => u8(i))
-  _ = check("unlike the sample", anywhere.build(sample).code, made_of(16, n => u8.wrap(n)))
+  sample = with_every_byte(drawn(16, n => u8(n.leading_zeros())))
+  _ = check("unlike the sample", anywhere.build(sample).code, drawn(16, n => u8.wrap(n)))
 }
 
 // Each of these is read in a style of its own.
 fn check_data_of_each_density() {
-  sparse = made_of(32, n => if n % 20 == 0 { u8.wrap(n >> 8) } else { 7 })
+  sparse = drawn(32, n => if n % 20 == 0 { u8.wrap(n >> 8) } else { 7 })
   _ = check("sparse", anywhere.build(sparse).code, sparse)
-  small = made_of(16, n => u8.wrap(n.count_ones() - 32))
+  small = drawn(16, n => u8.wrap(n.count_ones() - 32))
   _ = check("small numbers", anywhere.build(small).code, small)
-  dense = made_of(16, n => u8.wrap(n) & u8.wrap(n >> 8))
+  dense = drawn(16, n => u8.wrap(n) & u8.wrap(n >> 8))
   _ = check("dense", anywhere.build(dense).code, dense)
-  uniform = made_of(16, n => u8(n & 63) + '0')
+  uniform = drawn(16, n => u8(n & 63) + '0')
   _ = check("uniform", anywhere.build(uniform).code, uniform)
 }
 
@@ -70,7 +59,7 @@ fn check_a_code_that_never_falls_into_step() {
   // pieces are.
   threes = List.filled_by(7, i => Word { symbol: u8(i), bits: u64(i), length: 3 })
   code = Code.of(threes + [Word { symbol: 7, bits: 0b1110, length: 4 }])
-  var data = made_of(31, n => u8(n & 1))
+  var data = drawn(31, n => u8(n & 1))
   data[0] = 7
   report = check("never in step", code, data)
   if report.read_again < report.joined { panic("most of these guesses should be thrown away") }
@@ -165,7 +154,7 @@ fn check_memory_is_kept(name: Str, damaged: [u8], size: Size, threads: anywhere.
 // Any bits are words of this code, so only the checksum can show the damage.
 fn check_damaged_blocks_are_refused() {
   code = Code.of(List.filled_by(256, i => Word { symbol: u8(i), bits: u64(i), length: 8 }))
-  packed = anywhere.pack(code, made_of(1, n => u8.wrap(n)))
+  packed = anywhere.pack(code, drawn(1, n => u8.wrap(n)))
   var zeroed = copy packed, swapped = copy packed
   zeroed[8192..12_288].fill(0)
   check_checksum_fails("a zeroed block", zeroed)
@@ -175,7 +164,7 @@ fn check_damaged_blocks_are_refused() {
 
 // Nearly all of its words have eight bits, so this is also a code that's slow to fall into step.
 fn check_more_bits_than_a_u32_can_count() {
-  data = made_of(520, n => max(u8.wrap(n), 2))
+  data = drawn(520, n => max(u8.wrap(n), 2))
   var packed = anywhere.pack(anywhere.build(data, tries: 16).code, data)
   if 8 * packed.size <= 1 << 32 { panic("the stream should be larger") }
   if anywhere.unpack(packed, 4) != data { panic("the largest stream differs") }

@@ -2,10 +2,9 @@
 
 import anywhere { Packing, Unpacking }
 import io
-import unix { Process }
-import ../bench/samples { log_lines }
+import ./peak { peak_memory }
+import ../bench/samples { log_lines, megabyte, with_every_byte }
 
-const megabyte = 1 << 20
 const part_megabytes = 16
 const part_count = 5 * 1024 / part_megabytes
 const most_memory = 256_000_000
@@ -13,7 +12,7 @@ const most_memory = 256_000_000
 fn part_of_data(number: Size) -> List<u8> { log_lines(part_megabytes, number * part_megabytes) }
 
 fn pack_to(file: io.File) {
-  code = anywhere.build(concat([part_of_data(0), List.filled_by(256, i => u8(i))])).code
+  code = anywhere.build(with_every_byte(part_of_data(0))).code
   var packing = Packing.new(code)
   file.resize(packing.header_size)
   for number in 0..part_count { file.add(packing.add(part_of_data(number))) }
@@ -65,7 +64,7 @@ fn check_a_flipped_bit_is_refused(file: io.File) {
 }
 
 fn check_memory(step: Str) {
-  :ok(_, _, peak) = Process.resource_usage() else panic("the system counts memory")
+  peak = peak_memory()
   Console.print("{step}: {peak / 1_000_000} MB at most")
   if peak >= most_memory { panic("{step} took too much memory") }
 }

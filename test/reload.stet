@@ -1,7 +1,7 @@
 // Unpacks 1 GB of log lines five times into one memory, and checks how much more memory that took.
 
 import anywhere
-import unix { Process }
+import ./peak { peak_memory }
 import ../bench/samples { log_lines }
 
 const most_extra = 100_000_000
@@ -17,8 +17,7 @@ fn main() {
     }
   }
 
-  :ok(_, _, peak) = Process.resource_usage() else panic("the system counts memory")
-  extra = peak - data.size - packed.size - memory.size
+  extra = peak_memory() - data.size - packed.size - memory.size
   Console.print("{extra / 1_000_000} MB beyond the data, the packed bytes and the memory")
   if extra >= most_extra { panic("unpacking took too much memory") }
 }
