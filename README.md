@@ -94,7 +94,9 @@ import io
 import random
 import local/anywhere { Packing, Unpacking }
 
-const part_size = 16 << 20
+// How many bytes to read at a time, and how many codes to try.
+pub data Options { part_size: Size = 16 << 20, tries: anywhere.Tries = 256 }
+
 const slice_size = 16 << 10
 const most_slices = 1024
 
@@ -106,11 +108,11 @@ fn read_part(file: io.File, at: Int, most: Size) -> List<u8> {
 }
 
 // This reads until the file ends, since the system's status files give their size as 0.
-fn each_part<E>(file: io.File, use: fn([u8]) fails E | io.Error) fails E | io.Error {
+fn each_part<E>(file: io.File, size: Size, use: fn([u8]) fails E | io.Error) fails E | io.Error {
   file.fail_if_changed(() => {
     var at = 0
     loop {
-      part = read_part(file, at, part_size)
+      part = read_part(file, at, size)
       if part.is_empty() { return }
       use(part)
       at += part.size
@@ -131,28 +133,28 @@ fn sample_of(file: io.File) -> List<u8> {
   sample + List.filled_by(256, byte => u8(byte))
 }
 
-fn pack_file(from: Path, to: Path) {
+pub fn pack_file(from: Path, to: Path, options: Options = Options {}) {
   input = io.open(from)
-  var packing = Packing.new(anywhere.build(sample_of(input)).code)
+  var packing = Packing.new(anywhere.build(sample_of(input), options.tries).code)
 
   // The file only gets its name if all of this succeeds, so `to` can even be the input.
   file_changes.save_by_writer(to, (edit output) => {
     // This leaves room for the header, which is written last.
     output.add(List.filled(packing.header_size, u8(0)))
-    each_part(input, part => output.add(packing.add(part)))
+    each_part(input, options.part_size, part => output.add(packing.add(part)))
     end = packing.finish()
     output.add(end.rest)
     output.rewrite(0, end.header)
   })
 }
 
-fn unpack_file(from: Path, to: Path) {
+pub fn unpack_file(from: Path, to: Path, options: Options = Options {}) {
   input = io.open(from)
   var unpacking = Unpacking.new(threads: cores.count())
 
   // The file only gets its name if all of this succeeds, so wrong bytes are never saved.
   io.save_with(to, write => {
-    each_part(input, part => write(unpacking.add(part)))
+    each_part(input, options.part_size, part => write(unpacking.add(part)))
     _ = unpacking.finish()
   })
 }
@@ -274,7 +276,7 @@ The claims are in anywhere.stet and proved.stet, and their lemmas are mostly in 
 - Guesses only start where a boundary could be, those that fall into step are kept, the tables have long words, the search with vectors misses no word, and the way of reading suits the stream.
 - No stream or limit on threads makes the scratch space large. slow/speed.stet checks that long words take at most four times as long as those of 18 bits, and that on 1 GB no limit takes over twice as long as one thread.
 - A program that uses the package can be released. slow/release.sh releases each example above, and a program for each call. The scripts in slow/ are run by hand.
-- The file example keeps your data. test/files.sh, test/faults.sh and test/mixed.sh try it with links, wrong sizes, files that change, a fault at each call to the disk, and mixed data.
+- The file example keeps your data. examples/files.tests, test/files.sh and test/mixed.stet try it with links, wrong sizes, files that change, a fault at each call to the disk, and mixed data.
 - The counts of pieces in a `Report` are right.
 - Choosing for recovery doesn't change the size of a packed header.
 - Each kind of damage to a header gets its own failure, which is the same in both formats.

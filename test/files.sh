@@ -2,16 +2,10 @@
 # Tries README.md's file example on real files.
 set -eu
 
-. test/new_project.sh
-
-sed '/^fn main/,$d' example3.stet > files.stet
-cat >> files.stet <<'END'
-fn main() {
-  [verb, from, to] = Env.args() else panic("usage: files pack|unpack FROM TO")
-  if "{verb}" == "pack" { pack_file("{from}", "{to}") } else { unpack_file("{from}", "{to}") }
-}
-END
-stet build files.stet -o files
+folder=$(mktemp -d)
+trap 'rm -rf "$folder"' EXIT
+stet build examples/command.stet -o "$folder/files"
+cd "$folder"
 
 unpacks_to() {
   ./files unpack "$1" unpacked

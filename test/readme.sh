@@ -10,6 +10,10 @@ grep -qx "she sells sea shells on the sea shore" first
 stet run example2.stet > second
 printf '%s\n' abcabcabca "the stream is said to have 16 bits, and its bytes have 8" | diff - second
 
+# The file example's other tests run examples/files.stet, which may only differ in its import.
+grep -v '^import anywhere' "$package/examples/files.stet" > tested
+grep -v '^import local/anywhere' example3.stet | diff tested -
+
 stet run example3.stet
 cmp shells.txt shells.unpacked
 test "$(wc -c < shells.packed)" -lt "$(($(wc -c < shells.txt) / 2))"

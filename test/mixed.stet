@@ -1,19 +1,22 @@
-#!/bin/sh
-# Tries README.md's file example on files that have unlike data in different places.
-set -eu
+// Tries README.md's file example on files that have unlike data in different places.
 
-. test/new_project.sh
+import anywhere
+import io
+import random
+import ../bench/samples
+import ../examples/files { pack_file, unpack_file }
 
-cp "$package/bench/samples.stet" .
-sed -e '/^fn main/,$d' -e 's|^import local.*|&\nimport ./samples|' example3.stet > mixed.stet
-cat >> mixed.stet <<'END'
 // Checks that the data comes back, and returns its packed size.
 fn packed_size(data: [u8]) -> Size {
-  io.save("data", data, durable: false)
-  pack_file("data", "packed")
-  unpack_file("packed", "data")
-  if io.read("data") != data { panic("the data differs") }
-  io.open("packed").size()
+  io.with_temp_folder(folder => {
+    plain: Path = "{folder}/plain"
+    packed: Path = "{folder}/packed"
+    io.save(plain, data, durable: false)
+    pack_file(plain, packed)
+    unpack_file(packed, plain)
+    if io.read(plain) != data { panic("the data differs") }
+    io.open(packed).size()
+  })
 }
 
 fn check_text_and_binary() {
@@ -46,6 +49,3 @@ fn main() {
   check_any_layout()
   check_text_and_binary()
 }
-END
-stet build mixed.stet -o mixed
-./mixed
