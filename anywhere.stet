@@ -12,6 +12,7 @@ import ./coder/parts/decoding
 import ./coder/parts/encoding
 import ./coder/parts/packing
 import ./coder/parts/unpacking
+import ./coder/plan as plans { Plan }
 import ./coder/reading
 import ./coder/recovery
 import ./coder/stream as streams
@@ -27,7 +28,7 @@ pub type Stream = streams.Stream
 pub type BadBitCount = streams.BadBitCount
 pub type Encoded = encoder.Encoded
 pub type MissingWord = encoder.MissingWord
-pub type Threads = decoder.Threads
+pub type Threads = plans.Threads
 pub type Report = decoder.Report
 pub type NoWord = decoder.NoWord
 pub type NoRoom = decoder.NoRoom
@@ -112,7 +113,7 @@ pub fn decode(code: Code, stream: Stream, threads: Threads) -> List<u8> fails No
   claim never panics except ["deep recursion"]
   claim terminates
 
-  decoder.decode(code, stream, decoder.plan(code, stream, threads))
+  decoder.decode(code, stream, Plan.of(code, stream, threads))
 }
 
 // Like `decode`, but writes to the front of `output`, which is quicker. The report says how many
@@ -136,7 +137,7 @@ pub fn decode_into(code: Code, stream: Stream, edit output: [u8], threads: Threa
   claim never panics except ["deep recursion"]
   claim terminates
 
-  decoder.decode_into(code, stream, edit output, decoder.plan(code, stream, threads))
+  decoder.decode_into(code, stream, edit output, Plan.of(code, stream, threads))
 }
 
 // Estimates how quickly guesses at this data would fall into step, under any code that can encode

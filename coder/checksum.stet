@@ -10,7 +10,7 @@
 part proofs/checksum
 
 import crc { crc64, crc64_of, crc64_shows_change }
-import ./decoder { Threads }
+import ./plan { Threads }
 
 const block_size = 1 << 16
 

@@ -18,8 +18,9 @@ import parallel
 import ./code { Code, max_length }
 import ./course { Course, has_room, starts_out }
 import ./delivery { Delivery, joined, joins_one_more }
-import ./guess { Guess, Piece, guess_at, room_for }
+import ./guess { Guess, Piece, Room, guess_at, room_for }
 import ./lanes { lane_count, typical_run_bits }
+import ./plan { Plan, Threads, UsedThreads, max_piece_bits }
 import ./reader { Lane, Reader }
 import ./reading {
   goes_on, leads_to, moves_on, position_after, read_from, reads, reads_excerpt, reads_rest,
@@ -27,30 +28,10 @@ import ./reading {
 }
 import ./seam { Seam }
 import ./stream { Stream }
-import ./style { Style, style_for }
 import ./uniform { Uniform, reads_uniform }
-
-// Larger pieces make threads wait for each other less often, but take more scratch space.
-const max_piece_symbols = 1 << 17
-
-// A smaller piece wouldn't be worth a seam.
-const min_piece_bits = 1 << 12
-
-// Less than this wouldn't be worth a thread.
-const min_thread_bits = 1 << 18
-
-// More threads than this would spend longer on their scratch space and their many pieces than they
-// could save, unless each had a core. A package can't ask how many cores there are.
-const max_threads = 64
 
 // Less than this is read sooner a word at a time than a table can be built for it.
 const min_planned_bits = 1 << 14
-
-// Looking for a seam is several times slower than reading a piece again, so it's given up after
-// this many bits.
-const max_seam_bits = 1 << 15
-
-pub type Threads = Int where it >= 1
 
 // No word starts at this bit, or the stream ends inside the one that does. All before it is whole
 // words.
@@ -76,51 +57,6 @@ pub data Report {
   recovery_bits: Size = 0,
   // Pieces whose guess was thrown away, so that one thread had to read them again.
   read_again: Size = 0,
-}
-
-// How the work is divided, which never changes the result.
-pub data Plan {
-  threads: Threads,
-  piece_bits: Size where it > 0,
-  seam_bits: Size = max_seam_bits,
-  style: Style = :pairs,
-  // If there is one, it does the decoding, with no guesses.
-  uniform: Uniform? = none,
-}
-
-// Whether the proofs cover a plan. The limits on its numbers only keep sums from overflowing.
-pub spec fn Plan.suits(self, code: Code) -> Bool {
-  @style.suits(code)
-    and (if @uniform is some(uniform) { uniform.is_for(code) })
-    and @threads <= 1 << 40
-    and 64 <= @piece_bits <= 1 << 30
-}
-
-// Divides a stream evenly into as few rounds as it can.
-pub fn plan(code: Code, stream: Stream, threads: Threads) -> Plan {
-  claim result.suits(code) and result.threads <= threads
-
-  (useful_threads, piece_bits) = divide(code, stream.bit_count, threads)
-  Plan {
-    threads: useful_threads,
-    piece_bits,
-    style: style_for(code, stream),
-    uniform: Uniform.of(code),
-  }
-}
-
-// Returns how many threads are worth using, and the size of a piece.
-fn divide(code: Code, bit_count: Size, threads: Threads) -> (Threads, Size) {
-  claim result.0 <= min(threads, max_threads) and min_piece_bits <= result.1 <= 1 << 30
-  claim never panics
-
-  useful_threads = min(threads, (bit_count / min_thread_bits).clamp(1, max_threads))
-  pieces_per_round = useful_threads * lane_count
-  max_piece_bits = max_piece_symbols * code.shortest_length()
-  rounds = max(1, bit_count.ceil_div(pieces_per_round).ceil_div(max_piece_bits))
-  piece_bits = max(min_piece_bits, bit_count.ceil_div(rounds * pieces_per_round))
-  proof shares_are_small(bit_count, pieces_per_round, max_piece_bits, rounds)
-  (useful_threads, piece_bits.round_up(code.stride()))
 }
 
 pub fn decode(code: Code, stream: Stream, plan: Plan) -> List<u8> fails NoWord {
@@ -229,7 +165,7 @@ pub fn decode_from(
   proof stops_within(code, stream, from)
   var at = from
   if stream.bit_count - from >= min_planned_bits {
-    at = decode_most(code, stream, from, edit output, plan(code, stream, threads))
+    at = decode_most(code, stream, from, edit output, Plan.of(code, stream, threads))
   }
 
   while code.match_at(stream, at) is some(word) {
@@ -272,7 +208,7 @@ fn decode_most(code: Code, stream: Stream, from: Size, edit output: List<u8>, pl
     (start, count) = (end, decoder.report.symbol_count)
     (at, end) = (decoder.boundary, first + count)
     if start == first and count > 0 {
-      make_room(edit output, likely_count(count, at - from, stream.bit_count - from))
+      make_room(edit output, likely_count(count, stream, from, at))
     }
 
     output.grow_to(end, 0)
@@ -284,12 +220,12 @@ fn decode_most(code: Code, stream: Stream, from: Size, edit output: List<u8>, pl
   at
 }
 
-// Returns a little more than how many symbols there are in all the bits, if the rest are like those
-// that have been read.
-fn likely_count(count: Size, bits_read: Size, all_bits: Size) -> Size {
-  proved require 0 < count <= bits_read <= all_bits <= 1 << 52
+// Returns a little more than how many symbols there are from bit `from` on, if the rest are like
+// the `count` that end at bit `at`.
+fn likely_count(count: Size, stream: Stream, from: Size, at: Size) -> Size {
+  proved require count > 0, from + count <= at <= stream.bit_count
 
-  expected = Size(i128(count) * all_bits / bits_read)
+  expected = Size(i128(count) * (stream.bit_count - from) / (at - from))
   expected + expected / 16
 }
 
@@ -309,9 +245,9 @@ fn decode_uniform_from(
   stream: Stream,
   from: Size,
   edit output: List<u8>,
-  threads: Threads,
+  threads: UsedThreads,
 ) -> Size {
-  proved require uniform.is_for(code), from <= stream.bit_count, threads <= 1 << 40
+  proved require uniform.is_for(code), from <= stream.bit_count
   claim leads_to(code, stream, old output, from, output, result)
   claim never panics
   claim terminates
@@ -346,8 +282,13 @@ fn count_uniform(uniform: Uniform, stream: Stream) -> Size fails NoWord {
 }
 
 // Each thread has one piece, which is in step from its start.
-fn decode_uniform(uniform: Uniform, stream: Stream, edit output: [u8], threads: Threads) -> Report {
-  proved require output.size * uniform.length <= stream.bit_count, threads <= 1 << 40
+fn decode_uniform(
+  uniform: Uniform,
+  stream: Stream,
+  edit output: [u8],
+  threads: UsedThreads,
+) -> Report {
+  proved require output.size * uniform.length <= stream.bit_count
   claim result.symbol_count == output.size
     and every i, symbol in output { symbol == uniform.symbol_at(stream, i) }
   claim never panics
@@ -372,7 +313,7 @@ type Decoder {
   plan: Plan,
   // Each thread has its own, in which each of its pieces has `room` bytes.
   scratch: List<List<u8>>,
-  room: Size,
+  room: Room,
   // What the last round confirmed, and the scratch space that it used.
   confirmed: List<Confirmed> = [],
   last_scratch: List<List<u8>>,
@@ -556,8 +497,8 @@ fn Decoder.attempt_all(edit self, pieces: [Piece], edit output: [u8]) -> List<At
   by_thread.flatten()
 }
 
-fn sources_of(confirmed: [Confirmed], scratch: [List<u8>], room: Size) -> List<[u8]> {
-  proved require are_held(confirmed, scratch, room), confirmed.size <= 1 << 45
+fn sources_of(confirmed: [Confirmed], scratch: [List<u8>], room: Room) -> List<[u8]> {
+  proved require are_held(confirmed, scratch, room), confirmed.size <= scratch.size * lane_count
   claim joined(result) == symbols_in(confirmed)
   claim never panics
 
@@ -579,15 +520,13 @@ fn sources_of(confirmed: [Confirmed], scratch: [List<u8>], room: Size) -> List<[
 fn guess_and_deliver(
   reader: Reader,
   pieces: [Piece],
-  room: Size,
+  room: Room,
   edit scratch: List<u8>,
   edit delivery: Delivery,
   edit place: [u8],
   pace: Size,
 ) -> List<Guess> {
-  proved require pieces.size <= lane_count,
-    room <= 1 << 32,
-    every piece in pieces { piece.fits(reader, room) }
+  proved require pieces.size <= lane_count, every piece in pieces { piece.fits(reader, room) }
   proved require delivery.to == 0, place.size <= delivery.bytes.size
   claim result.size == pieces.size
     and every k, guess in result { guess.is_read(reader, pieces[k], scratch, k * room, room) }

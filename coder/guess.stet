@@ -15,6 +15,10 @@ const few_lanes = 4
 // trying every bit of a piece would take hundreds of times as long as reading it.
 const max_restarts = 1024
 
+// How many bytes of scratch space a piece has. No plan comes near this bound, which only shows that
+// an index into the rooms of all the lanes can't overflow.
+pub type Room = Size where it <= 1 << 32
+
 // The words that start from bit `start` up to `limit`.
 pub data Piece { start: Size, limit: Size } where start <= limit
 
@@ -57,12 +61,12 @@ pub fn room_for(code: Code, piece_bits: Size) -> Size {
 pub simd fn guess_at(
   reader: Reader,
   pieces: [Piece],
-  room: Size,
+  room: Room,
   edit scratch: List<u8>,
   between_runs: fn(),
 ) -> List<Guess> {
   require pieces.size <= lane_count
-  proved require room <= 1 << 32, every piece in pieces { piece.fits(reader, room) }
+  proved require every piece in pieces { piece.fits(reader, room) }
   claim result.size == pieces.size
     and every k, guess in result { guess.is_read(reader, pieces[k], scratch, k * room, room) }
 
@@ -89,8 +93,8 @@ pub simd fn guess_at(
   finish(reader, lanes, starts, edit scratch, room, proof_only(pieces))
 }
 
-fn lanes_for(pieces: [Piece], room: Size) -> Lanes {
-  proved require pieces.size <= lane_count, room <= 1 << 32
+fn lanes_for(pieces: [Piece], room: Room) -> Lanes {
+  proved require pieces.size <= lane_count
   claim are_at_starts(result, pieces, room)
   claim never panics
 
@@ -109,10 +113,10 @@ inline fn free_lanes(
   edit lanes: Lanes,
   edit starts: [Start],
   edit scratch: [u8],
-  room: Size,
+  room: Room,
   pieces: ProofOnly<List<Piece>>,
 ) {
-  proved require room <= 1 << 32, every piece in pieces { piece.fits(reader, room) }
+  proved require every piece in pieces { piece.fits(reader, room) }
   proved require are_within(starts, pieces),
     lanes.follow(reader, scratch, courses_of(pieces, starts, room))
   proved require every k in 0..lane_count {
@@ -169,10 +173,10 @@ inline fn finish(
   lanes: Lanes,
   starts: [Start],
   edit scratch: [u8],
-  room: Size,
+  room: Room,
   pieces: ProofOnly<List<Piece>>,
 ) -> List<Guess> {
-  proved require room <= 1 << 32, every piece in pieces { piece.fits(reader, room) }
+  proved require every piece in pieces { piece.fits(reader, room) }
   proved require are_within(starts, pieces),
     lanes.follow(reader, scratch, courses_of(pieces, starts, room))
   claim result.size == pieces.size

@@ -18,7 +18,8 @@ part proofs/packed, proofs/header
 
 import ./checksum { checksum, checksum_shows_change, plain_checksum }
 import ./code { Code, Length, Word, is_acceptable }
-import ./decoder { NoRoom, NoWord, Plan, Threads }
+import ./decoder { NoRoom, NoWord }
+import ./plan { Plan, Threads }
 import ./encoder { MissingWord }
 import ./reading { read_from }
 import ./stream { Stream }
@@ -158,7 +159,7 @@ pub fn unpack(bytes: [u8], threads: Threads) -> List<u8> fails Damaged {
 
   (body, stated_checksum) = find_body(bytes)
   contents = parse(body)
-  plan = decoder.plan(contents.code, contents.stream, threads)
+  plan = Plan.of(contents.code, contents.stream, threads)
   var data = List.filled(contents.symbol_count, u8(0))
   if plan.threads > 1 and plan.uniform is none { map_pages(edit data, plan.threads) }
   contents.decode_into(edit data, plan)
@@ -188,7 +189,7 @@ pub fn unpack_into(bytes: [u8], edit output: [u8], threads: Threads) -> Size
 
   (body, stated_checksum) = find_body(bytes)
   contents = parse(body)
-  plan = decoder.plan(contents.code, contents.stream, threads)
+  plan = Plan.of(contents.code, contents.stream, threads)
   needed = contents.symbol_count
 
   // The checksum is worked out first, so that damaged data never reaches the caller's memory. The

@@ -1,7 +1,7 @@
 // Unpacks data that arrives in parts.
 
 import ../checksum { RunningChecksum }
-import ../decoder { Threads }
+import ../plan { Threads }
 import ../packed { Damaged, check_counts, is_doomed, stream_is_judged, unpack_plainly }
 import ../stream { add_bits }
 import ./decoding { Progress, can_be_joined }

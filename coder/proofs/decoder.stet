@@ -1,14 +1,5 @@
 part of decoder
 
-proof fn shares_are_small(bits: Int, pieces: Int, most: Int, rounds: Int) {
-  require bits >= 0,
-    pieces >= 1,
-    most >= 1,
-    rounds >= 1,
-    rounds >= bits.ceil_div(pieces).ceil_div(most)
-  claim bits.ceil_div(rounds * pieces) <= most
-}
-
 // The part of the scratch space that's for the round's piece number `index`.
 spec fn room_of(scratch: [List<u8>], index: Int, room: Int) -> [u8]? {
   opaque
@@ -45,11 +36,9 @@ spec fn Decoder.is_for(self, code: Code, stream: Stream, from: Int, limit: Int) 
 
 spec fn Decoder.is_set_up(self) -> Bool {
   @limit <= @reader.stream.bit_count
-    and @plan.threads <= 1 << 40
-    and 64 <= @plan.piece_bits <= 1 << 30
+    and max_length <= @plan.piece_bits <= max_piece_bits
     and @scratch.size == @plan.threads
     and @last_scratch.size == @plan.threads
-    and @room <= 1 << 32
     and has_room(@reader.code, @plan.piece_bits, @room)
 }
 
@@ -251,7 +240,8 @@ proof fn seam_confirms_rest(
 ) {
   require found.is_true(code, stream, guess.start, limit), guess.start <= limit <= guess.end
   require reads(code, stream, guess.start, guessed, guess.end)
-  claim found.skipped <= guessed.size and found.from <= found.at <= min(guess.end, limit + 56)
+  claim found.skipped <= guessed.size
+    and found.from <= found.at <= min(guess.end, limit + max_length)
   claim reads(code, stream, found.from, found.bridge + guessed[found.skipped..], guess.end)
 
   if found.skipped > guessed.size {
