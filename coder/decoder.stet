@@ -23,12 +23,12 @@ import ./lanes { lane_count, typical_run_bits }
 import ./plan { Plan, Threads, UsedThreads, max_piece_bits }
 import ./reader { Lane, Reader }
 import ./reading {
-  goes_on, leads_to, moves_on, position_after, read_from, reads, reads_excerpt, reads_rest,
+  Reading, goes_on, leads_to, moves_on, position_after, read_from, reads, reads_excerpt, reads_rest,
   stops_within, symbol_after,
 }
 import ./seam { Seam }
 import ./stream { Stream }
-import ./uniform { Uniform, reads_uniform }
+import ./uniform { UniformRun }
 
 // Less than this is read sooner a word at a time than a table can be built for it.
 const min_planned_bits = 1 << 14
@@ -69,27 +69,15 @@ pub fn decode(code: Code, stream: Stream, plan: Plan) -> List<u8> fails NoWord {
     fails NoWord(stuck) and stuck.at == plain.end
   }
 
-  if plan.uniform is some(uniform) {
-    proof reads_uniform(uniform, code, stream)
-    var symbols = List.filled(count_uniform(uniform, stream), u8(0))
-    _ = decode_uniform(uniform, stream, edit symbols, plan.threads)
-    return symbols
-  }
+  var output = List<u8>()
+  _ = each_batch(code, stream, 0, stream.bit_count, plan, (first, batch, edit decoder) => {
+    invariant output.size == first and output.is_prefix_of(plain.symbols)
 
-  var decoder = Decoder.new(code, stream, plan, 0, stream.bit_count), output = List<u8>()
-  while not decoder.is_done() {
-    // The output has the true symbols from every round but the last.
-    invariant decoder.is_for(code, stream, 0, stream.bit_count)
-      and decoder.is_between_rounds(output.size)
-    invariant output == plain.symbols[..output.size]
-    decreases (stream.bit_count - decoder.next_piece_start, decoder.confirmed.size)
+    if first == 0 { make_room(edit output, batch.end) }
+    output.grow_to(batch.end, 0)
+    decoder.write(edit output[first..batch.end])
+  })
 
-    start = output.size
-    output.grow_to(decoder.report.symbol_count, 0)
-    decoder.next_round(edit output[start..], proof_only(start))
-  }
-
-  proof has_finished(decoder, output.size)
   output
 }
 
@@ -108,41 +96,17 @@ pub fn decode_into(code: Code, stream: Stream, edit output: [u8], plan: Plan) ->
 
   claim every i, byte in output { byte == (old output)[i] or byte == plain.symbols.get(i) }
 
-  if plan.uniform is some(uniform) {
-    proof reads_uniform(uniform, code, stream)
-    needed = count_uniform(uniform, stream)
-    if needed > output.size { fail NoRoom { needed } }
-    return decode_uniform(uniform, stream, edit output[..needed], plan.threads)
-  }
-
-  var decoder = Decoder.new(code, stream, plan, 0, stream.bit_count), start: Size = 0
-  spec var passed = 0
-
   // It reads on when the output is full, or which failure came first would depend on the plan.
-  while not decoder.is_done() {
-    // The output has the true symbols from every round but the last, and is otherwise as it was.
-    invariant decoder.is_for(code, stream, 0, stream.bit_count)
-      and decoder.is_between_rounds(passed)
-    invariant start == min(passed, output.size)
+  report = each_batch(code, stream, 0, stream.bit_count, plan, (first, batch, edit decoder) => {
     invariant every i, byte in output {
-      byte == if i < start { plain.symbols[i] } else { (old output)[i] }
+      byte == plain.symbols.get(i) or (byte == (old output)[i] and not (i < first <= output.size))
     }
 
-    decreases (stream.bit_count - decoder.next_piece_start, decoder.confirmed.size)
+    decoder.write(edit output[min(first, output.size)..min(batch.end, output.size)])
+  })
 
-    spec count = decoder.report.symbol_count
-    end = min(decoder.report.symbol_count, output.size)
-    decoder.next_round(edit output[start..end], proof_only(passed))
-    start = end
-    spec passed = count
-  }
-
-  proof has_finished(decoder, passed)
-  if decoder.report.symbol_count > output.size {
-    fail NoRoom { needed: decoder.report.symbol_count }
-  }
-
-  decoder.report
+  if report.symbol_count > output.size { fail NoRoom { needed: report.symbol_count } }
+  report
 }
 
 // Reads from bit `from` for as long as there are whole words, and adds their symbols to `output`.
@@ -186,47 +150,27 @@ fn decode_most(code: Code, stream: Stream, from: Size, edit output: List<u8>, pl
   claim never panics except ["deep recursion"]
   claim terminates
 
-  if plan.uniform is some(uniform) {
-    return decode_uniform_from(uniform, code, stream, from, edit output, plan.threads)
-  }
-
   spec plain = read_from(code, stream, from)
 
   // The stream may end inside a word. A guess would get stuck there, and be thrown away.
   limit = max(from, stream.bit_count - max_length)
-  var decoder = Decoder.new(code, stream, plan, from, limit)
-  first = output.size
-  var at = from, end = first
-  while not decoder.is_done() {
-    // The output has the true symbols from every round but the last, which end at bit `at`.
-    invariant decoder.is_for(code, stream, from, limit) and decoder.is_between_rounds(end - first)
-    invariant first <= end <= output.size
-      and output[..end] == old output + plain.symbols[..end - first]
-    invariant position_after(code, stream, from, end - first) == at and at <= stream.bit_count
-    decreases (limit - decoder.next_piece_start, decoder.confirmed.size)
+  start = output.size
+  var at = from, end = start
+  _ = each_batch(code, stream, from, limit, plan, (first, batch, edit decoder) => {
+    invariant end == start + first
+      and end <= output.size
+      and first <= plain.symbols.size
+      and output[..end] == old output + plain.symbols[..first]
+    invariant leads_to(code, stream, [], from, plain.symbols[..first], at)
 
-    (start, count) = (end, decoder.report.symbol_count)
-    (at, end) = (decoder.boundary, first + count)
-    if start == first and count > 0 {
-      make_room(edit output, likely_count(count, stream, from, at))
-    }
-
+    if first == 0 and batch.end > 0 { make_room(edit output, batch.likely_count) }
+    (at, end) = (batch.boundary, start + batch.end)
     output.grow_to(end, 0)
-    decoder.next_round(edit output[start..end], proof_only(start - first)) catch _ { break }
-  }
+    decoder.write(edit output[start + first..end])
+  }) catch _ {}
 
-  proof reads_rest(code, stream, from, end - first, at)
   output.truncate(end)
   at
-}
-
-// Returns a little more than how many symbols there are from bit `from` on, if the rest are like
-// the `count` that end at bit `at`.
-fn likely_count(count: Size, stream: Stream, from: Size, at: Size) -> Size {
-  proved require count > 0, from + count <= at <= stream.bit_count
-
-  expected = Size(i128(count) * (stream.bit_count - from) / (at - from))
-  expected + expected / 16
 }
 
 // Adds zeros to a list that's nearly empty. Growing it instead would make decoding on four threads
@@ -239,68 +183,115 @@ fn make_room(edit output: List<u8>, more: Size) {
   output = larger
 }
 
-fn decode_uniform_from(
-  uniform: Uniform,
+// True symbols that are ready to be written. They run up to number `end`, and to bit `boundary`.
+// The whole reading will probably have no more than `likely_count`.
+pub data Batch { end: Size, boundary: Size, likely_count: Size }
+
+// A reading of the words that start from bit `from` up to `limit`.
+pub spec data Task { code: Code, stream: Stream, from: Int, limit: Int }
+
+pub spec fn Task.plain(self) -> Reading { read_from(@code, @stream, @from) }
+
+// Whether this is a true batch to follow `passed` symbols, or is none because those are all.
+pub spec fn Task.is_next(self, passed: Int, next: Batch?) -> Bool {
+  plain = @plain()
+  if next is some(batch) {
+    0 <= passed <= batch.end <= plain.symbols.size
+      and leads_to(@code, @stream, [], @from, plain.symbols[..batch.end], batch.boundary)
+  } else {
+    if @limit == @stream.bit_count { plain.end == @limit and plain.symbols.size == passed }
+  }
+}
+
+pub spec fn Task.is_damaged_at(self, at: Int) -> Bool { at == @plain().end < @stream.bit_count }
+
+// Reads the words that start from bit `from` up to `limit`. `receive` gets the number of each
+// batch's first symbol, and has to give the decoder's `write` the memory for that batch.
+inline fn each_batch(
   code: Code,
   stream: Stream,
   from: Size,
-  edit output: List<u8>,
-  threads: UsedThreads,
-) -> Size {
-  proved require uniform.is_for(code), from <= stream.bit_count
-  claim leads_to(code, stream, old output, from, output, result)
-  claim never panics
-  claim terminates
+  limit: Size,
+  plan: Plan,
+  receive: fn(Int, Batch, edit Decoder) fails NoWord,
+) -> Report fails NoWord {
+  proved require plan.suits(code), from <= limit <= stream.bit_count
 
-  // Every eighth word of a stream starts at a whole byte.
-  var at = from
-  while at % 8 != 0 {
-    invariant leads_to(code, stream, old output, from, output, at)
-    decreases stream.bit_count - at
+  var decoder = Decoder.new(code, stream, from, limit, plan), first = 0
+  while decoder.next_batch() is some(batch) {
+    invariant decoder.is_ready() and decoder.passed() == first
+    invariant identical(decoder.task(), Task { code, stream, from, limit })
+    decreases decoder.work_left()
 
-    word = code.match_at(stream, at) else return at
-    output.push(word.symbol)
-    at += word.length
+    receive(first, batch, edit decoder)
+    first = batch.end
   }
 
-  rest = Stream { bytes: stream.bytes[at / 8..], bit_count: stream.bit_count - at }
-  (start, count) = (output.size, rest.bit_count / uniform.length)
-  proof {
-    reads_uniform(uniform, code, rest)
-    reads_excerpt(code, rest, stream, at, 0)
+  decoder.report()
+}
+
+// A uniform code's symbols are all one batch, and any other's come a round at a time.
+type Decoder = at_once(UniformRun) | in_rounds(Rounds)
+
+fn Decoder.new(code: Code, stream: Stream, from: Size, limit: Size, plan: Plan) -> Decoder
+    fails NoWord {
+  spec task = Task { code, stream, from, limit }
+
+  proved require plan.suits(code), from <= limit <= stream.bit_count
+  claim if succeeds {
+    result.is_ready() and identical(result.task(), task) and result.passed() == 0
   }
 
-  make_room(edit output, count)
-  _ = decode_uniform(uniform, rest, edit output[start..], threads)
-  at + count * uniform.length
+  claim if fails NoWord(stuck) { task.is_damaged_at(stuck.at) }
+
+  if plan.uniform is some(uniform) {
+    :at_once(UniformRun.new(uniform, stream, from, limit, plan.threads, proof_only(code)))
+  } else {
+    :in_rounds(Rounds.new(code, stream, plan, from, limit))
+  }
 }
 
-fn count_uniform(uniform: Uniform, stream: Stream) -> Size fails NoWord {
-  count = stream.bit_count / uniform.length
-  if count * uniform.length < stream.bit_count { fail NoWord { at: count * uniform.length } }
-  count
+fn Decoder.next_batch(self) -> Batch? {
+  proved require @is_ready()
+  claim @task().is_next(@passed(), result) and (result is none) == @is_done()
+  claim @report().symbol_count == (result?.end else @passed())
+
+  match self {
+    :at_once(run) => run.next_batch()
+    :in_rounds(rounds) => rounds.next_batch()
+  }
 }
 
-// Each thread has one piece, which is in step from its start.
-fn decode_uniform(
-  uniform: Uniform,
-  stream: Stream,
-  edit output: [u8],
-  threads: UsedThreads,
-) -> Report {
-  proved require output.size * uniform.length <= stream.bit_count
-  claim result.symbol_count == output.size
-    and every i, symbol in output { symbol == uniform.symbol_at(stream, i) }
-  claim never panics
+// Fills `place` with the batch's first symbols. If it's too short for all, it may be left alone.
+fn Decoder.write(edit self, edit place: [u8]) fails NoWord {
+  spec task = (old self).task()
+  spec first = (old self).passed()
+  spec end = (old self).report().symbol_count
 
-  piece_size = max(1, output.size.ceil_div(threads)).round_up(8)
-  output.parallel_chunks(piece_size, (first, edit piece) => {
-    invariant every i in 0..min(first, output.size) { output[i] == uniform.symbol_at(stream, i) }
+  proved require @is_ready(), not @is_done(), @passed() + place.size <= @report().symbol_count
 
-    uniform.read(stream, first, edit piece)
-  })
+  claim (every i, symbol in place { symbol == task.plain().symbols.get(first + i) })
+    or (place == old place and first + place.size < end)
+  claim if succeeds {
+    @is_ready()
+      and identical(@task(), task)
+      and @passed() == end
+      and 0 <= @work_left() < (old self).work_left()
+  }
 
-  Report { symbol_count: output.size, joined: output.size.ceil_div(piece_size) }
+  claim if fails NoWord(stuck) { task.is_damaged_at(stuck.at) }
+
+  match edit self {
+    :at_once(run) => run.write(edit place)
+    :in_rounds(rounds) => rounds.next_round(edit place)
+  }
+}
+
+fn Decoder.report(self) -> Report {
+  match self {
+    :at_once(run) => run.report
+    :in_rounds(rounds) => rounds.report
+  }
 }
 
 // A piece's true symbols: the bridge, and then its scratch space from `first` up to `end`.
@@ -308,7 +299,7 @@ type Confirmed { bridge: List<u8>, first: Size, end: Size, symbols: ProofOnly<Li
 
 fn Confirmed.size(self) -> Size { @bridge.size + @end - @first }
 
-type Decoder {
+type Rounds {
   reader: Reader,
   plan: Plan,
   // Each thread has its own, in which each of its pieces has `room` bytes.
@@ -318,57 +309,76 @@ type Decoder {
   confirmed: List<Confirmed> = [],
   last_scratch: List<List<u8>>,
   // It reads the words that start from bit `from` up to `limit`.
-  from: ProofOnly<Size>,
+  from: Size,
   limit: Size,
   next_piece_start: Size,
   // How far the true reading has got.
   boundary: Size,
+  // How many of its symbols came before those that the last round confirmed.
+  passed: ProofOnly<Size> = proof_only(0),
   report: Report = Report {},
 }
 
-fn Decoder.new(code: Code, stream: Stream, plan: Plan, from: Size, limit: Size) -> Decoder {
+fn Rounds.new(code: Code, stream: Stream, plan: Plan, from: Size, limit: Size) -> Rounds {
   proved require plan.suits(code), from <= limit <= stream.bit_count
-  claim result.is_for(code, stream, from, limit) and result.is_between_rounds(0)
+  claim identical(result.task(), Task { code, stream, from, limit })
+    and result.is_between_rounds()
+    and result.passed == 0
   claim result.boundary == from and result.report.symbol_count == 0
 
   room = room_for(code, plan.piece_bits)
   scratch = List.filled(plan.threads, List<u8>())
-  Decoder {
+  Rounds {
     reader: Reader.new(code, stream, plan.style),
     plan,
     scratch,
     last_scratch: scratch,
     room,
-    from: proof_only(from),
+    from,
     limit,
     next_piece_start: from,
     boundary: from,
   }
 }
 
-fn Decoder.is_done(self) -> Bool { @boundary >= @limit and @confirmed.is_empty() }
+fn Rounds.is_done(self) -> Bool { @boundary >= @limit and @confirmed.is_empty() }
 
-// Decodes a round, while it fills `output` with the symbols of the one before. `passed` is how many
-// came before those.
-fn Decoder.next_round(edit self, edit output: [u8], passed: ProofOnly<Int>) fails NoWord {
+// Returns what the last round confirmed, or none if there's nothing more to write or to read.
+fn Rounds.next_batch(self) -> Batch? {
+  proved require @is_between_rounds()
+  claim @task().is_next(@passed, result) and (result is none) == @is_done()
+  claim @report.symbol_count == (result?.end else @passed)
+
+  count = @report.symbol_count
+  proof reads_rest(@reader.code, @reader.stream, @from, count, @boundary)
+  if @is_done() { return none }
+  Batch { end: count, boundary: @boundary, likely_count: @likely_count() }
+}
+
+// Returns a little more than how many symbols there are in all, if the rest of the stream is like
+// what has been read.
+fn Rounds.likely_count(self) -> Size {
+  proved require @from + @report.symbol_count <= @boundary <= @reader.stream.bit_count
+
+  if @report.symbol_count == 0 { return 0 }
+  all_bits = @reader.stream.bit_count - @from
+  expected = Size(i128(@report.symbol_count) * all_bits / (@boundary - @from))
+  expected + expected / 16
+}
+
+// Decodes a round, while it fills `output` with the symbols of the one before.
+fn Rounds.next_round(edit self, edit output: [u8]) fails NoWord {
   spec plain = read_from((old self).reader.code, (old self).reader.stream, (old self).from)
 
-  proved require @is_between_rounds(passed),
-    passed + output.size <= @report.symbol_count or output.is_empty()
+  proved require @is_between_rounds(), not @is_done(), @passed + output.size <= @report.symbol_count
   claim identical(@reader, old @reader) and @from == old @from and @limit == old @limit
-  claim every i, symbol in output { symbol == plain.symbols.get(passed + i) }
-  claim if succeeds { @is_between_rounds(old @report.symbol_count) }
+  claim every i, symbol in output { symbol == plain.symbols.get(old @passed + i) }
+  claim if succeeds { @is_between_rounds() and @passed == old @report.symbol_count }
   claim if fails NoWord(stuck) {
     stuck.at == plain.end and plain.end < @reader.stream.bit_count
   }
 
-  claim if succeeds {
-    @next_piece_start > old @next_piece_start
-      or (@next_piece_start == old @next_piece_start
-        and @boundary == old @boundary
-        and @boundary >= @limit
-        and @confirmed.is_empty())
-  }
+  claim if succeeds { 0 <= @work_left() < (old self).work_left() }
 
   pieces = @next_pieces()
   attempts = @attempt_all(pieces, edit output)
@@ -403,11 +413,12 @@ fn Decoder.next_round(edit self, edit output: [u8], passed: ProofOnly<Int>) fail
     @confirmed.push(part)
   }
 
+  @passed = proof_only(old @report.symbol_count)
   swap(edit @scratch, edit @last_scratch)
 }
 
 // Carries the true boundary across the round's piece number `index`, and returns its true symbols.
-fn Decoder.confirm(edit self, take attempt: Attempt, index: Size, piece: Piece) -> Confirmed
+fn Rounds.confirm(edit self, take attempt: Attempt, index: Size, piece: Piece) -> Confirmed
     fails NoWord {
   proved require @can_confirm(piece),
     attempt.is_for(@reader, piece, room_of(@scratch, index, @room), @room)
@@ -432,9 +443,9 @@ fn Decoder.confirm(edit self, take attempt: Attempt, index: Size, piece: Piece) 
   }
 }
 
-fn Decoder.next_pieces(edit self) -> List<Piece> {
+fn Rounds.next_pieces(edit self) -> List<Piece> {
   proved require @is_set_up(), @next_piece_start <= @limit
-  claim identical(self, Decoder { ..old self, next_piece_start: @next_piece_start })
+  claim identical(self, Rounds { ..old self, next_piece_start: @next_piece_start })
   claim @are_pieces(result, old @next_piece_start)
   claim result.is_empty() == (old @next_piece_start == @limit)
   claim never panics
@@ -454,14 +465,14 @@ fn Decoder.next_pieces(edit self) -> List<Piece> {
 // ended. A thread's first guess has none before it.
 type Attempt { guess: Guess, after: Size?, seam: Seam? }
 
-fn Decoder.attempt_all(edit self, pieces: [Piece], edit output: [u8]) -> List<Attempt> {
+fn Rounds.attempt_all(edit self, pieces: [Piece], edit output: [u8]) -> List<Attempt> {
   proved require @is_set_up(),
     are_held(@confirmed, @last_scratch, @room),
     output.size <= symbols_in(@confirmed).size
   proved require pieces.size <= @plan.threads * lane_count,
     every piece in pieces { piece.fits(@reader, @room) }
   proved require @confirmed.size <= @plan.threads * lane_count
-  claim identical(self, Decoder { ..old self, scratch: @scratch })
+  claim identical(self, Rounds { ..old self, scratch: @scratch })
     and @scratch.size == old @scratch.size
   claim output == symbols_in(@confirmed)[..output.size]
   claim result.size == pieces.size and every i, attempt in result {
@@ -570,7 +581,7 @@ fn find_seam(reader: Reader, plan: Plan, from: Size, piece: Piece, guess: Guess)
 }
 
 // Keeps a guess from its seam on. This is the only way that a guessed symbol reaches the output.
-fn Decoder.join(
+fn Rounds.join(
   edit self,
   take seam: Seam,
   piece: Piece,
@@ -596,7 +607,7 @@ fn Decoder.join(
 
 // Writes over the guess at the round's piece number `index`. This is the only reading that can
 // fail.
-fn Decoder.read_again(edit self, index: Size, piece: Piece) -> Confirmed fails NoWord {
+fn Rounds.read_again(edit self, index: Size, piece: Piece) -> Confirmed fails NoWord {
   proved require @can_confirm(piece), room_of(@scratch, index, @room) is not none
   proved require position_after(@reader.code, @reader.stream, @from, @report.symbol_count)
     == @boundary

@@ -3,6 +3,7 @@ import ./code { Word }
 import ./plain
 import ./plan { max_seam_bits }
 import ./styles { any_style }
+import ./uniform { Uniform }
 
 const untouched: u8 = 0xEE
 

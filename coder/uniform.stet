@@ -9,6 +9,8 @@ import cpu/simd512
 import ./bits { byte_in, load_shows, shift_shows_rest, shows_alike }
 import ./byte_map { ByteMap }
 import ./code { Code, aligned_begins, only_one_begins, window_has_word, word_is_found }
+import ./decoder { Batch, NoWord, Report, Task }
+import ./plan { UsedThreads }
 import ./reading { position_after, read_from, reads_rest }
 import ./stream { Stream }
 
@@ -24,10 +26,10 @@ pub spec fn Uniform.is_for(self, code: Code) -> Bool {
   }
 }
 
-// The symbol for the stream's run of bits that has this number.
-pub spec fn Uniform.symbol_at(self, stream: Stream, number: Int) -> u8 {
+// The symbol for the run of bits that comes after `number` others, counting from bit `from`.
+pub spec fn Uniform.symbol_at(self, stream: Stream, from: Int, number: Int) -> u8 {
   opaque
-  @symbols.get(bits_at(stream, number * @length, @length))
+  @symbols.get(bits_at(stream, from + number * @length, @length))
 }
 
 // Returns none if it isn't such a code.
@@ -50,15 +52,144 @@ pub fn Uniform.of(code: Code) -> Uniform? {
   Uniform { length, symbols: ByteMap.of(bits => symbols[bits]) }
 }
 
+// A reading of all the whole words from bit `from` on, which are one batch.
+pub type UniformRun {
+  uniform: Uniform,
+  stream: Stream,
+  from: Size,
+  threads: UsedThreads,
+  pub readonly report: Report,
+  pub readonly is_done: Bool = false,
+  code: ProofOnly<Code>,
+  limit: ProofOnly<Size>,
+}
+  claim @uniform.is_for(@code) and @from <= @stream.bit_count
+  claim @limit <= @from + @report.symbol_count * @uniform.length
+  claim @report.symbol_count == (@stream.bit_count - @from) / @uniform.length
+
+pub spec fn UniformRun.task(self) -> Task {
+  Task { code: @code, stream: @stream, from: @from, limit: @limit }
+}
+
+pub spec fn UniformRun.passed(self) -> Int {
+  if @is_done { @report.symbol_count } else { 0 }
+}
+
+// Fails if the whole words end before bit `limit`.
+pub fn UniformRun.new(
+  uniform: Uniform,
+  stream: Stream,
+  from: Size,
+  limit: Size,
+  threads: UsedThreads,
+  code: ProofOnly<Code>,
+) -> UniformRun fails NoWord {
+  spec task = Task { code, stream, from, limit }
+
+  proved require uniform.is_for(code), from <= limit <= stream.bit_count
+
+  claim if succeeds { identical(result.task(), task) and not result.is_done }
+  claim if fails NoWord(stuck) { task.is_damaged_at(stuck.at) }
+
+  proof reads_uniform(uniform, code, stream, from)
+  symbol_count = (stream.bit_count - from) / uniform.length
+  end = from + symbol_count * uniform.length
+  if end < limit { fail NoWord { at: end } }
+  UniformRun {
+    uniform,
+    stream,
+    from,
+    threads,
+    report: Report { symbol_count },
+    code,
+    limit: proof_only(limit),
+  }
+}
+
+pub fn UniformRun.next_batch(self) -> Batch? {
+  claim @task().is_next(@passed(), result) and (result is none) == @is_done
+  claim @report.symbol_count == (result?.end else @passed())
+
+  proof reads_uniform(@uniform, @code, @stream, @from)
+  if @is_done { return none }
+  count = @report.symbol_count
+  boundary = @from + count * @uniform.length
+  proof {
+    steps_evenly(@uniform, @code, @stream, @from, count)
+    reads_rest(@code, @stream, @from, count, boundary)
+  }
+
+  Batch { end: count, boundary, likely_count: count }
+}
+
+// Writes nothing unless `place` is just the size for the batch.
+pub fn UniformRun.write(edit self, edit place: [u8]) {
+  claim identical(self, UniformRun { ..old self, report: @report, is_done: true })
+  claim place
+    == if place.size == @report.symbol_count {
+      read_from(@code, @stream, @from).symbols
+    } else {
+      old place
+    }
+
+  @is_done = true
+  if place.size != @report.symbol_count { return }
+  proof reads_uniform(@uniform, @code, @stream, @from)
+  @report.joined = @uniform.decode(@stream, @from, edit place, @threads)
+}
+
+// Fills `output` with the symbols from bit `from` on. Returns how many pieces that took, of which
+// each thread has one.
+fn Uniform.decode(
+  self,
+  stream: Stream,
+  from: Size,
+  edit output: [u8],
+  threads: UsedThreads,
+) -> Size {
+  proved require from + output.size * @length <= stream.bit_count
+  claim every i, symbol in output { symbol == @symbol_at(stream, from, i) }
+  claim never panics
+  claim terminates
+
+  // Vectors have to start at a whole byte, as every eighth word of a stream does.
+  var lead: Size = 0
+  while lead < output.size and (from + lead * @length) % 8 != 0 {
+    invariant lead <= output.size
+      and every i in 0..lead { output[i] == @symbol_at(stream, from, i) }
+
+    output[lead] = @read_one(stream, from, lead)
+    lead += 1
+  }
+
+  edit rest = output[lead..]
+  piece_size = max(1, rest.size.ceil_div(threads)).round_up(8)
+  rest.parallel_chunks(piece_size, (first, edit piece) => {
+    invariant every i in 0..min(first, rest.size) { rest[i] == @symbol_at(stream, from, lead + i) }
+
+    @read(stream, from, lead + first, edit piece)
+  })
+
+  rest.size.ceil_div(piece_size)
+}
+
+inline fn Uniform.read_one(self, stream: Stream, from: Size, number: Size) -> u8 {
+  require from + number * @length <= stream.bit_count
+  claim result == @symbol_at(stream, from, number)
+
+  @symbols.get(u8(stream.window(from + number * @length) >> (64 - @length)))
+}
+
 // Eight words take a whole number of bytes, and a batch is this many of those groups.
 const groups_per_batch = 32
 const batch_size = 8 * groups_per_batch
 
-// Fills `output` with the stream's symbols from number `first` on.
-pub simd fn Uniform.read(self, stream: Stream, first: Size, edit output: [u8]) {
-  require first % 8 == 0, (first + output.size) * @length <= stream.bit_count
+// Fills `output` with the symbols from number `first` on, counting from bit `from`.
+simd fn Uniform.read(self, stream: Stream, from: Size, first: Size, edit output: [u8]) {
+  require (from + first * @length) % 8 == 0,
+    from + (first + output.size) * @length <= stream.bit_count
   claim output.size == old output.size
-    and every i, symbol in output { symbol == @symbol_at(stream, first + i) }
+    and every i, symbol in output { symbol == @symbol_at(stream, from, first + i) }
   claim never panics
   claim terminates
 
@@ -76,10 +207,10 @@ pub simd fn Uniform.read(self, stream: Stream, first: Size, edit output: [u8]) {
   while done + batch_size <= output.size {
     invariant done % 8 == 0
       and done <= output.size
-      and every i in 0..done { output[i] == @symbol_at(stream, first + i) }
+      and every i in 0..done { output[i] == @symbol_at(stream, from, first + i) }
 
     // Each group's load takes eight bytes, however few it has.
-    start = (first + done) / 8 * length
+    start = (from + first * length) / 8 + done / 8 * length
     bytes = stream.bytes.slice(start, start + batch_size) else break
     var groups = [u64(0); groups_per_batch]
     for k in 0..groups_per_batch { groups[k] = bytes.load_be64(offsets[k]) }
@@ -99,9 +230,17 @@ pub simd fn Uniform.read(self, stream: Stream, first: Size, edit output: [u8]) {
     }
 
     prove every i in 0..batch_size {
-      symbols.get(words[i]) == @symbol_at(stream, first + done + i)
+      symbols.get(words[i]) == @symbol_at(stream, from, first + done + i)
     } by {
-      group_has_symbol(self, stream, (first + done) / 8 + i / 8, loaded[i / 8], i % 8)
+      group_has_symbol(
+        self,
+        stream,
+        from,
+        first + done + i / 8 * 8,
+        start + i / 8 * length,
+        loaded[i / 8],
+        i % 8,
+      )
     }
 
     edit batch = output[done..done + batch_size]
@@ -109,9 +248,7 @@ pub simd fn Uniform.read(self, stream: Stream, first: Size, edit output: [u8]) {
     done += batch_size
   }
 
-  for i in done..output.size {
-    output[i] = symbols.get(u8(stream.window((first + i) * length) >> (64 - length)))
-  }
+  for i in done..output.size { output[i] = @read_one(stream, from, first + i) }
 }
 
 // `mask` has the lower halves of some fields, which have `bits` bits each. Moves each upper half
@@ -121,19 +258,20 @@ inline fn halved(fields: u64, bits: Int, mask: u64, gap: Int) -> u64 {
 }
 
 // A plain reading finds a symbol for each whole run of bits, and stops after the last.
-pub proof fn reads_uniform(uniform: Uniform, code: Code, stream: Stream) {
-  spec plain = read_from(code, stream, 0)
-  spec count = stream.bit_count / uniform.length
+proof fn reads_uniform(uniform: Uniform, code: Code, stream: Stream, from: Size) {
+  spec plain = read_from(code, stream, from)
+  spec count = (stream.bit_count - from) / uniform.length
 
-  require uniform.is_for(code)
+  require uniform.is_for(code), from <= stream.bit_count
 
-  claim plain.symbols.size == count and plain.end == count * uniform.length
-  claim every i, symbol in plain.symbols { symbol == uniform.symbol_at(stream, i) }
+  claim plain.symbols.size == count and plain.end == from + count * uniform.length
+  claim every i, symbol in plain.symbols { symbol == uniform.symbol_at(stream, from, i) }
 
-  steps_evenly(uniform, code, stream, count)
-  reads_rest(code, stream, 0, count, count * uniform.length)
-  prove every i in 0..count { plain.symbols[i] == uniform.symbol_at(stream, i) } by {
-    finds_word(uniform, code, stream, i)
-    reads_rest(code, stream, 0, i, i * uniform.length)
+  steps_evenly(uniform, code, stream, from, count)
+  reads_rest(code, stream, from, count, from + count * uniform.length)
+  prove every i in 0..count { plain.symbols[i] == uniform.symbol_at(stream, from, i) } by {
+    steps_evenly(uniform, code, stream, from, i)
+    finds_word(uniform, code, stream, from, i)
+    reads_rest(code, stream, from, i, from + i * uniform.length)
   }
 }

@@ -17,6 +17,6 @@ test "any part of a stream is what a plain reader finds there" (seed: u64) {
   first = rng.below(truth.size / 4 + 1).round_down(8)
   var output = List.filled(truth.size - first - rng.below(truth.size / 4 + 1), u8(0))
   uniform = try Uniform.of(Code.of(words))
-  uniform.read(Stream { bytes, bit_count: bits.size }, first, edit output)
+  uniform.read(Stream { bytes, bit_count: bits.size }, 0, first, edit output)
   expect output == truth[first..first + output.size]
 }

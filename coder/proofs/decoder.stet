@@ -1,5 +1,39 @@
 part of decoder
 
+spec fn Decoder.task(self) -> Task {
+  match self {
+    :at_once(run) => run.task()
+    :in_rounds(rounds) => rounds.task()
+  }
+}
+
+// How many symbols come before its next batch.
+spec fn Decoder.passed(self) -> Int {
+  match self {
+    :at_once(run) => run.passed()
+    :in_rounds(rounds) => rounds.passed
+  }
+}
+
+spec fn Decoder.is_ready(self) -> Bool {
+  opaque
+  if self is :in_rounds(rounds) { rounds.is_between_rounds() }
+}
+
+spec fn Decoder.work_left(self) -> Int {
+  match self {
+    :at_once(run) => Int(not run.is_done)
+    :in_rounds(rounds) => rounds.work_left()
+  }
+}
+
+spec fn Decoder.is_done(self) -> Bool {
+  match self {
+    :at_once(run) => run.is_done
+    :in_rounds(rounds) => rounds.is_done()
+  }
+}
+
 // The part of the scratch space that's for the round's piece number `index`.
 spec fn room_of(scratch: [List<u8>], index: Int, room: Int) -> [u8]? {
   opaque
@@ -27,14 +61,11 @@ spec fn are_held(confirmed: [Confirmed], scratch: [List<u8>], room: Int) -> Bool
   every i, part in confirmed { part.is_in(room_of(scratch, i, room)) }
 }
 
-spec fn Decoder.is_for(self, code: Code, stream: Stream, from: Int, limit: Int) -> Bool {
-  identical(@reader.code, code)
-    and identical(@reader.stream, stream)
-    and @from == from
-    and @limit == limit
+spec fn Rounds.task(self) -> Task {
+  Task { code: @reader.code, stream: @reader.stream, from: @from, limit: @limit }
 }
 
-spec fn Decoder.is_set_up(self) -> Bool {
+spec fn Rounds.is_set_up(self) -> Bool {
   @limit <= @reader.stream.bit_count
     and max_length <= @plan.piece_bits <= max_piece_bits
     and @scratch.size == @plan.threads
@@ -62,7 +93,7 @@ spec fn is_true_so_far(
 }
 
 // Whether the true boundary has been carried across every piece before bit `start`.
-spec fn Decoder.has_got_to(self, start: Int, passed: Int) -> Bool {
+spec fn Rounds.has_got_to(self, start: Int, passed: Int) -> Bool {
   start <= @boundary <= @reader.stream.bit_count
     and @report.is_within(start, @limit)
     and is_true_so_far(
@@ -76,36 +107,20 @@ spec fn Report.is_within(self, bits: Int, limit: Int) -> Bool {
     and @recovery_bits <= 2 * bits + if bits < limit { 0 } else { max_length }
 }
 
-spec fn Decoder.is_between_rounds(self, passed: Int) -> Bool {
+spec fn Rounds.is_between_rounds(self) -> Bool {
   @is_set_up()
     and @next_piece_start <= @limit
-    and @has_got_to(@next_piece_start, passed)
+    and @has_got_to(@next_piece_start, @passed)
     and @confirmed.size <= @plan.threads * lane_count
     and are_held(@confirmed, @last_scratch, @room)
 }
 
-proof fn has_finished(decoder: Decoder, passed: Int) {
-  spec plain = read_from(decoder.reader.code, decoder.reader.stream, 0)
-
-  require decoder.is_between_rounds(passed), decoder.is_done()
-  require decoder.from == 0, decoder.limit == decoder.reader.stream.bit_count
-
-  claim plain.end == decoder.reader.stream.bit_count
-  claim plain.symbols.size == passed and passed == decoder.report.symbol_count
-
-  reads_rest(
-    decoder.reader.code,
-    decoder.reader.stream,
-    0,
-    decoder.report.symbol_count,
-    decoder.boundary,
-  )
-}
+spec fn Rounds.work_left(self) -> Int { @limit - @next_piece_start + Int(not @is_done()) }
 
 spec fn start_of(pieces: [Piece], i: Int, end: Int) -> Int { pieces.get(i)?.start else end }
 
 // Whether these pieces follow each other from bit `start` to the start of the next.
-spec fn Decoder.are_pieces(self, pieces: [Piece], start: Int) -> Bool {
+spec fn Rounds.are_pieces(self, pieces: [Piece], start: Int) -> Bool {
   pieces.size <= @plan.threads * lane_count
     and @next_piece_start <= @limit
     and start_of(pieces, 0, @next_piece_start) == start
@@ -115,7 +130,7 @@ spec fn Decoder.are_pieces(self, pieces: [Piece], start: Int) -> Bool {
     }
 }
 
-spec fn Decoder.is_piece(self, piece: Piece) -> Bool {
+spec fn Rounds.is_piece(self, piece: Piece) -> Bool {
   piece.start < piece.limit and piece.limit == min(piece.start + @plan.piece_bits, @limit)
 }
 
@@ -197,7 +212,7 @@ proof fn attempts_line_up(
   }
 }
 
-spec fn Decoder.can_confirm(self, piece: Piece) -> Bool {
+spec fn Rounds.can_confirm(self, piece: Piece) -> Bool {
   @is_set_up()
     and @is_piece(piece)
     and piece.start <= @boundary <= @reader.stream.bit_count
@@ -206,14 +221,14 @@ spec fn Decoder.can_confirm(self, piece: Piece) -> Bool {
 
 // Whether `part` is what a plain reading finds from the boundary before to this one, which is past
 // the piece. No other piece's room has changed.
-spec fn Decoder.has_confirmed(
+spec fn Rounds.has_confirmed(
   self,
-  before: Decoder,
+  before: Rounds,
   part: Confirmed,
   index: Int,
   piece: Piece,
 ) -> Bool {
-  identical(self, Decoder { ..before, scratch: @scratch, boundary: @boundary, report: @report })
+  identical(self, Rounds { ..before, scratch: @scratch, boundary: @boundary, report: @report })
     and @scratch.size == before.scratch.size
     and (every other: Size {
       other == index or room_of(@scratch, other, @room) == room_of(before.scratch, other, @room)

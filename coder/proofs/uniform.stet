@@ -62,14 +62,14 @@ spec fn bits_at(stream: Stream, at: Int, length: Width) -> u8 {
   if 0 <= at <= stream.bit_count { u8.wrap(stream.window(at) >> (64 - length)) } else { 0 }
 }
 
-proof fn finds_word(uniform: Uniform, code: Code, stream: Stream, number: Int) {
-  spec at = number * uniform.length
+proof fn finds_word(uniform: Uniform, code: Code, stream: Stream, from: Size, number: Int) {
+  spec at = from + number * uniform.length
 
   require uniform.is_for(code), number >= 0, at + uniform.length <= stream.bit_count
 
   claim code.word_at(stream, at) is some(word)
     and word.length == uniform.length
-    and word.symbol == uniform.symbol_at(stream, number)
+    and word.symbol == uniform.symbol_at(stream, from, number)
 
   window = stream.window(at)
   word_for_window(code, uniform.length, window)
@@ -78,14 +78,14 @@ proof fn finds_word(uniform: Uniform, code: Code, stream: Stream, number: Int) {
   }
 }
 
-proof fn steps_evenly(uniform: Uniform, code: Code, stream: Stream, count: Int) {
-  require uniform.is_for(code), count >= 0, count * uniform.length <= stream.bit_count
-  claim position_after(code, stream, 0, count) == count * uniform.length
+proof fn steps_evenly(uniform: Uniform, code: Code, stream: Stream, from: Size, count: Int) {
+  require uniform.is_for(code), count >= 0, from + count * uniform.length <= stream.bit_count
+  claim position_after(code, stream, from, count) == from + count * uniform.length
   decreases count
 
   if count > 0 {
-    steps_evenly(uniform, code, stream, count - 1)
-    finds_word(uniform, code, stream, count - 1)
+    steps_evenly(uniform, code, stream, from, count - 1)
+    finds_word(uniform, code, stream, from, count - 1)
   }
 }
 
@@ -102,20 +102,29 @@ proof fn spread_has_word(window: u64, length: Width, i: Int) {
   claim byte_in(spread(window, length), i) == u8.wrap((window <<% (i * length)) >> (64 - length))
 }
 
-proof fn group_has_symbol(uniform: Uniform, stream: Stream, group: Int, window: u64, i: Int) {
+// The group's first word has this number, and starts at byte `start`.
+proof fn group_has_symbol(
+  uniform: Uniform,
+  stream: Stream,
+  from: Size,
+  number: Int,
+  start: Int,
+  window: u64,
+  i: Int,
+) {
   spec length = uniform.length
 
-  require 0 <= i < 8, group >= 0, group * length + 8 <= stream.bytes.size
-  require (8 * group + i + 1) * length <= stream.bit_count,
-    window == stream.bytes.load_be64(group * length)
+  require 0 <= i < 8, 0 <= start <= stream.bytes.size - 8, 8 * start == from + number * length
+  require from + (number + i + 1) * length <= stream.bit_count,
+    window == stream.bytes.load_be64(start)
 
   claim uniform.symbols.get(byte_in(spread(window, length), i))
-    == uniform.symbol_at(stream, 8 * group + i)
+    == uniform.symbol_at(stream, from, number + i)
 
-  at = (8 * group + i) * length
+  at = from + (number + i) * length
   prove 0 <= i * length <= 64 - length
   spread_has_word(window, length, i)
-  load_shows(stream.bytes, 8 * (group * length))
-  shift_shows_rest(window, stream.bytes, 8 * (group * length), 64, i * length)
+  load_shows(stream.bytes, 8 * start)
+  shift_shows_rest(window, stream.bytes, 8 * start, 64, i * length)
   shows_alike(stream.window(at), window <<% (i * length), stream.bytes, at, 57, length)
 }
