@@ -7,6 +7,7 @@ import ./coder/code as codes
 import ./coder/decoder
 import ./coder/encoder
 import ./coder/huffman
+import ./coder/outcome
 import ./coder/packed
 import ./coder/parts/decoding
 import ./coder/parts/encoding
@@ -29,9 +30,9 @@ pub type BadBitCount = streams.BadBitCount
 pub type Encoded = encoder.Encoded
 pub type MissingWord = encoder.MissingWord
 pub type Threads = plans.Threads
-pub type Report = decoder.Report
-pub type NoWord = decoder.NoWord
-pub type NoRoom = decoder.NoRoom
+pub type Report = outcome.Report
+pub type NoWord = outcome.NoWord
+pub type NoRoom = outcome.NoRoom
 pub type Recovery = recovery.Recovery
 pub type Choice = builder.Choice
 pub type Tries = builder.Tries

@@ -1,5 +1,6 @@
 import random
 import ./code { Word }
+import ./lanes { lane_count }
 import ./plain
 import ./plan { max_seam_bits }
 import ./styles { any_style }

@@ -18,7 +18,8 @@ part proofs/packed, proofs/header
 
 import ./checksum { checksum, checksum_shows_change, plain_checksum }
 import ./code { Code, Length, Word, is_acceptable }
-import ./decoder { NoRoom, NoWord }
+import ./decoder
+import ./outcome { NoRoom, NoWord }
 import ./plan { Plan, Threads }
 import ./encoder { MissingWord }
 import ./reading { read_from }

@@ -9,7 +9,8 @@ import cpu/simd512
 import ./bits { byte_in, load_shows, shift_shows_rest, shows_alike }
 import ./byte_map { ByteMap }
 import ./code { Code, aligned_begins, only_one_begins, window_has_word, word_is_found }
-import ./decoder { Batch, NoWord, Report, Task }
+import ./batch { Batch, Task }
+import ./outcome { NoWord, Report }
 import ./plan { UsedThreads }
 import ./reading { position_after, read_from, reads_rest }
 import ./stream { Stream }

@@ -4,7 +4,8 @@
 // that's split between parts is read from a copy, of the few bytes on each side of the cut.
 
 import ../code { Code, max_length }
-import ../decoder { NoWord, decode_from }
+import ../decoder { decode_from }
+import ../outcome { NoWord }
 import ../plan { Threads }
 import ../reading { Reading, leads_to, read_from, reads_excerpt }
 import ../stream { BadBitCount, Stream, add_bits }
