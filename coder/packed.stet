@@ -9,6 +9,9 @@
 //     that length takes
 //   the rest  the stream, padded to a whole byte
 //
+// The *header* is all that comes before the stream. The part of it that's in the body, which is the
+// three counts and the table of words, is the stream's *description*.
+//
 // The size depends only on the words' lengths, so choosing for recovery doesn't change it. There's
 // no index.
 //
@@ -34,8 +37,8 @@ const old_magic = "ANY1"
 
 pub const body_start = 12
 
-// How much of a body comes before its words.
-pub const fixed_size = 18
+// Where a body's table of words starts.
+pub const table_start = 18
 
 pub type Damaged =
   | not_packed      // It doesn't begin as packed data does.
@@ -75,9 +78,9 @@ pub spec fn is_old_packing(bytes: [u8], code: Code, data: [u8]) -> Bool {
 spec fn is_body(body: [u8], code: Code, data: [u8]) -> Bool {
   opaque
   bits = bits_for(code, data)
-  has_header(body, code.words, data.size, bits.size)
+  is_described(body, code.words, data.size, bits.size)
     and first_missing(code, data) is none
-    and is_packed(body[header_size(code.words)..], bits)
+    and is_packed(body[table_end(code.words)..], bits)
 }
 
 pub fn pack(code: Code, data: [u8]) -> List<u8> fails MissingWord {
@@ -87,41 +90,43 @@ pub fn pack(code: Code, data: [u8]) -> List<u8> fails MissingWord {
     succeeds and is_packing(result, code, data)
   }
 
-  stream_start = size_of_header(code)
+  stream_start = header_size(code)
   var (bytes, bit_count) = encoder.encode_after(8 * stream_start, code, data)
   spec encoded = bytes
-  header = body_header(code, data.size, bit_count)
-  bytes[body_start..stream_start].copy_from(header)
+  description = describe(code, data.size, bit_count)
+  bytes[body_start..stream_start].copy_from(description)
   proof {
     stream_is_kept(bytes[stream_start..], encoded, stream_start, bits_for(code, data))
-    makes_body(bytes[body_start..], header, bytes[stream_start..], code, data)
+    makes_body(bytes[body_start..], description, bytes[stream_start..], code, data)
   }
 
   seal(edit bytes)
   bytes
 }
 
-// How many bytes come before the stream.
-pub fn size_of_header(code: Code) -> Size {
-  claim result == body_start + header_size(code.words) and result <= 4096
+pub fn header_size(code: Code) -> Size {
+  claim result == body_start + table_end(code.words) and result <= 4096
   claim never panics
 
   proof is_acceptable(code)
-  body_start + fixed_size + code.words.sum(word => 2 + word.length.ceil_div(8))
+  body_start + table_start + code.words.sum(word => word_size(word.length))
 }
 
-// Returns what a body has before its stream.
-pub fn body_header(code: Code, symbol_count: Size, bit_count: Size) -> List<u8> {
-  claim is_body_header(result, code, symbol_count, bit_count)
+// How many bytes of the table a word takes.
+fn word_size(length: Length) -> Size { 2 + length.ceil_div(8) }
+
+// Returns the counts and the table of words.
+pub fn describe(code: Code, symbol_count: Size, bit_count: Size) -> List<u8> {
+  claim is_description(result, code, symbol_count, bit_count)
   claim never panics
 
   proof is_acceptable(code)
   words = words_in_bytes(code.words)
-  var bytes = List.filled(fixed_size + words.size, u8(0))
+  var bytes = List.filled(table_start + words.size, u8(0))
   bytes.store_be64(0, u64(symbol_count))
   bytes.store_be64(8, u64(bit_count))
   bytes.store_be16(16, u16(code.words.size))
-  bytes[fixed_size..].copy_from(words)
+  bytes[table_start..].copy_from(words)
   proof words_move(bytes, words, code.words)
   bytes
 }
@@ -146,7 +151,7 @@ fn words_in_bytes(words: [Word]) -> List<u8> {
   for i, word in words {
     spec before = bytes
     bytes.extend([word.symbol, u8(word.length)])
-    bytes.extend(word.bits.be_bytes().last_items(word.length.ceil_div(8)))
+    bytes.extend(word.bits.be_bytes().last_items(word_size(word.length) - 2))
     proof adds_a_word(bytes, before, words[..i], word)
   }
 
@@ -229,7 +234,7 @@ pub proof fn packing_unpacks(bytes: [u8], code: Code, data: [u8]) {
 
   body = if is_packing(bytes, code, data) { bytes[body_start..] } else { bytes[old_magic.size..] }
   count_is_possible(code, data)
-  prove is_header_for(body, code, data.size, bits_for(code, data).size)
+  prove is_body_for(body, code, data.size, bits_for(code, data).size)
   if parse(body) returns contents {
     order_is_ignored(contents.code, code, data)
     reads_back(contents.stream, contents.code, data)
@@ -237,16 +242,16 @@ pub proof fn packing_unpacks(bytes: [u8], code: Code, data: [u8]) {
 }
 
 // A header and a stream that were made apart are a packing.
-pub proof fn makes_packing(header: [u8], start: [u8], stream: [u8], code: Code, data: [u8]) {
+pub proof fn makes_packing(header: [u8], description: [u8], stream: [u8], code: Code, data: [u8]) {
   spec bits = bits_for(code, data)
 
-  require header == magic.bytes + plain_checksum(start + stream).be_bytes() + start
-  require is_body_header(start, code, data.size, bits.size), first_missing(code, data) is none
+  require header == magic.bytes + plain_checksum(description + stream).be_bytes() + description
+  require is_description(description, code, data.size, bits.size), first_missing(code, data) is none
   require stream.size == bits.size.ceil_div(8), is_packed(stream, bits)
 
   claim is_packing(header + stream, code, data)
 
-  makes_body(start + stream, start, stream, code, data)
+  makes_body(description + stream, description, stream, code, data)
 }
 
 // The format leaves no choice of bytes.
@@ -327,45 +332,45 @@ fn parse(body: [u8]) -> Contents fails Damaged {
   claim every code: Code {
     every symbol_count: Size {
       every bit_count: Size {
-        if is_header_for(body, code, symbol_count, bit_count) {
+        if is_body_for(body, code, symbol_count, bit_count) {
           succeeds
             and is_permutation(result.code.words, code.words)
             and result.symbol_count == symbol_count
             and result.stream.bit_count == bit_count
-            and result.stream.bytes == body[header_size(code.words)..]
+            and result.stream.bytes == body[table_end(code.words)..]
         }
       }
     }
   }
 
-  if body.size < fixed_size { fail :wrong_size }
-  (words, at) = parse_words(body)
+  var table = TableReader.new()
+  table.read(body)
   prove every code: Code {
-    if has_code(body, code.words) { words == code.words and can_be_accepted(words) }
+    if has_code(body, code.words) { table.words == code.words and can_be_accepted(table.words) }
   } by {
     is_acceptable(code)
   }
 
-  code = Code.of(words) catch _ { fail :bad_code }
+  code = table.code()
   prove every other: Code {
     every symbol_count: Size {
       every bit_count: Size {
-        if is_header_for(body, other, symbol_count, bit_count) {
+        if is_body_for(body, other, symbol_count, bit_count) {
           symbol_count <= code.most_symbols(bit_count)
         }
       }
     }
   }
 
-  (symbol_count, bit_count) = check_counts(counts_in(body), code, body.size - at)
-  Contents { code, stream: Stream { bytes: body[at..], bit_count }, symbol_count }
+  (symbol_count, bit_count) = check_counts(counts_in(body), code, body.size - table.end)
+  Contents { code, stream: Stream { bytes: body[table.end..], bit_count }, symbol_count }
 }
 
 // How many symbols and bits a header says that its stream has, and how many words its code has.
 pub data Counts { symbols: u64, bits: u64, words: u16 }
 
 pub fn counts_in(body: [u8]) -> Counts {
-  require body.size >= fixed_size
+  require body.size >= table_start
 
   Counts { symbols: body.load_be64(0), bits: body.load_be64(8), words: body.load_be16(16) }
 }
@@ -381,57 +386,67 @@ pub fn check_counts(stated: Counts, code: Code, stream_size: Size) -> (Size, Siz
   (symbol_count, bit_count)
 }
 
-// Returns the header's words, and where they end.
-fn parse_words(body: [u8]) -> (List<Word>, Size) fails Damaged {
-  require body.size >= fixed_size
-  claim never panics
-  claim if succeeds { result.1 <= body.size }
-  claim every written: List<Word> {
-    if has_code(body, written) {
-      succeeds and result.0 == written and result.1 == header_size(written)
-    }
+// The words that have been read from a body's table, and where in the body they end.
+pub type TableReader { pub readonly words: List<Word>, pub readonly end: Size }
+  claim @end == table_end(@words)
+
+pub fn TableReader.new() -> TableReader { TableReader { words: [], end: table_start } }
+
+// Reads the rest of the table. After `wrong_size`, it can go on when there's more of the body.
+pub fn TableReader.read(edit self, body: [u8]) fails Damaged {
+  proved require @words.is_empty() or begins_table(body, @words)
+  claim (old @words).is_prefix_of(@words)
+  claim if succeeds {
+    has_code(body, @words) and @end <= body.size
+  } else if body.size < table_start {
+    fails :wrong_size and @words.is_empty()
+  } else {
+    begins_table(body, @words)
+      and if is_cut_short(body, @end) {
+        fails :wrong_size
+      } else {
+        fails :bad_code and is_impossible(body, @end)
+      }
   }
 
-  // The first word that's cut short or impossible decides the failure.
+  // A whole table is read back, and otherwise its first word that's cut short or impossible decides
+  // the failure.
+  claim every written: List<Word> {
+    if has_code(body, written) { succeeds and @words == written }
+  }
+
   claim every start: List<Word> {
     if begins_table(body, start) {
-      (if is_cut_short(body, header_size(start)) { fails :wrong_size })
-        and if is_impossible(body, header_size(start)) { fails :bad_code }
+      (if is_cut_short(body, table_end(start)) { fails :wrong_size })
+        and if is_impossible(body, table_end(start)) { fails :bad_code }
     }
   }
 
-  var words = List<Word>(), at: Size = fixed_size
-  for i in 0..Int(counts_in(body).words) {
-    invariant at <= body.size and words.size == i and at == header_size(words)
-    invariant every written: List<Word> {
-      if has_code(body, written) { words == written[..i] }
-    }
+  claim never panics
+  claim terminates
 
-    invariant every start: List<Word> {
-      if begins_table(body, start) and is_unreadable(body, header_size(start)) {
-        i <= start.size and words == start[..i]
-      }
-    }
+  if body.size < table_start { fail :wrong_size }
+  count = counts_in(body).words
+  while @words.size < count {
+    invariant @words.size <= count
+      and has_words(body, table_start, @words)
+      and (old @words).is_prefix_of(@words)
+    decreases Int(count) - @words.size
 
-    prove every written: List<Word> {
-      if has_code(body, written) { has_word(body, at, written[i]) }
-    }
-
-    prove every start: List<Word> {
-      if begins_table(body, start) and is_unreadable(body, header_size(start)) {
-        if i < start.size { has_word(body, at, start[i]) } else { at == header_size(start) }
-      }
-    }
-
-    word = parse_word(body, at)
-    words.push(word)
-    at += 2 + word.length.ceil_div(8)
+    proof has_one_reading(body, @words)
+    word = parse_word(body, @end)
+    @words.push(word)
+    @end += word_size(word.length)
   }
 
-  (words, at)
+  proof has_one_reading(body, @words)
 }
 
-pub fn parse_word(bytes: [u8], at: Size) -> Word fails Damaged {
+pub fn TableReader.code(self) -> Code fails Damaged {
+  Code.of(@words) catch _ { fail :bad_code }
+}
+
+fn parse_word(bytes: [u8], at: Size) -> Word fails Damaged {
   claim never panics
   claim if succeeds { has_word(bytes, at, result) }
   claim every word: Word {
@@ -448,7 +463,7 @@ pub fn parse_word(bytes: [u8], at: Size) -> Word fails Damaged {
 
   [symbol, stated_length] = bytes.slice(at, at + 2) else fail :wrong_size
   length = Length.of(stated_length) else fail :bad_code
-  spelling = bytes.slice(at + 2, at + 2 + length.ceil_div(8)) else fail :wrong_size
+  spelling = bytes.slice(at + 2, at + word_size(length)) else fail :wrong_size
   var bits = u64(0)
   for i, byte in spelling {
     invariant bits == big_endian(spelling[..i]) and bits < 1 << (8 * i)

@@ -2,43 +2,36 @@
 
 import ../code { Code, Word }
 import ../packed {
-  Counts, Damaged, bad_table_dooms, body_of, body_start, counts_in, ends_in_header, find_body,
-  fixed_size, has_words, header_size, is_doomed, is_header, magic, parse_word, words_agree,
-  words_fit,
+  Counts, Damaged, TableReader, bad_table_dooms, body_of, body_start, counts_in, ends_in_header,
+  find_body, table_start, is_doomed, is_header, magic, table_runs_on, words_agree, words_fit,
 }
 
 // No header is larger than this, even one that says it has more words than a code can.
-const max_size = body_start + fixed_size + 9 * (1 << 16)
+const max_size = body_start + table_start + 9 * (1 << 16)
 
 pub type Header {
   pub readonly bytes: List<u8>,
-  // What it has of the body.
-  pub readonly body: List<u8>,
+  // The end of those bytes, which the checksum covers.
+  pub readonly description: List<u8>,
   // The old format has none.
   pub readonly checksum: u64?,
   pub readonly counts: Counts,
   pub readonly code: Code,
   pub readonly words: ProofOnly<List<Word>>,
 }
-  claim is_header(@bytes, @checksum, @counts, @words) and @body == body_of(@bytes)
+  claim is_header(@bytes, @checksum, @counts, @words) and @description == body_of(@bytes)
   claim @words.size < 1 << 16 and Code.of(@words) returns made and identical(made, @code)
 
 // It keeps the words that it has read, so that a long table in small parts is only read once.
-pub type HeaderReader {
-  pub readonly bytes: List<u8> = [],
-  pub readonly words: List<Word> = [],
-  words_end: Size = fixed_size,
-}
+pub type HeaderReader { pub readonly bytes: List<u8> = [], table: TableReader }
 
 // Whether it needs another part.
-pub spec fn HeaderReader.is_waiting(self) -> Bool {
-  ends_in_header(@bytes, @words) and @words_end == header_size(@words)
-}
+pub spec fn HeaderReader.is_waiting(self) -> Bool { ends_in_header(@bytes, @table.words) }
 
 pub fn HeaderReader.new() -> HeaderReader {
   claim result.is_waiting() and result.bytes == []
 
-  HeaderReader {}
+  HeaderReader { table: TableReader.new() }
 }
 
 // Returns the header if this part completes it. It only fails if no later part could help.
@@ -65,37 +58,31 @@ pub fn HeaderReader.add(edit self, part: [u8]) -> Header? fails Damaged {
   @bytes.extend(part.first_items(max_size))
   if @bytes.size < magic.size { return none }
   (body, checksum) = find_body(@bytes) catch :wrong_size { return none }
-  if body.size < fixed_size { return none }
-  counts = counts_in(body)
-  body_at = @bytes.size - body.size
-  while @words.size < counts.words {
-    invariant @words.size <= counts.words
-      and has_words(body, fixed_size, @words)
-      and @words_end == header_size(@words)
-    invariant body_at + @words_end > old @bytes.size
-      or (@words == old @words and body_of(old @bytes).size >= fixed_size)
-    decreases Int(counts.words) - @words.size
-
-    proof {
-      words_fit(body, @words)
-      bad_table_dooms(@bytes, @words)
-    }
-
-    word = parse_word(body, @words_end) catch :wrong_size { return none }
-    @words.push(word)
-    @words_end += 2 + word.length.ceil_div(8)
+  @table.read(body) catch damage {
+    if damage is :wrong_size { return none }
+    proof bad_table_dooms(@bytes, @table.words)
+    fail damage
   }
 
+  description = body[..@table.end]
   proof {
-    words_fit(body, @words)
-    bad_table_dooms(@bytes, @words)
-    words_agree(body, body[..@words_end], @words)
+    table_runs_on(old @bytes, old @table.words, @bytes, @table.words)
+    words_fit(body, @table.words)
+    bad_table_dooms(@bytes, @table.words)
+    words_agree(body, description, @table.words)
   }
 
-  code = Code.of(@words) catch _ { fail :bad_code }
-  bytes = @bytes[..body_at + @words_end]
-  prove body_of(bytes) == body[..@words_end]
-  Header { bytes, body: body[..@words_end], checksum, counts, code, words: proof_only(@words) }
+  code = @table.code()
+  bytes = @bytes[..@bytes.size - body.size + description.size]
+  prove body_of(bytes) == description
+  Header {
+    bytes,
+    description,
+    checksum,
+    counts: counts_in(body),
+    code,
+    words: proof_only(@table.words),
+  }
 }
 
 // What's wrong with data that ends here, before its header does.

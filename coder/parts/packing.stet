@@ -6,7 +6,7 @@
 import ../checksum { DraftChecksum }
 import ../code { Code }
 import ../encoder { MissingWord }
-import ../packed { body_header, body_start, is_packing, magic, makes_packing, size_of_header }
+import ../packed { describe, body_start, is_packing, magic, makes_packing, header_size }
 import ../stream { add_bits }
 import ../writing { each_symbol_takes_a_bit }
 import ./encoding { Encoding }
@@ -18,7 +18,7 @@ pub type Packing {
   symbol_count: Size = 0,
   checksum: DraftChecksum,
 }
-  claim @header_size == size_of_header(@encoding.code) and @symbol_count == @encoding.input.size
+  claim @header_size == header_size(@encoding.code) and @symbol_count == @encoding.input.size
   claim @checksum.bytes().size == @header_size - body_start + @encoding.given.size
     and @checksum.bytes()[@header_size - body_start..] == @encoding.given
 
@@ -36,8 +36,8 @@ pub fn Packing.new(take code: Code) -> Packing {
   claim never panics
 
   var checksum = DraftChecksum.new()
-  checksum.add(body_header(code, 0, 0))
-  Packing { header_size: size_of_header(code), encoding: Encoding.new(code), checksum }
+  checksum.add(describe(code, 0, 0))
+  Packing { header_size: header_size(code), encoding: Encoding.new(code), checksum }
 }
 
 // Returns the bytes of the stream that this part completes.
@@ -75,8 +75,14 @@ pub fn Packing.finish(self) -> PackingEnd fails MissingWord {
   end = @encoding.finish()
   var checksum = copy @checksum
   checksum.add(end.rest)
-  start = body_header(@encoding.code, @symbol_count, end.bit_count)
-  header = concat([magic, checksum.value_with(start).be_bytes(), start])
-  proof makes_packing(header, start, @encoding.given + end.rest, @encoding.code, @encoding.input)
+  description = describe(@encoding.code, @symbol_count, end.bit_count)
+  header = concat([magic, checksum.value_with(description).be_bytes(), description])
+  proof makes_packing(
+    header,
+    description,
+    @encoding.given + end.rest,
+    @encoding.code,
+    @encoding.input,
+  )
   PackingEnd { rest: end.rest, header }
 }

@@ -117,7 +117,7 @@ type Body { header: Header, checksum: RunningChecksum, progress: Progress }
   claim @progress.is_sound()
     and identical(@progress.code, @header.code)
     and @progress.stated_bits == @header.counts.bits
-  claim if @header.checksum is not none { @checksum.bytes == @header.body + @progress.input }
+  claim if @header.checksum is not none { @checksum.bytes == @header.description + @progress.input }
 
 spec fn Body.input(self) -> [u8] { @header.bytes + @progress.input }
 
@@ -131,7 +131,7 @@ fn Body.new(header: Header, threads: Threads) -> Body {
   claim result.input() == header.bytes and result.given() == []
 
   var checksum = RunningChecksum.new()
-  checksum.add(header.body, threads)
+  checksum.add(header.description, threads)
   Body { header, checksum, progress: Progress.new(header.code, header.counts.bits, threads) }
 }
 

@@ -20,8 +20,10 @@ spec fn is_unreadable(bytes: [u8], at: Int) -> Bool {
 }
 
 // Whether a body's table has these words and then more.
-spec fn begins_table(body: [u8], words: [Word]) -> Bool {
-  body.size >= fixed_size and words.size < body.load_be16(16) and has_words(body, fixed_size, words)
+pub spec fn begins_table(body: [u8], words: [Word]) -> Bool {
+  body.size >= table_start
+    and words.size < body.load_be16(16)
+    and has_words(body, table_start, words)
 }
 
 pub spec fn has_magic(bytes: [u8]) -> Bool {
@@ -36,10 +38,10 @@ pub spec fn body_of(bytes: [u8]) -> [u8] {
 pub spec fn ends_in_header(bytes: [u8], words: [Word]) -> Bool {
   body = body_of(bytes)
   (bytes.size < magic.size or has_magic(bytes))
-    and if body.size < fixed_size {
+    and if body.size < table_start {
       words.size == 0
     } else {
-      begins_table(body, words) and is_cut_short(body, header_size(words))
+      begins_table(body, words) and is_cut_short(body, table_end(words))
     }
 }
 
@@ -48,7 +50,7 @@ pub spec fn is_header(bytes: [u8], stated_checksum: u64?, counts: Counts, words:
   body = body_of(bytes)
   has_magic(bytes)
     and has_code(body, words)
-    and body.size == header_size(words)
+    and body.size == table_end(words)
     and counts.symbols == body.load_be64(0)
     and counts.bits == body.load_be64(8)
     and stated_checksum
@@ -66,16 +68,73 @@ pub spec fn is_doomed(bytes: [u8], damage: Damaged) -> Bool {
 
 // Words are read alike from any bytes that agree as far as the words go.
 pub proof fn words_agree(a: [u8], b: [u8], words: [Word]) {
-  spec end = header_size(words)
+  spec end = table_end(words)
 
-  require has_words(a, fixed_size, words), end <= min(a.size, b.size), a[..end] == b[..end]
+  require has_words(a, table_start, words), end <= min(a.size, b.size), a[..end] == b[..end]
 
-  claim has_words(b, fixed_size, words)
+  claim has_words(b, table_start, words)
 }
 
 pub proof fn words_fit(body: [u8], words: [Word]) {
-  require has_words(body, fixed_size, words), body.size >= fixed_size
-  claim header_size(words) <= min(body.size, fixed_size + 9 * words.size)
+  require has_words(body, table_start, words), body.size >= table_start
+  claim table_end(words) <= min(body.size, table_start + 9 * words.size)
+}
+
+proof fn shorter_begins_longer(body: [u8], a: [Word], b: [Word], count: Int) {
+  require has_words(body, table_start, a),
+    has_words(body, table_start, b),
+    0 <= count <= min(a.size, b.size)
+  claim a[..count] == b[..count]
+  decreases count
+
+  if count > 0 { shorter_begins_longer(body, a, b, count - 1) }
+}
+
+proof fn has_next_word(body: [u8], start: [Word], words: [Word]) {
+  require has_words(body, table_start, words), start.size < words.size, start == words[..start.size]
+  claim has_word(body, table_end(start), words[start.size])
+    and not is_unreadable(body, table_end(start))
+  claim table_end(start) + 2 + words[start.size].length.ceil_div(8) <= table_end(words)
+
+  prove has_word(body, table_start + size_of(words[..start.size]), words[start.size])
+  prove table_end(words[..start.size + 1]) <= table_end(words)
+}
+
+// A table ends after any of its bytes that ended inside it.
+pub proof fn table_runs_on(before: [u8], start: [Word], bytes: [u8], words: [Word]) {
+  require ends_in_header(before, start), before.is_prefix_of(bytes), has_magic(bytes)
+  require has_code(body_of(bytes), words), start.is_prefix_of(words)
+  claim bytes.size - body_of(bytes).size + table_end(words) > before.size
+
+  if body_of(before).size >= table_start {
+    header_stays(before, bytes, start)
+    has_next_word(body_of(bytes), start, words)
+  }
+}
+
+// Any other words that a table begins with are these, or stop at one of them, or go on from them.
+proof fn has_one_reading(body: [u8], words: [Word]) {
+  require body.size >= table_start, has_words(body, table_start, words)
+  claim table_end(words) <= body.size
+  claim every other: List<Word> {
+    if has_words(body, table_start, other) {
+      if other.size < words.size {
+        not is_unreadable(body, table_end(other))
+      } else if other.size > words.size {
+        not is_unreadable(body, table_end(words))
+      } else {
+        other == words
+      }
+    }
+  } by {
+    if has_words(body, table_start, other) {
+      shorter_begins_longer(body, words, other, min(words.size, other.size))
+      if other.size < words.size { has_next_word(body, other, words) }
+      if words.size < other.size { has_next_word(body, words, other) }
+    }
+  }
+
+  words_fit(body, words)
 }
 
 // More bytes don't change what the first ones say.
@@ -84,20 +143,20 @@ proof fn header_stays(bytes: [u8], longer: [u8], words: [Word]) {
 
   require bytes.is_prefix_of(longer),
     has_magic(bytes),
-    body.size >= fixed_size,
-    has_words(body, fixed_size, words)
+    body.size >= table_start,
+    has_words(body, table_start, words)
 
   claim has_magic(longer) and longer.starts_with(old_magic) == bytes.starts_with(old_magic)
   claim body_of(longer) == body + longer[bytes.size..]
-    and has_words(body_of(longer), fixed_size, words)
+    and has_words(body_of(longer), table_start, words)
 }
 
 pub proof fn bad_table_dooms(bytes: [u8], words: List<Word>) {
   spec body = body_of(bytes)
 
-  require has_magic(bytes), body.size >= fixed_size, has_words(body, fixed_size, words)
+  require has_magic(bytes), body.size >= table_start, has_words(body, table_start, words)
 
-  claim if (begins_table(body, words) and is_impossible(body, header_size(words)))
+  claim if (begins_table(body, words) and is_impossible(body, table_end(words)))
       or (has_code(body, words) and Code.of(words) fails _) {
     is_doomed(bytes, :bad_code)
   } by {

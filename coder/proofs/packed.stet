@@ -6,7 +6,8 @@ spec fn size_of(words: [Word]) -> Int {
   words.sum(word => 2 + word.length.ceil_div(8))
 }
 
-pub spec fn header_size(words: [Word]) -> Int { fixed_size + size_of(words) }
+// Where in a body a table of these words ends.
+pub spec fn table_end(words: [Word]) -> Int { table_start + size_of(words) }
 
 spec fn has_word(bytes: [u8], at: Int, word: Word) -> Bool {
   end = at + 2 + word.length.ceil_div(8)
@@ -22,25 +23,25 @@ pub spec fn has_words(bytes: [u8], at: Int, words: [Word]) -> Bool {
 }
 
 pub spec fn has_code(bytes: [u8], words: [Word]) -> Bool {
-  bytes.size >= fixed_size
+  bytes.size >= table_start
     and bytes.load_be16(16) == words.size
-    and has_words(bytes, fixed_size, words)
+    and has_words(bytes, table_start, words)
 }
 
-spec fn has_header(bytes: [u8], words: [Word], symbol_count: Int, bit_count: Int) -> Bool {
+spec fn is_described(bytes: [u8], words: [Word], symbol_count: Int, bit_count: Int) -> Bool {
   bit_count >= 0
     and has_code(bytes, words)
     and bytes.load_be64(0) == symbol_count
     and bytes.load_be64(8) == bit_count
-    and bytes.size == header_size(words) + bit_count.ceil_div(8)
+    and bytes.size == table_end(words) + bit_count.ceil_div(8)
 }
 
 spec fn is_possible(words: [Word], symbol_count: Int, bit_count: Int) -> Bool {
   symbol_count == 0 or any word in words { symbol_count * word.length <= bit_count }
 }
 
-spec fn is_header_for(bytes: [u8], code: Code, symbol_count: Int, bit_count: Int) -> Bool {
-  has_header(bytes, code.words, symbol_count, bit_count)
+spec fn is_body_for(bytes: [u8], code: Code, symbol_count: Int, bit_count: Int) -> Bool {
+  is_described(bytes, code.words, symbol_count, bit_count)
     and is_possible(code.words, symbol_count, bit_count)
 }
 
@@ -56,10 +57,10 @@ proof fn count_is_possible(code: Code, data: [u8]) {
 }
 
 proof fn words_move(bytes: [u8], other: [u8], words: [Word]) {
-  require fixed_size + other.size <= bytes.size,
-    bytes[fixed_size..fixed_size + other.size] == other,
+  require table_start + other.size <= bytes.size,
+    bytes[table_start..table_start + other.size] == other,
     has_words(other, 0, words)
-  claim has_words(bytes, fixed_size, words)
+  claim has_words(bytes, table_start, words)
 }
 
 proof fn adds_a_word(bytes: [u8], before: [u8], words: [Word], word: Word) {
@@ -84,18 +85,17 @@ proof fn stream_is_kept(stream: [u8], encoded: [u8], first: Int, bits: [Bool]) {
   claim is_packed(stream, bits)
 }
 
-// Whether these bytes are all that a body has before its stream.
-pub spec fn is_body_header(bytes: [u8], code: Code, symbol_count: Int, bit_count: Int) -> Bool {
-  bytes.size == header_size(code.words)
+pub spec fn is_description(bytes: [u8], code: Code, symbol_count: Int, bit_count: Int) -> Bool {
+  bytes.size == table_end(code.words)
     and has_code(bytes, code.words)
     and bytes.load_be64(0) == symbol_count
     and bytes.load_be64(8) == bit_count
 }
 
-proof fn makes_body(body: [u8], header: [u8], stream: [u8], code: Code, data: [u8]) {
+proof fn makes_body(body: [u8], description: [u8], stream: [u8], code: Code, data: [u8]) {
   spec bits = bits_for(code, data)
 
-  require body == header + stream, is_body_header(header, code, data.size, bits.size)
+  require body == description + stream, is_description(description, code, data.size, bits.size)
   require first_missing(code, data) is none,
     stream.size == bits.size.ceil_div(8),
     is_packed(stream, bits)
@@ -104,17 +104,17 @@ proof fn makes_body(body: [u8], header: [u8], stream: [u8], code: Code, data: [u
 }
 
 proof fn has_one_table(a: [u8], b: [u8], words: [Word], count: Int) {
-  spec end = header_size(words[..count])
+  spec end = table_end(words[..count])
 
   require has_code(a, words), has_code(b, words), 0 <= count <= words.size
 
-  claim end <= min(a.size, b.size) and a[fixed_size..end] == b[fixed_size..end]
+  claim end <= min(a.size, b.size) and a[table_start..end] == b[table_start..end]
 
   decreases count
 
   if count > 0 {
     has_one_table(a, b, words, count - 1)
-    at = header_size(words[..count - 1])
+    at = table_end(words[..count - 1])
     big_endian_order(a[at + 2..end], b[at + 2..end])
   }
 }
@@ -124,5 +124,5 @@ proof fn has_one_body(a: [u8], b: [u8], code: Code, data: [u8]) {
   claim a == b
 
   has_one_table(a, b, code.words, code.words.size)
-  packs_one_way(a[header_size(code.words)..], b[header_size(code.words)..], bits_for(code, data))
+  packs_one_way(a[table_end(code.words)..], b[table_end(code.words)..], bits_for(code, data))
 }
