@@ -40,6 +40,12 @@ pub const body_start = 12
 // Where a body's table of words starts.
 pub const table_start = 18
 
+// Every way of unpacking gives the first failure that it meets in these steps:
+//
+//   1. `find_body`     not_packed, or wrong_size
+//   2. `TableReader`   wrong_size or bad_code at the first word that's either, and then bad_code
+//   3. `check_counts`  wrong_size, and then wrong_count if the bits couldn't hold so many symbols
+//   4. `judge`         no_word, wrong_count, and then wrong_checksum
 pub type Damaged =
   | not_packed      // It doesn't begin as packed data does.
   | wrong_size      // It's cut short, or has bytes after the stream.
@@ -163,18 +169,9 @@ pub fn unpack(bytes: [u8], threads: Threads) -> List<u8> fails Damaged {
   claim if unpack_plainly(bytes) returns data { succeeds and result == data }
   claim if unpack_plainly(bytes) fails damage { fails Damaged(found) and found == damage }
 
-  (body, stated_checksum) = find_body(bytes)
-  contents = parse(body)
-  plan = Plan.of(contents.code, contents.stream, threads)
-  var data = List.filled(contents.symbol_count, u8(0))
-  if plan.threads > 1 and plan.uniform is none { map_pages(edit data, plan.threads) }
-  contents.decode_into(edit data, plan)
-
-  // This comes last, since each of the other failures says more about the damage.
-  if stated_checksum is some(stated) and stated != checksum(body, plan.threads) {
-    fail :wrong_checksum
-  }
-
+  opened = Opened.of(bytes, threads)
+  var data = opened.plan.new_output(opened.contents.symbol_count)
+  judge(opened.stated(), opened.decode_into(edit data), () => opened.is_changed())
   data
 }
 
@@ -193,19 +190,70 @@ pub fn unpack_into(bytes: [u8], edit output: [u8], threads: Threads) -> Size
     byte == (old output)[i] or byte == trusted_symbols(bytes).get(i)
   }
 
-  (body, stated_checksum) = find_body(bytes)
-  contents = parse(body)
-  plan = Plan.of(contents.code, contents.stream, threads)
-  needed = contents.symbol_count
+  opened = Opened.of(bytes, threads)
+  needed = opened.contents.symbol_count
 
   // The checksum is worked out first, so that damaged data never reaches the caller's memory. The
   // stream is read even if none of it can be kept, since a fault in it decides the failure.
-  is_changed = stated_checksum is some(stated) and stated != checksum(body, plan.threads)
+  is_changed = opened.is_changed()
   kept = if is_changed or needed > output.size { 0 } else { needed }
-  contents.decode_into(edit output[..kept], plan)
-  if is_changed { fail Damaged.wrong_checksum }
+  judge(opened.stated(), opened.decode_into(edit output[..kept]), () => is_changed)
   if needed > output.size { fail NoRoom { needed } }
   needed
+}
+
+// How long a stream is, or how far a reading of it got.
+pub data Extent { symbols: Size, bits: Size }
+
+// Fails unless the stream was read just as the header stated, and matches the checksum. That comes
+// last, since each of the other failures says more about the damage.
+pub inline fn judge(stated: Extent, found: Extent, is_changed: fn() -> Bool) fails Damaged {
+  if found.bits != stated.bits { fail :no_word(found.bits) }
+  if found.symbols != stated.symbols { fail :wrong_count }
+  if is_changed() { fail :wrong_checksum }
+}
+
+// Whole packed data with nothing wrong in its header, and the plan for decoding its stream.
+type Opened { body: [u8], stated_checksum: u64?, contents: Contents, plan: Plan }
+  claim @plan.suits(@contents.code)
+
+fn Opened.of(bytes: [u8], threads: Threads) -> Opened fails Damaged {
+  (body, stated_checksum) = find_body(bytes)
+  contents = parse(body)
+  plan = Plan.of(contents.code, contents.stream, threads)
+  Opened { body, stated_checksum, contents, plan }
+}
+
+fn Opened.stated(self) -> Extent {
+  Extent { symbols: @contents.symbol_count, bits: @contents.stream.bit_count }
+}
+
+fn Opened.is_changed(self) -> Bool {
+  @stated_checksum is some(stated) and stated != checksum(@body, @plan.threads)
+}
+
+// Reads the stream, and fills `output` with its symbols if that has room for them all. If it stops
+// before the end, the result has no count of symbols.
+fn Opened.decode_into(self, edit output: [u8]) -> Extent {
+  spec plain = read_from(@contents.code, @contents.stream, 0)
+
+  claim result.bits == plain.end
+  claim if plain.end == @contents.stream.bit_count {
+    result.symbols == plain.symbols.size
+      and (output.size < plain.symbols.size or plain.symbols.is_prefix_of(output))
+  }
+
+  claim every i, byte in output { byte == (old output)[i] or byte == plain.symbols.get(i) }
+
+  Contents { code, stream, .. } = @contents
+  symbols = decoder.decode_into(code, stream, edit output, @plan).symbol_count catch e {
+    match e {
+      NoWord(stuck) => return Extent { symbols: 0, bits: stuck.at }
+      NoRoom(short) => short.needed
+    }
+  }
+
+  Extent { symbols, bits: stream.bit_count }
 }
 
 // What one plain reading makes of packed bytes.
@@ -278,14 +326,6 @@ pub proof fn change_is_noticed(bytes: [u8], code: Code, data: [u8], at: Int, byt
   }
 }
 
-// Has the system clear new memory's pages now, each thread its own. A round of guesses would come
-// to a page on several threads at once, and have it cleared once for each.
-fn map_pages(edit data: [u8], threads: Threads) {
-  data.parallel_chunks(max(1, data.size.ceil_div(threads)), (_, edit part) => {
-    for i in 0..part.size by 4096 { part[i] = 0 }
-  })
-}
-
 // Returns the body, and the checksum that it should have. The old format has none.
 pub fn find_body(bytes: [u8]) -> ([u8], u64?) fails Damaged {
   if bytes.strip_prefix(old_magic) is some(body) { return (body, none) }
@@ -295,32 +335,6 @@ pub fn find_body(bytes: [u8]) -> ([u8], u64?) fails Damaged {
 }
 
 type Contents { code: Code, stream: Stream, symbol_count: Size }
-
-// Checks that the stream is whole words, and as many as the header says. It fills `output` with
-// their symbols, if that has room for them all.
-fn Contents.decode_into(self, edit output: [u8], plan: Plan) fails Damaged {
-  spec plain = read_from(@code, @stream, 0)
-
-  proved require plan.suits(@code)
-  claim if plain.end != @stream.bit_count {
-    fails :no_word(at) and at == plain.end
-  } else if plain.symbols.size != @symbol_count {
-    fails :wrong_count
-  } else {
-    succeeds and (output.size < @symbol_count or plain.symbols.is_prefix_of(output))
-  }
-
-  claim every i, byte in output { byte == (old output)[i] or byte == plain.symbols.get(i) }
-
-  count = decoder.decode_into(@code, @stream, edit output, plan).symbol_count catch e {
-    match e {
-      NoWord(stuck) => fail :no_word(stuck.at)
-      NoRoom(short) => short.needed
-    }
-  }
-
-  if count != @symbol_count { fail :wrong_count }
-}
 
 fn parse(body: [u8]) -> Contents fails Damaged {
   claim never panics
@@ -362,8 +376,9 @@ fn parse(body: [u8]) -> Contents fails Damaged {
     }
   }
 
-  (symbol_count, bit_count) = check_counts(counts_in(body), code, body.size - table.end)
-  Contents { code, stream: Stream { bytes: body[table.end..], bit_count }, symbol_count }
+  stated = check_counts(counts_in(body), code, body.size - table.end)
+  stream = Stream { bytes: body[table.end..], bit_count: stated.bits }
+  Contents { code, stream, symbol_count: stated.symbols }
 }
 
 // How many symbols and bits a header says that its stream has, and how many words its code has.
@@ -376,14 +391,14 @@ pub fn counts_in(body: [u8]) -> Counts {
 }
 
 // Returns the counts of symbols and of bits, if a stream of this many bytes could have them.
-pub fn check_counts(stated: Counts, code: Code, stream_size: Size) -> (Size, Size) fails Damaged {
+pub fn check_counts(stated: Counts, code: Code, stream_size: Size) -> Extent fails Damaged {
   bit_count = Size.of(stated.bits) else fail :wrong_size
   if bit_count.ceil_div(8) != stream_size { fail :wrong_size }
 
   // Memory is set aside by this count, so it's checked against the bits that are really there.
   symbol_count = Size.of(stated.symbols) else fail :wrong_count
   if symbol_count > code.most_symbols(bit_count) { fail :wrong_count }
-  (symbol_count, bit_count)
+  Extent { symbols: symbol_count, bits: bit_count }
 }
 
 // The words that have been read from a body's table, and where in the body they end.

@@ -60,6 +60,21 @@ pub fn Plan.of(code: Code, stream: Stream, threads: Threads) -> Plan {
   }
 }
 
+// Returns zeros to decode into. A round of guesses would come to a page of new memory on several
+// threads at once, and have the system clear it once for each. So each thread touches its own now.
+pub fn Plan.new_output(self, size: Size) -> List<u8> {
+  claim result.size == size
+
+  var output = List.filled(size, u8(0))
+  if @threads > 1 and @uniform is none {
+    output.parallel_chunks(max(1, size.ceil_div(@threads)), (_, edit part) => {
+      for i in 0..part.size by 4096 { part[i] = 0 }
+    })
+  }
+
+  output
+}
+
 // Returns how many threads are worth using, and the size of a piece.
 fn divide(code: Code, bit_count: Size, threads: Threads) -> (UsedThreads, Size) {
   claim result.0 <= threads and min_piece_bits <= result.1 <= max_piece_bits

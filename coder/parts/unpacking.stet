@@ -2,7 +2,9 @@
 
 import ../checksum { RunningChecksum }
 import ../plan { Threads }
-import ../packed { Damaged, check_counts, is_doomed, stream_is_judged, unpack_plainly }
+import ../packed {
+  Damaged, Extent, check_counts, is_doomed, judge, stream_is_judged, unpack_plainly,
+}
 import ../stream { add_bits }
 import ./decoding { Progress, can_be_joined }
 import ./header { Header, HeaderReader }
@@ -166,9 +168,8 @@ fn Body.verdict(self) -> Size fails Damaged {
     }
   }
 
-  (symbol_count, bit_count) = check_counts(@header.counts, @header.code, @progress.available / 8)
-  if @progress.boundary != bit_count { fail :no_word(@progress.boundary) }
-  if @progress.symbol_count != symbol_count { fail :wrong_count }
-  if @header.checksum is some(stated) and stated != @checksum.value() { fail :wrong_checksum }
-  symbol_count
+  stated = check_counts(@header.counts, @header.code, @progress.available / 8)
+  found = Extent { symbols: @progress.symbol_count, bits: @progress.boundary }
+  judge(stated, found, () => @header.checksum is some(sum) and sum != @checksum.value())
+  stated.symbols
 }

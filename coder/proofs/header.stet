@@ -192,8 +192,8 @@ pub proof fn stream_is_judged(
   claim if check_counts(counts, code, stream.size) returns checked {
     parse(body_of(header) + stream) returns contents
       and identical(contents.code, code)
-      and contents.symbol_count == checked.0
-      and contents.stream.bit_count == checked.1
+      and contents.symbol_count == checked.symbols
+      and contents.stream.bit_count == checked.bits
       and contents.stream.bytes == stream
   }
 
