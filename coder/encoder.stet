@@ -8,12 +8,12 @@ import ./bits {
   bit_moves, bit_of, load_shows, or_has_bits, shift_moves_bits, shows, top_bit, top_byte_shows,
 }
 import ./byte_map { ByteMap }
-import ./code { Code, Word, max_length }
-import ./stream { Stream }
-import ./writing {
-  bits_for, first_missing, is_packed, spelling_of, word_for, word_is_for_symbol, writes_in_parts,
-  zeros,
+import ./code { Code, max_length }
+import ./spellings {
+  Spellings, are_spellings, begins_with, bits_in, length_in, spellings_of, spells,
 }
+import ./stream { Stream }
+import ./writing { bits_for, first_missing, is_packed, spelling_of, writes_in_parts, zeros }
 
 // Enough work to be worth handing to a thread. Nothing in the stream shows where a block ended.
 const min_block_size = 1 << 20
@@ -41,38 +41,6 @@ pub data MissingWord { symbol: u8 }
 
 pub MissingWord is Shown {
   fn text(self) -> Text { "the code has no word for symbol {@symbol}" }
-}
-
-// Each symbol's word, at the top of a u64, with its length in the lowest byte. A symbol with no
-// word has zeros. A few of these can be joined with shifts and added up, each for one of its parts.
-type Spellings = [u64; 256]
-
-inline fn length_in(spelling: u64) -> Int { Int(spelling & 0xFF) }
-inline fn bits_in(spelling: u64) -> u64 { spelling & ~u64(0xFF) }
-
-fn spellings_of(code: Code) -> Spellings {
-  claim are_spellings(result, code)
-
-  var spellings: Spellings = [0; 256]
-  for done, word in code.words {
-    invariant every symbol: u8 {
-      spellings[symbol]
-        == if word_for(code, symbol) is some(own) and code.words[..done].has(own) {
-          own.aligned() | u64(own.length)
-        } else {
-          0
-        }
-    }
-
-    proof word_is_for_symbol(code, word)
-    spellings[word.symbol] = word.aligned() | u64(word.length)
-  }
-
-  prove every symbol: u8 { spells(spellings[symbol], spelling_of(code, symbol)) } by {
-    word_is_spelled(code, symbol)
-  }
-
-  spellings
 }
 
 // Returns the spelling of each two symbols, of which the first is the index's low byte. A pair that

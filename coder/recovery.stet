@@ -2,6 +2,7 @@
 // on the counts alone would miss runs and repeats, which are what keep a guess out of step longest.
 
 import ./code { Code, Length, max_length }
+import ./spellings { Spellings, bits_in, length_in, spellings_of }
 import ./spread { spread, spread_starts }
 import ./writing { first_missing }
 
@@ -35,19 +36,19 @@ pub fn Sample.of(data: [u8]) -> Sample {
 pub fn Sample.measure(self, code: Code) -> Recovery {
   proved require first_missing(code, @data) is none
 
-  words = Words.of(code)
+  (spellings, stride) = (spellings_of(code), code.stride())
   var recovery = Recovery { probes: 0, lost: 0, total_bits: 0 }
 
   // Bits are counted as if the sample's words were written one after another.
-  bit_count = @symbols.sum(symbol => Int(words.length_of(symbol)))
+  bit_count = @symbols.sum(symbol => Int(word_length(spellings, symbol)))
   var index: Size = 0, word_start = 0
-  for start in spread_starts(bit_count, words.stride, probe_count) {
-    while word_start + words.lengths[@symbols[index]] <= start {
-      word_start += words.lengths[@symbols[index]]
+  for start in spread_starts(bit_count, stride, probe_count) {
+    while word_start + length_in(spellings[@symbols[index]]) <= start {
+      word_start += length_in(spellings[@symbols[index]])
       index += 1
     }
 
-    bits = bits_to_recover(code, words, @data, @places[index], start - word_start)
+    bits = bits_to_recover(code, spellings, stride, @data, @places[index], start - word_start)
     recovery.probes += 1
     recovery.lost += Int(bits is none)
     recovery.total_bits += bits else horizon
@@ -56,33 +57,27 @@ pub fn Sample.measure(self, code: Code) -> Recovery {
   recovery
 }
 
-// Each symbol's word, at the top of a u64, and its length, which is 0 if it has none. `stride` is
-// the code's.
-type Words { aligned: [u64; 256], lengths: [u8; 256], stride: Length }
-
-fn Words.of(code: Code) -> Words {
-  var words = Words { aligned: [0; 256], lengths: [0; 256], stride: code.stride() }
-  for word in code.words {
-    words.aligned[word.symbol] = word.aligned()
-    words.lengths[word.symbol] = u8(word.length)
-  }
-
-  words
-}
-
-inline fn Words.length_of(self, symbol: u8) -> Length {
-  Length.of(@lengths[symbol]) else panic("the code has a word for each byte of the data")
+inline fn word_length(spellings: Spellings, symbol: u8) -> Length {
+  Length.of(length_in(spellings[symbol]))
+    else panic("the code has a word for each byte of the data")
 }
 
 // Returns how far a guess goes to its first true boundary, or none if it's lost. It starts
-// `skipped` bits into the word for `data[place]`.
-simd fn bits_to_recover(code: Code, words: Words, data: [u8], place: Size, skipped: Size) -> Size? {
+// `skipped` bits into the word for `data[place]`. The spellings and the stride are the code's.
+simd fn bits_to_recover(
+  code: Code,
+  spellings: Spellings,
+  stride: Length,
+  data: [u8],
+  place: Size,
+  skipped: Size,
+) -> Size? {
   require place < data.size
 
   var ahead = Lookahead { place, skipped }, distance: Size = 0
   while distance <= horizon {
     // One filling does for several words.
-    ahead.fill(words, data)
+    ahead.fill(spellings, data)
     start = distance
     while distance <= horizon {
       if ahead.is_at_boundary() { return distance }
@@ -94,8 +89,8 @@ simd fn bits_to_recover(code: Code, words: Words, data: [u8], place: Size, skipp
 
     // No word starts here, so the guess starts again at the next bit where a boundary could be.
     if distance == start {
-      ahead.pass(words.stride)
-      distance += words.stride
+      ahead.pass(stride)
+      distance += stride
     }
   }
 
@@ -108,11 +103,11 @@ simd fn bits_to_recover(code: Code, words: Words, data: [u8], place: Size, skipp
 type Lookahead { window: u64 = 0, boundaries: u64 = 0, size: Size = 0, place: Size, skipped: Size }
 
 // Writes enough for any word. The data begins again after its end, so that a guess never runs out.
-inline fn Lookahead.fill(edit self, words: Words, data: [u8]) {
+inline fn Lookahead.fill(edit self, spellings: Spellings, data: [u8]) {
   while @size < max_length {
     symbol = data[@place]
-    left = words.length_of(symbol) - @skipped
-    @window |= (words.aligned[symbol] <<% @skipped) >> @size
+    left = word_length(spellings, symbol) - @skipped
+    @window |= (bits_in(spellings[symbol]) <<% @skipped) >> @size
     @boundaries |= u64(@skipped == 0) << (63 - @size)
     if @size + left > 64 {
       (@size, @skipped) = (64, @skipped + 64 - @size)

@@ -9,6 +9,10 @@ fn measured(spellings: [Str], data: Str) -> Recovery {
   Sample.of(data).measure(Code.of(plain.lettered(spellings)))
 }
 
+fn probe(code: Code, data: [u8], place: Size, skipped: Size) -> Size? {
+  bits_to_recover(code, spellings_of(code), code.stride(), data, place, skipped)
+}
+
 // Returns how far plain readers go from bit `start` to one of the boundaries, if that's within the
 // horizon. Each takes over one stride after the bit where the last got stuck.
 fn recover_plainly(code: Code, bits: Str, boundaries: Set<Int>, start: Int) -> Int? {
@@ -87,7 +91,7 @@ test "each probe finds what a plain reader would, with words of any length" (see
   for _ in 0..4 {
     start = rng.below(once.size)
     place = boundaries.partition_point(at => at <= start) - 1
-    found = bits_to_recover(code, Words.of(code), data, place, start - boundaries[place])
+    found = probe(code, data, place, start - boundaries[place])
     expect found == recover_plainly(code, bits, is_boundary, start)
   }
 }
@@ -110,7 +114,7 @@ test "each probe goes as far as the decoder's guess from the same bit" (seed: u6
     place = boundaries.partition_point(at => at <= start) - 1
     meeting =
       seam.find(code, stream, boundaries[place], guess.start, piece.limit)?.at else piece.limit
-    found = bits_to_recover(code, Words.of(code), data, place, start - boundaries[place])
+    found = probe(code, data, place, start - boundaries[place])
     expect found == if meeting < piece.limit { meeting - start } else { none }
   }
 }
@@ -124,7 +128,7 @@ test "a guess is followed up to the horizon, and no further" {
   code = Code.of(words)
   distance = horizon + each(-1, 0, 1)
   run = List.filled(distance / length, words[length].symbol)
-  found = bits_to_recover(code, Words.of(code), run + [words[distance % length].symbol], 0, 1)
+  found = probe(code, run + [words[distance % length].symbol], 0, 1)
   expect found == if distance <= horizon { distance } else { none }
 }
 

@@ -1,45 +1,5 @@
 part of encoder
 
-// Whether a number's bits are these and then zeros, down to its lowest byte.
-spec fn begins_with(number: u64, bits: [Bool]) -> Bool {
-  opaque
-
-  claim if result { bits.size <= max_length }
-
-  bits.size <= max_length
-    and every i in 0..max_length { top_bit(number, i) == (bits.get(i) else false) }
-}
-
-spec fn spells(spelling: u64, bits: [Bool]) -> Bool {
-  begins_with(spelling, bits) and length_in(spelling) == bits.size
-}
-
-spec fn are_spellings(spellings: Spellings, code: Code) -> Bool {
-  every symbol in 0..256 { spells(spellings[symbol], spelling_of(code, u8(symbol))) }
-}
-
-proof fn word_is_spelled(code: Code, symbol: u8) {
-  spec spelling = if word_for(code, symbol) is some(word) {
-    word.aligned() | u64(word.length)
-  } else {
-    0
-  }
-
-  claim spells(spelling, spelling_of(code, symbol))
-
-  prove every i in 0..max_length {
-    top_bit(spelling, i) == (spelling_of(code, symbol).get(i) else false)
-  } by {
-    if word_for(code, symbol) is some(word) { word_has_bit(word, i) } else { unfold top_bit(0, i) }
-  }
-}
-
-proof fn word_has_bit(word: Word, i: Int) {
-  require 0 <= i < max_length
-  claim top_bit(word.aligned() | u64(word.length), i)
-    == (i < word.length and top_bit(word.aligned(), i))
-}
-
 proof fn mask_has_bits(number: u64, i: Int) {
   claim top_bit(bits_in(number), i) == (i < max_length and top_bit(number, i))
 }
