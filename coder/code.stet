@@ -1,4 +1,22 @@
 // A prefix code for bytes: a set of words, none of which begins with another.
+//
+// There are four ways to find the word at a stream's next bits. Two come with each code, and give a
+// `Match`. They take one word at a time, through `match_at` and `match_window`, so they're for
+// seams, the ends of pieces, very short streams and measuring recovery.
+//
+//   Code.short_words  One lookup, for a word of up to 11 bits. It's small enough to fill for each
+//                     of the hundreds of codes that `build` tries.
+//   Code.search       A binary search of the words, for when that lookup finds nothing. It needs
+//                     nothing built, but its branches make it the slowest.
+//
+// The other two are built for each stream, by its `Reader`, and give an `Entry`. That's one number
+// that can hold several words, so that a vector can load one for each lane.
+//
+//   Table             Up to four words for one lookup of 12 bits, or one word of up to 18 bits for
+//                     a second. Nearly all of a stream is read by this.
+//   Dictionary        A search with no branches, for a word of any length. All the lanes make it
+//                     together when more than a few have stalled at words that the table lacks.
+//                     Fewer than that are quicker to read one at a time, by `match_at`.
 
 part proofs/code
 
@@ -88,7 +106,7 @@ pub BadCode is Shown {
   }
 }
 
-// A word that was found in a stream.
+// A word that was found in a stream. It leaves out the bits, which keeps `short_words` small.
 internal data Match { symbol: u8, length: u8 where 1 <= it <= max_length }
 
 pub type Code {

@@ -1,7 +1,8 @@
 // Finds a word of any length, for when the table doesn't have it. The search has no branches and
-// always takes the same steps, so many can be made side by side.
+// always takes the same steps, so many can be made side by side. code.stet says when it's used.
 
 import ./code { Code, Word, word_is_in }
+import ./table { Entry, bits_used, symbol_count, symbols, with_word }
 
 const size = 256
 
@@ -9,26 +10,19 @@ const size = 256
 const halvings = 4
 const page_size = 1 << halvings
 
-// A word's length in the lowest byte and its symbol in the next, or 0 for no word. It's one number,
-// so that a vector can load one for each lane.
-pub type Found = u64
-
-pub inline fn length_in(found: Found) -> u64 { found & 63 }
-pub inline fn symbol_in(found: Found) -> u64 { (found >> 8) & 0xFF }
-
-pub spec fn stands_for(found: Found, word: Word) -> Bool {
-  length_in(found) == word.length and symbol_in(found) == word.symbol
+spec fn stands_for(entry: Entry, word: Word) -> Bool {
+  bits_used(entry) == word.length and symbol_count(entry) == 1 and symbols(entry) == word.symbol
 }
 
 // Whether this is no word, or else the one at the top of the window.
-pub spec fn is_found_in(found: Found, code: Code, window: u64) -> Bool {
+pub spec fn is_found_in(found: Entry, code: Code, window: u64) -> Bool {
   opaque
-  length_in(found) == 0 or (code.word_in(window) is some(word) and stands_for(found, word))
+  found == 0 or (code.word_in(window) is some(word) and stands_for(found, word))
 }
 
 // A code's words in order, and the first window that each begins. The last word fills any places
 // that are left.
-pub type Dictionary { words: [Found; size], first_windows: [u64; size] }
+pub type Dictionary { words: [Entry; size], first_windows: [u64; size] }
 
 pub spec fn Dictionary.is_for(self, code: Code) -> Bool {
   opaque
@@ -51,16 +45,17 @@ pub fn Dictionary.of(code: Code) -> Dictionary {
   if code.words.is_empty() { return dictionary }
   for place in 0..size {
     word = code.words[min(place, code.words.size - 1)]
-    dictionary.words[place] = u64(word.length) | (u64(word.symbol) << 8)
+    dictionary.words[place] = with_word(0, word)
     dictionary.first_windows[place] = word.aligned()
   }
 
   dictionary
 }
 
-// Returns the word at the top of each window. The searches take each step together, since a step
-// has to wait for the one before. One whole search after another is over twice as slow.
-pub inline fn Dictionary.search<n>(self, windows: [u64; n], code: ProofOnly<Code>) -> [Found; n] {
+// Returns an entry for the word at the top of each window, or 0 if there's none. The searches take
+// each step together, since a step has to wait for the one before. One whole search after another
+// is over twice as slow.
+pub inline fn Dictionary.search<n>(self, windows: [u64; n], code: ProofOnly<Code>) -> [Entry; n] {
   proved require @is_for(code)
   claim every k in 0..n { is_found_in(result[k], code, windows[k]) }
 
@@ -79,7 +74,7 @@ pub inline fn Dictionary.search<n>(self, windows: [u64; n], code: ProofOnly<Code
     }
   }
 
-  var found: [Found; n] = [0; n]
+  var found: [Entry; n] = [0; n]
   for k in 0..n {
     invariant every j in 0..k { is_found_in(found[j], code, windows[j]) }
 
@@ -90,7 +85,7 @@ pub inline fn Dictionary.search<n>(self, windows: [u64; n], code: ProofOnly<Code
 }
 
 // Returns the word at this place, if it begins the window.
-inline fn Dictionary.check(self, place: Int, window: u64, code: ProofOnly<Code>) -> Found {
+inline fn Dictionary.check(self, place: Int, window: u64, code: ProofOnly<Code>) -> Entry {
   require 0 <= place < size
   proved require @is_for(code)
   claim is_found_in(result, code, window)
@@ -104,7 +99,7 @@ inline fn Dictionary.check(self, place: Int, window: u64, code: ProofOnly<Code>)
 
   same_bits = u64((window ^ @first_windows[place]).leading_zeros())
   found = @words[place]
-  if same_bits >= length_in(found) { found } else { 0 }
+  if same_bits >= bits_used(found) { found } else { 0 }
 }
 
 proof fn begins_if_alike(word: Word, window: u64) {

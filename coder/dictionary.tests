@@ -12,8 +12,8 @@ test "a search finds the word that a plain reader does, if there is one" (seed: 
       bits = (start + rest).first_bytes(64)
       [found] = dictionary.search([plain.to_bytes(bits).load_be64(0)], proof_only(code))
       expected = words.first_where(word => bits.starts_with(plain.spell(word)))
-      expect length_in(found) == u64(expected?.length else 0)
-      if expected is some(word) { expect symbol_in(found) == word.symbol }
+      expect bits_used(found) == u64(expected?.length else 0)
+      if expected is some(word) { expect symbols(found) == word.symbol }
     }
   }
 }

@@ -11,7 +11,7 @@ import cpu/simd512
 import ./bits { byte_in, load_shows, shift_shows_rest, shows }
 import ./code { Code, Word, window_has_word, word_is_found }
 import ./course { Course, advances, advances_by_store, is_undisturbed }
-import ./dictionary { Found, is_found_in, length_in, symbol_in }
+import ./dictionary { is_found_in }
 import ./reading { goes_on, position_after, reads_packed, symbol_after }
 import ./reader { Lane, Reader, burst_bits, is_same_outside }
 import ./stream { Stream }
@@ -214,11 +214,11 @@ simd fn Lanes.read_words<stores>(
     spec loaded = windows
     a = look_up(table, edit windows)
     b = look_up(table, edit windows)
-    front = row_of(k => joined(symbols(a[k]), a[k], symbols(b[k])))
+    front = row_of(k => with_symbols(symbols(a[k]), a[k], symbols(b[k])))
     front_total = row_of(k => a[k] +% b[k])
     c = look_up(table, edit windows)
     d = row_of(k => table.entries[Int(next_index(windows[k], c[k]))])
-    back = row_of(k => joined(symbols(c[k]), c[k], symbols(d[k])))
+    back = row_of(k => with_symbols(symbols(c[k]), c[k], symbols(d[k])))
     total = row_of(k => front_total[k] +% c[k] +% d[k])
 
     prove every k in 0..lane_count { ends.let_go(at[k], stop[k], to[k]) == (at[k] < stop[k]) }
@@ -293,7 +293,7 @@ simd fn Lanes.read_words<stores>(
         }
       }
     } else {
-      whole = row_of(k => joined(front[k], front_total[k], back[k]))
+      whole = row_of(k => with_symbols(front[k], front_total[k], back[k]))
       scatter(edit output, place, whole, courses)
       prove every k, course in courses {
         has_made_burst(course, reader, output, at[k], to[k], stop[k], total[k])
@@ -466,12 +466,12 @@ simd fn Lanes.search_words(
     fetch_ahead(bytes, first, turn % bursts_per_run)
     windows = windows_at(bytes, first, at)
     found = dictionary.search(windows, proof_only(reader.code))
-    length = row_of(k => if ends.let_go(at[k], stop[k], to[k]) { length_in(found[k]) } else { 0 })
+    length = row_of(k => if ends.let_go(at[k], stop[k], to[k]) { bits_used(found[k]) } else { 0 })
 
     prove every k in 0..lane_count { ends.let_go(at[k], stop[k], to[k]) == (at[k] < stop[k]) }
     spec before = output
     place = row_of(k => if (length[k] > 0) & (to[k] <= ends.to) { to[k] } else { ends.to })
-    stored = row_of(k => symbol_in(found[k]) | padding)
+    stored = row_of(k => symbols(found[k]) | padding)
     scatter(edit output, place, stored, courses)
     prove every k, course in courses {
       is_set_to_go(course, reader, output, Int(at[k] + length[k]), Int(to[k] + min(length[k], 1)))
@@ -542,8 +542,9 @@ inline fn windows_at(bytes: [u8], first: Row, at: Row) -> Row {
   row_of(k => bytes.load_be64(Int(first[k])) <<% Int(at[k] & 7))
 }
 
-// Looks up the words at the top of each window, and moves it past them. This and `joined` rotate
-// because a vector's shift would need its count masked first. No bit that comes round is ever used.
+// Looks up the words at the top of each window, and moves it past them. This and `with_symbols`
+// rotate because a vector's shift would need its count masked first. No bit that comes round is
+// ever used.
 inline fn look_up(table: Table, edit windows: Row) -> Row {
   claim every k in 0..lane_count {
     result[k] == table.entries[Int(first_index((old windows)[k]))]
@@ -559,6 +560,6 @@ inline fn look_up(table: Table, edit windows: Row) -> Row {
 }
 
 // Puts more symbols after those that `entry` has counted.
-inline fn joined(earlier: u64, entry: Entry, later: u64) -> u64 {
+inline fn with_symbols(earlier: u64, entry: Entry, later: u64) -> u64 {
   earlier | later.rotate_left(Int(symbol_bits(entry)))
 }

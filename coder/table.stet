@@ -1,4 +1,4 @@
-// A table that decodes several words with one lookup.
+// A table that decodes several words with one lookup. code.stet says when it's used.
 
 part proofs/table
 
@@ -64,7 +64,7 @@ pub spec fn is_entry_at(entry: Entry, code: Code, stream: Stream, at: Int) -> Bo
   )
 }
 
-fn with_word(entry: Entry, word: Word) -> Entry {
+pub fn with_word(entry: Entry, word: Word) -> Entry {
   claim result == appended(entry, word)
 
   entry + u64(word.length) + (8 << 8) + (u64(word.symbol) << (16 + Int(symbol_bits(entry))))

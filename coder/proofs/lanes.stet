@@ -31,7 +31,7 @@ spec fn is_burst(
           reader.code,
           reader.stream,
           at,
-          joined(front, front_total, back),
+          with_symbols(front, front_total, back),
           count,
           end,
         )
@@ -56,8 +56,8 @@ proof fn four_lookups(
   c: Entry,
   d: Entry,
 ) {
-  spec front = joined(symbols(a), a, symbols(b))
-  spec back = joined(symbols(c), c, symbols(d))
+  spec front = with_symbols(symbols(a), a, symbols(b))
+  spec back = with_symbols(symbols(c), c, symbols(d))
   spec second = window.rotate_left(Int(bits_used(a)))
   spec third = second.rotate_left(Int(bits_used(b)))
   spec fourth = third.rotate_left(Int(bits_used(c)))
@@ -113,8 +113,8 @@ proof fn looks_up_last(reader: Reader, at: Int, window: u64, before: Entry) {
 }
 
 proof fn entries_make_a_burst(reader: Reader, at: Int, a: Entry, b: Entry, c: Entry, d: Entry) {
-  spec front = joined(symbols(a), a, symbols(b))
-  spec back = joined(symbols(c), c, symbols(d))
+  spec front = with_symbols(symbols(a), a, symbols(b))
+  spec back = with_symbols(symbols(c), c, symbols(d))
   spec at_b = at + Int(bits_used(a))
   spec at_c = at_b + Int(bits_used(b))
   spec at_d = at_c + Int(bits_used(c))
@@ -201,7 +201,7 @@ proof fn entries_add_up(a: Entry, b: Entry, c: Entry, d: Entry, most: Int) {
 
 // The only stray bits in an entry are a link, in place of its second symbol.
 proof fn entries_join(a: Entry, b: Entry) {
-  spec both = joined(symbols(a), a, symbols(b))
+  spec both = with_symbols(symbols(a), a, symbols(b))
   spec count = Int(symbol_count(a) + symbol_count(b))
 
   require is_entry(a, 4, 18), is_entry(b, 4, 18), symbol_count(a) > 0 or symbol_count(b) <= 1
@@ -251,11 +251,18 @@ proof fn reads_joined(
   require reads_packed(code, stream, at, earlier, first_count, middle)
   require reads_packed(code, stream, middle, later, count, end)
 
-  claim reads_packed(code, stream, at, joined(earlier, entry, later), first_count + count, end)
+  claim reads_packed(
+    code,
+    stream,
+    at,
+    with_symbols(earlier, entry, later),
+    first_count + count,
+    end,
+  )
 
   goes_on(code, stream, at, first_count, middle, count)
   prove every i in 0..first_count + count {
-    symbol_after(code, stream, at, i) == byte_in(joined(earlier, entry, later), i)
+    symbol_after(code, stream, at, i) == byte_in(with_symbols(earlier, entry, later), i)
   } by {
     joined_has_bytes(earlier, entry, later, count, i)
     if i >= first_count {
@@ -269,7 +276,7 @@ proof fn joined_has_bytes(earlier: u64, entry: Entry, later: u64, count: Int, i:
 
   require can_join(earlier, entry, later, count), 0 <= i < first_count + count
 
-  claim byte_in(joined(earlier, entry, later), i)
+  claim byte_in(with_symbols(earlier, entry, later), i)
     == if i < first_count { byte_in(earlier, i) } else { byte_in(later, i - first_count) }
 
   rotation_moves_bytes(earlier, later, first_count, i)
@@ -316,7 +323,7 @@ proof fn stores_whole(
     at + burst_bits < course.limit,
     is_burst(reader, at, front, front_total, back, total)
   require course.is_followed(reader.code, reader.stream, before, at, to)
-  require course.has_stored(after, before, to, joined(front, front_total, back))
+  require course.has_stored(after, before, to, with_symbols(front, front_total, back))
 
   claim course.is_followed(reader.code, reader.stream, after, end, to + Int(symbol_count(total)))
 
@@ -328,7 +335,7 @@ proof fn stores_whole(
     before,
     at,
     to,
-    joined(front, front_total, back),
+    with_symbols(front, front_total, back),
     Int(symbol_count(total)),
     end,
   )
@@ -528,14 +535,14 @@ proof fn stores_found(
   before: [u8],
   at: Int,
   to: Int,
-  found: Found,
+  found: Entry,
   padding: u64,
 ) {
-  spec stored = symbol_in(found) | padding
-  spec end = at + Int(length_in(found))
+  spec stored = symbols(found) | padding
+  spec end = at + Int(bits_used(found))
 
   require is_set_to_go(course, reader, before, at, to), 0 <= at, at + burst_bits < course.limit
-  require length_in(found) > 0, is_found_in(found, reader.code, window_at(reader, at))
+  require bits_used(found) > 0, is_found_in(found, reader.code, window_at(reader, at))
   require padding == if reader.style is :streaks(common) { padding_of(common.symbol) } else { 0 }
   require course.has_stored(after, before, to, stored)
 
@@ -547,7 +554,7 @@ proof fn stores_found(
     word_is_found(reader.code, reader.stream, at, word)
   }
 
-  prove byte_in(stored, 0) == symbol_in(found)
+  prove byte_in(stored, 0) == symbols(found)
   if reader.style is :streaks(common) {
     prove every i in 1..8 { byte_in(stored, i) == common.symbol }
   }
