@@ -167,16 +167,68 @@ pub fn Lanes.read_run(
   @search_words(reader, edit output, courses)
 }
 
-// The last bit that a burst can start at, and the last index that it can store at. A lane that's
-// past either has stalled.
-type Ends { at: u64, to: u64 }
+// The lanes during a run, as rows that can stay in registers. `latest` is the entry, or the sum of
+// entries, that each one last moved on by.
+type Run { at: Row, to: Row, stop: Row, latest: Row, last_at: u64, last_to: u64 }
 
-inline fn Ends.of(bytes: [u8], output: [u8]) -> Ends {
-  Ends { at: u64(8 * bytes.size - burst_bits), to: u64(output.size - line_size) }
+inline fn Lanes.start_run(self, reader: Reader, output: [u8]) -> Run {
+  simd.enable_gathers()
+  simd512.enable()
+  Run {
+    at: @at,
+    to: @to,
+    stop: @stop,
+    latest: zeros,
+    last_at: u64(8 * reader.stream.bytes.size - burst_bits),
+    last_to: u64(output.size - line_size),
+  }
 }
 
-inline fn Ends.let_go(self, at: u64, stop: u64, to: u64) -> Bool {
-  (at < stop) & (at <= @at) & (to <= @to)
+// Returns the lanes that have stalled.
+inline fn Lanes.end_run(edit self, run: Run) -> LaneSet {
+  (@at, @to) = (run.at, run.to)
+  lanes_where(k => bits_used(run.latest[k]) == 0) & @going()
+}
+
+// A lane that's before its stop is always within the stream and the output. Testing that as well is
+// what lets its loads and stores have no guards.
+inline fn Run.is_going(self, k: Int) -> Bool {
+  (@at[k] < @stop[k]) & (@at[k] <= @last_at) & (@to[k] <= @last_to)
+}
+
+// Returns the index of the byte that each lane reads next.
+inline fn Run.next_bytes(self) -> Row {
+  row_of(k => if @is_going(k) { @at[k] >> 3 } else { 0 })
+}
+
+// Returns the bits that each lane is at.
+inline fn Run.windows(self, reader: Reader) -> Row {
+  proved require @last_at + burst_bits == 8 * reader.stream.bytes.size
+  claim @has_windows(result, reader)
+
+  first = @next_bytes()
+  row_of(k => reader.stream.bytes.load_be64(Int(first[k])) <<% Int(@at[k] & 7))
+}
+
+// Returns where each lane stores what comes after this many more symbols.
+inline fn Run.places(self, skipped: Row) -> Row {
+  claim @has_places(result, skipped)
+
+  row_of(k => if @is_going(k) { @to[k] + skipped[k] } else { @last_to })
+}
+
+// Returns the run once each lane that's going has passed a streak, which may be empty, and then the
+// words that its entry has counted. Editing a run in place would write it to memory at every turn.
+inline fn Run.advanced(self, entries: Row, streak: fn(Int) -> u64) -> Run {
+  var at = @at, to = @to, latest = entries
+  for k in 0..lane_count {
+    is_going = @is_going(k)
+    latest[k] = if is_going { latest[k] } else { 0 }
+    at[k] = if is_going { at[k] + streak(k) + bits_used(latest[k]) } else { at[k] }
+    to[k] = if is_going { to[k] + streak(k) + symbol_count(latest[k]) } else { to[k] }
+  }
+
+  Run { ..self, at, to, latest }
 }
 
 // Each burst makes four lookups, and stores their symbols in one part or two.
@@ -193,140 +245,21 @@ simd fn Lanes.read_words<stores>(
   claim @have_run(old self, result)
   claim never panics
 
-  simd.enable_gathers()
-  simd512.enable()
-  table = reader.table
-  bytes = reader.stream.bytes
-  ends = Ends.of(bytes, output)
-  stop = @stop
-  var at = @at, to = @to, total = zeros
-  soon_read = row_of(k => at[k] >> 3)
-  soon_written = row_of(k => min(to[k], ends.to))
-  for burst in 0..bursts_per_run {
-    invariant output.size == old output.size and are_on(reader, courses, output, at, to)
-    invariant every k in 0..lane_count { at[k] >= @at[k] + min(bits_used(total[k]), 1) }
+  var run = @start_run(reader, output)
+  soon_read = row_of(k => run.at[k] >> 3)
+  soon_written = row_of(k => min(run.to[k], run.last_to))
+  for turn in 0..bursts_per_run {
+    invariant output.size == old output.size and run.goes_on_from(self, reader, output, courses)
 
-    fetch_ahead(bytes, soon_read, burst)
-    for line in 0..stores { fetch_ahead(output[line * line_size..], soon_written, burst) }
-
-    first = row_of(k => if ends.let_go(at[k], stop[k], to[k]) { at[k] >> 3 } else { 0 })
-    var windows = windows_at(bytes, first, at)
-    spec loaded = windows
-    a = look_up(table, edit windows)
-    b = look_up(table, edit windows)
-    front = row_of(k => with_symbols(symbols(a[k]), a[k], symbols(b[k])))
-    front_total = row_of(k => a[k] +% b[k])
-    c = look_up(table, edit windows)
-    d = row_of(k => table.entries[Int(next_index(windows[k], c[k]))])
-    back = row_of(k => with_symbols(symbols(c[k]), c[k], symbols(d[k])))
-    total = row_of(k => front_total[k] +% c[k] +% d[k])
-
-    prove every k in 0..lane_count { ends.let_go(at[k], stop[k], to[k]) == (at[k] < stop[k]) }
-    prove every k in 0..lane_count {
-      if at[k] < stop[k] {
-        is_burst(reader, Int(at[k]), front[k], front_total[k], back[k], total[k])
-      }
-    } by {
-      prove first[k] == at[k] >> 3
-      four_lookups(reader, Int(at[k]), loaded[k], a[k], b[k], c[k], d[k])
-    }
-
-    spec before = output
-    place = row_of(k => if ends.let_go(at[k], stop[k], to[k]) { to[k] } else { ends.to })
-    if stores == 2 {
-      scatter(edit output, place, front, courses)
-      spec between = output
-      later = row_of(k => place[k] + symbol_count(front_total[k]))
-      prove every k, course in courses {
-        if at[k] < stop[k] {
-          course.is_followed(
-            reader.code,
-            reader.stream,
-            output,
-            Int(at[k] + bits_used(front_total[k])),
-            Int(later[k]),
-          )
-        }
-      } by {
-        stores_front(
-          course,
-          reader,
-          output,
-          before,
-          Int(at[k]),
-          Int(to[k]),
-          front[k],
-          front_total[k],
-          back[k],
-          total[k],
-        )
-      }
-
-      scatter(edit output, later, back, courses)
-      prove every k, course in courses {
-        has_made_burst(course, reader, output, at[k], to[k], stop[k], total[k])
-      } by {
-        if at[k] < stop[k] {
-          stores_back(
-            course,
-            reader,
-            output,
-            between,
-            Int(at[k]),
-            Int(to[k]),
-            front[k],
-            front_total[k],
-            back[k],
-            total[k],
-          )
-        } else {
-          prove course.end <= place[k] <= later[k]
-          is_undisturbed(
-            course,
-            reader.code,
-            reader.stream,
-            output,
-            between,
-            Int(at[k]),
-            Int(to[k]),
-          )
-        }
-      }
-    } else {
-      whole = row_of(k => with_symbols(front[k], front_total[k], back[k]))
-      scatter(edit output, place, whole, courses)
-      prove every k, course in courses {
-        has_made_burst(course, reader, output, at[k], to[k], stop[k], total[k])
-      } by {
-        if at[k] < stop[k] {
-          stores_whole(
-            course,
-            reader,
-            output,
-            before,
-            Int(at[k]),
-            Int(to[k]),
-            front[k],
-            front_total[k],
-            back[k],
-            total[k],
-          )
-        } else {
-          is_undisturbed(course, reader.code, reader.stream, output, before, Int(at[k]), Int(to[k]))
-        }
-      }
-    }
-
-    for k in 0..lane_count {
-      is_going = ends.let_go(at[k], stop[k], to[k])
-      total[k] = if is_going { total[k] } else { 0 }
-      at[k] = if is_going { at[k] + bits_used(total[k]) } else { at[k] }
-      to[k] = if is_going { to[k] + symbol_count(total[k]) } else { to[k] }
-    }
+    fetch_ahead(reader.stream.bytes, soon_read, turn)
+    for line in 0..stores { fetch_ahead(output[line * line_size..], soon_written, turn) }
+    proof goes_until_its_stop(run, reader, output, courses)
+    burst = look_up_burst(reader, run.windows(reader), proof_only(run))
+    store_burst<stores>(burst, run, edit output, proof_only(reader), courses)
+    run = run.advanced(burst.total, _ => 0)
   }
 
-  (@at, @to) = (at, to)
-  lanes_where(k => bits_used(total[k]) == 0) & @going()
+  @end_run(run)
 }
 
 // Each burst passes over a streak of a word that has one bit, and then reads one word more. The
@@ -344,96 +277,29 @@ simd fn Lanes.read_streaks(
   claim @have_run(old self, result)
   claim never panics
 
-  simd.enable_gathers()
-  simd512.enable()
-  table = reader.table
-  bytes = reader.stream.bytes
-  ends = Ends.of(bytes, output)
+  var run = @start_run(reader, output)
   pattern = if common.bits == 0 { u64(0) } else { u64.max_value() }
   padding = padding_of(common.symbol)
-  stop = @stop
-  var at = @at, to = @to, entry = zeros
-  soon_read = row_of(k => at[k] >> 3)
-  for burst in 0..bursts_per_run {
-    invariant output.size == old output.size and are_on(reader, courses, output, at, to)
-    invariant are_ready(reader, courses, output, at, to)
-    invariant every k in 0..lane_count { at[k] >= @at[k] + min(bits_used(entry[k]), 1) }
+  soon_read = row_of(k => run.at[k] >> 3)
+  for turn in 0..bursts_per_run {
+    invariant output.size == old output.size and run.goes_on_from(self, reader, output, courses)
 
-    fetch_ahead(bytes, soon_read, burst)
-
-    first = row_of(k => if ends.let_go(at[k], stop[k], to[k]) { at[k] >> 3 } else { 0 })
-    windows = windows_at(bytes, first, at)
+    fetch_ahead(reader.stream.bytes, soon_read, turn)
+    windows = run.windows(reader)
     streak = row_of(k => u64(min((windows[k] ^ pattern).leading_zeros(), max_streak)))
-    entry = row_of(k => table.entries[Int(first_index(windows[k] <<% Int(streak[k])))])
-
-    prove every k in 0..lane_count { ends.let_go(at[k], stop[k], to[k]) == (at[k] < stop[k]) }
-    prove every k, course in courses {
-      if at[k] < stop[k] {
-        is_streak(
-          course,
-          reader,
-          common,
-          output,
-          Int(at[k] + streak[k]),
-          Int(to[k] + streak[k]),
-          entry[k],
-        )
-      }
-    } by {
-      passes_streak(
-        course,
-        reader,
-        common,
-        output,
-        Int(at[k]),
-        Int(to[k]),
-        windows[k],
-        Int(streak[k]),
-      )
-    }
-
+    entries = row_of(k => reader.table.entries[Int(first_index(windows[k] <<% Int(streak[k])))])
+    stored = row_of(k => (symbols(entries[k]) & 0xFF) | padding)
+    places = run.places(streak)
     spec before = output
-    place =
-      row_of(k => if ends.let_go(at[k], stop[k], to[k]) { to[k] + streak[k] } else { ends.to })
-    found = row_of(k => (symbols(entry[k]) & 0xFF) | padding)
-    scatter(edit output, place, found, courses)
-    prove every k, course in courses {
-      if at[k] < stop[k] {
-        is_set_to_go(
-          course,
-          reader,
-          output,
-          Int(at[k] + streak[k] + bits_used(entry[k])),
-          Int(place[k] + symbol_count(entry[k])),
-        )
-      } else {
-        is_set_to_go(course, reader, output, Int(at[k]), Int(to[k]))
-      }
-    } by {
-      if at[k] < stop[k] {
-        stores_word(
-          course,
-          reader,
-          common,
-          output,
-          before,
-          Int(at[k] + streak[k]),
-          Int(place[k]),
-          entry[k],
-        )
-      }
-    }
-
-    for k in 0..lane_count {
-      is_going = ends.let_go(at[k], stop[k], to[k])
-      entry[k] = if is_going { entry[k] } else { 0 }
-      at[k] = if is_going { at[k] + streak[k] + bits_used(entry[k]) } else { at[k] }
-      to[k] = if is_going { place[k] + symbol_count(entry[k]) } else { to[k] }
-    }
+    proof passes_streaks(run, windows, streak, entries, reader, common, output, courses)
+    scatter(edit output, places, stored, courses)
+    proof stores_words(
+      run, streak, entries, places, stored, reader, common, output, before, courses,
+    )
+    run = run.advanced(entries, k => streak[k])
   }
 
-  (@at, @to) = (at, to)
-  lanes_where(k => bits_used(entry[k]) == 0) & @going()
+  @end_run(run)
 }
 
 // Each lane searches for one word at a time, for as long as more than a few of those are long.
@@ -449,49 +315,100 @@ simd fn Lanes.search_words(
   claim @have_run(old self, result)
   claim never panics
 
-  simd.enable_gathers()
-  simd512.enable()
-  dictionary = reader.dictionary
-  bytes = reader.stream.bytes
-  ends = Ends.of(bytes, output)
+  var run = @start_run(reader, output)
   padding = if reader.style is :streaks(common) { padding_of(common.symbol) } else { 0 }
-  stop = @stop
-  var at = @at, to = @to, length = zeros
   for turn in 0..searches_per_run {
-    invariant output.size == old output.size and are_on(reader, courses, output, at, to)
-    invariant are_ready(reader, courses, output, at, to)
-    invariant every k in 0..lane_count { at[k] >= @at[k] + min(length[k], 1) }
+    invariant output.size == old output.size and run.goes_on_from(self, reader, output, courses)
 
-    first = row_of(k => if ends.let_go(at[k], stop[k], to[k]) { at[k] >> 3 } else { 0 })
-    fetch_ahead(bytes, first, turn % bursts_per_run)
-    windows = windows_at(bytes, first, at)
-    found = dictionary.search(windows, proof_only(reader.code))
-    length = row_of(k => if ends.let_go(at[k], stop[k], to[k]) { bits_used(found[k]) } else { 0 })
-
-    prove every k in 0..lane_count { ends.let_go(at[k], stop[k], to[k]) == (at[k] < stop[k]) }
-    spec before = output
-    place = row_of(k => if (length[k] > 0) & (to[k] <= ends.to) { to[k] } else { ends.to })
+    fetch_ahead(reader.stream.bytes, run.next_bytes(), turn % bursts_per_run)
+    windows = run.windows(reader)
+    found = reader.dictionary.search(windows, proof_only(reader.code))
+    places = row_of(k => if run.is_going(k) & (found[k] != 0) { run.to[k] } else { run.last_to })
     stored = row_of(k => symbols(found[k]) | padding)
-    scatter(edit output, place, stored, courses)
-    prove every k, course in courses {
-      is_set_to_go(course, reader, output, Int(at[k] + length[k]), Int(to[k] + min(length[k], 1)))
-    } by {
-      if length[k] > 0 {
-        prove first[k] == at[k] >> 3
-        stores_found(course, reader, output, before, Int(at[k]), Int(to[k]), found[k], padding)
-      }
-    }
-
-    for k in 0..lane_count {
-      at[k] += length[k]
-      to[k] += min(length[k], 1)
-    }
-
-    if lanes_where(k => length[k] > table.lookup_bits).count_ones() <= few_long_words { break }
+    spec before = output
+    proof goes_until_its_stop(run, reader, output, courses)
+    scatter(edit output, places, stored, courses)
+    proof stores_all_found(
+      run, windows, found, places, stored, padding, reader, output, before, courses,
+    )
+    run = run.advanced(found, _ => 0)
+    at_long_words = lanes_where(k => bits_used(run.latest[k]) > table.lookup_bits)
+    if at_long_words.count_ones() <= few_long_words { break }
   }
 
-  (@at, @to) = (at, to)
-  lanes_where(k => length[k] == 0) & @going()
+  @end_run(run)
+}
+
+// The symbols of each lane's first two lookups, and of its last two. `front_total` is the sum of
+// the first two entries, and `total` is the sum of all four.
+type Burst { front: Row, back: Row, front_total: Row, total: Row }
+
+inline fn look_up_burst(reader: Reader, windows: Row, run: ProofOnly<Run>) -> Burst {
+  proved require run.has_windows(windows, reader),
+    every k in 0..lane_count {
+      if run.is_going(k) { run.at[k] + burst_bits <= reader.stream.bit_count }
+    }
+
+  claim result.is_read(run, reader)
+
+  var rest = windows
+  a = look_up(reader.table, edit rest)
+  b = look_up(reader.table, edit rest)
+  front = row_of(k => with_symbols(symbols(a[k]), a[k], symbols(b[k])))
+  front_total = row_of(k => a[k] +% b[k])
+  c = look_up(reader.table, edit rest)
+  d = row_of(k => reader.table.entries[Int(next_index(rest[k], c[k]))])
+  back = row_of(k => with_symbols(symbols(c[k]), c[k], symbols(d[k])))
+  total = row_of(k => front_total[k] +% c[k] +% d[k])
+  prove every k in 0..lane_count {
+    if run.is_going(k) {
+      is_burst(reader, Int(run.at[k]), front[k], front_total[k], back[k], total[k])
+    }
+  } by {
+    four_lookups(reader, Int(run.at[k]), windows[k], a[k], b[k], c[k], d[k])
+  }
+
+  Burst { front, back, front_total, total }
+}
+
+inline fn store_burst<stores>(
+  burst: Burst,
+  run: Run,
+  edit output: [u8],
+  reader: ProofOnly<Reader>,
+  courses: ProofOnly<List<Course>>,
+) {
+  proved require run.follows(reader, output, courses),
+    burst.is_read(run, reader),
+    reader.style == if stores == 1 { :pairs } else { :fours }
+  claim output.size == old output.size
+    and run.can_advance(burst.total, zeros, reader, output, courses)
+
+  proof burst_has_room(burst, run, reader, output, courses)
+  places = run.places(zeros)
+  if stores == 1 {
+    whole = row_of(k => with_symbols(burst.front[k], burst.front_total[k], burst.back[k]))
+    scatter(edit output, places, whole, courses)
+    proof stores_whole(burst, run, reader, output, old output, courses, places, whole)
+  } else {
+    scatter(edit output, places, burst.front, courses)
+    spec between = output
+    counts = row_of(k => symbol_count(burst.front_total[k]))
+    later = run.places(counts)
+    scatter(edit output, later, burst.back, courses)
+    proof stores_halves(
+      burst,
+      run,
+      reader,
+      output,
+      between,
+      old output,
+      courses,
+      places,
+      later,
+      counts,
+    )
+  }
 }
 
 // What's stored after a symbol, so that the rest of a lane's room stays full of a streak's.
@@ -505,10 +422,7 @@ inline fn scatter(edit output: [u8], place: Row, values: Row, courses: ProofOnly
       or (k < courses.size and courses[k].first <= place[k] <= courses[k].end - 8)
   }
 
-  claim output.size == old output.size
-  claim every k, course in courses {
-    course.has_stored(output, old output, Int(place[k]), values[k])
-  }
+  claim are_stored(courses, output, old output, place, values)
 
   for k in 0..lane_count {
     invariant every j, course in courses {
@@ -526,20 +440,10 @@ inline fn scatter(edit output: [u8], place: Row, values: Row, courses: ProofOnly
 
 // Fetches ahead of some of the indexes, so that each has its turn once in a run. A core can only
 // wait for a few fetches at a time.
-inline fn fetch_ahead(bytes: [u8], indexes: [u64], burst: Size) {
-  for index in indexes.chunk(burst, lane_count / bursts_per_run) {
+inline fn fetch_ahead(bytes: [u8], indexes: [u64], turn: Size) {
+  for index in indexes.chunk(turn, lane_count / bursts_per_run) {
     bytes.prefetch(Int(index) + lead)
   }
-}
-
-// Returns the bits from each `at` on, which are in the bytes from each `first` on.
-inline fn windows_at(bytes: [u8], first: Row, at: Row) -> Row {
-  proved require every k in 0..lane_count { first[k] + 8 <= bytes.size }
-  claim every k in 0..lane_count {
-    result[k] == bytes.load_be64(Int(first[k])) <<% Int(at[k] & 7)
-  }
-
-  row_of(k => bytes.load_be64(Int(first[k])) <<% Int(at[k] & 7))
 }
 
 // Looks up the words at the top of each window, and moves it past them. This and `with_symbols`

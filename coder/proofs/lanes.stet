@@ -1,5 +1,102 @@
 part of lanes
 
+// Whether the run's lanes are on their courses, and its bounds are right.
+spec fn Run.follows(self, reader: Reader, output: [u8], courses: [Course]) -> Bool {
+  are_apart(courses, output.size)
+    and @last_at + burst_bits == 8 * reader.stream.bytes.size
+    and @last_to + line_size == output.size
+    and (every k in 0..lane_count {
+      @stop[k] == max((courses.get(k)?.limit else 0) - burst_bits, 0)
+    })
+    and are_on(reader, courses, output, @at, @to)
+    and are_ready(reader, courses, output, @at, @to)
+}
+
+// The same, and each lane that last found a word is further on than it was in `start`.
+spec fn Run.goes_on_from(
+  self,
+  start: Lanes,
+  reader: Reader,
+  output: [u8],
+  courses: [Course],
+) -> Bool {
+  @follows(reader, output, courses)
+    and @stop == start.stop
+    and every k in 0..lane_count { @at[k] >= start.at[k] + min(bits_used(@latest[k]), 1) }
+}
+
+proof fn goes_until_its_stop(run: Run, reader: Reader, output: [u8], courses: [Course]) {
+  require run.follows(reader, output, courses)
+  claim every k in 0..lane_count {
+    run.is_going(k) == (k < courses.size and run.at[k] + burst_bits < courses[k].limit)
+  }
+}
+
+// Whether each lane that's going has the bits that it's at.
+spec fn Run.has_windows(self, windows: Row, reader: Reader) -> Bool {
+  every k in 0..lane_count {
+    if @is_going(k) { windows[k] == window_at(reader, Int(@at[k])) }
+  }
+}
+
+// Whether the output has all that lane `k` will have read, once it has advanced by these.
+spec fn Run.can_lane_advance(
+  self,
+  k: Int,
+  entry: Entry,
+  streak: u64,
+  reader: Reader,
+  output: [u8],
+  course: Course,
+) -> Bool {
+  0 <= k < lane_count
+    and if @is_going(k) {
+      is_set_to_go(
+        course,
+        reader,
+        output,
+        Int(@at[k]) + Int(streak) + Int(bits_used(entry)),
+        Int(@to[k]) + Int(streak) + Int(symbol_count(entry)),
+      )
+    } else {
+      is_set_to_go(course, reader, output, Int(@at[k]), Int(@to[k]))
+    }
+}
+
+spec fn Run.can_advance(
+  self,
+  entries: Row,
+  streak: Row,
+  reader: Reader,
+  output: [u8],
+  courses: [Course],
+) -> Bool {
+  courses.size <= lane_count and every k, course in courses {
+    @can_lane_advance(k, entries[k], streak[k], reader, output, course)
+  }
+}
+
+// Whether each lane has stored its value at its place, and nothing else has changed in its room.
+spec fn are_stored(courses: [Course], after: [u8], before: [u8], places: Row, values: Row) -> Bool {
+  courses.size <= lane_count
+    and after.size == before.size
+    and every k, course in courses { course.has_stored(after, before, Int(places[k]), values[k]) }
+}
+
+spec fn Run.has_places(self, places: Row, skipped: Row) -> Bool {
+  every k in 0..lane_count {
+    places[k] == if @is_going(k) { @to[k] + skipped[k] } else { @last_to }
+  }
+}
+
+spec fn Burst.is_read(self, run: Run, reader: Reader) -> Bool {
+  every k in 0..lane_count {
+    if run.is_going(k) {
+      is_burst(reader, Int(run.at[k]), @front[k], @front_total[k], @back[k], @total[k])
+    }
+  }
+}
+
 // Whether a lane at bit `at` reads the symbols in `front` and then those in `back`. The two totals
 // are sums of entries.
 spec fn is_burst(
@@ -282,131 +379,120 @@ proof fn joined_has_bytes(earlier: u64, entry: Entry, later: u64, count: Int, i:
   rotation_moves_bytes(earlier, later, first_count, i)
 }
 
-// Whether a lane is on its course once it has moved on by a burst, or stayed put if it had stopped.
-spec fn has_made_burst(
-  course: Course,
+proof fn stores_whole(
+  burst: Burst,
+  run: Run,
   reader: Reader,
-  output: [u8],
-  at: u64,
-  to: u64,
-  stop: u64,
-  total: u64,
-) -> Bool {
-  if at < stop {
-    course.is_followed(
-      reader.code,
-      reader.stream,
-      output,
-      Int(at) + Int(bits_used(total)),
-      Int(to) + Int(symbol_count(total)),
-    )
-  } else {
-    course.is_followed(reader.code, reader.stream, output, Int(at), Int(to))
+  after: [u8],
+  before: [u8],
+  courses: [Course],
+  places: Row,
+  whole: Row,
+) {
+  require reader.style is :pairs, run.follows(reader, before, courses), burst.is_read(run, reader)
+  require run.has_places(places, zeros), are_stored(courses, after, before, places, whole)
+  require every k in 0..lane_count {
+    whole[k] == with_symbols(burst.front[k], burst.front_total[k], burst.back[k])
+  }
+
+  claim run.can_advance(burst.total, zeros, reader, after, courses)
+
+  (code, stream) = (reader.code, reader.stream)
+  goes_until_its_stop(run, reader, before, courses)
+  prove every k, course in courses {
+    run.can_lane_advance(k, burst.total[k], 0, reader, after, course)
+  } by {
+    (at, to, total) = (Int(run.at[k]), Int(run.to[k]), burst.total[k])
+    if run.is_going(k) {
+      advances_by_store(
+        course,
+        code,
+        stream,
+        after,
+        before,
+        at,
+        to,
+        whole[k],
+        Int(symbol_count(total)),
+        at + Int(bits_used(total)),
+      )
+    } else {
+      is_undisturbed(course, code, stream, after, before, at, to)
+    }
   }
 }
 
-proof fn stores_whole(
-  course: Course,
+// The output is `between` after the first of the two stores.
+proof fn stores_halves(
+  burst: Burst,
+  run: Run,
   reader: Reader,
   after: [u8],
+  between: [u8],
   before: [u8],
-  at: Int,
-  to: Int,
-  front: u64,
-  front_total: u64,
-  back: u64,
-  total: u64,
+  courses: [Course],
+  places: Row,
+  later: Row,
+  counts: Row,
 ) {
-  spec end = at + Int(bits_used(total))
+  require reader.style is :fours, run.follows(reader, before, courses), burst.is_read(run, reader)
+  require run.has_places(places, zeros), are_stored(courses, between, before, places, burst.front)
+  require run.has_places(later, counts), are_stored(courses, after, between, later, burst.back)
+  require every k in 0..lane_count { counts[k] == symbol_count(burst.front_total[k]) }
+  claim run.can_advance(burst.total, zeros, reader, after, courses)
 
-  require reader.style is :pairs,
-    at + burst_bits < course.limit,
-    is_burst(reader, at, front, front_total, back, total)
-  require course.is_followed(reader.code, reader.stream, before, at, to)
-  require course.has_stored(after, before, to, with_symbols(front, front_total, back))
-
-  claim course.is_followed(reader.code, reader.stream, after, end, to + Int(symbol_count(total)))
-
-  advances_by_store(
-    course,
-    reader.code,
-    reader.stream,
-    after,
-    before,
-    at,
-    to,
-    with_symbols(front, front_total, back),
-    Int(symbol_count(total)),
-    end,
-  )
+  (code, stream) = (reader.code, reader.stream)
+  goes_until_its_stop(run, reader, before, courses)
+  prove every k, course in courses {
+    run.can_lane_advance(k, burst.total[k], 0, reader, after, course)
+  } by {
+    (at, to, count) = (Int(run.at[k]), Int(run.to[k]), Int(counts[k]))
+    (middle, end) = (at + Int(bits_used(burst.front_total[k])), at + Int(bits_used(burst.total[k])))
+    if run.is_going(k) {
+      rest = Int(symbol_count(burst.total[k])) - count
+      advances_by_store(
+        course,
+        code,
+        stream,
+        between,
+        before,
+        at,
+        to,
+        burst.front[k],
+        count,
+        middle,
+      )
+      advances_by_store(
+        course,
+        code,
+        stream,
+        after,
+        between,
+        middle,
+        to + count,
+        burst.back[k],
+        rest,
+        end,
+      )
+    } else {
+      is_undisturbed(course, code, stream, between, before, at, to)
+      is_undisturbed(course, code, stream, after, between, at, to)
+    }
+  }
 }
 
-proof fn stores_front(
-  course: Course,
-  reader: Reader,
-  after: [u8],
-  before: [u8],
-  at: Int,
-  to: Int,
-  front: u64,
-  front_total: u64,
-  back: u64,
-  total: u64,
-) {
-  spec middle = at + Int(bits_used(front_total))
+// Each store is in its own lane's room.
+proof fn burst_has_room(burst: Burst, run: Run, reader: Reader, output: [u8], courses: [Course]) {
+  require run.follows(reader, output, courses), burst.is_read(run, reader)
+  claim every k in 0..lane_count {
+    if run.is_going(k) {
+      k < courses.size
+        and courses[k].first <= run.to[k]
+        and run.to[k] + symbol_count(burst.front_total[k]) <= courses[k].end - 8
+    }
+  }
 
-  require at + burst_bits < course.limit, is_burst(reader, at, front, front_total, back, total)
-  require course.is_followed(reader.code, reader.stream, before, at, to),
-    course.has_stored(after, before, to, front)
-
-  claim course.is_followed(
-    reader.code,
-    reader.stream,
-    after,
-    middle,
-    to + Int(symbol_count(front_total)),
-  )
-
-  advances_by_store(
-    course,
-    reader.code,
-    reader.stream,
-    after,
-    before,
-    at,
-    to,
-    front,
-    Int(symbol_count(front_total)),
-    middle,
-  )
-}
-
-proof fn stores_back(
-  course: Course,
-  reader: Reader,
-  after: [u8],
-  before: [u8],
-  at: Int,
-  to: Int,
-  front: u64,
-  front_total: u64,
-  back: u64,
-  total: u64,
-) {
-  spec middle = at + Int(bits_used(front_total))
-  spec later = to + Int(symbol_count(front_total))
-  spec end = at + Int(bits_used(total))
-
-  require at + burst_bits < course.limit, is_burst(reader, at, front, front_total, back, total)
-  require course.is_followed(reader.code, reader.stream, before, middle, later),
-    course.has_stored(after, before, later, back)
-
-  claim course.is_followed(reader.code, reader.stream, after, end, to + Int(symbol_count(total)))
-
-  count = Int(symbol_count(total)) - Int(symbol_count(front_total))
-  advances_by_store(
-    course, reader.code, reader.stream, after, before, middle, later, back, count, end,
-  )
+  goes_until_its_stop(run, reader, output, courses)
 }
 
 pub spec fn is_set_to_go(course: Course, reader: Reader, output: [u8], at: Int, to: Int) -> Bool {
@@ -504,6 +590,128 @@ proof fn passes_streak(
   first_lookup(reader.table, reader.code, 1, reader.stream, at + streak, window <<% streak)
 }
 
+// Whether each lane that's going has this streak, and then the entry's word.
+spec fn Run.has_streaks(
+  self,
+  streak: Row,
+  entries: Row,
+  reader: Reader,
+  common: Word,
+  output: [u8],
+  courses: [Course],
+) -> Bool {
+  every k in 0..lane_count {
+    if @is_going(k) {
+      k < courses.size
+        and is_streak(
+          courses[k],
+          reader,
+          common,
+          output,
+          Int(@at[k]) + Int(streak[k]),
+          Int(@to[k]) + Int(streak[k]),
+          entries[k],
+        )
+    }
+  }
+}
+
+proof fn passes_streaks(
+  run: Run,
+  windows: Row,
+  streak: Row,
+  entries: Row,
+  reader: Reader,
+  common: Word,
+  output: [u8],
+  courses: [Course],
+) {
+  require reader.style == :streaks(common),
+    run.follows(reader, output, courses),
+    run.has_windows(windows, reader)
+  require every k in 0..lane_count {
+    streak[k] == streak_in(windows[k], common)
+      and entries[k] == lookup(reader, windows[k] <<% Int(streak[k]))
+  }
+
+  claim run.has_streaks(streak, entries, reader, common, output, courses)
+
+  goes_until_its_stop(run, reader, output, courses)
+  prove every k, course in courses {
+    if run.is_going(k) {
+      is_streak(
+        course,
+        reader,
+        common,
+        output,
+        Int(run.at[k]) + Int(streak[k]),
+        Int(run.to[k]) + Int(streak[k]),
+        entries[k],
+      )
+    }
+  } by {
+    passes_streak(
+      course,
+      reader,
+      common,
+      output,
+      Int(run.at[k]),
+      Int(run.to[k]),
+      windows[k],
+      Int(streak[k]),
+    )
+  }
+}
+
+proof fn stores_words(
+  run: Run,
+  streak: Row,
+  entries: Row,
+  places: Row,
+  stored: Row,
+  reader: Reader,
+  common: Word,
+  after: [u8],
+  before: [u8],
+  courses: [Course],
+) {
+  require reader.style == :streaks(common), run.follows(reader, before, courses)
+  require run.has_streaks(streak, entries, reader, common, before, courses)
+  require run.has_places(places, streak), are_stored(courses, after, before, places, stored)
+  require every k in 0..lane_count {
+    stored[k] == (symbols(entries[k]) & 0xFF) | padding_of(common.symbol)
+  }
+
+  claim run.can_advance(entries, streak, reader, after, courses)
+
+  prove every k, course in courses {
+    run.can_lane_advance(k, entries[k], streak[k], reader, after, course)
+  } by {
+    if run.is_going(k) {
+      stores_word(
+        course,
+        reader,
+        common,
+        after,
+        before,
+        Int(run.at[k]) + Int(streak[k]),
+        Int(places[k]),
+        entries[k],
+      )
+    } else {
+      is_undisturbed(
+        course,
+        reader.code,
+        reader.stream,
+        after,
+        before,
+        Int(run.at[k]),
+        Int(run.to[k]),
+      )
+    }
+  }
+}
+
 proof fn stores_word(
   course: Course,
   reader: Reader,
@@ -528,6 +736,42 @@ proof fn stores_word(
   advances_by_store(course, reader.code, reader.stream, after, before, at, to, found, count, end)
 }
 
+proof fn stores_all_found(
+  run: Run,
+  windows: Row,
+  found: Row,
+  places: Row,
+  stored: Row,
+  padding: u64,
+  reader: Reader,
+  after: [u8],
+  before: [u8],
+  courses: [Course],
+) {
+  require run.follows(reader, before, courses), run.has_windows(windows, reader)
+  require padding == if reader.style is :streaks(common) { padding_of(common.symbol) } else { 0 }
+  require are_stored(courses, after, before, places, stored)
+  require every k in 0..lane_count {
+    is_found_in(found[k], reader.code, windows[k])
+      and stored[k] == symbols(found[k]) | padding
+      and places[k] == if run.is_going(k) and found[k] != 0 { run.to[k] } else { run.last_to }
+  }
+
+  claim run.can_advance(found, zeros, reader, after, courses)
+
+  goes_until_its_stop(run, reader, before, courses)
+  prove every k, course in courses {
+    run.can_lane_advance(k, found[k], 0, reader, after, course)
+  } by {
+    (at, to) = (Int(run.at[k]), Int(run.to[k]))
+    if run.is_going(k) and found[k] != 0 {
+      stores_found(course, reader, after, before, at, to, found[k], padding)
+    } else {
+      is_undisturbed(course, reader.code, reader.stream, after, before, at, to)
+    }
+  }
+}
+
 proof fn stores_found(
   course: Course,
   reader: Reader,
@@ -542,11 +786,11 @@ proof fn stores_found(
   spec end = at + Int(bits_used(found))
 
   require is_set_to_go(course, reader, before, at, to), 0 <= at, at + burst_bits < course.limit
-  require bits_used(found) > 0, is_found_in(found, reader.code, window_at(reader, at))
+  require found != 0, is_found_in(found, reader.code, window_at(reader, at))
   require padding == if reader.style is :streaks(common) { padding_of(common.symbol) } else { 0 }
   require course.has_stored(after, before, to, stored)
 
-  claim is_set_to_go(course, reader, after, end, to + 1)
+  claim is_set_to_go(course, reader, after, end, to + 1) and symbol_count(found) == 1
 
   load_shows(reader.stream.bytes, at)
   if reader.code.word_in(window_at(reader, at)) is some(word) {
