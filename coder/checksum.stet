@@ -195,8 +195,6 @@ proof fn sum_shows_change(bytes: [u8], at: Int, byte: u8, count: Int) {
       crc64_of(0, block_of(bytes, last)),
     )
     if last == at / block_size {
-      prove block_of(changed, last) == block_of(bytes, last).with_item_at(at % block_size, byte)
-
       // This block's CRC differs, and the later blocks only stir that difference.
       crc64_shows_change(0, block_of(bytes, last), at % block_size, byte)
     }

@@ -179,10 +179,6 @@ pub fn Code.of(words: [Word]) -> Code fails BadCode {
   for word in sorted {
     if word.length > table_bits { continue }
     first = Int(word.aligned() >> (64 - table_bits))
-    prove every index in first..first + (1 << (table_bits - word.length)) {
-      index < 1 << table_bits and word.begins(u64(index) << (64 - table_bits))
-    }
-
     short_words[first..first + (1 << (table_bits - word.length))].fill(match_of(word))
   }
 

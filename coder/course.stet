@@ -55,12 +55,6 @@ pub spec fn Course.has_stored(self, after: [u8], before: [u8], place: Int, value
   }
 }
 
-pub proof fn starts_out(course: Course, code: Code, stream: Stream, output: [u8]) {
-  require 0 <= course.first, course.end <= output.size, course.limit <= stream.bit_count
-  require has_room(code, course.limit - course.start, course.end - course.first)
-  claim course.is_followed(code, stream, output, course.start, course.first)
-}
-
 pub proof fn is_undisturbed(
   course: Course,
   code: Code,

@@ -121,7 +121,6 @@ fn decode_most(code: Code, stream: Stream, from: Size, edit output: List<u8>, pl
       and end <= output.size
       and first <= plain.symbols.size
       and output[..end] == old output + plain.symbols[..first]
-    invariant leads_to(code, stream, [], from, plain.symbols[..first], at)
 
     if first == 0 and batch.end > 0 { make_room(edit output, batch.likely_count) }
     (at, end) = (batch.boundary, start + batch.end)

@@ -77,8 +77,6 @@ pub simd fn guess_at(
   var lanes = lanes_for(pieces, room)
   proof lanes_start(lanes, reader, scratch, pieces, starts, room)
   while lanes.going().count_ones() > few_lanes {
-    invariant are_within(starts, pieces)
-      and lanes.follow(reader, scratch, courses_of(pieces, starts, room))
     decreases bits_left(lanes, lane_count)
 
     spec before = lanes
@@ -238,7 +236,6 @@ inline fn finish_lane(
   spec var current = course
   while not reader.read(edit lane, edit scratch, proof_only(current)) {
     invariant current == Course { ..course, start: start.at } and course.start <= start.at
-    invariant start.began(reader, current, first_output) and reader.is_on(current, lane, scratch)
     decreases lane.limit - start.at
 
     proof has_read(current, reader.code, reader.stream, scratch, lane.at, lane.to)

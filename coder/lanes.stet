@@ -253,7 +253,6 @@ simd fn Lanes.read_words<stores>(
 
     fetch_ahead(reader.stream.bytes, soon_read, turn)
     for line in 0..stores { fetch_ahead(output[line * line_size..], soon_written, turn) }
-    proof goes_until_its_stop(run, reader, output, courses)
     burst = look_up_burst(reader, run.windows(reader), proof_only(run))
     store_burst<stores>(burst, run, edit output, proof_only(reader), courses)
     run = run.advanced(burst.total, _ => 0)
@@ -326,7 +325,6 @@ simd fn Lanes.search_words(
     places = row_of(k => if run.is_going(k) & (found[k] != 0) { run.to[k] } else { run.last_to })
     stored = row_of(k => symbols(found[k]) | padding)
     spec before = output
-    proof goes_until_its_stop(run, reader, output, courses)
     scatter(edit output, places, stored, courses)
     proof stores_all_found(
       run, windows, found, places, stored, padding, reader, output, before, courses,

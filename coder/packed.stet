@@ -443,9 +443,6 @@ pub fn TableReader.read(edit self, body: [u8]) fails Damaged {
   if body.size < table_start { fail :wrong_size }
   count = counts_in(body).words
   while @words.size < count {
-    invariant @words.size <= count
-      and has_words(body, table_start, @words)
-      and (old @words).is_prefix_of(@words)
     decreases Int(count) - @words.size
 
     proof has_one_reading(body, @words)

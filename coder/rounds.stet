@@ -17,7 +17,7 @@ part proofs/rounds
 import parallel
 import ./batch { Batch, Task }
 import ./code { Code, max_length }
-import ./course { Course, has_room, starts_out }
+import ./course { Course, has_room }
 import ./delivery { Delivery, joined, joins_one_more }
 import ./guess { Guess, Piece, Room, guess_at, room_for }
 import ./lanes { lane_count, typical_run_bits }
@@ -123,7 +123,6 @@ pub fn Rounds.next_round(edit self, edit output: [u8]) fails NoWord {
       and @room == old @room
     invariant @scratch.size == guessed.size
       and @has_got_to(start_of(pieces, i, @next_piece_start), old @report.symbol_count)
-    invariant are_held(@confirmed, @scratch, @room)
     invariant every j in i..pieces.size {
       room_of(@scratch, j, @room) == room_of(guessed, j, @room)
     }
@@ -220,11 +219,8 @@ fn Rounds.attempt_all(edit self, pieces: [Piece], edit output: [u8]) -> List<Att
   var by_thread = List.filled(threads, List<Attempt>())
   edit scratch = @scratch[..]
   parallel.each_index(threads, thread => {
-    // Each earlier thread has copied its share, and has a plain reading of each of its pieces.
+    // Each earlier thread has copied its share.
     invariant every i in 0..thread * share { output[i] == symbols_in(@confirmed)[i] }
-    invariant every t in 0..thread {
-      are_attempts(by_thread[t], @reader, pieces_for(pieces, t), scratch[t], @room)
-    }
 
     own = pieces[min(thread * lane_count, pieces.size)..].first_items(lane_count)
     edit place = output.chunk(thread, share)
@@ -275,12 +271,7 @@ fn guess_and_deliver(
     and every k, guess in result { guess.is_read(reader, pieces[k], scratch, k * room, room) }
   claim every i, byte in place { byte == (old delivery).bytes[i] }
 
-  spec bytes = delivery.bytes
-  guesses = guess_at(reader, pieces, room, edit scratch, () => {
-    invariant delivery.bytes == bytes and delivery.has_reached(place)
-
-    delivery.advance(edit place, pace)
-  })
+  guesses = guess_at(reader, pieces, room, edit scratch, () => delivery.advance(edit place, pace))
 
   delivery.advance(edit place, place.size)
   guesses
@@ -351,7 +342,6 @@ fn Rounds.read_again(edit self, index: Size, piece: Piece) -> Confirmed fails No
   var lane = Lane { at: @boundary, limit: piece.limit, to: 0 }
   edit room = @scratch[index / lane_count].chunk(index % lane_count, @room)
   spec course = Course { start: @boundary, limit: piece.limit, first: 0, end: @room }
-  proof starts_out(course, @reader.code, @reader.stream, room)
   is_whole = @reader.read(edit lane, edit room, proof_only(course))
   spec written = room
   if not is_whole {

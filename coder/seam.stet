@@ -54,10 +54,7 @@ pub fn find(code: Code, stream: Stream, from: Size, guess_start: Size, limit: Si
   loop {
     // Each of the two is where a plain reading would be, and neither has passed a shared boundary.
     invariant position_after(code, stream, from, bridge.size) == at
-    invariant every i, symbol in bridge { symbol_after(code, stream, from, i) == symbol }
-    invariant position_after(code, stream, guess_start, skipped) == guess_at
-    invariant skipped == 0
-      or (position_after(code, stream, guess_start, skipped - 1) is some(last) and last < limit)
+      and position_after(code, stream, guess_start, skipped) == guess_at
     invariant every a: Size {
       every b: Size {
         if meeting(code, stream, from, a, guess_start, b) is not none {

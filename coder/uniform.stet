@@ -156,9 +156,6 @@ fn Uniform.decode(
   // Vectors have to start at a whole byte, as every eighth word of a stream does.
   var lead: Size = 0
   while lead < output.size and (from + lead * @length) % 8 != 0 {
-    invariant lead <= output.size
-      and every i in 0..lead { output[i] == @symbol_at(stream, from, i) }
-
     output[lead] = @read_one(stream, from, lead)
     lead += 1
   }
@@ -271,7 +268,6 @@ proof fn reads_uniform(uniform: Uniform, code: Code, stream: Stream, from: Size)
   steps_evenly(uniform, code, stream, from, count)
   reads_rest(code, stream, from, count, from + count * uniform.length)
   prove every i in 0..count { plain.symbols[i] == uniform.symbol_at(stream, from, i) } by {
-    steps_evenly(uniform, code, stream, from, i)
     finds_word(uniform, code, stream, from, i)
     reads_rest(code, stream, from, i, from + i * uniform.length)
   }

@@ -97,7 +97,6 @@ proof fn has_next_word(body: [u8], start: [Word], words: [Word]) {
   claim table_end(start) + 2 + words[start.size].length.ceil_div(8) <= table_end(words)
 
   prove has_word(body, table_start + size_of(words[..start.size]), words[start.size])
-  prove table_end(words[..start.size + 1]) <= table_end(words)
 }
 
 // A table ends after any of its bytes that ended inside it.
@@ -106,10 +105,7 @@ pub proof fn table_runs_on(before: [u8], start: [Word], bytes: [u8], words: [Wor
   require has_code(body_of(bytes), words), start.is_prefix_of(words)
   claim bytes.size - body_of(bytes).size + table_end(words) > before.size
 
-  if body_of(before).size >= table_start {
-    header_stays(before, bytes, start)
-    has_next_word(body_of(bytes), start, words)
-  }
+  if body_of(before).size >= table_start { header_stays(before, bytes, start) }
 }
 
 // Any other words that a table begins with are these, or stop at one of them, or go on from them.
@@ -133,8 +129,6 @@ proof fn has_one_reading(body: [u8], words: [Word]) {
       if words.size < other.size { has_next_word(body, words, other) }
     }
   }
-
-  words_fit(body, words)
 }
 
 // More bytes don't change what the first ones say.

@@ -398,7 +398,6 @@ proof fn stores_whole(
   claim run.can_advance(burst.total, zeros, reader, after, courses)
 
   (code, stream) = (reader.code, reader.stream)
-  goes_until_its_stop(run, reader, before, courses)
   prove every k, course in courses {
     run.can_lane_advance(k, burst.total[k], 0, reader, after, course)
   } by {
@@ -416,8 +415,6 @@ proof fn stores_whole(
         Int(symbol_count(total)),
         at + Int(bits_used(total)),
       )
-    } else {
-      is_undisturbed(course, code, stream, after, before, at, to)
     }
   }
 }
@@ -476,7 +473,6 @@ proof fn stores_halves(
       )
     } else {
       is_undisturbed(course, code, stream, between, before, at, to)
-      is_undisturbed(course, code, stream, after, between, at, to)
     }
   }
 }
@@ -491,8 +487,6 @@ proof fn burst_has_room(burst: Burst, run: Run, reader: Reader, output: [u8], co
         and run.to[k] + symbol_count(burst.front_total[k]) <= courses[k].end - 8
     }
   }
-
-  goes_until_its_stop(run, reader, output, courses)
 }
 
 pub spec fn is_set_to_go(course: Course, reader: Reader, output: [u8], at: Int, to: Int) -> Bool {
@@ -636,7 +630,6 @@ proof fn passes_streaks(
 
   claim run.has_streaks(streak, entries, reader, common, output, courses)
 
-  goes_until_its_stop(run, reader, output, courses)
   prove every k, course in courses {
     if run.is_going(k) {
       is_streak(
@@ -698,16 +691,6 @@ proof fn stores_words(
         Int(places[k]),
         entries[k],
       )
-    } else {
-      is_undisturbed(
-        course,
-        reader.code,
-        reader.stream,
-        after,
-        before,
-        Int(run.at[k]),
-        Int(run.to[k]),
-      )
     }
   }
 }
@@ -759,15 +742,12 @@ proof fn stores_all_found(
 
   claim run.can_advance(found, zeros, reader, after, courses)
 
-  goes_until_its_stop(run, reader, before, courses)
   prove every k, course in courses {
     run.can_lane_advance(k, found[k], 0, reader, after, course)
   } by {
     (at, to) = (Int(run.at[k]), Int(run.to[k]))
     if run.is_going(k) and found[k] != 0 {
       stores_found(course, reader, after, before, at, to, found[k], padding)
-    } else {
-      is_undisturbed(course, reader.code, reader.stream, after, before, at, to)
     }
   }
 }

@@ -340,7 +340,6 @@ proof fn adds_a_long_word(
 
   link = link_for(before, word)
 
-  prove bits_used(link) == 0 and link_in(link) <= last
   prove every window: u64 {
     if bits_used(before[Int(first_index(window))]) == 0 {
       is_no_wrong_word(

@@ -124,7 +124,6 @@ proof fn group_has_symbol(
   at = from + (number + i) * length
   prove 0 <= i * length <= 64 - length
   spread_has_word(window, length, i)
-  load_shows(stream.bytes, 8 * start)
   shift_shows_rest(window, stream.bytes, 8 * start, 64, i * length)
   shows_alike(stream.window(at), window <<% (i * length), stream.bytes, at, 57, length)
 }
