@@ -217,15 +217,18 @@ inline fn Run.places(self, skipped: Row) -> Row {
   row_of(k => if @is_going(k) { @to[k] + skipped[k] } else { @last_to })
 }
 
-// Returns the run once each lane that's going has passed a streak, which may be empty, and then the
-// words that its entry has counted. Editing a run in place would write it to memory at every turn.
-inline fn Run.advanced(self, entries: Row, streak: fn(Int) -> u64) -> Run {
+// Returns the run once each lane that's going has passed the words that its entry has counted.
+// Those begin at its bit in `starts`, and their symbols at its index in `places`. Editing a run in
+// place would write it to memory at every turn.
+inline fn Run.advanced(self, starts: Row, entries: Row, places: Row) -> Run {
+  claim result.has_advanced(self, starts, entries, places)
+
   var at = @at, to = @to, latest = entries
   for k in 0..lane_count {
     is_going = @is_going(k)
     latest[k] = if is_going { latest[k] } else { 0 }
-    at[k] = if is_going { at[k] + streak(k) + bits_used(latest[k]) } else { at[k] }
-    to[k] = if is_going { to[k] + streak(k) + symbol_count(latest[k]) } else { to[k] }
+    at[k] = if is_going { starts[k] + bits_used(latest[k]) } else { at[k] }
+    to[k] = if is_going { places[k] + symbol_count(latest[k]) } else { to[k] }
   }
 
   Run { ..self, at, to, latest }
@@ -255,7 +258,7 @@ simd fn Lanes.read_words<stores>(
     for line in 0..stores { fetch_ahead(output[line * line_size..], soon_written, turn) }
     burst = look_up_burst(reader, run.windows(reader), proof_only(run))
     store_burst<stores>(burst, run, edit output, proof_only(reader), courses)
-    run = run.advanced(burst.total, _ => 0)
+    run = run.advanced(run.at, burst.total, run.to)
   }
 
   @end_run(run)
@@ -288,14 +291,15 @@ simd fn Lanes.read_streaks(
     streak = row_of(k => u64(min((windows[k] ^ pattern).leading_zeros(), max_streak)))
     entries = row_of(k => reader.table.entries[Int(first_index(windows[k] <<% Int(streak[k])))])
     stored = row_of(k => (symbols(entries[k]) & 0xFF) | padding)
+    starts = row_of(k => if run.is_going(k) { run.at[k] + streak[k] } else { 0 })
     places = run.places(streak)
     spec before = output
     proof passes_streaks(run, windows, streak, entries, reader, common, output, courses)
     scatter(edit output, places, stored, courses)
     proof stores_words(
-      run, streak, entries, places, stored, reader, common, output, before, courses,
+      run, streak, starts, entries, places, stored, reader, common, output, before, courses,
     )
-    run = run.advanced(entries, k => streak[k])
+    run = run.advanced(starts, entries, places)
   }
 
   @end_run(run)
@@ -329,7 +333,7 @@ simd fn Lanes.search_words(
     proof stores_all_found(
       run, windows, found, places, stored, padding, reader, output, before, courses,
     )
-    run = run.advanced(found, _ => 0)
+    run = run.advanced(run.at, found, run.to)
     at_long_words = lanes_where(k => bits_used(run.latest[k]) > table.lookup_bits)
     if at_long_words.count_ones() <= few_long_words { break }
   }
@@ -380,7 +384,7 @@ inline fn store_burst<stores>(
     burst.is_read(run, reader),
     reader.style == if stores == 1 { :pairs } else { :fours }
   claim output.size == old output.size
-    and run.can_advance(burst.total, zeros, reader, output, courses)
+    and run.can_advance(run.at, burst.total, run.to, reader, output, courses)
 
   proof burst_has_room(burst, run, reader, output, courses)
   places = run.places(zeros)

@@ -20,6 +20,10 @@ spec fn Run.goes_on_from(
   output: [u8],
   courses: [Course],
 ) -> Bool {
+  opaque
+
+  claim if result { @follows(reader, output, courses) }
+
   @follows(reader, output, courses)
     and @stop == start.stop
     and every k in 0..lane_count { @at[k] >= start.at[k] + min(bits_used(@latest[k]), 1) }
@@ -43,21 +47,23 @@ spec fn Run.has_windows(self, windows: Row, reader: Reader) -> Bool {
 spec fn Run.can_lane_advance(
   self,
   k: Int,
+  start: u64,
   entry: Entry,
-  streak: u64,
+  place: u64,
   reader: Reader,
   output: [u8],
   course: Course,
 ) -> Bool {
   0 <= k < lane_count
     and if @is_going(k) {
-      is_set_to_go(
-        course,
-        reader,
-        output,
-        Int(@at[k]) + Int(streak) + Int(bits_used(entry)),
-        Int(@to[k]) + Int(streak) + Int(symbol_count(entry)),
-      )
+      start >= @at[k]
+        and is_set_to_go(
+          course,
+          reader,
+          output,
+          Int(start) + Int(bits_used(entry)),
+          Int(place) + Int(symbol_count(entry)),
+        )
     } else {
       is_set_to_go(course, reader, output, Int(@at[k]), Int(@to[k]))
     }
@@ -65,15 +71,56 @@ spec fn Run.can_lane_advance(
 
 spec fn Run.can_advance(
   self,
+  starts: Row,
   entries: Row,
-  streak: Row,
+  places: Row,
   reader: Reader,
   output: [u8],
   courses: [Course],
 ) -> Bool {
+  opaque
   courses.size <= lane_count and every k, course in courses {
-    @can_lane_advance(k, entries[k], streak[k], reader, output, course)
+    @can_lane_advance(k, starts[k], entries[k], places[k], reader, output, course)
   }
+}
+
+spec fn Run.has_advanced(self, before: Run, starts: Row, entries: Row, places: Row) -> Bool {
+  opaque
+  self == Run { ..before, at: @at, to: @to, latest: @latest } and every k in 0..lane_count {
+    if before.is_going(k) {
+      @latest[k] == entries[k]
+        and @at[k] == starts[k] + bits_used(entries[k])
+        and @to[k] == places[k] + symbol_count(entries[k])
+    } else {
+      @latest[k] == 0 and @at[k] == before.at[k] and @to[k] == before.to[k]
+    }
+  }
+}
+
+// This is what carries each of the loops from one turn to the next.
+proof fn keeps_going(
+  run: Run,
+  earlier: Run,
+  starts: Row,
+  entries: Row,
+  places: Row,
+  lanes: Lanes,
+  reader: Reader,
+  after: [u8],
+  before: [u8],
+  courses: [Course],
+) {
+  about earlier.goes_on_from(lanes, reader, before, courses),
+    earlier.can_advance(starts, entries, places, reader, after, courses),
+    run.has_advanced(earlier, starts, entries, places)
+
+  require earlier.goes_on_from(lanes, reader, before, courses), after.size == before.size
+  require earlier.can_advance(starts, entries, places, reader, after, courses),
+    run.has_advanced(earlier, starts, entries, places)
+
+  claim run.goes_on_from(lanes, reader, after, courses)
+
+  goes_until_its_stop(earlier, reader, before, courses)
 }
 
 // Whether each lane has stored its value at its place, and nothing else has changed in its room.
@@ -395,11 +442,11 @@ proof fn stores_whole(
     whole[k] == with_symbols(burst.front[k], burst.front_total[k], burst.back[k])
   }
 
-  claim run.can_advance(burst.total, zeros, reader, after, courses)
+  claim run.can_advance(run.at, burst.total, run.to, reader, after, courses)
 
   (code, stream) = (reader.code, reader.stream)
   prove every k, course in courses {
-    run.can_lane_advance(k, burst.total[k], 0, reader, after, course)
+    run.can_lane_advance(k, run.at[k], burst.total[k], run.to[k], reader, after, course)
   } by {
     (at, to, total) = (Int(run.at[k]), Int(run.to[k]), burst.total[k])
     if run.is_going(k) {
@@ -436,12 +483,12 @@ proof fn stores_halves(
   require run.has_places(places, zeros), are_stored(courses, between, before, places, burst.front)
   require run.has_places(later, counts), are_stored(courses, after, between, later, burst.back)
   require every k in 0..lane_count { counts[k] == symbol_count(burst.front_total[k]) }
-  claim run.can_advance(burst.total, zeros, reader, after, courses)
+  claim run.can_advance(run.at, burst.total, run.to, reader, after, courses)
 
   (code, stream) = (reader.code, reader.stream)
   goes_until_its_stop(run, reader, before, courses)
   prove every k, course in courses {
-    run.can_lane_advance(k, burst.total[k], 0, reader, after, course)
+    run.can_lane_advance(k, run.at[k], burst.total[k], run.to[k], reader, after, course)
   } by {
     (at, to, count) = (Int(run.at[k]), Int(run.to[k]), Int(counts[k]))
     (middle, end) = (at + Int(bits_used(burst.front_total[k])), at + Int(bits_used(burst.total[k])))
@@ -659,6 +706,7 @@ proof fn passes_streaks(
 proof fn stores_words(
   run: Run,
   streak: Row,
+  starts: Row,
   entries: Row,
   places: Row,
   stored: Row,
@@ -670,15 +718,19 @@ proof fn stores_words(
 ) {
   require reader.style == :streaks(common), run.follows(reader, before, courses)
   require run.has_streaks(streak, entries, reader, common, before, courses)
+  require every k in 0..lane_count {
+    if run.is_going(k) { starts[k] == run.at[k] + streak[k] }
+  }
+
   require run.has_places(places, streak), are_stored(courses, after, before, places, stored)
   require every k in 0..lane_count {
     stored[k] == (symbols(entries[k]) & 0xFF) | padding_of(common.symbol)
   }
 
-  claim run.can_advance(entries, streak, reader, after, courses)
+  claim run.can_advance(starts, entries, places, reader, after, courses)
 
   prove every k, course in courses {
-    run.can_lane_advance(k, entries[k], streak[k], reader, after, course)
+    run.can_lane_advance(k, starts[k], entries[k], places[k], reader, after, course)
   } by {
     if run.is_going(k) {
       stores_word(
@@ -740,10 +792,10 @@ proof fn stores_all_found(
       and places[k] == if run.is_going(k) and found[k] != 0 { run.to[k] } else { run.last_to }
   }
 
-  claim run.can_advance(found, zeros, reader, after, courses)
+  claim run.can_advance(run.at, found, run.to, reader, after, courses)
 
   prove every k, course in courses {
-    run.can_lane_advance(k, found[k], 0, reader, after, course)
+    run.can_lane_advance(k, run.at[k], found[k], run.to[k], reader, after, course)
   } by {
     (at, to) = (Int(run.at[k]), Int(run.to[k]))
     if run.is_going(k) and found[k] != 0 {
