@@ -40,7 +40,7 @@ pub fn Sample.measure(self, code: Code) -> Recovery {
   var recovery = Recovery { probes: 0, lost: 0, total_bits: 0 }
 
   // Bits are counted as if the sample's words were written one after another.
-  bit_count = @symbols.sum(symbol => Int(word_length(spellings, symbol)))
+  bit_count = @symbols.sum(symbol => length_in(spellings[symbol]))
   var index: Size = 0, word_start = 0
   for start in spread_starts(bit_count, stride, probe_count) {
     while word_start + length_in(spellings[@symbols[index]]) <= start {
@@ -55,11 +55,6 @@ pub fn Sample.measure(self, code: Code) -> Recovery {
   }
 
   recovery
-}
-
-inline fn word_length(spellings: Spellings, symbol: u8) -> Length {
-  Length.of(length_in(spellings[symbol]))
-    else panic("the code has a word for each byte of the data")
 }
 
 // Returns how far a guess goes to its first true boundary, or none if it's lost. It starts
@@ -105,9 +100,11 @@ type Lookahead { window: u64 = 0, boundaries: u64 = 0, size: Size = 0, place: Si
 // Writes enough for any word. The data begins again after its end, so that a guess never runs out.
 inline fn Lookahead.fill(edit self, spellings: Spellings, data: [u8]) {
   while @size < max_length {
-    symbol = data[@place]
-    left = word_length(spellings, symbol) - @skipped
-    @window |= (bits_in(spellings[symbol]) <<% @skipped) >> @size
+    spelling = spellings[data[@place]]
+    length =
+      Length.of(length_in(spelling)) else panic("the code has a word for each byte of the data")
+    left = length - @skipped
+    @window |= (bits_in(spelling) <<% @skipped) >> @size
     @boundaries |= u64(@skipped == 0) << (63 - @size)
     if @size + left > 64 {
       (@size, @skipped) = (64, @skipped + 64 - @size)
