@@ -1,11 +1,11 @@
 # anywhere
 
-A Huffman coder for bytes, whose one unbroken stream of bits is decoded by many threads, with no index.
+This is a Huffman coder for bytes. It's for programs that load one huge coded stream, and want to decode it on every core without storing an index.
 
-Each thread starts in the middle of the stream and guesses that a word begins there. A wrong guess usually falls into step with the true reading within a few words, and from there on it's right. So each guess is joined to its neighbor where their boundaries first agree, and what it read before that is thrown away. If it doesn't fall into step, that piece is read again by one thread, which is slower and just as correct.
+A *code* gives each byte a *word* of 1 to 56 bits. Each thread starts in the middle of the stream, and guesses that a word begins there. A wrong guess usually falls into step with the true reading within a few words, so it's kept from there on. If it doesn't, one thread reads that piece again, which is slower and just as correct.
 
-## Using it
-Add this folder to your project with `stet add DIR local/anywhere`. Your first release takes a few minutes, since it proves the parts of the package that you use.
+## Packing and unpacking
+In your project, run `stet add DIR local/anywhere`, where DIR is this folder. Save this as main.stet, and run `stet run main.stet`.
 
 ```stet
 import cores
@@ -29,28 +29,27 @@ fn main() {
 }
 ```
 
-| To | Call |
-|-|-|
-| Decode into memory that you already have, and see how the guesses did | `decode_into(code, stream, edit output, threads)` |
-| Unpack into memory that you already have, and get the data's size | `unpack_into(packed, edit output, threads)` |
-| Search for longer, or get the canonical code | `build(data, tries: 1024)`, or `tries: 1` |
-| Estimate how quickly any code recovers | `measure_recovery(code, data)` |
+It prints:
 
-`decode_into` and `unpack_into` write at the front of `output`, and leave the rest alone. If it's too short, they fail with `NoRoom`, which says how many bytes are `needed`. Damage is reported ahead of that, so even a call with no memory reads the whole stream.
+```text
+a guess is in step after 2.6 bits
+she sells sea shells on the sea shore
+37 bytes came from 112 bits
+```
 
-For `threads`, pass the number of cores. It's an upper limit, and no stream is read on more than 64. Each thread costs about 8 MB of scratch space at most, even if there's no core for it, since the number isn't cut down to the cores. Unpacking 1 GB took 0.4 GB more memory on 64 threads than on four.
+To decode into memory that you already have, call `unpack_into` or `decode_into`. They write at its front and leave the rest alone. If it's too short, they fail with `NoRoom`, which says how many bytes are `needed`. They report damage ahead of that, so even a call with no memory reads the whole stream.
 
-**Data that's unlike a code's sample can grow.** Bytes that were rare in the sample have long words, so random bytes take about twice their size with a code from log lines. Build the code from all of your data, or from a sample of all through it.
+`build` tries 256 codes unless you pass `tries`, and one try gives the canonical Huffman code. `measure_recovery` estimates how quickly any code falls into step. anywhere.stet describes each call.
 
-### Damage
-Packed data has a checksum of 64 bits, which unpacking always checks. A change to any one byte is always refused, and other accidental damage slips through far less than once in four billion times. It doesn't stop someone who changes the data on purpose. If nothing else is wrong with damaged data, the failure is `wrong_checksum`. `unpack_into` writes nothing unless the checksum matches, so your memory keeps what it had.
+### Warnings
+- **Pass the number of cores as `threads`.** It's an upper limit, and no stream is read on more than 64. Each thread takes up to about 8 MB, even if there's no core for it. A `threads` or `tries` of less than 1 panics.
+- **Data that's unlike a code's sample can grow.** Random bytes take about twice their size with a code from log lines. Build the code from all of your data, or from a sample of all through it.
+- **The checksum only stops accidents.** Packed data with one changed byte is always refused, and other accidental damage slips through far less than once in four billion times. Someone can still change the data on purpose.
+- **Bare streams have no checksum, and nor does the old format,** which begins with "ANY1". There a flipped bit can give wrong bytes and no failure, and a call that fails may have written some bytes first. To protect old data, unpack it and pack it again. Earlier versions of this package refuse the new format as `not_packed`.
+- **Your first release takes a few minutes,** since it proves the parts of the package that you use.
 
-**Data in the old format, which begins with "ANY1", has no such protection.** It still unpacks, but a flipped bit can give wrong bytes and no failure, as it can in a bare stream, and `unpack_into` may have written some bytes before it fails. To protect it, unpack it and pack it again. Earlier versions of this package refuse the new format as `not_packed`.
-
-Both formats are at the top of coder/packed.stet, and the way that decoding works is at the top of coder/decoder.stet.
-
-### Another coder's stream
-Give `Word.of` and `Stream.of` the numbers just as you read them, in any type of integer. If the file is damaged or cut short, they fail and say why. The stream has the highest bit of each byte first.
+## Another coder's stream
+Give `Word.of` and `Stream.of` the numbers just as you read them, in any type of integer. If those are impossible, they fail and say why, where `Word { … }` and `Stream { … }` would panic. The stream has the highest bit of each byte first.
 
 ```stet
 import cores
@@ -65,27 +64,85 @@ fn read_file(table: [(Int, Int, Int)], bytes: [u8], bit_count: Int) -> Text {
 
 fn main() {
   table = [(97, 0b0, 1), (98, 0b10, 2), (99, 0b11, 2)]
-  Console.print(read_file(table, [0x5a, 0xd6], 16))  // abcabcabca
+  Console.print(read_file(table, [0x5a, 0xd6], 16))
 
   // This file was cut short.
   message = read_file(table, [0x5a], 16) catch e { "{e}" }
-  Console.print(message)  // the stream is said to have 16 bits, and its bytes have 8
+  Console.print(message)
 }
 ```
 
-For numbers of your own, you can write `Word { symbol, bits, length }` and `Stream { bytes, bit_count }`, which panic if the numbers are impossible.
+It prints:
 
-### In parts
-For data that's larger than memory, or is still arriving, start one of these with `new`. Give `add` each part in order, of any size, and then call `finish`. However you cut the input, you get the verdict of the call on the whole, and on success the very same bytes.
+```text
+abcabcabca
+the stream is said to have 16 bits, and its bytes have 8
+```
+
+## Working in parts
+For data that's larger than memory, or is still arriving, start one of these with `new`. Give `add` each part in order, of any size, and then call `finish`.
 
 | Start with | `add(part)` returns | `finish()` returns |
 |-|-|-|
-| `Decoding.new(code, bit_count, threads)` | The symbols whose words the part completes | The count of symbols |
-| `Unpacking.new(threads)` | The same | The same |
-| `Encoding.new(code)` | The bytes of the stream that the part completes | `rest`, which is the padded last byte or is empty, and `bit_count` |
-| `Packing.new(code)`, which has the `header_size` | The same | `rest` and `header` |
+| `Decoding.new(code, bit_count, threads)` or `Unpacking.new(threads)` | The decoded bytes that the part completes | Their count |
+| `Encoding.new(code)` | The stream's bytes that the part completes | `rest`, which ends the stream, and `bit_count` |
+| `Packing.new(code)` | The same | `rest`, and a `header` of `header_size` bytes to go in front |
 
-**When you unpack in parts, trust nothing until `finish` has succeeded.** The checksum can only be judged at the end, so damaged data may give wrong bytes before it fails.
+**When you unpack in parts, trust nothing until `finish` has succeeded.** The checksum can only be judged at the end, so damaged data may give wrong bytes first. Nothing is held back, so you can salvage the start of a file that's cut short.
+
+Memory depends only on the size of a part and on the threads. A stream in parts can have up to 2⁵⁶ bits, which is eight petabytes, and going beyond that panics. [The file example](#the-file-example) below packs and unpacks a file in this way.
+
+## What's proved
+These hold for every code and stream, on any number of threads, and are proved of the code that really runs. The *plain reading* takes one word at a time from the first bit, and stops where no whole word starts. The claims are in anywhere.stet and proved.stet.
+
+- **Decoding gives what the plain reading does,** or fails at the bit where that stops, even for a code that never falls into step.
+- **No unconfirmed guess reaches your memory.** Even after a failure, each byte is either the plain reading's or is left alone.
+- **Encoding writes just the words.** It only fails if a byte has no word, and it names the first such byte.
+- **You get back what you encoded or packed,** in either format.
+- **If any one byte of what `pack` returned has changed, every way of unpacking fails.** `unpack_into` writes nothing then, or whenever the checksum doesn't match.
+- **`unpack_into` gives the bytes or the failure that `unpack` does.** If the bytes don't fit, it says how many it needs and writes nothing.
+- **Working in parts succeeds or fails as the call on the whole does,** with the same bytes on success, however you cut the input. Each part gives just what it adds to the plain reading or to the stream, up to the stated counts. After a failure, every call fails in the same way.
+- **No input makes encoding, packing, decoding or unpacking panic,** within the limits above, and no whole stream makes decoding or unpacking run forever. No numbers make `Word.of`, `Code.of` or `Stream.of` panic. `unpack` returns at most eight times the size of its input.
+- **The code from `build` has a word for each byte of the data, and is as compact as any** whose words have up to 56 bits. Huffman's only needs longer ones for about a terabyte of very skewed data.
+- **Choosing for recovery never lengthens a stream,** and no code that was tried measured better than the chosen one.
+
+The proofs are about the source, so they trust the compiler's vectors and parallel loops. They say nothing about speed, running out of memory or stack, or keeping to the limit on threads. They cover `build` and `measure_recovery` only for the calls that return, and the results of working in parts only up to 256 TB. The plain reading of a damaged stream needn't be your data.
+
+## What's only tested
+- The built program, with real threads and vectors, agrees with a coder that goes one bit at a time, and handles a stream of more than 2³² bits.
+- Guesses that fall into step are kept, and the counts of pieces in a `Report` are right.
+- Recovery is measured truly, the search finds better codes, and choosing one doesn't change the size of a packed header.
+- `build` and `measure_recovery` don't panic. Some of their indexes and sums are checked at run time, as is each code that they make.
+- Packed data is refused if it's cut short, runs on or is damaged in several places, and each kind of damage to a header gets its own failure. How seldom damage slips through is reckoned in coder/checksum.stet.
+- The old format, as the proofs describe it, is what earlier versions wrote.
+- Memory stays small in parts and in `unpack_into`, and no limit on threads makes the scratch space large.
+- The file example keeps your data, despite links, wrong sizes, files that change and faults of the disk.
+- A program that uses the package can be released, and neither long words nor a high limit on threads makes decoding crawl. Those two checks are in slow/, and are run by hand. Other speeds are only timed.
+
+## Speed
+These are seconds for 1 GB, from one session on four shared cores of an Intel Xeon with AVX-512.
+
+| Data | `build` | `pack` | `unpack` | `decode_into` | `decode_into` on one thread |
+|-|-:|-:|-:|-:|-:|
+| Log lines | 0.07 | 0.12 | 0.17 | 0.11 | 0.40 |
+| Sensor differences | 0.07 | 0.11 | 0.13 | 0.09 | 0.32 |
+| 95% zeros | 0.09 | 0.10 | 0.10 | 0.07 | 0.24 |
+| Base64 in lines | 0.17 | 0.15 | 0.19 | 0.12 | 0.40 |
+
+Some things are slower:
+- Without AVX-512, decoding takes about twice as long. On a busy machine, it can take three times as long on four threads.
+- If a stream never falls into step, one thread reads most of it again, so more threads may not help. Its time can vary tenfold or more with the limit on threads, by the luck of where its pieces start.
+- A word of more than 12 bits takes five to twelve times as long as one in log lines. It can take nearly a hundred times as long where such words are rare, or in a piece that's read again.
+- Parts of 16 MB are as quick as the whole. Parts of 64 KB are too small for more threads to help, and parts of a few kilobytes take about ten times as long as one thread does on the whole.
+- `build` can take most of a second on data in long runs, however little there is.
+
+To time it yourself, or to watch the demo decode a file on more and more threads, run these in this folder. bench/parts.stet times working in parts.
+
+    stet build bench/main.stet -o tmp/bench && tmp/bench 1024 logs sensor sparse base64
+    stet build demo/main.stet -o tmp/demo && tmp/demo FILE
+
+## The file example
+This saves shells.txt, packs it in parts, and unpacks it to shells.unpacked. It prints nothing. To release it, grant it its files with the lines that `stet needs FILE block` prints.
 
 ```stet
 import cores
@@ -166,124 +223,14 @@ fn main() {
 }
 ```
 
-To release this example, grant it its files with the lines that `stet needs FILE block` prints. If it succeeds, the output has all of the input. If it fails, your files are as they were, even when the output is the input. It has these limits:
-- It takes plain files and the system's status files, and refuses pipes and devices. A file that gives its size as 0 has no sample, so it's packed whole but gets no smaller.
-- It fails if the input changes while it's being read, as a log in use may. It goes by the file's size and time, and so misses a change that keeps both.
+If it succeeds, the output has all of the input. If it fails, your files are as they were, even when the output is the input. It has these limits:
+- If the disk fails just as the finished output is given its name, the call may fail with the whole new output in place of the old one.
+- It refuses pipes and devices. A file that gives its size as 0, as the system's status files do, is packed whole but gets no smaller.
+- It fails if the input changes while it's being read, as a log in use may. It misses a change that keeps the file's size and time.
 - The whole file has one code, from a sample of 16 MB. A stretch that the sample misses can still grow.
 - The output is a new file, so the disk needs room for it beside the old one, and other hard links keep the old data. Where there was no old one, it gets the usual permissions, and not the input's.
-- If the disk fails just as the finished output is given its name, the call fails, but the output may be there, whole, in place of the old one.
 
-For any work in parts:
-- No symbol is held back, so you can salvage the start of a file that's cut short. None comes from beyond the count of bits, the header's count of symbols, or a bit where no word starts.
-- In decoding and unpacking, only `not_packed` and `bad_code` come before the end. `Decoding` takes its count of bits just as you read it, and its end fails as `Stream.of` and then `decode` would.
-- After a failure, every call fails in the same way.
-- Memory depends on the size of a part and on the threads. For 5 GB of log lines in parts of 16 MB on four threads, a whole program took 40 MB to pack and 105 MB to unpack.
+## Changing the package
+The comment at the top of coder/decoder.stet says how decoding is laid out, the one in coder/code.stet says how words are found, and the one in coder/packed.stet gives both formats. NOTES.md has the rules to keep.
 
-## The demo
-    stet build demo/main.stet -o tmp/demo
-    tmp/demo          # on 64 MB of made-up text
-    tmp/demo FILE
-
-It builds a code, shows how much sooner that recovers than the canonical one, and times decoding on more and more threads. The search cuts a guess's recovery from about 15 bits to 11 on Python's source code, and from about 55 to 30 on LLVM's machine code.
-
-## Speed
-    stet build bench/main.stet -o tmp/bench
-    tmp/bench 1024 logs sensor sparse base64 base64-unbroken FILE_OF_MACHINE_CODE
-
-These are seconds for 1 GB, on four shared cores of an Intel Xeon with AVX-512, as the best of ten runs. `unpack` also has to wait for the system to clear its new memory.
-
-| Data | `build` | `pack` | `unpack` | `decode_into` | `decode_into`, 1 thread |
-|-|-:|-:|-:|-:|-:|
-| Log lines | 0.11 | 0.20 | 0.22 | 0.21 | 0.42 |
-| Machine code | 0.13 | 0.22 | 0.33 | 0.25 | 0.79 |
-| Sensor differences | 0.10 | 0.16 | 0.21 | 0.16 | 0.47 |
-| 95% zeros | 0.14 | 0.14 | 0.12 | 0.09 | 0.26 |
-| Base64 in lines | 0.26 | 0.22 | 0.27 | 0.19 | 0.45 |
-| Base64, unbroken | 0.10 | 0.24 | 0.11 | 0.05 | 0.16 |
-
-- On log lines, the checksum makes `pack` and `unpack` take about a tenth longer, on four threads or on one, and up to about a fifth on a busy machine.
-- Decoding leans on AVX-512's gathers and scatters. Built without them, it takes about twice as long. No other processor was timed.
-- The search in `build` takes longer if many guesses are lost, which came to half a second for data in long runs.
-- If a code never falls into step, most of its stream is read again by one thread, so more threads hardly help. The time then depends on how many pieces happen to start in step, and can double or halve with the limit on threads.
-- Threads wait for each other every few megabytes, so a busy machine can make decoding on four take up to three times as long.
-
-Long words take longer, which only shows if the data has many of them. These are nanoseconds for each word on one thread, on an AMD EPYC with AVX-512.
-
-| Words | How they're found | Time |
-|-|-|-:|
-| Up to 12 bits | Several for each lookup | 0.4 on log lines |
-| 13 to 18 bits | By a second lookup | 2 |
-| 19 to 56 bits | By a search, with vectors | 3.5, whatever the length |
-
-- Words of 13 to 18 bits are searched for too in a stream that's nearly all one symbol, and when they begin in more than 63 different ways in their first 12 bits.
-- A thread reads 32 pieces at once. If only four or fewer are at such words, or a piece has to be read again, each search is made by itself and takes about 35 ns.
-
-`bench/parts.stet` times working in parts, on 1 GB of log lines and without the disk. These are seconds too, from a later day.
-
-| Work | Whole | Parts of 16 MB | Parts of 64 KB |
-|-|-:|-:|-:|
-| Encoding | 0.12 | 0.11 | |
-| Packing | 0.12 | 0.11 | |
-| Decoding, 4 threads | 0.44 | 0.15 | |
-| Unpacking, 4 threads | 0.18 | 0.16 | 0.75 |
-| Unpacking, 1 thread | 0.55 | 0.49 | 0.68 |
-
-A part of 64 KB is too small for more threads to help. Parts of a few kilobytes are much slower, at 4 to 7 seconds for 1 GB.
-
-It times `unpack_into` too. In one run on the same data, that took 0.13 seconds on four threads and 0.45 on one, where `unpack` took 0.21 and 0.63. Memory that has never been written to still has to be cleared by the system, and then the two take about as long.
-
-## What's proved
-These hold for every code and stream, on one thread or more, and are proved of the code that really runs. A *word* is the bits that stand for one byte. The *plain reading* takes one word at a time from the first bit, and stops where no whole word starts. The *canonical code* is the one that `build` starts its search from.
-
-The claims are in anywhere.stet and proved.stet, and their lemmas are mostly in coder/proofs/. The plain reading is in coder/reading.stet, and a plain writing in coder/writing.stet.
-
-- **Decoding gives what the plain reading does.** If that stops before the stream's end, decoding fails at the same bit. This includes codes that never fall into step.
-- **No unconfirmed guess reaches your output.** Even when `decode_into` or `unpack_into` fails, each byte of the output is either what the plain reading has there or is left alone.
-- **Encoding writes just the words,** one after another. It only fails if a byte has no word, and names the first such byte. `measure_recovery` fails in just the same way.
-- **You get back what you put in,** from `decode` after `encode` and from `unpack` after `pack`. Data in the old format unpacks exactly too. What `unpack` makes of any other bytes doesn't depend on the threads either.
-- **`unpack_into` fails just as `unpack` does, whatever the size of your memory.** Where `unpack` succeeds, it writes the very same bytes at the front, says how many, and leaves the rest alone. If they don't fit, it says how many it needs and writes nothing.
-- **If any one byte of what `pack` returned is changed, `unpack` and `unpack_into` fail,** wherever that byte is, and your memory is left as it was. Nothing is written to it whenever the checksum doesn't match.
-- **However you cut the input, on any number of threads, working in parts succeeds or fails just as the call on the whole does, and on success gives the very same bytes.** That's for decoding, unpacking, encoding and packing. So unpacking in parts never succeeds if one byte of what `pack` returned has changed. The header that packing ends with takes just `header_size` bytes.
-- **Each part gives just the symbols that it adds to the plain reading,** up to the count of bits and the header's count of symbols, even if the end then fails. So none is a guess, and none is held back. In encoding and packing, each part gives just the whole bytes that it adds to the stream.
-- **After a failure in parts, every later call fails in the same way.** Decoding never fails before `finish`, and unpacking only as `not_packed` or `bad_code`.
-- **No input makes working in parts panic,** until a stream has more than 2⁵⁶ bits, which is eight petabytes.
-- **No stream makes `decode`, `decode_into`, `unpack` or `unpack_into` panic or run forever,** nor does any size of output. What `unpack` returns is at most eight times the size of its input, and a header that asks for more is refused. No data makes `encode` or `pack` panic.
-- **No numbers make `Word.of`, `Code.of` or `Stream.of` panic.** `Word.of` and `Stream.of` refuse just the numbers that can't be a word or a stream, with the right reason, and keep any others as they are.
-- **The code from `build` has a word for each byte of the data, and no code is more compact for it.** That's among all prefix codes with words of up to 56 bits, so it's as compact as Huffman's wherever that keeps to 56.
-- **Choosing for recovery never lengthens a stream,** for this data or any other. Each byte's word is as long as it is in the canonical code.
-- **No code that was tried measured better than the chosen one,** and that includes the canonical code. The search makes as many tries as you ask for, unless one measures as always in step.
-- **The place where a guess first falls into step is found, if the decoder looks that far.** That it looks far enough, and then keeps the guess, is only tested.
-
-### Where the proofs stop
-- They're about the source. They take it that the compiler's vector instructions are right, and that a parallel loop has a plain loop's result.
-- A `threads` or `tries` of less than 1 panics at your call.
-- They don't cover running out of memory or stack. The only recursion fills a table, and is four calls deep.
-- What's said of `build` and `measure_recovery` holds for the calls that return. That they don't panic is only tested.
-- They don't say that a measurement is true to the data, or that the search's tries differ. One that always measured 0 would meet them.
-- What's said of the results of working in parts is for up to 256 TB in all, since the calls on whole data can't take more.
-- They say nothing about speed, or how much memory any call takes while it runs. A decoder that threw every guess away would meet them.
-- The plain reading of a damaged stream needn't be your data, and it often reaches the end. The only damage that's proved to be always refused is one changed byte of packed data in the new format. Refusing data that's cut short, or damaged in more places, is only tested.
-- They don't say which failure a bad header gets, or that a call keeps to its limit on threads.
-
-## What's checked at run time
-- A guess is only kept if it was joined to a reading that starts from a true boundary. The proofs show that this check never fails.
-- In `build` and `measure_recovery`, the indexes and sums that the compiler couldn't show to be safe, and that each code which is made is a prefix code.
-
-## What's only tested
-- Measuring recovery gives what plain readers and the decoder's own guesses would find. On large data it's an estimate, which test/measured.stet compares with plain readers on 200 made-up cases with rows, runs and repeats.
-- The search does find better codes.
-- `build` and `measure_recovery` don't panic.
-- Guesses only start where a boundary could be, those that fall into step are kept, the tables have long words, the search with vectors misses no word, and the way of reading suits the stream.
-- No stream or limit on threads makes the scratch space large. slow/speed.stet checks that long words take at most four times as long as those of 18 bits, and that on 1 GB no limit takes over twice as long as one thread.
-- A program that uses the package can be released. slow/release.sh releases each example above, and a program for each call. The scripts in slow/ are run by hand.
-- The file example keeps your data. examples/files.tests, test/files.sh and test/mixed.stet try it with links, wrong sizes, files that change, a fault at each call to the disk, and mixed data.
-- The counts of pieces in a `Report` are right.
-- Choosing for recovery doesn't change the size of a packed header.
-- Each kind of damage to a header gets its own failure, which is the same in both formats.
-- Packed data is refused if it's cut short or runs on, or has stretches that are zeroed, overwritten, swapped or copied. How seldom such damage slips through is reckoned from the checksum's design, in coder/checksum.stet, and isn't proved.
-- Memory in parts doesn't grow. test/memory.stet packs 5 GB to a temporary file of 3.5 GB and unpacks it, in under 256 MB. The speed in parts is only timed by hand.
-- `unpack_into` makes no second copy of the data. test/reload.stet unpacks 1 GB five times on four threads, in under 100 MB beyond the packed bytes and the memory. It took about 40 MB. Its speed is only timed by hand.
-- The old format, as the proofs describe it, is what earlier versions wrote.
-- The built program, with real threads and vector instructions. test/varied.stet compares it with a coder that goes one bit at a time, on 400 made-up codes and streams, some of them damaged, both whole and in parts. test/large.stet goes up to a stream of more than 2³² bits.
-
-The other tests also compare each part with the plain coder in coder/plain.tests, which shares nothing with the proofs' plain reading and writing.
+Run `stet prove --thorough` and `stet test --thorough --scripts`. After a change to coder/, run slow/release.sh and slow/speed.stet too. The file example is also in examples/files.stet, where it's tested, and test/readme.sh fails if the two differ.

@@ -5,10 +5,10 @@ set -eu
 . test/new_project.sh
 
 stet run example1.stet > first
-grep -qx "she sells sea shells on the sea shore" first
+diff example1.out first
 
 stet run example2.stet > second
-printf '%s\n' abcabcabca "the stream is said to have 16 bits, and its bytes have 8" | diff - second
+diff example2.out second
 
 # The file example's other tests run examples/files.stet, which may only differ in its import.
 grep -v '^import anywhere' "$package/examples/files.stet" > tested
