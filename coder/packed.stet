@@ -12,7 +12,7 @@
 // The *header* is all that comes before the stream. The part of it that's in the body, which is the
 // three counts and the table of words, is the stream's *description*.
 //
-// The size depends only on the words' lengths, so choosing for recovery doesn't change it. There's
+// Its size depends only on the words' lengths, so choosing for recovery doesn't change it. There's
 // no index.
 //
 // The old format, which is only read, is "ANY1" and then the same body, with no checksum.
@@ -22,9 +22,9 @@ part proofs/packed, proofs/header
 import ./checksum { checksum, checksum_shows_change, plain_checksum }
 import ./code { Code, Length, Word, is_acceptable }
 import ./decoder
+import ./encoder { MissingWord }
 import ./outcome { NoRoom, NoWord }
 import ./plan { Plan, Threads }
-import ./encoder { MissingWord }
 import ./reading { read_from }
 import ./stream { Stream }
 import ./writing {

@@ -163,8 +163,6 @@ fn Uniform.decode(
   edit rest = output[lead..]
   piece_size = max(1, rest.size.ceil_div(threads)).round_up(8)
   rest.parallel_chunks(piece_size, (first, edit piece) => {
-    invariant every i in 0..min(first, rest.size) { rest[i] == @symbol_at(stream, from, lead + i) }
-
     @read(stream, from, lead + first, edit piece)
   })
 

@@ -3,7 +3,7 @@
 import ../code { Code, Word }
 import ../packed {
   Counts, Damaged, TableReader, bad_table_dooms, body_of, body_start, counts_in, ends_in_header,
-  find_body, table_start, is_doomed, is_header, magic, table_runs_on, words_agree, words_fit,
+  find_body, is_doomed, is_header, magic, table_runs_on, table_start, words_agree, words_fit,
 }
 
 // No header is larger than this, even one that says it has more words than a code can.

@@ -6,7 +6,7 @@
 import ../checksum { DraftChecksum }
 import ../code { Code }
 import ../encoder { MissingWord }
-import ../packed { describe, body_start, is_packing, magic, makes_packing, header_size }
+import ../packed { body_start, describe, header_size, is_packing, magic, makes_packing }
 import ../stream { add_bits }
 import ../writing { each_symbol_takes_a_bit }
 import ./encoding { Encoding }

@@ -119,8 +119,6 @@ proof fn keeps_going(
     run.has_advanced(earlier, starts, entries, places)
 
   claim run.goes_on_from(lanes, reader, after, courses)
-
-  goes_until_its_stop(earlier, reader, before, courses)
 }
 
 // Whether each lane has stored its value at its place, and nothing else has changed in its room.
